@@ -4,6 +4,7 @@ import server/members
 import server/saved_state
 import server/store
 import ../share/days { Day }
+import ../share/holds { MaxWait }
 import ../share/places { Spot }
 import ./access
 import ./roles { Role }
@@ -13,7 +14,7 @@ pub type UserName = Text
   where not it.is_blank() and it.char_count() <= 100, "Enter a name of up to 100 characters."
 
 // One patch to restore.
-pub data Request { spot: Spot, reported_on: Day, is_hazardous: Bool }
+pub data Request { spot: Spot, reported_on: Day, max_wait: MaxWait = 90, is_hazardous: Bool }
 
 pub type State {
   pub names: store.Table<Text, UserName> = store.Table(),  // by user id
