@@ -1,6 +1,47 @@
 // Who may see and do what. Queries and mutations get their rows from these functions, and don't
 // test the user themselves.
+import calls
+import server/backend { User }
+import server/private_rows { Private }
+import ./records { Report, Request }
 import ./roles { Role }
+import ./state { State }
 
 pub fn works_here(rank: Int) -> Bool { rank >= Role.crew.rank() }
 pub fn coordinates(rank: Int) -> Bool { rank >= Role.coordinator.rank() }
+
+// ## Requests
+
+// Anyone who may not see the request gets the same answer as if there were none.
+pub fn request(db: State, user: User, id: Int) -> Request {
+  claim succeeds
+    == (db.requests.has(id) and (coordinates(user.role) or db.reports.has((id, user.id))))
+
+  may_see = coordinates(user.role) or has_reported(db, user, id)
+  if may_see and db.requests.get(id) is some(saved) { return saved }
+  fail calls.not_found("You have no request with that number.")
+}
+
+pub fn has_reported(db: State, user: User, id: Int) -> Bool { db.reports.has((id, user.id)) }
+
+pub fn own_request_ids(db: State, user: User) -> List<Int> {
+  db.reports.all_with_key(it => it.reporter, user.id).keys().map(key => key.0)
+}
+
+// ## Reports
+
+// A coordinator gets all of a request's reports, and anyone else only their own.
+pub fn reports(db: State, user: User, id: Int) -> List<Report> {
+  db.reports.all()
+    .under(id)
+    .values()
+    .filter_map(stored => read_report(user, stored))
+    .sorted_by(it => it.made_on)
+}
+
+pub fn read_report(user: User, stored: Private<Report>) -> Report? {
+  claim (result is not none) == (stored.owner == user.id or user.role >= Role.coordinator.rank())
+
+  if stored.owner != user.id and not coordinates(user.role) { return none }
+  copy (try stored.read(private_rows.read_as(stored.owner)))
+}

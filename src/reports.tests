@@ -1,7 +1,10 @@
+import tasks
 import test_tabs
-import server/scenarios
+import server/scenarios { kill, move_clock, start }
 import ./account { joined }
+import ./helpers { day, on_elm, report, summary }
 import ./main { play }
+import ./requests
 
 test "a resident reports a patch, and is given its number" with scenarios, test_tabs {
   play(() => {
@@ -10,5 +13,46 @@ test "a resident reports a patch, and is given its number" with scenarios, test_
     tab.type("Street", "Elm Street")
     tab.click("Send report")
     expect tab.is_visible("That's request 1001.")
+  })
+}
+
+test "a neighbor's later report joins the request, and keeps its first day" with scenarios {
+  play(() => {
+    (ann, bo) = (joined("ann"), joined("bo"))
+    id = report(ann, on_elm(14))
+    move_clock(72h)
+    expect report(bo, Spot { ..on_elm(14), street: "elm st." }, is_hazardous: true) == id
+    expect summary(bo, id).facts.reported_on == day("03-01") and summary(ann, id).facts.is_hazardous
+    expect bo.send(Server.requests.details(id)).reports.map(it => it.name) == ["bo"]
+    expect report(bo, on_elm(14, :lawn)) != id
+  })
+}
+
+test "someone who reports a patch twice is pointed to their request" with scenarios {
+  play(() => {
+    ann = joined("ann")
+    _ = report(ann, on_elm(14))
+    expect report(ann, on_elm(14)) fails e and e.message.contains("It's request 1001")
+  })
+}
+
+test "three people who report one patch at once get one request" with scenarios {
+  play(() => {
+    simulate(only: [], () => {
+      neighbors = ["ann", "bo", "cy"].map(name => joined(name))
+      expect tasks.map_index(3, i => report(neighbors[i], on_elm(14))) == [1001, 1001, 1001]
+    })
+  })
+}
+
+test "a report is saved once, even if it's sent again after the server is killed" with scenarios {
+  play(() => {
+    ann = joined("ann")
+    same_call = ann.with_header("idempotency-key", "k1")
+    id = report(same_call, on_elm(14))
+    kill()
+    start([])
+    expect report(same_call, on_elm(14)) == id
+    expect ann.send(Server.requests.mine()).size == 1
   })
 }

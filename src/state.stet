@@ -1,24 +1,26 @@
-// What the server saves, and the rules that it follows. Rows are held in memory, and each change is
+// What the server saves. Rows are held in memory, and each change is
 // synced to a log on disk before the reply is sent.
 import server/members
+import server/private_rows { Private }
 import server/saved_state
 import server/store
 import ../share/days { Day }
-import ../share/holds { MaxWait }
+import ../share/holds { Facts }
 import ../share/places { Spot }
+import ../share/progress { Summary }
 import ./access
+import ./records { Name, Policy, Report, ReportIndexes, Request, RequestIndexes }
 import ./roles { Role }
-
-// A form shows the message that follows each `where`.
-pub type UserName = Text
-  where not it.is_blank() and it.char_count() <= 100, "Enter a name of up to 100 characters."
-
-// One patch to restore.
-pub data Request { spot: Spot, reported_on: Day, max_wait: MaxWait = 90, is_hazardous: Bool }
+import ./rules
 
 pub type State {
-  pub names: store.Table<Text, UserName> = store.Table(),  // by user id
-  pub requests: store.Table<Int, Request> = store.Table(),
+  pub names: store.Table<Text, Name> = store.Table(),  // by user id
+  pub policy: Policy = Policy {},
+  pub requests: store.Table<Int, Request, store.InMemory, RequestIndexes> = store.Table(),
+
+  // The key is the request's id and the reporter's.
+  pub reports: store.Table<(Int, Text), Private<Report>, store.InMemory, ReportIndexes> =
+    store.Table(),
 
   // Requests are numbered, so that people can quote one over the phone.
   pub last_request_id: Int = 1000,
@@ -46,16 +48,45 @@ pub State is saved_state.Stored {
   // This runs after every change, whichever mutation, job or sign-up made it. If a rule is broken,
   // nothing is saved.
   fn rules(before: State, after: State, edit tx: saved_state.Tx) {
-    State { names, requests, last_request_id: _ } = after
+    // A new table won't compile until it's listed here, as a reminder to give it a rule.
+    State { names: _, policy: _, requests: _, reports: _, last_request_id: _ } = after
+    is_coordinator = access.coordinates(tx.role)
 
-    only_own_name = names.all_changes(before.names, (member_id, _, _) => member_id == tx.user_id)
-    tx.guard_rule(
-      "only a coordinator can set someone else's name",
-      only_own_name or access.coordinates(tx.role),
-    )
+    may_name = is_coordinator or rules.only_own_name(before, after, tx.user_id)
+    tx.guard_rule("only a coordinator can set someone else's name", may_name)
 
-    stays = requests.all_changes(before.requests, (_, _, request) => request is not none)
-    kept_requests = tx.keeps_rule("a request is never deleted", stays)
-    proved require kept_requests
+    is_theirs = is_coordinator or rules.only_own_reports(before, after, tx.user_id)
+    kept_reports = tx.keeps_rule("a resident changes only what they've reported", is_theirs)
+    proved require kept_reports
+
+    may_set_waits = is_coordinator or after.policy == before.policy
+    kept_policy = tx.keeps_rule("only a coordinator sets the waits", may_set_waits)
+    proved require kept_policy
+
+    history_grows = rules.history_only_grows(before, after)
+    kept_history = tx.keeps_rule("a request's history is never erased", history_grows)
+    proved require kept_history
+
+    kept_clock = tx.keeps_rule("nothing restarts the clock", rules.clock_runs_on(before, after))
+    proved require kept_clock
   }
+}
+
+pub fn State.open_request_at(self, spot: Spot) -> Int? {
+  @requests.find(it => it.open_spot, spot.key())?.0
+}
+
+// A shorter maximum wait applies at once, but a longer one doesn't undo what was promised.
+pub fn State.facts(self, request: Request) -> Facts {
+  Facts {
+    reported_on: request.reported_on,
+    max_wait: min(request.max_wait, @policy.max_wait),
+    settling_days: @policy.settling_days(request.spot.surface),
+    is_hazardous: request.is_hazardous,
+    digs: [],
+  }
+}
+
+pub fn State.summary(self, id: Int, request: Request, today: Day) -> Summary {
+  Summary { id, spot: request.spot, facts: @facts(request), today }
 }

@@ -1,14 +1,33 @@
 // These tests break each rule in `State.rules` on purpose. The mutations never do, so nothing else
 // would notice if a rule were weakened or removed.
+import ./helpers { on_elm }
+import ./records { Event }
+
+fn report_by(name: Str) -> Private<Report> {
+  Private(name, Report { name, made_on: 4, description: "", phone: "" })
+}
+
+// Ann has reported request 1.
+fn sample_state() -> State {
+  var db = State {}
+  history: List<Event> = [Event { day: 4, text: "Reported" }]
+  db.requests.insert(1, Request { spot: on_elm(14), reported_on: 4, max_wait: 60, history })
+  db.reports.insert((1, "ann"), report_by("ann"))
+  db
+}
 
 fn is_allowed(user_id: Str, role: Role, make_edit: fn(edit State)) -> Bool {
-  var before = State {}
-  spot = Spot { house: 14, street: "Elm Street", surface: :sidewalk }
-  before.requests.insert(1, Request { spot, reported_on: 0, is_hazardous: false })
+  before = sample_state()
   var after = copy before, tx = saved_state.fake_tx(user_id, Moment.epoch(), role.rank())
   make_edit(edit after)
   saved_state.run_rules(before, after, edit tx)
   tx.broken_rule is none
+}
+
+fn may_edit(user_id: Str, role: Role, make_edit: fn(edit Request)) -> Bool {
+  is_allowed(user_id, role, db => {
+    _ = db.requests.update(1, request => make_edit(edit request))
+  })
 }
 
 test "only a coordinator can set someone else's name" {
@@ -17,6 +36,34 @@ test "only a coordinator can set someone else's name" {
   expect is_allowed("bo", :coordinator, db => db.names.put("ann", "Ann"))
 }
 
+test "only a coordinator reports for someone else" {
+  expect is_allowed("bo", :resident, db => db.reports.put((1, "bo"), report_by("bo")))
+  expect is_allowed("cora", :coordinator, db => db.reports.put((1, "bo"), report_by("bo")))
+  expect not is_allowed("bo", :crew, db => db.reports.remove((1, "ann")))
+}
+
+test "only a coordinator or a reporter changes a request" {
+  expect may_edit("ann", :resident, request => request.mark_hazardous(5))
+  expect may_edit("cora", :coordinator, request => request.mark_hazardous(5))
+  expect not may_edit("bo", :crew, request => request.mark_hazardous(5))
+}
+
+test "only a coordinator sets the waits" {
+  expect is_allowed("cora", :coordinator, db => { db.policy.max_wait = 30 })
+  expect not is_allowed("bo", :crew, db => { db.policy.max_wait = 30 })
+}
+
 test "a request is never deleted" {
   expect not is_allowed("cora", :admin, db => db.requests.remove(1))
+}
+
+test "nothing restarts a request's clock" {
+  expect may_edit("cora", :admin, request => { request.reported_on = 3 })
+  expect not may_edit("cora", :admin, request => { request.reported_on = 5 })
+  expect not may_edit("cora", :admin, request => { request.max_wait = 61 })
+}
+
+test "a request's history is never rewritten" {
+  expect not may_edit("cora", :admin, request => request.history.clear())
+  expect not may_edit("cora", :admin, request => { request.history[0].day = 5 })
 }

@@ -23,6 +23,8 @@ view ReportScreen() at "/report" in Shell {
       for surface in Surface.all { <option value={surface.name}>{surface.label}</option> }
     </select>
     <label><input type="checkbox" name="is_hazardous"/>"It's a hazard"</label>
+    <Field label="Description" name="description"/>
+    <Field label="Phone" name="phone" type="tel"/>
     <button class="primary">"Send report"</button>
   </form>
 }

@@ -1,0 +1,69 @@
+// The rows that the server saves.
+import tzdata
+import server/private_rows { Private }
+import server/store
+import ../share/days { Day }
+import ../share/holds { MaxWait, SettlingDays }
+import ../share/places { Spot, Surface }
+
+// A form shows the message that follows each `where`.
+pub type Name = Text
+  where not it.is_blank() and it.char_count() <= 100, "Enter a name of up to 100 characters."
+
+pub type Note = Text where it.char_count() <= 2_000, "Keep this to 2,000 characters."
+pub type Phone = Text where it.char_count() <= 40, "Keep this to 40 characters."
+
+pub data Policy {
+  max_wait: MaxWait = 90,
+  sidewalk_days: SettlingDays = 21,
+  driveway_days: SettlingDays = 30,
+  lawn_days: SettlingDays = 14,
+  time_zone: Text = "UTC",
+}
+
+pub fn Policy.settling_days(self, surface: Surface) -> SettlingDays {
+  match surface {
+    :sidewalk => @sidewalk_days
+    :driveway => @driveway_days
+    :lawn => @lawn_days
+  }
+}
+
+pub fn Policy.today(self, now: Moment) -> Day {
+  zone = tzdata.load(@time_zone) else panic("only a known time zone is saved")
+  zone.to_local(now).date.day_number()
+}
+
+// One patch to restore, however many people have reported it. `reported_on` is the day of the first
+// report, and `max_wait` is what was promised then.
+pub data Request {
+  spot: Spot,
+  reported_on: Day,
+  max_wait: MaxWait,
+  is_hazardous: Bool = false,
+  history: List<Event> = [],
+}
+
+// Everyone who has reported the request can read its events.
+pub data Event { day: Day, text: Text, note: Text = "" }
+
+pub fn Request.mark_hazardous(edit self, today: Day) {
+  if @is_hazardous { return }
+  @is_hazardous = true
+  @history.push(Event { day: today, text: "Marked as a hazard" })
+}
+
+pub data RequestIndexes { open_spot: store.Index<Text> }
+
+pub RequestIndexes is store.Indexes<Int, Request> {
+  fn add_keys(edit self, _id: Int, request: Request) { @open_spot.add_unique(request.spot.key()) }
+}
+
+// What one person has told the utility about a patch.
+pub data Report { name: Text, made_on: Day, description: Note, phone: Phone }
+
+pub data ReportIndexes { reporter: store.Index<Text> }
+
+pub ReportIndexes is store.Indexes<(Int, Text), Private<Report>> {
+  fn add_keys(edit self, key: (Int, Text), _report: Private<Report>) { @reporter.add(key.1) }
+}

@@ -1,0 +1,33 @@
+// Reading requests.
+import server/backend { Now, User }
+import ../share/days { Day }
+import ../share/progress { Summary }
+import ./access
+import ./records { Event }
+import ./state { State }
+
+pub data ShownReport { name: Text, made_on: Day, description: Text, phone: Text }
+
+pub data Details { summary: Summary, reports: List<ShownReport>, history: List<Event> }
+
+// Gives the newest first.
+export query mine(user: User, now: Now, db: State) -> List<Summary> {
+  today = db.policy.today(now)
+  access.own_request_ids(db, user)
+    .reversed()
+    .map(id => db.summary(id, access.request(db, user, id), today))
+}
+
+export query details(user: User, now: Now, db: State, id: Int) -> Details {
+  request = access.request(db, user, id)
+  Details {
+    summary: db.summary(id, request, db.policy.today(now)),
+    reports: access.reports(db, user, id).map(it => ShownReport {
+      name: it.name,
+      made_on: it.made_on,
+      description: it.description,
+      phone: it.phone,
+    }),
+    history: request.history,
+  }
+}

@@ -1,0 +1,36 @@
+// The tests that `State.rules` makes of every change, whichever mutation it comes from.
+import ./records { Request }
+import ./state { State }
+
+// ## Who made the change
+
+pub fn only_own_name(before: State, after: State, user_id: Str) -> Bool {
+  after.names.all_changes(before.names, (id, _, _) => id == user_id)
+}
+
+pub fn only_own_reports(before: State, after: State, user_id: Str) -> Bool {
+  after.reports.all_changes(before.reports, (key, _, _) => key.1 == user_id)
+    and after.requests.all_changes(before.requests, (id, _, _) => after.reports.has((id, user_id)))
+}
+
+// ## The record
+
+pub fn history_only_grows(before: State, after: State) -> Bool {
+  each_edit(before, after, (was, now) => {
+    was.history.size <= now.history.size and now.history[..was.history.size] == was.history[..]
+  })
+}
+
+pub fn clock_runs_on(before: State, after: State) -> Bool {
+  each_edit(before, after, (was, now) => {
+    now.reported_on <= was.reported_on and now.max_wait <= was.max_wait
+  })
+}
+
+// Tests each request that the change has edited, as it was and as it is now. A deletion fails.
+fn each_edit(before: State, after: State, rule: fn(Request, Request) -> Bool) -> Bool {
+  after.requests.all_changes(before.requests, (_, old_row, new_row) => {
+    was = old_row else return true
+    new_row is some(now) and rule(was, now)
+  })
+}
