@@ -3,7 +3,7 @@
 import calls
 import server/backend { User }
 import server/private_rows { Private }
-import ./records { Report, Request }
+import ./records { Dig, Note, Report, Request }
 import ./roles { Role }
 import ./state { State }
 
@@ -44,4 +44,26 @@ pub fn read_report(user: User, stored: Private<Report>) -> Report? {
 
   if stored.owner != user.id and not coordinates(user.role) { return none }
   copy (try stored.read(private_rows.read_as(stored.owner)))
+}
+
+// ## Digs
+
+// The owner of every dig's notes.
+pub const the_utility = "utility"
+
+pub fn check_works_here(user: User) {
+  if not works_here(user.role) { fail calls.forbidden("That's only for the utility's staff.") }
+}
+
+pub fn dig(db: State, user: User, id: Int) -> Dig {
+  check_works_here(user)
+  db.digs.get(id) else fail calls.not_found("There's no dig with that number.")
+}
+
+pub fn dig_notes(db: State, user: User, id: Int) -> Note {
+  claim if succeeds { user.role >= Role.crew.rank() }
+
+  check_works_here(user)
+  stored = db.dig_notes.get(id) else return ""
+  copy (stored.read(private_rows.read_as(the_utility)) else panic("the utility owns all notes"))
 }

@@ -2,8 +2,11 @@ import server/access_test { Customer }
 import server/scenarios { anonymous }
 import server/two_worlds
 import ./account { joined, signed_in }
+import ./digs { Plan }
+import ./helpers { crew, elm_dig, on_elm, report }
 import ./main { play }
 import ./people { invited }
+import ./reports
 
 // This fails if a user can see or change what's another's, or use what's only for staff. It finds
 // each export by itself.
@@ -30,11 +33,42 @@ test "only staff can tell what a member's email address is" with scenarios {
   })
 }
 
+test "a resident can't tell what a dig's notes say, or which crew it has" with scenarios {
+  set_time_limit(5m)
+  two_worlds.run(play, worlds => {
+    (ann, dan, plan) = (joined("ann"), crew(), elm_dig("03-08", "03-10"))
+    _ = report(ann, on_elm(14))
+    _ = worlds.secretly_either(
+      owner: dan,
+      outsiders: [ann, anonymous()],
+      () => dan.post_call(Server.digs.add(plan)),
+      () => dan.post_call(Server.digs.add(Plan { ..plan, crew: "Crew B", notes: "Lead pipe" })),
+    )
+  })
+}
+
+test "neither a neighbor nor a crew can tell what a resident wrote" with scenarios {
+  set_time_limit(5m)
+  two_worlds.run(play, worlds => {
+    (ann, bo, dan) = (joined("ann"), joined("bo"), crew())
+    _ = report(bo, on_elm(14))
+    _ = dan.send(Server.digs.add(elm_dig("03-08", "03-10")))
+    _ = worlds.secretly_either(
+      owner: ann,
+      outsiders: [bo, dan, anonymous()],
+      () => ann.post_call(Server.reports.add(on_elm(14), false, "Away till May", "555-0111")),
+      () => ann.post_call(Server.reports.add(on_elm(14), false, "Home all day", "555-0122")),
+    )
+  })
+}
+
 // List what a lower role may use after `except`, so that a route that's added later is refused too.
 const only_for_admins = """
   /_calls/people/* except /_calls/people/list /_calls/people/invite /_calls/people/withdraw
   /_calls/people/set_disabled
   """
+
+const only_for_coordinators = "/_calls/people/*"
 
 // This is called for each of two users, on one server. If the test can't make an export work, it
 // prints a line to add here, and a release waits for that.
@@ -43,11 +77,17 @@ fn set_up_users(name: Str) -> Customer {
   expect signed_out.post("/_calls/sign_out", "").status() == 204
   ((clerk, _), (leaver, leaver_id)) =
     (invited("clerk-{name}", :coordinator), invited("left-{name}", :coordinator))
+  (digger, _) = invited("digger-{name}", :crew)
+  _ = digger.send(Server.digs.add(elm_dig("03-08", "03-10")))
   Customer {
     people: [user],
-    staff: [copy admin, copy clerk],  // They may see every user's data.
-    staff_only: ["/_calls/people/*"],
-    refused: [(signed_out, "/_calls/account/me"), (clerk, only_for_admins)],
+    staff: [copy admin, copy clerk, copy digger],  // They may see every user's data.
+    staff_only: ["/_calls/people/*", "/_calls/digs/*"],
+    refused: [
+      (signed_out, "/_calls/account/me"),
+      (clerk, only_for_admins),
+      (digger, only_for_coordinators),
+    ],
     leavers: [(leaver, admin.new_call(Server.people.set_disabled(leaver_id, true)))],
   }
 }

@@ -2,8 +2,10 @@
 import time
 import server/scenarios { TestClient }
 import ../share/days { Day }
-import ../share/places { HouseNumber, Spot, Surface }
+import ../share/places { HouseNumber, Spot, Stretch, Surface }
 import ../share/progress { Summary }
+import ./digs { Plan }
+import ./people { invited }
 import ./reports
 import ./requests
 
@@ -24,4 +26,18 @@ pub fn report(resident: TestClient, spot: Spot, is_hazardous: Bool = false) -> I
 
 pub fn summary(person: TestClient, id: Int) -> Summary {
   person.send(Server.requests.details(id)).summary
+}
+
+pub fn crew() -> TestClient { invited("dan", :crew).0 }
+
+// A dig past numbers 10 to 20, with the street spelled differently from `on_elm`.
+pub fn elm_dig(start: Str, end: Str) -> Plan {
+  Plan {
+    stretch: Stretch { street: "Elm St.", first_house: 10, last_house: 20, side: :both },
+    work: :water_main,
+    starts_on: date(start),
+    ends_on: date(end),
+    crew: "Crew A",
+    notes: "Gate code 4471",
+  }
 }

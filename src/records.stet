@@ -3,8 +3,8 @@ import tzdata
 import server/private_rows { Private }
 import server/store
 import ../share/days { Day }
-import ../share/holds { MaxWait, SettlingDays }
-import ../share/places { Spot, Surface }
+import ../share/holds { DigDates, MaxWait, SettlingDays, Work }
+import ../share/places { Spot, Stretch, Surface }
 
 // A form shows the message that follows each `where`.
 pub type Name = Text
@@ -66,4 +66,28 @@ pub data ReportIndexes { reporter: store.Index<Text> }
 
 pub ReportIndexes is store.Indexes<(Int, Text), Private<Report>> {
   fn add_keys(edit self, key: (Int, Text), _report: Private<Report>) { @reporter.add(key.1) }
+}
+
+// `end` is its last day, and `changed_by` is a user's id. Its notes are in a table of their own.
+pub data Dig {
+  stretch: Stretch,
+  work: Work,
+  start: Day,
+  end: Day,
+  crew: Name,
+  changed_by: Text,
+  is_canceled: Bool = false,
+} where start <= end
+
+pub fn Dig.dates(self, id: Int) -> DigDates {
+  DigDates { id, work: @work, start: @start, end: @end }
+}
+
+pub data DigIndexes { street: store.Index<Text>, end: store.Index<Int> }
+
+pub DigIndexes is store.Indexes<Int, Dig> {
+  fn add_keys(edit self, _id: Int, dig: Dig) {
+    @street.add(places.street_key(dig.stretch.street))
+    @end.add(dig.end)
+  }
 }

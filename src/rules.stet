@@ -13,6 +13,11 @@ pub fn only_own_reports(before: State, after: State, user_id: Str) -> Bool {
     and after.requests.all_changes(before.requests, (id, _, _) => after.reports.has((id, user_id)))
 }
 
+pub fn leaves_digs_alone(before: State, after: State) -> Bool {
+  after.digs.all_changes(before.digs, (_, _, _) => false)
+    and after.dig_notes.all_changes(before.dig_notes, (_, _, _) => false)
+}
+
 // ## The record
 
 pub fn history_only_grows(before: State, after: State) -> Bool {

@@ -5,11 +5,13 @@ import server/private_rows { Private }
 import server/saved_state
 import server/store
 import ../share/days { Day }
-import ../share/holds { Facts }
+import ../share/holds { DigDates, Facts }
 import ../share/places { Spot }
 import ../share/progress { Summary }
 import ./access
-import ./records { Name, Policy, Report, ReportIndexes, Request, RequestIndexes }
+import ./records {
+  Dig, DigIndexes, Name, Note, Policy, Report, ReportIndexes, Request, RequestIndexes,
+}
 import ./roles { Role }
 import ./rules
 
@@ -22,8 +24,12 @@ pub type State {
   pub reports: store.Table<(Int, Text), Private<Report>, store.InMemory, ReportIndexes> =
     store.Table(),
 
-  // Requests are numbered, so that people can quote one over the phone.
+  pub digs: store.Table<Int, Dig, store.InMemory, DigIndexes> = store.Table(),
+  pub dig_notes: store.Table<Int, Private<Note>> = store.Table(),  // by the dig's id
+
+  // Requests and digs are numbered, so that people can quote one over the phone.
   pub last_request_id: Int = 1000,
+  pub last_dig_id: Int = 0,
 }
 
 pub State is store.Tables
@@ -49,7 +55,17 @@ pub State is saved_state.Stored {
   // nothing is saved.
   fn rules(before: State, after: State, edit tx: saved_state.Tx) {
     // A new table won't compile until it's listed here, as a reminder to give it a rule.
-    State { names: _, policy: _, requests: _, reports: _, last_request_id: _ } = after
+    State {
+      names: _,
+      policy: _,
+      requests: _,
+      reports: _,
+      digs: _,
+      dig_notes: _,
+      last_request_id: _,
+      last_dig_id: _,
+    } = after
+
     is_coordinator = access.coordinates(tx.role)
 
     may_name = is_coordinator or rules.only_own_name(before, after, tx.user_id)
@@ -58,6 +74,10 @@ pub State is saved_state.Stored {
     is_theirs = is_coordinator or rules.only_own_reports(before, after, tx.user_id)
     kept_reports = tx.keeps_rule("a resident changes only what they've reported", is_theirs)
     proved require kept_reports
+
+    may_plan = access.works_here(tx.role) or rules.leaves_digs_alone(before, after)
+    kept_digs = tx.keeps_rule("no resident changes a dig", may_plan)
+    proved require kept_digs
 
     may_set_waits = is_coordinator or after.policy == before.policy
     kept_policy = tx.keeps_rule("only a coordinator sets the waits", may_set_waits)
@@ -76,14 +96,31 @@ pub fn State.open_request_at(self, spot: Spot) -> Int? {
   @requests.find(it => it.open_spot, spot.key())?.0
 }
 
+// The digs that cover a spot, apart from those that were canceled or ended before the day `since`.
+pub fn State.digs_at(self, spot: Spot, since: Int) -> List<DigDates> {
+  claim every id: Int {
+    if @digs.row(id) is some(dig) and dig.stretch.covers(spot) and not dig.is_canceled {
+      dig.end < since or result.has(dig.dates(id))
+    }
+  }
+
+  on_street = @digs.all_with_key(it => it.street, places.street_key(spot.street)).to_list()
+  on_street
+    .filter(
+      ((_, dig)) => dig.stretch.has_house(spot.house) and not dig.is_canceled and dig.end >= since
+    )
+    .map(((id, dig)) => dig.dates(id))
+}
+
 // A shorter maximum wait applies at once, but a longer one doesn't undo what was promised.
 pub fn State.facts(self, request: Request) -> Facts {
+  settling_days = @policy.settling_days(request.spot.surface)
   Facts {
     reported_on: request.reported_on,
     max_wait: min(request.max_wait, @policy.max_wait),
-    settling_days: @policy.settling_days(request.spot.surface),
+    settling_days,
     is_hazardous: request.is_hazardous,
-    digs: [],
+    digs: @digs_at(request.spot, request.reported_on - settling_days),
   }
 }
 

@@ -1,18 +1,20 @@
 // These tests break each rule in `State.rules` on purpose. The mutations never do, so nothing else
 // would notice if a rule were weakened or removed.
+import ../share/places { Stretch }
 import ./helpers { on_elm }
-import ./records { Event }
+import ./records { Dig, Event }
 
 fn report_by(name: Str) -> Private<Report> {
   Private(name, Report { name, made_on: 4, description: "", phone: "" })
 }
 
-// Ann has reported request 1.
+// Ann has reported request 1. A dig holds it until day 30, and its deadline is day 64.
 fn sample_state() -> State {
   var db = State {}
   history: List<Event> = [Event { day: 4, text: "Reported" }]
   db.requests.insert(1, Request { spot: on_elm(14), reported_on: 4, max_wait: 60, history })
   db.reports.insert((1, "ann"), report_by("ann"))
+  db.digs.insert(1, elm_dig())
   db
 }
 
@@ -46,6 +48,17 @@ test "only a coordinator or a reporter changes a request" {
   expect may_edit("ann", :resident, request => request.mark_hazardous(5))
   expect may_edit("cora", :coordinator, request => request.mark_hazardous(5))
   expect not may_edit("bo", :crew, request => request.mark_hazardous(5))
+}
+
+fn elm_dig() -> Dig {
+  stretch = Stretch { street: "Elm St", first_house: 10, last_house: 20, side: :both }
+  Dig { stretch, work: :valve, start: 6, end: 8, crew: "Crew A", changed_by: "dan" }
+}
+
+test "no resident changes a dig" {
+  expect is_allowed("dan", :crew, db => db.digs.put(2, elm_dig()))
+  expect not is_allowed("ann", :resident, db => db.digs.remove(1))
+  expect not is_allowed("ann", :resident, db => db.dig_notes.put(1, Private("ann", "Hello")))
 }
 
 test "only a coordinator sets the waits" {

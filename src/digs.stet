@@ -1,0 +1,121 @@
+// The crews' planned digs.
+import calls { Edit, Seen }
+import time
+import server/backend { Now, User }
+import server/private_rows { Private }
+import ../share/days { Day }
+import ../share/holds { Work }
+import ../share/places { Stretch }
+import ./access
+import ./account
+import ./records { Dig, Name, Note }
+import ./state { State }
+
+// What a crew fills in.
+pub data Plan {
+  stretch: Stretch,
+  work: Work,
+  starts_on: time.Date,
+  ends_on: time.Date,
+  crew: Name,
+  notes: Note,
+}
+
+pub data ListedDig { key id: Int, plan: Plan, is_canceled: Bool, changed_by: Text }
+
+// No soil takes longer to settle, so an older dig holds nothing.
+const days_listed = 180
+
+fn listed(db: State, user: User, id: Int) -> ListedDig {
+  dig = access.dig(db, user, id)
+  plan = Plan {
+    stretch: dig.stretch,
+    work: dig.work,
+    starts_on: days.date(dig.start),
+    ends_on: days.date(dig.end),
+    crew: dig.crew,
+    notes: access.dig_notes(db, user, id),
+  }
+
+  ListedDig {
+    id,
+    plan,
+    is_canceled: dig.is_canceled,
+    changed_by: account.name_of(db, dig.changed_by),
+  }
+}
+
+export query list(user: User, now: Now, db: State) -> List<ListedDig> {
+  access.check_works_here(user)
+  since = db.policy.today(now) - days_listed
+  db.digs.all_by(it => it.end).from(since).keys().map(id => listed(db, user, id))
+}
+
+export query one(user: User, db: State, id: Int) -> ListedDig { listed(db, user, id) }
+
+// Returns the dig's number.
+export mutation add(user: User, now: Now, edit db: State, plan: Plan) -> Int {
+  access.check_works_here(user)
+  check_plan(plan, db.policy.today(now))
+  id = db.last_dig_id + 1
+  db.last_dig_id = id
+  save(edit db, user, id, plan)
+  id
+}
+
+export mutation change(user: User, now: Now, edit db: State, id: Int, plan: Edit<Plan>) -> Plan {
+  saved = listed(db, user, id)
+  if saved.is_canceled {
+    fail calls.invalid("This dig has been canceled, so it can't be changed.")
+  }
+
+  new_plan = plan.over(saved.plan)
+  check_plan(new_plan, db.policy.today(now))
+  save(edit db, user, id, new_plan)
+  new_plan
+}
+
+export mutation cancel(user: User, edit db: State, seen: Seen<ListedDig>) {
+  id = seen.value.id
+  dig = access.dig(db, user, id)
+  seen.check_unchanged(listed(db, user, id))
+  db.digs.put(id, Dig { ..dig, is_canceled: true, changed_by: user.id })
+}
+
+fn save(edit db: State, user: User, id: Int, plan: Plan) {
+  dig = Dig {
+    stretch: plan.stretch,
+    work: plan.work,
+    start: plan.starts_on.day_number(),
+    end: plan.ends_on.day_number(),
+    crew: plan.crew,
+    changed_by: user.id,
+  }
+
+  db.digs.put(id, dig)
+  db.dig_notes.put(id, Private(access.the_utility, plan.notes))
+}
+
+fn check_plan(plan: Plan, today: Day) {
+  stretch = plan.stretch
+  if stretch.last_house < stretch.first_house {
+    fail calls.invalid("The last house can't be lower than the first.", field: "stretch.last_house")
+  }
+
+  if stretch.last_house == stretch.first_house and not stretch.has_house(stretch.first_house) {
+    fail calls.invalid("That house is on the other side.", field: "stretch.side")
+  }
+
+  if plan.ends_on < plan.starts_on {
+    fail calls.invalid("A dig can't end before it starts.", field: "ends_on")
+  }
+
+  // A mistyped year would leave a dig holding nothing, and nobody would notice.
+  if plan.starts_on.day_number() < today - 5 * 365 or plan.ends_on.day_number() > today + 5 * 365 {
+    fail calls.invalid("Check the year. A dig has to be within five years of today.")
+  }
+
+  if plan.ends_on.day_number() < today - days_listed {
+    fail calls.invalid("Check the year. That's over {days_listed} days ago.", field: "ends_on")
+  }
+}

@@ -1,0 +1,79 @@
+import server/scenarios
+import ../share/places { Side }
+import ./account { joined }
+import ./helpers { crew, date, day, elm_dig, on_elm, report, summary }
+import ./main { play }
+
+with scenarios
+
+test "a dig holds just the requests that it covers, each for its own surface" {
+  play(() => {
+    ann = joined("ann")
+    spots = [on_elm(10), on_elm(20, :driveway), on_elm(14, :lawn), on_elm(15), on_elm(22)]
+    ids = spots.map(spot => report(ann, spot))
+    var plan = elm_dig("03-08", "03-10")
+    plan.stretch.side = :even
+    _ = crew().send(Server.digs.add(plan))
+    expect ids.map(id => summary(ann, id).earliest())
+      == ["04-01", "04-10", "03-25", "03-01", "03-01"].map(it => day(it))
+  })
+}
+
+test "a request's date follows a dig that's moved, and then canceled" {
+  play(() => {
+    (ann, dan) = (joined("ann"), crew())
+    id = report(ann, on_elm(14))
+    dig = dan.send(Server.digs.add(elm_dig("03-08", "03-10")))
+    _ = dan.send(
+      Server.digs.change(dig, Edit.of(elm_dig("03-08", "03-10"), elm_dig("03-15", "03-17")))
+    )
+    expect summary(ann, id).earliest() == day("04-08")
+    dan.send(Server.digs.cancel(Seen.of(dan.send(Server.digs.one(dig)))))
+    expect summary(ann, id).earliest() == day("03-01")
+    again = Edit.of(elm_dig("03-15", "03-17"), elm_dig("03-15", "03-18"))
+    expect dan.send(Server.digs.change(dig, again)) fails e and e.message.contains("canceled")
+  })
+}
+
+test "a dig counts only if its soil hadn't settled by the first report" {
+  play(() => {
+    (ann, dan) = (joined("ann"), crew())
+    _ = dan.send(Server.digs.add(elm_dig("02-01", "02-07")))
+    unsettled = dan.send(Server.digs.add(elm_dig("02-01", "02-08")))
+    expect summary(ann, report(ann, on_elm(14))).facts.digs.map(it => it.id) == [unsettled]
+  })
+}
+
+test "a dig isn't changed or canceled from a screen that's out of date" {
+  play(() => {
+    dan = crew()
+    id = dan.send(Server.digs.add(elm_dig("03-08", "03-10")))
+    seen = dan.send(Server.digs.one(id))
+    _ = dan.send(Server.digs.change(id, Edit.of(seen.plan, elm_dig("03-08", "03-11"))))
+    expect dan.send(Server.digs.cancel(Seen.of(seen))) fails e and e.code == "changed_elsewhere"
+    expect dan.send(Server.digs.change(id, Edit.of(seen.plan, seen.plan))) fails e
+      and e.code == "changed_elsewhere"
+  })
+}
+
+fn refusal(plan: Plan) -> Text {
+  check_plan(plan, day("03-01")) catch e { return e.message }
+  ""
+}
+
+fn past_houses(first_house: Int, last_house: Int, side: Side) -> Plan {
+  Plan {
+    ..elm_dig("03-08", "03-08"),
+    stretch: Stretch { street: "Elm St", first_house, last_house, side },
+  }
+}
+
+test "a plan that makes no sense is refused, with the reason" {
+  expect refusal(past_houses(12, 12, :even)) == ""
+  expect refusal(past_houses(12, 12, :odd)) == "That house is on the other side."
+  expect refusal(past_houses(12, 11, :both)) == "The last house can't be lower than the first."
+  expect refusal(elm_dig("03-08", "03-07")) == "A dig can't end before it starts."
+  mistyped = time.Date { ..date("03-08"), year: each(27, 2026, 2207) }
+  expect refusal(Plan { ..elm_dig("03-08", "03-08"), starts_on: mistyped, ends_on: mistyped })
+    .starts_with("Check the year.")
+}
