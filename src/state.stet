@@ -105,6 +105,10 @@ pub fn State.digs_at(self, spot: Spot, since: Int) -> List<DigDates> {
   }
 
   on_street = @digs.all_with_key(it => it.street, places.street_key(spot.street)).to_list()
+  prove every id: Int {
+    if @digs.row(id) is some(dig) and dig.stretch.covers(spot) { on_street.has((id, dig)) }
+  }
+
   on_street
     .filter(
       ((_, dig)) => dig.stretch.has_house(spot.house) and not dig.is_canceled and dig.end >= since
