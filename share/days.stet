@@ -17,5 +17,13 @@ pub fn short(day: Day) -> Text { "{month(day)} {date(day).day}" }
 pub fn medium(day: Day) -> Text { "{short(day)}, {date(day).year}" }
 pub fn long(day: Day) -> Text { "{weekday(day)}, {medium(day)}" }
 
+pub fn span(first: Day, last: Day) -> Text {
+  if first == last { return medium(first) }
+  start = if date(first).year == date(last).year { short(first) } else { medium(first) }
+  "{start} – {medium(last)}"
+}
+
+expect span(0, 0) == "Jan 1, 1970"
+expect span(364, 365) == "Dec 31, 1970 – Jan 1, 1971"
 expect long(0) == "Thu, Jan 1, 1970"
 expect long(20_878) == "Mon, Mar 1, 2027"

@@ -19,6 +19,8 @@ pub data Spot { house: HouseNumber, street: Street, surface: Surface }
 
 pub fn Spot.address(self) -> Text { "{@house} {unicode.trim(@street)}" }
 
+pub fn Spot.title(self) -> Text { "{@surface.label} at {@address()}" }
+
 // Two reports are of the same patch if they have the same key.
 pub fn Spot.key(self) -> Text { "{@house} {street_key(@street)} {@surface.name}" }
 

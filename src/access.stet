@@ -67,3 +67,14 @@ pub fn dig_notes(db: State, user: User, id: Int) -> Note {
   stored = db.dig_notes.get(id) else return ""
   copy (stored.read(private_rows.read_as(the_utility)) else panic("the utility owns all notes"))
 }
+
+// A resident isn't told which streets others have reported.
+pub fn known_streets(db: State, user: User) -> Set<Text> {
+  var streets = Set<Text>()
+  for row in db.digs.all() { _ = streets.add(row.value().stretch.street) }
+  if works_here(user.role) {
+    for row in db.requests.all_by(it => it.open_spot) { _ = streets.add(row.value().spot.street) }
+  }
+
+  streets
+}

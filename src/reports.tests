@@ -1,18 +1,30 @@
 import tasks
-import test_tabs
+import test_tabs { css }
 import server/scenarios { kill, move_clock, start }
 import ./account { joined }
-import ./helpers { day, on_elm, report, summary }
+import ./digs
+import ./helpers { crew, day, elm_dig, on_elm, report, summary }
 import ./main { play }
 import ./requests
 
-test "a resident reports a patch, and is given its number" with scenarios, test_tabs {
+test "a resident corrects a mistake, picks their street, and is shown the date"
+    with scenarios, test_tabs {
   play(() => {
+    _ = crew().send(Server.digs.add(elm_dig("03-08", "03-10")))
     tab = joined("ann").open_tab("/report")
-    tab.type("House number", "14")
-    tab.type("Street", "Elm Street")
+    tab.type("House number", "0")
+    tab.click("Lawn")
+    tab.type("What does it look like? (optional)", "Bare clay")
     tab.click("Send report")
-    expect tab.is_visible("That's request 1001.")
+    expect tab.is_visible("Enter a house number, such as 214.")
+    expect tab.is_visible("Enter a street, in up to 80 characters.")
+
+    tab.type("House number", "14")
+    tab.type("Street", "el")
+    tab.click(css("[role=option]", text: "Elm St."))
+    tab.click("Send report")
+    expect tab.address() == "/requests/1001" and tab.is_visible("Lawn at 14 Elm St.")
+    expect tab.is_visible("Thu, Mar 25, 2027 at the earliest") and tab.is_visible("Bare clay")
   })
 }
 

@@ -36,6 +36,7 @@ pub view Shell(children: view()) in Layout {
     <header>
       <a class="brand" href="/"><Icon name={icons.traffic_cone}/>"Sidewalk Return"</a>
       <nav>
+        <NavLink to="repairs"><Icon name={icons.house}/>"My repairs"</NavLink>
         <NavLink to="report"><Icon name={icons.map_pin_plus}/>"Report"</NavLink>
         if @me.coordinates {
           <NavLink to="people"><Icon name={icons.users}/>"People"</NavLink>

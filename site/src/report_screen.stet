@@ -1,30 +1,52 @@
 // Where a resident reports a patch.
-import widgets/toasts
-import ../../share/places { Surface }
+import editing { Draft }
+import router
+import ../../share/places { Spot }
 import ../../src/reports
 import ./layout { Field, Shell }
-
-view Home() at "/" in Shell { <a href="/report">"Report a patch"</a> }
+import ./place_fields { SpotFields }
 
 view ReportScreen() at "/report" in Shell {
+  var spot = Draft<Spot>.blank()
+
   <title>"Report a patch"</title>
-  <h1>"Report a patch"</h1>
+  <header>
+    <hgroup>
+      <h1>"Report a patch"</h1>
+      <p>
+        "Tell us what our repair left behind, and you'll see right away when it can be restored."
+      </p>
+    </hgroup>
+  </header>
   <form
     class="card form-card"
+    edits={edit @spot}
+    key={1}
     on.submit={
       id = await Server.reports.add(form)
       form.reset()
-      toasts.show("That's request {id}.")
+      router.push("/requests/{id}")
     }
   >
-    <Field label="House number" name="house" inputmode="numeric" required/>
-    <Field label="Street" name="street" required/>
-    <select name="surface" aria-label="Surface">
-      for surface in Surface.all { <option value={surface.name}>{surface.label}</option> }
-    </select>
-    <label><input type="checkbox" name="is_hazardous"/>"It's a hazard"</label>
-    <Field label="Description" name="description"/>
-    <Field label="Phone" name="phone" type="tel"/>
-    <button class="primary">"Send report"</button>
+    <SpotFields spot={edit @spot}/>
+    <ReportFields/>
+    <footer><button class="primary">"Send report"</button></footer>
   </form>
+}
+
+view ReportFields() {
+  <label>
+    "What does it look like? (optional)"
+    <textarea
+      name="description"
+      placeholder="Two slabs by the mailbox were replaced with loose asphalt."
+    ></textarea>
+  </label>
+  <div class="hazard-choice">
+    <label><input type="checkbox" name="is_hazardous"/>"It's a hazard"</label>
+    <small>
+      "Someone could trip or fall, or a wheelchair can't get past. A hazard never waits for other digs."
+    </small>
+  </div>
+  <Field label="Phone (optional)" name="phone" type="tel" autocomplete="tel"/>
 }

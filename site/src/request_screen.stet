@@ -1,0 +1,66 @@
+// One request: when it will be restored, why, and what has happened so far.
+import ../../share/days
+import ../../src/records { Event }
+import ../../src/requests { ShownReport }
+import ./badges { Badges }
+import ./layout { Shell }
+import ./wording
+
+view RequestScreen(id: Int) at "/requests/{id}" in Shell {
+  live details = await Server.requests.details(id)
+  live request = @details.summary
+
+  <title>{@request.spot.title()}</title>
+  <header>
+    <hgroup>
+      <h1>{@request.spot.title()}</h1>
+      <p>"Request {id}, first reported {days.medium(@request.facts.reported_on)}"</p>
+    </hgroup>
+  </header>
+  <div class="with-aside">
+    <div class="stack">
+      <div class="card stack answer answer-{@request.stage().name}">
+        <Badges request={@request}/>
+        <p class="headline">{wording.headline(@request)}</p>
+        <p class="reason">{wording.reason(@request)}</p>
+      </div>
+      <History events={@details.history}/>
+    </div>
+    <div class="stack">
+      <Reports reports={@details.reports}/>
+    </div>
+  </div>
+}
+
+view History(events: List<Event>) {
+  <div class="card stack">
+    <h2>"History"</h2>
+    <ol class="history">
+      for i, entry in events.reversed() key i {
+        <li>
+          <span class="muted">{days.medium(entry.day)}</span>
+          <div>
+            <p class="event">{entry.text}</p>
+            if not entry.note.is_blank() { <p class="muted written">{entry.note}</p> }
+          </div>
+        </li>
+      }
+    </ol>
+  </div>
+}
+
+view Reports(reports: List<ShownReport>) {
+  <div class="card stack">
+    <h2>"Reported by"</h2>
+    for i, report in reports key i {
+      <div class="report">
+        <strong>{report.name}</strong>
+        <p class="muted">
+          {days.medium(report.made_on)}
+          if not report.phone.is_blank() { " · {report.phone}" }
+        </p>
+        <p class="written">{report.description}</p>
+      </div>
+    }
+  </div>
+}

@@ -1,0 +1,81 @@
+// What a resident is shown.
+import test_tabs { css }
+import server/scenarios { becomes_true, move_clock }
+import ./account { joined, signed_in }
+import ./digs
+import ./helpers { crew, elm_dig, on_elm, report }
+import ./main { play }
+
+with scenarios, test_tabs
+
+test "a resident's list gives each repair's date and reason, newest first" {
+  play(() => {
+    ann = joined("ann")
+    tab = ann.open_tab("/")
+    expect tab.address() == "/repairs" and tab.count(css(".empty")) == 1
+    _ = (
+      report(ann, on_elm(14)),
+      report(ann, on_elm(16), is_hazardous: true),
+      report(ann, on_elm(99, :lawn)),
+    )
+    _ = report(joined("bo"), on_elm(12))
+    _ = crew().send(Server.digs.add(elm_dig("03-08", "03-10")))
+    expect becomes_true(5s, () => tab.is_visible("Waiting for a dig"))
+    expect tab.texts(css("h2"))
+      == ["Lawn at 99 Elm Street", "Sidewalk at 16 Elm Street", "Sidewalk at 14 Elm Street"]
+    expect tab.texts(css(".headline")) == [
+      "As soon as we can book it",
+      "As soon as we can book it",
+      "Thu, Apr 1, 2027 at the earliest",
+    ]
+    expect tab.texts(css(".reason")) == [
+      "No dig is holding this up.",
+      "This is marked as a hazard, so it doesn't wait for any dig.",
+      "Water main work at this address is planned for Mar 8 – Mar 10, 2027. A repair made sooner would be dug up again, and afterward the soil needs 21 days to settle.",
+    ]
+  })
+}
+
+// Moves the clock on, and returns the badges and the reason that Ann then sees.
+fn shown_after(day_count: Int) -> List<Text> {
+  move_clock(24h * day_count)
+  signed_in("ann").open_tab("/requests/1001").texts(css(".answer .badge, .reason"))
+}
+
+test "the reason follows the dig as the days pass" {
+  play(() => {
+    _ = report(joined("ann"), on_elm(14))
+    _ = crew().send(Server.digs.add(elm_dig("03-08", "03-10")))
+    expect shown_after(9)[1]
+      .starts_with("Water main work at this address is under way until Mar 10.")
+    expect shown_after(21) == [
+      "Soil settling",
+      "Water main work at this address ended on Mar 10. The soil needs 21 days to settle, or the repair would sink.",
+    ]
+    expect shown_after(1) == ["Ready to book", "No dig is holding this up."]
+  })
+}
+
+// Ninety days from March 1 is Sunday, May 30.
+test "one dig after another can't hold a request past its maximum wait" {
+  play(() => {
+    (_, dan) = (report(joined("ann"), on_elm(14)), crew())
+    for month in ["03", "04", "05", "06"] {
+      _ = dan.send(Server.digs.add(elm_dig("{month}-20", "{month}-22")))
+    }
+
+    expect shown_after(87)[1].ends_with("for more than 90 days from its first report.")
+    expect shown_after(1)
+      == ["Ready to book", "The longest wait is over, so no dig can hold this up any more."]
+    expect shown_after(1)[1] == "Overdue"
+  })
+}
+
+test "a stranger isn't shown a request" {
+  play(() => {
+    id = report(joined("ann"), on_elm(14))
+    for stranger in [joined("bo"), crew()] {
+      expect stranger.open_tab("/requests/{id}").is_visible("You have no request with that number.")
+    }
+  })
+}
