@@ -10,6 +10,10 @@ import ./state { State }
 pub fn works_here(rank: Int) -> Bool { rank >= Role.crew.rank() }
 pub fn coordinates(rank: Int) -> Bool { rank >= Role.coordinator.rank() }
 
+pub fn check_coordinates(user: User) {
+  if not coordinates(user.role) { fail calls.forbidden("That's only for a coordinator.") }
+}
+
 // ## Requests
 
 // Anyone who may not see the request gets the same answer as if there were none.

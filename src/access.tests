@@ -3,10 +3,11 @@ import server/scenarios { anonymous }
 import server/two_worlds
 import ./account { joined, signed_in }
 import ./digs { Plan }
-import ./helpers { crew, elm_dig, on_elm, report }
+import ./helpers { book_for, crew, elm_dig, on_elm, report }
 import ./main { play }
 import ./people { invited }
 import ./reports
+import ../share/places
 
 // This fails if a user can see or change what's another's, or use what's only for staff. It finds
 // each export by itself.
@@ -69,7 +70,7 @@ const only_for_admins = """
   /_calls/people/set_disabled
   """
 
-const only_for_coordinators = "/_calls/people/*"
+const only_for_coordinators = "/_calls/people/* /_calls/scheduling/*"
 
 // This is called for each of two users, on one server. If the test can't make an export work, it
 // prints a line to add here, and a release waits for that.
@@ -80,10 +81,12 @@ fn set_up_users(name: Str) -> Customer {
     (invited("clerk-{name}", :coordinator), invited("left-{name}", :coordinator))
   (digger, _) = invited("digger-{name}", :crew)
   _ = digger.send(Server.digs.add(elm_dig("03-08", "03-10")))
+  id = report(user, places.Spot { ..on_elm(14), street: "{name} Road" })
+  book_for(clerk, id, "03-01")
   Customer {
     people: [user],
     staff: [copy admin, copy clerk, copy digger],  // They may see every user's data.
-    staff_only: ["/_calls/people/*", "/_calls/digs/*"],
+    staff_only: ["/_calls/people/*", "/_calls/digs/*", "/_calls/scheduling/*"],
     refused: [
       (signed_out, "/_calls/account/me"),
       (clerk, only_for_admins),

@@ -1,4 +1,5 @@
 // What the scenes share. Each scene starts on Monday, March 1, 2027.
+import calls { Seen }
 import time
 import server/scenarios { TestClient }
 import ../share/days { Day }
@@ -8,6 +9,7 @@ import ./digs { Plan }
 import ./people { invited }
 import ./reports
 import ./requests
+import ./scheduling
 
 // Reads a date in 2027, such as "03-15".
 pub fn date(month_and_day: Str) -> time.Date {
@@ -28,6 +30,7 @@ pub fn summary(person: TestClient, id: Int) -> Summary {
   person.send(Server.requests.details(id)).summary
 }
 
+pub fn coordinator() -> TestClient { invited("cora", :coordinator).0 }
 pub fn crew() -> TestClient { invited("dan", :crew).0 }
 
 // A dig past numbers 10 to 20, with the street spelled differently from `on_elm`.
@@ -40,4 +43,9 @@ pub fn elm_dig(start: Str, end: Str) -> Plan {
     crew: "Crew A",
     notes: "Gate code 4471",
   }
+}
+
+// Books from a screen that's up to date.
+pub fn book_for(person: TestClient, id: Int, month_and_day: Str, note: Str = "") {
+  person.send(Server.scheduling.book(Seen.of(summary(person, id)), date(month_and_day), note))
 }

@@ -2,6 +2,7 @@
 import tzdata
 import server/private_rows { Private }
 import server/store
+import ../share/bookings { Booking }
 import ../share/days { Day }
 import ../share/holds { DigDates, MaxWait, SettlingDays, Work }
 import ../share/places { Spot, Stretch, Surface }
@@ -11,6 +12,10 @@ pub type Name = Text
   where not it.is_blank() and it.char_count() <= 100, "Enter a name of up to 100 characters."
 
 pub type Note = Text where it.char_count() <= 2_000, "Keep this to 2,000 characters."
+
+pub type Reason = Text
+  where not it.is_blank() and it.char_count() <= 2_000, "Give a reason, in up to 2,000 characters."
+
 pub type Phone = Text where it.char_count() <= 40, "Keep this to 40 characters."
 
 pub data Policy {
@@ -41,16 +46,21 @@ pub data Request {
   reported_on: Day,
   max_wait: MaxWait,
   is_hazardous: Bool = false,
+  booking: Booking? = none,
   history: List<Event> = [],
 }
 
 // Everyone who has reported the request can read its events.
 pub data Event { day: Day, text: Text, note: Text = "" }
 
+pub fn Request.record(edit self, day: Day, text: Str, note: Str = "") {
+  @history.push(Event { day, text, note })
+}
+
 pub fn Request.mark_hazardous(edit self, today: Day) {
   if @is_hazardous { return }
   @is_hazardous = true
-  @history.push(Event { day: today, text: "Marked as a hazard" })
+  @record(today, "Marked as a hazard")
 }
 
 pub data RequestIndexes { open_spot: store.Index<Text> }

@@ -1,9 +1,10 @@
 // Reading requests.
+import calls { Seen }
 import server/backend { Now, User }
 import ../share/days { Day }
 import ../share/progress { Summary }
 import ./access
-import ./records { Event }
+import ./records { Event, Request }
 import ./state { State }
 
 pub data ShownReport { name: Text, made_on: Day, description: Text, phone: Text }
@@ -30,4 +31,19 @@ export query details(user: User, now: Now, db: State, id: Int) -> Details {
     }),
     history: request.history,
   }
+}
+
+// Returns the request that the user is deciding on, unless their screen is out of date.
+pub fn as_seen(db: State, user: User, seen: Seen<Summary>, today: Day) -> Request {
+  request = access.request(db, user, seen.value.id)
+  current = db.summary(seen.value.id, request, today)
+  news = if current.facts.digs == seen.value.facts.digs {
+    "This request has just changed."
+  } else {
+    "A crew has just changed the digs at this address."
+  }
+
+  message = "{news} Nothing was saved, so look it over and confirm again."
+  seen.check_unchanged(current, message: message)
+  request
 }

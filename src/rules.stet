@@ -1,4 +1,5 @@
 // The tests that `State.rules` makes of every change, whichever mutation it comes from.
+import ../share/bookings { Booking }
 import ./records { Request }
 import ./state { State }
 
@@ -16,6 +17,33 @@ pub fn only_own_reports(before: State, after: State, user_id: Str) -> Bool {
 pub fn leaves_digs_alone(before: State, after: State) -> Bool {
   after.digs.all_changes(before.digs, (_, _, _) => false)
     and after.dig_notes.all_changes(before.dig_notes, (_, _, _) => false)
+}
+
+// ## Bookings
+
+pub fn books_nothing(before: State, after: State) -> Bool {
+  each_new_booking(before, after, (_, _) => false)
+}
+
+pub fn bookings_are_current(before: State, after: State) -> Bool {
+  each_new_booking(before, after, (request, booking) => booking.basis == after.facts(request))
+}
+
+pub fn booked_days_are_sensible(before: State, after: State) -> Bool {
+  each_new_booking(before, after, (_, booking) => {
+    Booking { day, basis, note } = booking
+    is_held = basis.hold() is some(hold) and day < hold.until
+    not is_held and (day <= basis.deadline() or not note.is_blank())
+  })
+}
+
+// Tests each booking that the change has made or altered.
+fn each_new_booking(before: State, after: State, rule: fn(Request, Booking) -> Bool) -> Bool {
+  after.requests.all_changes(before.requests, (_, old_row, new_row) => {
+    request = new_row else return true
+    booking = request.booking else return true
+    old_row?.booking == request.booking or rule(request, booking)
+  })
 }
 
 // ## The record

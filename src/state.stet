@@ -89,6 +89,18 @@ pub State is saved_state.Stored {
 
     kept_clock = tx.keeps_rule("nothing restarts the clock", rules.clock_runs_on(before, after))
     proved require kept_clock
+
+    may_book = is_coordinator or rules.books_nothing(before, after)
+    kept_booker = tx.keeps_rule("only a coordinator books a repair", may_book)
+    proved require kept_booker
+
+    is_current = rules.bookings_are_current(before, after)
+    kept_basis = tx.keeps_rule("a booking allows for every dig at its address", is_current)
+    proved require kept_basis
+
+    is_sensible = rules.booked_days_are_sensible(before, after)
+    kept_days = tx.keeps_rule("a booking isn't early, or late with no reason", is_sensible)
+    proved require kept_days
   }
 }
 
@@ -129,5 +141,12 @@ pub fn State.facts(self, request: Request) -> Facts {
 }
 
 pub fn State.summary(self, id: Int, request: Request, today: Day) -> Summary {
-  Summary { id, spot: request.spot, facts: @facts(request), today }
+  Summary {
+    id,
+    revision: request.history.size,
+    spot: request.spot,
+    facts: @facts(request),
+    booking: request.booking,
+    today,
+  }
 }

@@ -1,5 +1,6 @@
 // These tests break each rule in `State.rules` on purpose. The mutations never do, so nothing else
 // would notice if a rule were weakened or removed.
+import ../share/bookings { Booking }
 import ../share/places { Stretch }
 import ./helpers { on_elm }
 import ./records { Dig, Event }
@@ -79,4 +80,25 @@ test "nothing restarts a request's clock" {
 test "a request's history is never rewritten" {
   expect not may_edit("cora", :admin, request => request.history.clear())
   expect not may_edit("cora", :admin, request => { request.history[0].day = 5 })
+}
+
+fn may_book(role: Role, day: Day, note: Str = "", knows_of_dig: Bool = true) -> Bool {
+  may_edit("ann", role, request => {
+    var basis = sample_state().facts(request)
+    if not knows_of_dig { basis.digs.clear() }
+    request.booking = Booking { day, basis, note }
+  })
+}
+
+test "only a coordinator books a repair" {
+  expect may_book(:coordinator, 30) and not may_book(:crew, 30)
+}
+
+test "a booking allows for every dig at its address" {
+  expect not may_book(:coordinator, 30, knows_of_dig: false)
+}
+
+test "a booking isn't early, or late with no reason" {
+  expect not may_book(:coordinator, each(29, 65))
+  expect may_book(:coordinator, 64) and may_book(:coordinator, 65, note: "Frost")
 }

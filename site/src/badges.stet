@@ -3,8 +3,10 @@ import icons { Icon }
 import ../../share/progress { Stage, Summary }
 
 table tone(stage: Stage) -> Literal {
-  :ready             => "primary"
-  :held or :settling => "held"
+  :ready                      => "primary"
+  :held or :settling          => "held"
+  :booked                     => "success"
+  :to_confirm or :date_passed => "warning"
 }
 
 pub view Badges(request: Summary) {

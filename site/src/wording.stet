@@ -1,18 +1,28 @@
 // What a resident is told about their request.
-import ../../share/days
+import ../../share/bookings { Doubt }
+import ../../share/days { Day }
 import ../../share/holds { DigDates, Hold }
 import ../../share/progress { Summary }
 
 // The answer to "when?".
 pub fn headline(request: Summary) -> Text {
+  day = days.long(request.booking?.day else request.earliest())
   match request.stage() {
-    :held | :settling => "{days.long(request.earliest())} at the earliest"
+    :held | :settling => "{day} at the earliest"
+    :booked => day
+    :to_confirm => "{day} is being checked again"
+    :date_passed => "It was booked for {day}"
     :ready => "As soon as we can book it"
   }
 }
 
 // The answer to "why?".
 pub fn reason(request: Summary) -> Text {
+  if request.stage() is :date_passed {
+    return "We're checking whether the work was done. If it wasn't, you'll get a new date."
+  }
+
+  if request.doubt() is some(doubt) { return doubt_reason(doubt, request.today) }
   if request.facts.is_hazardous {
     return "This is marked as a hazard, so it doesn't wait for any dig."
   }
@@ -23,6 +33,17 @@ pub fn reason(request: Summary) -> Text {
   }
 
   "No dig is holding this up."
+}
+
+fn doubt_reason(doubt: Doubt, today: Day) -> Text {
+  match doubt {
+    :new_dig(dig) => "{dig.work.label} at this address {timing(dig, today)}. We learned that after booking, so the date has to be confirmed again."
+    :now_hazardous =>
+      "This has been marked as a hazard since we booked it, so we're looking for an earlier date."
+    :held_longer =>
+      "The repair now has to wait longer for a dig and its settling, so it needs a new date."
+    :due_sooner => "Its deadline is now earlier, so we're looking for an earlier date."
+  }
 }
 
 fn hold_reason(request: Summary, hold: Hold) -> Text {
@@ -39,7 +60,7 @@ fn hold_reason(request: Summary, hold: Hold) -> Text {
   }
 }
 
-fn timing(dig: DigDates, today: days.Day) -> Text {
+fn timing(dig: DigDates, today: Day) -> Text {
   if dig.end < today { return "ended on {days.short(dig.end)}" }
   if dig.start <= today { return "is under way until {days.short(dig.end)}" }
   "is planned for {days.span(dig.start, dig.end)}"

@@ -1,0 +1,61 @@
+// Which days a repair may be booked for, and when a booking has to be confirmed again.
+import ./days { Day }
+import ./holds { DigDates, Facts }
+
+// `basis` is what the coordinator was shown when they confirmed it, and `note` is for the resident.
+pub data Booking { day: Day, basis: Facts, note: Text }
+
+pub type DayProblem = passed | held | too_far_off | unexplained
+
+// A day beyond this is taken for a mistyped year.
+const max_days_ahead = 730
+
+pub fn day_problem(facts: Facts, today: Day, day: Day, note: Str) -> DayProblem? {
+  // Whatever the digs are, some day can be booked that's within the maximum wait, until that ends.
+  claim if today <= facts.deadline() and day == facts.deadline() { result is none }
+  claim if facts.earliest(today) <= day <= min(facts.deadline(), today + 730) { result is none }
+  claim if result is none { day >= facts.earliest(today) }
+  claim if facts.is_hazardous { result is not some(:held) }
+
+  if day < facts.earliest(today) {
+    return if day < today { :passed } else { :held }
+  }
+
+  if day <= facts.deadline() { return none }
+  if day > today + max_days_ahead { return :too_far_off }
+  if note.is_blank() { :unexplained } else { none }
+}
+
+pub type Doubt = new_dig(DigDates) | now_hazardous | held_longer | due_sooner
+
+// Returns why the booking isn't firm, given the facts as they are now. It's worked out whenever
+// it's shown, so no change to a dig has to remember to flag a booking.
+pub fn Booking.doubt(self, facts: Facts) -> Doubt? {
+  claim if result is none {
+    every dig in facts.digs {
+      any seen in @basis.digs {
+        seen.id == dig.id and seen.start <= dig.start and dig.end <= seen.end
+      }
+    }
+  }
+
+  // No firm booking is due to be dug up or to sink, where waiting would have been allowed.
+  claim if result is none and not facts.is_hazardous and @day < facts.deadline() {
+    every dig in facts.digs {
+      dig.start > facts.deadline() or dig.end + facts.settling_days < @day
+    }
+  }
+
+  // A date that was chosen around digs doesn't go on holding a hazard.
+  claim if result is none and facts.is_hazardous { @basis.is_hazardous }
+
+  if facts.is_hazardous and not @basis.is_hazardous { return :now_hazardous }
+  if facts.digs.first_where(dig => not @allowed_for(dig)) is some(dig) { return :new_dig(dig) }
+  if facts.earliest(@day) > @day { return :held_longer }
+  if facts.deadline() < min(@day, @basis.deadline()) { :due_sooner } else { none }
+}
+
+// A dig that has only become shorter is no news.
+pub fn Booking.allowed_for(self, dig: DigDates) -> Bool {
+  @basis.digs.any(seen => seen.id == dig.id and seen.start <= dig.start and dig.end <= seen.end)
+}

@@ -1,0 +1,33 @@
+import ./holds { facts_with }
+
+// The dig holds the request until day 19, and its deadline is day 34.
+fn held() -> Facts { facts_with([(6, 8)]) }
+
+fn doubt_given(facts: Facts) -> Doubt? { Booking { day: 25, basis: held(), note: "" }.doubt(facts) }
+
+test "a day has to be after the hold, and needs a reason if it's after the deadline" {
+  expect day_problem(held(), 5, 4, "") is some(:passed)
+  expect day_problem(held(), 5, each(5, 18), "Please") is some(:held)
+  expect day_problem(held(), 5, each(19, 34), "") is none
+  expect day_problem(held(), 5, 35, " ") is some(:unexplained)
+  expect day_problem(held(), 5, 35, "Frost") is none
+  expect day_problem(held(), 5, 9_000, "Frost") is some(:too_far_off)
+}
+
+test "a booking stays firm if its dig is unchanged, shortened or canceled" {
+  expect doubt_given(each(held(), facts_with([(6, 7)]), facts_with([]))) is none
+}
+
+test "a dig that's added, moved or lengthened puts it in doubt, even if the day still suits" {
+  expect doubt_given(facts_with([(6, 8), (7, 7)])) is some(:new_dig(DigDates { id: 1, .. }))
+  expect doubt_given(facts_with([(6, 8), (500, 501)])) is some(:new_dig(_))
+  expect doubt_given(each(facts_with([(5, 7)]), facts_with([(6, 9)]))) is some(:new_dig(_))
+}
+
+test "so does a new hazard, longer settling or an earlier deadline" {
+  expect doubt_given(Facts { ..held(), is_hazardous: true }) is some(:now_hazardous)
+  expect doubt_given(Facts { ..held(), settling_days: 16 }) is none
+  expect doubt_given(Facts { ..held(), settling_days: 17 }) is some(:held_longer)
+  expect doubt_given(Facts { ..held(), max_wait: 21 }) is none
+  expect doubt_given(Facts { ..held(), max_wait: 20 }) is some(:due_sooner)
+}

@@ -1,0 +1,58 @@
+// Booking a repair.
+import calls { CallError, Seen }
+import time
+import server/backend { Now, User }
+import ../share/bookings { Booking, DayProblem }
+import ../share/days
+import ../share/progress { Summary }
+import ./access
+import ./records { Note, Reason }
+import ./requests
+import ./state { State }
+
+// Makes a booking, moves one, or confirms one again.
+export mutation book(
+  user: User,
+  now: Now,
+  edit db: State,
+  seen: Seen<Summary>,
+  date: time.Date,
+  note: Note,
+) {
+  access.check_coordinates(user)
+  (today, day) = (db.policy.today(now), date.day_number())
+  var request = requests.as_seen(db, user, seen, today)
+  facts = db.facts(request)
+  if bookings.day_problem(facts, today, day, note) is some(problem) {
+    fail refusal(problem, seen.value)
+  }
+
+  verb = match request.booking {
+    none => "Booked for"
+    some(earlier) => if earlier.day == day { "Confirmed again for" } else { "Moved to" }
+  }
+
+  request.booking = Booking { day, basis: facts, note }
+  request.record(today, "{verb} {days.long(day)}", note)
+  db.requests.put(seen.value.id, request)
+}
+
+fn refusal(problem: DayProblem, request: Summary) -> CallError {
+  match problem {
+    :passed => calls.invalid("That day has passed.", field: "date")
+    :held =>
+      calls.invalid("A dig holds this repair until {days.long(request.earliest())}.", field: "date")
+    :too_far_off => calls.invalid("Check the year. That's over two years away.", field: "date")
+    :unexplained =>
+      calls.invalid("That's after the deadline, so tell the resident why.", field: "note")
+  }
+}
+
+export mutation cancel(user: User, now: Now, edit db: State, seen: Seen<Summary>, reason: Reason) {
+  access.check_coordinates(user)
+  today = db.policy.today(now)
+  var request = requests.as_seen(db, user, seen, today)
+  booking = request.booking.take() else fail calls.invalid("This repair isn't booked.")
+  request.record(today, "Booking for {days.long(booking.day)} canceled", reason)
+  db.requests.put(seen.value.id, request)
+}

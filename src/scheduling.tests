@@ -1,0 +1,97 @@
+import tasks
+import server/scenarios { kill, start }
+import ./account { joined }
+import ./digs
+import ./helpers { book_for, coordinator, crew, date, day, elm_dig, on_elm, report, summary }
+import ./main { play }
+
+with scenarios
+
+test "a booking is refused in the past, during a hold, and after the deadline with no reason" {
+  play(() => {
+    (id, cora) = (report(joined("ann"), on_elm(14)), coordinator())
+    _ = crew().send(Server.digs.add(elm_dig("03-08", "03-10")))
+    expect book_for(cora, id, "02-28") fails e and e.message == "That day has passed."
+    expect book_for(cora, id, "03-31") fails e
+      and e.message == "A dig holds this repair until Thu, Apr 1, 2027."
+    expect book_for(cora, id, "05-29") fails e and e.message.contains("tell the resident why")
+    book_for(cora, id, "05-31", note: "The concrete plant is shut.")
+    book_for(cora, id, "04-01")
+    expect summary(cora, id).booking?.day == day("04-01")
+  })
+}
+
+test "a hazard can be booked for today, in the middle of a dig" {
+  play(() => {
+    (id, cora) = (report(joined("ann"), on_elm(14), is_hazardous: true), coordinator())
+    _ = crew().send(Server.digs.add(elm_dig("02-25", "03-10")))
+    book_for(cora, id, "03-01")
+    expect summary(cora, id).stage() is :booked
+  })
+}
+
+test "a dig that's added during scheduling stops the booking, unless it's somewhere else" {
+  play(() => {
+    (ann, cora) = (joined("ann"), coordinator())
+    (here, elsewhere) =
+      (summary(cora, report(ann, on_elm(14))), summary(cora, report(ann, on_elm(21))))
+    _ = crew().send(Server.digs.add(elm_dig("03-08", "03-10")))
+    cora.send(Server.scheduling.book(Seen.of(elsewhere), date("04-20"), ""))
+    expect cora.send(Server.scheduling.book(Seen.of(here), date("04-20"), "")) fails e
+      and e.message.starts_with("A crew has just changed the digs at this address.")
+    expect summary(ann, here.id).booking is none
+    book_for(cora, here.id, "04-20")
+  })
+}
+
+test "when a dig and a booking race, the booking is never left firm" {
+  play(() => {
+    (ann, cora, dan) = (joined("ann"), coordinator(), crew())
+    seen = summary(cora, report(ann, on_elm(14)))
+    racers = [
+      cora.new_call(Server.scheduling.book(Seen.of(seen), date("04-20"), "")),
+      dan.new_call(Server.digs.add(elm_dig("03-08", "03-10"))),
+    ]
+    first = each(0, 1)
+    replies = simulate(only: [], () => tasks.map_index(2, i => racers[(first + i) % 2].send()))
+    was_booked = replies[first].status() == 200
+    expect summary(ann, seen.id).stage() == if was_booked { :to_confirm } else { :held }
+  })
+}
+
+test "a booking stays in doubt through a restart, until it's confirmed again" {
+  play(() => {
+    (id, cora) = (report(joined("ann"), on_elm(14)), coordinator())
+    book_for(cora, id, "04-20")
+    _ = crew().send(Server.digs.add(elm_dig("03-08", "03-10")))
+    kill()
+    start([])
+    expect summary(cora, id).stage() is :to_confirm
+    book_for(cora, id, "04-20")
+    expect summary(cora, id).stage() is :booked
+  })
+}
+
+test "a late booking doesn't undo a colleague's booking or cancellation" {
+  play(() => {
+    (id, cora) = (report(joined("ann"), on_elm(14)), coordinator())
+    late = Server.scheduling.book(Seen.of(summary(cora, id)), date("03-09"), "")
+    book_for(cora, id, "03-05")
+    expect cora.send(late) fails e and e.code == "changed_elsewhere"
+    cora.send(Server.scheduling.cancel(Seen.of(summary(cora, id)), "Frost"))
+    expect cora.send(late) fails e and e.code == "changed_elsewhere"
+    expect summary(cora, id).stage() is :ready
+  })
+}
+
+test "neither the resident nor a crew can book or cancel" {
+  play(() => {
+    ann = joined("ann")
+    seen = Seen.of(summary(ann, report(ann, on_elm(14))))
+    for person in [copy ann, crew()] {
+      expect person.send(Server.scheduling.book(seen, date("03-05"), "")) fails e
+        and e.kind is :forbidden
+      expect person.send(Server.scheduling.cancel(seen, "No")) fails e and e.kind is :forbidden
+    }
+  })
+}
