@@ -21,7 +21,17 @@ h1, h2 { overflow-wrap: anywhere }
 .badges { display: inline-flex; flex-wrap: wrap; gap: .35rem }
 .badge.held { background: color-mix(in srgb, var(--soil) 22%, transparent); color: light-dark(#6b4514, #e6c49b) }
 
+.entry { display: grid; gap: .3rem; overflow-wrap: anywhere }
+.entry + .entry { padding-top: 1rem; border-top: 1px solid var(--border) }
+
+/* Tables */
+.table-bar { display: flex; flex-wrap: wrap; gap: .75rem; align-items: center; justify-content: space-between }
+.two-lines { display: grid; padding-block: .25rem }
+.excerpt { display: -webkit-box; -webkit-box-orient: vertical; -webkit-line-clamp: 2; overflow: hidden; color: var(--muted-foreground) }
+
 /* Forms */
+.unframed { display: contents }
+.field-row { display: grid; grid-template-columns: repeat(auto-fit, minmax(8.5rem, 1fr)); gap: 1rem; align-items: start }
 .form-card { max-width: 42rem }
 .address-fields { display: grid; grid-template-columns: 7.5rem minmax(0, 1fr); gap: 1rem }
 .choices { display: flex; flex-flow: row wrap; gap: .6rem; border: 0; padding: 0 }

@@ -32,6 +32,11 @@ pub fn own_request_ids(db: State, user: User) -> List<Int> {
   db.reports.all_with_key(it => it.reporter, user.id).keys().map(key => key.0)
 }
 
+pub fn open_requests(db: State, user: User) -> List<(Int, Request)> {
+  check_works_here(user)
+  db.requests.all_by(it => it.open_spot).to_list()
+}
+
 // ## Reports
 
 // A coordinator gets all of a request's reports, and anyone else only their own.

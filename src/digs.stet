@@ -6,6 +6,7 @@ import server/private_rows { Private }
 import ../share/days { Day }
 import ../share/holds { Work }
 import ../share/places { Stretch }
+import ../share/progress { Summary }
 import ./access
 import ./account
 import ./records { Dig, Name, Note }
@@ -45,10 +46,21 @@ fn listed(db: State, user: User, id: Int) -> ListedDig {
   }
 }
 
-export query list(user: User, now: Now, db: State) -> List<ListedDig> {
+pub data Listing { today: Day, digs: List<ListedDig> }
+
+export query list(user: User, now: Now, db: State) -> Listing {
   access.check_works_here(user)
-  since = db.policy.today(now) - days_listed
-  db.digs.all_by(it => it.end).from(since).keys().map(id => listed(db, user, id))
+  today = db.policy.today(now)
+  ids = db.digs.all_by(it => it.end).from(today - days_listed).keys()
+  Listing { today, digs: ids.map(id => listed(db, user, id)) }
+}
+
+export query repairs_along(user: User, now: Now, db: State, stretch: Stretch) -> List<Summary> {
+  today = db.policy.today(now)
+  access.open_requests(db, user)
+    .filter(((_, request)) => stretch.covers(request.spot))
+    .map(((id, request)) => db.summary(id, request, today))
+    .sorted_by(request => request.spot.house)
 }
 
 export query one(user: User, db: State, id: Int) -> ListedDig { listed(db, user, id) }

@@ -1,3 +1,4 @@
+import test_tabs { css }
 import server/scenarios
 import ../share/places { Side }
 import ./account { joined }
@@ -76,4 +77,57 @@ test "a plan that makes no sense is refused, with the reason" {
   mistyped = time.Date { ..date("03-08"), year: each(27, 2026, 2207) }
   expect refusal(Plan { ..elm_dig("03-08", "03-08"), starts_on: mistyped, ends_on: mistyped })
     .starts_with("Check the year.")
+}
+
+// ## Through the page
+
+test "a crew plans a dig, sees whose repairs it touches, changes it and cancels it" with test_tabs {
+  play(() => {
+    ann = joined("ann")
+    for house in [14, 15, 8, 22] { _ = report(ann, on_elm(house)) }
+    tab = crew().open_tab("/")
+    expect tab.is_visible("There are no digs here.")
+    tab.click("Plan a dig")
+    tab.type("Street", "Elm St")
+    tab.type("First house", "8")
+    tab.type("Last house", "2")
+    tab.type("Side", "Even side")
+    tab.type("First day", "2027-03-08")
+    tab.type("Last day", "2027-03-10")
+    tab.type("Crew", "Crew A")
+    tab.click("List this dig")
+    expect tab.texts(css(".field-error")) == ["The last house can't be lower than the first."]
+    tab.type("Last house", "20")
+    expect tab.texts(css(".entry strong"))
+      == ["Sidewalk at 8 Elm Street", "Sidewalk at 14 Elm Street"]
+    tab.click("List this dig")
+
+    tab.click("8–20 Elm St")
+    tab.type("Last day", "2027-03-12")
+    tab.type("Internal notes", "Gas line close by")
+    tab.click("Save")
+    expect tab.texts(css(".dates, .excerpt")) == ["Mar 8 – Mar 12, 2027", "Gas line close by"]
+
+    tab.click("8–20 Elm St")
+    tab.click("Cancel this dig")
+    tab.click("Cancel it")
+    tab.click("Ended or canceled")
+    expect tab.texts(css("td .badge")) == ["Canceled"]
+  })
+}
+
+test "digs are listed by their first day, and only for staff" with test_tabs {
+  play(() => {
+    dan = crew()
+    for plan in [elm_dig("03-02", "03-03"), elm_dig("03-01", "03-01"), elm_dig("02-20", "02-28")] {
+      _ = dan.send(Server.digs.add(plan))
+    }
+
+    tab = dan.open_tab("/digs")
+    expect tab.texts(css(".dates, td .badge"))
+      == ["Mar 1, 2027", "Under way", "Mar 2 – Mar 3, 2027", "Planned"]
+    tab.click("Ended or canceled")
+    expect tab.texts(css("td .badge")) == ["Ended"]
+    expect joined("ann").open_tab("/digs/1").is_visible("That's only for the utility's staff.")
+  })
 }

@@ -5,6 +5,8 @@ import router
 import site
 import ../../src/account
 import ./account_screen
+import ./dig_form_screens
+import ./digs_screen
 import ./layout { Layout, Shell }
 import ./my_repairs_screen
 import ./people_screen
@@ -16,8 +18,13 @@ import ./sign_in { SignInForm }
 // The page's settings, which an ordinary app leaves as they are.
 const config = site.Config {}
 
+// Sends each person to the screen that they use most.
 view Home() at "/" in Shell {
-  task go_on { router.replace("/repairs") }
+  live me = await Server.account.me()
+
+  task go_on {
+    router.replace(if @me.works_here { "/digs" } else { "/repairs" })
+  }
 }
 
 // This takes a screen's place if there's no such address, or if a query that the screen awaits is

@@ -36,10 +36,14 @@ pub view Shell(children: view()) in Layout {
     <header>
       <a class="brand" href="/"><Icon name={icons.traffic_cone}/>"Sidewalk Return"</a>
       <nav>
-        <NavLink to="repairs"><Icon name={icons.house}/>"My repairs"</NavLink>
-        <NavLink to="report"><Icon name={icons.map_pin_plus}/>"Report"</NavLink>
+        if @me.works_here {
+          <NavLink to="digs"><Icon name={icons.shovel}/>"Digs"</NavLink>
+        }
         if @me.coordinates {
           <NavLink to="people"><Icon name={icons.users}/>"People"</NavLink>
+        } else {
+          <NavLink to="repairs"><Icon name={icons.house}/>"My repairs"</NavLink>
+          <NavLink to="report"><Icon name={icons.map_pin_plus}/>"Report"</NavLink>
         }
       </nav>
       <div class="row">

@@ -53,7 +53,7 @@ view Reports(reports: List<ShownReport>) {
   <div class="card stack">
     <h2>"Reported by"</h2>
     for i, report in reports key i {
-      <div class="report">
+      <div class="entry">
         <strong>{report.name}</strong>
         <p class="muted">
           {days.medium(report.made_on)}

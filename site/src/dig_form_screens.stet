@@ -1,0 +1,158 @@
+// Planning a dig, and changing one.
+import calls
+import editing { Draft }
+import router
+import widgets/dialog
+import widgets/toasts
+import ../../share/holds { Work }
+import ../../share/places { Side, Stretch }
+import ../../src/digs { Plan }
+import ./badges { Badges }
+import ./layout { Field, Shell }
+import ./place_fields { StreetField }
+import ./wording
+
+view NewDigScreen() at "/digs/new" in Shell {
+  var plan = Draft<Plan>.blank().preset((edit new) => {
+    new.stretch.side.set(:both)
+    new.work.set(:water_main)
+  })
+
+  <title>"Plan a dig"</title>
+  <header><h1>"Plan a dig"</h1></header>
+  <div class="with-aside">
+    <form
+      class="card"
+      edits={edit @plan}
+      key={1}
+      on.submit={
+        _ = await Server.digs.add(form)
+        form.reset()
+        back_to_list("The dig is listed.")
+      }
+    >
+      <PlanFields plan={edit @plan}/>
+      <footer><button class="primary">"List this dig"</button></footer>
+    </form>
+    <InTheWay stretch={@plan.stretch.value()}/>
+  </div>
+}
+
+view DigScreen(id: Int) at "/digs/{id}" in Shell {
+  live dig = await Server.digs.one(id)
+  live decision = calls.deciding_on(@dig)
+  var plan = Draft.of(@dig.plan)
+
+  action cancel() {
+    skip if running
+
+    detail = "Repairs that are waiting for it will be free to go ahead."
+    if await dialog.confirm(
+      "Cancel this dig?",
+      detail: detail,
+      accept: "Cancel it",
+      decline: "Keep it",
+      is_destructive: true,
+    ) {
+      await Server.digs.cancel(@decision.seen)
+      back_to_list("The dig is canceled.")
+    }
+  }
+
+  <title>"Dig {id}"</title>
+  <header>
+    <hgroup>
+      <h1>"Dig at {@dig.plan.stretch.address()}"</h1>
+      <p>"Last changed by {@dig.changed_by}"</p>
+    </hgroup>
+    if not @dig.is_canceled { <button on.click={cancel()}>"Cancel this dig"</button> }
+  </header>
+  if @dig.is_canceled {
+    <p class="alert">"This dig was canceled, so it holds nothing."</p>
+  }
+  <div class="with-aside">
+    <form
+      class="card"
+      edits={edit @plan}
+      key={id}
+      on.submit={
+        await Server.digs.change(id, form)
+        back_to_list("The dig is saved.")
+      }
+    >
+      <fieldset class="unframed" disabled={@dig.is_canceled}>
+        <PlanFields plan={edit @plan}/>
+      </fieldset>
+      if not @dig.is_canceled { <footer><button class="primary">"Save"</button></footer> }
+    </form>
+    <InTheWay stretch={@plan.stretch.value()}/>
+  </div>
+}
+
+fn back_to_list(news: Str) {
+  toasts.show(news, kind: :success)
+  router.push("/digs")
+}
+
+view PlanFields(edit plan: Draft<Plan>) {
+  <StreetField street={edit @plan.stretch.street}/>
+  <div class="field-row">
+    <Field label="First house" value={edit @plan.stretch.first_house} inputmode="numeric" required/>
+    <Field label="Last house" value={edit @plan.stretch.last_house} inputmode="numeric" required/>
+    <div>
+      <label>
+        "Side"
+        <select value={edit @plan.stretch.side}>
+          for side in Side.all { <option value={side}>{side.label}</option> }
+        </select>
+      </label>
+    </div>
+  </div>
+  <div class="field-row">
+    <Field label="First day" type="date" value={edit @plan.starts_on} required/>
+    <Field label="Last day" type="date" value={edit @plan.ends_on} required/>
+    <label>
+      "Kind of work"
+      <select value={edit @plan.work}>
+        for work in Work.all { <option value={work}>{work.label}</option> }
+      </select>
+    </label>
+  </div>
+  <Field label="Crew" value={edit @plan.crew} required/>
+  <label>"Internal notes" <textarea value={edit @plan.notes}></textarea></label>
+  <small>
+    "Residents see only the kind of work and its days. If the job ends early or runs over, change its last day."
+  </small>
+}
+
+// Shows a crew whose repairs a dig touches, as they type.
+view InTheWay(stretch: Stretch?) {
+  <div class="card stack">
+    <h2>"Open repairs on this stretch"</h2>
+    if stretch is some(known) {
+      <Repairs stretch={known}/>
+    } else {
+      <p class="muted">"Enter a street and house numbers to see them."</p>
+    }
+  </div>
+}
+
+view Repairs(stretch: Stretch) {
+  live found = Server.digs.repairs_along(stretch)
+
+  requests = @found else return
+
+  if requests.is_empty() { <p class="muted">"There are none."</p> }
+  for request in requests {
+    <div class="entry">
+      <strong>{request.spot.title()}</strong>
+      <p class="muted">{wording.headline(request)}</p>
+      <Badges request={request}/>
+    </div>
+  }
+  if requests.any(request => request.stage() is :booked) {
+    <p class="alert warning">
+      "A new, moved or longer dig sends each booking here back to the coordinator."
+    </p>
+  }
+}
