@@ -70,7 +70,7 @@ const only_for_admins = """
   /_calls/people/set_disabled
   """
 
-const only_for_coordinators = "/_calls/people/* /_calls/scheduling/*"
+const only_for_coordinators = "/_calls/people/* /_calls/scheduling/* /_calls/desk/*"
 
 // This is called for each of two users, on one server. If the test can't make an export work, it
 // prints a line to add here, and a release waits for that.
@@ -86,7 +86,7 @@ fn set_up_users(name: Str) -> Customer {
   Customer {
     people: [user],
     staff: [copy admin, copy clerk, copy digger],  // They may see every user's data.
-    staff_only: ["/_calls/people/*", "/_calls/digs/*", "/_calls/scheduling/*"],
+    staff_only: ["/_calls/people/*", "/_calls/digs/*", "/_calls/scheduling/*", "/_calls/desk/*"],
     refused: [
       (signed_out, "/_calls/account/me"),
       (clerk, only_for_admins),

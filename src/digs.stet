@@ -27,7 +27,7 @@ pub data ListedDig { key id: Int, plan: Plan, is_canceled: Bool, changed_by: Tex
 // No soil takes longer to settle, so an older dig holds nothing.
 const days_listed = 180
 
-fn listed(db: State, user: User, id: Int) -> ListedDig {
+pub fn listed(db: State, user: User, id: Int) -> ListedDig {
   dig = access.dig(db, user, id)
   plan = Plan {
     stretch: dig.stretch,

@@ -4,12 +4,20 @@ import server/backend { Now, User }
 import ../share/days { Day }
 import ../share/progress { Summary }
 import ./access
+import ./digs { ListedDig }
 import ./records { Event, Request }
 import ./state { State }
 
 pub data ShownReport { name: Text, made_on: Day, description: Text, phone: Text }
 
-pub data Details { summary: Summary, reports: List<ShownReport>, history: List<Event> }
+// `digs` is empty unless the user is staff.
+pub data Details {
+  summary: Summary,
+  reports: List<ShownReport>,
+  history: List<Event>,
+  digs: List<ListedDig>,
+  may_coordinate: Bool,
+}
 
 // Gives the newest first.
 export query mine(user: User, now: Now, db: State) -> List<Summary> {
@@ -21,8 +29,10 @@ export query mine(user: User, now: Now, db: State) -> List<Summary> {
 
 export query details(user: User, now: Now, db: State, id: Int) -> Details {
   request = access.request(db, user, id)
+  summary = db.summary(id, request, db.policy.today(now))
+  readable_digs = summary.facts.digs.filter(_ => access.works_here(user.role))
   Details {
-    summary: db.summary(id, request, db.policy.today(now)),
+    summary,
     reports: access.reports(db, user, id).map(it => ShownReport {
       name: it.name,
       made_on: it.made_on,
@@ -30,6 +40,8 @@ export query details(user: User, now: Now, db: State, id: Int) -> Details {
       phone: it.phone,
     }),
     history: request.history,
+    digs: readable_digs.map(dig => digs.listed(db, user, dig.id)),
+    may_coordinate: access.coordinates(user.role),
   }
 }
 

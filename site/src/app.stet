@@ -5,6 +5,7 @@ import router
 import site
 import ../../src/account
 import ./account_screen
+import ./desk_screen
 import ./dig_form_screens
 import ./digs_screen
 import ./layout { Layout, Shell }
@@ -23,7 +24,9 @@ view Home() at "/" in Shell {
   live me = await Server.account.me()
 
   task go_on {
-    router.replace(if @me.works_here { "/digs" } else { "/repairs" })
+    router.replace(
+      if @me.coordinates { "/desk" } else if @me.works_here { "/digs" } else { "/repairs" }
+    )
   }
 }
 

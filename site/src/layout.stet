@@ -36,6 +36,9 @@ pub view Shell(children: view()) in Layout {
     <header>
       <a class="brand" href="/"><Icon name={icons.traffic_cone}/>"Sidewalk Return"</a>
       <nav>
+        if @me.coordinates {
+          <NavLink to="desk"><Icon name={icons.inbox}/>"Desk"</NavLink>
+        }
         if @me.works_here {
           <NavLink to="digs"><Icon name={icons.shovel}/>"Digs"</NavLink>
         }

@@ -3,6 +3,7 @@ import ../../share/days
 import ../../src/records { Event }
 import ../../src/requests { ShownReport }
 import ./badges { Badges }
+import ./booking_form { BookingForm, CrewNotes }
 import ./layout { Shell }
 import ./wording
 
@@ -23,10 +24,15 @@ view RequestScreen(id: Int) at "/requests/{id}" in Shell {
         <Badges request={@request}/>
         <p class="headline">{wording.headline(@request)}</p>
         <p class="reason">{wording.reason(@request)}</p>
+        if @request.booking is some(booking) and not booking.note.is_blank() {
+          <blockquote class="written">{booking.note}</blockquote>
+        }
       </div>
+      if not @details.digs.is_empty() { <CrewNotes nearby={@details.digs}/> }
       <History events={@details.history}/>
     </div>
     <div class="stack">
+      if @details.may_coordinate { <BookingForm request={@request}/> }
       <Reports reports={@details.reports}/>
     </div>
   </div>
@@ -59,7 +65,7 @@ view Reports(reports: List<ShownReport>) {
           {days.medium(report.made_on)}
           if not report.phone.is_blank() { " · {report.phone}" }
         </p>
-        <p class="written">{report.description}</p>
+        if not report.description.is_blank() { <p class="written">{report.description}</p> }
       </div>
     }
   </div>

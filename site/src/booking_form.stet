@@ -1,0 +1,87 @@
+// What a coordinator books from: the form, and the crews' own account of each dig.
+import calls
+import ../../share/days { Day }
+import ../../share/progress { Summary }
+import ../../src/digs { ListedDig }
+import ../../src/scheduling
+import ./layout { Field }
+
+pub view BookingForm(request: Summary) {
+  // If a dig appears while this is open, the next press is stopped, since it may not have been
+  // read.
+  live decision = calls.deciding_on(request)
+  live suggested = days.date(suggested_day(request))
+  live verb = if request.stage() is :to_confirm {
+    "Confirm booking"
+  } else if request.booking is none {
+    "Book repair"
+  } else {
+    "Move booking"
+  }
+
+  <form
+    class="card"
+    on.submit={
+      await Server.scheduling.book(@decision.seen, form)
+      form.reset()
+    }
+  >
+    <h2>"Schedule"</h2>
+    if advice(request) is some(text) { <p class="alert warning advice">{text}</p> }
+    <Field label="Day of the repair" name="date" type="date" value={@suggested} required/>
+    <div><label>"Note for the resident" <textarea name="note"></textarea></label></div>
+    <button class="primary">{@verb}</button>
+  </form>
+}
+
+// Offers the booked day if it still suits, and otherwise the first weekday that does.
+fn suggested_day(request: Summary) -> Day {
+  wants_sooner = request.doubt() is some(:now_hazardous | :due_sooner)
+  if request.booking is some(booking) and booking.day >= request.earliest() and not wants_sooner {
+    return booking.day
+  }
+
+  if request.facts.is_hazardous { request.today } else { days.next_weekday(request.earliest()) }
+}
+
+fn advice(request: Summary) -> Text? {
+  (facts, earliest) = (request.facts, request.earliest())
+  if request.stage() is :to_confirm
+      and request.booking is some(booking)
+      and booking.day < earliest {
+    return "{days.short(booking.day)} is now too soon. The earliest day is {days.short(earliest)}."
+  }
+
+  day = suggested_day(request)
+  if facts.digs.any(dig => facts.settled_on(dig) > day) {
+    return "A dig here won't have settled by {days.short(day)}, but it doesn't hold this repair. Talk to its crew."
+  }
+
+  if request.stage() is :booked
+      and request.booking is some(booking)
+      and booking.basis.earliest(request.today) > earliest {
+    return "The wait for digs has shortened, so this could move up to {days.short(earliest)}."
+  }
+
+  if request.is_overdue() {
+    "The deadline has passed, so a booking needs a note for the resident."
+  } else {
+    none
+  }
+}
+
+pub view CrewNotes(nearby: List<ListedDig>) {
+  <div class="card stack">
+    <div class="row"><h2>"From the crews"</h2><span class="badge">"Staff only"</span></div>
+    for dig in nearby {
+      plan = dig.plan
+      <div class="entry">
+        <a href="/digs/{dig.id}">"{plan.work.label} at {plan.stretch.address()}"</a>
+        <p class="muted">
+          "{plan.crew} · {days.span(plan.starts_on.day_number(), plan.ends_on.day_number())}"
+        </p>
+        if not plan.notes.is_blank() { <p class="written">{plan.notes}</p> }
+      </div>
+    }
+  </div>
+}

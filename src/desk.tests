@@ -1,0 +1,109 @@
+// The coordinator's screens.
+import calls { Seen }
+import test_tabs { css }
+import server/scenarios { becomes_true, move_clock, wait }
+import ./account { joined, signed_in }
+import ./digs
+import ./helpers { book_for, coordinator, crew, day, elm_dig, on_elm, report, summary }
+import ./main { play }
+
+with scenarios, test_tabs
+
+test "the desk counts the open requests, and sorts each into its tray" {
+  play(() => {
+    _ = report(joined("bo"), on_elm(90))
+    move_clock(24h * 92)  // to Tuesday, June 1
+    (ann, cora) = (joined("ann"), coordinator())
+    _ = (report(ann, on_elm(80)), report(ann, on_elm(12)))
+    book_for(cora, report(ann, on_elm(14)), "06-04")
+    book_for(cora, report(ann, on_elm(70)), "06-07")
+    for house in [16, 18] { _ = report(ann, on_elm(house), is_hazardous: true) }
+    _ = crew().send(Server.digs.add(elm_dig("06-08", "06-10")))
+
+    tab = cora.open_tab("/")
+    expect tab.texts(css(".stats dd")) == ["2", "1", "1", "4"]
+    expect tab.texts(css(".row-link")) == [16, 18, 14, 90, 80].map(it => "{it} Elm Street")
+    tab.click("On hold (1)")
+    expect tab.texts(css("td"))[1..4] == ["Waiting for a dig", "Jul 2, 2027", "—"]
+    expect tab.is_visible("Aug 30, 2027") and tab.is_visible("90 days left")
+    tab.click("Booked (1)")
+    expect tab.texts(css("td"))[1..4] == ["Booked", "Now", "Jun 7, 2027"]
+    tab.click("All open (7)")
+    tab.type("Search", "1003")
+    expect becomes_true(2s, () => tab.texts(css(".row-link")) == ["12 Elm Street"])
+  })
+}
+
+test "a dig that appears while the form is open stops the first press" {
+  play(() => {
+    (id, cora, dan) = (report(joined("ann"), on_elm(14)), coordinator(), crew())
+    tab = cora.open_tab("/requests/{id}")
+    tab.type("Day of the repair", "2027-04-20")
+    _ = dan.send(Server.digs.add(elm_dig("03-08", "03-10")))
+    expect becomes_true(5s, () => tab.is_visible("Gate code 4471"))
+    tab.click("Book repair")
+    expect tab.has_text(css("body"), "has changed since") and summary(cora, id).booking is none
+    tab.click("Book repair")
+    expect tab.texts(css(".headline")) == ["Tue, Apr 20, 2027"]
+  })
+}
+
+test "a dig that overtakes a booking on its way stops it too" {
+  play(() => {
+    (id, cora, dan) = (report(joined("ann"), on_elm(14)), coordinator(), crew())
+    tab = cora.open_tab("/requests/{id}")
+    tab.set_network(:late_request(2s))
+    tab.click("Book repair")
+    _ = dan.send(Server.digs.add(elm_dig("03-08", "03-10")))
+    expect becomes_true(10s, () => tab.has_text(css("body"), "A crew has just changed the digs"))
+    expect summary(cora, id).booking is none
+  })
+}
+
+test "a resident sees a booking put in doubt by a dig, and then its new date" {
+  play(() => {
+    (ann, cora) = (joined("ann"), coordinator())
+    id = report(ann, on_elm(14))
+    book_for(cora, id, "03-05")
+    _ = crew().send(Server.digs.add(elm_dig("03-08", "03-12")))
+    (home, office) = (ann.open_tab("/requests/{id}"), cora.open_tab("/requests/{id}"))
+    expect home.texts(css(".headline")) == ["Fri, Mar 5, 2027 is being checked again"]
+    expect home.has_text(css(".reason"), "planned for Mar 8 – Mar 12, 2027. We learned that after")
+    expect not home.is_visible("Confirm booking") and not home.screen().contains("4471")
+
+    // April 3 is a Saturday, so the form offers the Monday.
+    expect office.texts(css(".advice")) == ["Mar 5 is now too soon. The earliest day is Apr 3."]
+    office.type("Note for the resident", "Please move your car.")
+    office.click("Confirm booking")
+    expect becomes_true(5s, () => home.texts(css(".headline")) == ["Mon, Apr 5, 2027"])
+    expect home.has_text(css(".answer"), "Please move your car.")
+    expect home.texts(css(".event"))
+      == ["Moved to Mon, Apr 5, 2027", "Booked for Fri, Mar 5, 2027", "Reported"]
+  })
+}
+
+test "the form points out a wait that has shortened, and a dig that's too late to wait for" {
+  play(() => {
+    (id, cora, dan) = (report(joined("ann"), on_elm(14)), coordinator(), crew())
+    dig = dan.send(Server.digs.add(elm_dig("03-08", "03-10")))
+    book_for(cora, id, "04-01")
+    dan.send(Server.digs.cancel(Seen.of(dan.send(Server.digs.one(dig)))))
+    tab = cora.open_tab("/requests/{id}")
+    expect tab.has_text(css(".advice"), "could move up to Mar 1.")
+    _ = dan.send(Server.digs.add(elm_dig("09-01", "09-02")))
+    expect becomes_true(5s, () => tab.has_text(css(".advice"), "won't have settled by Apr 1"))
+    expect tab.value("Day of the repair") == "2027-04-01"
+  })
+}
+
+test "a booking is made once, whatever the network does" {
+  play(() => {
+    id = report(joined("ann"), on_elm(14))
+    tab = coordinator().open_tab("/requests/{id}")
+    tab.set_network(each(:lost_request(1), :lost_reply(1), :repeat(5s)))
+    tab.click("Book repair")
+    wait(45s)
+    expect tab.texts(css(".event")) == ["Booked for Mon, Mar 1, 2027", "Reported"]
+    expect tab.count(css(".form-error")) == 0
+  })
+}
