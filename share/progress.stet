@@ -4,6 +4,9 @@ import ./days { Day }
 import ./holds { Facts, Hold }
 import ./places { Spot }
 
+pub type Outcome = restored | declined | withdrawn
+pub data Closing { outcome: Outcome, day: Day, note: Text }
+
 // A request as it's shown, with nothing about who reported it. Each decision sends this back, and
 // is refused if any of it has changed. `revision` catches a change that has since been undone.
 pub data Summary {
@@ -12,6 +15,7 @@ pub data Summary {
   spot: Spot,
   facts: Facts,
   booking: Booking?,
+  closing: Closing?,
   today: Day,
 }
 
@@ -23,7 +27,8 @@ pub fn Summary.current_hold(self) -> Hold? {
   if hold.until > @today { hold } else { none }
 }
 
-pub fn Summary.is_overdue(self) -> Bool { @today > @facts.deadline() }
+pub fn Summary.is_overdue(self) -> Bool { @closing is none and @today > @facts.deadline() }
+pub fn Summary.is_booked_day_here(self) -> Bool { @booking is some(it) and it.day <= @today }
 
 pub table Stage | label: Str {
   ready         | "Ready to book"
@@ -32,11 +37,21 @@ pub table Stage | label: Str {
   booked        | "Booked"
   to_confirm    | "To confirm again"
   date_passed   | "Date passed"
+  restored      | "Restored"
+  declined      | "Closed without repair"
+  withdrawn     | "Withdrawn"
+}
+
+pub table Outcome.stage(self) -> Stage {
+  :restored  => :restored
+  :declined  => :declined
+  :withdrawn => :withdrawn
 }
 
 pub fn Summary.stage(self) -> Stage {
   claim if result is :booked { @booking is some(booking) and booking.doubt(@facts) is none }
 
+  if @closing is some(closing) { return closing.outcome.stage() }
   if @booking is some(booking) {
     if booking.day < @today { return :date_passed }
     return if @doubt() is none { :booked } else { :to_confirm }

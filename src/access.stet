@@ -3,6 +3,7 @@
 import calls
 import server/backend { User }
 import server/private_rows { Private }
+import ./actions { Action }
 import ./records { Dig, Note, Report, Request }
 import ./roles { Role }
 import ./state { State }
@@ -27,6 +28,20 @@ pub fn request(db: State, user: User, id: Int) -> Request {
 }
 
 pub fn has_reported(db: State, user: User, id: Int) -> Bool { db.reports.has((id, user.id)) }
+
+pub fn may(db: State, user: User, id: Int, action: Action) -> Bool {
+  match action {
+    :withdraw => has_reported(db, user, id)
+    :reopen | :mark_hazard => has_reported(db, user, id) or coordinates(user.role)
+    else => coordinates(user.role)
+  }
+}
+
+pub fn check_may(db: State, user: User, id: Int, action: Action) {
+  if may(db, user, id, action) { return }
+  who = if action is :withdraw { "someone who reported it" } else { "a coordinator" }
+  fail calls.forbidden("Only {who} can do that to this request.")
+}
 
 pub fn own_request_ids(db: State, user: User) -> List<Int> {
   db.reports.all_with_key(it => it.reporter, user.id).keys().map(key => key.0)

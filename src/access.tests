@@ -1,13 +1,15 @@
 import server/access_test { Customer }
-import server/scenarios { anonymous }
+import server/scenarios { TestClient, anonymous }
 import server/two_worlds
+import ../share/places
 import ./account { joined, signed_in }
+import ./actions { Action }
+import ./decisions { act }
 import ./digs { Plan }
-import ./helpers { book_for, crew, elm_dig, on_elm, report }
+import ./helpers { crew, elm_dig, on_elm, report }
 import ./main { play }
 import ./people { invited }
 import ./reports
-import ../share/places
 
 // This fails if a user can see or change what's another's, or use what's only for staff. It finds
 // each export by itself.
@@ -17,6 +19,9 @@ test "each route keeps users apart" with scenarios {
     :shared("/_calls/account/join"),
     :shared("/_calls/reset/*"),
     :shared_reply("/_calls/streets/suggest"),
+
+    // Neighbors who report the same patch share its request. What each wrote is tested below.
+    :shared_reply("/_calls/requests/*"),
   ])
 }
 
@@ -26,12 +31,14 @@ test "only staff can tell what a member's email address is" with scenarios {
   set_time_limit(5m)
   two_worlds.run(play, worlds => {
     (admin, (bo, _)) = (signed_in("admin"), invited("bo"))
+    id = report(bo, on_elm(14))
     _ = worlds.secretly_either(
       owner: admin,
       outsiders: [bo, anonymous()],
       () => admin.post_call(Server.people.invite("Ann", "ann@example.com", :resident)),
       () => admin.post_call(Server.people.invite("Ann", "amy@example.com", :resident)),
     )
+    try_each_action(bo, id)
   })
 }
 
@@ -39,13 +46,14 @@ test "a resident can't tell what a dig's notes say, or which crew it has" with s
   set_time_limit(5m)
   two_worlds.run(play, worlds => {
     (ann, dan, plan) = (joined("ann"), crew(), elm_dig("03-08", "03-10"))
-    _ = report(ann, on_elm(14))
+    id = report(ann, on_elm(14))
     _ = worlds.secretly_either(
       owner: dan,
       outsiders: [ann, anonymous()],
       () => dan.post_call(Server.digs.add(plan)),
       () => dan.post_call(Server.digs.add(Plan { ..plan, crew: "Crew B", notes: "Lead pipe" })),
     )
+    try_each_action(ann, id)
   })
 }
 
@@ -53,7 +61,7 @@ test "neither a neighbor nor a crew can tell what a resident wrote" with scenari
   set_time_limit(5m)
   two_worlds.run(play, worlds => {
     (ann, bo, dan) = (joined("ann"), joined("bo"), crew())
-    _ = report(bo, on_elm(14))
+    id = report(bo, on_elm(14))
     _ = dan.send(Server.digs.add(elm_dig("03-08", "03-10")))
     _ = worlds.secretly_either(
       owner: ann,
@@ -61,7 +69,17 @@ test "neither a neighbor nor a crew can tell what a resident wrote" with scenari
       () => ann.post_call(Server.reports.add(on_elm(14), false, "Away till May", "555-0111")),
       () => ann.post_call(Server.reports.add(on_elm(14), false, "Home all day", "555-0122")),
     )
+    try_each_action(bo, id)
   })
+}
+
+// `two_worlds` compares the replies, whether or not they're refusals.
+fn try_each_action(outsider: TestClient, id: Int) {
+  act(signed_in("admin"), id, :decline)
+  act(outsider, id, :reopen)
+  for action in Action.all.reversed() {
+    act(outsider, id, action) catch _ {}
+  }
 }
 
 // List what a lower role may use after `except`, so that a route that's added later is refused too.
@@ -70,7 +88,10 @@ const only_for_admins = """
   /_calls/people/set_disabled
   """
 
-const only_for_coordinators = "/_calls/people/* /_calls/scheduling/* /_calls/desk/*"
+const only_for_coordinators = """
+  /_calls/people/* /_calls/scheduling/* /_calls/desk/*
+  /_calls/decisions/restore /_calls/decisions/decline /_calls/decisions/clear_hazard
+  """
 
 // This is called for each of two users, on one server. If the test can't make an export work, it
 // prints a line to add here, and a release waits for that.
@@ -81,12 +102,20 @@ fn set_up_users(name: Str) -> Customer {
     (invited("clerk-{name}", :coordinator), invited("left-{name}", :coordinator))
   (digger, _) = invited("digger-{name}", :crew)
   _ = digger.send(Server.digs.add(elm_dig("03-08", "03-10")))
+
+  // The test can't make up an up-to-date `Seen`, so it's shown each action once.
   id = report(user, places.Spot { ..on_elm(14), street: "{name} Road" })
-  book_for(clerk, id, "03-01")
+  act(user, id, :mark_hazard)
+  for action in [Action.clear_hazard, :decline, :reopen, :book, :cancel_booking, :book, :restore] {
+    act(clerk, id, action)
+  }
+
+  for action in [Action.reopen, :withdraw, :reopen] { act(user, id, action) }
+
   Customer {
     people: [user],
     staff: [copy admin, copy clerk, copy digger],  // They may see every user's data.
-    staff_only: ["/_calls/people/*", "/_calls/digs/*", "/_calls/scheduling/*", "/_calls/desk/*"],
+    staff_only: ["/_calls/digs/*", only_for_coordinators],
     refused: [
       (signed_out, "/_calls/account/me"),
       (clerk, only_for_admins),

@@ -6,6 +6,7 @@ import ../share/bookings { Booking }
 import ../share/days { Day }
 import ../share/holds { DigDates, MaxWait, SettlingDays, Work }
 import ../share/places { Spot, Stretch, Surface }
+import ../share/progress { Closing, Outcome }
 
 // A form shows the message that follows each `where`.
 pub type Name = Text
@@ -47,6 +48,7 @@ pub data Request {
   max_wait: MaxWait,
   is_hazardous: Bool = false,
   booking: Booking? = none,
+  closing: Closing? = none,
   history: List<Event> = [],
 }
 
@@ -63,10 +65,18 @@ pub fn Request.mark_hazardous(edit self, today: Day) {
   @record(today, "Marked as a hazard")
 }
 
+pub fn Request.close(edit self, today: Day, outcome: Outcome, note: Str) {
+  @booking = none
+  @closing = Closing { outcome, day: today, note }
+  @record(today, outcome.stage().label, note)
+}
+
 pub data RequestIndexes { open_spot: store.Index<Text> }
 
 pub RequestIndexes is store.Indexes<Int, Request> {
-  fn add_keys(edit self, _id: Int, request: Request) { @open_spot.add_unique(request.spot.key()) }
+  fn add_keys(edit self, _id: Int, request: Request) {
+    if request.closing is none { @open_spot.add_unique(request.spot.key()) }
+  }
 }
 
 // What one person has told the utility about a patch.

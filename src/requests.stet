@@ -1,11 +1,11 @@
 // Reading requests.
-import calls { Seen }
 import server/backend { Now, User }
 import ../share/days { Day }
 import ../share/progress { Summary }
 import ./access
+import ./actions { Action }
 import ./digs { ListedDig }
-import ./records { Event, Request }
+import ./records { Event }
 import ./state { State }
 
 pub data ShownReport { name: Text, made_on: Day, description: Text, phone: Text }
@@ -16,7 +16,7 @@ pub data Details {
   reports: List<ShownReport>,
   history: List<Event>,
   digs: List<ListedDig>,
-  may_coordinate: Bool,
+  offered: List<Action>,
 }
 
 // Gives the newest first.
@@ -41,21 +41,6 @@ export query details(user: User, now: Now, db: State, id: Int) -> Details {
     }),
     history: request.history,
     digs: readable_digs.map(dig => digs.listed(db, user, dig.id)),
-    may_coordinate: access.coordinates(user.role),
+    offered: actions.offered(db, user, summary),
   }
-}
-
-// Returns the request that the user is deciding on, unless their screen is out of date.
-pub fn as_seen(db: State, user: User, seen: Seen<Summary>, today: Day) -> Request {
-  request = access.request(db, user, seen.value.id)
-  current = db.summary(seen.value.id, request, today)
-  news = if current.facts.digs == seen.value.facts.digs {
-    "This request has just changed."
-  } else {
-    "A crew has just changed the digs at this address."
-  }
-
-  message = "{news} Nothing was saved, so look it over and confirm again."
-  seen.check_unchanged(current, message: message)
-  request
 }

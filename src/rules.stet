@@ -19,6 +19,14 @@ pub fn leaves_digs_alone(before: State, after: State) -> Bool {
     and after.dig_notes.all_changes(before.dig_notes, (_, _, _) => false)
 }
 
+pub fn decides_nothing(before: State, after: State) -> Bool {
+  each_edit(before, after, (was, now) => {
+    is_closed = now.closing != was.closing and now.closing is not none
+    is_withdrawn = now.closing?.outcome == :withdrawn and not now.is_hazardous
+    (not is_closed or is_withdrawn) and (now.is_hazardous or not was.is_hazardous)
+  })
+}
+
 // ## Bookings
 
 pub fn books_nothing(before: State, after: State) -> Bool {

@@ -5,9 +5,8 @@ import server/backend { Now, User }
 import ../share/bookings { Booking, DayProblem }
 import ../share/days
 import ../share/progress { Summary }
-import ./access
+import ./actions
 import ./records { Note, Reason }
-import ./requests
 import ./state { State }
 
 // Makes a booking, moves one, or confirms one again.
@@ -19,9 +18,8 @@ export mutation book(
   date: time.Date,
   note: Note,
 ) {
-  access.check_coordinates(user)
   (today, day) = (db.policy.today(now), date.day_number())
-  var request = requests.as_seen(db, user, seen, today)
+  var request = actions.begin(db, user, seen, :book, today)
   facts = db.facts(request)
   if bookings.day_problem(facts, today, day, note) is some(problem) {
     fail refusal(problem, seen.value)
@@ -48,11 +46,10 @@ fn refusal(problem: DayProblem, request: Summary) -> CallError {
   }
 }
 
-export mutation cancel(user: User, now: Now, edit db: State, seen: Seen<Summary>, reason: Reason) {
-  access.check_coordinates(user)
+export mutation cancel(user: User, now: Now, edit db: State, seen: Seen<Summary>, note: Reason) {
   today = db.policy.today(now)
-  var request = requests.as_seen(db, user, seen, today)
-  booking = request.booking.take() else fail calls.invalid("This repair isn't booked.")
-  request.record(today, "Booking for {days.long(booking.day)} canceled", reason)
+  var request = actions.begin(db, user, seen, :cancel_booking, today)
+  booking = request.booking.take() else panic("`begin` has checked that it's booked")
+  request.record(today, "Booking for {days.long(booking.day)} canceled", note)
   db.requests.put(seen.value.id, request)
 }

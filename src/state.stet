@@ -90,6 +90,10 @@ pub State is saved_state.Stored {
     kept_clock = tx.keeps_rule("nothing restarts the clock", rules.clock_runs_on(before, after))
     proved require kept_clock
 
+    may_decide = is_coordinator or rules.decides_nothing(before, after)
+    kept_decider = tx.keeps_rule("only a coordinator closes work or clears a hazard", may_decide)
+    proved require kept_decider
+
     may_book = is_coordinator or rules.books_nothing(before, after)
     kept_booker = tx.keeps_rule("only a coordinator books a repair", may_book)
     proved require kept_booker
@@ -147,6 +151,7 @@ pub fn State.summary(self, id: Int, request: Request, today: Day) -> Summary {
     spot: request.spot,
     facts: @facts(request),
     booking: request.booking,
+    closing: request.closing,
     today,
   }
 }

@@ -10,11 +10,19 @@ fn report_by(name: Str) -> Private<Report> {
 }
 
 // Ann has reported request 1. A dig holds it until day 30, and its deadline is day 64.
+// She has also reported request 2, which is a hazard.
 fn sample_state() -> State {
   var db = State {}
   history: List<Event> = [Event { day: 4, text: "Reported" }]
   db.requests.insert(1, Request { spot: on_elm(14), reported_on: 4, max_wait: 60, history })
-  db.reports.insert((1, "ann"), report_by("ann"))
+  db.requests.insert(2, Request {
+    spot: on_elm(16),
+    reported_on: 4,
+    max_wait: 60,
+    is_hazardous: true,
+  })
+
+  for id in [1, 2] { db.reports.insert((id, "ann"), report_by("ann")) }
   db.digs.insert(1, elm_dig())
   db
 }
@@ -80,6 +88,15 @@ test "nothing restarts a request's clock" {
 test "a request's history is never rewritten" {
   expect not may_edit("cora", :admin, request => request.history.clear())
   expect not may_edit("cora", :admin, request => { request.history[0].day = 5 })
+}
+
+test "only a coordinator closes work or clears a hazard" {
+  expect may_edit("ann", :resident, request => request.close(5, :withdrawn, ""))
+  expect may_edit("cora", :coordinator, request => request.close(5, :restored, ""))
+  expect not may_edit("ann", :crew, request => request.close(5, :restored, ""))
+  expect not is_allowed("ann", :crew, db => {
+    _ = db.requests.update(2, request => { request.is_hazardous = false })
+  })
 }
 
 fn may_book(role: Role, day: Day, note: Str = "", knows_of_dig: Bool = true) -> Bool {

@@ -5,6 +5,7 @@ import ../../src/requests { ShownReport }
 import ./badges { Badges }
 import ./booking_form { BookingForm, CrewNotes }
 import ./layout { Shell }
+import ./request_actions { RequestActions }
 import ./wording
 
 view RequestScreen(id: Int) at "/requests/{id}" in Shell {
@@ -17,6 +18,7 @@ view RequestScreen(id: Int) at "/requests/{id}" in Shell {
       <h1>{@request.spot.title()}</h1>
       <p>"Request {id}, first reported {days.medium(@request.facts.reported_on)}"</p>
     </hgroup>
+    <RequestActions request={@request} offered={@details.offered}/>
   </header>
   <div class="with-aside">
     <div class="stack">
@@ -24,15 +26,16 @@ view RequestScreen(id: Int) at "/requests/{id}" in Shell {
         <Badges request={@request}/>
         <p class="headline">{wording.headline(@request)}</p>
         <p class="reason">{wording.reason(@request)}</p>
-        if @request.booking is some(booking) and not booking.note.is_blank() {
-          <blockquote class="written">{booking.note}</blockquote>
+        note = @request.closing?.note else @request.booking?.note else ""
+        if not note.is_blank() {
+          <blockquote class="written">{note}</blockquote>
         }
       </div>
       if not @details.digs.is_empty() { <CrewNotes nearby={@details.digs}/> }
       <History events={@details.history}/>
     </div>
     <div class="stack">
-      if @details.may_coordinate { <BookingForm request={@request}/> }
+      if @details.offered.has(:book) { <BookingForm request={@request}/> }
       <Reports reports={@details.reports}/>
     </div>
   </div>
@@ -58,6 +61,7 @@ view History(events: List<Event>) {
 view Reports(reports: List<ShownReport>) {
   <div class="card stack">
     <h2>"Reported by"</h2>
+    if reports.is_empty() { <p class="muted">"The report has been withdrawn."</p> }
     for i, report in reports key i {
       <div class="entry">
         <strong>{report.name}</strong>

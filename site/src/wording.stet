@@ -2,7 +2,7 @@
 import ../../share/bookings { Doubt }
 import ../../share/days { Day }
 import ../../share/holds { DigDates, Hold }
-import ../../share/progress { Summary }
+import ../../share/progress { Closing, Summary }
 
 // The answer to "when?".
 pub fn headline(request: Summary) -> Text {
@@ -12,12 +12,15 @@ pub fn headline(request: Summary) -> Text {
     :booked => day
     :to_confirm => "{day} is being checked again"
     :date_passed => "It was booked for {day}"
+    :restored => "The {request.spot.surface.name} is back"
+    :declined | :withdrawn => "No repair is planned"
     :ready => "As soon as we can book it"
   }
 }
 
 // The answer to "why?".
 pub fn reason(request: Summary) -> Text {
+  if request.closing is some(closing) { return closing_reason(closing) }
   if request.stage() is :date_passed {
     return "We're checking whether the work was done. If it wasn't, you'll get a new date."
   }
@@ -33,6 +36,15 @@ pub fn reason(request: Summary) -> Text {
   }
 
   "No dig is holding this up."
+}
+
+fn closing_reason(closing: Closing) -> Text {
+  day = days.medium(closing.day)
+  match closing.outcome {
+    :restored => "The repair was marked as done on {day}."
+    :declined => "We closed this request on {day}."
+    :withdrawn => "The report was withdrawn on {day}."
+  }
 }
 
 fn doubt_reason(doubt: Doubt, today: Day) -> Text {
