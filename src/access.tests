@@ -89,7 +89,7 @@ const only_for_admins = """
   """
 
 const only_for_coordinators = """
-  /_calls/people/* /_calls/scheduling/* /_calls/desk/*
+  /_calls/people/* /_calls/scheduling/* /_calls/desk/* /_calls/waits/*
   /_calls/decisions/restore /_calls/decisions/decline /_calls/decisions/clear_hazard
   """
 

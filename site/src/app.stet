@@ -14,6 +14,7 @@ import ./people_screen
 import ./report_screen
 import ./request_screen
 import ./reset_screens
+import ./settings_screen
 import ./sign_in { SignInForm }
 
 // The page's settings, which an ordinary app leaves as they are.

@@ -44,6 +44,7 @@ pub view Shell(children: view()) in Layout {
         }
         if @me.coordinates {
           <NavLink to="people"><Icon name={icons.users}/>"People"</NavLink>
+          <NavLink to="settings"><Icon name={icons.settings}/>"Settings"</NavLink>
         } else {
           <NavLink to="repairs"><Icon name={icons.house}/>"My repairs"</NavLink>
           <NavLink to="report"><Icon name={icons.map_pin_plus}/>"Report"</NavLink>

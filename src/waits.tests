@@ -1,0 +1,42 @@
+import test_tabs
+import server/scenarios
+import ./account { joined }
+import ./digs
+import ./helpers { coordinator, crew, day, elm_dig, on_elm, report, summary }
+import ./main { play }
+
+with scenarios
+
+fn with_max_wait(max_wait: MaxWait) -> Settings { Settings(Policy { max_wait }) }
+
+test "a longer maximum wait is only for new requests, and a shorter one is for all" {
+  play(() => {
+    (ann, cora) = (joined("ann"), coordinator())
+    older = report(ann, on_elm(14))
+    _ = cora.send(Server.waits.change(Edit.of(with_max_wait(90), with_max_wait(120))))
+    ids = [older, report(ann, on_elm(16))]
+    expect ids.map(id => summary(ann, id).facts.deadline()) == [day("05-28"), day("06-29")]
+    _ = cora.send(Server.waits.change(Edit.of(with_max_wait(120), with_max_wait(30))))
+    expect ids.all(id => summary(ann, id).facts.deadline() == day("03-31"))
+    expect crew().send(Server.waits.change(Edit.of(with_max_wait(30), with_max_wait(9)))) fails e
+      and e.kind is :forbidden
+  })
+}
+
+test "a coordinator sets a settling period and the time zone" with test_tabs {
+  play(() => {
+    tab = coordinator().open_tab("/settings")
+    tab.type("Lawn", "5")
+    tab.type("Time zone", "Hawaii")
+    tab.click("Save")
+    expect tab.is_visible("Enter a time zone such as America/Chicago.")
+    tab.type("Time zone", "Pacific/Honolulu")
+    tab.click("Save")
+
+    // At 09:00 UTC it's still the evening before there.
+    ann = joined("ann")
+    _ = crew().send(Server.digs.add(elm_dig("03-08", "03-10")))
+    request = summary(ann, report(ann, on_elm(14, :lawn)))
+    expect request.facts.reported_on == day("02-28") and request.earliest() == day("03-16")
+  })
+}
