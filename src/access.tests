@@ -90,6 +90,7 @@ const only_for_admins = """
 
 const only_for_coordinators = """
   /_calls/people/* /_calls/scheduling/* /_calls/desk/* /_calls/waits/*
+  /_calls/reports/add_for_caller /_calls/reports/correct_address
   /_calls/decisions/restore /_calls/decisions/decline /_calls/decisions/clear_hazard
   """
 
@@ -110,7 +111,7 @@ fn set_up_users(name: Str) -> Customer {
     act(clerk, id, action)
   }
 
-  for action in [Action.reopen, :withdraw, :reopen] { act(user, id, action) }
+  for action in [Action.reopen, :withdraw] { act(user, id, action) }
 
   Customer {
     people: [user],

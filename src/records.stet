@@ -59,6 +59,13 @@ pub fn Request.record(edit self, day: Day, text: Str, note: Str = "") {
   @history.push(Event { day, text, note })
 }
 
+// The clock counts from whichever report was first, even if that one is entered later.
+pub fn Request.count_from(edit self, made_on: Day, today: Day) {
+  if made_on >= @reported_on { return }
+  @reported_on = made_on
+  @record(today, "Found to have been first reported on {days.medium(made_on)}")
+}
+
 pub fn Request.mark_hazardous(edit self, today: Day) {
   if @is_hazardous { return }
   @is_hazardous = true

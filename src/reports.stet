@@ -1,12 +1,13 @@
 // Reporting a patch. Everyone who reports the same patch shares one request, and so one clock.
-import calls
-import server/backend { Now, User }
+import calls { Edit }
+import time
+import server/backend { Now, Tx, User }
 import server/private_rows { Private }
 import ../share/days { Day }
 import ../share/places { Spot }
 import ./access
 import ./account
-import ./records { Event, Note, Phone, Report, Request }
+import ./records { Event, Name, Note, Phone, Report, Request }
 import ./state { State }
 
 // Returns the request's number.
@@ -20,7 +21,7 @@ export mutation add(
   phone: Phone,
 ) -> Int {
   today = db.policy.today(now)
-  id = open_or_join(edit db, spot, is_hazardous, today)
+  id = open_or_join(edit db, spot, is_hazardous, today, today)
   if access.has_reported(db, user, id) {
     fail calls.invalid("You've already reported this patch. It's request {id}, under My repairs.")
   }
@@ -30,11 +31,85 @@ export mutation add(
   id
 }
 
-fn open_or_join(edit db: State, spot: Spot, is_hazardous: Bool, today: Day) -> Int {
-  id = db.open_request_at(spot) else open_request(edit db, spot, today)
-  if is_hazardous {
-    _ = db.requests.update(id, request => request.mark_hazardous(today))
+// Logs a report that came by phone or letter, from someone who needs no account.
+export mutation add_for_caller(
+  user: User,
+  edit db: State,
+  edit tx: Tx,
+  spot: Spot,
+  is_hazardous: Bool,
+  description: Note,
+  phone: Phone,
+  name: Name,
+  called_on: time.Date?,
+) -> Int {
+  access.check_coordinates(user)
+  today = db.policy.today(tx.now)
+  made_on = called_on?.day_number() else today
+  if made_on > today or made_on < today - 730 {
+    fail calls.invalid("Enter a day within the last two years.", field: "called_on")
   }
+
+  id = open_or_join(edit db, spot, is_hazardous, made_on, today)
+  caller_id = tx.new_id()
+  db.reports.insert((id, caller_id), Private(caller_id, Report {
+    name,
+    made_on,
+    description,
+    phone,
+  }))
+
+  id
+}
+
+export mutation correct_address(
+  user: User,
+  now: Now,
+  edit db: State,
+  id: Int,
+  spot: Edit<Spot>,
+) -> Spot {
+  access.check_coordinates(user)
+  var request = access.request(db, user, id)
+  if request.closing is not none { fail calls.invalid("This request is closed.") }
+  (corrected, today) = (spot.over(request.spot), db.policy.today(now))
+  if corrected == request.spot { return corrected }
+
+  request.spot = corrected
+  request.record(today, "Address corrected", corrected.title())
+  if db.open_request_at(corrected) is some(other_id) and other_id != id {
+    merge(edit db, id, request, other_id, today)
+    request.close(
+      today,
+      :declined,
+      "This is the same patch as request {other_id}, and has joined it.",
+    )
+  }
+
+  db.requests.put(id, request)
+  corrected
+}
+
+// Gives the request `kept_id` a duplicate's reports, its hazard mark and its claim to go sooner.
+fn merge(edit db: State, id: Int, duplicate: Request, kept_id: Int, today: Day) {
+  _ = db.requests.update(kept_id, kept => {
+    kept.count_from(duplicate.reported_on, today)
+    kept.max_wait = min(kept.max_wait, duplicate.max_wait)
+    if duplicate.is_hazardous { kept.mark_hazardous(today) }
+  })
+
+  for (key, report) in db.reports.all().under(id).to_list() {
+    db.reports.remove(key)
+    if not db.reports.has((kept_id, key.1)) { db.reports.insert((kept_id, key.1), report) }
+  }
+}
+
+fn open_or_join(edit db: State, spot: Spot, is_hazardous: Bool, made_on: Day, today: Day) -> Int {
+  id = db.open_request_at(spot) else open_request(edit db, spot, made_on)
+  _ = db.requests.update(id, request => {
+    request.count_from(made_on, today)
+    if is_hazardous { request.mark_hazardous(today) }
+  })
 
   id
 }

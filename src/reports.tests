@@ -3,7 +3,7 @@ import test_tabs { css }
 import server/scenarios { kill, move_clock, start }
 import ./account { joined }
 import ./digs
-import ./helpers { crew, day, elm_dig, on_elm, report, summary }
+import ./helpers { coordinator, crew, date, day, elm_dig, on_elm, report, summary }
 import ./main { play }
 import ./requests
 
@@ -66,5 +66,58 @@ test "a report is saved once, even if it's sent again after the server is killed
     start([])
     expect report(same_call, on_elm(14)) == id
     expect ann.send(Server.requests.mine()).size == 1
+  })
+}
+
+test "a call that's logged late moves the first report back, but can't be dated ahead"
+    with scenarios, test_tabs {
+  play(() => {
+    ann = joined("ann")
+    id = report(ann, on_elm(14))
+    tab = coordinator().open_tab("/desk")
+    tab.click("Log a call")
+    tab.type("House number", "14")
+    tab.type("Street", "Elm St")
+    tab.click("Sidewalk")
+    tab.type("Caller's name", "Mr. Okafor")
+    tab.type("First told us on (if not today)", "2027-03-02")
+    tab.click("Log report")
+    expect tab.is_visible("Enter a day within the last two years.")
+    tab.type("First told us on (if not today)", "2027-02-02")
+    tab.click("Log report")
+    expect tab.texts(css(".entry strong")) == ["Mr. Okafor", "ann"]
+    expect summary(ann, id).facts.deadline() == day("05-03")
+
+    backdating = Server.reports.add_for_caller(on_elm(14), false, "", "", "Me", date("01-01"))
+    expect ann.send(backdating) fails e and e.kind is :forbidden
+  })
+}
+
+test "a corrected street finds its dig" with scenarios, test_tabs {
+  play(() => {
+    id = report(joined("ann"), Spot { ..on_elm(14), street: "Eml Street" })
+    _ = crew().send(Server.digs.add(elm_dig("03-08", "03-10")))
+    tab = coordinator().open_tab("/requests/{id}")
+    tab.click("Correct the address")
+    tab.type("Street", "Elm Street")
+    tab.click("Save")
+    expect tab.is_visible("Thu, Apr 1, 2027 at the earliest")
+  })
+}
+
+test "a request that's corrected onto another brings its first day, hazard and reporter"
+    with scenarios {
+  play(() => {
+    (ann, bo, cora) = (joined("ann"), joined("bo"), coordinator())
+    mistyped = report(ann, on_elm(41), is_hazardous: true)
+    move_clock(72h)
+    kept = report(bo, on_elm(14))
+    correction = Server.reports.correct_address(mistyped, Edit.of(on_elm(41), on_elm(14)))
+    expect ann.send(correction) fails e and e.kind is :forbidden
+    _ = cora.send(correction)
+    expect ann.send(Server.requests.mine()).map(it => it.id) == [kept]
+    expect summary(bo, kept).facts.reported_on == day("03-01")
+      and summary(bo, kept).facts.is_hazardous
+    expect cora.send(correction) fails e and e.message == "This request is closed."
   })
 }

@@ -5,6 +5,7 @@ import router
 import site
 import ../../src/account
 import ./account_screen
+import ./address_screen
 import ./desk_screen
 import ./dig_form_screens
 import ./digs_screen

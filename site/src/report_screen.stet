@@ -1,4 +1,4 @@
-// Where a resident reports a patch.
+// Where a resident reports a patch, or a coordinator does for someone who has called.
 import editing { Draft }
 import router
 import ../../share/places { Spot }
@@ -31,6 +31,36 @@ view ReportScreen() at "/report" in Shell {
     <SpotFields spot={edit @spot}/>
     <ReportFields/>
     <footer><button class="primary">"Send report"</button></footer>
+  </form>
+}
+
+view PhoneReportScreen() at "/desk/new" in Shell {
+  var spot = Draft<Spot>.blank()
+
+  <title>"Log a call"</title>
+  <header>
+    <hgroup>
+      <h1>"Log a call"</h1>
+      <p>"If the caller later reports the same patch online, they can follow it there."</p>
+    </hgroup>
+  </header>
+  <form
+    class="card form-card"
+    edits={edit @spot}
+    key={1}
+    on.submit={
+      id = await Server.reports.add_for_caller(form)
+      form.reset()
+      router.push("/requests/{id}")
+    }
+  >
+    <SpotFields spot={edit @spot}/>
+    <ReportFields/>
+    <div class="field-row">
+      <Field label="Caller's name" name="name" required autocomplete="off"/>
+      <Field label="First told us on (if not today)" name="called_on" type="date"/>
+    </div>
+    <footer><button class="primary">"Log report"</button></footer>
   </form>
 }
 

@@ -16,7 +16,12 @@ view RequestScreen(id: Int) at "/requests/{id}" in Shell {
   <header>
     <hgroup>
       <h1>{@request.spot.title()}</h1>
-      <p>"Request {id}, first reported {days.medium(@request.facts.reported_on)}"</p>
+      <p>
+        "Request {id}, first reported {days.medium(@request.facts.reported_on)}"
+        if @details.offered.has(:book) {
+          " · " <a href="/requests/{id}/address">"Correct the address"</a>
+        }
+      </p>
     </hgroup>
     <RequestActions request={@request} offered={@details.offered}/>
   </header>

@@ -1,0 +1,37 @@
+// Where a coordinator corrects a request's address, so that the right digs are found for it.
+import editing { Draft }
+import router
+import ../../src/reports
+import ../../src/requests
+import ./layout { Shell }
+import ./place_fields { SpotFields }
+
+view AddressScreen(id: Int) at "/requests/{id}/address" in Shell {
+  live details = await Server.requests.details(id)
+  var spot = Draft.of(@details.summary.spot)
+
+  <title>"Correct the address"</title>
+  <header>
+    <hgroup>
+      <h1>"Correct the address"</h1>
+      <p>
+        "The wait still counts from the first report. If that patch already has a request, this one joins it."
+      </p>
+    </hgroup>
+  </header>
+  <form
+    class="card form-card"
+    edits={edit @spot}
+    key={id}
+    on.submit={
+      await Server.reports.correct_address(id, form)
+      router.push("/requests/{id}")
+    }
+  >
+    <SpotFields spot={edit @spot}/>
+    <footer>
+      <button type="button" on.click={router.push("/requests/{id}")}>"Back"</button>
+      <button class="primary">"Save"</button>
+    </footer>
+  </form>
+}
