@@ -52,6 +52,9 @@ h1, h2 { overflow-wrap: anywhere }
 }
 .answer { --tone: var(--primary); --gap: .75rem; border-top: 4px solid var(--tone) }
 .answer-held, .answer-settling { --tone: var(--soil) }
+.answer-booked, .answer-restored { --tone: var(--repair) }
+.answer-to_confirm, .answer-date_passed { --tone: var(--dig) }
+.answer-declined, .answer-withdrawn { --tone: var(--input) }
 .answer .headline { font-size: clamp(1.5rem, 3.2vw, 2.1rem) }
 .answer .reason { font-size: 1.05rem }
 .history { display: grid; gap: .7rem; margin: 0; padding: 0; list-style: none }

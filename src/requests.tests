@@ -79,3 +79,26 @@ test "a stranger isn't shown a request" {
     }
   })
 }
+
+// The wait has 89 days, so the drawing has 100, and each day is 1% wide.
+test "the timeline draws each thing on its own days" {
+  play(() => {
+    (id, dan) = (report(joined("ann"), on_elm(14)), crew())
+    for plan in [elm_dig("09-01", "09-02"), elm_dig("03-08", "03-10")] {
+      _ = dan.send(Server.digs.add(plan))
+    }
+
+    move_clock(24h * 4)
+    tab = signed_in("ann").open_tab("/requests/{id}")
+    expect tab.texts(css(".lane-label small"))
+      == ["Mar 1 – May 28, 2027", "Mar 8 – Mar 10, 2027", "Sep 1 – Sep 2, 2027", "Apr 1, 2027"]
+    expect tab.texts(css(".aside")) == ["Too far off to wait for"]
+    expect tab.attribute(css(".bar.allowed"), "style") == "left: 0%; width: 89%;"
+    expect tab.attribute(css(".bar.waited"), "style") == "left: 0%; width: 4%;"
+    expect tab.attribute(css(".bar.digging"), "style") == "left: 7%; width: 3%;"
+    expect tab.attribute(css(".bar.settling"), "style") == "left: 10%; width: 21%;"
+    expect tab.attribute(css(".pin"), "style") == "left: 31%;"
+    expect tab.attribute(css(".today"), "style") == "left: 4%;"
+    expect tab.attribute(css(".deadline"), "style") == "left: 89%;"
+  })
+}

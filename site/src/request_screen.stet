@@ -6,6 +6,7 @@ import ./badges { Badges }
 import ./booking_form { BookingForm, CrewNotes }
 import ./layout { Shell }
 import ./request_actions { RequestActions }
+import ./timeline { Timeline }
 import ./wording
 
 view RequestScreen(id: Int) at "/requests/{id}" in Shell {
@@ -36,6 +37,7 @@ view RequestScreen(id: Int) at "/requests/{id}" in Shell {
           <blockquote class="written">{note}</blockquote>
         }
       </div>
+      if @request.closing is none { <Timeline request={@request}/> }
       if not @details.digs.is_empty() { <CrewNotes nearby={@details.digs}/> }
       <History events={@details.history}/>
     </div>
