@@ -63,6 +63,13 @@ export query repairs_along(user: User, now: Now, db: State, stretch: Stretch) ->
     .sorted_by(request => request.spot.house)
 }
 
+export query booked_repairs(user: User, now: Now, db: State) -> List<Summary> {
+  today = db.policy.today(now)
+  access.open_requests(db, user)
+    .filter(((_, request)) => request.booking is not none)
+    .map(((id, request)) => db.summary(id, request, today))
+}
+
 export query one(user: User, db: State, id: Int) -> ListedDig { listed(db, user, id) }
 
 // Returns the dig's number.

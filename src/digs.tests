@@ -1,8 +1,8 @@
 import test_tabs { css }
-import server/scenarios
+import server/scenarios { move_clock }
 import ../share/places { Side }
 import ./account { joined }
-import ./helpers { crew, date, day, elm_dig, on_elm, report, summary }
+import ./helpers { book_for, coordinator, crew, date, day, elm_dig, on_elm, report, summary }
 import ./main { play }
 
 with scenarios
@@ -129,5 +129,26 @@ test "digs are listed by their first day, and only for staff" with test_tabs {
     tab.click("Ended or canceled")
     expect tab.texts(css("td .badge")) == ["Ended"]
     expect joined("ann").open_tab("/digs/1").is_visible("That's only for the utility's staff.")
+  })
+}
+
+test "the calendar has each dig and booking on its days, and says which isn't firm" with test_tabs {
+  play(() => {
+    (ann, cora, dan) = (joined("ann"), coordinator(), crew())
+    book_for(cora, report(ann, on_elm(14)), "03-10")
+    book_for(cora, report(ann, on_elm(99)), "03-29")
+    _ = dan.send(Server.digs.add(elm_dig("03-08", "03-10")))
+    canceled = dan.send(Server.digs.add(elm_dig("03-11", "03-11")))
+    dan.send(Server.digs.cancel(Seen.of(dan.send(Server.digs.one(canceled)))))
+    move_clock(48h)
+
+    tab = dan.open_tab("/calendar")
+    expect tab.is_visible("Mar 1 – Mar 28, 2027") and tab.count(css("li .job")) == 4
+    expect tab.texts(css("li[aria-current] small")) == ["Wed, Mar 3"]
+    expect tab.texts(css("#day-{day("03-08")} .job")) == ["10–20 Elm St."]
+    expect tab.texts(css("#day-{day("03-10")} .job"))
+      == ["10–20 Elm St.", "14 Elm Street (not firm)"]
+    tab.click("Later")
+    expect tab.texts(css("#day-{day("03-29")} .job")) == ["99 Elm Street"]
   })
 }

@@ -41,6 +41,7 @@ pub view Shell(children: view()) in Layout {
         }
         if @me.works_here {
           <NavLink to="digs"><Icon name={icons.shovel}/>"Digs"</NavLink>
+          <NavLink to="calendar"><Icon name={icons.calendar_days}/>"Calendar"</NavLink>
         }
         if @me.coordinates {
           <NavLink to="people"><Icon name={icons.users}/>"People"</NavLink>
