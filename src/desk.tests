@@ -3,6 +3,7 @@ import calls { Seen }
 import test_tabs { css }
 import server/scenarios { becomes_true, move_clock, wait }
 import ./account { joined, signed_in }
+import ./decisions { act }
 import ./digs
 import ./helpers { book_for, coordinator, crew, day, elm_dig, on_elm, report, summary }
 import ./main { play }
@@ -105,5 +106,24 @@ test "a booking is made once, whatever the network does" {
     wait(45s)
     expect tab.texts(css(".event")) == ["Booked for Mon, Mar 1, 2027", "Reported"]
     expect tab.count(css(".form-error")) == 0
+  })
+}
+
+test "closed requests are listed with how long they took, and can be searched" {
+  play(() => {
+    ann = joined("ann")
+    ids = [10, 12, 14].map(house => report(ann, on_elm(house)))
+    act(ann, ids[1], :withdraw)
+    cora = coordinator()
+    book_for(cora, ids[0], "03-02")
+    move_clock(72h)
+    act(cora, ids[0], :restore)
+
+    tab = cora.open_tab("/desk/closed")
+    expect tab.texts(css("td"))[..4]
+      == ["Sidewalk at 10 Elm Street", "Restored", "Mar 4, 2027", "3"]
+    expect tab.count(css(".row-link")) == 2
+    tab.type("Search", "12 elm")
+    expect becomes_true(2s, () => tab.texts(css(".row-link")) == ["Sidewalk at 12 Elm Street"])
   })
 }

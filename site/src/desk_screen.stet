@@ -30,6 +30,7 @@ view DeskScreen(edit show: Tray = :to_do) at "/desk" in Shell {
   <title>"Desk"</title>
   <header>
     <h1>"Restoration desk"</h1>
+    <a class="button" href="/desk/closed">"Closed requests"</a>
     <a class="button primary" href="/desk/new">"Log a call"</a>
   </header>
   <Totals open={@open}/>
