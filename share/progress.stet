@@ -22,6 +22,9 @@ pub data Summary {
 pub fn Summary.doubt(self) -> Doubt? { (try @booking).doubt(@facts) }
 pub fn Summary.earliest(self) -> Day { @facts.earliest(@today) }
 
+// What the coordinator has written to the resident.
+pub fn Summary.note(self) -> Text { @closing?.note else @booking?.note else "" }
+
 pub fn Summary.current_hold(self) -> Hold? {
   hold = try @facts.hold()
   if hold.until > @today { hold } else { none }

@@ -6,6 +6,7 @@ import ./account_mail
 import ./decisions
 import ./desk
 import ./digs
+import ./news
 import ./people
 import ./reports
 import ./requests
@@ -38,6 +39,7 @@ pub fn add(edit router: backend.Router) {
   backend.add_sign_out(edit router, database)
   router.background(() => account_mail.send_codes(database))
   router.background(() => account_mail.send_links(database))
+  router.background(() => news.send_all())
 }
 
 // Says who sent each request.

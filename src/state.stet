@@ -9,6 +9,7 @@ import ../share/holds { DigDates, Facts }
 import ../share/places { Spot }
 import ../share/progress { Summary }
 import ./access
+import ./news
 import ./records {
   Dig, DigIndexes, Name, Note, Policy, Report, ReportIndexes, Request, RequestIndexes,
 }
@@ -50,6 +51,10 @@ pub State is saved_state.Stored {
   keeps_members = true
   keeps_jobs = true
   staff_role = Role.coordinator.rank()  // The lowest rank for an export that takes `Staff`.
+
+  fn add_to_change(before: State, edit after: State, edit tx: saved_state.Tx) {
+    news.add_to_outbox(before, after, edit tx)
+  }
 
   // This runs after every change, whichever mutation, job or sign-up made it. If a rule is broken,
   // nothing is saved.

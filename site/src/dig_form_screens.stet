@@ -6,11 +6,11 @@ import widgets/dialog
 import widgets/toasts
 import ../../share/holds { Work }
 import ../../share/places { Side, Stretch }
+import ../../share/wording
 import ../../src/digs { Plan }
 import ./badges { Badges }
 import ./layout { Field, Shell }
 import ./place_fields { StreetField }
-import ./wording
 
 view NewDigScreen() at "/digs/new" in Shell {
   var plan = Draft<Plan>.blank().preset((edit new) => {

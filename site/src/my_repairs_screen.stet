@@ -1,11 +1,11 @@
 // A resident's own requests.
 import icons { Icon }
 import ../../share/progress { Summary }
+import ../../share/wording
 import ../../src/requests
 import ./badges { Badges }
 import ./layout { Shell }
 import ./place_fields { SurfaceIcon }
-import ./wording
 
 view MyRepairsScreen() at "/repairs" in Shell {
   live mine = await Server.requests.mine()

@@ -1,5 +1,6 @@
 // One request: when it will be restored, why, and what has happened so far.
 import ../../share/days
+import ../../share/wording
 import ../../src/records { Event }
 import ../../src/requests { ShownReport }
 import ./badges { Badges }
@@ -7,7 +8,6 @@ import ./booking_form { BookingForm, CrewNotes }
 import ./layout { Shell }
 import ./request_actions { RequestActions }
 import ./timeline { Timeline }
-import ./wording
 
 view RequestScreen(id: Int) at "/requests/{id}" in Shell {
   live details = await Server.requests.details(id)
@@ -32,7 +32,7 @@ view RequestScreen(id: Int) at "/requests/{id}" in Shell {
         <Badges request={@request}/>
         <p class="headline">{wording.headline(@request)}</p>
         <p class="reason">{wording.reason(@request)}</p>
-        note = @request.closing?.note else @request.booking?.note else ""
+        note = @request.note()
         if not note.is_blank() {
           <blockquote class="written">{note}</blockquote>
         }

@@ -1,8 +1,8 @@
-// What a resident is told about their request.
-import ../../share/bookings { Doubt }
-import ../../share/days { Day }
-import ../../share/holds { DigDates, Hold }
-import ../../share/progress { Closing, Summary }
+// What a resident is told about their request, on the page and by mail.
+import ./bookings { Doubt }
+import ./days { Day }
+import ./holds { DigDates, Hold }
+import ./progress { Closing, Summary }
 
 // The answer to "when?".
 pub fn headline(request: Summary) -> Text {
