@@ -1,18 +1,41 @@
 .calendar {
-  display: grid; grid-template-columns: repeat(5, minmax(0, 1.5fr)) repeat(2, minmax(0, 1fr)); gap: 1px;
-  padding: 0; list-style: none; overflow: hidden;
-  border: 1px solid var(--border); border-radius: var(--radius); background: var(--border);
+  display: grid;
+  grid-template-columns: repeat(5, minmax(0, 1.5fr)) repeat(2, minmax(0, 1fr));
+  gap: 1px;
+  padding: 0;
+  list-style: none;
+  overflow: hidden;
+  border: 1px solid var(--border);
+  border-radius: var(--radius);
+  background: var(--border);
 }
-li { display: grid; align-content: start; gap: .25rem; min-height: 7.5rem; margin: 0; padding: .45rem; background: var(--card) }
+li {
+  display: grid;
+  align-content: start;
+  gap: .25rem;
+  min-height: 7.5rem;
+  margin: 0;
+  padding: .45rem;
+  background: var(--card);
+}
 li.weekend { background: var(--background) }
 li[aria-current] { box-shadow: inset 0 3px var(--primary) }
 li[aria-current] > small { color: var(--primary-text); font-weight: 700 }
 
 .job {
   --tone: var(--repair);
-  display: flex; gap: .35rem; align-items: center; padding: .15rem .4rem; font-size: .8rem; line-height: 1.3;
-  border: 1px solid transparent; border-left: 3px solid var(--tone); border-radius: 3px;
-  color: inherit; text-decoration: none; overflow-wrap: anywhere;
+  display: flex;
+  gap: .35rem;
+  align-items: center;
+  padding: .15rem .4rem;
+  font-size: .8rem;
+  line-height: 1.3;
+  border: 1px solid transparent;
+  border-left: 3px solid var(--tone);
+  border-radius: 3px;
+  color: inherit;
+  text-decoration: none;
+  overflow-wrap: anywhere;
   background: color-mix(in srgb, var(--tone) 14%, var(--card));
 }
 .job[href]:hover { border-color: var(--tone) }

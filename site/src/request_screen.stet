@@ -68,7 +68,7 @@ view History(events: List<Event>) {
 view Reports(reports: List<ShownReport>) {
   <div class="card stack">
     <h2>"Reported by"</h2>
-    if reports.is_empty() { <p class="muted">"The report has been withdrawn."</p> }
+    if reports.is_empty() { <p class="muted">"No report is attached any more."</p> }
     for i, report in reports key i {
       <div class="entry">
         <strong>{report.name}</strong>

@@ -1,8 +1,24 @@
-.timeline { --labels: 11.5rem; position: relative; display: grid; gap: .7rem; padding-block: 1.5rem }
+.timeline {
+  --labels: 11.5rem;
+  position: relative;
+  display: grid;
+  gap: .7rem;
+  padding-block: 1.5rem;
+}
 .lane { display: grid; grid-template-columns: var(--labels) minmax(0, 1fr); align-items: center }
 .lane-label { display: grid; padding-right: .75rem }
-.track { position: relative; height: 1.25rem; background: linear-gradient(var(--border) 0 0) center / 100% 1px no-repeat }
-.aside { position: relative; z-index: 1; margin-left: 1rem; padding-inline: .4rem; background: var(--card) }
+.track {
+  position: relative;
+  height: 1.25rem;
+  background: linear-gradient(var(--border) 0 0) center / 100% 1px no-repeat;
+}
+.aside {
+  position: relative;
+  z-index: 1;
+  margin-left: 1rem;
+  padding-inline: .4rem;
+  background: var(--card);
+}
 
 .bar { position: absolute; inset-block: 0; min-width: 3px; border-radius: 3px }
 .allowed { background: color-mix(in srgb, var(--primary) 16%, var(--card)) }
@@ -13,8 +29,14 @@
 }
 
 .pin {
-  position: absolute; z-index: 1; width: 1.25rem; height: 1.25rem; translate: -50%;
-  border: 3px solid var(--repair); border-radius: 50%; background: var(--card);
+  position: absolute;
+  z-index: 1;
+  width: 1.25rem;
+  height: 1.25rem;
+  translate: -50%;
+  border: 3px solid var(--repair);
+  border-radius: 50%;
+  background: var(--card);
 }
 .pin.firm { background: var(--repair) }
 
@@ -25,6 +47,13 @@
 .guides > .deadline { color: var(--limit); border-left-style: dashed }
 .deadline small { top: 100% }
 
-.legend i { display: inline-block; width: 1.1rem; height: .7rem; margin-right: .4rem; border-radius: 2px }
+.legend { --gap: .25rem 1.25rem }
+.legend i {
+  display: inline-block;
+  width: 1.1rem;
+  height: .7rem;
+  margin-right: .4rem;
+  border-radius: 2px;
+}
 
 @media (max-width: 40rem) { .timeline { --labels: 7.5rem } }
