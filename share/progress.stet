@@ -63,3 +63,17 @@ pub fn Summary.stage(self) -> Stage {
   hold = @current_hold() else return :ready
   if hold.dig.end < @today { :settling } else { :held }
 }
+
+// A repair that's held right up to its deadline has to be booked ahead, or it would miss that.
+const days_of_warning = 14
+
+pub fn Summary.needs_coordinator(self) -> Bool {
+  claim if @closing is none and @booking is none and @today + 14 >= @facts.deadline() { result }
+  claim if @closing is none and @doubt() is not none { result }
+
+  match @stage() {
+    :ready | :to_confirm | :date_passed => true
+    :held | :settling => @facts.deadline() - @today <= days_of_warning
+    else => false
+  }
+}

@@ -127,3 +127,15 @@ test "closed requests are listed with how long they took, and can be searched" {
     expect becomes_true(2s, () => tab.texts(css(".row-link")) == ["Sidewalk at 12 Elm Street"])
   })
 }
+
+test "a desk that's left open asks for a held request two weeks before its deadline" {
+  play(() => {
+    _ = report(joined("ann"), on_elm(14))
+    _ = crew().send(Server.digs.add(elm_dig("05-20", "05-22")))
+    move_clock(24h * 73 + 14h)  // to 23:00 on May 13
+    tab = coordinator().open_tab("/desk")
+    expect tab.is_visible("Nothing needs you right now.")
+    wait(125m)
+    expect tab.is_visible("Needs you (1)") and tab.is_visible("14 days left")
+  })
+}

@@ -4,7 +4,7 @@ import time
 import extra/data_table
 import widgets/tabs
 import ../../share/days
-import ../../share/progress { Stage, Summary }
+import ../../share/progress { Summary }
 import ../../src/desk
 import ./badges { Badges }
 import ./layout { Shell }
@@ -16,12 +16,13 @@ table Tray   | label: Str  | empty: Str {
   everything | "All open"  | "There are no open requests."
 }
 
-table Tray.has(self, stage: Stage) -> Bool {
-  :to_do      | :ready or :to_confirm or :date_passed => true
-  :on_hold    | :held or :settling                    => true
-  :booked     | :booked                               => true
-  :everything | _                                     => true
-  _           | _                                     => false
+fn Tray.has(self, request: Summary) -> Bool {
+  match self {
+    :to_do => request.needs_coordinator()
+    :on_hold => request.stage() is :held | :settling
+    :booked => request.stage() is :booked
+    :everything => true
+  }
 }
 
 view DeskScreen(edit show: Tray = :to_do) at "/desk" in Shell {
@@ -34,7 +35,7 @@ view DeskScreen(edit show: Tray = :to_do) at "/desk" in Shell {
     <a class="button primary" href="/desk/new">"Log a call"</a>
   </header>
   <Totals open={@open}/>
-  <RequestTable requests={@open.filter(it => @show.has(it.stage()))} empty={@show.empty}>
+  <RequestTable requests={@open.filter(it => @show.has(it))} empty={@show.empty}>
     <tabs.Tabs
       id="trays"
       aria-label="Requests"
@@ -42,7 +43,7 @@ view DeskScreen(edit show: Tray = :to_do) at "/desk" in Shell {
       selected={@show}
       on.select={@show = value}
     >
-      view label(tray) { "{tray.label} ({@open.count(it => tray.has(it.stage()))})" }
+      view label(tray) { "{tray.label} ({@open.count(it => tray.has(it))})" }
     </tabs.Tabs>
   </RequestTable>
 }

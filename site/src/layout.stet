@@ -32,6 +32,14 @@ pub view Shell(children: view()) in Layout {
 
   task live { await Server.follow_changes() }
 
+  // Holds end as the days pass, even if nobody saves anything.
+  task follow_the_date {
+    loop {
+      await sleep(1h)
+      Server.refresh()
+    }
+  }
+
   <div class="shell">
     <header>
       <a class="brand" href="/"><Icon name={icons.traffic_cone}/>"Sidewalk Return"</a>
