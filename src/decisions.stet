@@ -1,7 +1,9 @@
 // Closing and reopening a request, and saying whether it's a hazard.
 import calls { Seen }
 import server/backend { Now, User }
+import server/private_rows { Private }
 import ../share/progress { Summary }
+import ./access
 import ./actions
 import ./records { Note, Reason }
 import ./state { State }
@@ -32,7 +34,13 @@ export mutation withdraw(user: User, now: Now, edit db: State, seen: Seen<Summar
   }
 }
 
-export mutation reopen(user: User, now: Now, edit db: State, seen: Seen<Summary>) {
+export mutation reopen(
+  user: User,
+  now: Now,
+  edit db: State,
+  seen: Seen<Summary>,
+  follow_up: Note?,
+) {
   today = db.policy.today(now)
   var request = actions.begin(db, user, seen, :reopen, today)
   if db.open_request_at(request.spot) is some(newer) {
@@ -44,13 +52,21 @@ export mutation reopen(user: User, now: Now, edit db: State, seen: Seen<Summary>
   request.closing = none
   request.record(today, "Reopened")
   db.requests.put(seen.value.id, request)
+  add_follow_up(edit db, user, seen.value.id, follow_up)
 }
 
-export mutation mark_hazard(user: User, now: Now, edit db: State, seen: Seen<Summary>) {
+export mutation mark_hazard(
+  user: User,
+  now: Now,
+  edit db: State,
+  seen: Seen<Summary>,
+  follow_up: Note?,
+) {
   today = db.policy.today(now)
   var request = actions.begin(db, user, seen, :mark_hazard, today)
   request.mark_hazardous(today)
   db.requests.put(seen.value.id, request)
+  add_follow_up(edit db, user, seen.value.id, follow_up)
 }
 
 export mutation clear_hazard(
@@ -65,4 +81,12 @@ export mutation clear_hazard(
   request.is_hazardous = false
   request.record(today, "No longer marked as a hazard", note)
   db.requests.put(seen.value.id, request)
+}
+
+// A resident's words go in their own report, since their neighbors can read the history.
+fn add_follow_up(edit db: State, user: User, id: Int, follow_up: Note?) {
+  stored = db.reports.get((id, user.id)) else return
+  var report = access.read_report(user, stored) else return
+  report.follow_up = follow_up else return
+  db.reports.put((id, user.id), Private(user.id, report))
 }

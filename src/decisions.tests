@@ -1,6 +1,6 @@
 import calls { ExportCall }
 import test_tabs { BrowserTab, css }
-import server/scenarios { TestClient, move_clock }
+import server/scenarios { TestClient, becomes_true, move_clock }
 import ./account { joined, signed_in }
 import ./actions { Action }
 import ./desk
@@ -19,8 +19,8 @@ fn call_for(action: Action, seen: Seen<Summary>) -> ExportCall<()> {
     :restore => Server.decisions.restore(seen, "")
     :decline => Server.decisions.decline(seen, "Not ours")
     :withdraw => Server.decisions.withdraw(seen)
-    :reopen => Server.decisions.reopen(seen)
-    :mark_hazard => Server.decisions.mark_hazard(seen)
+    :reopen => Server.decisions.reopen(seen, none)
+    :mark_hazard => Server.decisions.mark_hazard(seen, none)
     :clear_hazard => Server.decisions.clear_hazard(seen, "It's level")
   }
 }
@@ -130,8 +130,11 @@ test "a repair whose day has passed is closed, reopened and withdrawn" with test
       "The repair was marked as done on Mar 2, 2027.",
       "Keep off it for two days.",
     ]
-    press(home, "Reopen")
-    expect home.is_visible("Ready to book")
+    home.click("Reopen")
+    home.type("What's wrong? (optional)", "It has cracked.")
+    home.click("Confirm")
+    expect home.is_visible("Ready to book") and not home.has_text(css(".history"), "cracked")
+    expect becomes_true(5s, () => office.is_visible("Added later: It has cracked."))
     press(home, "Mark as a hazard")
     press(home, "Withdraw my report")
     expect home.address() == "/repairs"

@@ -86,8 +86,9 @@ pub RequestIndexes is store.Indexes<Int, Request> {
   }
 }
 
-// What one person has told the utility about a patch.
-pub data Report { name: Text, made_on: Day, description: Note, phone: Phone }
+// What one person has told the utility about a patch. `follow_up` is what they last said when
+// reopening it or marking it as a hazard.
+pub data Report { name: Text, made_on: Day, description: Note, phone: Phone, follow_up: Note = "" }
 
 pub data ReportIndexes { reporter: store.Index<Text> }
 

@@ -8,7 +8,7 @@ import ./digs { ListedDig }
 import ./records { Event }
 import ./state { State }
 
-pub data ShownReport { name: Text, made_on: Day, description: Text, phone: Text }
+pub data ShownReport { name: Text, made_on: Day, description: Text, phone: Text, follow_up: Text }
 
 // `digs` is empty unless the user is staff.
 pub data Details {
@@ -17,6 +17,7 @@ pub data Details {
   history: List<Event>,
   digs: List<ListedDig>,
   offered: List<Action>,
+  has_reported: Bool,
 }
 
 // Gives the newest first.
@@ -38,9 +39,11 @@ export query details(user: User, now: Now, db: State, id: Int) -> Details {
       made_on: it.made_on,
       description: it.description,
       phone: it.phone,
+      follow_up: it.follow_up,
     }),
     history: request.history,
     digs: readable_digs.map(dig => digs.listed(db, user, dig.id)),
     offered: actions.offered(db, user, summary),
+    has_reported: access.has_reported(db, user, id),
   }
 }

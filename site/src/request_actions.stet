@@ -1,4 +1,4 @@
-// The buttons that act on a request. Each asks first, and some ask for a note to the resident.
+// The buttons that act on a request. Each asks first, and some ask for a note.
 import calls
 import router
 import widgets/dialog
@@ -29,7 +29,7 @@ table Button.explanation(self) -> Str {
   :withdraw       => "The request will close, unless it's a hazard or someone else has reported it."
 }
 
-pub view RequestActions(request: Summary, offered: List<Action>) {
+pub view RequestActions(request: Summary, offered: List<Action>, has_reported: Bool) {
   live decision = calls.deciding_on(request)
   var asking: Button? = none
 
@@ -44,9 +44,9 @@ pub view RequestActions(request: Summary, offered: List<Action>) {
         on.submit={
           match button {
             :restore => await Server.decisions.restore(@decision.seen, form)
-            :reopen => await Server.decisions.reopen(@decision.seen)
+            :reopen => await Server.decisions.reopen(@decision.seen, form)
             :cancel_booking => await Server.scheduling.cancel(@decision.seen, form)
-            :mark_hazard => await Server.decisions.mark_hazard(@decision.seen)
+            :mark_hazard => await Server.decisions.mark_hazard(@decision.seen, form)
             :clear_hazard => await Server.decisions.clear_hazard(@decision.seen, form)
             :decline => await Server.decisions.decline(@decision.seen, form)
             :withdraw => await Server.decisions.withdraw(@decision.seen)
@@ -64,6 +64,11 @@ pub view RequestActions(request: Summary, offered: List<Action>) {
               "What to tell the resident"
               <textarea name="note" required={button.note is :required}></textarea>
             </label>
+          </div>
+        }
+        if has_reported and button is :reopen | :mark_hazard {
+          <div>
+            <label>"What's wrong? (optional)" <textarea name="follow_up"></textarea></label>
           </div>
         }
         <footer>

@@ -24,7 +24,11 @@ view RequestScreen(id: Int) at "/requests/{id}" in Shell {
         }
       </p>
     </hgroup>
-    <RequestActions request={@request} offered={@details.offered}/>
+    <RequestActions
+      request={@request}
+      offered={@details.offered}
+      has_reported={@details.has_reported}
+    />
   </header>
   <div class="with-aside">
     <div class="stack">
@@ -76,6 +80,9 @@ view Reports(reports: List<ShownReport>) {
           {days.medium(report.made_on)}
           if not report.phone.is_blank() { " · {report.phone}" }
         </p>
+        if not report.follow_up.is_blank() {
+          <p class="alert warning written">"Added later: {report.follow_up}"</p>
+        }
         if not report.description.is_blank() { <p class="written">{report.description}</p> }
       </div>
     }
