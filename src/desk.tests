@@ -87,13 +87,17 @@ test "the form points out a wait that has shortened, and a dig that's too late t
   play(() => {
     (id, cora, dan) = (report(joined("ann"), on_elm(14)), coordinator(), crew())
     dig = dan.send(Server.digs.add(elm_dig("03-08", "03-10")))
-    book_for(cora, id, "04-01")
+    book_for(cora, id, "04-01", note: "From 7 am")
     dan.send(Server.digs.cancel(Seen.of(dan.send(Server.digs.one(dig)))))
     tab = cora.open_tab("/requests/{id}")
     expect tab.has_text(css(".advice"), "could move up to Mar 1.")
     _ = dan.send(Server.digs.add(elm_dig("09-01", "09-02")))
     expect becomes_true(5s, () => tab.has_text(css(".advice"), "won't have settled by Apr 1"))
     expect tab.value("Day of the repair") == "2027-04-01"
+    tab.reload()
+    tab.click("Confirm booking")
+    expect tab.is_visible("Confirmed again for Thu, Apr 1, 2027")
+    expect summary(cora, id).note() == "From 7 am"
   })
 }
 

@@ -29,7 +29,12 @@ pub view BookingForm(request: Summary) {
     <h2>"Schedule"</h2>
     if advice(request) is some(text) { <p class="alert warning advice">{text}</p> }
     <Field label="Day of the repair" name="date" type="date" value={@suggested} required/>
-    <div><label>"Note for the resident" <textarea name="note"></textarea></label></div>
+    <div>
+      <label>
+        "Note for the resident" <textarea name="note" value={request.note()}></textarea>
+      </label>
+      <small>"Anyone who reports this patch can read it."</small>
+    </div>
     <button class="primary">{@verb}</button>
   </form>
 }
