@@ -18,6 +18,11 @@ export mutation book(
   date: time.Date,
   note: Note,
 ) {
+  // What's booked rests on exactly the digs that the coordinator's screen had.
+  claim if succeeds {
+    db.requests.row(seen.value.id)?.booking?.basis == seen.value.facts
+  }
+
   (today, day) = (db.policy.today(now), date.day_number())
   var request = actions.begin(db, user, seen, :book, today)
   facts = db.facts(request)

@@ -139,6 +139,9 @@ pub fn State.digs_at(self, spot: Spot, since: Int) -> List<DigDates> {
 
 // A shorter maximum wait applies at once, but a longer one doesn't undo what was promised.
 pub fn State.facts(self, request: Request) -> Facts {
+  claim result.reported_on == request.reported_on and result.is_hazardous == request.is_hazardous
+  claim result.max_wait <= request.max_wait and result.max_wait <= @policy.max_wait
+
   settling_days = @policy.settling_days(request.spot.surface)
   Facts {
     reported_on: request.reported_on,
