@@ -143,3 +143,24 @@ test "a desk that's left open asks for a held request two weeks before its deadl
     expect tab.is_visible("Needs you (1)") and tab.is_visible("14 days left")
   })
 }
+
+test "the form offers today for a booked repair that has become a hazard" {
+  play(() => {
+    (ann, cora) = (joined("ann"), coordinator())
+    id = report(ann, on_elm(14))
+    book_for(cora, id, "04-01")
+    act(ann, id, :mark_hazard)
+    tab = cora.open_tab("/requests/{id}")
+    expect tab.has_text(css(".reason"), "marked as a hazard since we booked it")
+    expect tab.value("Day of the repair") == "2027-03-01"
+  })
+}
+
+test "a booking whose day has passed comes back to the desk" {
+  play(() => {
+    cora = coordinator()
+    book_for(cora, report(joined("ann"), on_elm(14)), "03-01")
+    move_clock(24h)
+    expect cora.open_tab("/desk").texts(css("td .badge")) == ["Date passed"]
+  })
+}
