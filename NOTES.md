@@ -3,6 +3,7 @@
 ## Open questions about the spec
 - **Should a dig that starts after the maximum wait hold a request?** Read literally, a dig three years off would hold it for the whole wait, and the repair would still be dug up. Here it holds nothing, and the coordinator is shown it. A dig that starts in time but settles too late holds the request up to its deadline.
 - **May a coordinator book past the maximum wait?** The spec only forbids digs to push it there. Here they may, as for frost or a full week, but only with a reason that the resident sees.
+- **May a coordinator book during a hold?** Here they may not, unless they mark the patch as a hazard or correct the dig.
 - **Who decides what's hazardous?** Here a resident's word counts at once, until a coordinator takes the mark off.
 - **How long are the waits?** The spec gives no figures. They start at 90 days at most, with 21 days of settling for a sidewalk, 30 for a driveway and 14 for a lawn.
 
@@ -18,7 +19,7 @@ Dates:
 - A repair is never booked before the last dig at its address has ended and the soil has settled, unless it's hazardous or its deadline comes first.
 - Digs never hold a request past the maximum wait, counted from its first report.
 - A hazardous request is never held.
-- Nothing restarts the clock: not a second report, a corrected address, a reopening or a longer maximum wait.
+- Nothing restarts a request's clock: not a second report, a corrected address, a reopening or a longer maximum wait.
 - Nobody books a repair without having been shown every dig at its address. If one is added meanwhile, they have to confirm again.
 - If a dig is added, moved or lengthened after a booking, the booking isn't shown as firm until a coordinator confirms it again.
 - A booking past the deadline always has a reason for the resident.
@@ -26,3 +27,20 @@ Dates:
 Records:
 - One surface at one address has at most one open request.
 - A request is never deleted, and its history is never rewritten.
+
+## Other rules
+- A dig covers an address if the street is the same, and the house is in its range and on its side. Case, accents, punctuation and the usual English abbreviations don't matter, but a misspelling does. House numbers are whole numbers.
+- Waits are in calendar days, in the time zone under Settings, which starts as UTC. Settling starts the day after a dig's last day.
+- A deadline that falls on a weekend moves back to Friday. Holidays aren't known.
+- A shorter maximum wait applies to open requests at once. A longer one never takes a request past what it was promised when it was entered.
+- A dig is taken to have ended on its last day, unless a crew changes that. One that's canceled holds nothing, and can't be changed. Digs leave the list 180 days after they end.
+- A dig has to be within five years of today, and a booking or a logged call within two.
+- A booking also has to be confirmed again if the patch becomes a hazard, or if its day falls within a longer hold or after an earlier deadline. A dig that's shortened or canceled raises no doubt.
+- A held request with no booking goes under "Needs you" 14 days before its deadline. So does a booking whose day has passed.
+- A repair can be marked as restored once its booked day has come, even if that booking was in doubt, since the work may have been done.
+- Anyone who reports a patch that has an open request joins it, and can read its history and the coordinator's notes.
+- A coordinator can log a call with an earlier date, which moves the first report back.
+- If a corrected address already has an open request, the two merge, and keep the earlier first report and any hazard mark.
+- A withdrawal closes a request only if nobody else has reported it and it isn't a hazard.
+- A reporter or a coordinator can reopen a request for 60 days. A fresh report of a patch whose request is closed starts a new request, with a new clock.
+- A resident is mailed whenever staff change their date or close their request. Someone who phoned isn't.
