@@ -60,7 +60,7 @@ h1, h2 { overflow-wrap: anywhere }
 .choices label {
   display: flex;
   gap: .5rem;
-  flex: 1;
+  flex: 1 0 10rem;
   padding: .8rem;
   border: 1px solid var(--input);
   border-radius: var(--radius);
