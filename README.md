@@ -30,6 +30,7 @@ About privacy:
 ## What's only tested
 - That no reply gives those secrets away indirectly, and that each query refuses strangers.
 - That reports of one patch join one request, and that a merge keeps the earlier first day.
+- That each surface gets its own settling period.
 - Races, lost replies, restarts, time zones and mail.
 - Everything that the page shows.
 

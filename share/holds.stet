@@ -72,7 +72,7 @@ pub fn Facts.earliest(self, today: Day) -> Day {
 
   // Nobody waits for nothing: the day before, some dig that starts in time hadn't yet settled.
   claim result == today or any dig in @digs {
-    dig.start <= @reported_on + @max_wait and result - 1 <= dig.end + @settling_days
+    dig.start <= @deadline() and result - 1 <= dig.end + @settling_days
   }
 
   max(today, @hold()?.until else today)

@@ -141,6 +141,11 @@ pub fn State.digs_at(self, spot: Spot, since: Int) -> List<DigDates> {
 pub fn State.facts(self, request: Request) -> Facts {
   claim result.reported_on == request.reported_on and result.is_hazardous == request.is_hazardous
   claim result.max_wait <= request.max_wait and result.max_wait <= @policy.max_wait
+  claim every id: Int {
+    if @digs.row(id) is some(dig) and dig.stretch.covers(request.spot) and not dig.is_canceled {
+      dig.end + result.settling_days < request.reported_on or result.digs.has(dig.dates(id))
+    }
+  }
 
   settling_days = @policy.settling_days(request.spot.surface)
   Facts {
