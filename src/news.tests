@@ -1,16 +1,29 @@
-import server/scenarios { Checkpoint, checkpoint, wait }
-import ./account { joined }
+import calls { Edit, Seen }
+import server/scenarios { Checkpoint, TestClient, checkpoint, kill, set_peer, start, wait }
+import ./account { joined, signed_in }
+import ./decisions { act }
 import ./digs
 import ./helpers { book_for, coordinator, crew, elm_dig, on_elm, report }
 import ./main { play }
+import ./people { invited }
+import ./waits { change_waits }
+
+with scenarios
 
 fn first_lines(since: Checkpoint, name: Str) -> List<Text> {
   wait(30s)
   since.outgoing_calls("MAIL {name}@example.com").map(it => Text(it.body.lines()[0]))
 }
 
-test "a resident is mailed when a dig or a booking changes their date, and not otherwise"
-    with scenarios {
+// Returns the answer to "when?" from each mail that the step brings Ann.
+fn ann_is_told(step: fn()) -> List<Text> {
+  wait(30s)
+  since = checkpoint()
+  step()
+  first_lines(since, "ann").map(line => Text(line.cut_text(": ").1 else line))
+}
+
+test "a resident is mailed when a dig or a booking changes their date, and not otherwise" {
   play(() => {
     (ann, bo, cora, dan) = (joined("ann"), joined("bo"), coordinator(), crew())
     since = checkpoint()
@@ -22,5 +35,98 @@ test "a resident is mailed when a dig or a booking changes their date, and not o
     expect first_lines(since, "ann")[1..] == ["Sidewalk at 14 Elm Street: Fri, Apr 2, 2027."]
     expect first_lines(since, "bo").is_empty()
     expect since.places_reached("Gate code").is_empty()
+  })
+}
+
+test "a resident is mailed when a dig is moved or canceled, but not when only its notes change" {
+  play(() => {
+    (_, dan) = (report(joined("ann"), on_elm(14)), crew())
+    (planned, moved) = (elm_dig("03-08", "03-10"), elm_dig("03-15", "03-17"))
+    dig = dan.send(Server.digs.add(planned))
+    expect ann_is_told(() => _ = dan.send(Server.digs.change(dig, Edit.of(planned, moved))))
+      == ["Thu, Apr 8, 2027 at the earliest."]
+    new_notes = Edit.of(moved, digs.Plan { ..moved, notes: "Lead pipe" })
+    expect ann_is_told(() => _ = dan.send(Server.digs.change(dig, new_notes))).is_empty()
+    expect ann_is_told(() => dan.send(Server.digs.cancel(Seen.of(dan.send(Server.digs.one(dig))))))
+      == ["As soon as we can book it."]
+  })
+}
+
+test "a resident is mailed when a booking is moved, put in doubt, confirmed again or canceled" {
+  play(() => {
+    (id, cora, dan) = (report(joined("ann"), on_elm(14)), coordinator(), crew())
+    book_for(cora, id, "04-02")
+    expect ann_is_told(() => book_for(cora, id, "04-05")) == ["Mon, Apr 5, 2027."]
+    expect ann_is_told(() => _ = dan.send(Server.digs.add(elm_dig("03-08", "03-10"))))
+      == ["Mon, Apr 5, 2027 is being checked again."]
+    expect ann_is_told(() => book_for(cora, id, "04-05")) == ["Mon, Apr 5, 2027."]
+    expect ann_is_told(() => act(cora, id, :cancel_booking))
+      == ["Thu, Apr 1, 2027 at the earliest."]
+  })
+}
+
+test "a resident is mailed when a change of the waits moves their date, and not otherwise" {
+  play(() => {
+    (_, cora) = (report(joined("ann"), on_elm(14)), coordinator())
+    _ = crew().send(Server.digs.add(elm_dig("03-08", "03-10")))
+    expect ann_is_told(() => change_waits(cora, it => { it.lawn_days = 5 })).is_empty()
+    expect ann_is_told(() => change_waits(cora, it => { it.sidewalk_days = 28 }))
+      == ["Thu, Apr 8, 2027 at the earliest."]
+    expect ann_is_told(() => change_waits(cora, it => { it.max_wait = 14 }))
+      == ["Mon, Mar 15, 2027 at the earliest."]
+  })
+}
+
+test "a resident is mailed when their repair is marked as done" {
+  play(() => {
+    (id, cora) = (report(joined("ann"), on_elm(14, :lawn)), coordinator())
+    book_for(cora, id, "03-01")
+    expect ann_is_told(() => act(cora, id, :restore)) == ["The lawn is back."]
+  })
+}
+
+test "each reporter of a declined request is mailed the reason, the note and a link" {
+  play(() => {
+    (ann, bo, cora) = (joined("ann"), joined("bo"), coordinator())
+    (id, _, since) = (report(ann, on_elm(14)), report(bo, on_elm(14)), checkpoint())
+    act(cora, id, :decline)
+    wait(30s)
+    for name in ["ann", "bo"] {
+      mails = since.outgoing_calls("MAIL {name}@example.com")
+      expect mails.size == 1
+      expect mails[0].body.lines().filter(it => not it.is_empty()) == [
+        "Sidewalk at 14 Elm Street: No repair is planned.",
+        "We closed this request on Mar 1, 2027.",
+        "Not ours",
+        "https://app.example/requests/1001",
+      ]
+    }
+  })
+}
+
+test "a mail that's held up outlasts a restart, and gives the date as it is by then" {
+  play(() => {
+    (id, cora, since) = (report(joined("ann"), on_elm(14)), coordinator(), checkpoint())
+    set_peer("smtp", :down)
+    for booked_for in ["03-05", "03-09"] { book_for(cora, id, booked_for) }
+    kill()
+    set_peer("smtp", :ok)
+    start([])
+    expect first_lines(since, "ann")
+      == List.filled(2, Text("Sidewalk at 14 Elm Street: Tue, Mar 9, 2027."))
+  })
+}
+
+test "a mail that's held up isn't sent to someone who has withdrawn or been disabled meanwhile" {
+  play(() => {
+    (ann, bo, (cy, cy_id), cora) = (joined("ann"), joined("bo"), invited("cy"), coordinator())
+    for resident in [copy ann, copy bo, cy] { _ = report(resident, on_elm(14)) }
+    since = checkpoint()
+    set_peer("smtp", :down)
+    book_for(cora, 1001, "03-05")
+    act(bo, 1001, :withdraw)
+    cora.send(Server.people.set_disabled(cy_id, true))
+    set_peer("smtp", :ok)
+    expect ["ann", "bo", "cy"].map(name => first_lines(since, name).size) == [1, 0, 0]
   })
 }

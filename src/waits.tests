@@ -1,11 +1,19 @@
 import test_tabs
-import server/scenarios
+import server/scenarios { TestClient }
 import ./account { joined }
 import ./digs
 import ./helpers { coordinator, crew, day, elm_dig, on_elm, report, summary }
 import ./main { play }
 
 with scenarios
+
+// Saves the Settings form with the changes that `make_edit` makes.
+pub fn change_waits(person: TestClient, make_edit: fn(edit Settings)) {
+  saved = person.send(Server.waits.current())
+  var typed = copy saved
+  make_edit(edit typed)
+  _ = person.send(Server.waits.change(Edit.of(saved, typed)))
+}
 
 fn with_max_wait(max_wait: MaxWait) -> Settings { Settings(Policy { max_wait }) }
 
