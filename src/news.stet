@@ -27,13 +27,15 @@ Outbox is jobs.Queue {
 pub fn add_to_outbox(before: State, after: State, edit tx: Tx) {
   if not access.works_here(tx.role) { return }
   today = after.policy.today(tx.now)
-  for id in before.requests.all_by(it => it.open_spot).keys() {
+  for id in Set.of(open_ids(before) + open_ids(after)) {
     if headline(before, id, today) == headline(after, id, today) { continue }
     for (_, user_id) in after.reports.all().under(id).keys() {
       Outbox {}.add(edit tx, user_id, News { request_id: id, user_id })
     }
   }
 }
+
+fn open_ids(db: State) -> List<Int> { db.requests.all_by(it => it.open_spot).keys() }
 
 fn headline(db: State, id: Int, today: Day) -> Text? {
   wording.headline(db.summary(id, try db.requests.get(id), today))

@@ -130,3 +130,15 @@ test "a mail that's held up isn't sent to someone who has withdrawn or been disa
     expect ["ann", "bo", "cy"].map(name => first_lines(since, name).size) == [1, 0, 0]
   })
 }
+
+test "a resident is mailed when a coordinator reopens their request, but not when they do" {
+  play(() => {
+    (ann, cora) = (joined("ann"), coordinator())
+    id = report(ann, on_elm(14))
+    book_for(cora, id, "03-01")
+    act(cora, id, each(:decline, :restore))
+    expect ann_is_told(() => act(cora, id, :reopen)) == ["As soon as we can book it."]
+    act(cora, id, :decline)
+    expect ann_is_told(() => act(ann, id, :reopen)).is_empty()
+  })
+}
