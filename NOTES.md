@@ -43,4 +43,4 @@ Records:
 - If a corrected address already has an open request, the two merge, and keep the earlier first report and any hazard mark.
 - A withdrawal closes a request only if nobody else has reported it and it isn't a hazard.
 - A reporter or a coordinator can reopen a request for 60 days. A fresh report of a patch whose request is closed starts a new request, with a new clock.
-- A resident is mailed whenever staff change their date or close their request. Someone who phoned isn't.
+- A resident is mailed whenever staff change their date, or close, reopen or merge their request. After a merge, the mail is about the request that's kept. Someone who phoned isn't mailed.

@@ -1,5 +1,5 @@
 // What the scenes share. Each scene starts on Monday, March 1, 2027.
-import calls { Seen }
+import calls { Edit, Seen }
 import time
 import server/scenarios { TestClient }
 import ../share/days { Day }
@@ -48,4 +48,9 @@ pub fn elm_dig(start: Str, end: Str) -> Plan {
 // Books from a screen that's up to date.
 pub fn book_for(person: TestClient, id: Int, month_and_day: Str, note: Str = "") {
   person.send(Server.scheduling.book(Seen.of(summary(person, id)), date(month_and_day), note))
+}
+
+// If the spot already has an open request, this merges the two.
+pub fn correct_to(person: TestClient, id: Int, spot: Spot) {
+  _ = person.send(Server.reports.correct_address(id, Edit.of(summary(person, id).spot, spot)))
 }

@@ -26,13 +26,28 @@ Outbox is jobs.Queue {
 // This is part of every change, since a booking, a dig or a setting can each move a date.
 pub fn add_to_outbox(before: State, after: State, edit tx: Tx) {
   if not access.works_here(tx.role) { return }
-  today = after.policy.today(tx.now)
-  for id in Set.of(open_ids(before) + open_ids(after)) {
-    if headline(before, id, today) == headline(after, id, today) { continue }
-    for (_, user_id) in after.reports.all().under(id).keys() {
-      Outbox {}.add(edit tx, user_id, News { request_id: id, user_id })
-    }
+  for news in news_between(before, after, after.policy.today(tx.now)) {
+    Outbox {}.add(edit tx, news.user_id, news)
   }
+}
+
+// Says who has to be told of a change, and of which request.
+fn news_between(before: State, after: State, today: Day) -> Set<News> {
+  ids = Set.of(open_ids(before) + open_ids(after)).into_list()
+  changed = ids.filter(id => headline(before, id, today) != headline(after, id, today))
+  Set.of(changed.flat_map(id => news_for_reporters(before, after, id)))
+}
+
+// A merge moves the reports, so the reporters are those from before the change.
+fn news_for_reporters(before: State, after: State, id: Int) -> List<News> {
+  request_id = successor(after, id)
+  before.reports.all().under(id).keys().map(key => News { request_id, user_id: key.1 })
+}
+
+// Returns the request that this one has just been merged into, or else its own id.
+fn successor(db: State, id: Int) -> Int {
+  request = db.requests.get(id) else return id
+  if request.closing is none { id } else { db.open_request_at(request.spot) else id }
 }
 
 fn open_ids(db: State) -> List<Int> { db.requests.all_by(it => it.open_spot).keys() }

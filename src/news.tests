@@ -3,7 +3,7 @@ import server/scenarios { Checkpoint, TestClient, checkpoint, kill, set_peer, st
 import ./account { joined, signed_in }
 import ./decisions { act }
 import ./digs
-import ./helpers { book_for, coordinator, crew, elm_dig, on_elm, report }
+import ./helpers { book_for, coordinator, correct_to, crew, elm_dig, on_elm, report }
 import ./main { play }
 import ./people { invited }
 import ./waits { change_waits }
@@ -140,5 +140,50 @@ test "a resident is mailed when a coordinator reopens their request, but not whe
     expect ann_is_told(() => act(cora, id, :reopen)) == ["As soon as we can book it."]
     act(cora, id, :decline)
     expect ann_is_told(() => act(ann, id, :reopen)).is_empty()
+  })
+}
+
+// ## Corrected addresses
+
+test "a resident is mailed when a corrected address changes their date, and not otherwise" {
+  play(() => {
+    (id, cora) = (report(joined("ann"), on_elm(41)), coordinator())
+    _ = crew().send(Server.digs.add(elm_dig("03-08", "03-10")))
+    expect ann_is_told(() => correct_to(cora, id, on_elm(43))).is_empty()
+    expect ann_is_told(() => correct_to(cora, id, on_elm(14)))
+      == ["Thu, Apr 1, 2027 at the earliest."]
+  })
+}
+
+test "a resident whose request is merged is mailed the date and number of the one that's kept" {
+  play(() => {
+    (ann, bo, cora) = (joined("ann"), joined("bo"), coordinator())
+    (mistyped, kept) = (report(ann, on_elm(41)), report(bo, on_elm(14)))
+
+    // Even if the day is the same, the link that she has no longer works.
+    book_for(cora, mistyped, each("03-05", "04-09"))
+    book_for(cora, kept, "04-09")
+    wait(30s)
+    since = checkpoint()
+    correct_to(cora, mistyped, on_elm(14))
+    expect first_lines(since, "ann") == ["Sidewalk at 14 Elm Street: Fri, Apr 9, 2027."]
+    expect since.outgoing_calls("MAIL ann@example.com")[0].contains("/requests/{kept}")
+    expect first_lines(since, "bo").is_empty()
+  })
+}
+
+test "a merge that changes the kept request's date mails each person once, whichever they reported" {
+  play(() => {
+    (ann, bo, cora) = (joined("ann"), joined("bo"), coordinator())
+    (mistyped, kept) = (report(ann, on_elm(41), is_hazardous: true), report(bo, on_elm(14)))
+    _ = report(ann, on_elm(14))
+    book_for(cora, kept, "04-09")
+    wait(30s)
+    since = checkpoint()
+    correct_to(cora, mistyped, on_elm(14))
+    for name in ["ann", "bo"] {
+      expect first_lines(since, name)
+        == ["Sidewalk at 14 Elm Street: Fri, Apr 9, 2027 is being checked again."]
+    }
   })
 }
