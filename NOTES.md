@@ -20,6 +20,7 @@ Dates:
 - Digs never hold a request past the maximum wait, counted from its first report.
 - A hazardous request is never held.
 - Nothing restarts a request's clock: not a second report, a corrected address, a reopening or a longer maximum wait.
+- A merge keeps the earlier first report, the shorter of the two promised waits and any hazard mark.
 - Nobody books a repair without having been shown every dig at its address. If one is added meanwhile, they have to confirm again.
 - If a dig is added, moved or lengthened after a booking, the booking isn't shown as firm until a coordinator confirms it again.
 - A booking past the deadline always has a reason for the resident.
@@ -40,7 +41,7 @@ Records:
 - A repair can be marked as restored once its booked day has come, even if that booking was in doubt, since the work may have been done.
 - Anyone who reports a patch that has an open request joins it, and can read its history and the coordinator's notes.
 - A coordinator can log a call with an earlier date, which moves the first report back.
-- If a corrected address already has an open request, the two merge, and keep the earlier first report and any hazard mark.
+- If a corrected address already has an open request, the two merge. The one that was already there is kept, with its booking if it has one, and the corrected one's booking is dropped.
 - A withdrawal closes a request only if nobody else has reported it and it isn't a hazard.
 - A reporter or a coordinator can reopen a request for 60 days. A fresh report of a patch whose request is closed starts a new request, with a new clock.
 - A resident is mailed whenever staff change their date, or close, reopen or merge their request. After a merge, the mail is about the request that's kept. Someone who phoned isn't mailed.

@@ -3,9 +3,10 @@ import test_tabs { css }
 import server/scenarios { kill, move_clock, start }
 import ./account { joined }
 import ./digs
-import ./helpers { coordinator, crew, date, day, elm_dig, on_elm, report, summary }
+import ./helpers { coordinator, correct_to, crew, date, day, elm_dig, on_elm, report, summary }
 import ./main { play }
 import ./requests
+import ./waits { change_waits }
 
 test "a resident corrects a mistake, picks their street, and is shown the date"
     with scenarios, test_tabs {
@@ -119,5 +120,24 @@ test "a request that's corrected onto another brings its first day, hazard and r
     expect summary(bo, kept).facts.reported_on == day("03-01")
       and summary(bo, kept).facts.is_hazardous
     expect cora.send(correction) fails e and e.message == "This request is closed."
+  })
+}
+
+test "a merge keeps the shorter promised wait and the earlier first day, whichever request has each"
+    with scenarios {
+  play(() => {
+    (ann, bo, cora) = (joined("ann"), joined("bo"), coordinator())
+    earlier = report(ann, on_elm(14))
+    move_clock(72h)
+    change_waits(cora, it => { it.max_wait = 30 })
+    shorter = report(bo, on_elm(41))
+
+    // While the setting is short, it would hide a promise that was lost.
+    change_waits(cora, it => { it.max_wait = 120 })
+    (duplicate, kept) = each((earlier, shorter), (shorter, earlier))
+    correct_to(cora, duplicate, summary(cora, kept).spot)
+    for resident in [ann, bo] {
+      expect summary(resident, kept).facts.deadline() == day("03-31")
+    }
   })
 }

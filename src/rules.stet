@@ -68,6 +68,18 @@ pub fn clock_runs_on(before: State, after: State) -> Bool {
   })
 }
 
+// A request that's closed as it moves to the spot of an open one has been merged into that one. Its
+// reporters now go by the other's clock, which `clock_runs_on` doesn't compare with their own.
+pub fn merges_lose_no_time(before: State, after: State) -> Bool {
+  each_edit(before, after, (was, now) => {
+    if now.spot == was.spot or now.closing is none { return true }
+    (_, kept) = after.requests.find(it => it.open_spot, now.spot.key()) else return true
+    kept.reported_on <= was.reported_on
+      and kept.max_wait <= was.max_wait
+      and (kept.is_hazardous or not was.is_hazardous)
+  })
+}
+
 // Tests each request that the change has edited, as it was and as it is now. A deletion fails.
 fn each_edit(before: State, after: State, rule: fn(Request, Request) -> Bool) -> Bool {
   after.requests.all_changes(before.requests, (_, old_row, new_row) => {

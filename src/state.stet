@@ -95,6 +95,10 @@ pub State is saved_state.Stored {
     kept_clock = tx.keeps_rule("nothing restarts the clock", rules.clock_runs_on(before, after))
     proved require kept_clock
 
+    loses_no_time = rules.merges_lose_no_time(before, after)
+    kept_merge = tx.keeps_rule("a merge keeps the stricter clock and any hazard", loses_no_time)
+    proved require kept_merge
+
     may_decide = is_coordinator or rules.decides_nothing(before, after)
     kept_decider = tx.keeps_rule("only a coordinator closes work or clears a hazard", may_decide)
     proved require kept_decider

@@ -85,6 +85,26 @@ test "nothing restarts a request's clock" {
   expect not may_edit("cora", :admin, request => { request.max_wait = 61 })
 }
 
+// Merges the hazard, request 2, into a new request that's as strict until `make_edit` changes it.
+fn may_merge(make_edit: fn(edit Request)) -> Bool {
+  is_allowed("cora", :admin, db => {
+    var kept = Request { spot: on_elm(18), reported_on: 4, max_wait: 60, is_hazardous: true }
+    make_edit(edit kept)
+    db.requests.insert(3, kept)
+    _ = db.requests.update(2, duplicate => {
+      duplicate.spot = on_elm(18)
+      duplicate.close(5, :declined, "")
+    })
+  })
+}
+
+test "a merge keeps the stricter clock and any hazard" {
+  expect may_merge(_ => {}) and may_merge(kept => { kept.max_wait = 59 })
+  expect not may_merge(kept => { kept.max_wait = 61 })
+  expect not may_merge(kept => { kept.reported_on = 5 })
+  expect not may_merge(kept => { kept.is_hazardous = false })
+}
+
 test "a request's history is never rewritten" {
   expect not may_edit("cora", :admin, request => request.history.clear())
   expect not may_edit("cora", :admin, request => { request.history[0].day = 5 })
