@@ -121,6 +121,15 @@ pub fn State.open_request_at(self, spot: Spot) -> Int? {
   @requests.find(it => it.open_spot, spot.key())?.0
 }
 
+// Says that these are the dates of a saved dig, which covers the spot and hasn't been canceled.
+spec fn State.is_live_dig_at(self, spot: Spot, dates: DigDates) -> Bool {
+  @digs.row(dates.id) is some(dig)
+    and (dig.work, dig.start, dig.end) == (dates.work, dates.start, dates.end)
+    and not dig.is_canceled
+    and dig.stretch.has_house(spot.house)
+    and places.street_key(dig.stretch.street) == places.street_key(spot.street)
+}
+
 // The digs that cover a spot, apart from those that were canceled or ended before the day `since`.
 pub fn State.digs_at(self, spot: Spot, since: Int) -> List<DigDates> {
   claim every id: Int {
@@ -128,6 +137,8 @@ pub fn State.digs_at(self, spot: Spot, since: Int) -> List<DigDates> {
       dig.end < since or result.has(dig.dates(id))
     }
   }
+
+  claim every dates in result { @is_live_dig_at(spot, dates) and dates.end >= since }
 
   on_street = @digs.all_with_key(it => it.street, places.street_key(spot.street)).to_list()
   prove every id: Int {
@@ -144,7 +155,17 @@ pub fn State.digs_at(self, spot: Spot, since: Int) -> List<DigDates> {
 // A shorter maximum wait applies at once, but a longer one doesn't undo what was promised.
 pub fn State.facts(self, request: Request) -> Facts {
   claim result.reported_on == request.reported_on and result.is_hazardous == request.is_hazardous
-  claim result.max_wait <= request.max_wait and result.max_wait <= @policy.max_wait
+  claim result.max_wait == min(request.max_wait, @policy.max_wait)
+  claim result.settling_days == match request.spot.surface {
+    :sidewalk => @policy.sidewalk_days
+    :driveway => @policy.driveway_days
+    :lawn => @policy.lawn_days
+  }
+
+  // Only these digs can hold it, so a canceled dig holds nothing, and nor does one somewhere else.
+  claim every dates in result.digs { @is_live_dig_at(request.spot, dates) }
+
+  // No dig is overlooked, unless it had settled before the first report.
   claim every id: Int {
     if @digs.row(id) is some(dig) and dig.stretch.covers(request.spot) and not dig.is_canceled {
       dig.end + result.settling_days < request.reported_on or result.digs.has(dig.dates(id))
@@ -162,6 +183,9 @@ pub fn State.facts(self, request: Request) -> Facts {
 }
 
 pub fn State.summary(self, id: Int, request: Request, today: Day) -> Summary {
+  claim result.facts == @facts(request) and result.today == today
+  claim result.booking == request.booking and result.closing == request.closing
+
   Summary {
     id,
     revision: request.history.size,
