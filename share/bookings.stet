@@ -49,10 +49,26 @@ pub fn Booking.doubt(self, facts: Facts) -> Doubt? {
   // A date that was chosen around digs doesn't go on holding a hazard.
   claim if result is none and facts.is_hazardous { @basis.is_hazardous }
 
+  // It's only firm past the deadline if it was booked past one, and so came with a reason.
+  claim if result is none and @day > facts.deadline() { @day > @basis.deadline() }
+
   if facts.is_hazardous and not @basis.is_hazardous { return :now_hazardous }
   if facts.digs.first_where(dig => not @allowed_for(dig)) is some(dig) { return :new_dig(dig) }
   if facts.earliest(@day) > @day { return :held_longer }
   if facts.deadline() < min(@day, @basis.deadline()) { :due_sooner } else { none }
+}
+
+// A booking whose day was accepted is firm, and stays so while its digs are only shortened or
+// canceled.
+pub proof fn stays_firm(booking: Booking, booked_on: Day, digs: List<DigDates>) {
+  require day_problem(booking.basis, booked_on, booking.day, booking.note) is none
+  require every dig in digs {
+    any seen in booking.basis.digs {
+      seen.id == dig.id and seen.start <= dig.start and dig.end <= seen.end
+    }
+  }
+
+  claim booking.doubt(Facts { ..booking.basis, digs }) is none
 }
 
 // A dig that has only become shorter is no news.

@@ -52,7 +52,11 @@ pub table Outcome.stage(self) -> Stage {
 }
 
 pub fn Summary.stage(self) -> Stage {
-  claim if result is :booked { @booking is some(booking) and booking.doubt(@facts) is none }
+  claim (result is :booked)
+    == (@closing is none
+      and @booking is some(booking)
+      and booking.day >= @today
+      and booking.doubt(@facts) is none)
 
   if @closing is some(closing) { return closing.outcome.stage() }
   if @booking is some(booking) {

@@ -23,6 +23,13 @@ export mutation book(
     db.requests.row(seen.value.id)?.booking?.basis == seen.value.facts
   }
 
+  // A booking that has just been confirmed is firm, and is for the day that was asked for.
+  claim if succeeds {
+    db.requests.row(seen.value.id) is some(saved)
+      and saved.booking?.day == date.day_number()
+      and db.summary(seen.value.id, saved, seen.value.today).stage() is :booked
+  }
+
   (today, day) = (db.policy.today(now), date.day_number())
   var request = actions.begin(db, user, seen, :book, today)
   facts = db.facts(request)
