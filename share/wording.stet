@@ -6,6 +6,26 @@ import ./progress { Closing, Summary }
 
 // The answer to "when?".
 pub fn headline(request: Summary) -> Text {
+  claim if is_unbooked(request) {
+    earliest = request.facts.earliest(request.today)
+    if earliest > request.today {
+      result == "{days.long(earliest)} at the earliest"
+    } else {
+      result == "As soon as we can book it"
+    }
+  }
+
+  // A bare date is only ever that of a firm booking.
+  claim if request.closing is none and request.booking is some(booking) {
+    if booking.day < request.today {
+      result == "It was booked for {days.long(booking.day)}"
+    } else if booking.doubt(request.facts) is none {
+      result == days.long(booking.day) and booking.day >= request.facts.earliest(request.today)
+    } else {
+      result == "{days.long(booking.day)} is being checked again"
+    }
+  }
+
   day = days.long(request.booking?.day else request.earliest())
   match request.stage() {
     :held | :settling => "{day} at the earliest"
@@ -18,24 +38,48 @@ pub fn headline(request: Summary) -> Text {
   }
 }
 
+const hazards_dont_wait = "This is marked as a hazard, so it doesn't wait for any dig."
+const wait_is_over = "The longest wait is over, so no dig can hold this up any more."
+const nothing_holds = "No dig is holding this up."
+
 // The answer to "why?".
 pub fn reason(request: Summary) -> Text {
+  // A wait is put down to the very dig that sets the earliest day.
+  claim if is_unbooked(request) and request.facts.earliest(request.today) > request.today {
+    any dig in request.facts.digs {
+      sets_earliest_day(request, dig) and result.starts_with(describe(dig, request.today))
+    }
+  }
+
+  // If it could be done today, no dig is blamed.
+  claim if is_unbooked(request) and request.facts.earliest(request.today) == request.today {
+    if request.facts.is_hazardous {
+      result == hazards_dont_wait
+    } else {
+      result == nothing_holds
+        or (result == wait_is_over and request.today >= request.facts.deadline())
+    }
+  }
+
   if request.closing is some(closing) { return closing_reason(closing) }
   if request.stage() is :date_passed {
     return "We're checking whether the work was done. If it wasn't, you'll get a new date."
   }
 
   if request.doubt() is some(doubt) { return doubt_reason(doubt, request.today) }
-  if request.facts.is_hazardous {
-    return "This is marked as a hazard, so it doesn't wait for any dig."
-  }
-
+  if request.facts.is_hazardous { return hazards_dont_wait }
   if request.current_hold() is some(hold) { return hold_reason(request, hold) }
-  if request.facts.hold()?.is_cut_short == true {
-    return "The longest wait is over, so no dig can hold this up any more."
-  }
+  if request.facts.hold()?.is_cut_short == true { wait_is_over } else { nothing_holds }
+}
 
-  "No dig is holding this up."
+spec fn is_unbooked(request: Summary) -> Bool {
+  request.closing is none and request.booking is none
+}
+
+spec fn sets_earliest_day(request: Summary, dig: DigDates) -> Bool {
+  facts = request.facts
+  dig.start <= facts.deadline()
+    and facts.earliest(request.today) == min(dig.end + facts.settling_days + 1, facts.deadline())
 }
 
 fn closing_reason(closing: Closing) -> Text {
@@ -49,7 +93,8 @@ fn closing_reason(closing: Closing) -> Text {
 
 fn doubt_reason(doubt: Doubt, today: Day) -> Text {
   match doubt {
-    :new_dig(dig) => "{dig.work.label} at this address {timing(dig, today)}. We learned that after booking, so the date has to be confirmed again."
+    :new_dig(dig) =>
+      "{describe(dig, today)} We learned that after booking, so the date has to be confirmed again."
     :now_hazardous =>
       "This has been marked as a hazard since we booked it, so we're looking for an earlier date."
     :held_longer =>
@@ -59,7 +104,7 @@ fn doubt_reason(doubt: Doubt, today: Day) -> Text {
 }
 
 fn hold_reason(request: Summary, hold: Hold) -> Text {
-  dig = "{hold.dig.work.label} at this address {timing(hold.dig, request.today)}."
+  dig = describe(hold.dig, request.today)
   settling = request.facts.settling_days.with_noun("day", "days")
   if hold.is_cut_short {
     "{dig} The ground won't have settled in time, but we never hold a repair for more than {request.facts.max_wait} days from its first report."
@@ -70,6 +115,10 @@ fn hold_reason(request: Summary, hold: Hold) -> Text {
   } else {
     "{dig} A repair made sooner would be dug up again, and afterward the soil needs {settling} to settle."
   }
+}
+
+fn describe(dig: DigDates, today: Day) -> Text {
+  "{dig.work.label} at this address {timing(dig, today)}."
 }
 
 fn timing(dig: DigDates, today: Day) -> Text {
