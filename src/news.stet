@@ -83,12 +83,12 @@ fn send(mailer: Mailer, site_url: Href, news: News) {
 }
 
 fn letter(request: Summary, site_url: Href) -> Text {
+  claim result.starts_with(
+    "{request.spot.title()}: {wording.headline(request)}.\n\n{wording.reason(request)}"
+  )
+
   link: Href = "{site_url}/requests/{request.id}"
-  paragraphs: List<Text> = [
-    "{request.spot.title()}: {wording.headline(request)}.",
-    wording.reason(request),
-    request.note(),
-    "{link}\n",
-  ]
-  paragraphs.filter(it => not it.is_blank()).join("\n\n")
+  answer = "{request.spot.title()}: {wording.headline(request)}.\n\n{wording.reason(request)}"
+  note = if request.note().is_blank() { "" } else { "{request.note()}\n\n" }
+  "{answer}\n\n{note}{link}\n"
 }

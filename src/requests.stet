@@ -22,13 +22,24 @@ pub data Details {
 
 // Gives the newest first.
 export query mine(user: User, now: Now, db: State) -> List<Summary> {
+  claim if succeeds {
+    every shown in result { is_current(db, now, shown) }
+  }
+
   today = db.policy.today(now)
-  access.own_request_ids(db, user)
-    .reversed()
-    .map(id => db.summary(id, access.request(db, user, id), today))
+  var summaries = List<Summary>()
+  for id in reverse access.own_request_ids(db, user) {
+    summaries.push(db.summary(id, access.request(db, user, id), today))
+  }
+
+  summaries
 }
 
 export query details(user: User, now: Now, db: State, id: Int) -> Details {
+  claim if succeeds {
+    result.summary.id == id and is_current(db, now, result.summary)
+  }
+
   request = access.request(db, user, id)
   summary = db.summary(id, request, db.policy.today(now))
   readable_digs = summary.facts.digs.filter(_ => access.works_here(user.role))
@@ -46,4 +57,13 @@ export query details(user: User, now: Now, db: State, id: Int) -> Details {
     offered: actions.offered(db, user, summary),
     has_reported: access.has_reported(db, user, id),
   }
+}
+
+// The page works out the date and the reason from these fields.
+spec fn is_current(db: State, now: Moment, shown: Summary) -> Bool {
+  db.requests.row(shown.id) is some(saved)
+    and shown.facts == db.facts(saved)
+    and shown.booking == saved.booking
+    and shown.closing == saved.closing
+    and shown.today == db.policy.today(now)
 }
