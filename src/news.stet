@@ -33,13 +33,41 @@ pub fn add_to_outbox(before: State, after: State, edit tx: Tx) {
 
 // Says who has to be told of a change, and of which request.
 fn news_between(before: State, after: State, today: Day) -> Set<News> {
+  claim every id: Int, user_id: Text {
+    if before.reports.has((id, user_id))
+        and (is_open(before, id) or is_open(after, id))
+        and headline(before, id, today) != headline(after, id, today) {
+      result.has(News { request_id: successor(after, id), user_id })
+    }
+  }
+
   ids = Set.of(open_ids(before) + open_ids(after)).into_list()
-  changed = ids.filter(id => headline(before, id, today) != headline(after, id, today))
-  Set.of(changed.flat_map(id => news_for_reporters(before, after, id)))
+  var news = Set<News>()
+  for done, id in ids {
+    invariant every earlier in ids[..done] {
+      every user_id: Text {
+        if before.reports.has((earlier, user_id))
+            and headline(before, earlier, today) != headline(after, earlier, today) {
+          news.has(News { request_id: successor(after, earlier), user_id })
+        }
+      }
+    }
+
+    if headline(before, id, today) == headline(after, id, today) { continue }
+    news.extend(news_for_reporters(before, after, id))
+  }
+
+  news
 }
 
 // A merge moves the reports, so the reporters are those from before the change.
 fn news_for_reporters(before: State, after: State, id: Int) -> List<News> {
+  claim every user_id: Text {
+    if before.reports.has((id, user_id)) {
+      result.has(News { request_id: successor(after, id), user_id })
+    }
+  }
+
   request_id = successor(after, id)
   before.reports.all().under(id).keys().map(key => News { request_id, user_id: key.1 })
 }
@@ -50,7 +78,15 @@ fn successor(db: State, id: Int) -> Int {
   if request.closing is none { id } else { db.open_request_at(request.spot) else id }
 }
 
-fn open_ids(db: State) -> List<Int> { db.requests.all_by(it => it.open_spot).keys() }
+spec fn is_open(db: State, id: Int) -> Bool {
+  db.requests.row(id) is some(request) and request.closing is none
+}
+
+fn open_ids(db: State) -> List<Int> {
+  claim every id: Int { result.has(id) == is_open(db, id) }
+
+  db.requests.all_by(it => it.open_spot).keys()
+}
 
 fn headline(db: State, id: Int, today: Day) -> Text? {
   wording.headline(db.summary(id, try db.requests.get(id), today))
