@@ -1,15 +1,18 @@
+import calls { Edit, ExportCall, Seen }
 import server/access_test { Customer }
-import server/scenarios { TestClient, anonymous }
+import server/scenarios { TestClient, anonymous, checkpoint, wait }
 import server/two_worlds
 import ../share/places
-import ./account { joined, signed_in }
+import ../share/progress { Summary }
+import ./account { joined, mailed_code, signed_in }
 import ./actions { Action }
-import ./decisions { act }
+import ./decisions { act, call_for }
 import ./digs { Plan }
-import ./helpers { crew, elm_dig, on_elm, report }
+import ./helpers { book_for, coordinator, crew, date, elm_dig, on_elm, report, summary }
 import ./main { play }
 import ./people { invited }
 import ./reports
+import ./reset
 
 // This fails if a user can see or change what's another's, or use what's only for staff. It finds
 // each export by itself.
@@ -38,7 +41,7 @@ test "only staff can tell what a member's email address is" with scenarios {
       () => admin.post_call(Server.people.invite("Ann", "ann@example.com", :resident)),
       () => admin.post_call(Server.people.invite("Ann", "amy@example.com", :resident)),
     )
-    try_each_action(bo, id)
+    try_each_action(bo, id, others: [anonymous()])
   })
 }
 
@@ -53,12 +56,12 @@ test "a resident can't tell what a dig's notes say, or which crew it has" with s
       () => dan.post_call(Server.digs.add(plan)),
       () => dan.post_call(Server.digs.add(Plan { ..plan, crew: "Crew B", notes: "Lead pipe" })),
     )
-    try_each_action(ann, id)
+    try_each_action(ann, id, others: [anonymous()])
   })
 }
 
 test "neither a neighbor nor a crew can tell what a resident wrote" with scenarios {
-  set_time_limit(5m)
+  set_time_limit(10m)
   two_worlds.run(play, worlds => {
     (ann, bo, dan) = (joined("ann"), joined("bo"), crew())
     id = report(bo, on_elm(14))
@@ -69,17 +72,126 @@ test "neither a neighbor nor a crew can tell what a resident wrote" with scenari
       () => ann.post_call(Server.reports.add(on_elm(14), false, "Away till May", "555-0111")),
       () => ann.post_call(Server.reports.add(on_elm(14), false, "Home all day", "555-0122")),
     )
-    try_each_action(bo, id)
+    try_each_action(bo, id, others: [dan, anonymous()])
+  })
+}
+
+test "neither a neighbor nor a crew can tell what a resident's name is" with scenarios {
+  set_time_limit(10m)
+  two_worlds.run(play, worlds => {
+    (admin, bo, dan, since) = (signed_in("admin"), joined("bo"), crew(), checkpoint())
+    _ = dan.send(Server.digs.add(elm_dig("03-08", "03-10")))
+    _ = worlds.secretly_either(
+      owner: admin,
+      outsiders: [bo, dan, anonymous()],
+      () => admin.post_call(Server.people.invite("Ann Lee", "ann@example.com", :resident)),
+      () => admin.post_call(Server.people.invite("Zoe Quinlan", "ann@example.com", :resident)),
+    )
+    anonymous().send(Server.reset.set_password(mailed_code("ann", since), "a-password"))
+
+    // She does all that a resident can, since each thing could put her name in the history.
+    ann = signed_in("ann")
+    id = report(ann, on_elm(14))
+    for action in [Action.withdraw, :reopen, :mark_hazard] { act(ann, id, action) }
+    _ = report(bo, on_elm(14))
+    try_each_action(bo, id, others: [dan, anonymous()])
+  })
+}
+
+test "neither a neighbor nor a crew can tell who phoned, or what they said" with scenarios {
+  set_time_limit(10m)
+  two_worlds.run(play, worlds => {
+    (admin, bo, dan, spot) = (signed_in("admin"), joined("bo"), crew(), on_elm(14))
+    id = report(bo, spot)
+    _ = dan.send(Server.digs.add(elm_dig("03-08", "03-10")))
+    first =
+      Server.reports.add_for_caller(spot, true, "I fell", "555-0111", "Mr. Okafor", date("02-02"))
+    second = Server.reports.add_for_caller(spot, true, "It's loose", "", "Ms. Vu", date("02-02"))
+    _ = worlds.secretly_either(
+      owner: admin,
+      outsiders: [bo, dan, anonymous()],
+      () => admin.post_call(first),
+      () => admin.post_call(second),
+    )
+    try_each_action(bo, id, others: [dan, anonymous()])
+  })
+}
+
+test "neither a neighbor nor a crew can tell what a resident said on reopening" with scenarios {
+  set_time_limit(10m)
+  check_follow_up_is_hidden(is_closed: true, (seen, words) => Server.decisions.reopen(seen, words))
+}
+
+test "neither a neighbor nor a crew can tell what a resident said of a hazard" with scenarios {
+  set_time_limit(10m)
+  check_follow_up_is_hidden((seen, words) => Server.decisions.mark_hazard(seen, words))
+}
+
+fn check_follow_up_is_hidden(
+  is_closed: Bool = false,
+  call_with: concurrent fn(Seen<Summary>, Note) -> ExportCall<()>,
+) {
+  two_worlds.run(play, worlds => {
+    (ann, bo, dan) = (joined("ann"), joined("bo"), crew())
+    (id, _) = (report(ann, on_elm(14)), report(bo, on_elm(14)))
+    _ = dan.send(Server.digs.add(elm_dig("03-08", "03-10")))
+    if is_closed { act(signed_in("admin"), id, :decline) }
+    seen = Seen.of(summary(ann, id))
+    _ = worlds.secretly_either(
+      owner: ann,
+      outsiders: [bo, dan, anonymous()],
+      () => ann.post_call(call_with(seen, "My mother fell")),
+      () => ann.post_call(call_with(seen, "It sank")),
+    )
+    try_each_action(bo, id, others: [dan, anonymous()])
   })
 }
 
 // `two_worlds` compares the replies, whether or not they're refusals.
-fn try_each_action(outsider: TestClient, id: Int) {
-  act(signed_in("admin"), id, :decline)
-  act(outsider, id, :reopen)
-  for action in Action.all.reversed() {
-    act(outsider, id, action) catch _ {}
+fn try_each_action(reporter: TestClient, id: Int, others: [TestClient]) {
+  admin = signed_in("admin")
+  act(admin, id, :decline)
+  act(reporter, id, :reopen)
+  if summary(admin, id).facts.is_hazardous { act(admin, id, :clear_hazard) }
+  for action in Action.all {
+    call = call_for(action, Seen.of(summary(reporter, id)))
+    for other in others { _ = other.post_call(call) }
+    if action is not :withdraw { _ = reporter.post_call(call) }
   }
+
+  // The queries come after the scene, so it ends with a booked request that the reporter can read.
+  act(reporter, id, :withdraw)
+  _ = report(reporter, on_elm(14))
+  act(admin, id, :book)
+}
+
+// `two_worlds` doesn't look at mail or the log.
+test "no mail or log line has a reporter's details or a crew's notes" with scenarios {
+  play(() => {
+    (ann, bo, cora, dan) = (joined("annabel"), joined("bo"), coordinator(), crew())
+    (spot, since) = (on_elm(14), checkpoint())
+    id = report(bo, spot)
+    _ = ann.send(Server.reports.add(spot, false, "Away till May", "555-0111"))
+    _ = cora.send(
+      Server.reports.add_for_caller(spot, false, "I tripped", "555-0122", "Okafor", none)
+    )
+    _ = dan.send(Server.digs.add(elm_dig("03-08", "03-10")))
+    wait(30s)
+    act(cora, id, :decline)
+    ann.send(Server.decisions.reopen(Seen.of(summary(ann, id)), "It sank again"))
+    book_for(cora, id, "04-02")
+    wait(30s)
+    ann.send(Server.decisions.mark_hazard(Seen.of(summary(ann, id)), "My mother fell"))
+    book_for(cora, id, "03-02")
+    wait(30s)
+
+    to_bo = since.outgoing_calls("MAIL bo@example.com")
+    expect to_bo.size == 4 and not to_bo.any(it => it.contains("annabel"))
+    written = ["Away till May", "555-0111", "It sank again", "My mother fell"]
+    for secret in written[..] + ["I tripped", "555-0122", "Okafor", "Gate code", "Crew A"] {
+      expect since.places_reached(secret).is_empty()
+    }
+  })
 }
 
 // List what a lower role may use after `except`, so that a route that's added later is refused too.
@@ -102,11 +214,15 @@ fn set_up_users(name: Str) -> Customer {
   ((clerk, _), (leaver, leaver_id)) =
     (invited("clerk-{name}", :coordinator), invited("left-{name}", :coordinator))
   (digger, _) = invited("digger-{name}", :crew)
-  _ = digger.send(Server.digs.add(elm_dig("03-08", "03-10")))
+  plan = elm_dig("03-08", "03-10")
+  for side in places.Side.all {
+    changed = Plan { ..plan, stretch: places.Stretch { ..plan.stretch, side } }
+    _ = digger.send(Server.digs.change(digger.send(Server.digs.add(plan)), Edit.of(plan, changed)))
+  }
 
   // The test can't make up an up-to-date `Seen`, so it's shown each action once.
   id = report(user, places.Spot { ..on_elm(14), street: "{name} Road" })
-  act(user, id, :mark_hazard)
+  user.send(Server.decisions.mark_hazard(Seen.of(summary(user, id)), "It's loose"))
   for action in [Action.clear_hazard, :decline, :reopen, :book, :cancel_booking, :book, :restore] {
     act(clerk, id, action)
   }

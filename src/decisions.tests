@@ -12,7 +12,7 @@ import ./scheduling
 
 with scenarios
 
-fn call_for(action: Action, seen: Seen<Summary>) -> ExportCall<()> {
+pub fn call_for(action: Action, seen: Seen<Summary>) -> ExportCall<()> {
   match action {
     :book => Server.scheduling.book(seen, date("03-01"), "")
     :cancel_booking => Server.scheduling.cancel(seen, "Frost")
