@@ -29,16 +29,17 @@ pub fn request(db: State, user: User, id: Int) -> Request {
 
 pub fn has_reported(db: State, user: User, id: Int) -> Bool { db.reports.has((id, user.id)) }
 
-pub fn may(db: State, user: User, id: Int, action: Action) -> Bool {
-  match action {
-    :withdraw => has_reported(db, user, id)
-    :reopen | :mark_hazard => has_reported(db, user, id) or coordinates(user.role)
+pub fn allowed_actions(db: State, user: User, id: Int) -> List<Action> {
+  is_reporter = has_reported(db, user, id)
+  Action.all.filter(action => match action {
+    :withdraw => is_reporter
+    :reopen | :mark_hazard => is_reporter or coordinates(user.role)
     else => coordinates(user.role)
-  }
+  })
 }
 
 pub fn check_may(db: State, user: User, id: Int, action: Action) {
-  if may(db, user, id, action) { return }
+  if allowed_actions(db, user, id).has(action) { return }
   who = if action is :withdraw { "someone who reported it" } else { "a coordinator" }
   fail calls.forbidden("Only {who} can do that to this request.")
 }
@@ -56,11 +57,13 @@ pub fn open_requests(db: State, user: User) -> List<(Int, Request)> {
 
 // A coordinator gets all of a request's reports, and anyone else only their own.
 pub fn reports(db: State, user: User, id: Int) -> List<Report> {
-  db.reports.all()
-    .under(id)
-    .values()
-    .filter_map(stored => read_report(user, stored))
-    .sorted_by(it => it.made_on)
+  rows: List<Private<Report>> = if coordinates(user.role) {
+    db.reports.all().under(id).values()
+  } else {
+    [db.reports.get((id, user.id)) else return []]
+  }
+
+  rows.filter_map(stored => read_report(user, stored)).sorted_by(it => it.made_on)
 }
 
 pub fn read_report(user: User, stored: Private<Report>) -> Report? {

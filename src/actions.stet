@@ -41,7 +41,7 @@ fn obstacle(request: Summary, action: Action) -> Str? {
 }
 
 pub fn offered(db: State, user: User, request: Summary) -> List<Action> {
-  Action.all.filter(it => access.may(db, user, request.id, it) and obstacle(request, it) is none)
+  access.allowed_actions(db, user, request.id).filter(it => obstacle(request, it) is none)
 }
 
 // Returns the request to act on, unless the action isn't allowed or their screen is out of date.
