@@ -10,6 +10,67 @@ test "different streets have different keys" {
   expect street_key("East Street") != street_key("E Street")
 }
 
+// Each row has the ways to write one word.
+const street_types: List<List<Text>> = [
+  ["Street", "St"],
+  ["Avenue", "Ave", "Av"],
+  ["Road", "Rd"],
+  ["Drive", "Dr"],
+  ["Lane", "Ln"],
+  ["Court", "Ct"],
+  ["Place", "Pl"],
+  ["Circle", "Cir"],
+  ["Square", "Sq"],
+  ["Terrace", "Ter"],
+  ["Boulevard", "Blvd"],
+  ["Parkway", "Pkwy"],
+  ["Highway", "Hwy"],
+]
+
+const directions: List<List<Text>> = [
+  ["North", "N"],
+  ["South", "S"],
+  ["East", "E"],
+  ["West", "W"],
+  ["Northeast", "NE", "N.E", "North East", "North-East"],
+  ["Northwest", "NW", "N.W", "North West", "North-West"],
+  ["Southeast", "SE", "S.E", "South East", "South-East"],
+  ["Southwest", "SW", "S.W", "South West", "South-West"],
+]
+
+// Checks that all of a row's spellings name one street, which no other row's do, and which isn't
+// the street with that word left out.
+fn expect_one_street_each(rows: [List<Text>], street_with: fn(Str) -> Text) {
+  var keys = Set.of([street_key(street_with(""))])
+  for spellings in rows {
+    key = street_key(street_with(spellings[0]))
+    expect keys.add(key)
+    for word in spellings {
+      expect street_key(street_with(word)) == key
+      expect street_key(street_with("{word.upper_ascii()}.")) == key
+    }
+  }
+}
+
+test "each kind of street matches its own abbreviations, and no other kind" {
+  expect_one_street_each(street_types, kind => "Elm {kind}")
+  expect_one_street_each(street_types, kind => "Old Mill {kind}")
+  expect_one_street_each(street_types, kind => "5th {kind} North")
+}
+
+test "each direction matches its own abbreviations, and no other direction" {
+  expect_one_street_each(directions, way => "{way} Elm Street")
+  expect_one_street_each(directions, way => "Elm Street {way}")
+  expect_one_street_each(directions, way => "{way} Broadway")
+}
+
+test "a street that's named with a letter isn't the one that's named for a direction" {
+  for spellings in directions[..4] {
+    expect street_key("{spellings[0]} Street") != street_key("{spellings[1]} Street")
+    expect_one_street_each(street_types, kind => "{spellings[0]} {kind}")
+  }
+}
+
 fn covered_houses(street: Street, side: Side) -> List<Int> {
   stretch = Stretch { street: "Elm St", first_house: 10, last_house: 13, side }
   [9, 10, 11, 12, 13, 14].filter(house => stretch.covers(Spot { house, street, surface: :lawn }))
