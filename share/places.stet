@@ -59,13 +59,26 @@ pub fn Stretch.address(self) -> Text {
 // Residents and crews spell one street in many ways, so streets are compared by this.
 pub fn street_key(street: Str) -> Text {
   var plain = text_search.fold(unicode.trim(street))
-  for mark in ["'", "’"] { plain = plain.replace(mark, "") }
-  for mark in [".", ",", "-", "\u{a0}"] { plain = plain.replace(mark, " ") }
-  words = plain.split(' ').list().filter(word => not word.is_empty())
+  for mark in ["'", "’", "`", "´"] { plain = plain.replace(mark, "") }
+  var spaced = ""
+  for char in plain.chars {
+    spaced.push_char(if separates_words(char) { ' ' } else { char })
+  }
+
+  words = spaced.split(' ').list().filter(word => not word.is_empty())
 
   // In "East Street" the direction is the name, and E Street is somewhere else.
-  if words is [name, last] and street_type(last) is some(short) { return "{name} {short}" }
+  if words is [name, last]
+      and name is "north" | "south" | "east" | "west"
+      and street_type(last) is some(short) {
+    return "{name} {short}"
+  }
+
   words.map(word => Text(street_type(word) else direction(word) else word)).join(" ")
+}
+
+fn separates_words(char: Char) -> Bool {
+  char == '\u{a0}' or (char <= '~' and char is not 'a'..='z' | '0'..='9')
 }
 
 table street_type(word: Str) -> Str? {

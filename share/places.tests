@@ -71,6 +71,17 @@ test "a street that's named with a letter isn't the one that's named for a direc
   }
 }
 
+test "Northwest Highway is NW Highway, since no street is named with two letters" {
+  expect_one_street_each(directions[4..], way => "{way} Highway")
+}
+
+test "punctuation and spacing don't matter" {
+  expect street_key(each("Elm St (North)", "Elm\tSt; North", "Elm St / North", "Elm St – North"))
+    == street_key("Elm St North")
+  expect street_key(each("O'Neil St", "O‘Neil St", "O`Neil St", "O´Neil St"))
+    == street_key("ONeil St")
+}
+
 fn covered_houses(street: Street, side: Side) -> List<Int> {
   stretch = Stretch { street: "Elm St", first_house: 10, last_house: 13, side }
   [9, 10, 11, 12, 13, 14].filter(house => stretch.covers(Spot { house, street, surface: :lawn }))
