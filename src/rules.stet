@@ -27,10 +27,16 @@ pub fn decides_nothing(before: State, after: State) -> Bool {
   })
 }
 
+pub fn keeps_addresses(before: State, after: State) -> Bool {
+  each_edit(before, after, (was, now) => now.spot == was.spot)
+}
+
 // ## Bookings
 
+// A withdrawal closes the request, and its booking goes with it.
 pub fn books_nothing(before: State, after: State) -> Bool {
   each_new_booking(before, after, (_, _) => false)
+    and each_edit(before, after, (was, now) => now.booking == was.booking or now.closing is not none)
 }
 
 pub fn bookings_are_current(before: State, after: State) -> Bool {

@@ -103,8 +103,12 @@ pub State is saved_state.Stored {
     kept_decider = tx.keeps_rule("only a coordinator closes work or clears a hazard", may_decide)
     proved require kept_decider
 
+    may_correct = is_coordinator or rules.keeps_addresses(before, after)
+    kept_address = tx.keeps_rule("only a coordinator corrects an address", may_correct)
+    proved require kept_address
+
     may_book = is_coordinator or rules.books_nothing(before, after)
-    kept_booker = tx.keeps_rule("only a coordinator books a repair", may_book)
+    kept_booker = tx.keeps_rule("only a coordinator books or cancels a repair", may_book)
     proved require kept_booker
 
     is_current = rules.bookings_are_current(before, after)

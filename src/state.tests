@@ -10,7 +10,7 @@ fn report_by(name: Str) -> Private<Report> {
 }
 
 // Ann has reported request 1. A dig holds it until day 30, and its deadline is day 64.
-// She has also reported request 2, which is a hazard.
+// She has also reported request 2, which is a hazard, and request 3, which is booked.
 fn sample_state() -> State {
   var db = State {}
   history: List<Event> = [Event { day: 4, text: "Reported" }]
@@ -22,7 +22,10 @@ fn sample_state() -> State {
     is_hazardous: true,
   })
 
-  for id in [1, 2] { db.reports.insert((id, "ann"), report_by("ann")) }
+  var booked = Request { spot: on_elm(50), reported_on: 4, max_wait: 60 }
+  booked.booking = Booking { day: 7, basis: db.facts(booked), note: "" }
+  db.requests.insert(3, booked)
+  for id in [1, 2, 3] { db.reports.insert((id, "ann"), report_by("ann")) }
   db.digs.insert(1, elm_dig())
   db
 }
@@ -35,9 +38,9 @@ fn is_allowed(user_id: Str, role: Role, make_edit: fn(edit State)) -> Bool {
   tx.broken_rule is none
 }
 
-fn may_edit(user_id: Str, role: Role, make_edit: fn(edit Request)) -> Bool {
+fn may_edit(user_id: Str, role: Role, id: Int = 1, make_edit: fn(edit Request)) -> Bool {
   is_allowed(user_id, role, db => {
-    _ = db.requests.update(1, request => make_edit(edit request))
+    _ = db.requests.update(id, request => make_edit(edit request))
   })
 }
 
@@ -90,7 +93,7 @@ fn may_merge(make_edit: fn(edit Request)) -> Bool {
   is_allowed("cora", :admin, db => {
     var kept = Request { spot: on_elm(18), reported_on: 4, max_wait: 60, is_hazardous: true }
     make_edit(edit kept)
-    db.requests.insert(3, kept)
+    db.requests.insert(4, kept)
     _ = db.requests.update(2, duplicate => {
       duplicate.spot = on_elm(18)
       duplicate.close(5, :declined, "")
@@ -114,9 +117,13 @@ test "only a coordinator closes work or clears a hazard" {
   expect may_edit("ann", :resident, request => request.close(5, :withdrawn, ""))
   expect may_edit("cora", :coordinator, request => request.close(5, :restored, ""))
   expect not may_edit("ann", :crew, request => request.close(5, :restored, ""))
-  expect not is_allowed("ann", :crew, db => {
-    _ = db.requests.update(2, request => { request.is_hazardous = false })
-  })
+  expect not may_edit("ann", :crew, id: 2, request => { request.is_hazardous = false })
+  expect not may_edit("ann", :resident, id: 2, request => request.close(5, :withdrawn, ""))
+}
+
+test "only a coordinator corrects an address" {
+  expect may_edit("cora", :coordinator, request => { request.spot = on_elm(99) })
+  expect not may_edit("ann", :crew, request => { request.spot = on_elm(99) })
 }
 
 fn may_book(role: Role, day: Day, note: Str = "", knows_of_dig: Bool = true) -> Bool {
@@ -129,6 +136,12 @@ fn may_book(role: Role, day: Day, note: Str = "", knows_of_dig: Bool = true) -> 
 
 test "only a coordinator books a repair" {
   expect may_book(:coordinator, 30) and not may_book(:crew, 30)
+}
+
+test "only a coordinator cancels a booking, unless the request is withdrawn" {
+  expect may_edit("cora", :coordinator, id: 3, request => { request.booking = none })
+  expect not may_edit("ann", :crew, id: 3, request => { request.booking = none })
+  expect may_edit("ann", :resident, id: 3, request => request.close(5, :withdrawn, ""))
 }
 
 test "a booking allows for every dig at its address" {
