@@ -1,0 +1,139 @@
+// Takes generated steps through the real routes, and checks the rules in NOTES.md after each. The
+// checks work from what each person is shown.
+import calls { Edit, Seen }
+import server/scenarios { TestClient, checkpoint, move_clock, wait }
+import ../share/days { Day }
+import ../share/places { HouseNumber, Side }
+import ../share/progress { Summary }
+import ../share/wording
+import ./account { joined }
+import ./actions { Action }
+import ./decisions { act }
+import ./digs { ListedDig, Plan }
+import ./helpers { coordinator, correct_to, crew, elm_dig, on_elm, report, summary }
+import ./main { play }
+import ./waits { change_waits }
+
+// There are few of each thing, so that steps often meet. No dig reaches the far house.
+table Home | house: HouseNumber {
+  even     | 14
+  odd      | 15
+  far      | 41
+}
+
+type Resident = ann | bo
+type Pick = Int where 0 <= it <= 3
+type Weeks = Int where 0 <= it <= 14
+
+type Step =
+  | report(Resident, Home)
+  | resident_acts(Resident, request: Pick, Action)
+  | coordinator_acts(request: Pick, Action)
+  | book(request: Pick, after_earliest: Weeks)
+  | correct(request: Pick, Home)
+  | add_dig(Side, starts_in: Weeks)
+  | lengthen_dig(dig: Pick)
+  | cancel_dig(dig: Pick)
+  | set_waits(max_wait: Weeks, settling: Weeks)
+  | next_day
+
+type Steps = List<Step> where 12 <= it.size <= 24
+
+data Cast { residents: List<TestClient>, cora: TestClient, dan: TestClient }
+
+fn Cast.take_step(self, step: Step) {
+  listing = @dan.send(Server.digs.list())
+  match step {
+    :report(who, home) => _ = report(@residents[Int(who)], on_elm(home.house))
+    :resident_acts(who, pick, action) => act(@residents[Int(who)], 1001 + pick, action)
+    :coordinator_acts(pick, action) => act(@cora, 1001 + pick, action)
+    :book(pick, weeks) => {
+      seen = summary(@cora, 1001 + pick)
+      date = days.date(seen.earliest() + 7 * weeks)
+      reply = @cora.post_call(Server.scheduling.book(Seen.of(seen), date, "Frost"))
+      expect (reply.status() == 200) == (seen.closing is none)
+      expect (summary(@cora, seen.id).stage() is :booked) == (seen.closing is none)
+    }
+    :correct(pick, home) => correct_to(@cora, 1001 + pick, on_elm(home.house))
+    :add_dig(side, weeks) => {
+      var plan = elm_dig("03-01", "03-01")
+      plan.stretch.side = side
+      plan.starts_on = days.date(listing.today + 7 * weeks)
+      plan.ends_on = days.date(listing.today + 7 * weeks + 2)
+      _ = @dan.send(Server.digs.add(plan))
+    }
+    :lengthen_dig(pick) => if listing.digs.get(pick) is some(dig) {
+      longer = Plan { ..dig.plan, ends_on: days.date(dig.plan.ends_on.day_number() + 5) }
+      _ = @dan.send(Server.digs.change(dig.id, Edit.of(dig.plan, longer)))
+    }
+    :cancel_dig(pick) => if listing.digs.get(pick) is some(dig) {
+      @dan.send(Server.digs.cancel(Seen.of(dig)))
+    }
+    :set_waits(max_wait, settling) => change_waits(@cora, settings => {
+      settings.max_wait = 7 + 8 * max_wait  // so that deadlines fall on each day of the week
+      settings.sidewalk_days = 7 * settling
+    })
+    :next_day => move_clock(24h)
+  }
+}
+
+fn Cast.answers(self, who: Resident) -> List<(Int, Text)> {
+  @residents[Int(who)].send(Server.requests.mine()).map(it => (it.id, wording.headline(it)))
+}
+
+// Tries one day after another, against the crews' own list.
+fn plain_earliest(request: Summary, listed: [ListedDig], settling_days: Int) -> Day {
+  (house, deadline) = (request.spot.house, request.facts.deadline())
+  other_side = if house % 2 == 0 { Side.odd } else { :even }
+  relevant = listed.filter(dig => {
+    house <= 20
+      and dig.plan.stretch.side != other_side
+      and not dig.is_canceled
+      and dig.plan.starts_on.day_number() <= deadline
+  })
+
+  var day = request.today
+  while day < deadline
+      and not request.facts.is_hazardous
+      and relevant.any(dig => day <= dig.plan.ends_on.day_number() + settling_days) {
+    day += 1
+  }
+
+  day
+}
+
+fn Cast.check_open_requests(self) {
+  open = @cora.send(Server.desk.open_requests())
+  (listed, settings) = (@dan.send(Server.digs.list()).digs, @cora.send(Server.waits.current()))
+  expect Set.of(open.map(it => it.spot.house)).size == open.size
+  for request in open {
+    earliest = plain_earliest(request, listed, settings.sidewalk_days)
+    expect request.earliest() == earliest
+    expect request.facts.deadline() <= request.facts.reported_on + settings.max_wait
+    expect request.stage() is not :booked or (request.booking is some(it) and it.day >= earliest)
+  }
+}
+
+test "after any steps, dates match a plain search, and mail follows what staff change" (
+  steps: Steps,
+) with scenarios {
+  set_time_limit(5m)
+  play(() => {
+    cast = Cast { residents: [joined("ann"), joined("bo")], cora: coordinator(), dan: crew() }
+    opening: List<Step> = [:report(:ann, :even), :report(:bo, :odd), :add_dig(:both, 1)]
+    for step in opening + steps {
+      (before, since) = (Resident.all.map(who => cast.answers(who)), checkpoint())
+      cast.take_step(step) catch refusal {
+        expect refusal.kind is :invalid | :forbidden | :not_found
+      }
+
+      wait(5s)
+      cast.check_open_requests()
+      is_by_staff = step is not :report(_, _) | :resident_acts(_, _, _) | :next_day
+      for who in Resident.all {
+        has_news = is_by_staff and cast.answers(who) != before[Int(who)]
+        expect since.outgoing_calls("MAIL {who.name}@example.com").is_empty() != has_news
+      }
+    }
+  })
+}
