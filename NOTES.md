@@ -5,6 +5,7 @@
 - **May a coordinator book past the maximum wait?** The spec only forbids digs to push it there. Here they may, as for frost or a full week, but only with a reason that the resident sees.
 - **May a coordinator book during a hold?** Here they may not, unless they mark the patch as a hazard or correct the dig.
 - **Who decides what's hazardous?** Here a resident's word counts at once, until a coordinator takes the mark off.
+- **Which booking should a merge keep?** Here it's that of the request already at the corrected address, even if the other's was sooner, or was the only one. The residents who are moved are mailed the date that now applies.
 - **How long are the waits?** The spec gives no figures. They start at 90 days at most, with 21 days of settling for a sidewalk, 30 for a driveway and 14 for a lawn.
 
 ## Rules that must always hold

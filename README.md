@@ -13,25 +13,45 @@ Start reading at share/holds.stet and share/bookings.stet, which work out the da
 About the dates:
 - The earliest day comes after each dig that starts by the deadline, and its settling, unless the deadline comes first. It's never later than those digs need.
 - Digs never put it past the maximum wait from the first report, and for a hazard it's always today.
-- No dig that covers an address is overlooked, unless it was canceled or had settled before the first report. Whether two spellings are one street is only tested.
-- Until the deadline has passed, the check on a booking's day accepts the deadline itself, whatever the digs are.
+- A request gets its own surface's settling period, and the shorter of the wait that it was promised and the one that's set now.
+- No dig that covers an address is overlooked, unless it was canceled or had settled before the first report. A canceled dig holds nothing, and nor does one somewhere else. Whether two spellings are one street is only tested.
+
+About bookings:
+- Until the deadline has passed, the check on a booking's day accepts the deadline itself, whatever the digs are. That the server then saves the booking is only tested.
 - A booking is saved only if the digs that the coordinator's page sent back are the current ones. That the page draws them is only tested.
+- A booking that has just been confirmed is firm, and is for the day that was asked for. Shortening or canceling its digs raises no doubt.
 - A booking doesn't count as firm once a dig is added or reaches beyond the days that were confirmed, or the patch becomes a hazard.
+
+About what a resident is told:
+- The date given for an open request with no booking is its earliest day, or "As soon as we can book it" if that's today. If it has to wait, the reason begins with the dig that sets that day, and otherwise no dig is blamed.
+- A booked day is given without a caveat only if the booking is firm, and then it's never before the earliest day.
+- Their list and their request's page are sent the saved booking and the current digs, and a mail's text begins with the same date and reason. How a day or a dig is put into words is only tested, and so are the rest of the reason, and the reasons for booked and closed requests.
+- When a change alters that date, for a request that's open before it or after it, each reporter is on the list of people to mail. That the list is made whenever staff change something, that a merge's mail is about the right request, and that the mail is sent are only tested.
 
 For every mutation:
 - No booking is made for a day within a hold, or past the deadline without a note.
 - A request's first day never moves later, the wait that it was promised never grows, and its history is never erased.
-- Only a coordinator books, closes a request as restored or declined, takes off a hazard mark or sets the waits.
+- After a merge, the request that's kept has no later a first day and no longer a promised wait than the other had, and is a hazard if that was. That the reporters move to it is only tested.
+- Only a coordinator books, cancels the booking of a request that stays open, closes one as restored or declined, corrects an address, takes off a hazard mark or sets the waits.
 - No resident changes a dig, or a request that they haven't reported.
 
 About privacy:
 - Only two functions can open a crew's notes or a resident's report. One gives notes only to staff, and the other gives a report only to its owner or a coordinator.
+- The only query that opens a report is the one for a request's page. What it sends a resident, even as a refusal, doesn't depend on anyone else's report, on the saved names or on a crew's notes. That no mutation copies those somewhere that others can read, such as the history, is only tested.
+
+The proofs trust Stet's store, and cover the changes that this build makes, not rows that another saved. They say nothing of a call that panics, as one would for a report made in the year 9999.
+
+## What's checked as it runs
+The server refuses any change that breaks one of these, but they aren't proved.
+- One surface at one address has at most one open request.
+- Only a coordinator sets someone else's name.
 
 ## What's only tested
-- That no reply gives those secrets away indirectly, and that each query refuses strangers.
-- That reports of one patch join one request, and that a merge keeps the earlier first day.
-- That each surface gets its own settling period.
-- Races, lost replies, restarts, time zones and mail.
+- That no route lets a neighbor, a crew or a visitor tell a resident's name, phone number or description, what they said on reopening or marking a hazard, or a logged caller's details. Likewise that no route lets a resident tell a crew's notes or a member's email address.
+- That a reporter's details and a crew's notes stay out of a neighbor's mail, and that each query refuses strangers.
+- That reports of one patch join one request, and each street abbreviation and direction.
+- That mail goes out for digs, bookings, new waits, corrections, merges, closings and reopenings, and not otherwise. src/routes.tests also takes those steps in generated orders, and compares each date with a plain search.
+- Races, lost replies, restarts and time zones.
 - Everything that the page shows.
 
 ## Ready-made parts
@@ -46,3 +66,5 @@ For a hosting service, run `stet release --verify --target x86_64-linux-gnu` and
 - DATA is the folder that it saves in, which has to be on a disk that lasts. After the first start, set DATA_THERE=1, so that it won't start empty if that disk is missing. Back it up with `out/backup --from FOLDER --to NEW_FOLDER`, and never with cp.
 - ADMIN_EMAIL and ADMIN_PASSWORD add an admin. Use an address that's yours, since its mail can reset the password. If no admin can sign in, a new address adds another.
 - SMTP is the mail relay's HOST:PORT, and SMTP_LOGIN is user:password@HOST if it needs a login. MAIL_FROM is the sender's address, and SITE_URL is where a mail's links lead.
+
+A release that matches more spellings of a street won't start if two open requests would then be for one patch. Its log gives their numbers. Merge them in the release that's serving, by correcting one's address to the other's.
