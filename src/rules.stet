@@ -36,7 +36,11 @@ pub fn keeps_addresses(before: State, after: State) -> Bool {
 // A withdrawal closes the request, and its booking goes with it.
 pub fn books_nothing(before: State, after: State) -> Bool {
   each_new_booking(before, after, (_, _) => false)
-    and each_edit(before, after, (was, now) => now.booking == was.booking or now.closing is not none)
+    and each_edit(
+      before,
+      after,
+      (was, now) => now.booking == was.booking or now.closing is not none,
+    )
 }
 
 pub fn bookings_are_current(before: State, after: State) -> Bool {
