@@ -107,6 +107,18 @@ test "a request can be reopened for 60 days with its first day, but not beside a
   })
 }
 
+test "what a resident says of a hazard doesn't erase what they said on reopening, however long" {
+  play(() => {
+    (ann, cora, longest) = (joined("ann"), coordinator(), "x".repeat(2_000))
+    id = report(ann, on_elm(14))
+    act(cora, id, :decline)
+    ann.send(Server.decisions.reopen(Seen.of(summary(ann, id)), longest))
+    ann.send(Server.decisions.mark_hazard(Seen.of(summary(ann, id)), "My mother fell"))
+    expect cora.send(Server.requests.details(id)).reports.map(it => it.follow_up)
+      == ["{longest}\n\nMy mother fell"]
+  })
+}
+
 // ## Through the page
 
 fn press(tab: BrowserTab, button: Str, note: Str = "") {

@@ -141,3 +141,16 @@ test "a merge keeps the shorter promised wait and the earlier first day, whichev
     }
   })
 }
+
+test "a merge keeps all that someone wrote who had reported both addresses" with scenarios {
+  play(() => {
+    (ann, cora) = (joined("ann"), coordinator())
+    mistyped = ann.send(Server.reports.add(on_elm(41), true, "My mother fell", "555-0111"))
+    move_clock(24h)
+    kept = ann.send(Server.reports.add(on_elm(14), false, "I meant 14", ""))
+    correct_to(cora, mistyped, on_elm(14))
+    shown = cora.send(Server.requests.details(kept)).reports
+    expect shown.map(it => (it.made_on, it.description, it.phone))
+      == [(day("03-01"), "I meant 14\n\nMy mother fell", "555-0111")]
+  })
+}
