@@ -12,21 +12,21 @@ import ./scheduling
 
 with scenarios
 
-pub fn call_for(action: Action, seen: Seen<Summary>) -> ExportCall<()> {
+pub fn call_for(action: Action, seen: Seen<Summary>, follow_up: Note? = none) -> ExportCall<()> {
   match action {
     :book => Server.scheduling.book(seen, date("03-01"), "")
     :cancel_booking => Server.scheduling.cancel(seen, "Frost")
     :restore => Server.decisions.restore(seen, "")
     :decline => Server.decisions.decline(seen, "Not ours")
     :withdraw => Server.decisions.withdraw(seen)
-    :reopen => Server.decisions.reopen(seen, none)
-    :mark_hazard => Server.decisions.mark_hazard(seen, none)
+    :reopen => Server.decisions.reopen(seen, follow_up)
+    :mark_hazard => Server.decisions.mark_hazard(seen, follow_up)
     :clear_hazard => Server.decisions.clear_hazard(seen, "It's level")
   }
 }
 
-pub fn act(person: TestClient, id: Int, action: Action) {
-  person.send(call_for(action, Seen.of(summary(person, id))))
+pub fn act(person: TestClient, id: Int, action: Action, follow_up: Note? = none) {
+  person.send(call_for(action, Seen.of(summary(person, id)), follow_up: follow_up))
 }
 
 // Checks the buttons that the person is offered, and that the server refuses every other action.

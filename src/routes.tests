@@ -12,6 +12,8 @@ import ./decisions { act }
 import ./digs { ListedDig, Plan }
 import ./helpers { coordinator, correct_to, crew, elm_dig, on_elm, report, summary }
 import ./main { play }
+import ./reports
+import ./requests
 import ./waits { change_waits }
 
 // There are few of each thing, so that steps often meet. No dig reaches the far house.
@@ -134,6 +136,57 @@ test "after any steps, dates match a plain search, and mail follows what staff c
         has_news = is_by_staff and cast.answers(who) != before[Int(who)]
         expect since.outgoing_calls("MAIL {who.name}@example.com").is_empty() != has_news
       }
+    }
+  })
+}
+
+// ## What a resident has written
+
+type Writing = report(Home) | reopen(request: Pick) | mark_hazard(request: Pick) | merge(Pick, Pick)
+type Writings = List<Writing> where 6 <= it.size <= 12
+
+// Takes the step, with `word` in each field that it has. Returns what Ann was allowed to send.
+fn write(ann: TestClient, cora: TestClient, step: Writing, word: Str) -> List<Text> {
+  ids = ann.send(Server.requests.mine()).map(it => it.id)
+  match step {
+    :report(home) => {
+      _ = ann.send(Server.reports.add(on_elm(home.house), false, "Look {word}", "Call {word}"))
+      ["Look {word}", "Call {word}"]
+    }
+    :reopen(pick) => {
+      act(cora, ids[pick % ids.size], :decline)
+      act(ann, ids[pick % ids.size], :reopen, follow_up: word)
+      [word]
+    }
+    :mark_hazard(pick) => {
+      act(ann, ids[pick % ids.size], :mark_hazard, follow_up: word)
+      [word]
+    }
+    :merge(duplicate, kept) => {
+      correct_to(cora, ids[duplicate % ids.size], summary(cora, ids[kept % ids.size]).spot)
+      []
+    }
+  }
+}
+
+test "a coordinator can read all that a resident has sent, whatever has happened since" (
+  steps: Writings,
+) with scenarios {
+  set_time_limit(5m)
+  play(() => {
+    (ann, cora) = (joined("ann"), coordinator())
+    opening: List<Writing> = [:report(:even), :report(:odd)]
+    var sent = List<Text>()
+    for number, step in opening + steps {
+      sent += write(ann, cora, step, "<{number}>") catch refusal {
+        expect refusal.kind is :invalid
+        []
+      }
+
+      shown = cora.send(Server.desk.open_requests())
+        .flat_map(it => cora.send(Server.requests.details(it.id)).reports)
+        .map(it => "{it.description} {it.phone} {it.follow_up}")
+      expect sent.filter(words => not shown.any(it => it.contains(words))) == []
     }
   })
 }
