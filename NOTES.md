@@ -29,6 +29,7 @@ Dates:
 Records:
 - One surface at one address has at most one open request.
 - A request is never deleted, and its history is never rewritten.
+- Nothing that a resident has written is lost, in a merge or by a later follow-up, unless they withdraw it.
 
 ## Other rules
 - A dig covers an address if the street is the same, and the house is in its range and on its side. Case, accents, punctuation and the usual English abbreviations don't matter, but a misspelling does. So does running initials together: MLK isn't M.L.K. House numbers are whole numbers.

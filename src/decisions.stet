@@ -2,10 +2,13 @@
 import calls { Seen }
 import server/backend { Now, User }
 import server/private_rows { Private }
+import ../share/days { Day }
 import ../share/progress { Summary }
 import ./access
+import ./account
 import ./actions
-import ./records { Note, Reason }
+import ./records { Note, Reason, Report }
+import ./reports
 import ./state { State }
 
 export mutation restore(user: User, now: Now, edit db: State, seen: Seen<Summary>, note: Note) {
@@ -52,7 +55,7 @@ export mutation reopen(
   request.closing = none
   request.record(today, "Reopened")
   db.requests.put(seen.value.id, request)
-  add_follow_up(edit db, user, seen.value.id, follow_up)
+  add_follow_up(edit db, user, seen.value.id, follow_up, today)
 }
 
 export mutation mark_hazard(
@@ -66,7 +69,7 @@ export mutation mark_hazard(
   var request = actions.begin(db, user, seen, :mark_hazard, today)
   request.mark_hazardous(today)
   db.requests.put(seen.value.id, request)
-  add_follow_up(edit db, user, seen.value.id, follow_up)
+  add_follow_up(edit db, user, seen.value.id, follow_up, today)
 }
 
 export mutation clear_hazard(
@@ -84,9 +87,10 @@ export mutation clear_hazard(
 }
 
 // A resident's words go in their own report, since their neighbors can read the history.
-fn add_follow_up(edit db: State, user: User, id: Int, follow_up: Note?) {
-  stored = db.reports.get((id, user.id)) else return
-  var report = access.read_report(user, stored) else return
-  report.follow_up = follow_up else return
-  db.reports.put((id, user.id), Private(user.id, report))
+fn add_follow_up(edit db: State, user: User, id: Int, words: Note?, today: Day) {
+  follow_up = words else return
+  if not access.has_reported(db, user, id) { return }
+  name = account.name_of(db, user.id)
+  report = Report { name, made_on: today, description: "", phone: "", follow_up }
+  reports.attach(edit db, user, (id, user.id), Private(user.id, report))
 }

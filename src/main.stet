@@ -13,9 +13,9 @@ import server/http
 import server/private_rows
 import server/saved_state
 import ./access
-import ./decisions
 import ./people
 import ./privacy
+import ./reports
 import ./requests
 import ./routes
 import ./state { database }
@@ -24,7 +24,7 @@ import ./state { database }
 claim never uses private_rows.read_as except [access.read_report, access.dig_notes]
 
 // Only one query opens a report, and privacy.stet proves what that one hides.
-claim never uses access.read_report except [requests.details, decisions.add_follow_up]
+claim never uses access.read_report except [requests.details, reports.attach]
 
 fn main() {
   system.private_file_modes()  // so that this machine's other users can't read what it saves

@@ -86,9 +86,22 @@ pub RequestIndexes is store.Indexes<Int, Request> {
   }
 }
 
-// What one person has told the utility about a patch. `follow_up` is what they last said when
+// What one person has told the utility about a patch. `follow_up` is what they've said when
 // reopening it or marking it as a hazard.
-pub data Report { name: Text, made_on: Day, description: Note, phone: Phone, follow_up: Note = "" }
+pub data Report { name: Text, made_on: Day, description: Text, phone: Text, follow_up: Text = "" }
+
+// Takes in more from the same person.
+pub fn Report.add(edit self, more: Report) {
+  @made_on = min(@made_on, more.made_on)
+  @description = joined(@description, more.description, "\n\n")
+  @phone = joined(@phone, more.phone, ", ")
+  @follow_up = joined(@follow_up, more.follow_up, "\n\n")
+}
+
+fn joined(first: Str, second: Str, separator: Str) -> Text {
+  if second.is_blank() or second == first { return first }
+  if first.is_blank() { second } else { "{first}{separator}{second}" }
+}
 
 pub data ReportIndexes { reporter: store.Index<Text> }
 

@@ -78,7 +78,7 @@ export mutation correct_address(
   request.spot = corrected
   request.record(today, "Address corrected", corrected.title())
   if db.open_request_at(corrected) is some(other_id) and other_id != id {
-    merge(edit db, id, request, other_id, today)
+    merge(edit db, user, id, request, other_id, today)
     request.close(
       today,
       :declined,
@@ -91,7 +91,7 @@ export mutation correct_address(
 }
 
 // Gives the request `kept_id` a duplicate's reports, its hazard mark and its claim to go sooner.
-fn merge(edit db: State, id: Int, duplicate: Request, kept_id: Int, today: Day) {
+fn merge(edit db: State, user: User, id: Int, duplicate: Request, kept_id: Int, today: Day) {
   _ = db.requests.update(kept_id, kept => {
     kept.count_from(duplicate.reported_on, today)
     kept.max_wait = min(kept.max_wait, duplicate.max_wait)
@@ -100,8 +100,16 @@ fn merge(edit db: State, id: Int, duplicate: Request, kept_id: Int, today: Day) 
 
   for (key, report) in db.reports.all().under(id).to_list() {
     db.reports.remove(key)
-    if not db.reports.has((kept_id, key.1)) { db.reports.insert((kept_id, key.1), report) }
+    attach(edit db, user, (kept_id, key.1), report)
   }
+}
+
+// Saves a report. Each person has one for each request, so it's added to any that's there.
+pub fn attach(edit db: State, user: User, key: (Int, Text), report: Private<Report>) {
+  stored = db.reports.get(key) else return db.reports.insert(key, report)
+  var whole = access.read_report(user, stored) else panic("they made it, or they coordinate")
+  whole.add(access.read_report(user, report) else panic("the same person made both"))
+  db.reports.put(key, Private(stored.owner, whole))
 }
 
 fn open_or_join(edit db: State, spot: Spot, is_hazardous: Bool, made_on: Day, today: Day) -> Int {
