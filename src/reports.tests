@@ -154,3 +154,15 @@ test "a merge keeps all that someone wrote who had reported both addresses" with
       == [(day("03-01"), "I meant 14\n\nMy mother fell", "555-0111")]
   })
 }
+
+test "someone who reports their patch again as a hazard ends its hold" with scenarios {
+  play(() => {
+    ann = joined("ann")
+    id = report(ann, on_elm(14))
+    _ = crew().send(Server.digs.add(elm_dig("03-08", "03-10")))
+    expect ann.send(Server.reports.add(on_elm(14), true, "It has sunk", "555-0100")) == id
+    expect summary(ann, id).earliest() == day("03-01")
+    expect ann.send(Server.requests.details(id)).reports.map(it => (it.description, it.phone))
+      == [("A gravel patch\n\nIt has sunk", "555-0100")]
+  })
+}
