@@ -20,6 +20,19 @@ export mutation add(
   description: Note,
   phone: Phone,
 ) -> Int {
+  // Word of a hazard is never turned away.
+  claim if is_hazardous { succeeds }
+
+  // They're on an open request for that patch, whose clock is running, and which has their mark.
+  claim if succeeds {
+    db.reports.has((result, user.id))
+      and db.requests.row(result) is some(saved)
+      and saved.spot.key() == spot.key()
+      and saved.closing is none
+      and saved.reported_on <= db.policy.today(now)
+      and (saved.is_hazardous or not is_hazardous)
+  }
+
   today = db.policy.today(now)
   id = open_or_join(edit db, spot, is_hazardous, today, today)
   if access.has_reported(db, user, id) {
