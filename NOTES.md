@@ -42,7 +42,7 @@ Records:
 - A booking also has to be confirmed again if the patch becomes a hazard, or if its day falls within a longer hold or after an earlier deadline. A dig that's shortened or canceled raises no doubt.
 - A held request with no booking goes under "Needs you" 14 days before its deadline. So does a booking whose day has passed.
 - A repair can be marked as restored once its booked day has come, even if that booking was in doubt, since the work may have been done.
-- Anyone who reports a patch that has an open request joins it, and can read its history and the coordinator's notes.
+- Anyone who reports a patch that has an open request joins it, and can read its history and the coordinator's notes. Someone who is already on it is pointed to it, unless they tick "It's a hazard", which marks it and adds their words.
 - A coordinator can log a call with an earlier date, which moves the first report back.
 - If a corrected address already has an open request, the two merge. The one that was already there is kept, with its booking if it has one, and the corrected one's booking is dropped.
 - A withdrawal closes a request only if nobody else has reported it and it isn't a hazard.

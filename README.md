@@ -11,6 +11,7 @@ Start reading at share/holds.stet and share/bookings.stet, which work out the da
 
 ## What's proved
 About the dates:
+- A report made online puts its maker on an open request for that patch, whose clock counts from that day or earlier. One of a hazard is never refused, and marks the request. The same for a logged call, and the button that marks a hazard, are only tested.
 - The earliest day comes after each dig that starts by the deadline, and its settling, unless the deadline comes first. It's never later than those digs need.
 - Digs never put it past the maximum wait from the first report, and for a hazard it's always today.
 - A request gets its own surface's settling period, and the shorter of the wait that it was promised and the one that's set now.

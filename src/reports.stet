@@ -35,12 +35,12 @@ export mutation add(
 
   today = db.policy.today(now)
   id = open_or_join(edit db, spot, is_hazardous, today, today)
-  if access.has_reported(db, user, id) {
+  if access.has_reported(db, user, id) and not is_hazardous {
     fail calls.invalid("You've already reported this patch. It's request {id}, under My repairs.")
   }
 
   report = Report { name: account.name_of(db, user.id), made_on: today, description, phone }
-  db.reports.insert((id, user.id), Private(user.id, report))
+  attach(edit db, user, (id, user.id), Private(user.id, report))
   id
 }
 
