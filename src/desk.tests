@@ -101,6 +101,24 @@ test "the form points out a wait that has shortened, and a dig that's too late t
   })
 }
 
+test "the note that the form carries over doesn't pass for a reason to miss the deadline" {
+  play(() => {
+    (id, cora) = (report(joined("ann"), on_elm(14)), coordinator())
+    book_for(cora, id, "04-02", note: "Please move your car.")
+    tab = cora.open_tab("/requests/{id}")
+    tab.type("Day of the repair", "2027-09-20")
+    tab.click("Move booking")
+    expect tab.texts(css(".headline")) == ["Fri, Apr 2, 2027"]
+    expect tab.is_visible("That's after the deadline, so tell the resident why.")
+    tab.type("Note for the resident", "The concrete plant is shut.")
+    tab.click("Move booking")
+    expect tab.texts(css(".headline")) == ["Mon, Sep 20, 2027"]
+
+    // A reason for being late still serves if the day moves again.
+    book_for(cora, id, "09-21", note: "The concrete plant is shut.")
+  })
+}
+
 test "a booking is made once, whatever the network does" {
   play(() => {
     id = report(joined("ann"), on_elm(14))
