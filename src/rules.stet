@@ -55,6 +55,17 @@ pub fn booked_days_are_sensible(before: State, after: State) -> Bool {
   })
 }
 
+// What was written for a day within the deadline doesn't say why the deadline is missed.
+pub fn lateness_has_its_own_note(before: State, after: State) -> Bool {
+  each_edit(before, after, (was, now) => {
+    earlier = was.booking else return true
+    booking = now.booking else return true
+    has_become_late =
+      earlier.day <= earlier.basis.deadline() and booking.day > booking.basis.deadline()
+    not has_become_late or booking.note != earlier.note
+  })
+}
+
 // Tests each booking that the change has made or altered.
 fn each_new_booking(before: State, after: State, rule: fn(Request, Booking) -> Bool) -> Bool {
   after.requests.all_changes(before.requests, (_, old_row, new_row) => {

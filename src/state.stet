@@ -118,6 +118,10 @@ pub State is saved_state.Stored {
     is_sensible = rules.booked_days_are_sensible(before, after)
     kept_days = tx.keeps_rule("a booking isn't early, or late with no reason", is_sensible)
     proved require kept_days
+
+    is_explained = rules.lateness_has_its_own_note(before, after)
+    kept_reason = tx.keeps_rule("a booking that becomes late gets a new note", is_explained)
+    proved require kept_reason
   }
 }
 

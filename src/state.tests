@@ -23,7 +23,7 @@ fn sample_state() -> State {
   })
 
   var booked = Request { spot: on_elm(50), reported_on: 4, max_wait: 60 }
-  booked.booking = Booking { day: 7, basis: db.facts(booked), note: "" }
+  booked.booking = Booking { day: 7, basis: db.facts(booked), note: "From 7 am" }
   db.requests.insert(3, booked)
   for id in [1, 2, 3] { db.reports.insert((id, "ann"), report_by("ann")) }
   db.digs.insert(1, elm_dig())
@@ -151,4 +151,15 @@ test "a booking allows for every dig at its address" {
 test "a booking isn't early, or late with no reason" {
   expect not may_book(:coordinator, each(29, 65))
   expect may_book(:coordinator, 64) and may_book(:coordinator, 65, note: "Frost")
+}
+
+fn may_move(day: Day, note: Str) -> Bool {
+  may_edit("cora", :coordinator, id: 3, request => {
+    request.booking = Booking { day, basis: sample_state().facts(request), note }
+  })
+}
+
+test "a booking that becomes late gets a new note" {
+  expect may_move(64, "From 7 am") and may_move(65, "Frost")
+  expect not may_move(65, "From 7 am")
 }
