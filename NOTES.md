@@ -24,7 +24,7 @@ Dates:
 - A merge keeps the earlier first report, the shorter of the two promised waits and any hazard mark.
 - Nobody books a repair without having been shown every dig at its address. If one is added meanwhile, they have to confirm again.
 - If a dig is added, moved or lengthened after a booking, the booking isn't shown as firm until a coordinator confirms it again.
-- A booking past the deadline always has a reason for the resident.
+- A booking past the deadline always has a reason for the resident. The note of the on-time booking that it replaces doesn't count.
 
 Records:
 - One surface at one address has at most one open request.

@@ -5,6 +5,11 @@ import ./holds { DigDates, Facts }
 // `basis` is what the coordinator was shown when they confirmed it, and `note` is for the resident.
 pub data Booking { day: Day, basis: Facts, note: Text }
 
+// The form carries a note over, and one from a day within the deadline is no reason to miss it.
+pub fn Booking.was_on_time_with(self, note: Str) -> Bool {
+  @day <= @basis.deadline() and @note == note
+}
+
 pub type DayProblem = passed | held | too_far_off | unexplained
 
 // A day beyond this is taken for a mistyped year.

@@ -37,6 +37,10 @@ export mutation book(
     fail refusal(problem, seen.value)
   }
 
+  if day > facts.deadline() and request.booking is some(it) and it.was_on_time_with(note) {
+    fail refusal(:unexplained, seen.value)
+  }
+
   verb = match request.booking {
     none => "Booked for"
     some(earlier) => if earlier.day == day { "Confirmed again for" } else { "Moved to" }
