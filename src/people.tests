@@ -58,3 +58,17 @@ test "an admin can disable another, even the first, but not themselves" with sce
     expect ann.send(Server.people.set_disabled(ann_id, true)) fails e and e.kind is :forbidden
   })
 }
+
+test "a coordinator can't change someone's role by inviting them again" with scenarios {
+  play(() => {
+    (admin, (cora, _)) = (signed_in("admin"), invited("cora", :coordinator))
+    admin.send(Server.people.invite("dan", "dan@example.com", :crew))
+    as_resident = Server.people.invite("dan", "dan@example.com", :resident)
+    expect cora.send(as_resident) fails e and e.kind is :forbidden
+    expect admin.send(Server.people.list()).map(it => it.role) == [:admin, :coordinator, :crew]
+
+    // An admin may, and then a coordinator can send the resident a new link.
+    for sender in [copy admin, cora] { sender.send(as_resident) }
+    expect admin.send(Server.people.list()).map(it => it.role) == [:admin, :coordinator, :resident]
+  })
+}
