@@ -10,6 +10,7 @@ import server/compression
 import server/config
 import server/earlier_pages
 import server/http
+import server/members
 import server/private_rows
 import server/saved_state
 import ./access
@@ -25,6 +26,9 @@ claim never uses private_rows.read_as except [access.read_report, access.dig_not
 
 // Only one query opens a report, and privacy.stet proves what that one hides.
 claim never uses access.read_report except [requests.details, reports.attach]
+
+// Apart from the first admin's, every role is given by an admin.
+claim never uses members.set_role except [people.give_role, people.add_first_admin]
 
 fn main() {
   system.private_file_modes()  // so that this machine's other users can't read what it saves

@@ -76,6 +76,12 @@ export mutation withdraw(staff: Staff, edit db: State, edit tx: Tx, id: Text) {
 }
 
 export mutation set_role(staff: Staff, edit _db: State, edit tx: Tx, id: Text, role: Role) {
+  give_role(staff, edit tx, id, role)
+}
+
+pub fn give_role(staff: Staff, edit tx: Tx, id: Str, role: Role) {
+  claim if succeeds { staff.role >= Role.admin.rank() }
+
   roles.check_at_least(staff.role, :admin)
   members.set_role(edit tx, id, role.rank(), members.as_staff(staff), database)
 }
