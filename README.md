@@ -34,6 +34,7 @@ For every mutation:
 - A request's first day never moves later, the wait that it was promised never grows, and its history is never erased.
 - After a merge, the request that's kept has no later a first day and no longer a promised wait than the other had, and is a hazard if that was. That the reporters move to it is only tested.
 - Only a coordinator books, cancels the booking of a request that stays open, closes one as restored or declined, corrects an address, takes off a hazard mark or sets the waits.
+- Only an admin gives or changes a role, apart from that of the admin whom ADMIN_EMAIL adds.
 - No resident changes a dig, or a request that they haven't reported.
 
 About privacy:
