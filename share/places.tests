@@ -82,6 +82,25 @@ test "punctuation and spacing don't matter" {
     == street_key("ONeil St")
 }
 
+test "a street that's pasted with an odd space, or an invisible one, is the same street" {
+  expect street_key(each("Elm\u{2009}Street", "Elm Street\u{200b}")) == street_key("Elm St")
+}
+
+test "initials can be run together" {
+  expect street_key(each("North M.L.K. Blvd", "N. M. L. K. Blvd")) == street_key("N MLK Boulevard")
+}
+
+test "a number, a mount or a fort can be written out" {
+  expect ["Fifth Avenue", "Mount Hope Trail", "Fort Hill Way"].map(it => street_key(it))
+    == ["5th Ave", "Mt. Hope Trl", "Ft Hill Wy"].map(it => street_key(it))
+}
+
+test "E Street NW isn't East Street NW" {
+  expect street_key("E Street NW") != street_key("East Street NW")
+  expect street_key("E St. Louis Ave") == street_key("East Saint Louis Avenue")
+  expect street_key("W Avenue N") == street_key("West Avenue N")
+}
+
 fn covered_houses(street: Street, side: Side) -> List<Int> {
   stretch = Stretch { street: "Elm St", first_house: 10, last_house: 13, side }
   [9, 10, 11, 12, 13, 14].filter(house => stretch.covers(Spot { house, street, surface: :lawn }))
