@@ -25,6 +25,8 @@ const street_types: List<List<Text>> = [
   ["Boulevard", "Blvd"],
   ["Parkway", "Pkwy"],
   ["Highway", "Hwy"],
+  ["Trail", "Trl"],
+  ["Way", "Wy"],
 ]
 
 const directions: List<List<Text>> = [
@@ -68,6 +70,10 @@ test "a street that's named with a letter isn't the one that's named for a direc
   for spellings in directions[..4] {
     expect street_key("{spellings[0]} Street") != street_key("{spellings[1]} Street")
     expect_one_street_each(street_types, kind => "{spellings[0]} {kind}")
+    expect_one_street_each(directions, way => "{spellings[0]} Street {way}")
+    for ways in directions {
+      expect street_key("{spellings[0]} St {ways[0]}") != street_key("{spellings[1]} St {ways[0]}")
+    }
   }
 }
 
@@ -99,6 +105,46 @@ test "E Street NW isn't East Street NW" {
   expect street_key("E Street NW") != street_key("East Street NW")
   expect street_key("E St. Louis Ave") == street_key("East Saint Louis Avenue")
   expect street_key("W Avenue N") == street_key("West Avenue N")
+}
+
+test "no space, punctuation or invisible character in Unicode makes a different street" {
+  unimportant = List
+    .filled_by(0xf_0000, code => code)
+    .filter_map(code => Char.of(code))
+    .filter(char => {
+      char.is_space()
+        or unicode.category(char).label.starts_with("P")
+        or unicode.is_default_ignorable(char)
+    })
+
+  expect unimportant.has('¿')
+  expect unimportant.count(char => street_key("{char}Elm{char} Street{char}") != "elm st") == 0
+}
+
+type Letter = Char where 'A' <= it <= 'Z'
+
+test "any initials match with or without periods, unless one could be a direction" (
+  letters: [Letter; 3],
+) {
+  [a, b, c] = letters
+  expect street_key("{a}.{b}.{c}. Drive") == street_key("{a} {b} {c} Dr")
+  if letters.any(it => it is 'N' | 'S' | 'E' | 'W') { return }
+  for way in ["", "N", "South West"] {
+    expect street_key("{way} {a}.{b}.{c}. Drive") == street_key("{way} {a}{b}{c} Dr")
+  }
+}
+
+test "each number up to twenty is one street, in words or in figures" {
+  words = """
+    First Second Third Fourth Fifth Sixth Seventh Eighth Ninth Tenth Eleventh Twelfth Thirteenth
+    Fourteenth Fifteenth Sixteenth Seventeenth Eighteenth Nineteenth Twentieth
+    """
+  var rows = List<List<Text>>()
+  for index, word in words.words().list() {
+    rows.push([word, "{index + 1}{["st", "nd", "rd", "th"][min(index, 3)]}"])
+  }
+
+  expect_one_street_each(rows, number => "West {number} Street")
 }
 
 fn covered_houses(street: Street, side: Side) -> List<Int> {
