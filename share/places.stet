@@ -58,27 +58,48 @@ pub fn Stretch.address(self) -> Text {
 
 // Residents and crews spell one street in many ways, so streets are compared by this.
 pub fn street_key(street: Str) -> Text {
-  var plain = text_search.fold(unicode.trim(street))
-  for mark in ["'", "’", "`", "´"] { plain = plain.replace(mark, "") }
+  words = words_in(street)
+  var key = ""
+  for index, word in words {
+    if index > 0 and not (is_initial(words[index - 1]) and is_initial(word)) { key.add(" ") }
+    key.add(if index == 0 and is_named_for_direction(words) { word } else { shortest(word) })
+  }
+
+  key
+}
+
+fn words_in(street: Str) -> List<Text> {
   var spaced = ""
-  for char in plain.chars {
+  for char in text_search.fold(street).chars {
+    if char is '\'' | '’' | '`' | '´' or unicode.is_default_ignorable(char) { continue }
     spaced.push_char(if separates_words(char) { ' ' } else { char })
   }
 
-  words = spaced.split(' ').list().filter(word => not word.is_empty())
-
-  // In "East Street" the direction is the name, and E Street is somewhere else.
-  if words is [name, last]
-      and name is "north" | "south" | "east" | "west"
-      and street_type(last) is some(short) {
-    return "{name} {short}"
-  }
-
-  words.map(word => Text(street_type(word) else direction(word) else word)).join(" ")
+  spaced.words().list().map(word => Text(word))
 }
 
 fn separates_words(char: Char) -> Bool {
-  char == '\u{a0}' or (char <= '~' and char is not 'a'..='z' | '0'..='9')
+  char < ' ' or char.is_space() or unicode.is_punctuation_or_symbol(char)
+}
+
+// A letter that may be a direction stays apart, so that N. M.L.K. Blvd is North MLK Blvd.
+fn is_initial(word: Str) -> Bool {
+  word.size == 1 and word[0] is 'a'..='z' and word is not "n" | "s" | "e" | "w"
+}
+
+// In "East Street" and "East Street NW" the direction is the name, and E Street is somewhere else.
+// But "West Avenue N" is the west end of Avenue N.
+fn is_named_for_direction(words: [Text]) -> Bool {
+  match words {
+    ["north" | "south" | "east" | "west", kind] => street_type(kind) is not none
+    ["north" | "south" | "east" | "west", "street" | "st", ..] =>
+      words[2..].all(word => direction(word) is not none)
+    else => false
+  }
+}
+
+fn shortest(word: Str) -> Text {
+  street_type(word) else direction(word) else other_abbreviation(word) else word
 }
 
 table street_type(word: Str) -> Str? {
@@ -100,13 +121,41 @@ table street_type(word: Str) -> Str? {
 
 // "N.E." has lost its periods by now, so it's two words.
 table direction(word: Str) -> Str? {
-  "north"             => "n"
-  "south"             => "s"
-  "east"              => "e"
-  "west"              => "w"
+  "north" or "n"      => "n"
+  "south" or "s"      => "s"
+  "east" or "e"       => "e"
+  "west" or "w"       => "w"
   "northeast" or "ne" => "n e"
   "northwest" or "nw" => "n w"
   "southeast" or "se" => "s e"
   "southwest" or "sw" => "s w"
   else                => none
+}
+
+table other_abbreviation(word: Str) -> Str? {
+  "mount"       => "mt"
+  "fort"        => "ft"
+  "trail"       => "trl"
+  "way"         => "wy"
+  "first"       => "1st"
+  "second"      => "2nd"
+  "third"       => "3rd"
+  "fourth"      => "4th"
+  "fifth"       => "5th"
+  "sixth"       => "6th"
+  "seventh"     => "7th"
+  "eighth"      => "8th"
+  "ninth"       => "9th"
+  "tenth"       => "10th"
+  "eleventh"    => "11th"
+  "twelfth"     => "12th"
+  "thirteenth"  => "13th"
+  "fourteenth"  => "14th"
+  "fifteenth"   => "15th"
+  "sixteenth"   => "16th"
+  "seventeenth" => "17th"
+  "eighteenth"  => "18th"
+  "nineteenth"  => "19th"
+  "twentieth"   => "20th"
+  else          => none
 }
