@@ -2,9 +2,11 @@
 import text_search
 import unicode
 
+pub const max_street_length = 80
+
 // A form shows the message that follows each `where`.
 pub type Street = Text
-  where not unicode.trim(it).is_empty() and it.char_count() <= 80,
+  where not unicode.trim(it).is_empty() and it.char_count() <= max_street_length,
     "Enter a street, in up to 80 characters."
 
 pub type HouseNumber = Int where 1 <= it <= 999_999, "Enter a house number, such as 214."

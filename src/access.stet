@@ -98,7 +98,11 @@ pub fn dig_notes(db: State, user: User, id: Int) -> Note {
 // A resident isn't told which streets others have reported.
 pub fn known_streets(db: State, user: User) -> Set<Text> {
   var streets = Set<Text>()
-  for row in db.digs.all() { _ = streets.add(row.value().stretch.street) }
+  for row in db.digs.all() {
+    dig = row.value()
+    if not dig.is_canceled { _ = streets.add(dig.stretch.street) }
+  }
+
   if works_here(user.role) {
     for row in db.requests.all_by(it => it.open_spot) { _ = streets.add(row.value().spot.street) }
   }

@@ -9,6 +9,7 @@ import ./state { State }
 const max_suggestions = 8
 
 export query suggest(user: User, db: State, typed: Text) -> List<Text> {
+  if typed.char_count() > places.max_street_length { return [] }
   var by_key = Map<Text, Text>()
   for street in access.known_streets(db, user) {
     if text_search.contains(street, typed) {
