@@ -2,6 +2,7 @@ import tasks
 import test_tabs { css }
 import server/scenarios { kill, move_clock, start }
 import ./account { joined }
+import ./decisions { act }
 import ./digs
 import ./helpers { coordinator, correct_to, crew, date, day, elm_dig, on_elm, report, summary }
 import ./main { play }
@@ -164,5 +165,50 @@ test "someone who reports their patch again as a hazard ends its hold" with scen
     expect summary(ann, id).earliest() == day("03-01")
     expect ann.send(Server.requests.details(id)).reports.map(it => (it.description, it.phone))
       == [("A gravel patch\n\nIt has sunk", "555-0100")]
+  })
+}
+
+// ## One account's share
+
+const used_up = "That's as much as one account can do in a day. If it can't wait, please phone us."
+
+test "a landlord can report every surface at 60 homes, but nobody can flood the desk"
+    with scenarios, test_tabs {
+  set_time_limit(2m)
+  play(() => {
+    ann = joined("ann")
+    for house in 1..=60 {
+      for surface in places.Surface.all { _ = report(ann, on_elm(house, surface)) }
+    }
+
+    // A hazard stays on the desk after its report is withdrawn.
+    for house in 61..=70 {
+      act(ann, report(ann, on_elm(house), is_hazardous: true), :withdraw)
+    }
+
+    kill()
+    start([])
+    tab = ann.open_tab("/report")
+    tab.type("House number", "71")
+    tab.type("Street", "Elm Street")
+    tab.click("Lawn")
+    tab.click("Send report")
+    expect tab.is_visible(used_up)
+    _ = report(joined("bo"), on_elm(71))
+    move_clock(24h)
+    _ = report(ann, on_elm(71))
+  })
+}
+
+test "nobody can lengthen a history without end" with scenarios {
+  set_time_limit(2m)
+  play(() => {
+    ann = joined("ann")
+    id = report(ann, on_elm(14))
+    for turn in 1..200 {
+      act(ann, id, if turn % 2 == 1 { :withdraw } else { :reopen })
+    }
+
+    expect act(ann, id, :reopen) fails e and e.message == used_up
   })
 }
