@@ -46,6 +46,7 @@ Records:
 - Anyone who reports a patch that has an open request joins it, and can read its history and the coordinator's notes. Someone who is already on it is pointed to it, unless they tick "It's a hazard", which marks it and adds their words.
 - A coordinator can log a call with an earlier date, which moves the first report back.
 - If a corrected address already has an open request, the two merge. The one that was already there is kept, with its booking if it has one, and the corrected one's booking is dropped.
+- A resident can report, withdraw, reopen or mark a hazard 200 times a day in all, and is then asked to phone. Staff have no limit.
 - A withdrawal closes a request only if nobody else has reported it and it isn't a hazard.
 - A reporter or a coordinator can reopen a request for 60 days. A fresh report of a patch whose request is closed starts a new request, with a new clock.
 - A resident is mailed whenever staff change their date, or close, reopen or merge their request. After a merge, the mail is about the request that's kept. Someone who phoned isn't mailed.

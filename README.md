@@ -11,7 +11,7 @@ Start reading at share/holds.stet and share/bookings.stet, which work out the da
 
 ## What's proved
 About the dates:
-- A report made online puts its maker on an open request for that patch, whose clock counts from that day or earlier. One of a hazard is never refused, and marks the request. The same for a logged call, and the button that marks a hazard, are only tested.
+- A report made online puts its maker on an open request for that patch, whose clock counts from that day or earlier. One of a hazard is refused only by the daily limit below, and marks the request. The same for a logged call, and the button that marks a hazard, are only tested.
 - The earliest day comes after each dig that starts by the deadline, and its settling, unless the deadline comes first. It's never later than those digs need.
 - Digs never put it past the maximum wait from the first report, and for a hazard it's always today.
 - A request gets its own surface's settling period, and the shorter of the wait that it was promised and the one that's set now.
@@ -47,6 +47,7 @@ The proofs trust Stet's store, and cover the changes that this build makes, not 
 The server refuses any change that breaks one of these, but they aren't proved.
 - One surface at one address has at most one open request.
 - Only a coordinator sets someone else's name.
+- A resident makes at most 200 changes to requests in a day. Counting them is only tested.
 
 ## What's only tested
 - That no route lets a neighbor, a crew or a visitor tell a resident's name, phone number or description, what they said on reopening or marking a hazard, or a logged caller's details. Likewise that no route lets a resident tell a crew's notes or a member's email address.

@@ -20,7 +20,7 @@ export mutation add(
   description: Note,
   phone: Phone,
 ) -> Int {
-  // Word of a hazard is never turned away.
+  // Word of a hazard is never turned away, short of the day's limit in allowance.stet.
   claim if is_hazardous { succeeds }
 
   // They're on an open request for that patch, whose clock is running, and which has their mark.

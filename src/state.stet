@@ -9,6 +9,7 @@ import ../share/holds { DigDates, Facts }
 import ../share/places { Spot }
 import ../share/progress { Summary }
 import ./access
+import ./allowance { Tally }
 import ./news
 import ./records {
   Dig, DigIndexes, Name, Note, Policy, Report, ReportIndexes, Request, RequestIndexes,
@@ -27,6 +28,7 @@ pub type State {
 
   pub digs: store.Table<Int, Dig, store.InMemory, DigIndexes> = store.Table(),
   pub dig_notes: store.Table<Int, Private<Note>> = store.Table(),  // by the dig's id
+  pub tallies: store.Table<Text, Tally> = store.Table(),  // by user id
 
   // Requests and digs are numbered, so that people can quote one over the phone.
   pub last_request_id: Int = 1000,
@@ -53,6 +55,7 @@ pub State is saved_state.Stored {
   staff_role = Role.coordinator.rank()  // The lowest rank for an export that takes `Staff`.
 
   fn add_to_change(before: State, edit after: State, edit tx: saved_state.Tx) {
+    allowance.count(before, edit after, tx)
     news.add_to_outbox(before, after, edit tx)
   }
 
@@ -67,6 +70,7 @@ pub State is saved_state.Stored {
       reports: _,
       digs: _,
       dig_notes: _,
+      tallies: _,
       last_request_id: _,
       last_dig_id: _,
     } = after
@@ -75,6 +79,12 @@ pub State is saved_state.Stored {
 
     may_name = is_coordinator or rules.only_own_name(before, after, tx.user_id)
     tx.guard_rule("only a coordinator can set someone else's name", may_name)
+
+    tx.guard_rule(
+      "a resident makes only so many changes in a day",
+      allowance.is_kept(before, after),
+      message: "That's as much as one account can do in a day. If it can't wait, please phone us.",
+    )
 
     is_theirs = is_coordinator or rules.only_own_reports(before, after, tx.user_id)
     kept_reports = tx.keeps_rule("a resident changes only what they've reported", is_theirs)
