@@ -5,7 +5,9 @@ import ./account { joined, signed_in }
 import ./actions { Action }
 import ./desk
 import ./digs
-import ./helpers { book_for, coordinator, crew, date, day, elm_dig, on_elm, report, summary }
+import ./helpers {
+  book_for, coordinator, correct_to, crew, date, day, elm_dig, on_elm, report, summary,
+}
 import ./main { play }
 import ./requests
 import ./scheduling
@@ -116,6 +118,18 @@ test "what a resident says of a hazard doesn't erase what they said on reopening
     ann.send(Server.decisions.mark_hazard(Seen.of(summary(ann, id)), "My mother fell"))
     expect cora.send(Server.requests.details(id)).reports.map(it => it.follow_up)
       == ["{longest}\n\nMy mother fell"]
+  })
+}
+
+test "a request that was merged away can't be reopened in place of the one that was kept" {
+  play(() => {
+    (ann, cora) = (joined("ann"), coordinator())
+    (mistyped, kept) = (report(ann, on_elm(41)), report(ann, on_elm(14)))
+    correct_to(cora, mistyped, on_elm(14))
+    act(cora, kept, :decline)
+    expect_only(cora, mistyped, [])
+    expect summary(cora, mistyped).stage().label == "Merged"
+    act(ann, kept, :reopen)
   })
 }
 
