@@ -4,7 +4,7 @@ import ./days { Day }
 import ./holds { Facts, Hold }
 import ./places { Spot }
 
-pub type Outcome = restored | declined | withdrawn
+pub type Outcome = restored | declined | withdrawn | merged
 pub data Closing { outcome: Outcome, day: Day, note: Text }
 
 // A request as it's shown, with nothing about who reported it. Each decision sends this back, and
@@ -43,12 +43,14 @@ pub table Stage | label: Str {
   restored      | "Restored"
   declined      | "Closed without repair"
   withdrawn     | "Withdrawn"
+  merged | "Merged"
 }
 
 pub table Outcome.stage(self) -> Stage {
   :restored  => :restored
   :declined  => :declined
   :withdrawn => :withdrawn
+  :merged => :merged
 }
 
 pub fn Summary.stage(self) -> Stage {

@@ -34,6 +34,7 @@ pub fn headline(request: Summary) -> Text {
     :date_passed => "It was booked for {day}"
     :restored => "The {request.spot.surface.name} is back"
     :declined | :withdrawn => "No repair is planned"
+    :merged => "This has joined another request"
     :ready => "As soon as we can book it"
   }
 }
@@ -88,6 +89,7 @@ fn closing_reason(closing: Closing) -> Text {
     :restored => "The repair was marked as done on {day}."
     :declined => "We closed this request on {day}."
     :withdrawn => "The report was withdrawn on {day}."
+    :merged => "The two were merged on {day}."
   }
 }
 

@@ -94,7 +94,7 @@ export mutation correct_address(
     merge(edit db, user, id, request, other_id, today)
     request.close(
       today,
-      :declined,
+      :merged,
       "This is the same patch as request {other_id}, and has joined it.",
     )
   }

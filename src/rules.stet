@@ -101,6 +101,11 @@ pub fn merges_lose_no_time(before: State, after: State) -> Bool {
   })
 }
 
+// Its reporters have gone, so nobody would hear of anything more that happened to it.
+pub fn merged_requests_are_final(before: State, after: State) -> Bool {
+  each_edit(before, after, (was, _) => was.closing?.outcome != :merged)
+}
+
 // Tests each request that the change has edited, as it was and as it is now. A deletion fails.
 fn each_edit(before: State, after: State, rule: fn(Request, Request) -> Bool) -> Bool {
   after.requests.all_changes(before.requests, (_, old_row, new_row) => {

@@ -28,7 +28,7 @@ pub type State {
 
   pub digs: store.Table<Int, Dig, store.InMemory, DigIndexes> = store.Table(),
   pub dig_notes: store.Table<Int, Private<Note>> = store.Table(),  // by the dig's id
-  pub tallies: store.Table<Text, Tally> = store.Table(),  // by user id
+  pub tallies: store.Table<Text, Tally> = store.Table(),           // by user id
 
   // Requests and digs are numbered, so that people can quote one over the phone.
   pub last_request_id: Int = 1000,
@@ -108,6 +108,10 @@ pub State is saved_state.Stored {
     loses_no_time = rules.merges_lose_no_time(before, after)
     kept_merge = tx.keeps_rule("a merge keeps the stricter clock and any hazard", loses_no_time)
     proved require kept_merge
+
+    is_final = rules.merged_requests_are_final(before, after)
+    kept_final = tx.keeps_rule("a request that was merged away never changes", is_final)
+    proved require kept_final
 
     may_decide = is_coordinator or rules.decides_nothing(before, after)
     kept_decider = tx.keeps_rule("only a coordinator closes work or clears a hazard", may_decide)

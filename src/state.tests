@@ -11,6 +11,7 @@ fn report_by(name: Str) -> Private<Report> {
 
 // Ann has reported request 1. A dig holds it until day 30, and its deadline is day 64.
 // She has also reported request 2, which is a hazard, and request 3, which is booked.
+// Request 9 was merged away.
 fn sample_state() -> State {
   var db = State {}
   history: List<Event> = [Event { day: 4, text: "Reported" }]
@@ -26,6 +27,9 @@ fn sample_state() -> State {
   booked.booking = Booking { day: 7, basis: db.facts(booked), note: "From 7 am" }
   db.requests.insert(3, booked)
   for id in [1, 2, 3] { db.reports.insert((id, "ann"), report_by("ann")) }
+  var merged = Request { spot: on_elm(70), reported_on: 4, max_wait: 60 }
+  merged.close(4, :merged, "")
+  db.requests.insert(9, merged)
   db.digs.insert(1, elm_dig())
   db
 }
@@ -96,7 +100,7 @@ fn may_merge(make_edit: fn(edit Request)) -> Bool {
     db.requests.insert(4, kept)
     _ = db.requests.update(2, duplicate => {
       duplicate.spot = on_elm(18)
-      duplicate.close(5, :declined, "")
+      duplicate.close(5, :merged, "")
     })
   })
 }
@@ -106,6 +110,10 @@ test "a merge keeps the stricter clock and any hazard" {
   expect not may_merge(kept => { kept.max_wait = 61 })
   expect not may_merge(kept => { kept.reported_on = 5 })
   expect not may_merge(kept => { kept.is_hazardous = false })
+}
+
+test "a request that was merged away never changes" {
+  expect not may_edit("cora", :admin, id: 9, request => { request.closing = none })
 }
 
 test "a request's history is never rewritten" {

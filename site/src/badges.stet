@@ -6,7 +6,7 @@ table tone(stage: Stage) -> Literal {
   :ready                      => "primary"
   :held or :settling          => "held"
   :booked or :restored        => "success"
-  :declined or :withdrawn     => "neutral"
+  :declined or :withdrawn or :merged     => "neutral"
   :to_confirm or :date_passed => "warning"
 }
 
