@@ -48,5 +48,5 @@ Records:
 - If a corrected address already has an open request, the two merge. The one that was already there is kept, with its booking if it has one, and the corrected one's booking is dropped.
 - A resident can report, withdraw, reopen or mark a hazard 200 times a day in all, and is then asked to phone. Staff have no limit.
 - A withdrawal closes a request only if nobody else has reported it and it isn't a hazard.
-- A reporter or a coordinator can reopen a request for 60 days. A fresh report of a patch whose request is closed starts a new request, with a new clock.
+- A reporter or a coordinator can reopen a request for 60 days, unless it was merged away or its patch has another open request. A fresh report of a patch whose request is closed starts a new request, with a new clock.
 - A resident is mailed whenever staff change their date, or close, reopen or merge their request. After a merge, the mail is about the request that's kept. Someone who phoned isn't mailed.

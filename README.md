@@ -32,7 +32,7 @@ About what a resident is told:
 For every mutation:
 - No booking is made for a day within a hold, or past the deadline without a note. If it replaces one that was on time, that note is a new one. Whether the note gives a reason is up to the coordinator.
 - A request's first day never moves later, the wait that it was promised never grows, and its history is never erased.
-- After a merge, the request that's kept has no later a first day and no longer a promised wait than the other had, and is a hazard if that was. That the reporters move to it is only tested.
+- After a merge, the request that's kept has no later a first day and no longer a promised wait than the other had, and is a hazard if that was. The other never changes again. That the reporters move, with all that they wrote, is only tested.
 - Only a coordinator books, cancels the booking of a request that stays open, closes one as restored or declined, corrects an address, takes off a hazard mark or sets the waits.
 - Only an admin gives or changes a role, apart from that of the admin whom ADMIN_EMAIL adds.
 - No resident changes a dig, or a request that they haven't reported.

@@ -25,6 +25,7 @@ const days_to_reopen = 60
 fn obstacle(request: Summary, action: Action) -> Str? {
   if request.closing is some(closing) {
     if action is not :reopen { return "This request is closed." }
+    if closing.outcome is :merged { return "This has joined another request." }
     if request.today <= closing.day + days_to_reopen { return none }
     return "This was closed too long ago to reopen. Please report it afresh."
   }
