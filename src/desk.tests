@@ -182,3 +182,15 @@ test "a booking whose day has passed comes back to the desk" {
     expect cora.open_tab("/desk").texts(css("td .badge")) == ["Date passed"]
   })
 }
+
+test "a coordinator is told who can read a note, and what a merge drops" {
+  play(() => {
+    id = report(joined("ann"), on_elm(14))
+    tab = coordinator().open_tab("/requests/{id}")
+    tab.click("Close without repair")
+    expect tab.has_text(css("dialog"), "Anyone who reports this patch can read it.")
+    tab.click("Back")
+    tab.click("Correct the address")
+    expect tab.has_text(css("hgroup"), "loses any booking of its own. That can't be undone.")
+  })
+}

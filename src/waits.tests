@@ -1,4 +1,4 @@
-import test_tabs
+import test_tabs { css }
 import server/scenarios { TestClient }
 import ./account { joined }
 import ./digs
@@ -46,5 +46,17 @@ test "a coordinator sets a settling period and the time zone" with test_tabs {
     _ = crew().send(Server.digs.add(elm_dig("03-08", "03-10")))
     request = summary(ann, report(ann, on_elm(14, :lawn)))
     expect request.facts.reported_on == day("02-28") and request.earliest() == day("03-16")
+  })
+}
+
+test "a wait that's shortened can be put back, and the page says so" with test_tabs {
+  play(() => {
+    (id, cora) = (report(joined("ann"), on_elm(14)), coordinator())
+    for max_wait in [30, 60, 120] {
+      change_waits(cora, it => { it.max_wait = max_wait })
+      expect summary(cora, id).facts.max_wait == min(max_wait, 90)
+    }
+
+    expect cora.open_tab("/settings").has_text(css("form"), "up to what each was first promised")
   })
 }
