@@ -15,7 +15,7 @@ view AddressScreen(id: Int) at "/requests/{id}/address" in Shell {
     <hgroup>
       <h1>"Correct the address"</h1>
       <p>
-        "The wait still counts from the first report. If that patch already has a request, this one joins it."
+        "The wait still counts from the first report. If that patch already has a request, this one joins it and loses any booking of its own. That can't be undone."
       </p>
     </hgroup>
   </header>

@@ -64,6 +64,7 @@ pub view RequestActions(request: Summary, offered: List<Action>, has_reported: B
               "What to tell the resident"
               <textarea name="note" required={button.note is :required}></textarea>
             </label>
+            <small>"Anyone who reports this patch can read it."</small>
           </div>
         }
         if has_reported and button is :reopen | :mark_hazard {

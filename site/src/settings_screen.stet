@@ -23,7 +23,7 @@ view SettingsScreen() at "/settings" in Shell {
     <hgroup>
       <h2>"Maximum wait"</h2>
       <p>
-        "Digs never hold a request for longer than this after its first report. A shorter wait applies to open requests too, and a longer one only to new ones."
+        "Digs never hold a request for longer than this after its first report. A change applies to open requests too, but only up to what each was first promised."
       </p>
     </hgroup>
     <Field label="Days at most" type="number" value={edit @draft.max_wait} required/>
