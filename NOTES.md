@@ -4,8 +4,13 @@
 - **Should a dig that starts after the maximum wait hold a request?** Read literally, a dig three years off would hold it for the whole wait, and the repair would still be dug up. Here it holds nothing, and the coordinator is shown it. A dig that starts in time but settles too late holds the request up to its deadline.
 - **May a coordinator book past the maximum wait?** The spec only forbids digs to push it there. Here they may, as for frost or a full week, but only with a reason that the resident sees.
 - **May a coordinator book during a hold?** Here they may not, unless they mark the patch as a hazard or correct the dig.
-- **Who decides what's hazardous?** Here a resident's word counts at once, until a coordinator takes the mark off.
-- **Which booking should a merge keep?** Here it's that of the request already at the corrected address, even if the other's was sooner, or was the only one. The residents who are moved are mailed the date that now applies.
+- **Who decides what's hazardous?** Here a resident's word counts at once, until a coordinator takes the mark off. They can put it straight back. And anyone can mark any address and then withdraw, which leaves the mark with no name on it. The alternative is that only a coordinator restores a mark that was taken off.
+- **How soon must a hazard be booked?** Here a coordinator may book one for any day up to its deadline, with no reason, so they could wait out a dig by hand while the resident reads that it doesn't wait. The alternative is to ask for a reason beyond a few days.
+- **Does a patch that's reported again after closing keep its clock?** Here it doesn't, even the next day, and the first reporter can then no longer reopen theirs. So a wrong closing can cost them a second full wait, unless a coordinator logs a call with the old date. The alternative is to treat a report within 60 days as a reopening.
+- **May anyone follow any address?** Here whoever reports a patch can read all the coordinator's notes on it, even earlier ones. The alternative is to have a coordinator approve each joiner.
+- **May a crew cancel a dig that has begun?** Here they may, since it may never have started, and the repair then waits for no settling. The alternative is to ask whether ground was broken.
+- **May a coordinator disable or enable a crew member?** Here they may, even one whom an admin disabled. The alternative is to leave staff accounts to admins.
+- **Which booking should a merge keep?** Here it's that of the request already at the corrected address, even if the other's was sooner, or was the only one, or was a hazard's. The form warns of that, and the residents who are moved are mailed the date that now applies. The alternative is to carry the sooner booking over, to be confirmed again.
 - **How long are the waits?** The spec gives no figures. They start at 90 days at most, with 21 days of settling for a sidewalk, 30 for a driveway and 14 for a lawn.
 
 ## Rules that must always hold
@@ -45,6 +50,7 @@ Records:
 - A repair can be marked as restored once its booked day has come, even if that booking was in doubt, since the work may have been done.
 - Anyone who reports a patch that has an open request joins it, and can read its history and the coordinator's notes. Someone who is already on it is pointed to it, unless they tick "It's a hazard", which marks it and adds their words.
 - A coordinator can log a call with an earlier date, which moves the first report back.
+- A corrected address keeps its booking, which stays firm unless the digs or the settling there put it in doubt.
 - If a corrected address already has an open request, the two merge. The one that was already there is kept, with its booking if it has one, and the corrected one's booking is dropped.
 - A resident can report, withdraw, reopen or mark a hazard 200 times a day in all, and is then asked to phone. Staff have no limit.
 - A withdrawal closes a request only if nobody else has reported it and it isn't a hazard.

@@ -32,7 +32,7 @@ About what a resident is told:
 For every mutation:
 - No booking is made for a day within a hold, or past the deadline without a note. If it replaces one that was on time, that note is a new one. Whether the note gives a reason is up to the coordinator.
 - A request's first day never moves later, the wait that it was promised never grows, and its history is never erased.
-- After a merge, the request that's kept has no later a first day and no longer a promised wait than the other had, and is a hazard if that was. The other never changes again. That the reporters move, with all that they wrote, is only tested.
+- After a merge, the request that's kept has no later a first day and no longer a promised wait than the other had, and is a hazard if that was. A request that's closed as merged never changes again. That a merge closes the other one so, and moves its reporters, is only tested.
 - Only a coordinator books, cancels the booking of a request that stays open, closes one as restored or declined, corrects an address, takes off a hazard mark or sets the waits.
 - Only an admin gives or changes a role, apart from that of the admin whom ADMIN_EMAIL adds.
 - No resident changes a dig, or a request that they haven't reported.
@@ -52,7 +52,10 @@ The server refuses any change that breaks one of these, but they aren't proved.
 ## What's only tested
 - That no route lets a neighbor, a crew or a visitor tell a resident's name, phone number or description, what they said on reopening or marking a hazard, or a logged caller's details. Likewise that no route lets a resident tell a crew's notes or a member's email address.
 - That a reporter's details and a crew's notes stay out of a neighbor's mail, and that each query refuses strangers.
-- That reports of one patch join one request, and each street abbreviation and direction.
+- That reports of one patch join one request, and that a withdrawal doesn't close one that someone else has reported.
+- Which spellings are one street: each abbreviation and direction, initials, and all of Unicode's spacing and punctuation.
+- That a dig is saved as the crew entered it.
+- That no merge or follow-up loses what a resident wrote, in generated orders.
 - That mail goes out for digs, bookings, new waits, corrections, merges, closings and reopenings, and not otherwise. src/routes.tests also takes those steps in generated orders, and compares each date with a plain search.
 - Races, lost replies, restarts and time zones.
 - Everything that the page shows.
@@ -70,4 +73,4 @@ For a hosting service, run `stet release --verify --target x86_64-linux-gnu` and
 - ADMIN_EMAIL and ADMIN_PASSWORD add an admin. Use an address that's yours, since its mail can reset the password. If no admin can sign in, a new address adds another.
 - SMTP is the mail relay's HOST:PORT, and SMTP_LOGIN is user:password@HOST if it needs a login. MAIL_FROM is the sender's address, and SITE_URL is where a mail's links lead.
 
-A release that matches more spellings of a street won't start if two open requests would then be for one patch. Its log gives their numbers. Merge them in the release that's serving, by correcting one's address to the other's.
+A release that matches more spellings of a street won't start if two open requests would then be for one patch. Its log gives their numbers. Merge them in the release that's serving, by correcting one's address to the other's. Take a backup before each deploy too, since an older release won't start on data that it can't keep.
