@@ -52,7 +52,13 @@ fn Cast.take_step(self, step: Step) {
     :book(pick, weeks) => {
       seen = summary(@cora, 1001 + pick)
       date = days.date(seen.earliest() + 7 * weeks)
-      reply = @cora.post_call(Server.scheduling.book(Seen.of(seen), date, "Frost"))
+      var reply = @cora.post_call(Server.scheduling.book(Seen.of(seen), date, "Frost"))
+      was_on_time = seen.booking is some(it) and it.day <= it.basis.deadline()
+      if was_on_time and date.day_number() > seen.facts.deadline() {
+        expect reply.status() == 400 and reply.contains("tell the resident why")
+        reply = @cora.post_call(Server.scheduling.book(Seen.of(seen), date, "The plant is shut"))
+      }
+
       expect (reply.status() == 200) == (seen.closing is none)
       expect (summary(@cora, seen.id).stage() is :booked) == (seen.closing is none)
     }
