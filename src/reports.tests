@@ -212,3 +212,19 @@ test "nobody can lengthen a history without end" with scenarios {
     expect act(ann, id, :reopen) fails e and e.message == used_up
   })
 }
+
+test "nobody can lengthen their report without end" with scenarios {
+  play(() => {
+    ann = joined("ann")
+    id = report(ann, on_elm(14))
+    for digit in 0..10 {
+      act(ann, id, :withdraw)
+      act(ann, id, :reopen, follow_up: "{digit}".repeat(2_000))
+    }
+
+    expect act(ann, id, :mark_hazard, follow_up: "More") fails e and e.message.contains("no room")
+    act(ann, id, :mark_hazard)
+    expect report(ann, on_elm(14), is_hazardous: true) fails e
+      and e.message.contains("It's request 1001")
+  })
+}
