@@ -48,11 +48,11 @@ Records:
 - A booking also has to be confirmed again if the patch becomes a hazard, or if its day falls within a longer hold or after an earlier deadline. A dig that's shortened or canceled raises no doubt.
 - A held request with no booking goes under "Needs you" 14 days before its deadline. So does a booking whose day has passed.
 - A repair can be marked as restored once its booked day has come, even if that booking was in doubt, since the work may have been done.
-- Anyone who reports a patch that has an open request joins it, and can read its history and the coordinator's notes. Someone who is already on it is pointed to it, unless they tick "It's a hazard", which marks it and adds their words.
+- Anyone who reports a patch that has an open request joins it, and can read its history and the coordinator's notes. Someone who is already on it is pointed to it, unless they tick "It's a hazard" and it isn't marked yet. That marks it, and adds their words.
 - A coordinator can log a call with an earlier date, which moves the first report back.
 - A corrected address keeps its booking, which stays firm unless the digs or the settling there put it in doubt.
 - If a corrected address already has an open request, the two merge. The one that was already there is kept, with its booking if it has one, and the corrected one's booking is dropped.
-- A resident can report, withdraw, reopen or mark a hazard 200 times a day in all, and is then asked to phone. Staff have no limit.
+- A resident can report, withdraw, reopen or mark a hazard 200 times a day in all, and is then asked to phone. Staff have no limit. Once their follow-ups on one request reach 20,000 characters, they can still act, but can't add words.
 - A withdrawal closes a request only if nobody else has reported it and it isn't a hazard.
 - A reporter or a coordinator can reopen a request for 60 days, unless it was merged away or its patch has another open request. A fresh report of a patch whose request is closed starts a new request, with a new clock.
 - A resident is mailed whenever staff change their date, or close, reopen or merge their request. After a merge, the mail is about the request that's kept. Someone who phoned isn't mailed.

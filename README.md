@@ -11,7 +11,7 @@ Start reading at share/holds.stet and share/bookings.stet, which work out the da
 
 ## What's proved
 About the dates:
-- A report made online puts its maker on an open request for that patch, whose clock counts from that day or earlier. One of a hazard is refused only by the daily limit below, and marks the request. The same for a logged call, and the button that marks a hazard, are only tested.
+- A report made online puts its maker on an open request for that patch, whose clock counts from that day or earlier. One of a hazard marks the request, and is refused only if that's marked already, or by the daily limit below. The same for a logged call, and the button that marks a hazard, are only tested.
 - The earliest day comes after each dig that starts by the deadline, and its settling, unless the deadline comes first. It's never later than those digs need.
 - Digs never put it past the maximum wait from the first report, and for a hazard it's always today.
 - A request gets its own surface's settling period, and the shorter of the wait that it was promised and the one that's set now.
@@ -26,7 +26,7 @@ About bookings:
 About what a resident is told:
 - The date given for an open request with no booking is its earliest day, or "As soon as we can book it" if that's today. If it has to wait, the reason begins with the dig that sets that day, and otherwise no dig is blamed.
 - A booked day is given without a caveat only if the booking is firm, and then it's never before the earliest day.
-- Their list and their request's page are sent the saved booking and the current digs, and a mail's text begins with the same date and reason. How a day or a dig is put into words is only tested, and so are the rest of the reason, and the reasons for booked and closed requests.
+- Their list and their request's page are sent the saved booking and the current digs, and a mail's text begins with the same date and reason. How a day or a dig is put into words is only tested, and so are that the list is complete, the rest of the reason, and the reasons for booked and closed requests.
 - When a change alters that date, for a request that's open before it or after it, each reporter is on the list of people to mail. That the list is made whenever staff change something, that a merge's mail is about the right request, and that the mail is sent are only tested.
 
 For every mutation:

@@ -20,8 +20,15 @@ export mutation add(
   description: Note,
   phone: Phone,
 ) -> Int {
-  // Word of a hazard is never turned away, short of the day's limit in allowance.stet.
-  claim if is_hazardous { succeeds }
+  // Word of a new hazard is never turned away, short of the day's limit in allowance.stet.
+  claim if is_hazardous and fails {
+    any id: Int {
+      (old db).requests.row(id) is some(known)
+        and known.spot.key() == spot.key()
+        and known.closing is none
+        and known.is_hazardous
+    }
+  }
 
   // They're on an open request for that patch, whose clock is running, and which has their mark.
   claim if succeeds {
@@ -34,14 +41,19 @@ export mutation add(
   }
 
   today = db.policy.today(now)
+  is_new_hazard = is_hazardous and not is_known_hazard(db, spot)
   id = open_or_join(edit db, spot, is_hazardous, today, today)
-  if access.has_reported(db, user, id) and not is_hazardous {
+  if access.has_reported(db, user, id) and not is_new_hazard {
     fail calls.invalid("You've already reported this patch. It's request {id}, under My repairs.")
   }
 
   report = Report { name: account.name_of(db, user.id), made_on: today, description, phone }
   attach(edit db, user, (id, user.id), Private(user.id, report))
   id
+}
+
+fn is_known_hazard(db: State, spot: Spot) -> Bool {
+  db.open_request_at(spot) is some(id) and db.requests.get(id)?.is_hazardous == true
 }
 
 // Logs a report that came by phone or letter, from someone who needs no account.
@@ -117,12 +129,24 @@ fn merge(edit db: State, user: User, id: Int, duplicate: Request, kept_id: Int, 
   }
 }
 
-// Saves a report. Each person has one for each request, so it's added to any that's there.
-pub fn attach(edit db: State, user: User, key: (Int, Text), report: Private<Report>) {
-  stored = db.reports.get(key) else return db.reports.insert(key, report)
+// Saves a report. Each person has one for each request, so it's added to any that's there. Returns
+// how many characters of follow-ups were there already.
+pub fn attach(
+  edit db: State,
+  user: User,
+  key: (Int, Text),
+  report: Private<Report>,
+) -> ignorable Int {
+  stored = db.reports.get(key) else {
+    db.reports.insert(key, report)
+    return 0
+  }
+
   var whole = access.read_report(user, stored) else panic("they made it, or they coordinate")
+  earlier_length = whole.follow_up.char_count()
   whole.add(access.read_report(user, report) else panic("the same person made both"))
   db.reports.put(key, Private(stored.owner, whole))
+  earlier_length
 }
 
 fn open_or_join(edit db: State, spot: Spot, is_hazardous: Bool, made_on: Day, today: Day) -> Int {
