@@ -43,14 +43,14 @@ pub table Stage | label: Str {
   restored      | "Restored"
   declined      | "Closed without repair"
   withdrawn     | "Withdrawn"
-  merged | "Merged"
+  merged        | "Merged"
 }
 
 pub table Outcome.stage(self) -> Stage {
   :restored  => :restored
   :declined  => :declined
   :withdrawn => :withdrawn
-  :merged => :merged
+  :merged    => :merged
 }
 
 pub fn Summary.stage(self) -> Stage {

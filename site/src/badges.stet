@@ -3,11 +3,11 @@ import icons { Icon }
 import ../../share/progress { Stage, Summary }
 
 table tone(stage: Stage) -> Literal {
-  :ready                      => "primary"
-  :held or :settling          => "held"
-  :booked or :restored        => "success"
-  :declined or :withdrawn or :merged     => "neutral"
-  :to_confirm or :date_passed => "warning"
+  :ready                             => "primary"
+  :held or :settling                 => "held"
+  :booked or :restored               => "success"
+  :declined or :withdrawn or :merged => "neutral"
+  :to_confirm or :date_passed        => "warning"
 }
 
 pub view Badges(request: Summary) {
