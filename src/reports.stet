@@ -150,6 +150,10 @@ pub fn attach(
 }
 
 fn open_or_join(edit db: State, spot: Spot, is_hazardous: Bool, made_on: Day, today: Day) -> Int {
+  claim db.requests.row(result) is some(saved)
+    and saved.spot.key() == spot.key()
+    and saved.closing is none
+
   id = db.open_request_at(spot) else open_request(edit db, spot, made_on)
   _ = db.requests.update(id, request => {
     request.count_from(made_on, today)
