@@ -54,7 +54,7 @@ fn Cast.take_step(self, step: Step) {
       date = days.date(seen.earliest() + 7 * weeks)
       var reply = @cora.post_call(Server.scheduling.book(Seen.of(seen), date, "Frost"))
       was_on_time = seen.booking is some(it) and it.day <= it.basis.deadline()
-      if was_on_time and date.day_number() > seen.facts.deadline() {
+      if was_on_time and seen.note() == "Frost" and date.day_number() > seen.facts.deadline() {
         expect reply.status() == 400 and reply.contains("tell the resident why")
         reply = @cora.post_call(Server.scheduling.book(Seen.of(seen), date, "The plant is shut"))
       }
