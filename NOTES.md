@@ -1,17 +1,12 @@
 # Notes
 
 ## Open questions about the spec
-- **Should a dig that starts after the maximum wait hold a request?** Read literally, a dig three years off would hold it for the whole wait, and the repair would still be dug up. Here it holds nothing, and the coordinator is shown it. A dig that starts in time but settles too late holds the request up to its deadline.
-- **May a coordinator book past the maximum wait?** The spec only forbids digs to push it there. Here they may, as for frost or a full week, but only with a reason that the resident sees.
-- **May a coordinator book during a hold?** Here they may not, unless they mark the patch as a hazard or correct the dig.
 - **Who decides what's hazardous?** Here a resident's word counts at once, until a coordinator takes the mark off. They can put it straight back. And anyone can mark any address and then withdraw, which leaves the mark with no name on it. The alternative is that only a coordinator restores a mark that was taken off.
 - **How soon must a hazard be booked?** Here a coordinator may book one for any day up to its deadline, with no reason, so they could wait out a dig by hand while the resident reads that it doesn't wait. The alternative is to ask for a reason beyond a few days.
 - **Does a patch that's reported again after closing keep its clock?** Here it doesn't, even the next day, and the first reporter can then no longer reopen theirs. So a wrong closing can cost them a second full wait, unless a coordinator logs a call with the old date. The alternative is to treat a report within 60 days as a reopening.
-- **May anyone follow any address?** Here whoever reports a patch can read all the coordinator's notes on it, even earlier ones. The alternative is to have a coordinator approve each joiner.
 - **May a crew cancel a dig that has begun?** Here they may, since it may never have started, and the repair then waits for no settling. The alternative is to ask whether ground was broken.
 - **May a coordinator disable or enable a crew member?** Here they may, even one whom an admin disabled. The alternative is to leave staff accounts to admins.
 - **Which booking should a merge keep?** Here it's that of the request already at the corrected address, even if the other's was sooner, or was the only one, or was a hazard's. The form warns of that, and the residents who are moved are mailed the date that now applies. The alternative is to carry the sooner booking over, to be confirmed again.
-- **How long are the waits?** The spec gives no figures. They start at 90 days at most, with 21 days of settling for a sidewalk, 30 for a driveway and 14 for a lawn.
 
 ## Rules that must always hold
 Who may see and do what:
@@ -40,15 +35,19 @@ Records:
 - A dig covers an address if the street is the same, and the house is in its range and on its side. Case, accents, punctuation and the usual English abbreviations don't matter, but a misspelling does. M.L.K. is MLK, but an N, S, E or W among initials is taken for a direction, so W.E.B. isn't WEB. House numbers are whole numbers.
 - The abbreviations are St (Street or Saint), Ave, Av, Rd, Dr, Ln, Ct, Pl, Cir, Sq, Ter, Blvd, Pkwy, Hwy, Trl, Wy, Mt, Ft, 1st to 20th and the eight directions. E Street isn't East Street, and E Street NW isn't East Street NW. In any other longer name, such as E Avenue N, the letter is taken for the direction.
 - A street field suggests the streets of digs that aren't canceled, and to staff those of open requests too.
+- The waits start at 90 days at most, with 21 days of settling for a sidewalk, 30 for a driveway and 14 for a lawn.
 - Waits are in calendar days, in the time zone under Settings, which starts as UTC. Settling starts the day after a dig's last day.
 - A deadline that falls on a weekend moves back to Friday. Holidays aren't known.
+- A dig that starts after a request's deadline holds nothing, and the coordinator is shown it. One that starts in time but settles too late holds the request up to its deadline.
+- A coordinator can't book during a hold, unless they mark the patch as a hazard or correct the dig. They can book past the deadline, as for frost or a full week.
+- A resident's word that a patch is a hazard counts at once, until a coordinator takes the mark off. The resident can put it straight back.
 - A shorter maximum wait applies to open requests at once. A longer one never takes a request past what it was promised when it was entered.
 - A dig is taken to have ended on its last day, unless a crew changes that. One that's canceled holds nothing, and can't be changed. Digs leave the list 180 days after they end.
 - A dig has to be within five years of today, and a booking or a logged call within two.
 - A booking also has to be confirmed again if the patch becomes a hazard, or if its day falls within a longer hold or after an earlier deadline. A dig that's shortened or canceled raises no doubt.
 - A held request with no booking goes under "Needs you" 14 days before its deadline. So does a booking whose day has passed.
 - A repair can be marked as restored once its booked day has come, even if that booking was in doubt, since the work may have been done.
-- Anyone who reports a patch that has an open request joins it, and can read its history and the coordinator's notes. Someone who is already on it is pointed to it, unless they tick "It's a hazard" and it isn't marked yet. That marks it, and adds their words.
+- Anyone who reports a patch that has an open request joins it, with no approval, and can read its history and all the coordinator's notes, even earlier ones. Someone who is already on it is pointed to it, unless they tick "It's a hazard" and it isn't marked yet. That marks it, and adds their words.
 - A coordinator can log a call with an earlier date, which moves the first report back.
 - A corrected address keeps its booking, which stays firm unless the digs or the settling there put it in doubt.
 - If a corrected address already has an open request, the two merge. The one that was already there is kept, with its booking if it has one, and the corrected one's booking is dropped.
