@@ -5,6 +5,7 @@ import server/scenarios { TestClient }
 import ../share/days { Day }
 import ../share/places { HouseNumber, Spot, Stretch, Surface }
 import ../share/progress { Summary }
+import ../share/wording
 import ./digs { Plan }
 import ./people { invited }
 import ./reports
@@ -28,6 +29,14 @@ pub fn report(resident: TestClient, spot: Spot, is_hazardous: Bool = false) -> I
 
 pub fn summary(person: TestClient, id: Int) -> Summary {
   person.send(Server.requests.details(id)).summary
+}
+
+// The answer to "when?" that they read.
+pub fn headline(person: TestClient, id: Int) -> Text { wording.headline(summary(person, id)) }
+
+// What the request's history says, with the oldest first.
+pub fn events(person: TestClient, id: Int) -> List<Text> {
+  person.send(Server.requests.details(id)).history.map(it => it.text)
 }
 
 pub fn coordinator() -> TestClient { invited("cora", :coordinator).0 }

@@ -10,7 +10,7 @@ import ./waits { change_waits }
 
 with scenarios
 
-fn first_lines(since: Checkpoint, name: Str) -> List<Text> {
+pub fn first_lines(since: Checkpoint, name: Str) -> List<Text> {
   wait(30s)
   since.outgoing_calls("MAIL {name}@example.com").map(it => Text(it.body.lines()[0]))
 }

@@ -1,11 +1,16 @@
 import tasks
 import test_tabs { css }
-import server/scenarios { kill, move_clock, start }
+import server/scenarios { checkpoint, kill, move_clock, start, wait }
 import ./account { joined }
 import ./decisions { act }
+import ./desk
 import ./digs
-import ./helpers { coordinator, correct_to, crew, date, day, elm_dig, on_elm, report, summary }
+import ./helpers {
+  book_for, coordinator, correct_to, crew, date, day, elm_dig, events, headline, on_elm, report,
+  summary,
+}
 import ./main { play }
+import ./news { first_lines }
 import ./requests
 import ./waits { change_waits }
 
@@ -165,6 +170,66 @@ test "someone who reports their patch again as a hazard ends its hold" with scen
     expect summary(ann, id).earliest() == day("03-01")
     expect ann.send(Server.requests.details(id)).reports.map(it => (it.description, it.phone))
       == [("A gravel patch\n\nIt has sunk", "555-0100")]
+  })
+}
+
+// ## Bookings in a merge
+
+fn on_elmm() -> Spot { Spot { ..on_elm(14), street: "Elmm St" } }
+
+test "a hazard that's merged into an unbooked request is still booked" with scenarios {
+  play(() => {
+    (ann, cora) = (joined("ann"), coordinator())
+    (mistyped, kept) =
+      (report(ann, on_elmm(), is_hazardous: true), report(joined("bo"), on_elm(14)))
+    book_for(cora, mistyped, "03-04")
+    correct_to(cora, mistyped, on_elm(14))
+    expect headline(ann, kept) == "Thu, Mar 4, 2027"
+  })
+}
+
+test "a merge keeps the sooner or the only booking, with its note, and mails that day"
+    with scenarios {
+  play(() => {
+    (ann, bo, cora) = (joined("ann"), joined("bo"), coordinator())
+    (mistyped, kept) = (report(ann, on_elmm()), report(bo, on_elm(14)))
+    if each(true, false) { book_for(cora, kept, "04-10") }
+    book_for(cora, mistyped, "03-06", note: "Please move your car")
+    wait(30s)
+    since = checkpoint()
+    correct_to(cora, mistyped, on_elm(14))
+    expect summary(bo, kept).stage() is :booked
+      and summary(bo, kept).note() == "Please move your car"
+    for name in ["ann", "bo"] {
+      expect first_lines(since, name) == ["Sidewalk at 14 Elm Street: Sat, Mar 6, 2027."]
+    }
+  })
+}
+
+test "a merge prefers a firm booking to a sooner one that a dig puts in doubt" with scenarios {
+  play(() => {
+    (ann, cora) = (joined("ann"), coordinator())
+    _ = crew().send(Server.digs.add(elm_dig("03-11", "03-21")))
+    (mistyped, kept) = (report(ann, on_elmm()), report(joined("bo"), on_elm(14)))
+    book_for(cora, kept, "04-15")
+    book_for(cora, mistyped, "03-06", note: "Please move your car")
+    correct_to(cora, mistyped, on_elm(14))
+    expect headline(ann, kept) == "Thu, Apr 15, 2027" and summary(ann, kept).note() == ""
+  })
+}
+
+test "a booking that's merged onto a dig has to be confirmed again" with scenarios {
+  play(() => {
+    (ann, cora) = (joined("ann"), coordinator())
+    _ = crew().send(Server.digs.add(elm_dig("03-11", "03-21")))
+    (mistyped, kept) = (report(ann, on_elmm()), report(joined("bo"), on_elm(14)))
+    book_for(cora, mistyped, "03-06", note: "Please move your car")
+    correct_to(cora, mistyped, on_elm(14))
+    expect headline(ann, kept) == "Sat, Mar 6, 2027 is being checked again"
+    expect cora.send(Server.desk.open_requests()).map(it => it.needs_coordinator()) == [true]
+    expect book_for(cora, kept, "04-11") fails e and e.message.starts_with("A dig holds this")
+    book_for(cora, kept, "04-12")
+    expect headline(ann, kept) == "Mon, Apr 12, 2027"
   })
 }
 
