@@ -89,21 +89,40 @@ pub fn clock_runs_on(before: State, after: State) -> Bool {
   })
 }
 
-// A request that's closed as it moves to the spot of an open one has been merged into that one. Its
-// reporters now go by the other's clock, which `clock_runs_on` doesn't compare with their own.
+// ## Merges
+
+// A duplicate's reporters now go by the other's clock, which `clock_runs_on` doesn't compare with
+// their own.
 pub fn merges_lose_no_time(before: State, after: State) -> Bool {
-  each_edit(before, after, (was, now) => {
-    if now.spot == was.spot or now.closing is none { return true }
-    (_, kept) = after.requests.find(it => it.open_spot, now.spot.key()) else return true
-    kept.reported_on <= was.reported_on
-      and kept.max_wait <= was.max_wait
-      and (kept.is_hazardous or not was.is_hazardous)
+  each_merge(before, after, (duplicate, _, kept) => {
+    kept.reported_on <= duplicate.reported_on
+      and kept.max_wait <= duplicate.max_wait
+      and (kept.is_hazardous or not duplicate.is_hazardous)
+  })
+}
+
+// The booking is kept whole, so it still rests on just the digs that its coordinator was shown.
+pub fn merges_keep_a_booking(before: State, after: State) -> Bool {
+  each_merge(before, after, (duplicate, kept_id, kept) => {
+    already_there = before.requests.get(kept_id)?.booking
+    if kept.booking is none { return duplicate.booking is none and already_there is none }
+    kept.booking == duplicate.booking or kept.booking == already_there
   })
 }
 
 // Its reporters have gone, so nobody would hear of anything more that happened to it.
 pub fn merged_requests_are_final(before: State, after: State) -> Bool {
   each_edit(before, after, (was, _) => was.closing?.outcome != :merged)
+}
+
+// A request that's closed as it moves to the spot of an open one has been merged into that one.
+// This tests it as it was, with the other's id and the other as it is now.
+fn each_merge(before: State, after: State, rule: fn(Request, Int, Request) -> Bool) -> Bool {
+  each_edit(before, after, (was, now) => {
+    if now.spot == was.spot or now.closing is none { return true }
+    (kept_id, kept) = after.requests.find(it => it.open_spot, now.spot.key()) else return true
+    rule(was, kept_id, kept)
+  })
 }
 
 // Tests each request that the change has edited, as it was and as it is now. A deletion fails.

@@ -109,6 +109,10 @@ pub State is saved_state.Stored {
     kept_merge = tx.keeps_rule("a merge keeps the stricter clock and any hazard", loses_no_time)
     proved require kept_merge
 
+    stays_booked = rules.merges_keep_a_booking(before, after)
+    kept_booking = tx.keeps_rule("a merge keeps one of its bookings as it was", stays_booked)
+    proved require kept_booking
+
     is_final = rules.merged_requests_are_final(before, after)
     kept_final = tx.keeps_rule("a request that was merged away never changes", is_final)
     proved require kept_final

@@ -112,6 +112,25 @@ test "a merge keeps the stricter clock and any hazard" {
   expect not may_merge(kept => { kept.is_hazardous = false })
 }
 
+// Merges request 3, which is booked, into request 1, and leaves that with `booking`.
+fn may_merge_with(booking: Booking?) -> Bool {
+  is_allowed("cora", :admin, db => {
+    _ = db.requests.update(1, kept => { kept.booking = booking })
+    _ = db.requests.update(3, duplicate => {
+      duplicate.spot = on_elm(14)
+      duplicate.close(5, :merged, "")
+    })
+  })
+}
+
+test "a merge keeps one of its bookings as it was" {
+  db = sample_state()
+  (some(kept), some(duplicate)) = (db.requests.get(1), db.requests.get(3)) else panic("no rows")
+  expect not may_merge_with(none)
+  expect not may_merge_with(Booking { day: 30, basis: db.facts(kept), note: "From 7 am" })
+  expect may_merge_with(duplicate.booking)
+}
+
 test "a request that was merged away never changes" {
   expect not may_edit("cora", :admin, id: 9, request => { request.closing = none })
 }
