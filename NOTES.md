@@ -6,7 +6,6 @@
 - **Does a patch that's reported again after closing keep its clock?** Here it doesn't, even the next day, and the first reporter can then no longer reopen theirs. So a wrong closing can cost them a second full wait, unless a coordinator logs a call with the old date. The alternative is to treat a report within 60 days as a reopening.
 - **May a crew cancel a dig that has begun?** Here they may, since it may never have started, and the repair then waits for no settling. The alternative is to ask whether ground was broken.
 - **May a coordinator disable or enable a crew member?** Here they may, even one whom an admin disabled. The alternative is to leave staff accounts to admins.
-- **Which booking should a merge keep?** Here it's that of the request already at the corrected address, even if the other's was sooner, or was the only one, or was a hazard's. The form warns of that, and the residents who are moved are mailed the date that now applies. The alternative is to carry the sooner booking over, to be confirmed again.
 
 ## Rules that must always hold
 Who may see and do what:
@@ -22,6 +21,7 @@ Dates:
 - A hazardous request is never held.
 - Nothing restarts a request's clock: not a second report, a corrected address, a reopening or a longer maximum wait.
 - A merge keeps the earlier first report, the shorter of the two promised waits and any hazard mark.
+- A merge never leaves a booked repair unbooked, or shows a day as firm that hasn't allowed for every dig at its address.
 - Nobody books a repair without having been shown every dig at its address. If one is added meanwhile, they have to confirm again.
 - If a dig is added, moved or lengthened after a booking, the booking isn't shown as firm until a coordinator confirms it again.
 - A booking past the deadline always has a reason for the resident. The note of the on-time booking that it replaces doesn't count.
@@ -50,7 +50,7 @@ Records:
 - Anyone who reports a patch that has an open request joins it, with no approval, and can read its history and all the coordinator's notes, even earlier ones. Someone who is already on it is pointed to it, unless they tick "It's a hazard" and it isn't marked yet. That marks it, and adds their words.
 - A coordinator can log a call with an earlier date, which moves the first report back.
 - A corrected address keeps its booking, which stays firm unless the digs or the settling there put it in doubt.
-- If a corrected address already has an open request, the two merge. The one that was already there is kept, with its booking if it has one, and the corrected one's booking is dropped.
+- If a corrected address already has an open request, the two merge, and the one that was already there is kept. Of two bookings it keeps one that would show as "Booked" after the merge, then the sooner, then the one already there. That booking keeps its note, and has to be confirmed again if the merged request's digs, settling, hazard mark or deadline put it in doubt. Both histories say what became of each booking.
 - A resident can report, withdraw, reopen or mark a hazard 200 times a day in all, and is then asked to phone. Staff have no limit. Once their follow-ups on one request reach 20,000 characters, they can still act, but can't add words.
 - A withdrawal closes a request only if nobody else has reported it and it isn't a hazard.
 - A reporter or a coordinator can reopen a request for 60 days, unless it was merged away or its patch has another open request. A fresh report of a patch whose request is closed starts a new request, with a new clock.

@@ -80,3 +80,14 @@ pub proof fn stays_firm(booking: Booking, booked_on: Day, digs: List<DigDates>) 
 pub fn Booking.allowed_for(self, dig: DigDates) -> Bool {
   @basis.digs.any(seen => seen.id == dig.id and seen.start <= dig.start and dig.end <= seen.end)
 }
+
+// Whether it shows as "Booked".
+pub fn Booking.is_firm(self, facts: Facts, today: Day) -> Bool {
+  @day >= today and @doubt(facts) is none
+}
+
+// Whether a merge keeps this booking in place of the one that's already there. `facts` are those of
+// the merged request.
+pub fn Booking.displaces(self, there: Booking, facts: Facts, today: Day) -> Bool {
+  (not @is_firm(facts, today), @day) < (not there.is_firm(facts, today), there.day)
+}

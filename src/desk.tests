@@ -191,6 +191,7 @@ test "a coordinator is told who can read a note, and what a merge drops" {
     expect tab.has_text(css("dialog"), "Anyone who reports this patch can read it.")
     tab.click("Back")
     tab.click("Correct the address")
-    expect tab.has_text(css("hgroup"), "loses any booking of its own. That can't be undone.")
+    expect tab.has_text(css("hgroup"), "this one joins it. That can't be undone.")
+    expect tab.has_text(css("hgroup"), "If just one of the two is booked, that booking is kept.")
   })
 }

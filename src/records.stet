@@ -41,7 +41,8 @@ pub fn Policy.today(self, now: Moment) -> Day {
 }
 
 // One patch to restore, however many people have reported it. `reported_on` is the day of the first
-// report, and `max_wait` is what was promised then.
+// report, and `max_wait` is what was promised then. `duplicates` has the id of each request that
+// has been merged into it.
 pub data Request {
   spot: Spot,
   reported_on: Day,
@@ -50,6 +51,7 @@ pub data Request {
   booking: Booking? = none,
   closing: Closing? = none,
   history: List<Event> = [],
+  duplicates: List<Int> = [],
 }
 
 // Everyone who has reported the request can read its events.

@@ -103,7 +103,7 @@ export mutation correct_address(
   request.spot = corrected
   request.record(today, "Address corrected", corrected.title())
   if db.open_request_at(corrected) is some(other_id) and other_id != id {
-    merge(edit db, user, id, request, other_id, today)
+    merge(edit db, user, id, edit request, other_id, today)
     request.close(
       today,
       :merged,
@@ -115,18 +115,44 @@ export mutation correct_address(
   corrected
 }
 
-// Gives the request `kept_id` a duplicate's reports, its hazard mark and its claim to go sooner.
-fn merge(edit db: State, user: User, id: Int, duplicate: Request, kept_id: Int, today: Day) {
-  _ = db.requests.update(kept_id, kept => {
-    kept.count_from(duplicate.reported_on, today)
-    kept.max_wait = min(kept.max_wait, duplicate.max_wait)
-    if duplicate.is_hazardous { kept.mark_hazardous(today) }
-  })
+// Gives the request `kept_id` a duplicate's reports, its hazard mark, its claim to go sooner, and
+// its booking if that's the better one.
+fn merge(edit db: State, user: User, id: Int, edit duplicate: Request, kept_id: Int, today: Day) {
+  var kept = db.requests.get(kept_id) else panic("it has just been found")
+  kept.duplicates += duplicate.duplicates
+  kept.duplicates.push(id)
+  kept.count_from(duplicate.reported_on, today)
+  kept.max_wait = min(kept.max_wait, duplicate.max_wait)
+  if duplicate.is_hazardous { kept.mark_hazardous(today) }
+
+  // A booking is judged by the merged request's facts, so this comes after those have changed.
+  is_carried = match (duplicate.booking, kept.booking) {
+    (some(brought), some(there)) => brought.displaces(there, db.facts(kept), today)
+    (brought, _) => brought is not none
+  }
+
+  fates = booking_fate(kept_id, kept, not is_carried, today)
+    + booking_fate(id, duplicate, is_carried, today)
+  kept.history += fates
+  duplicate.history += fates
+  if is_carried { kept.booking = duplicate.booking }
+  db.requests.put(kept_id, kept)
 
   for (key, report) in db.reports.all().under(id).to_list() {
     db.reports.remove(key)
     attach(edit db, user, (kept_id, key.1), report)
   }
+}
+
+// Says what a merge did with a request's booking, if it had one.
+fn booking_fate(id: Int, request: Request, is_kept: Bool, today: Day) -> List<Event> {
+  booking = request.booking else return []
+  subject = "Request {id}'s booking for {days.long(booking.day)}"
+  if not is_kept {
+    return [Event { day: today, text: "{subject} dropped in the merge" }]
+  }
+
+  [Event { day: today, text: "{subject} kept in the merge", note: booking.note }]
 }
 
 // Saves a report. Each person has one for each request, so it's added to any that's there. Returns

@@ -233,6 +233,66 @@ test "a booking that's merged onto a dig has to be confirmed again" with scenari
   })
 }
 
+// Each booking's note says whose it is. Mar 1 has passed by the time of the merge. The duplicate
+// brings either nothing, or a hazard mark or an earlier deadline, which put the other's in doubt.
+test "of two bookings, a merge keeps a firm one, then the sooner, then the one already there"
+    with scenarios {
+  play(() => {
+    (brings, brought, there, expected) = each(
+      ("nothing", "03-05", "03-05", "There"),
+      ("nothing", "03-06", "03-05", "There"),
+      ("nothing", "03-01", "03-05", "There"),
+      ("nothing", "03-05", "03-01", "Brought"),
+      ("a hazard", "03-06", "03-05", "Brought"),
+      ("a hazard", "03-01", "03-05", "Brought"),
+      ("a deadline", "03-20", "03-19", "Brought"),
+    )
+
+    (ann, cora) = (joined("ann"), coordinator())
+    called_on = if brings == "a deadline" { days.date(day("03-01") - 80) } else { date("03-01") }
+    mistyped = cora.send(
+      Server.reports.add_for_caller(on_elmm(), brings == "a hazard", "", "", "Vu", called_on)
+    )
+    kept = report(ann, on_elm(14))
+    book_for(cora, mistyped, brought, note: "Brought")
+    book_for(cora, kept, there, note: "There")
+    move_clock(24h)
+    correct_to(cora, mistyped, on_elm(14))
+    expect summary(ann, kept).note() == expected
+    expect summary(ann, kept).booking?.day == day(if expected == "There" { there } else { brought })
+  })
+}
+
+test "a late booking's reason still serves in a merge, though the other had the same note"
+    with scenarios {
+  play(() => {
+    (ann, cora) = (joined("ann"), coordinator())
+    (mistyped, kept) = (report(ann, on_elmm()), report(ann, on_elm(14)))
+    book_for(cora, mistyped, "06-07", note: "Frost")
+    book_for(cora, kept, "03-01", note: "Frost")
+    move_clock(24h)
+    correct_to(cora, mistyped, on_elm(14))
+    expect headline(ann, kept) == "Mon, Jun 7, 2027"
+  })
+}
+
+test "both histories say what a merge did with each booking" with scenarios {
+  play(() => {
+    (ann, cora) = (joined("ann"), coordinator())
+    (mistyped, kept) = (report(ann, on_elmm()), report(ann, on_elm(14)))
+    (there, its_fate, other_fate) = each(("03-04", "kept", "dropped"), ("03-08", "dropped", "kept"))
+    book_for(cora, mistyped, "03-05")
+    book_for(cora, kept, there)
+    correct_to(cora, mistyped, on_elm(14))
+    fates: List<Text> = [
+      "Request 1002's booking for {days.long(day(there))} {its_fate} in the merge",
+      "Request 1001's booking for Fri, Mar 5, 2027 {other_fate} in the merge",
+    ]
+    expect events(ann, kept)[2..] == fates
+    expect events(cora, mistyped)[3..] == fates + ["Merged"]
+  })
+}
+
 // ## One account's share
 
 const used_up = "That's as much as one account can do in a day. If it can't wait, please phone us."

@@ -35,20 +35,17 @@ pub fn keeps_addresses(before: State, after: State) -> Bool {
 
 // A withdrawal closes the request, and its booking goes with it.
 pub fn books_nothing(before: State, after: State) -> Bool {
-  each_new_booking(before, after, (_, _) => false)
-    and each_edit(
-      before,
-      after,
-      (was, now) => now.booking == was.booking or now.closing is not none,
-    )
+  after.requests.all_changes(before.requests, (_, was, now) => {
+    now?.booking == was?.booking or (now?.booking is none and now?.closing is not none)
+  })
 }
 
 pub fn bookings_are_current(before: State, after: State) -> Bool {
-  each_new_booking(before, after, (request, booking) => booking.basis == after.facts(request))
+  each_new_booking(before, after, (request, booking, _) => booking.basis == after.facts(request))
 }
 
 pub fn booked_days_are_sensible(before: State, after: State) -> Bool {
-  each_new_booking(before, after, (_, booking) => {
+  each_new_booking(before, after, (_, booking, _) => {
     Booking { day, basis, note } = booking
     is_held = basis.hold() is some(hold) and day < hold.until
     not is_held and (day <= basis.deadline() or not note.is_blank())
@@ -57,21 +54,27 @@ pub fn booked_days_are_sensible(before: State, after: State) -> Bool {
 
 // What was written for a day within the deadline doesn't say why the deadline is missed.
 pub fn lateness_has_its_own_note(before: State, after: State) -> Bool {
-  each_edit(before, after, (was, now) => {
-    earlier = was.booking else return true
-    booking = now.booking else return true
+  each_new_booking(before, after, (_, booking, replaced) => {
+    earlier = replaced else return true
     has_become_late =
       earlier.day <= earlier.basis.deadline() and booking.day > booking.basis.deadline()
     not has_become_late or booking.note != earlier.note
   })
 }
 
-// Tests each booking that the change has made or altered.
-fn each_new_booking(before: State, after: State, rule: fn(Request, Booking) -> Bool) -> Bool {
+// Tests each booking that the change has made or altered, with any that it replaces. One that a
+// merge has carried over isn't new, and `Booking.doubt` says whether it still stands.
+fn each_new_booking(
+  before: State,
+  after: State,
+  rule: fn(Request, Booking, Booking?) -> Bool,
+) -> Bool {
   after.requests.all_changes(before.requests, (_, old_row, new_row) => {
     request = new_row else return true
     booking = request.booking else return true
-    old_row?.booking == request.booking or rule(request, booking)
+    old_row?.booking == request.booking
+      or rule(request, booking, old_row?.booking)
+      or has_just_absorbed(before, after, request, it => it.booking == request.booking)
   })
 }
 
@@ -120,9 +123,21 @@ pub fn merged_requests_are_final(before: State, after: State) -> Bool {
 fn each_merge(before: State, after: State, rule: fn(Request, Int, Request) -> Bool) -> Bool {
   each_edit(before, after, (was, now) => {
     if now.spot == was.spot or now.closing is none { return true }
-    (kept_id, kept) = after.requests.find(it => it.open_spot, now.spot.key()) else return true
-    rule(was, kept_id, kept)
+    kept_id = before.open_request_at(now.spot) else after.open_request_at(now.spot) else return true
+    after.requests.get(kept_id) is some(kept) and rule(was, kept_id, kept)
   })
+}
+
+// Whether the change has merged a request into `kept`, and that one passes the test as it was.
+fn has_just_absorbed(
+  before: State,
+  after: State,
+  kept: Request,
+  test: fn(Request) -> Bool,
+) -> Bool {
+  id = kept.duplicates.last() else return false
+  (some(was), some(now)) = (before.requests.get(id), after.requests.get(id)) else return false
+  was.closing is none and now.closing?.outcome == :merged and test(was)
 }
 
 // Tests each request that the change has edited, as it was and as it is now. A deletion fails.

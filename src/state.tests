@@ -115,7 +115,11 @@ test "a merge keeps the stricter clock and any hazard" {
 // Merges request 3, which is booked, into request 1, and leaves that with `booking`.
 fn may_merge_with(booking: Booking?) -> Bool {
   is_allowed("cora", :admin, db => {
-    _ = db.requests.update(1, kept => { kept.booking = booking })
+    _ = db.requests.update(1, kept => {
+      kept.booking = booking
+      kept.duplicates.push(3)
+    })
+
     _ = db.requests.update(3, duplicate => {
       duplicate.spot = on_elm(14)
       duplicate.close(5, :merged, "")
@@ -129,6 +133,13 @@ test "a merge keeps one of its bookings as it was" {
   expect not may_merge_with(none)
   expect not may_merge_with(Booking { day: 30, basis: db.facts(kept), note: "From 7 am" })
   expect may_merge_with(duplicate.booking)
+}
+
+test "only a merge can carry a booking over to another request" {
+  expect not may_edit("cora", :admin, request => {
+    request.booking = sample_state().requests.get(3)?.booking
+    request.duplicates.push(3)
+  })
 }
 
 test "a request that was merged away never changes" {

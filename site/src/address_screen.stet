@@ -15,7 +15,10 @@ view AddressScreen(id: Int) at "/requests/{id}/address" in Shell {
     <hgroup>
       <h1>"Correct the address"</h1>
       <p>
-        "The wait still counts from the first report. If that patch already has a request, this one joins it and loses any booking of its own. That can't be undone."
+        "The wait still counts from the first report. If that patch already has an open request, this one joins it. That can't be undone."
+      </p>
+      <p>
+        "If just one of the two is booked, that booking is kept. If both are, one is dropped: a booking that's still firm is preferred, then the sooner, then the one already there. You may have to confirm it again."
       </p>
     </hgroup>
   </header>
