@@ -57,6 +57,16 @@ test "a dig isn't changed or canceled from a screen that's out of date" {
   })
 }
 
+test "a dig that has begun isn't canceled without word of whether ground was broken" {
+  play(() => {
+    (ann, dan) = (joined("ann"), crew())
+    dig = dan.send(Server.digs.one(dan.send(Server.digs.add(elm_dig("02-24", "03-06")))))
+    id = report(ann, on_elm(14))
+    expect dan.send(Server.digs.cancel(Seen.of(dig))) fails e and e.kind is :invalid
+    expect summary(ann, id).earliest() == day("03-28")
+  })
+}
+
 fn refusal(plan: Plan) -> Text {
   check_plan(plan, day("03-01")) catch e { return e.message }
   ""
