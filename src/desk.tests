@@ -5,7 +5,7 @@ import server/scenarios { becomes_true, move_clock, wait }
 import ./account { joined, signed_in }
 import ./decisions { act }
 import ./digs
-import ./helpers { book_for, coordinator, crew, day, elm_dig, on_elm, report, summary }
+import ./helpers { book_for, cancel_dig, coordinator, crew, day, elm_dig, on_elm, report, summary }
 import ./main { play }
 
 with scenarios, test_tabs
@@ -88,7 +88,7 @@ test "the form points out a wait that has shortened, and a dig that's too late t
     (id, cora, dan) = (report(joined("ann"), on_elm(14)), coordinator(), crew())
     dig = dan.send(Server.digs.add(elm_dig("03-08", "03-10")))
     book_for(cora, id, "04-01", note: "From 7 am")
-    dan.send(Server.digs.cancel(Seen.of(dan.send(Server.digs.one(dig)))))
+    cancel_dig(dan, dig)
     tab = cora.open_tab("/requests/{id}")
     expect tab.has_text(css(".advice"), "could move up to Mar 1.")
     _ = dan.send(Server.digs.add(elm_dig("09-01", "09-02")))

@@ -94,7 +94,22 @@ export mutation change(user: User, now: Now, edit db: State, id: Int, plan: Edit
   new_plan
 }
 
-export mutation cancel(user: User, edit db: State, seen: Seen<ListedDig>) {
+export mutation cancel(
+  user: User,
+  now: Now,
+  edit db: State,
+  seen: Seen<ListedDig>,
+  was_ground_broken: Bool?,
+) {
+  // Unless the crew says that it was never dug, a dig keeps each of its days that has come.
+  claim if succeeds
+      and was_ground_broken != false
+      and (old db).digs.row(seen.value.id) is some(was) {
+    today = db.policy.today(now)
+    was.start > today
+      or db.digs.row(seen.value.id) == Dig { ..was, end: min(was.end, today), changed_by: user.id }
+  }
+
   id = seen.value.id
   dig = access.dig(db, user, id)
   seen.check_unchanged(listed(db, user, id))

@@ -2,7 +2,9 @@ import test_tabs { css }
 import server/scenarios { move_clock }
 import ../share/places { Side }
 import ./account { joined }
-import ./helpers { book_for, coordinator, crew, date, day, elm_dig, on_elm, report, summary }
+import ./helpers {
+  book_for, cancel_dig, coordinator, crew, date, day, elm_dig, on_elm, report, summary,
+}
 import ./main { play }
 
 with scenarios
@@ -29,7 +31,7 @@ test "a request's date follows a dig that's moved, and then canceled" {
       Server.digs.change(dig, Edit.of(elm_dig("03-08", "03-10"), elm_dig("03-15", "03-17")))
     )
     expect summary(ann, id).earliest() == day("04-08")
-    dan.send(Server.digs.cancel(Seen.of(dan.send(Server.digs.one(dig)))))
+    cancel_dig(dan, dig)
     expect summary(ann, id).earliest() == day("03-01")
     again = Edit.of(elm_dig("03-15", "03-17"), elm_dig("03-15", "03-18"))
     expect dan.send(Server.digs.change(dig, again)) fails e and e.message.contains("canceled")
@@ -51,7 +53,8 @@ test "a dig isn't changed or canceled from a screen that's out of date" {
     id = dan.send(Server.digs.add(elm_dig("03-08", "03-10")))
     seen = dan.send(Server.digs.one(id))
     _ = dan.send(Server.digs.change(id, Edit.of(seen.plan, elm_dig("03-08", "03-11"))))
-    expect dan.send(Server.digs.cancel(Seen.of(seen))) fails e and e.code == "changed_elsewhere"
+    expect dan.send(Server.digs.cancel(Seen.of(seen), none)) fails e
+      and e.code == "changed_elsewhere"
     expect dan.send(Server.digs.change(id, Edit.of(seen.plan, seen.plan))) fails e
       and e.code == "changed_elsewhere"
   })
@@ -60,9 +63,9 @@ test "a dig isn't changed or canceled from a screen that's out of date" {
 test "a dig that has begun isn't canceled without word of whether ground was broken" {
   play(() => {
     (ann, dan) = (joined("ann"), crew())
-    dig = dan.send(Server.digs.one(dan.send(Server.digs.add(elm_dig("02-24", "03-06")))))
+    dig = dan.send(Server.digs.add(elm_dig("02-24", "03-06")))
     id = report(ann, on_elm(14))
-    expect dan.send(Server.digs.cancel(Seen.of(dig))) fails e and e.kind is :invalid
+    expect cancel_dig(dan, dig) fails e and e.kind is :invalid
     expect summary(ann, id).earliest() == day("03-28")
   })
 }
@@ -149,7 +152,7 @@ test "the calendar has each dig and booking on its days, and says which isn't fi
     book_for(cora, report(ann, on_elm(99)), "03-29")
     _ = dan.send(Server.digs.add(elm_dig("03-08", "03-10")))
     canceled = dan.send(Server.digs.add(elm_dig("03-11", "03-11")))
-    dan.send(Server.digs.cancel(Seen.of(dan.send(Server.digs.one(canceled)))))
+    cancel_dig(dan, canceled)
     move_clock(48h)
 
     tab = dan.open_tab("/calendar")

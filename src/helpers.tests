@@ -54,6 +54,10 @@ pub fn elm_dig(start: Str, end: Str) -> Plan {
   }
 }
 
+pub fn cancel_dig(person: TestClient, id: Int, was_ground_broken: Bool? = none) {
+  person.send(Server.digs.cancel(Seen.of(person.send(Server.digs.one(id))), was_ground_broken))
+}
+
 // Books from a screen that's up to date.
 pub fn book_for(person: TestClient, id: Int, month_and_day: Str, note: Str = "") {
   person.send(Server.scheduling.book(Seen.of(summary(person, id)), date(month_and_day), note))

@@ -3,7 +3,7 @@ import server/scenarios { Checkpoint, TestClient, checkpoint, kill, set_peer, st
 import ./account { joined, signed_in }
 import ./decisions { act }
 import ./digs
-import ./helpers { book_for, coordinator, correct_to, crew, elm_dig, on_elm, report }
+import ./helpers { book_for, cancel_dig, coordinator, correct_to, crew, elm_dig, on_elm, report }
 import ./main { play }
 import ./people { invited }
 import ./waits { change_waits }
@@ -47,8 +47,7 @@ test "a resident is mailed when a dig is moved or canceled, but not when only it
       == ["Thu, Apr 8, 2027 at the earliest."]
     new_notes = Edit.of(moved, digs.Plan { ..moved, notes: "Lead pipe" })
     expect ann_is_told(() => _ = dan.send(Server.digs.change(dig, new_notes))).is_empty()
-    expect ann_is_told(() => dan.send(Server.digs.cancel(Seen.of(dan.send(Server.digs.one(dig))))))
-      == ["As soon as we can book it."]
+    expect ann_is_told(() => cancel_dig(dan, dig)) == ["As soon as we can book it."]
   })
 }
 

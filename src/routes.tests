@@ -35,7 +35,7 @@ type Step =
   | correct(request: Pick, Home)
   | add_dig(Side, starts_in: Weeks)
   | lengthen_dig(dig: Pick)
-  | cancel_dig(dig: Pick)
+  | cancel_dig(dig: Pick, was_ground_broken: Bool?)
   | set_waits(max_wait: Weeks, settling: Weeks)
   | next_day
 
@@ -74,8 +74,8 @@ fn Cast.take_step(self, step: Step) {
       longer = Plan { ..dig.plan, ends_on: days.date(dig.plan.ends_on.day_number() + 5) }
       _ = @dan.send(Server.digs.change(dig.id, Edit.of(dig.plan, longer)))
     }
-    :cancel_dig(pick) => if listing.digs.get(pick) is some(dig) {
-      @dan.send(Server.digs.cancel(Seen.of(dig)))
+    :cancel_dig(pick, was_ground_broken) => if listing.digs.get(pick) is some(dig) {
+      @dan.send(Server.digs.cancel(Seen.of(dig), was_ground_broken))
     }
     :set_waits(max_wait, settling) => change_waits(@cora, settings => {
       settings.max_wait = 7 + 8 * max_wait  // so that deadlines fall on each day of the week

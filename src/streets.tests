@@ -2,7 +2,7 @@ import calls { Seen }
 import server/scenarios
 import ./account { joined }
 import ./digs
-import ./helpers { crew, elm_dig, on_elm, report }
+import ./helpers { cancel_dig, crew, elm_dig, on_elm, report }
 import ./main { play }
 
 test "each street is suggested once, and only staff are told of those that were reported"
@@ -40,7 +40,7 @@ test "a misspelled street is no longer suggested once its dig is canceled" with 
     _ = dan.send(Server.digs.add(plan))
     plan.stretch.street = "Elmm St"
     mistyped = dan.send(Server.digs.add(plan))
-    dan.send(Server.digs.cancel(Seen.of(dan.send(Server.digs.one(mistyped)))))
+    cancel_dig(dan, mistyped)
     expect ann.send(Server.streets.suggest("elm")) == ["Elm St."]
   })
 }

@@ -54,7 +54,7 @@ view DigScreen(id: Int) at "/digs/{id}" in Shell {
       decline: "Keep it",
       is_destructive: true,
     ) {
-      await Server.digs.cancel(@decision.seen)
+      await Server.digs.cancel(@decision.seen, none)
       back_to_list("The dig is canceled.")
     }
   }
