@@ -4,7 +4,6 @@
 - **Who decides what's hazardous?** Here a resident's word counts at once, until a coordinator takes the mark off. They can put it straight back. And anyone can mark any address and then withdraw, which leaves the mark with no name on it. The alternative is that only a coordinator restores a mark that was taken off.
 - **How soon must a hazard be booked?** Here a coordinator may book one for any day up to its deadline, with no reason, so they could wait out a dig by hand while the resident reads that it doesn't wait. The alternative is to ask for a reason beyond a few days.
 - **Does a patch that's reported again after closing keep its clock?** Here it doesn't, even the next day, and the first reporter can then no longer reopen theirs. So a wrong closing can cost them a second full wait, unless a coordinator logs a call with the old date. The alternative is to treat a report within 60 days as a reopening.
-- **May a crew cancel a dig that has begun?** Here they may, since it may never have started, and the repair then waits for no settling. The alternative is to ask whether ground was broken.
 - **May a coordinator disable or enable a crew member?** Here they may, even one whom an admin disabled. The alternative is to leave staff accounts to admins.
 
 ## Rules that must always hold
@@ -43,6 +42,7 @@ Records:
 - A resident's word that a patch is a hazard counts at once, until a coordinator takes the mark off. The resident can put it straight back.
 - A shorter maximum wait applies to open requests at once. A longer one never takes a request past what it was promised when it was entered.
 - A dig is taken to have ended on its last day, unless a crew changes that. One that's canceled holds nothing, and can't be changed. Digs leave the list 180 days after they end.
+- Once a dig's first day has come, canceling it asks whether ground was broken, and is refused without an answer. If it was, the dig isn't canceled: it ends today, or on its last day if that's earlier, and the soil settles as usual. A dig that began early needs its first day changed before that.
 - A dig has to be within five years of today, and a booking or a logged call within two.
 - A booking also has to be confirmed again if the patch becomes a hazard, or if its day falls within a longer hold or after an earlier deadline. A dig that's shortened or canceled raises no doubt.
 - A held request with no booking goes under "Needs you" 14 days before its deadline. So does a booking whose day has passed.

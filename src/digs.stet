@@ -22,12 +22,13 @@ pub data Plan {
   notes: Note,
 }
 
-pub data ListedDig { key id: Int, plan: Plan, is_canceled: Bool, changed_by: Text }
+// `has_begun` says that its first day has come.
+pub data ListedDig { key id: Int, plan: Plan, has_begun: Bool, is_canceled: Bool, changed_by: Text }
 
 // No soil takes longer to settle, so an older dig holds nothing.
 const days_listed = 180
 
-pub fn listed(db: State, user: User, id: Int) -> ListedDig {
+pub fn listed(db: State, user: User, id: Int, today: Day) -> ListedDig {
   dig = access.dig(db, user, id)
   plan = Plan {
     stretch: dig.stretch,
@@ -41,6 +42,7 @@ pub fn listed(db: State, user: User, id: Int) -> ListedDig {
   ListedDig {
     id,
     plan,
+    has_begun: dig.start <= today,
     is_canceled: dig.is_canceled,
     changed_by: account.name_of(db, dig.changed_by),
   }
@@ -52,7 +54,7 @@ export query list(user: User, now: Now, db: State) -> Listing {
   access.check_works_here(user)
   today = db.policy.today(now)
   ids = db.digs.all_by(it => it.end).from(today - days_listed).keys()
-  Listing { today, digs: ids.map(id => listed(db, user, id)) }
+  Listing { today, digs: ids.map(id => listed(db, user, id, today)) }
 }
 
 export query repairs_along(user: User, now: Now, db: State, stretch: Stretch) -> List<Summary> {
@@ -70,7 +72,9 @@ export query booked_repairs(user: User, now: Now, db: State) -> List<Summary> {
     .map(((id, request)) => db.summary(id, request, today))
 }
 
-export query one(user: User, db: State, id: Int) -> ListedDig { listed(db, user, id) }
+export query one(user: User, now: Now, db: State, id: Int) -> ListedDig {
+  listed(db, user, id, db.policy.today(now))
+}
 
 // Returns the dig's number.
 export mutation add(user: User, now: Now, edit db: State, plan: Plan) -> Int {
@@ -83,17 +87,16 @@ export mutation add(user: User, now: Now, edit db: State, plan: Plan) -> Int {
 }
 
 export mutation change(user: User, now: Now, edit db: State, id: Int, plan: Edit<Plan>) -> Plan {
-  saved = listed(db, user, id)
-  if saved.is_canceled {
-    fail calls.invalid("This dig has been canceled, so it can't be changed.")
-  }
-
+  today = db.policy.today(now)
+  saved = listed(db, user, id, today)
+  check_not_canceled(saved)
   new_plan = plan.over(saved.plan)
-  check_plan(new_plan, db.policy.today(now))
+  check_plan(new_plan, today)
   save(edit db, user, id, new_plan)
   new_plan
 }
 
+// Calls a dig off. If it has broken ground it's only stopped, since the soil still has to settle.
 export mutation cancel(
   user: User,
   now: Now,
@@ -110,10 +113,30 @@ export mutation cancel(
       or db.digs.row(seen.value.id) == Dig { ..was, end: min(was.end, today), changed_by: user.id }
   }
 
-  id = seen.value.id
-  dig = access.dig(db, user, id)
-  seen.check_unchanged(listed(db, user, id))
-  db.digs.put(id, Dig { ..dig, is_canceled: true, changed_by: user.id })
+  (id, today) = (seen.value.id, db.policy.today(now))
+  current = listed(db, user, id, today)
+  seen.check_unchanged(current)
+  check_not_canceled(current)
+  if current.has_begun and was_ground_broken is none {
+    fail calls.invalid("Say whether ground was broken.", field: "was_ground_broken")
+  }
+
+  var dig = Dig { ..access.dig(db, user, id), changed_by: user.id }
+  if was_ground_broken != true {
+    dig.is_canceled = true
+  } else if current.has_begun {
+    dig.end = min(dig.end, today)
+  } else {
+    fail calls.invalid("This dig's first day hasn't come. If it began early, change that first.")
+  }
+
+  db.digs.put(id, dig)
+}
+
+fn check_not_canceled(dig: ListedDig) {
+  if dig.is_canceled {
+    fail calls.invalid("This dig has been canceled, so it can't be changed.")
+  }
 }
 
 fn save(edit db: State, user: User, id: Int, plan: Plan) {

@@ -3,7 +3,7 @@ import server/scenarios { move_clock }
 import ../share/places { Side }
 import ./account { joined }
 import ./helpers {
-  book_for, cancel_dig, coordinator, crew, date, day, elm_dig, on_elm, report, summary,
+  book_for, cancel_dig, coordinator, crew, date, day, elm_dig, headline, on_elm, report, summary,
 }
 import ./main { play }
 
@@ -70,6 +70,53 @@ test "a dig that has begun isn't canceled without word of whether ground was bro
   })
 }
 
+test "a dig that broke ground ends today, and its soil settles" {
+  play(() => {
+    (ann, dan) = (joined("ann"), crew())
+    dig = dan.send(Server.digs.add(elm_dig("02-24", "03-06")))
+    (id, booked) = (report(ann, on_elm(14)), report(ann, on_elm(16)))
+    book_for(coordinator(), booked, "03-31")
+    cancel_dig(dan, dig, was_ground_broken: true)
+    expect dan.send(Server.digs.one(dig)).plan == elm_dig("02-24", "03-01")
+    expect summary(ann, id).earliest() == day("03-23") and summary(ann, booked).stage() is :booked
+  })
+}
+
+test "a dig that broke ground and has ended keeps its days" {
+  play(() => {
+    (ann, dan) = (joined("ann"), crew())
+    dig = dan.send(Server.digs.add(elm_dig("02-19", "02-26")))
+    id = report(ann, on_elm(14))
+    cancel_dig(dan, dig, was_ground_broken: true)
+    expect dan.send(Server.digs.one(dig)).plan == elm_dig("02-19", "02-26")
+    expect summary(ann, id).earliest() == day("03-20")
+  })
+}
+
+test "a dig that broke no ground is canceled for good" {
+  play(() => {
+    (ann, dan) = (joined("ann"), crew())
+    dig = dan.send(Server.digs.add(elm_dig("02-24", "03-06")))
+    id = report(ann, on_elm(14))
+    cancel_dig(dan, dig, was_ground_broken: false)
+    expect headline(ann, id) == "As soon as we can book it"
+    expect cancel_dig(dan, dig, was_ground_broken: true) fails e and e.message.contains("canceled")
+  })
+}
+
+test "a dig can't have broken ground before its first day, and is asked about from then on" {
+  play(() => {
+    dan = crew()
+    seen = dan.send(Server.digs.one(dan.send(Server.digs.add(elm_dig("03-02", "03-06")))))
+    expect cancel_dig(dan, seen.id, was_ground_broken: true) fails e
+      and e.message.contains("hasn't come")
+    move_clock(24h)
+    expect dan.send(Server.digs.cancel(Seen.of(seen), none)) fails e
+      and e.code == "changed_elsewhere"
+    expect cancel_dig(dan, seen.id) fails e and e.message == "Say whether ground was broken."
+  })
+}
+
 fn refusal(plan: Plan) -> Text {
   check_plan(plan, day("03-01")) catch e { return e.message }
   ""
@@ -126,6 +173,34 @@ test "a crew plans a dig, sees whose repairs it touches, changes it and cancels 
     tab.click("Cancel it")
     tab.click("Ended or canceled")
     expect tab.texts(css("td .badge")) == ["Canceled"]
+  })
+}
+
+test "canceling asks about the ground from a dig's first day, with no answer chosen"
+    with test_tabs {
+  play(() => {
+    dan = crew()
+    for start in ["03-01", "03-02"] { _ = dan.send(Server.digs.add(elm_dig(start, "03-06"))) }
+    tab = dan.open_tab("/digs/2")
+    tab.click("Cancel this dig")
+    expect tab.is_visible("Cancel it") and not tab.is_visible("Was ground broken?")
+    tab.click("Keep it")
+
+    tab.visit("/digs/1")
+    tab.click("Cancel this dig")
+    tab.click("It wasn't")
+    tab.click("Back")
+    tab.click("Cancel this dig")
+    expect not tab.is_checked("Ground was broken") and not tab.is_checked("It wasn't")
+    tab.click("Confirm")
+    expect tab.texts(css(".field-error")) == ["Say whether ground was broken."]
+
+    was_broken = each(true, false)
+    tab.click(if was_broken { "Ground was broken" } else { "It wasn't" })
+    tab.click("Confirm")
+    if not was_broken { tab.click("Ended or canceled") }
+    expect tab.texts(css(".dates, td .badge"))[..2]
+      == if was_broken { ["Mar 1, 2027", "Under way"] } else { ["Mar 1 – Mar 6, 2027", "Canceled"] }
   })
 }
 

@@ -53,7 +53,7 @@ export query details(user: User, now: Now, db: State, id: Int) -> Details {
       follow_up: it.follow_up,
     }),
     history: request.history,
-    digs: readable_digs.map(dig => digs.listed(db, user, dig.id)),
+    digs: readable_digs.map(dig => digs.listed(db, user, dig.id, summary.today)),
     offered: actions.offered(db, user, summary),
     has_reported: access.has_reported(db, user, id),
   }

@@ -1,4 +1,3 @@
-import calls { Seen }
 import server/scenarios
 import ./account { joined }
 import ./digs

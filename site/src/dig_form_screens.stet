@@ -7,7 +7,7 @@ import widgets/toasts
 import ../../share/holds { Work }
 import ../../share/places { Side, Stretch }
 import ../../share/wording
-import ../../src/digs { Plan }
+import ../../src/digs { ListedDig, Plan }
 import ./badges { Badges }
 import ./layout { Field, Shell }
 import ./place_fields { StreetField }
@@ -42,6 +42,7 @@ view DigScreen(id: Int) at "/digs/{id}" in Shell {
   live dig = await Server.digs.one(id)
   live decision = calls.deciding_on(@dig)
   var plan = Draft.of(@dig.plan)
+  var is_asking_of_ground = false
 
   action cancel() {
     skip if running
@@ -65,8 +66,15 @@ view DigScreen(id: Int) at "/digs/{id}" in Shell {
       <h1>"Dig at {@dig.plan.stretch.address()}"</h1>
       <p>"Last changed by {@dig.changed_by}"</p>
     </hgroup>
-    if not @dig.is_canceled { <button on.click={cancel()}>"Cancel this dig"</button> }
+    if not @dig.is_canceled {
+      <button on.click={if @dig.has_begun { @is_asking_of_ground = true } else { cancel() }}>
+        "Cancel this dig"
+      </button>
+    }
   </header>
+  if @is_asking_of_ground {
+    <GroundDialog dig={@dig} on.close={@is_asking_of_ground = false}/>
+  }
   if @dig.is_canceled {
     <p class="alert">"This dig was canceled, so it holds nothing."</p>
   }
@@ -87,6 +95,43 @@ view DigScreen(id: Int) at "/digs/{id}" in Shell {
     </form>
     <InTheWay stretch={@plan.stretch.value()}/>
   </div>
+}
+
+// Cancels a dig whose first day has come.
+view GroundDialog(dig: ListedDig, on.close) {
+  live decision = calls.deciding_on(dig)
+
+  fn send(was_ground_broken: Bool?) {
+    await Server.digs.cancel(@decision.seen, was_ground_broken)
+    back_to_list(
+      if was_ground_broken == true {
+        "The dig is stopped, and its soil will settle."
+      } else {
+        "The dig is canceled."
+      }
+    )
+  }
+
+  <dialog.Dialog aria-label="Cancel this dig?" on.close={on.close()}>
+    // An answer isn't stored, so that none is ever chosen in advance.
+    <form data-never-store="" on.submit={await send(form)}>
+      <h2>"Cancel this dig?"</h2>
+      <p class="muted">
+        "If ground was broken, the dig ends today, or on its last day if that's earlier, and repairs still wait for the soil to settle. If it wasn't, they're free to go ahead."
+      </p>
+      <fieldset class="choices" name="was_ground_broken">
+        <legend>"Was ground broken?"</legend>
+        <label>
+          <input type="radio" name="was_ground_broken" value="true"/>"Ground was broken"
+        </label>
+        <label><input type="radio" name="was_ground_broken" value="false"/>"It wasn't"</label>
+      </fieldset>
+      <footer>
+        <button type="button" on.click={on.close()}>"Back"</button>
+        <button class="primary">"Confirm"</button>
+      </footer>
+    </form>
+  </dialog.Dialog>
 }
 
 fn back_to_list(news: Str) {
