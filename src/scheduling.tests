@@ -1,6 +1,8 @@
 import tasks
-import server/scenarios { kill, start }
+import test_tabs { css }
+import server/scenarios { checkpoint, kill, start, wait }
 import ./account { joined }
+import ./decisions { act }
 import ./digs
 import ./helpers { book_for, coordinator, crew, date, day, elm_dig, on_elm, report, summary }
 import ./main { play }
@@ -27,6 +29,42 @@ test "a hazard can be booked for today, in the middle of a dig" {
     _ = crew().send(Server.digs.add(elm_dig("02-25", "03-10")))
     book_for(cora, id, "03-01")
     expect summary(cora, id).stage() is :booked
+  })
+}
+
+const needs_reason = "That's over a week away for a hazard, so tell the resident why."
+
+test "a hazard that's booked over a week ahead needs a reason of its own, which the resident reads"
+    with test_tabs {
+  play(() => {
+    (ann, cora) = (joined("ann"), coordinator())
+    id = report(ann, on_elm(14), is_hazardous: true)
+    expect book_for(cora, id, each("03-09", "05-28")) fails e and e.message == needs_reason
+    for note in ["", "Please move your car"] { book_for(cora, id, "03-08", note: note) }
+    expect book_for(cora, id, "03-09", note: "Please move your car") fails e
+      and e.message == needs_reason
+
+    wait(30s)
+    (since, reason) = (checkpoint(), "Waiting for a new valve lid")
+    book_for(cora, id, "03-21", note: reason)
+    wait(30s)
+    expect since.outgoing_calls("MAIL ann@example.com").map(it => it.contains(reason)) == [true]
+    expect ann.open_tab("/requests/{id}").has_text(css(".answer"), reason)
+    book_for(cora, id, "03-16", note: reason)
+    expect book_for(cora, id, "03-22", note: reason) fails e and e.message == needs_reason
+    book_for(cora, report(ann, on_elm(16)), "05-20")
+  })
+}
+
+test "a booking that has become a hazard's isn't confirmed with its old note" {
+  play(() => {
+    (ann, cora) = (joined("ann"), coordinator())
+    id = report(ann, on_elm(14))
+    book_for(cora, id, "04-15", note: "From 7 am")
+    act(ann, id, :mark_hazard)
+    expect book_for(cora, id, each("04-15", "03-09"), note: each("", "From 7 am")) fails e
+      and e.message == needs_reason
+    book_for(cora, id, "04-15", note: "Frost")
   })
 }
 
