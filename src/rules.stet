@@ -62,6 +62,16 @@ pub fn lateness_has_its_own_note(before: State, after: State) -> Bool {
   })
 }
 
+// A note only explains a hazard's wait if it was written for a hazard that waits at least as long.
+pub fn hazards_wait_for_a_reason(before: State, after: State, now: Moment) -> Bool {
+  each_new_booking(before, after, (request, booking, replaced) => {
+    if not request.is_hazardous or booking.day <= after.policy.today(now) + 7 { return true }
+    if booking.note.is_blank() { return false }
+    earlier = replaced else return true
+    booking.note != earlier.note or (earlier.basis.is_hazardous and earlier.day >= booking.day)
+  })
+}
+
 // Tests each booking that the change has made or altered, with any that it replaces. One that a
 // merge has carried over isn't new, and `Booking.doubt` says whether it still stands.
 fn each_new_booking(

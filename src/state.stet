@@ -140,6 +140,10 @@ pub State is saved_state.Stored {
     is_explained = rules.lateness_has_its_own_note(before, after)
     kept_reason = tx.keeps_rule("a booking that becomes late gets a new note", is_explained)
     proved require kept_reason
+
+    is_prompt = rules.hazards_wait_for_a_reason(before, after, tx.now)
+    kept_hazards = tx.keeps_rule("a hazard waits over a week only for a reason", is_prompt)
+    proved require kept_hazards
   }
 }
 

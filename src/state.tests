@@ -201,3 +201,17 @@ test "a booking that becomes late gets a new note" {
   expect may_move(64, "From 7 am") and may_move(65, "Frost")
   expect not may_move(65, "From 7 am")
 }
+
+// The rules run on day 0.
+fn may_book_hazard(id: Int, day: Day, note: Str) -> Bool {
+  may_edit("cora", :coordinator, id: id, request => {
+    request.is_hazardous = true
+    request.booking = Booking { day, basis: sample_state().facts(request), note }
+  })
+}
+
+test "a hazard waits over a week only for a reason" {
+  expect may_book_hazard(2, 7, "") and may_book_hazard(2, 8, "Frost")
+  expect not may_book_hazard(2, 8, " ")
+  expect may_book_hazard(3, 8, "Frost") and not may_book_hazard(3, 8, "From 7 am")
+}
