@@ -2,7 +2,6 @@
 
 ## Open questions about the spec
 - **Who decides what's hazardous?** Here a resident's word counts at once, until a coordinator takes the mark off. They can put it straight back. And anyone can mark any address and then withdraw, which leaves the mark with no name on it. The alternative is that only a coordinator restores a mark that was taken off.
-- **How soon must a hazard be booked?** Here a coordinator may book one for any day up to its deadline, with no reason, so they could wait out a dig by hand while the resident reads that it doesn't wait. The alternative is to ask for a reason beyond a few days.
 - **Does a patch that's reported again after closing keep its clock?** Here it doesn't, even the next day, and the first reporter can then no longer reopen theirs. So a wrong closing can cost them a second full wait, unless a coordinator logs a call with the old date. The alternative is to treat a report within 60 days as a reopening.
 - **May a coordinator disable or enable a crew member?** Here they may, even one whom an admin disabled. The alternative is to leave staff accounts to admins.
 
@@ -18,6 +17,7 @@ Dates:
 - A repair is never booked before the last dig at its address has ended and the soil has settled, unless it's hazardous or its deadline comes first.
 - Digs never hold a request past the maximum wait, counted from its first report.
 - A hazardous request is never held.
+- No hazard is booked, moved or confirmed for more than 7 days after today without a reason for the resident. The note of the booking that it replaces doesn't count, unless that was made as a hazard for the same day or later. A booking that was saved before this rule stays as it is.
 - Nothing restarts a request's clock: not a second report, a corrected address, a reopening or a longer maximum wait.
 - A merge keeps the earlier first report, the shorter of the two promised waits and any hazard mark.
 - A merge never leaves a booked repair unbooked, or shows a day as firm that hasn't allowed for every dig at its address.

@@ -10,15 +10,31 @@ pub fn Booking.was_on_time_with(self, note: Str) -> Bool {
   @day <= @basis.deadline() and @note == note
 }
 
-pub type DayProblem = passed | held | too_far_off | unexplained
+// The last day that a hazard can be booked for without a reason.
+pub fn last_prompt_day(today: Day) -> Int { today + 7 }
+
+pub fn keeps_hazard_waiting(facts: Facts, today: Day, day: Day) -> Bool {
+  facts.is_hazardous and day > last_prompt_day(today)
+}
+
+// Whether its note, carried over, can be the reason that a hazard waits until `day`.
+pub fn Booking.explains_hazard_until(self, day: Int) -> Bool { @basis.is_hazardous and day <= @day }
+
+pub type DayProblem = passed | held | too_far_off | unexplained | hazard_unexplained
 
 // A day beyond this is taken for a mistyped year.
 const max_days_ahead = 730
 
 pub fn day_problem(facts: Facts, today: Day, day: Day, note: Str) -> DayProblem? {
+  spec lacks_reason = facts.is_hazardous and day > today + 7 and note.is_blank()
+  claim if lacks_reason { result is not none }
+
   // Whatever the digs are, some day can be booked that's within the maximum wait, until that ends.
-  claim if today <= facts.deadline() and day == facts.deadline() { result is none }
-  claim if facts.earliest(today) <= day <= min(facts.deadline(), today + 730) { result is none }
+  claim if today <= facts.deadline() and day == facts.deadline() { result is none or lacks_reason }
+  claim if facts.earliest(today) <= day <= min(facts.deadline(), today + 730) {
+    result is none or lacks_reason
+  }
+
   claim if result is none { day >= facts.earliest(today) }
   claim if facts.is_hazardous { result is not some(:held) }
 
@@ -26,9 +42,16 @@ pub fn day_problem(facts: Facts, today: Day, day: Day, note: Str) -> DayProblem?
     return if day < today { :passed } else { :held }
   }
 
-  if day <= facts.deadline() { return none }
-  if day > today + max_days_ahead { return :too_far_off }
-  if note.is_blank() { :unexplained } else { none }
+  if day > facts.deadline() {
+    if day > today + max_days_ahead { return :too_far_off }
+    if note.is_blank() { return :unexplained }
+  }
+
+  if keeps_hazard_waiting(facts, today, day) and note.is_blank() {
+    :hazard_unexplained
+  } else {
+    none
+  }
 }
 
 pub type Doubt = new_dig(DigDates) | now_hazardous | held_longer | due_sooner

@@ -14,6 +14,14 @@ test "a day has to be after the hold, and needs a reason if it's after the deadl
   expect day_problem(held(), 5, 9_000, "Frost") is some(:too_far_off)
 }
 
+test "a hazard's day needs a reason if it's over a week away, or after the deadline" {
+  hazard = Facts { ..held(), is_hazardous: true }
+  expect day_problem(hazard, 5, each(5, 12), "") is none
+  expect day_problem(hazard, 5, each(13, 34), " ") is some(:hazard_unexplained)
+  expect day_problem(hazard, 5, each(13, 35), "Frost") is none
+  expect day_problem(hazard, 33, 35, "") is some(:unexplained)
+}
+
 test "a booking stays firm if its dig is unchanged, shortened or canceled" {
   expect doubt_given(each(held(), facts_with([(6, 7)]), facts_with([]))) is none
 }

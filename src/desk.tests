@@ -119,6 +119,29 @@ test "the note that the form carries over doesn't pass for a reason to miss the 
   })
 }
 
+test "the form says when a reason is needed" {
+  play(() => {
+    (ann, cora) = (joined("ann"), coordinator())
+    id = report(ann, on_elm(14))
+    book_for(cora, id, "04-01", note: "From 7 am")
+    tab = cora.open_tab("/requests/{id}")
+    if_late = "A day after the deadline, May 28, needs a reason."
+    expect tab.texts(css(".reason-needed")) == [if_late]
+
+    tab.click("Mark as a hazard")
+    tab.click("Confirm")
+    if_slow = "This is a hazard, so a day after Mar 8 needs a reason."
+    expect tab.texts(css(".reason-needed")) == ["{if_slow} Its old note doesn't count.", if_late]
+    tab.type("Day of the repair", "2027-03-21")
+    tab.click("Confirm booking")
+    expect tab.texts(css(".field-error"))
+      == ["That's over a week away for a hazard, so tell the resident why."]
+    tab.type("Note for the resident", "Waiting for a new valve lid")
+    tab.click("Confirm booking")
+    expect tab.texts(css(".reason-needed"))[0] == "{if_slow} Its old note counts only up to Mar 21."
+  })
+}
+
 test "a booking is made once, whatever the network does" {
   play(() => {
     id = report(joined("ann"), on_elm(14))

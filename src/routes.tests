@@ -54,7 +54,11 @@ fn Cast.take_step(self, step: Step) {
       date = days.date(seen.earliest() + 7 * weeks)
       var reply = @cora.post_call(Server.scheduling.book(Seen.of(seen), date, "Frost"))
       was_on_time = seen.booking is some(it) and it.day <= it.basis.deadline()
-      if was_on_time and seen.note() == "Frost" and date.day_number() > seen.facts.deadline() {
+      has_become_late = was_on_time and date.day_number() > seen.facts.deadline()
+      was_explained =
+        seen.booking is some(it) and it.basis.is_hazardous and days.date(it.day) >= date
+      hazard_waits = seen.facts.is_hazardous and date.day_number() > seen.today + 7
+      if seen.note() == "Frost" and (has_become_late or (hazard_waits and not was_explained)) {
         expect reply.status() == 400 and reply.contains("tell the resident why")
         reply = @cora.post_call(Server.scheduling.book(Seen.of(seen), date, "The plant is shut"))
       }

@@ -30,6 +30,17 @@ export mutation book(
       and db.summary(seen.value.id, saved, seen.value.today).stage() is :booked
   }
 
+  // A hazard that waits over a week is saved with a note, which was written for such a wait.
+  claim if succeeds
+      and seen.value.facts.is_hazardous
+      and date.day_number() > db.policy.today(now) + 7 {
+    not note.is_blank()
+      and db.requests.row(seen.value.id)?.booking?.note == note
+      and if (old db).requests.row(seen.value.id)?.booking is some(earlier) {
+        earlier.note != note or (earlier.basis.is_hazardous and earlier.day >= date.day_number())
+      }
+  }
+
   (today, day) = (db.policy.today(now), date.day_number())
   var request = actions.begin(db, user, seen, :book, today)
   facts = db.facts(request)
@@ -39,6 +50,13 @@ export mutation book(
 
   if day > facts.deadline() and request.booking is some(it) and it.was_on_time_with(note) {
     fail refusal(:unexplained, seen.value)
+  }
+
+  if bookings.keeps_hazard_waiting(facts, today, day)
+      and request.booking is some(it)
+      and it.note == note
+      and not it.explains_hazard_until(day) {
+    fail refusal(:hazard_unexplained, seen.value)
   }
 
   verb = match request.booking {
@@ -59,6 +77,10 @@ fn refusal(problem: DayProblem, request: Summary) -> CallError {
     :too_far_off => calls.invalid("Check the year. That's over two years away.", field: "date")
     :unexplained =>
       calls.invalid("That's after the deadline, so tell the resident why.", field: "note")
+    :hazard_unexplained => calls.invalid(
+      "That's over a week away for a hazard, so tell the resident why.",
+      field: "note",
+    )
   }
 }
 

@@ -1,5 +1,6 @@
 // What a coordinator books from: the form, and the crews' own account of each dig.
 import calls
+import ../../share/bookings
 import ../../share/days { Day }
 import ../../share/progress { Summary }
 import ../../src/digs { ListedDig }
@@ -35,6 +36,14 @@ pub view BookingForm(request: Summary) {
       </label>
       <small>"Anyone who reports this patch can read it."</small>
     </div>
+    if request.facts.is_hazardous {
+      <small class="reason-needed">{hazard_hint(request)}</small>
+    }
+    if not request.is_overdue() {
+      <small class="reason-needed">
+        "A day after the deadline, {days.short(request.facts.deadline())}, needs a reason."
+      </small>
+    }
     <button class="primary">{@verb}</button>
   </form>
 }
@@ -47,6 +56,15 @@ fn suggested_day(request: Summary) -> Day {
   }
 
   if request.facts.is_hazardous { request.today } else { days.next_weekday(request.earliest()) }
+}
+
+fn hazard_hint(request: Summary) -> Text {
+  last_day = bookings.last_prompt_day(request.today)
+  rule = "This is a hazard, so a day after {days.short(last_day)} needs a reason."
+  booking = request.booking else return rule
+  if booking.note.is_blank() { return rule }
+  if not booking.explains_hazard_until(last_day + 1) { return "{rule} Its old note doesn't count." }
+  "{rule} Its old note counts only up to {days.short(booking.day)}."
 }
 
 fn advice(request: Summary) -> Text? {
