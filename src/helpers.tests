@@ -27,6 +27,11 @@ pub fn report(resident: TestClient, spot: Spot, is_hazardous: Bool = false) -> I
   resident.send(Server.reports.add(spot, is_hazardous, "A gravel patch", "555-0100"))
 }
 
+// Logs a call from Mr. Okafor.
+pub fn log_call(person: TestClient, spot: Spot, called_on: Day, is_hazardous: Bool = false) -> Int {
+  person.send(Server.reports.add_for_caller(spot, is_hazardous, "", "", "Mr. Okafor", days.date(called_on)))
+}
+
 pub fn summary(person: TestClient, id: Int) -> Summary {
   person.send(Server.requests.details(id)).summary
 }

@@ -2,12 +2,13 @@ import tasks
 import test_tabs { css }
 import server/scenarios { checkpoint, kill, move_clock, start, wait }
 import ./account { joined }
+import ./actions { Action }
 import ./decisions { act }
 import ./desk
 import ./digs
 import ./helpers {
-  book_for, coordinator, correct_to, crew, date, day, elm_dig, events, headline, on_elm, report,
-  summary,
+  book_for, coordinator, correct_to, crew, date, day, elm_dig, events, headline, log_call, on_elm,
+  report, summary,
 }
 import ./main { play }
 import ./news { first_lines }
@@ -249,10 +250,8 @@ test "of two bookings, a merge keeps a firm one, then the sooner, then the one a
     )
 
     (ann, cora) = (joined("ann"), coordinator())
-    called_on = if brings == "a deadline" { days.date(day("03-01") - 80) } else { date("03-01") }
-    mistyped = cora.send(
-      Server.reports.add_for_caller(on_elmm(), brings == "a hazard", "", "", "Vu", called_on)
-    )
+    called_on = if brings == "a deadline" { day("03-01") - 80 } else { day("03-01") }
+    mistyped = log_call(cora, on_elmm(), called_on, is_hazardous: brings == "a hazard")
     kept = report(ann, on_elm(14))
     book_for(cora, mistyped, brought, note: "Brought")
     book_for(cora, kept, there, note: "There")
@@ -290,6 +289,71 @@ test "both histories say what a merge did with each booking" with scenarios {
     ]
     expect events(ann, kept)[2..] == fates
     expect events(cora, mistyped)[3..] == fates + ["Merged"]
+  })
+}
+
+// ## Reports after a closing
+
+test "a report reopens a request that was closed without repair, with its clock and reporters"
+    with scenarios {
+  play(() => {
+    (ann, bo, cora) = (joined("ann"), joined("bo"), coordinator())
+    id = log_call(cora, on_elm(14), day("03-01") - 80)
+    _ = report(ann, on_elm(14))
+    act(cora, id, :decline)
+    _ = crew().send(Server.digs.add(elm_dig("03-06", "05-10")))
+    expect report(bo, on_elm(14)) == id
+    expect summary(bo, id).facts.reported_on == day("03-01") - 80
+    expect headline(ann, id) == "Thu, Mar 11, 2027 at the earliest"
+    expect events(bo, id).last() == "Reopened, because the patch was reported again"
+  })
+}
+
+test "a report reopens it for 60 days, and never after a restoring or a withdrawal" with scenarios {
+  play(() => {
+    (action, days_later, is_reopened) = each(
+      (Action.decline, 60, true),
+      (Action.decline, 61, false),
+      (Action.restore, 0, false),
+      (Action.withdraw, 0, false),
+    )
+
+    (ann, cora) = (joined("ann"), coordinator())
+    id = report(ann, on_elm(14))
+    book_for(cora, id, "03-01")
+    act(if action is :withdraw { ann } else { cora }, id, action)
+    move_clock(24h * days_later)
+    bo = joined("bo")
+    shown = summary(bo, report(bo, on_elm(14)))
+    expect (shown.id == id) == is_reopened
+    expect shown.facts.reported_on == if is_reopened { day("03-01") } else { shown.today }
+  })
+}
+
+test "its own reporter or a logged call reopens it too, with its hazard mark" with scenarios {
+  play(() => {
+    (ann, cora) = (joined("ann"), coordinator())
+    id = report(ann, on_elm(14), is_hazardous: true)
+    act(cora, id, :decline)
+    expect id
+      == if each(true, false) {
+        report(ann, on_elm(14))
+      } else {
+        log_call(cora, on_elm(14), day("03-01"))
+      }
+
+    expect summary(ann, id).closing is none and summary(ann, id).facts.is_hazardous
+  })
+}
+
+test "a corrected address reopens nothing" with scenarios {
+  play(() => {
+    (ann, cora) = (joined("ann"), coordinator())
+    (declined, mistyped) = (report(ann, on_elm(14)), report(ann, on_elmm()))
+    act(cora, declined, :decline)
+    correct_to(cora, mistyped, on_elm(14))
+    expect cora.send(Server.desk.open_requests()).map(it => it.id) == [mistyped]
+    expect report(joined("bo"), on_elm(14)) == mistyped
   })
 }
 
