@@ -6,11 +6,11 @@ import ../share/days { Day }
 import ../share/places { HouseNumber, Side }
 import ../share/progress { Summary }
 import ../share/wording
-import ./account { joined }
+import ./account { joined, signed_in }
 import ./actions { Action }
 import ./decisions { act }
 import ./digs { ListedDig, Plan }
-import ./helpers { coordinator, correct_to, crew, elm_dig, on_elm, report, summary }
+import ./helpers { coordinator, correct_to, crew, elm_dig, log_call, on_elm, report, summary }
 import ./main { play }
 import ./reports
 import ./requests
@@ -148,6 +148,89 @@ test "after any steps, dates match a plain search, and mail follows what staff c
       }
     }
   })
+}
+
+// ## One patch's requests
+
+type Ending = restore | decline | withdraw
+
+type Opening = report(Resident) | log_call | reopen(request: Pick) | correct_onto | merge_into
+
+table Pause | days: Int {
+  next_day  | 1
+  in_time   | 60
+  too_late  | 61
+}
+
+// A turn closes the patch's open request, and then gives it one again. Many take no time, so that
+// requests often close on the same day.
+data Turn { ending: Ending, pause: Pause?, opening: Opening }
+type Turns = List<Turn> where 6 <= it.size <= 10
+
+// Returns the number of the patch's open request, and the day that it counts from.
+fn open_on_elm(cora: TestClient) -> (Int, Day)? {
+  request = try cora.send(Server.desk.open_requests()).first()
+  (request.id, request.facts.reported_on)
+}
+
+test "a report goes back to the request that closed last, just if that was lately declined" (
+  turns: Turns,
+) with scenarios {
+  set_time_limit(5m)
+  play(() => {
+    (_, _, _) = (joined("bo"), coordinator(), report(joined("ann"), on_elm(14)))
+    var ids: List<Int> = [1001]
+    for turn in turns {
+      var cora = signed_in("cora")
+      (id, reported_on) = open_on_elm(cora) else panic("each turn leaves one open")
+      closed_on = summary(cora, id).today
+      end(cora, id, turn.ending)
+      pause = turn.pause?.days else 0
+      move_clock(24h * pause)
+      cora = signed_in("cora")
+      today: Day = closed_on + pause
+      expected = if turn.ending is :decline and pause <= 60 {
+        (id, reported_on)
+      } else {
+        ((ids.max() else 0) + 1, today)
+      }
+
+      match turn.opening {
+        :report(who) => _ = report(signed_in(who.name), on_elm(14))
+        :log_call | :merge_into => _ = log_call(cora, on_elm(14), today)
+        :correct_onto => correct_to(cora, log_call(cora, on_elm(41), today), on_elm(14))
+        :reopen(pick) => act(cora, ids[pick % ids.size], :reopen) catch refusal {
+          expect refusal.kind is :invalid
+          _ = log_call(cora, on_elm(14), today)
+        }
+      }
+
+      open = open_on_elm(cora) else panic("the turn has opened one")
+      expect turn.opening is :reopen(_) | :correct_onto or open == expected
+      if not ids.has(open.0) { ids.push(open.0) }
+      if turn.opening is :merge_into {
+        ids.push(log_call(cora, on_elm(41), today))
+        correct_to(cora, ids[ids.size - 1], on_elm(14))
+      }
+    }
+  })
+}
+
+// Closes the request. It's restored if withdrawals don't close it.
+fn end(cora: TestClient, id: Int, ending: Ending) {
+  if ending is :decline { return act(cora, id, :decline) }
+  if ending is :withdraw {
+    for resident in Resident.all.map(who => signed_in(who.name)) {
+      if resident.send(Server.requests.mine()).any(it => it.id == id) {
+        act(resident, id, :withdraw)
+      }
+    }
+  }
+
+  seen = summary(cora, id)
+  if seen.closing is not none { return }
+  cora.send(Server.scheduling.book(Seen.of(seen), days.date(seen.today), "Frost"))
+  act(cora, id, :restore)
 }
 
 // ## What a resident has written
