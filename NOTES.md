@@ -2,7 +2,6 @@
 
 ## Open questions about the spec
 - **Who decides what's hazardous?** Here a resident's word counts at once, until a coordinator takes the mark off. They can put it straight back. And anyone can mark any address and then withdraw, which leaves the mark with no name on it. The alternative is that only a coordinator restores a mark that was taken off.
-- **Does a patch that's reported again after closing keep its clock?** Here it doesn't, even the next day, and the first reporter can then no longer reopen theirs. So a wrong closing can cost them a second full wait, unless a coordinator logs a call with the old date. The alternative is to treat a report within 60 days as a reopening.
 - **May a coordinator disable or enable a crew member?** Here they may, even one whom an admin disabled. The alternative is to leave staff accounts to admins.
 
 ## Rules that must always hold
@@ -53,5 +52,7 @@ Records:
 - If a corrected address already has an open request, the two merge, and the one that was already there is kept. Of two bookings it keeps one that would show as "Booked" after the merge, then the sooner, then the one already there. That booking keeps its note, and has to be confirmed again if the merged request's digs, settling, hazard mark or deadline put it in doubt. Both histories say what became of each booking.
 - A resident can report, withdraw, reopen or mark a hazard 200 times a day in all, and is then asked to phone. Staff have no limit. Once their follow-ups on one request reach 20,000 characters, they can still act, but can't add words.
 - A withdrawal closes a request only if nobody else has reported it and it isn't a hazard.
-- A reporter or a coordinator can reopen a request for 60 days, unless it was merged away or its patch has another open request. A fresh report of a patch whose request is closed starts a new request, with a new clock.
+- A reporter or a coordinator can reopen a request for 60 days, unless it was merged away or its patch has another open request.
+- If a patch has no open request, and its last to close was "Closed without repair" at most 60 days before today, any report or logged call reopens and joins that one, even from someone who is already on it. It keeps its number, clock, reporters and hazard mark, and its history says why it reopened. Otherwise a report starts a new request, with a new clock. A corrected address reopens nothing.
+- A duplicate that was merged away never counts as the last to close. Of requests that an earlier release closed on one day, the one with the highest number does.
 - A resident is mailed whenever staff change their date, or close, reopen or merge their request. After a merge, the mail is about the request that's kept. Someone who phoned isn't mailed.

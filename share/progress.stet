@@ -7,6 +7,11 @@ import ./places { Spot }
 pub type Outcome = restored | declined | withdrawn | merged
 pub data Closing { outcome: Outcome, day: Day, note: Text }
 
+// After this, a patch in the same place is more likely to be a new one.
+const days_to_reopen = 60
+
+pub fn Closing.is_recent(self, today: Day) -> Bool { today <= @day + days_to_reopen }
+
 // A request as it's shown, with nothing about who reported it. Each decision sends this back, and
 // is refused if any of it has changed. `revision` catches a change that has since been undone.
 pub data Summary {

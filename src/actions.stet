@@ -18,15 +18,12 @@ pub type Action =
   | mark_hazard
   | clear_hazard
 
-// After this, a patch in the same place is more likely to be a new one.
-const days_to_reopen = 60
-
 // Returns why the action makes no sense for the request as it stands, or none if it does.
 fn obstacle(request: Summary, action: Action) -> Str? {
   if request.closing is some(closing) {
     if action is not :reopen { return "This request is closed." }
     if closing.outcome is :merged { return "This has joined another request." }
-    if request.today <= closing.day + days_to_reopen { return none }
+    if closing.is_recent(request.today) { return none }
     return "This was closed too long ago to reopen. Please report it afresh."
   }
 

@@ -13,27 +13,24 @@ import ./state { State }
 
 export mutation restore(user: User, now: Now, edit db: State, seen: Seen<Summary>, note: Note) {
   today = db.policy.today(now)
-  var request = actions.begin(db, user, seen, :restore, today)
-  request.close(today, :restored, note)
-  db.requests.put(seen.value.id, request)
+  request = actions.begin(db, user, seen, :restore, today)
+  db.close(seen.value.id, request, today, :restored, note)
 }
 
 export mutation decline(user: User, now: Now, edit db: State, seen: Seen<Summary>, note: Reason) {
   today = db.policy.today(now)
-  var request = actions.begin(db, user, seen, :decline, today)
-  request.close(today, :declined, note)
-  db.requests.put(seen.value.id, request)
+  request = actions.begin(db, user, seen, :decline, today)
+  db.close(seen.value.id, request, today, :declined, note)
 }
 
 // A request that others have reported stays open without this resident, and so does a hazard.
 export mutation withdraw(user: User, now: Now, edit db: State, seen: Seen<Summary>) {
   (id, today) = (seen.value.id, db.policy.today(now))
-  var request = actions.begin(db, user, seen, :withdraw, today)
+  request = actions.begin(db, user, seen, :withdraw, today)
   if request.is_hazardous or db.reports.count_under(id) > 1 {
     db.reports.remove((id, user.id))
   } else {
-    request.close(today, :withdrawn, "")
-    db.requests.put(id, request)
+    db.close(id, request, today, :withdrawn, "")
   }
 }
 
@@ -52,8 +49,7 @@ export mutation reopen(
     )
   }
 
-  request.closing = none
-  request.record(today, "Reopened")
+  request.reopen(today, "Reopened")
   db.requests.put(seen.value.id, request)
   add_follow_up(edit db, user, seen.value.id, follow_up, today)
 }

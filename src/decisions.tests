@@ -98,7 +98,8 @@ test "a request can be reopened for 60 days with its first day, but not beside a
   play(() => {
     (ann, cora) = (joined("ann"), coordinator())
     ids = [10, 12, 14].map(house => report(ann, on_elm(house)))
-    for id in ids { act(cora, id, :decline) }
+    act(ann, ids[0], :withdraw)
+    for id in ids[1..] { act(cora, id, :decline) }
     expect report(ann, on_elm(10)) == 1004
     expect act(ann, ids[0], :reopen) fails e and e.message.contains("as request 1004")
     move_clock(24h * 60)

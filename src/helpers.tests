@@ -29,7 +29,9 @@ pub fn report(resident: TestClient, spot: Spot, is_hazardous: Bool = false) -> I
 
 // Logs a call from Mr. Okafor.
 pub fn log_call(person: TestClient, spot: Spot, called_on: Day, is_hazardous: Bool = false) -> Int {
-  person.send(Server.reports.add_for_caller(spot, is_hazardous, "", "", "Mr. Okafor", days.date(called_on)))
+  person.send(
+    Server.reports.add_for_caller(spot, is_hazardous, "", "", "Mr. Okafor", days.date(called_on))
+  )
 }
 
 pub fn summary(person: TestClient, id: Int) -> Summary {

@@ -16,6 +16,7 @@ import server/saved_state
 import ./access
 import ./people
 import ./privacy
+import ./records
 import ./reports
 import ./requests
 import ./routes
@@ -29,6 +30,9 @@ claim never uses access.read_report except [requests.details, reports.attach]
 
 // Apart from the first admin's, every role is given by an admin.
 claim never uses members.set_role except [people.give_role, people.add_first_admin]
+
+// So every closing is numbered.
+claim never uses records.Request.close except [state.State.close]
 
 fn main() {
   system.private_file_modes()  // so that this machine's other users can't read what it saves

@@ -42,7 +42,8 @@ pub fn Policy.today(self, now: Moment) -> Day {
 
 // One patch to restore, however many people have reported it. `reported_on` is the day of the first
 // report, and `max_wait` is what was promised then. `duplicates` has the id of each request that
-// has been merged into it.
+// has been merged into it. `closing_number` puts closings in order, even within a day, and is 0 for
+// those that were saved without one.
 pub data Request {
   spot: Spot,
   reported_on: Day,
@@ -52,6 +53,7 @@ pub data Request {
   closing: Closing? = none,
   history: List<Event> = [],
   duplicates: List<Int> = [],
+  closing_number: Int = 0,
 }
 
 // Everyone who has reported the request can read its events.
@@ -80,11 +82,29 @@ pub fn Request.close(edit self, today: Day, outcome: Outcome, note: Str) {
   @record(today, outcome.stage().label, note)
 }
 
-pub data RequestIndexes { open_spot: store.Index<Text> }
+pub fn Request.reopen(edit self, today: Day, text: Str) {
+  @closing = none
+  @record(today, text)
+}
+
+// The first release saved a merge as a closing without repair, which only its note tells apart.
+fn Request.was_merged(self) -> Bool {
+  closing = @closing else return false
+  closing.outcome is :merged
+    or (@closing_number == 0 and closing.note.starts_with("This is the same patch as request "))
+}
+
+// `closed_spot` has each patch's requests in the order that they closed, without their duplicates.
+pub data RequestIndexes { open_spot: store.Index<Text>, closed_spot: store.Index<(Text, Int, Int)> }
 
 pub RequestIndexes is store.Indexes<Int, Request> {
   fn add_keys(edit self, _id: Int, request: Request) {
-    if request.closing is none { @open_spot.add_unique(request.spot.key()) }
+    match request.closing {
+      none => @open_spot.add_unique(request.spot.key())
+      some(closing) => if not request.was_merged() {
+        @closed_spot.add((request.spot.key(), request.closing_number, closing.day))
+      }
+    }
   }
 }
 

@@ -41,19 +41,18 @@ export mutation add(
   }
 
   today = db.policy.today(now)
-  is_new_hazard = is_hazardous and not is_known_hazard(db, spot)
-  id = open_or_join(edit db, spot, is_hazardous, today, today)
-  if access.has_reported(db, user, id) and not is_new_hazard {
-    fail calls.invalid("You've already reported this patch. It's request {id}, under My repairs.")
+  if db.open_request_at(spot) is some(known) and access.has_reported(db, user, known) {
+    if not is_hazardous or db.requests.get(known)?.is_hazardous == true {
+      fail calls.invalid(
+        "You've already reported this patch. It's request {known}, under My repairs."
+      )
+    }
   }
 
+  id = open_or_join(edit db, spot, is_hazardous, today, today)
   report = Report { name: account.name_of(db, user.id), made_on: today, description, phone }
   attach(edit db, user, (id, user.id), Private(user.id, report))
   id
-}
-
-fn is_known_hazard(db: State, spot: Spot) -> Bool {
-  db.open_request_at(spot) is some(id) and db.requests.get(id)?.is_hazardous == true
 }
 
 // Logs a report that came by phone or letter, from someone who needs no account.
@@ -104,14 +103,12 @@ export mutation correct_address(
   request.record(today, "Address corrected", corrected.title())
   if db.open_request_at(corrected) is some(other_id) and other_id != id {
     merge(edit db, user, id, edit request, other_id, today)
-    request.close(
-      today,
-      :merged,
-      "This is the same patch as request {other_id}, and has joined it.",
-    )
+    note = "This is the same patch as request {other_id}, and has joined it."
+    db.close(id, request, today, :merged, note)
+  } else {
+    db.requests.put(id, request)
   }
 
-  db.requests.put(id, request)
   corrected
 }
 
@@ -179,9 +176,17 @@ fn open_or_join(edit db: State, spot: Spot, is_hazardous: Bool, made_on: Day, to
   claim db.requests.row(result) is some(saved)
     and saved.spot.key() == spot.key()
     and saved.closing is none
+    and saved.reported_on <= made_on
+    and (saved.is_hazardous or not is_hazardous)
 
-  id = db.open_request_at(spot) else open_request(edit db, spot, made_on)
+  id = db.open_request_at(spot)
+    else db.lately_declined_at(spot, today)
+    else open_request(edit db, spot, made_on)
   _ = db.requests.update(id, request => {
+    if request.closing is not none {
+      request.reopen(today, "Reopened, because the patch was reported again")
+    }
+
     request.count_from(made_on, today)
     if is_hazardous { request.mark_hazardous(today) }
   })

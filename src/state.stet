@@ -7,7 +7,7 @@ import server/store
 import ../share/days { Day }
 import ../share/holds { DigDates, Facts }
 import ../share/places { Spot }
-import ../share/progress { Summary }
+import ../share/progress { Outcome, Summary }
 import ./access
 import ./allowance { Tally }
 import ./news
@@ -33,6 +33,7 @@ pub type State {
   // Requests and digs are numbered, so that people can quote one over the phone.
   pub last_request_id: Int = 1000,
   pub last_dig_id: Int = 0,
+  last_closing_number: Int = 0,
 }
 
 pub State is store.Tables
@@ -73,6 +74,7 @@ pub State is saved_state.Stored {
       tallies: _,
       last_request_id: _,
       last_dig_id: _,
+      last_closing_number: _,
     } = after
 
     is_coordinator = access.coordinates(tx.role)
@@ -149,6 +151,42 @@ pub State is saved_state.Stored {
 
 pub fn State.open_request_at(self, spot: Spot) -> Int? {
   @requests.find(it => it.open_spot, spot.key())?.0
+}
+
+// Returns the patch's last request to close, if that was lately closed without repair.
+pub fn State.lately_declined_at(self, spot: Spot, today: Day) -> Int? {
+  claim if result is some(id) {
+    @requests.row(id) is some(saved)
+      and saved.spot.key() == spot.key()
+      and saved.closing is some(closing)
+      and closing.outcome is :declined
+      and today <= closing.day + 60
+  }
+
+  id = try @requests
+    .all_by(it => it.closed_spot)
+    .under(spot.key())
+    .reversed()
+    .limit(1)
+    .keys()
+    .first()
+  closing = try @requests.get(id)?.closing
+  if closing.outcome is :declined and closing.is_recent(today) { id } else { none }
+}
+
+// Closes the request, and saves it.
+pub fn State.close(
+  edit self,
+  id: Int,
+  take request: Request,
+  today: Day,
+  outcome: Outcome,
+  note: Str,
+) {
+  request.close(today, outcome, note)
+  @last_closing_number += 1
+  request.closing_number = @last_closing_number
+  @requests.put(id, request)
 }
 
 // Says that these are the dates of a saved dig, which covers the spot and hasn't been canceled.

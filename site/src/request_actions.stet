@@ -25,7 +25,7 @@ table Button.explanation(self) -> Str {
   :cancel_booking => "The request stays open, and goes back on the desk."
   :mark_hazard    => "Do this if someone could get hurt. The repair will stop waiting for digs."
   :clear_hazard   => "The repair will wait for any dig at this address."
-  :decline        => "Do this if it's a duplicate, or isn't the utility's to restore."
+  :decline        => "Do this if it's a duplicate, or isn't ours to restore. A new report within 60 days reopens it."
   :withdraw       => "The request will close, unless it's a hazard or someone else has reported it."
 }
 
