@@ -189,3 +189,20 @@ test "a coordinator has to give a reason, which goes in the history" with test_t
     ]
   })
 }
+
+test "a coordinator sees who set a hazard mark, even after a withdrawal and a merge"
+    with test_tabs {
+  play(() => {
+    (ann, bo, cora) = (joined("ann"), joined("boris"), coordinator())
+    (id, kept) = (report(ann, on_elm(14)), report(ann, on_elm(16)))
+    _ = report(bo, on_elm(14), is_hazardous: true)
+    act(bo, id, :withdraw)
+    move_clock(24h)
+    tab = cora.open_tab("/requests/{id}")
+    expect tab.texts(css(".hazard-marks .entry > *")) == ["boris", "Mar 1, 2027"]
+    correct_to(cora, id, on_elm(16))
+    tab.visit("/requests/{kept}")
+    expect tab.texts(css(".hazard-marks .entry > *")) == ["boris", "Mar 1, 2027"]
+    expect not ann.open_tab("/requests/{kept}").screen().contains("boris")
+  })
+}

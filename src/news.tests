@@ -3,7 +3,9 @@ import server/scenarios { Checkpoint, TestClient, checkpoint, kill, set_peer, st
 import ./account { joined, signed_in }
 import ./decisions { act }
 import ./digs
-import ./helpers { book_for, cancel_dig, coordinator, correct_to, crew, elm_dig, on_elm, report }
+import ./helpers {
+  book_for, cancel_dig, coordinator, correct_to, crew, day, elm_dig, log_call, on_elm, report,
+}
 import ./main { play }
 import ./people { invited }
 import ./waits { change_waits }
@@ -139,6 +141,45 @@ test "a resident is mailed when a coordinator reopens their request, but not whe
     expect ann_is_told(() => act(cora, id, :reopen)) == ["As soon as we can book it."]
     act(cora, id, :decline)
     expect ann_is_told(() => act(ann, id, :reopen)).is_empty()
+  })
+}
+
+// ## What neighbors do
+
+test "a neighbor's hazard mark mails the other reporters, and doesn't say whose it is" {
+  play(() => {
+    (id, bo, cora) = (report(joined("ann"), on_elm(14)), joined("boris"), coordinator())
+    book_for(cora, id, "04-15")
+    wait(30s)
+    since = checkpoint()
+    if each(true, false) {
+      _ = report(bo, on_elm(14), is_hazardous: true)
+    } else {
+      act(bo, report(bo, on_elm(14)), :mark_hazard)
+    }
+
+    act(bo, id, :withdraw)
+    expect first_lines(since, "ann")
+      == ["Sidewalk at 14 Elm Street: Thu, Apr 15, 2027 is being checked again."]
+    expect not since.outgoing_calls("MAIL ann@example.com")[0].contains("boris")
+    expect first_lines(since, "boris").is_empty()
+  })
+}
+
+test "a resident is mailed when a neighbor reopens their request, or a report or a call does" {
+  play(() => {
+    (id, bo, cy, cora) =
+      (report(joined("ann"), on_elm(14)), joined("bo"), joined("cy"), coordinator())
+    _ = report(bo, on_elm(14))
+    act(cora, id, :decline)
+    how = each("reopens", "reports", "calls")
+    told = ann_is_told(() => match how {
+      "reopens" => act(bo, id, :reopen)
+      "reports" => _ = report(cy, on_elm(14))
+      else => _ = log_call(cora, on_elm(14), day("03-01"))
+    })
+
+    expect told == ["As soon as we can book it."]
   })
 }
 

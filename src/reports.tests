@@ -302,9 +302,12 @@ test "a report reopens a request that was closed without repair, with its clock 
     _ = report(ann, on_elm(14))
     act(cora, id, :decline)
     _ = crew().send(Server.digs.add(elm_dig("03-06", "05-10")))
+    wait(30s)
+    since = checkpoint()
     expect report(bo, on_elm(14)) == id
     expect summary(bo, id).facts.reported_on == day("03-01") - 80
     expect headline(ann, id) == "Thu, Mar 11, 2027 at the earliest"
+    expect first_lines(since, "ann").size == 1 and first_lines(since, "bo").is_empty()
     expect events(bo, id).last() == "Reopened, because the patch was reported again"
   })
 }
