@@ -131,6 +131,9 @@ pub ReportIndexes is store.Indexes<(Int, Text), Private<Report>> {
   fn add_keys(edit self, key: (Int, Text), _report: Private<Report>) { @reporter.add(key.1) }
 }
 
+// Who marked a request as a hazard. It's kept apart from their report, which they can withdraw.
+pub data HazardMark { name: Text, day: Day }
+
 // `end` is its last day, and `changed_by` is a user's id. Its notes are in a table of their own.
 pub data Dig {
   stretch: Stretch,

@@ -126,13 +126,13 @@ fn Cast.check_open_requests(self) {
   }
 }
 
-test "after any steps, dates match a plain search, and mail follows what staff change" (
+test "after any steps, dates match a plain search, and mail follows what others change" (
   steps: Steps,
 ) with scenarios {
   set_time_limit(5m)
   play(() => {
     cast = Cast { residents: [joined("ann"), joined("bo")], cora: coordinator(), dan: crew() }
-    opening: List<Step> = [:report(:ann, :even), :report(:bo, :odd), :add_dig(:both, 1)]
+    opening: List<Step> = [:report(:ann, :even), :report(:bo, :odd), :report(:bo, :even), :add_dig(:both, 1)]
     for step in opening + steps {
       (before, since) = (Resident.all.map(who => cast.answers(who)), checkpoint())
       cast.take_step(step) catch refusal {
@@ -141,9 +141,13 @@ test "after any steps, dates match a plain search, and mail follows what staff c
 
       wait(5s)
       cast.check_open_requests()
-      is_by_staff = step is not :report(_, _) | :resident_acts(_, _, _) | :next_day
       for who in Resident.all {
-        has_news = is_by_staff and cast.answers(who) != before[Int(who)]
+        is_by_another = match step {
+          :report(actor, _) | :resident_acts(actor, _, _) => actor != who
+          else => step is not :next_day
+        }
+
+        has_news = is_by_another and cast.answers(who) != before[Int(who)]
         expect since.outgoing_calls("MAIL {who.name}@example.com").is_empty() != has_news
       }
     }

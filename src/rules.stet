@@ -102,6 +102,17 @@ pub fn clock_runs_on(before: State, after: State) -> Bool {
   })
 }
 
+// A mark that comes with a merge stays under the duplicate's id.
+pub fn hazard_marks_are_named(before: State, after: State) -> Bool {
+  after.hazard_marks.all_old_rows(before.hazard_marks, _ => false)
+    and after.requests.all_changes(before.requests, (id, was, new_row) => {
+      now = new_row else return true
+      if not now.is_hazardous or was?.is_hazardous == true { return true }
+      after.hazard_marks.count_under(id) > before.hazard_marks.count_under(id)
+        or has_just_absorbed(before, after, now, it => it.is_hazardous)
+    })
+}
+
 // ## Merges
 
 // A duplicate's reporters now go by the other's clock, which `clock_runs_on` doesn't compare with

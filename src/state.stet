@@ -12,7 +12,7 @@ import ./access
 import ./allowance { Tally }
 import ./news
 import ./records {
-  Dig, DigIndexes, Name, Note, Policy, Report, ReportIndexes, Request, RequestIndexes,
+  Dig, DigIndexes, HazardMark, Name, Note, Policy, Report, ReportIndexes, Request, RequestIndexes,
 }
 import ./roles { Role }
 import ./rules
@@ -25,6 +25,9 @@ pub type State {
   // The key is the request's id and the reporter's.
   pub reports: store.Table<(Int, Text), Private<Report>, store.InMemory, ReportIndexes> =
     store.Table(),
+
+  // The key is the id of the request that was marked, and how many marks it had before.
+  pub hazard_marks: store.Table<(Int, Int), Private<HazardMark>> = store.Table(),
 
   pub digs: store.Table<Int, Dig, store.InMemory, DigIndexes> = store.Table(),
   pub dig_notes: store.Table<Int, Private<Note>> = store.Table(),  // by the dig's id
@@ -69,6 +72,7 @@ pub State is saved_state.Stored {
       policy: _,
       requests: _,
       reports: _,
+      hazard_marks: _,
       digs: _,
       dig_notes: _,
       tallies: _,
@@ -122,6 +126,10 @@ pub State is saved_state.Stored {
     may_decide = is_coordinator or rules.decides_nothing(before, after)
     kept_decider = tx.keeps_rule("only a coordinator closes work or clears a hazard", may_decide)
     proved require kept_decider
+
+    is_named = rules.hazard_marks_are_named(before, after)
+    kept_names = tx.keeps_rule("who set a hazard mark is saved, for good", is_named)
+    proved require kept_names
 
     may_correct = is_coordinator or rules.keeps_addresses(before, after)
     kept_address = tx.keeps_rule("only a coordinator corrects an address", may_correct)

@@ -9,6 +9,10 @@ fn report_by(name: Str) -> Private<Report> {
   Private(name, Report { name, made_on: 4, description: "", phone: "" })
 }
 
+fn mark_by(name: Str) -> Private<HazardMark> {
+  Private(access.the_utility, HazardMark { name, day: 4 })
+}
+
 // Ann has reported request 1. A dig holds it until day 30, and its deadline is day 64.
 // She has also reported request 2, which is a hazard, and request 3, which is booked.
 // Request 9 was merged away.
@@ -23,6 +27,7 @@ fn sample_state() -> State {
     is_hazardous: true,
   })
 
+  db.hazard_marks.insert((2, 0), mark_by("ann"))
   var booked = Request { spot: on_elm(50), reported_on: 4, max_wait: 60 }
   booked.booking = Booking { day: 7, basis: db.facts(booked), note: "From 7 am" }
   db.requests.insert(3, booked)
@@ -61,9 +66,9 @@ test "only a coordinator reports for someone else" {
 }
 
 test "only a coordinator or a reporter changes a request" {
-  expect may_edit("ann", :resident, request => request.mark_hazardous(5))
-  expect may_edit("cora", :coordinator, request => request.mark_hazardous(5))
-  expect not may_edit("bo", :crew, request => request.mark_hazardous(5))
+  expect may_edit("ann", :resident, request => request.record(5, "Noted"))
+  expect may_edit("cora", :coordinator, request => request.record(5, "Noted"))
+  expect not may_edit("bo", :crew, request => request.record(5, "Noted"))
 }
 
 fn elm_dig() -> Dig {
@@ -97,6 +102,7 @@ fn may_merge(make_edit: fn(edit Request)) -> Bool {
   is_allowed("cora", :admin, db => {
     var kept = Request { spot: on_elm(18), reported_on: 4, max_wait: 60, is_hazardous: true }
     make_edit(edit kept)
+    kept.duplicates.push(2)
     db.requests.insert(4, kept)
     _ = db.requests.update(2, duplicate => {
       duplicate.spot = on_elm(18)
@@ -159,6 +165,17 @@ test "only a coordinator closes work or clears a hazard" {
   expect not may_edit("ann", :resident, id: 2, request => request.close(5, :withdrawn, ""))
 }
 
+test "who set a hazard mark is saved, for good" {
+  expect not may_edit("ann", :resident, request => request.mark_hazardous(5))
+  expect is_allowed("ann", :resident, db => {
+    _ = db.requests.update(1, request => request.mark_hazardous(5))
+    db.hazard_marks.insert((1, 0), mark_by("ann"))
+  })
+
+  expect not is_allowed("cora", :admin, db => db.hazard_marks.remove((2, 0)))
+  expect not is_allowed("cora", :admin, db => db.hazard_marks.put((2, 0), mark_by("bo")))
+}
+
 test "only a coordinator corrects an address" {
   expect may_edit("cora", :coordinator, request => { request.spot = on_elm(99) })
   expect not may_edit("ann", :crew, request => { request.spot = on_elm(99) })
@@ -204,9 +221,12 @@ test "a booking that becomes late gets a new note" {
 
 // The rules run on day 0.
 fn may_book_hazard(id: Int, day: Day, note: Str) -> Bool {
-  may_edit("cora", :coordinator, id: id, request => {
-    request.is_hazardous = true
-    request.booking = Booking { day, basis: sample_state().facts(request), note }
+  is_allowed("cora", :coordinator, db => {
+    db.hazard_marks.put((id, 1), mark_by("cora"))
+    _ = db.requests.update(id, request => {
+      request.is_hazardous = true
+      request.booking = Booking { day, basis: sample_state().facts(request), note }
+    })
   })
 }
 
