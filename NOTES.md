@@ -1,7 +1,6 @@
 # Notes
 
 ## Open questions about the spec
-- **Who decides what's hazardous?** Here a resident's word counts at once, until a coordinator takes the mark off. They can put it straight back. And anyone can mark any address and then withdraw, which leaves the mark with no name on it. The alternative is that only a coordinator restores a mark that was taken off.
 - **May a coordinator disable or enable a crew member?** Here they may, even one whom an admin disabled. The alternative is to leave staff accounts to admins.
 
 ## Rules that must always hold
@@ -11,6 +10,7 @@ Who may see and do what:
 - A **coordinator** does all that a crew does. Only they book repairs, close them as restored or declined, correct an address, take off a hazard mark and set the waits.
 - An **admin** is a coordinator who also gives out roles.
 - No resident sees a crew's notes, or another resident's name, phone number or words.
+- Coordinators see who set each hazard mark and on what day, even after a withdrawal or a merge. No crew member or resident does.
 
 Dates:
 - A repair is never booked before the last dig at its address has ended and the soil has settled, unless it's hazardous or its deadline comes first.
@@ -39,6 +39,7 @@ Records:
 - A dig that starts after a request's deadline holds nothing, and the coordinator is shown it. One that starts in time but settles too late holds the request up to its deadline.
 - A coordinator can't book during a hold, unless they mark the patch as a hazard or correct the dig. They can book past the deadline, as for frost or a full week.
 - A resident's word that a patch is a hazard counts at once, until a coordinator takes the mark off. The resident can put it straight back.
+- A logged call's hazard mark has the caller's name, and the day that it was logged. A hazard report on a request that's marked already sets no new mark, and marks from before names were saved have none.
 - A shorter maximum wait applies to open requests at once. A longer one never takes a request past what it was promised when it was entered.
 - A dig is taken to have ended on its last day, unless a crew changes that. One that's canceled holds nothing, and can't be changed. Digs leave the list 180 days after they end.
 - Once a dig's first day has come, canceling it asks whether ground was broken, and is refused without an answer. If it was, the dig isn't canceled: it ends today, or on its last day if that's earlier, and the soil settles as usual. A dig that began early needs its first day changed before that.
@@ -55,4 +56,4 @@ Records:
 - A reporter or a coordinator can reopen a request for 60 days, unless it was merged away or its patch has another open request.
 - If a patch has no open request, and its last to close was "Closed without repair" at most 60 days before today, any report or logged call reopens and joins that one, even from someone who is already on it. It keeps its number, clock, reporters and hazard mark, and its history says why it reopened. Otherwise a report starts a new request, with a new clock. A corrected address reopens nothing.
 - A duplicate that was merged away never counts as the last to close. Of requests that an earlier release closed on one day, the one with the highest number does.
-- A resident is mailed whenever staff change their date, or close, reopen or merge their request. After a merge, the mail is about the request that's kept. Someone who phoned isn't mailed.
+- A resident is mailed whenever staff change their date, or close, reopen or merge their request, and whenever another resident changes its date or reopens it. After a merge, the mail is about the request that's kept. Someone who phoned isn't mailed.

@@ -4,7 +4,7 @@ import calls
 import server/backend { User }
 import server/private_rows { Private }
 import ./actions { Action }
-import ./records { Dig, Note, Report, Request }
+import ./records { Dig, HazardMark, Note, Report, Request }
 import ./roles { Role }
 import ./state { State }
 
@@ -73,10 +73,26 @@ pub fn read_report(user: User, stored: Private<Report>) -> Report? {
   copy (try stored.read(private_rows.read_as(stored.owner)))
 }
 
-// ## Digs
+// ## Hazard marks
 
-// The owner of every dig's notes.
+// The owner of every hazard mark, and of every dig's notes.
 pub const the_utility = "utility"
+
+// Says who has marked the request or its duplicates, with the oldest mark first.
+pub fn hazard_marks(db: State, user: User, id: Int, duplicates: [Int]) -> List<HazardMark> {
+  claim user.role >= Role.coordinator.rank() or result.is_empty()
+
+  if not coordinates(user.role) { return [] }
+  ([id] + duplicates)
+    .flat_map(marked => db.hazard_marks.all().under(marked).values())
+    .map(
+      stored => copy (stored.read(private_rows.read_as(the_utility))
+        else panic("the utility owns all marks"))
+    )
+    .sorted_by(it => it.day)
+}
+
+// ## Digs
 
 pub fn check_works_here(user: User) {
   if not works_here(user.role) { fail calls.forbidden("That's only for the utility's staff.") }

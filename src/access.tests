@@ -94,6 +94,10 @@ test "neither a neighbor nor a crew can tell what a resident's name is" with sce
     id = report(ann, on_elm(14))
     for action in [Action.withdraw, :reopen, :mark_hazard] { act(ann, id, action) }
     _ = report(bo, on_elm(14))
+
+    // A report that reopens the request and marks it could do so too.
+    for action in [Action.clear_hazard, :decline] { act(admin, id, action) }
+    _ = report(ann, on_elm(14), is_hazardous: true)
     try_each_action(bo, id, others: [dan, anonymous()])
   })
 }
@@ -186,7 +190,7 @@ test "no mail or log line has a reporter's details or a crew's notes" with scena
     wait(30s)
 
     to_bo = since.outgoing_calls("MAIL bo@example.com")
-    expect to_bo.size == 4 and not to_bo.any(it => it.contains("annabel"))
+    expect to_bo.size == 6 and not to_bo.any(it => it.contains("annabel"))
     written = ["Away till May", "555-0111", "It sank again", "My mother fell"]
     for secret in written[..] + ["I tripped", "555-0122", "Okafor", "Gate code", "Crew A"] {
       expect since.places_reached(secret).is_empty()

@@ -62,9 +62,8 @@ export mutation mark_hazard(
   follow_up: Note?,
 ) {
   today = db.policy.today(now)
-  var request = actions.begin(db, user, seen, :mark_hazard, today)
-  request.mark_hazardous(today)
-  db.requests.put(seen.value.id, request)
+  _ = actions.begin(db, user, seen, :mark_hazard, today)
+  db.mark_hazardous(seen.value.id, account.name_of(db, user.id), today)
   add_follow_up(edit db, user, seen.value.id, follow_up, today)
 }
 

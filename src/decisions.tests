@@ -206,3 +206,26 @@ test "a coordinator sees who set a hazard mark, even after a withdrawal and a me
     expect not ann.open_tab("/requests/{kept}").screen().contains("boris")
   })
 }
+
+pub fn hazard_marks(person: TestClient, id: Int) -> List<(Text, Day)> {
+  person.send(Server.requests.details(id)).hazard_marks.map(it => (it.name, it.day))
+}
+
+test "each new mark is listed through any number of merges, and only for a coordinator" {
+  play(() => {
+    (ann, bo, cora, dan) = (joined("ann"), joined("bo"), coordinator(), crew())
+    (first, second) = (report(ann, on_elm(10)), report(ann, on_elm(12)))
+    act(ann, first, :mark_hazard)
+    _ = report(bo, on_elm(10), is_hazardous: true)  // It's marked already, so he sets nothing.
+    move_clock(24h)
+    act(cora, first, :clear_hazard)
+    act(cora, first, :mark_hazard)
+    move_clock(24h)
+    kept = report(dan, on_elm(14), is_hazardous: true)
+    correct_to(cora, first, on_elm(12))
+    correct_to(cora, second, on_elm(14))
+    expect hazard_marks(cora, kept)
+      == [("ann", day("03-01")), ("cora", day("03-02")), ("dan", day("03-03"))]
+    for reporter in [ann, bo, dan] { expect hazard_marks(reporter, kept).is_empty() }
+  })
+}

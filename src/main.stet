@@ -23,7 +23,7 @@ import ./routes
 import ./state { database }
 
 // Nothing else can look inside a private row.
-claim never uses private_rows.read_as except [access.read_report, access.dig_notes]
+claim never uses private_rows.read_as except [access.read_report, access.hazard_marks, access.dig_notes]
 
 // Only one query opens a report, and privacy.stet proves what that one hides.
 claim never uses access.read_report except [requests.details, reports.attach]

@@ -1,4 +1,4 @@
-// Mails a resident when the utility changes the answer to "when?".
+// Mails a resident when someone else changes the answer to "when?".
 import error
 import json { Json }
 import smtp
@@ -25,10 +25,28 @@ Outbox is jobs.Queue {
 
 // This is part of every change, since a booking, a dig or a setting can each move a date.
 pub fn add_to_outbox(before: State, after: State, edit tx: Tx) {
-  if not access.works_here(tx.role) { return }
-  for news in news_between(before, after, after.policy.today(tx.now)) {
-    Outbox {}.add(edit tx, news.user_id, news)
+  all_news = if access.works_here(tx.role) {
+    news_between(before, after, after.policy.today(tx.now)).into_list()
+  } else {
+    news_from_resident(before, after, tx.user_id, tx.now)
   }
+
+  for news in all_news { Outbox {}.add(edit tx, news.user_id, news) }
+}
+
+// A resident can't change a dig or the waits, so only the requests that they edit need comparing.
+fn news_from_resident(before: State, after: State, user_id: Str, now: Moment) -> List<News> {
+  var news = List<News>()
+  _ = after.requests.all_changes(before.requests, (id, _, _) => {
+    today = after.policy.today(now)
+    if headline(before, id, today) != headline(after, id, today) {
+      news += news_for_reporters(before, after, id).filter(it => it.user_id != user_id)
+    }
+
+    true
+  })
+
+  news
 }
 
 // Says who has to be told of a change, and of which request.

@@ -4,7 +4,7 @@ import calls { CallError }
 import error
 import server/backend { Now, User }
 import server/private_rows { Private }
-import ./records { Name, Note, Report }
+import ./records { HazardMark, Name, Note, Report }
 import ./requests { Details }
 import ./roles { Role }
 import ./state { State }
@@ -37,6 +37,23 @@ pub fn hides_other_reports(
   if user.role >= Role.coordinator.rank() or key.1 == user.id { return proof_only(true) }
   before = ask(user, now, db, id)
   db.reports.put(key, report)
+  after = ask(user, now, db, id)
+  proof_only(identical(before, after))
+}
+
+pub fn hides_hazard_marks(
+  edit db: State,
+  user: User,
+  now: Now,
+  id: Int,
+  key: (Int, Int),
+  mark: Private<HazardMark>,
+) -> ProofOnly<Bool> fails nothing {
+  claim result
+
+  if user.role >= Role.coordinator.rank() { return proof_only(true) }
+  before = ask(user, now, db, id)
+  db.hazard_marks.put(key, mark)
   after = ask(user, now, db, id)
   proof_only(identical(before, after))
 }

@@ -49,8 +49,9 @@ export mutation add(
     }
   }
 
-  id = open_or_join(edit db, spot, is_hazardous, today, today)
-  report = Report { name: account.name_of(db, user.id), made_on: today, description, phone }
+  name = account.name_of(db, user.id)
+  id = open_or_join(edit db, spot, is_hazardous, name, today, today)
+  report = Report { name, made_on: today, description, phone }
   attach(edit db, user, (id, user.id), Private(user.id, report))
   id
 }
@@ -74,7 +75,7 @@ export mutation add_for_caller(
     fail calls.invalid("Enter a day within the last two years.", field: "called_on")
   }
 
-  id = open_or_join(edit db, spot, is_hazardous, made_on, today)
+  id = open_or_join(edit db, spot, is_hazardous, name, made_on, today)
   caller_id = tx.new_id()
   db.reports.insert((id, caller_id), Private(caller_id, Report {
     name,
@@ -172,7 +173,14 @@ pub fn attach(
   earlier_length
 }
 
-fn open_or_join(edit db: State, spot: Spot, is_hazardous: Bool, made_on: Day, today: Day) -> Int {
+fn open_or_join(
+  edit db: State,
+  spot: Spot,
+  is_hazardous: Bool,
+  name: Str,
+  made_on: Day,
+  today: Day,
+) -> Int {
   claim db.requests.row(result) is some(saved)
     and saved.spot.key() == spot.key()
     and saved.closing is none
@@ -188,9 +196,9 @@ fn open_or_join(edit db: State, spot: Spot, is_hazardous: Bool, made_on: Day, to
     }
 
     request.count_from(made_on, today)
-    if is_hazardous { request.mark_hazardous(today) }
   })
 
+  if is_hazardous { db.mark_hazardous(id, name, today) }
   id
 }
 

@@ -9,11 +9,13 @@ import ./records { Event }
 import ./state { State }
 
 pub data ShownReport { name: Text, made_on: Day, description: Text, phone: Text, follow_up: Text }
+pub data ShownMark { name: Text, day: Day }
 
-// `digs` is empty unless the user is staff.
+// `digs` is empty unless the user is staff, and `hazard_marks` unless they coordinate.
 pub data Details {
   summary: Summary,
   reports: List<ShownReport>,
+  hazard_marks: List<ShownMark>,
   history: List<Event>,
   digs: List<ListedDig>,
   offered: List<Action>,
@@ -52,6 +54,8 @@ export query details(user: User, now: Now, db: State, id: Int) -> Details {
       phone: it.phone,
       follow_up: it.follow_up,
     }),
+    hazard_marks: access.hazard_marks(db, user, id, request.duplicates)
+      .map(it => ShownMark { name: it.name, day: it.day }),
     history: request.history,
     digs: readable_digs.map(dig => digs.listed(db, user, dig.id, summary.today)),
     offered: actions.offered(db, user, summary),

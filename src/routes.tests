@@ -132,7 +132,9 @@ test "after any steps, dates match a plain search, and mail follows what others 
   set_time_limit(5m)
   play(() => {
     cast = Cast { residents: [joined("ann"), joined("bo")], cora: coordinator(), dan: crew() }
-    opening: List<Step> = [:report(:ann, :even), :report(:bo, :odd), :report(:bo, :even), :add_dig(:both, 1)]
+    opening: List<Step> = [
+      :report(:ann, :even), :report(:bo, :odd), :report(:bo, :even), :add_dig(:both, 1),
+    ]
     for step in opening + steps {
       (before, since) = (Resident.all.map(who => cast.answers(who)), checkpoint())
       cast.take_step(step) catch refusal {

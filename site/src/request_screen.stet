@@ -2,7 +2,7 @@
 import ../../share/days
 import ../../share/wording
 import ../../src/records { Event }
-import ../../src/requests { ShownReport }
+import ../../src/requests { ShownMark, ShownReport }
 import ./badges { Badges }
 import ./booking_form { BookingForm, CrewNotes }
 import ./layout { Shell }
@@ -47,6 +47,7 @@ view RequestScreen(id: Int) at "/requests/{id}" in Shell {
     </div>
     <div class="stack">
       if @details.offered.has(:book) { <BookingForm request={@request}/> }
+      if not @details.hazard_marks.is_empty() { <HazardMarks marks={@details.hazard_marks}/> }
       <Reports reports={@details.reports}/>
     </div>
   </div>
@@ -66,6 +67,15 @@ view History(events: List<Event>) {
         </li>
       }
     </ol>
+  </div>
+}
+
+view HazardMarks(marks: List<ShownMark>) {
+  <div class="card stack hazard-marks">
+    <div class="row"><h2>"Marked as a hazard by"</h2><span class="badge">"Coordinators only"</span></div>
+    for i, mark in marks key i {
+      <div class="entry"><strong>{mark.name}</strong><p class="muted">{days.medium(mark.day)}</p></div>
+    }
   </div>
 }
 
