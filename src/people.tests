@@ -72,3 +72,42 @@ test "a coordinator can't change someone's role by inviting them again" with sce
     expect admin.send(Server.people.list()).map(it => it.role) == [:admin, :coordinator, :resident]
   })
 }
+
+fn can_sign_in(name: Str) -> Bool {
+  anonymous().post_call(Server.account.sign_in("{name}@example.com", "a-password")).status() == 200
+}
+
+test "only an admin enables a crew member, but a coordinator enables a resident"
+    with scenarios, test_tabs {
+  play(() => {
+    (admin, (cora, _)) = (signed_in("admin"), invited("cora", :coordinator))
+    ((_, dan_id), _) = (invited("dan", :crew), invited("bo"))
+    if each(true, false) {
+      admin.send(Server.people.set_disabled(dan_id, true))
+    } else {
+      cora.open_tab("/people").click("Disable dan@example.com")
+    }
+
+    expect cora.send(Server.people.set_disabled(dan_id, false)) fails e and e.kind is :forbidden
+    tab = cora.open_tab("/people")
+    expect not tab.is_visible("Enable dan@example.com") and not can_sign_in("dan")
+    admin.open_tab("/people").click("Enable dan@example.com")
+    expect can_sign_in("dan")
+
+    tab.click("Disable bo@example.com")
+    expect not can_sign_in("bo")
+    tab.click("Enable bo@example.com")
+    expect can_sign_in("bo")
+  })
+}
+
+test "inviting a disabled crew member again doesn't enable them" with scenarios {
+  play(() => {
+    (admin, (cora, _)) = (signed_in("admin"), invited("cora", :coordinator))
+    inviting = Server.people.invite("dan", "dan@example.com", :crew)
+    admin.send(inviting)
+    admin.send(Server.people.set_disabled(id_of(admin, "dan"), true))
+    expect cora.post_call(inviting).status() == 409
+    expect admin.send(Server.people.list()).map(it => it.is_disabled) == [false, false, true]
+  })
+}
