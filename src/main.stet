@@ -23,13 +23,20 @@ import ./routes
 import ./state { database }
 
 // Nothing else can look inside a private row.
-claim never uses private_rows.read_as except [access.read_report, access.hazard_marks, access.dig_notes]
+claim never uses private_rows.read_as except [
+  access.read_report,
+  access.hazard_marks,
+  access.dig_notes,
+]
 
 // Only one query opens a report, and privacy.stet proves what that one hides.
 claim never uses access.read_report except [requests.details, reports.attach]
 
 // Apart from the first admin's, every role is given by an admin.
 claim never uses members.set_role except [people.give_role, people.add_first_admin]
+
+// Only one mutation enables an account, and its claim says who may.
+claim never uses members.enable except [people.set_disabled]
 
 // So every closing is numbered.
 claim never uses records.Request.close except [state.State.close]

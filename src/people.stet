@@ -93,6 +93,13 @@ export mutation set_disabled(
   id: Text,
   is_disabled: Bool,
 ) {
+  // Only an admin enables anyone but a resident.
+  claim before members.enable(_, enabled, _, _) {
+    if (old tx).members.get(enabled) is some(member) {
+      staff.role >= Role.admin.rank() or member.role < Role.crew.rank()
+    }
+  }
+
   if is_disabled {
     members.disable(edit tx, id, members.as_staff(staff), database)
   } else {

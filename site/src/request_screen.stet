@@ -72,9 +72,13 @@ view History(events: List<Event>) {
 
 view HazardMarks(marks: List<ShownMark>) {
   <div class="card stack hazard-marks">
-    <div class="row"><h2>"Marked as a hazard by"</h2><span class="badge">"Coordinators only"</span></div>
+    <div class="row">
+      <h2>"Marked as a hazard by"</h2><span class="badge">"Coordinators only"</span>
+    </div>
     for i, mark in marks key i {
-      <div class="entry"><strong>{mark.name}</strong><p class="muted">{days.medium(mark.day)}</p></div>
+      <div class="entry">
+        <strong>{mark.name}</strong><p class="muted">{days.medium(mark.day)}</p>
+      </div>
     }
   </div>
 }
