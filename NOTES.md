@@ -1,14 +1,11 @@
 # Notes
 
-## Open questions about the spec
-- **May a coordinator disable or enable a crew member?** Here they may, even one whom an admin disabled. The alternative is to leave staff accounts to admins.
-
 ## Rules that must always hold
 Who may see and do what:
 - A **resident** is anyone who joins. They report patches, and see and change only the requests that they've reported.
 - A **crew** member lists, changes and cancels any dig, and reads its internal notes. They see where and when repairs are due, but not who asked or what they wrote.
 - A **coordinator** does all that a crew does. Only they book repairs, close them as restored or declined, correct an address, take off a hazard mark and set the waits.
-- An **admin** is a coordinator who also gives out roles.
+- An **admin** is a coordinator who also gives out roles. Only an admin enables a disabled staff account. A coordinator can disable a crew member, and disable or enable a resident.
 - No resident sees a crew's notes, or another resident's name, phone number or words.
 - Coordinators see who set each hazard mark and on what day, even after a withdrawal or a merge. No crew member or resident does.
 

@@ -15,6 +15,11 @@ pub fn check_coordinates(user: User) {
   if not coordinates(user.role) { fail calls.forbidden("That's only for a coordinator.") }
 }
 
+// A resident's account can be enabled by a coordinator, but anyone else's only by an admin.
+pub fn may_enable(rank: Int, account_rank: Int) -> Bool {
+  if works_here(account_rank) { rank >= Role.admin.rank() } else { coordinates(rank) }
+}
+
 // ## Requests
 
 // Anyone who may not see the request gets the same answer as if there were none.

@@ -1,13 +1,15 @@
-// What staff and admins do to other people's accounts. Each can change those of a lower rank, and
-// admins can also demote or disable each other. Nobody can change their own, so an admin is always
-// left.
+// What staff and admins do to other people's accounts. Each can change those of a lower rank,
+// except that only an admin enables staff. Admins can also demote or disable each other. Nobody can
+// change their own, so an admin is always left.
 //
 // Nothing here sets a password or an address, since whoever can do that can sign in as anyone, and
 // read what's private to them. People choose their own passwords, by a link that's mailed to them.
+import calls
 import fields
 import server/backend { After, Staff, Tx }
 import server/members
 import server/password_reset
+import ./access
 import ./account { UserName }
 import ./account_mail
 import ./roles { Role }
@@ -33,6 +35,7 @@ pub data Person {
   is_invited: Bool,
   is_disabled: Bool,
   may_change: Bool,
+  may_enable: Bool,
 }
 
 pub Person is fields.Fields
@@ -47,6 +50,7 @@ export query list(staff: Staff) -> List<Person> {
     is_disabled: member.disabled,
     may_change: member.role < staff.role
       or (member.role == staff.role and staff.role >= Role.admin.rank() and member.id != staff.id),
+    may_enable: access.may_enable(staff.role, member.role),
   })
 }
 
@@ -103,6 +107,10 @@ export mutation set_disabled(
   if is_disabled {
     members.disable(edit tx, id, members.as_staff(staff), database)
   } else {
+    if tx.members.get(id) is some(member) and not access.may_enable(staff.role, member.role) {
+      fail calls.forbidden("Only an admin can enable a staff account.")
+    }
+
     members.enable(edit tx, id, members.as_staff(staff), database)
   }
 }

@@ -86,13 +86,15 @@ view PersonButtons(person: Person, is_admin: Bool) {
       </button>
     }
     verb = if person.is_disabled { "Enable" } else { "Disable" }
-    <button
-      class="small ghost"
-      aria-label="{verb} {person.email}"
-      on.click={await Server.people.set_disabled(person.id, not person.is_disabled)}
-    >
-      {verb}
-    </button>
+    if not person.is_disabled or person.may_enable {
+      <button
+        class="small ghost"
+        aria-label="{verb} {person.email}"
+        on.click={await Server.people.set_disabled(person.id, not person.is_disabled)}
+      >
+        {verb}
+      </button>
+    }
     if person.is_invited {
       <button
         class="small ghost"
