@@ -34,10 +34,7 @@ export mutation add(
   claim if succeeds {
     db.reports.has((result, user.id))
       and db.requests.row(result) is some(saved)
-      and saved.spot.key() == spot.key()
-      and saved.closing is none
-      and saved.reported_on <= db.policy.today(now)
-      and (saved.is_hazardous or not is_hazardous)
+      and takes_in(saved, spot, is_hazardous, db.policy.today(now))
   }
 
   today = db.policy.today(now)
@@ -56,6 +53,17 @@ export mutation add(
   id
 }
 
+// Says that the request is open for a report's patch, counts from its day or earlier, and has its
+// hazard mark.
+spec fn takes_in(request: Request, spot: Spot, is_hazardous: Bool, made_on: Day) -> Bool {
+  opaque
+
+  request.spot.key() == spot.key()
+    and request.closing is none
+    and request.reported_on <= made_on
+    and (request.is_hazardous or not is_hazardous)
+}
+
 // Logs a report that came by phone or letter, from someone who needs no account.
 export mutation add_for_caller(
   user: User,
@@ -68,6 +76,11 @@ export mutation add_for_caller(
   name: Name,
   called_on: time.Date?,
 ) -> Int {
+  claim if succeeds {
+    made_on = called_on?.day_number() else db.policy.today(old tx.now)
+    db.requests.row(result) is some(saved) and takes_in(saved, spot, is_hazardous, made_on)
+  }
+
   access.check_coordinates(user)
   today = db.policy.today(tx.now)
   made_on = called_on?.day_number() else today
@@ -181,11 +194,7 @@ fn open_or_join(
   made_on: Day,
   today: Day,
 ) -> Int {
-  claim db.requests.row(result) is some(saved)
-    and saved.spot.key() == spot.key()
-    and saved.closing is none
-    and saved.reported_on <= made_on
-    and (saved.is_hazardous or not is_hazardous)
+  claim db.requests.row(result) is some(saved) and takes_in(saved, spot, is_hazardous, made_on)
 
   id = db.open_request_at(spot)
     else db.lately_declined_at(spot, today)

@@ -3,7 +3,7 @@ import test_tabs { css }
 import server/scenarios { checkpoint, kill, move_clock, start, wait }
 import ./account { joined }
 import ./actions { Action }
-import ./decisions { act }
+import ./decisions { act, hazard_marks }
 import ./desk
 import ./digs
 import ./helpers {
@@ -98,6 +98,21 @@ test "a call that's logged late moves the first report back, but can't be dated 
 
     backdating = Server.reports.add_for_caller(on_elm(14), false, "", "", "Me", date("01-01"))
     expect ann.send(backdating) fails e and e.kind is :forbidden
+  })
+}
+
+test "a hazard that's logged late marks its request, new or joined, in the caller's name"
+    with scenarios {
+  play(() => {
+    cora = coordinator()
+    _ = crew().send(Server.digs.add(elm_dig("03-11", "03-21")))
+    if each(false, true) {
+      expect summary(cora, report(joined("ann"), on_elm(14))).earliest() == day("04-12")
+    }
+
+    expect log_call(cora, on_elm(14), day("02-27"), is_hazardous: true) == 1001
+    expect summary(cora, 1001).facts.is_hazardous and summary(cora, 1001).earliest() == day("03-01")
+    expect hazard_marks(cora, 1001) == [("Mr. Okafor", day("03-01"))]
   })
 }
 
