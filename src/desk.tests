@@ -5,7 +5,9 @@ import server/scenarios { becomes_true, move_clock, wait }
 import ./account { joined, signed_in }
 import ./decisions { act }
 import ./digs
-import ./helpers { book_for, cancel_dig, coordinator, crew, day, elm_dig, on_elm, report, summary }
+import ./helpers {
+  book_for, cancel_dig, coordinator, crew, day, elm_dig, log_call, on_elm, report, summary,
+}
 import ./main { play }
 
 with scenarios, test_tabs
@@ -139,6 +141,17 @@ test "the form says when a reason is needed" {
     tab.type("Note for the resident", "Waiting for a new valve lid")
     tab.click("Confirm booking")
     expect tab.texts(css(".reason-needed"))[0] == "{if_slow} Its old note counts only up to Mar 21."
+  })
+}
+
+test "the form still says so past the deadline, when its advice is about a dig" {
+  play(() => {
+    cora = coordinator()
+    id = log_call(cora, on_elm(14), day("03-01") - 95)
+    _ = crew().send(Server.digs.add(elm_dig("03-08", "03-10")))
+    tab = cora.open_tab("/requests/{id}")
+    expect tab.has_text(css(".advice"), "A dig here won't have settled")
+    expect tab.texts(css(".reason-needed")) == ["A day after the deadline, Feb 24, needs a reason."]
   })
 }
 

@@ -39,11 +39,9 @@ pub view BookingForm(request: Summary) {
     if request.facts.is_hazardous {
       <small class="reason-needed">{hazard_hint(request)}</small>
     }
-    if not request.is_overdue() {
-      <small class="reason-needed">
-        "A day after the deadline, {days.short(request.facts.deadline())}, needs a reason."
-      </small>
-    }
+    <small class="reason-needed">
+      "A day after the deadline, {days.short(request.facts.deadline())}, needs a reason."
+    </small>
     <button class="primary">{@verb}</button>
   </form>
 }
