@@ -364,6 +364,20 @@ test "its own reporter or a logged call reopens it too, with its hazard mark" wi
   })
 }
 
+test "three people who report a declined patch at once reopen it once, and set one mark"
+    with scenarios {
+  play(() => {
+    simulate(only: [], () => {
+      (neighbors, cora) = (["ann", "bo", "cy"].map(name => joined(name)), coordinator())
+      act(cora, log_call(cora, on_elm(14), day("03-01")), :decline)
+      expect tasks.map_index(3, i => report(neighbors[i], on_elm(14), is_hazardous: true))
+        == [1001, 1001, 1001]
+      expect events(cora, 1001).count(it => it.starts_with("Reopened")) == 1
+      expect hazard_marks(cora, 1001).size == 1
+    })
+  })
+}
+
 test "a corrected address reopens nothing" with scenarios {
   play(() => {
     (ann, cora) = (joined("ann"), coordinator())
