@@ -1,6 +1,6 @@
 # When Will My Sidewalk Return
 
-A water utility's desk for restoring dug-up sidewalks, driveways and lawns. Residents report a patch, and crews list their planned digs. Each request gets its earliest sensible day, after the last dig at its address and time for the soil to settle. A coordinator books and closes the work, and the resident sees the date and the reason for any wait, on the page and by mail. NOTES.md has the rules, and the open questions about them.
+A water utility's desk for restoring dug-up sidewalks, driveways and lawns. Residents report a patch, and crews list their planned digs. Each request gets its earliest sensible day, after the last dig at its address and time for the soil to settle. A coordinator books and closes the work, and the resident sees the date and the reason for any wait, on the page and by mail. NOTES.md has the rules.
 
     ADMIN_EMAIL=you@example.com ADMIN_PASSWORD=… stet run --watch   # http://127.0.0.1:8081
     stet prove && stet test
@@ -11,14 +11,16 @@ Start reading at share/holds.stet and share/bookings.stet, which work out the da
 
 ## What's proved
 About the dates:
-- A report made online puts its maker on an open request for that patch, whose clock counts from that day or earlier. One of a hazard marks the request, and is refused only if that's marked already, or by the daily limit below. The same for a logged call, and the button that marks a hazard, are only tested.
+- A report made online puts its maker on an open request for that patch, whose clock counts from that day or earlier. One of a hazard marks the request, and is refused only if that's marked already, or by the daily limit below. A logged call is on such a request too, which counts from the call's day or earlier, and is marked if the call was logged as a hazard. The button that marks a hazard is only tested.
+- The closed request that's found for a report to reopen is for the same patch, and was closed without repair at most 60 days ago. That it's the last to close, and that the report then reopens it, are only tested.
+- Canceling a dig that has begun only ever cuts it back to today, unless the crew says that no ground was broken. That it's refused with no answer is only tested.
 - The earliest day comes after each dig that starts by the deadline, and its settling, unless the deadline comes first. It's never later than those digs need.
 - Digs never put it past the maximum wait from the first report, and for a hazard it's always today.
 - A request gets its own surface's settling period, and the shorter of the wait that it was promised and the one that's set now.
 - No dig that covers an address is overlooked, unless it was canceled or had settled before the first report. A canceled dig holds nothing, and nor does one somewhere else. Whether two spellings are one street is only tested.
 
 About bookings:
-- Until the deadline has passed, the check on a booking's day accepts the deadline itself, whatever the digs are. That the server then saves the booking is only tested.
+- Until the deadline has passed, the check on a booking's day accepts the deadline itself, whatever the digs are, though a hazard may need a note. That the server then saves the booking is only tested.
 - A booking is saved only if the digs that the coordinator's page sent back are the current ones. That the page draws them is only tested.
 - A booking that has just been confirmed is firm, and is for the day that was asked for. Shortening or canceling its digs raises no doubt.
 - A booking doesn't count as firm once a dig is added or reaches beyond the days that were confirmed, or the patch becomes a hazard.
@@ -27,19 +29,22 @@ About what a resident is told:
 - The date given for an open request with no booking is its earliest day, or "As soon as we can book it" if that's today. If it has to wait, the reason begins with the dig that sets that day, and otherwise no dig is blamed.
 - A booked day is given without a caveat only if the booking is firm, and then it's never before the earliest day.
 - Their list and their request's page are sent the saved booking and the current digs, and a mail's text begins with the same date and reason. How a day or a dig is put into words is only tested, and so are that the list is complete, the rest of the reason, and the reasons for booked and closed requests.
-- When a change alters that date, for a request that's open before it or after it, each reporter is on the list of people to mail. That the list is made whenever staff change something, that a merge's mail is about the right request, and that the mail is sent are only tested.
+- When a change by staff alters that date, for a request that's open before it or after it, each reporter is on the list of people to mail. That the list is made whenever staff change something, who is mailed of a resident's change, that a merge's mail is about the right request, and that the mail is sent are only tested.
 
 For every mutation:
 - No booking is made for a day within a hold, or past the deadline without a note. If it replaces one that was on time, that note is a new one. Whether the note gives a reason is up to the coordinator.
+- No hazard is booked, moved or confirmed for over 7 days ahead without a note. That note is a new one, unless the booking that it replaces was made as a hazard for the same day or later.
+- If either request in a merge was booked, the one that's kept has one of their bookings, with its day, its note and the digs that it was confirmed against. The two rules above don't test it again, and it's firm only as any booking is. Which of two is kept, and what the history says, are only tested.
+- When a request becomes a hazard, other than by a merge, a record of the mark is saved, and no such record is changed or removed. That it has the right name and day, and is shown after a merge, is only tested.
 - A request's first day never moves later, the wait that it was promised never grows, and its history is never erased.
 - After a merge, the request that's kept has no later a first day and no longer a promised wait than the other had, and is a hazard if that was. A request that's closed as merged never changes again. That a merge closes the other one so, and moves its reporters, is only tested.
 - Only a coordinator books, cancels the booking of a request that stays open, closes one as restored or declined, corrects an address, takes off a hazard mark or sets the waits.
-- Only an admin gives or changes a role, apart from that of the admin whom ADMIN_EMAIL adds.
+- Only an admin gives or changes a role, apart from that of the admin whom ADMIN_EMAIL adds. Only an admin enables a disabled staff account.
 - No resident changes a dig, or a request that they haven't reported.
 
 About privacy:
-- Only two functions can open a crew's notes or a resident's report. One gives notes only to staff, and the other gives a report only to its owner or a coordinator.
-- The only query that opens a report is the one for a request's page. What it sends a resident, even as a refusal, doesn't depend on anyone else's report, on the saved names or on a crew's notes. That no mutation copies those somewhere that others can read, such as the history, is only tested.
+- Only three functions can open a crew's notes, a resident's report or the record of a hazard mark. Notes go only to staff, a report only to its owner or a coordinator, and a mark only to a coordinator.
+- The only query that opens a report is the one for a request's page. What it sends a resident, even as a refusal, doesn't depend on anyone else's report, on who set a hazard mark, on the saved names or on a crew's notes. That no mutation copies those somewhere that others can read, such as the history, is only tested.
 
 The proofs trust Stet's store, and cover the changes that this build makes, not rows that another saved. They say nothing of a call that panics, as one would for a report made in the year 9999.
 
@@ -56,7 +61,8 @@ The server refuses any change that breaks one of these, but they aren't proved.
 - Which spellings are one street: each abbreviation and direction, initials, and all of Unicode's spacing and punctuation.
 - That a dig is saved as the crew entered it.
 - That no merge or follow-up loses what a resident wrote, in generated orders.
-- That mail goes out for digs, bookings, new waits, corrections, merges, closings and reopenings, and not otherwise. src/routes.tests also takes those steps in generated orders, and compares each date with a plain search.
+- That a report goes back to the right closed request, in generated orders of closings, reopenings and merges.
+- That mail goes out for digs, bookings, new waits, corrections, merges, closings, reopenings and a neighbor's hazard mark, and not otherwise. src/routes.tests also takes those steps in generated orders, and compares each date with a plain search.
 - Races, lost replies, restarts and time zones.
 - Everything that the page shows.
 
