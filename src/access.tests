@@ -8,7 +8,7 @@ import ./account { joined, mailed_code, signed_in }
 import ./actions { Action }
 import ./decisions { act, call_for }
 import ./digs { Plan }
-import ./helpers { book_for, coordinator, crew, date, elm_dig, on_elm, report, summary }
+import ./helpers { book_for, cancel_dig, coordinator, crew, date, elm_dig, on_elm, report, summary }
 import ./main { play }
 import ./people { invited }
 import ./reports
@@ -223,6 +223,12 @@ fn set_up_users(name: Str) -> Customer {
     changed = Plan { ..plan, stretch: places.Stretch { ..plan.stretch, side } }
     _ = digger.send(Server.digs.change(digger.send(Server.digs.add(plan)), Edit.of(plan, changed)))
   }
+
+  cancel_dig(
+    digger,
+    digger.send(Server.digs.add(elm_dig("02-24", "03-06"))),
+    was_ground_broken: true,
+  )
 
   // The test can't make up an up-to-date `Seen`, so it's shown each action once.
   id = report(user, places.Spot { ..on_elm(14), street: "{name} Road" })
