@@ -207,6 +207,7 @@ fn open_or_join(
     request.count_from(made_on, today)
   })
 
+  prove db.requests.row(id) is some(joined) and takes_in(joined, spot, false, made_on)
   if is_hazardous { db.mark_hazardous(id, name, today) }
   id
 }
