@@ -239,6 +239,12 @@ fn set_up_users(name: Str) -> Customer {
 
   for action in [Action.reopen, :withdraw] { act(user, id, action) }
 
+  // Reopening needs a request that's still closed, and the test may report the first patch again.
+  spare = report(user, places.Spot { ..on_elm(16), street: "{name} Road" })
+  for action in [Action.withdraw, :reopen, :withdraw] {
+    act(user, spare, action, follow_up: "It sank")
+  }
+
   Customer {
     people: [user],
     staff: [copy admin, copy clerk, copy digger],  // They may see every user's data.
