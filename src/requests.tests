@@ -3,7 +3,7 @@ import test_tabs { css }
 import server/scenarios { becomes_true, move_clock }
 import ./account { joined, signed_in }
 import ./digs
-import ./helpers { crew, elm_dig, on_elm, report }
+import ./helpers { book_for, coordinator, crew, elm_dig, on_elm, report }
 import ./main { play }
 
 with scenarios, test_tabs
@@ -33,6 +33,15 @@ test "a resident's list gives each repair's date and reason, newest first" {
       "This is marked as a hazard, so it doesn't wait for any dig.",
       "Water main work at this address is planned for Mar 8 – Mar 10, 2027. A repair made sooner would be dug up again, and afterward the soil needs 21 days to settle.",
     ]
+  })
+}
+
+test "a resident's list shows a booking's note, if it has one" {
+  play(() => {
+    (ann, cora) = (joined("ann"), coordinator())
+    book_for(cora, report(ann, on_elm(14)), "04-20", note: "Please move your car")
+    book_for(cora, report(ann, on_elm(16)), "04-20")
+    expect ann.open_tab("/repairs").texts(css("blockquote")) == ["Please move your car"]
   })
 }
 

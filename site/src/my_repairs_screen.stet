@@ -33,6 +33,9 @@ view RepairCard(request: Summary) {
       <div class="row"><h2>{request.spot.title()}</h2><Badges request={request}/></div>
       <p class="headline">{wording.headline(request)}</p>
       <p class="reason">{wording.reason(request)}</p>
+      if request.booking is some(booking) and not booking.note.is_blank() {
+        <blockquote class="written">{booking.note}</blockquote>
+      }
     </div>
     <Icon name={icons.chevron_right} class="wide-only"/>
   </a>
