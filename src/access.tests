@@ -206,6 +206,7 @@ const only_for_admins = """
 
 const only_for_coordinators = """
   /_calls/people/* /_calls/scheduling/* /_calls/desk/* /_calls/waits/*
+  /_calls/capacity/set_limits
   /_calls/reports/add_for_caller /_calls/reports/correct_address
   /_calls/decisions/restore /_calls/decisions/decline /_calls/decisions/clear_hazard
   """
@@ -248,7 +249,7 @@ fn set_up_users(name: Str) -> Customer {
   Customer {
     people: [user],
     staff: [copy admin, copy clerk, copy digger],  // They may see every user's data.
-    staff_only: ["/_calls/digs/*", only_for_coordinators],
+    staff_only: ["/_calls/digs/*", "/_calls/capacity/*", only_for_coordinators],
     refused: [
       (signed_out, "/_calls/account/me"),
       (clerk, only_for_admins),

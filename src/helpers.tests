@@ -3,9 +3,11 @@ import calls { Edit, Seen }
 import time
 import server/scenarios { TestClient }
 import ../share/days { Day }
+import ../share/limits { DailyLimit, Limits }
 import ../share/places { HouseNumber, Spot, Stretch, Surface }
 import ../share/progress { Summary }
 import ../share/wording
+import ./capacity
 import ./digs { Plan }
 import ./people { invited }
 import ./reports
@@ -73,4 +75,9 @@ pub fn book_for(person: TestClient, id: Int, month_and_day: Str, note: Str = "")
 // If the spot already has an open request, this merges the two.
 pub fn correct_to(person: TestClient, id: Int, spot: Spot) {
   _ = person.send(Server.reports.correct_address(id, Edit.of(summary(person, id).spot, spot)))
+}
+
+pub fn limit_sidewalks(person: TestClient, sidewalk: DailyLimit?) {
+  saved = person.send(Server.capacity.daily_limits())
+  _ = person.send(Server.capacity.set_limits(Edit.of(saved, Limits { ..saved, sidewalk })))
 }

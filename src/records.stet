@@ -5,6 +5,7 @@ import server/store
 import ../share/bookings { Booking }
 import ../share/days { Day }
 import ../share/holds { DigDates, MaxWait, SettlingDays, Work }
+import ../share/limits { Limits }
 import ../share/places { Spot, Stretch, Surface }
 import ../share/progress { Closing, Outcome }
 
@@ -25,6 +26,7 @@ pub data Policy {
   driveway_days: SettlingDays = 30,
   lawn_days: SettlingDays = 14,
   time_zone: Text = "UTC",
+  limits: Limits = Limits {},
 }
 
 pub fn Policy.settling_days(self, surface: Surface) -> SettlingDays {
@@ -95,12 +97,20 @@ fn Request.was_merged(self) -> Bool {
 }
 
 // `closed_spot` has each patch's requests in the order that they closed, without their duplicates.
-pub data RequestIndexes { open_spot: store.Index<Text>, closed_spot: store.Index<(Text, Int, Int)> }
+// `booked` has the open requests that are booked, by their surface and day.
+pub data RequestIndexes {
+  open_spot: store.Index<Text>,
+  closed_spot: store.Index<(Text, Int, Int)>,
+  booked: store.Index<(Int, Int)>,
+}
 
 pub RequestIndexes is store.Indexes<Int, Request> {
   fn add_keys(edit self, _id: Int, request: Request) {
     match request.closing {
-      none => @open_spot.add_unique(request.spot.key())
+      none => {
+        @open_spot.add_unique(request.spot.key())
+        if request.booking is some(booking) { @booked.add((Int(request.spot.surface), booking.day)) }
+      }
       some(closing) => if not request.was_merged() {
         @closed_spot.add((request.spot.key(), request.closing_number, closing.day))
       }

@@ -3,6 +3,7 @@ import server/backend
 import server/http
 import ./account
 import ./account_mail
+import ./capacity
 import ./decisions
 import ./desk
 import ./digs
@@ -25,6 +26,7 @@ pub fn config() -> http.Config {
 // A file's add_routes serves its queries and mutations.
 pub fn add(edit router: backend.Router) {
   account.add_routes(edit router)
+  capacity.add_routes(edit router)
   decisions.add_routes(edit router)
   desk.add_routes(edit router)
   digs.add_routes(edit router)

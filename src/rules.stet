@@ -72,6 +72,17 @@ pub fn hazards_wait_for_a_reason(before: State, after: State, now: Moment) -> Bo
   })
 }
 
+// One that's confirmed for the day that it already has keeps its place.
+pub fn bookings_fit_their_days(before: State, after: State) -> Bool {
+  each_new_booking(before, after, (request, booking, replaced) => {
+    limit = after.policy.limits.for_surface(request.spot.surface) else return true
+    request.is_hazardous
+      or booking.day == booking.basis.deadline()
+      or booking.day == replaced?.day
+      or after.booked_count(request.spot.surface, booking.day) <= limit
+  })
+}
+
 // Tests each booking that the change has made or altered, with any that it replaces. One that a
 // merge has carried over isn't new, and `Booking.doubt` says whether it still stands.
 fn each_new_booking(

@@ -3,9 +3,11 @@ import calls { CallError, Seen }
 import time
 import server/backend { Now, User }
 import ../share/bookings { Booking, DayProblem }
-import ../share/days
+import ../share/days { Day }
+import ../share/places { Surface }
 import ../share/progress { Summary }
 import ./actions
+import ./free_days { Obstacle }
 import ./records { Note, Reason }
 import ./state { State }
 
@@ -59,6 +61,10 @@ export mutation book(
     fail refusal(:hazard_unexplained, seen.value)
   }
 
+  if free_days.obstacle(db, seen.value, day) is some(obstacle) {
+    fail crews_refusal(db, obstacle, request.spot.surface, day)
+  }
+
   verb = match request.booking {
     none => "Booked for"
     some(earlier) => if earlier.day == day { "Confirmed again for" } else { "Moved to" }
@@ -82,6 +88,14 @@ fn refusal(problem: DayProblem, request: Summary) -> CallError {
       field: "note",
     )
   }
+}
+
+fn crews_refusal(db: State, obstacle: Obstacle, surface: Surface, day: Day) -> CallError {
+  next = days.long(free_days.first_weekday(db, surface, day))
+  calls.invalid(
+    "{days.short(day)} is {obstacle.name} for {surface.name}s. The next free weekday is {next}.",
+    field: "date",
+  )
 }
 
 export mutation cancel(user: User, now: Now, edit db: State, seen: Seen<Summary>, note: Reason) {

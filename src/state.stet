@@ -6,7 +6,7 @@ import server/saved_state
 import server/store
 import ../share/days { Day }
 import ../share/holds { DigDates, Facts }
-import ../share/places { Spot }
+import ../share/places { Spot, Surface }
 import ../share/progress { Outcome, Summary }
 import ./access
 import ./allowance { Tally }
@@ -101,7 +101,7 @@ pub State is saved_state.Stored {
     proved require kept_digs
 
     may_set_waits = is_coordinator or after.policy == before.policy
-    kept_policy = tx.keeps_rule("only a coordinator sets the waits", may_set_waits)
+    kept_policy = tx.keeps_rule("only a coordinator sets the waits and limits", may_set_waits)
     proved require kept_policy
 
     history_grows = rules.history_only_grows(before, after)
@@ -154,11 +154,20 @@ pub State is saved_state.Stored {
     is_prompt = rules.hazards_wait_for_a_reason(before, after, tx.now)
     kept_hazards = tx.keeps_rule("a hazard waits over a week only for a reason", is_prompt)
     proved require kept_hazards
+
+    has_room = rules.bookings_fit_their_days(before, after)
+    kept_room = tx.keeps_rule("no repair is booked onto a full day", has_room)
+    proved require kept_room
   }
 }
 
 pub fn State.open_request_at(self, spot: Spot) -> Int? {
   @requests.find(it => it.open_spot, spot.key())?.0
+}
+
+// Counts the open requests that are booked for the day, whether or not they're firm or hazards.
+pub fn State.booked_count(self, surface: Surface, day: Day) -> Int {
+  @requests.count_by(it => it.booked, (Int(surface), day))
 }
 
 // Returns the patch's last request to close, if that was lately closed without repair.

@@ -4,6 +4,7 @@ import ../share/bookings { Booking }
 import ../share/places { Stretch }
 import ./helpers { on_elm }
 import ./records { Dig, Event }
+import ../share/limits
 
 fn report_by(name: Str) -> Private<Report> {
   Private(name, Report { name, made_on: 4, description: "", phone: "" })
@@ -85,6 +86,11 @@ test "no resident changes a dig" {
 test "only a coordinator sets the waits" {
   expect is_allowed("cora", :coordinator, db => { db.policy.max_wait = 30 })
   expect not is_allowed("bo", :crew, db => { db.policy.max_wait = 30 })
+}
+
+test "only a coordinator sets the daily limits" {
+  expect is_allowed("cora", :coordinator, db => { db.policy.limits.lawn = 3 })
+  expect not is_allowed("bo", :crew, db => { db.policy.limits.lawn = 3 })
 }
 
 test "a request is never deleted" {
@@ -234,6 +240,26 @@ test "a hazard waits over a week only for a reason" {
   expect may_book_hazard(2, 7, "") and may_book_hazard(2, 8, "Frost")
   expect not may_book_hazard(2, 8, " ")
   expect may_book_hazard(3, 8, "Frost") and not may_book_hazard(3, 8, "From 7 am")
+}
+
+// Books the request for a day that another sidewalk has too.
+fn may_share_day(id: Int, day: Day, limit: limits.DailyLimit) -> Bool {
+  is_allowed("cora", :coordinator, db => {
+    db.policy.limits.sidewalk = limit
+    var other = Request { spot: on_elm(60), reported_on: 4, max_wait: 60, is_hazardous: true }
+    other.booking = Booking { day, basis: db.facts(other), note: "Frost" }
+    db.requests.insert(4, other)
+    db.hazard_marks.insert((4, 0), mark_by("cora"))
+    _ = db.requests.update(id, request => {
+      request.booking = Booking { day, basis: sample_state().facts(request), note: "Frost" }
+    })
+  })
+}
+
+test "no repair is booked onto a full day, unless it's a hazard, its deadline or its own day" {
+  expect may_share_day(3, 8, limit: 2) and not may_share_day(3, 8, limit: 1)
+  expect may_share_day(2, 8, limit: 1)
+  expect may_share_day(3, each(7, 64), limit: 1)
 }
 
 test "closings that were saved without a number go by their days, and a merge doesn't count" {

@@ -16,7 +16,7 @@ pub data Settings {
 }
 
 fn Settings.new(policy: Policy) -> Settings {
-  Policy { max_wait, sidewalk_days, driveway_days, lawn_days, time_zone } = policy
+  Policy { max_wait, sidewalk_days, driveway_days, lawn_days, time_zone, limits: _ } = policy
   Settings { max_wait, sidewalk_days, driveway_days, lawn_days, time_zone }
 }
 
@@ -33,6 +33,6 @@ export mutation change(user: User, edit db: State, settings: Edit<Settings>) -> 
     fail calls.invalid("Enter a time zone such as America/Chicago.", field: "time_zone")
   }
 
-  db.policy = Policy { max_wait, sidewalk_days, driveway_days, lawn_days, time_zone }
+  db.policy = Policy { ..db.policy, max_wait, sidewalk_days, driveway_days, lawn_days, time_zone }
   Settings(db.policy)
 }

@@ -7,6 +7,7 @@ import ../../src/account
 import ./account_screen
 import ./address_screen
 import ./calendar_screen
+import ./capacity_screen
 import ./closed_screen
 import ./desk_screen
 import ./dig_form_screens

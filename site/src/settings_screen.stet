@@ -10,7 +10,10 @@ view SettingsScreen() at "/settings" in Shell {
   var draft = Draft.of(@saved)
 
   <title>"Settings"</title>
-  <header><h1>"Settings"</h1></header>
+  <header>
+    <h1>"Settings"</h1>
+    <a class="button" href="/settings/limits">"Limits and pauses"</a>
+  </header>
   <form
     class="card form-card"
     edits={edit @draft}

@@ -1,0 +1,138 @@
+import calls { Seen }
+import tasks
+import test_tabs { css }
+import server/scenarios { checkpoint, wait }
+import ./account { joined }
+import ./decisions { act }
+import ./helpers {
+  book_for, coordinator, correct_to, crew, date, day, elm_dig, events, limit_sidewalks, on_elm,
+  report, summary,
+}
+import ./main { play }
+import ./news { first_lines }
+import ./people { invited }
+import ./requests
+import ./digs
+import ./scheduling
+import ./waits { change_waits }
+
+with scenarios
+
+// ## Limits
+
+test "a full day is refused, but not for another surface, a hazard or a booking that has it" {
+  play(() => {
+    (ann, cora) = (joined("ann"), coordinator())
+    limit_sidewalks(cora, 2)
+    ids = [10, 12, 14].map(house => report(ann, on_elm(house)))
+    for id in ids[..2] { book_for(cora, id, "03-03") }
+    expect book_for(cora, ids[2], "03-03") fails e
+      and e.message == "Mar 3 is full for sidewalks. The next free weekday is Thu, Mar 4, 2027."
+    book_for(cora, ids[2], "03-06")
+    book_for(cora, report(ann, on_elm(10, :lawn)), "03-03")
+    book_for(cora, report(ann, on_elm(16), is_hazardous: true), "03-03")
+
+    wait(30s)
+    since = checkpoint()
+    limit_sidewalks(cora, 1)
+    expect ann.send(Server.requests.mine()).map(it => it.stage().name) == List.filled(5, "booked")
+    expect first_lines(since, "ann").is_empty()
+    id = ids[each(0, 1)]
+    book_for(cora, id, "03-03", note: "From 7 am")
+    expect events(ann, id).last() == "Confirmed again for Wed, Mar 3, 2027"
+  })
+}
+
+test "hazards and bookings in doubt fill a day, and closed requests don't" {
+  play(() => {
+    (ann, cora) = (joined("ann"), coordinator())
+    limit_sidewalks(cora, 1)
+    (hazard, doubted, other) = (
+      report(ann, on_elm(50), is_hazardous: true),
+      report(ann, on_elm(14)),
+      report(ann, on_elm(52)),
+    )
+    book_for(cora, hazard, "03-04")
+    book_for(cora, doubted, "03-05")
+    _ = crew().send(Server.digs.add(elm_dig("03-08", "03-10")))
+    expect book_for(cora, other, "03-04") fails e and e.message.ends_with("Mon, Mar 8, 2027.")
+    act(cora, doubted, :decline)
+    book_for(cora, other, "03-05")
+  })
+}
+
+test "of two coordinators who book a day's last place at once, exactly one gets it" {
+  play(() => {
+    (ann, cora, (cy, _)) = (joined("ann"), coordinator(), invited("cy", :coordinator))
+    limit_sidewalks(cora, 1)
+    ids = [10, 12].map(house => report(ann, on_elm(house)))
+    [mine, theirs] = ids.map(
+      id => Server.scheduling.book(Seen.of(summary(cora, id)), date("03-03"), "")
+    ) else panic("there are two")
+    racers = [cora.new_call(mine), cy.new_call(theirs)]
+    first = each(0, 1)
+    replies = simulate(only: [], () => tasks.map_index(2, i => racers[(first + i) % 2].send()))
+    expect replies.map(it => it.status()).sorted() == [200, 400]
+    (won, lost) = if replies[first].status() == 200 { (ids[0], ids[1]) } else { (ids[1], ids[0]) }
+    expect summary(ann, won).stage() is :booked and summary(ann, lost).booking is none
+    act(cora, won, :cancel_booking)
+    book_for(cora, lost, "03-03")
+
+    // A correction may then leave the day over its limit.
+    lawn = report(ann, on_elm(14, :lawn))
+    book_for(cora, lawn, "03-03")
+    correct_to(cora, lawn, on_elm(14))
+    expect [lost, lawn].all(id => summary(ann, id).stage() is :booked)
+  })
+}
+
+test "a merge may leave a day over its limit" {
+  play(() => {
+    (ann, cora) = (joined("ann"), coordinator())
+    limit_sidewalks(cora, 1)
+    (first, lawn, kept) =
+      (report(ann, on_elm(10)), report(ann, on_elm(14, :lawn)), report(ann, on_elm(14)))
+    for id in [first, lawn] { book_for(cora, id, "03-03") }
+    correct_to(cora, lawn, on_elm(14))
+    expect [first, kept].all(id => summary(ann, id).stage() is :booked)
+  })
+}
+
+test "a coordinator sets a limit from 1 to 99, or none" with test_tabs {
+  play(() => {
+    cora = coordinator()
+    tab = cora.open_tab("/settings")
+    tab.click("Limits and pauses")
+    tab.type("Lawns a day", each("0", "100"))
+    tab.click("Save limits")
+    expect tab.texts(css(".field-error"))
+      == ["Enter from 1 to 99, or leave this blank for no limit."]
+    expect cora.send(Server.capacity.daily_limits()) == Limits {}
+    tab.type("Lawns a day", "99")
+    tab.type("Driveways a day", "1")
+    tab.click("Save limits")
+    expect cora.send(Server.capacity.daily_limits()) == Limits { driveway: 1, lawn: 99 }
+    tab.type("Lawns a day", "")
+    tab.click("Save limits")
+    expect cora.send(Server.capacity.daily_limits()) == Limits { driveway: 1 }
+  })
+}
+
+test "a change of the waits keeps the limits" {
+  play(() => {
+    cora = coordinator()
+    limit_sidewalks(cora, 2)
+    change_waits(cora, it => { it.max_wait = 30 })
+    expect cora.send(Server.capacity.daily_limits()) == Limits { sidewalk: 2 }
+  })
+}
+
+test "neither a crew nor a resident sets a limit" with test_tabs {
+  play(() => {
+    for person in [crew(), joined("ann")] {
+      change = Edit.of(Limits {}, Limits { lawn: 3 })
+      expect person.send(Server.capacity.set_limits(change)) fails e and e.kind is :forbidden
+      expect not person.open_tab("/settings/limits").is_visible("Save limits")
+    }
+  })
+}

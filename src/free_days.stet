@@ -1,0 +1,31 @@
+// Which days the crews have room on. A free day is one that isn't full.
+import ../share/days { Day }
+import ../share/places { Surface }
+import ../share/progress { Summary }
+import ./state { State }
+
+// How many more repairs fit under the day's limit, or none if there's no limit.
+pub fn room(db: State, surface: Surface, day: Day) -> Int? {
+  (try db.policy.limits.for_surface(surface)) - db.booked_count(surface, day)
+}
+
+pub fn is_full(db: State, surface: Surface, day: Day) -> Bool {
+  room(db, surface, day) is some(left) and left <= 0
+}
+
+pub fn is_free(db: State, surface: Surface, day: Day) -> Bool { not is_full(db, surface, day) }
+
+// The first free weekday, from the day `start` on.
+pub fn first_weekday(db: State, surface: Surface, start: Day) -> Day {
+  var day = days.next_weekday(start)
+  while not is_free(db, surface, day) { day = days.next_weekday(day + 1) }
+  day
+}
+
+pub type Obstacle = full
+
+// Returns why the crews can't take this request on that day, or none if they can.
+pub fn obstacle(db: State, request: Summary, day: Day) -> Obstacle? {
+  if request.facts.is_hazardous or day == request.facts.deadline() { return none }
+  if request.booking?.day != day and is_full(db, request.spot.surface, day) { :full } else { none }
+}
