@@ -1,12 +1,12 @@
 import calls { Seen }
 import tasks
 import test_tabs { css }
-import server/scenarios { checkpoint, wait }
+import server/scenarios { checkpoint, move_clock, wait }
 import ./account { joined }
 import ./decisions { act }
 import ./helpers {
   book_for, coordinator, correct_to, crew, date, day, elm_dig, events, limit_sidewalks, on_elm,
-  report, summary,
+  pause, report, summary,
 }
 import ./main { play }
 import ./news { first_lines }
@@ -133,6 +133,90 @@ test "neither a crew nor a resident sets a limit" with test_tabs {
       change = Edit.of(Limits {}, Limits { lawn: 3 })
       expect person.send(Server.capacity.set_limits(change)) fails e and e.kind is :forbidden
       expect not person.open_tab("/settings/limits").is_visible("Save limits")
+    }
+  })
+}
+
+// ## Pauses
+
+test "a paused day is refused, but not for another surface, a hazard or a deadline" {
+  play(() => {
+    (ann, cora) = (joined("ann"), coordinator())
+    id = report(ann, on_elm(14))
+    frost = pause(cora, "03-08", "03-12", surfaces: [:sidewalk, :driveway])
+    _ = pause(cora, "05-24", "05-28")
+    expect book_for(cora, id, "03-12") fails e
+      and e.message == "Mar 12 is paused for sidewalks. The next free weekday is Mon, Mar 15, 2027."
+    expect book_for(cora, id, each("03-08", "05-27")) fails e and e.message.contains("is paused")
+    for allowed in ["03-07", "03-13", "05-28"] { book_for(cora, id, allowed) }
+    book_for(cora, report(ann, on_elm(14, :lawn)), "03-09")
+    book_for(cora, report(ann, on_elm(16), is_hazardous: true), "03-08")
+    cora.send(Server.capacity.remove_pause(frost))
+    book_for(cora, id, "03-12")
+    expect cora.send(Server.capacity.remove_pause(frost)) fails e and e.kind is :not_found
+  })
+}
+
+test "the next free weekday is past overlapping pauses, a weekend and a full day" {
+  play(() => {
+    (ann, cora) = (joined("ann"), coordinator())
+    limit_sidewalks(cora, 1)
+    _ = (pause(cora, "03-04", "03-12"), pause(cora, "03-02", "03-05"))
+    book_for(cora, report(ann, on_elm(10)), "03-15")
+    expect book_for(cora, report(ann, on_elm(12)), "03-02") fails e
+      and e.message.ends_with("The next free weekday is Tue, Mar 16, 2027.")
+  })
+}
+
+test "a pause's last day is from today to two years ahead, and not before its first" {
+  play(() => {
+    cora = coordinator()
+    (first, last, refusal) = each(
+      ("2027-02-01", "2027-02-28", some("That day has passed.")),
+      ("2027-02-01", "2027-03-01", none),
+      ("2029-03-01", "2029-03-01", none),
+      ("2027-03-01", "2029-03-02", some("Check the year. That's over two years away.")),
+      ("2027-03-09", "2027-03-08", some("A pause can't end before it starts.")),
+    )
+
+    (some(starts_on), some(ends_on)) =
+      (time.Date.parse(first), time.Date.parse(last)) else panic("not dates")
+    call = Server.capacity.add_pause(starts_on, ends_on, [:lawn], "Drought")
+    match refusal {
+      some(message) => expect cora.send(call) fails e and e.message == message
+      none => expect cora.send(call) == 1
+    }
+  })
+}
+
+test "a coordinator adds and removes a pause, and one that has ended leaves the list"
+    with test_tabs {
+  play(() => {
+    cora = coordinator()
+    _ = pause(cora, "03-01", "03-01")
+    move_clock(24h)
+    tab = cora.open_tab("/settings/limits")
+    expect tab.is_visible("No pause is under way or planned.")
+    tab.type("First day", "2027-03-08")
+    tab.type("Last day", "2027-03-12")
+    tab.type("Reason", "Too cold for concrete")
+    tab.click("Add pause")
+    expect tab.texts(css(".field-error")) == ["Choose at least one surface."]
+    for label in ["Driveways", "Sidewalks", "Add pause"] { tab.click(label) }
+    title = "Sidewalks, Driveways: Mar 8 – Mar 12, 2027"
+    expect tab.texts(css(".entry strong, .entry p")) == [title, "Too cold for concrete"]
+    tab.click("Remove {title}")
+    tab.click("Remove it")
+    expect tab.count(css(".entry")) == 0
+  })
+}
+
+test "neither a crew nor a resident adds or removes a pause" {
+  play(() => {
+    id = pause(coordinator(), "03-01", "03-19")
+    for person in [crew(), joined("ann")] {
+      expect pause(person, "04-01", "04-02") fails e and e.kind is :forbidden
+      expect person.send(Server.capacity.remove_pause(id)) fails e and e.kind is :forbidden
     }
   })
 }

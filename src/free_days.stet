@@ -1,4 +1,4 @@
-// Which days the crews have room on. A free day is one that isn't full.
+// Which days the crews have room on. A free day is neither full nor paused.
 import ../share/days { Day }
 import ../share/places { Surface }
 import ../share/progress { Summary }
@@ -13,7 +13,13 @@ pub fn is_full(db: State, surface: Surface, day: Day) -> Bool {
   room(db, surface, day) is some(left) and left <= 0
 }
 
-pub fn is_free(db: State, surface: Surface, day: Day) -> Bool { not is_full(db, surface, day) }
+pub fn is_paused(db: State, surface: Surface, day: Day) -> Bool {
+  not db.pauses_on(surface, day).is_empty()
+}
+
+pub fn is_free(db: State, surface: Surface, day: Day) -> Bool {
+  not is_full(db, surface, day) and not is_paused(db, surface, day)
+}
 
 // The first free weekday, from the day `start` on.
 pub fn first_weekday(db: State, surface: Surface, start: Day) -> Day {
@@ -22,10 +28,11 @@ pub fn first_weekday(db: State, surface: Surface, start: Day) -> Day {
   day
 }
 
-pub type Obstacle = full
+pub type Obstacle = full | paused
 
 // Returns why the crews can't take this request on that day, or none if they can.
 pub fn obstacle(db: State, request: Summary, day: Day) -> Obstacle? {
   if request.facts.is_hazardous or day == request.facts.deadline() { return none }
+  if is_paused(db, request.spot.surface, day) { return :paused }
   if request.booking?.day != day and is_full(db, request.spot.surface, day) { :full } else { none }
 }

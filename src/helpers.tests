@@ -10,6 +10,7 @@ import ../share/wording
 import ./capacity
 import ./digs { Plan }
 import ./people { invited }
+import ./records { Reason }
 import ./reports
 import ./requests
 import ./scheduling
@@ -80,4 +81,15 @@ pub fn correct_to(person: TestClient, id: Int, spot: Spot) {
 pub fn limit_sidewalks(person: TestClient, sidewalk: DailyLimit?) {
   saved = person.send(Server.capacity.daily_limits())
   _ = person.send(Server.capacity.set_limits(Edit.of(saved, Limits { ..saved, sidewalk })))
+}
+
+// Returns the pause's number.
+pub fn pause(
+  person: TestClient,
+  first: Str,
+  last: Str,
+  reason: Reason = "Frost",
+  surfaces: List<Surface> = [:sidewalk],
+) -> Int {
+  person.send(Server.capacity.add_pause(date(first), date(last), surfaces, reason))
 }

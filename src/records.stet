@@ -6,6 +6,7 @@ import ../share/bookings { Booking }
 import ../share/days { Day }
 import ../share/holds { DigDates, MaxWait, SettlingDays, Work }
 import ../share/limits { Limits }
+import ../share/pauses { Pause }
 import ../share/places { Spot, Stretch, Surface }
 import ../share/progress { Closing, Outcome }
 
@@ -166,4 +167,17 @@ pub DigIndexes is store.Indexes<Int, Dig> {
     @street.add(places.street_key(dig.stretch.street))
     @end.add(dig.end)
   }
+}
+
+pub data SavedPause { first: Day, last: Day, surfaces: List<Surface>, reason: Reason }
+  where first <= last
+
+pub fn SavedPause.shown(self, id: Int) -> Pause {
+  Pause { id, first: @first, last: @last, surfaces: @surfaces, reason: @reason }
+}
+
+pub data PauseIndexes { last: store.Index<Int> }
+
+pub PauseIndexes is store.Indexes<Int, SavedPause> {
+  fn add_keys(edit self, _id: Int, pause: SavedPause) { @last.add(pause.last) }
 }

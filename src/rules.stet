@@ -19,6 +19,10 @@ pub fn leaves_digs_alone(before: State, after: State) -> Bool {
     and after.dig_notes.all_changes(before.dig_notes, (_, _, _) => false)
 }
 
+pub fn leaves_pauses_alone(before: State, after: State) -> Bool {
+  after.pauses.all_changes(before.pauses, (_, _, _) => false)
+}
+
 pub fn decides_nothing(before: State, after: State) -> Bool {
   each_edit(before, after, (was, now) => {
     is_closed = now.closing != was.closing and now.closing is not none
@@ -80,6 +84,14 @@ pub fn bookings_fit_their_days(before: State, after: State) -> Bool {
       or booking.day == booking.basis.deadline()
       or booking.day == replaced?.day
       or after.booked_count(request.spot.surface, booking.day) <= limit
+  })
+}
+
+pub fn bookings_avoid_pauses(before: State, after: State) -> Bool {
+  each_new_booking(before, after, (request, booking, _) => {
+    request.is_hazardous
+      or booking.day == booking.basis.deadline()
+      or after.pauses_on(request.spot.surface, booking.day).is_empty()
   })
 }
 

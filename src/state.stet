@@ -6,13 +6,15 @@ import server/saved_state
 import server/store
 import ../share/days { Day }
 import ../share/holds { DigDates, Facts }
+import ../share/pauses { Pause }
 import ../share/places { Spot, Surface }
 import ../share/progress { Outcome, Summary }
 import ./access
 import ./allowance { Tally }
 import ./news
 import ./records {
-  Dig, DigIndexes, HazardMark, Name, Note, Policy, Report, ReportIndexes, Request, RequestIndexes,
+  Dig, DigIndexes, HazardMark, Name, Note, PauseIndexes, Policy, Report, ReportIndexes, Request,
+  RequestIndexes, SavedPause,
 }
 import ./roles { Role }
 import ./rules
@@ -32,10 +34,12 @@ pub type State {
   pub digs: store.Table<Int, Dig, store.InMemory, DigIndexes> = store.Table(),
   pub dig_notes: store.Table<Int, Private<Note>> = store.Table(),  // by the dig's id
   pub tallies: store.Table<Text, Tally> = store.Table(),           // by user id
+  pub pauses: store.Table<Int, SavedPause, store.InMemory, PauseIndexes> = store.Table(),
 
   // Requests and digs are numbered, so that people can quote one over the phone.
   pub last_request_id: Int = 1000,
   pub last_dig_id: Int = 0,
+  pub last_pause_id: Int = 0,
   last_closing_number: Int = 0,
 }
 
@@ -76,8 +80,10 @@ pub State is saved_state.Stored {
       digs: _,
       dig_notes: _,
       tallies: _,
+      pauses: _,
       last_request_id: _,
       last_dig_id: _,
+      last_pause_id: _,
       last_closing_number: _,
     } = after
 
@@ -103,6 +109,10 @@ pub State is saved_state.Stored {
     may_set_waits = is_coordinator or after.policy == before.policy
     kept_policy = tx.keeps_rule("only a coordinator sets the waits and limits", may_set_waits)
     proved require kept_policy
+
+    may_pause = is_coordinator or rules.leaves_pauses_alone(before, after)
+    kept_pauses = tx.keeps_rule("only a coordinator adds or removes a pause", may_pause)
+    proved require kept_pauses
 
     history_grows = rules.history_only_grows(before, after)
     kept_history = tx.keeps_rule("a request's history is never erased", history_grows)
@@ -158,6 +168,10 @@ pub State is saved_state.Stored {
     has_room = rules.bookings_fit_their_days(before, after)
     kept_room = tx.keeps_rule("no repair is booked onto a full day", has_room)
     proved require kept_room
+
+    is_unpaused = rules.bookings_avoid_pauses(before, after)
+    kept_paused_days = tx.keeps_rule("no repair is booked onto a paused day", is_unpaused)
+    proved require kept_paused_days
   }
 }
 
@@ -168,6 +182,15 @@ pub fn State.open_request_at(self, spot: Spot) -> Int? {
 // Counts the open requests that are booked for the day, whether or not they're firm or hazards.
 pub fn State.booked_count(self, surface: Surface, day: Day) -> Int {
   @requests.count_by(it => it.booked, (Int(surface), day))
+}
+
+// The pauses whose last day is `day` or later, with the first to end first.
+pub fn State.pauses_from(self, day: Int) -> List<Pause> {
+  @pauses.all_by(it => it.last).from(day).to_list().map(((id, saved)) => saved.shown(id))
+}
+
+pub fn State.pauses_on(self, surface: Surface, day: Day) -> List<Pause> {
+  @pauses_from(day).filter(it => it.stops(surface, day))
 }
 
 // Returns the patch's last request to close, if that was lately closed without repair.

@@ -93,6 +93,15 @@ test "only a coordinator sets the daily limits" {
   expect not is_allowed("bo", :crew, db => { db.policy.limits.lawn = 3 })
 }
 
+fn pause_on(day: Day, surface: Surface = :sidewalk) -> SavedPause {
+  SavedPause { first: day, last: day, surfaces: [surface], reason: "Frost" }
+}
+
+test "only a coordinator adds or removes a pause" {
+  expect is_allowed("cora", :coordinator, db => db.pauses.put(1, pause_on(9)))
+  expect not is_allowed("bo", :crew, db => db.pauses.put(1, pause_on(9)))
+}
+
 test "a request is never deleted" {
   expect not is_allowed("cora", :admin, db => db.requests.remove(1))
 }
@@ -260,6 +269,21 @@ test "no repair is booked onto a full day, unless it's a hazard, its deadline or
   expect may_share_day(3, 8, limit: 2) and not may_share_day(3, 8, limit: 1)
   expect may_share_day(2, 8, limit: 1)
   expect may_share_day(3, each(7, 64), limit: 1)
+}
+
+fn may_book_during(pause: SavedPause, id: Int, day: Day) -> Bool {
+  is_allowed("cora", :coordinator, db => {
+    db.pauses.put(1, pause)
+    _ = db.requests.update(id, request => {
+      request.booking = Booking { day, basis: sample_state().facts(request), note: "Frost" }
+    })
+  })
+}
+
+test "no repair is booked onto a paused day, unless it's a hazard or its deadline" {
+  for day in [Day(7), 8] { expect not may_book_during(pause_on(day), 3, day) }
+  expect may_book_during(each(pause_on(7), pause_on(9), pause_on(8, :lawn)), 3, 8)
+  expect may_book_during(pause_on(8), 2, 8) and may_book_during(pause_on(64), 3, 64)
 }
 
 test "closings that were saved without a number go by their days, and a merge doesn't count" {
