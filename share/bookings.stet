@@ -1,9 +1,11 @@
 // Which days a repair may be booked for, and when a booking has to be confirmed again.
 import ./days { Day }
 import ./holds { DigDates, Facts }
+import ./pauses { Pause }
 
 // `basis` is what the coordinator was shown when they confirmed it, and `note` is for the resident.
-pub data Booking { day: Day, basis: Facts, note: Text }
+// `known_pauses` has the id of each pause that was on its day by then, for any surface.
+pub data Booking { day: Day, basis: Facts, note: Text, known_pauses: List<Int> = [] }
 
 // The form carries a note over, and one from a day within the deadline is no reason to miss it.
 pub fn Booking.was_on_time_with(self, note: Str) -> Bool {
@@ -54,11 +56,18 @@ pub fn day_problem(facts: Facts, today: Day, day: Day, note: Str) -> DayProblem?
   }
 }
 
-pub type Doubt = new_dig(DigDates) | now_hazardous | held_longer | due_sooner
+// Whether a pause of its surface puts it in doubt.
+pub fn Booking.yields_to(self, pause: Pause, facts: Facts) -> Bool {
+  overrode_it = @day == @basis.deadline() and @known_pauses.has(pause.id)
+  pause.has_day(@day) and not facts.is_hazardous and not overrode_it
+}
 
-// Returns why the booking isn't firm, given the facts as they are now. It's worked out whenever
-// it's shown, so no change to a dig has to remember to flag a booking.
-pub fn Booking.doubt(self, facts: Facts) -> Doubt? {
+pub type Doubt = new_dig(DigDates) | now_hazardous | held_longer | due_sooner | paused
+
+// Returns why the booking isn't firm, given the facts and its surface's pauses as they are now.
+// It's worked out whenever it's shown, so no change to a dig or a pause has to remember to flag a
+// booking.
+pub fn Booking.doubt(self, facts: Facts, pauses: [Pause]) -> Doubt? {
   claim if result is none {
     every dig in facts.digs {
       any seen in @basis.digs {
@@ -83,12 +92,13 @@ pub fn Booking.doubt(self, facts: Facts) -> Doubt? {
   if facts.is_hazardous and not @basis.is_hazardous { return :now_hazardous }
   if facts.digs.first_where(dig => not @allowed_for(dig)) is some(dig) { return :new_dig(dig) }
   if facts.earliest(@day) > @day { return :held_longer }
-  if facts.deadline() < min(@day, @basis.deadline()) { :due_sooner } else { none }
+  if facts.deadline() < min(@day, @basis.deadline()) { return :due_sooner }
+  if pauses.any(pause => @yields_to(pause, facts)) { :paused } else { none }
 }
 
 // A booking whose day was accepted is firm, and stays so while its digs are only shortened or
-// canceled.
-pub proof fn stays_firm(booking: Booking, booked_on: Day, digs: List<DigDates>) {
+// canceled, and no pause is against it.
+pub proof fn stays_firm(booking: Booking, booked_on: Day, digs: List<DigDates>, pauses: [Pause]) {
   require day_problem(booking.basis, booked_on, booking.day, booking.note) is none
   require every dig in digs {
     any seen in booking.basis.digs {
@@ -96,7 +106,9 @@ pub proof fn stays_firm(booking: Booking, booked_on: Day, digs: List<DigDates>) 
     }
   }
 
-  claim booking.doubt(Facts { ..booking.basis, digs }) is none
+  require every pause in pauses { not booking.yields_to(pause, booking.basis) }
+
+  claim booking.doubt(Facts { ..booking.basis, digs }, pauses) is none
 }
 
 // A dig that has only become shorter is no news.
@@ -105,12 +117,12 @@ pub fn Booking.allowed_for(self, dig: DigDates) -> Bool {
 }
 
 // Whether it shows as "Booked".
-pub fn Booking.is_firm(self, facts: Facts, today: Day) -> Bool {
-  @day >= today and @doubt(facts) is none
+pub fn Booking.is_firm(self, facts: Facts, pauses: [Pause], today: Day) -> Bool {
+  @day >= today and @doubt(facts, pauses) is none
 }
 
-// Whether a merge keeps this booking in place of the one that's already there. `facts` are those of
-// the merged request.
-pub fn Booking.displaces(self, there: Booking, facts: Facts, today: Day) -> Bool {
-  (not @is_firm(facts, today), @day) < (not there.is_firm(facts, today), there.day)
+// Whether a merge keeps this booking in place of the one that's already there. `facts` and `pauses`
+// are those of the merged request.
+pub fn Booking.displaces(self, there: Booking, facts: Facts, pauses: [Pause], today: Day) -> Bool {
+  (not @is_firm(facts, pauses, today), @day) < (not there.is_firm(facts, pauses, today), there.day)
 }

@@ -3,7 +3,9 @@ import ./holds { facts_with }
 // The dig holds the request until day 19, and its deadline is day 34.
 fn held() -> Facts { facts_with([(6, 8)]) }
 
-fn doubt_given(facts: Facts) -> Doubt? { Booking { day: 25, basis: held(), note: "" }.doubt(facts) }
+fn doubt_given(facts: Facts) -> Doubt? {
+  Booking { day: 25, basis: held(), note: "" }.doubt(facts, [])
+}
 
 test "a day has to be after the hold, and needs a reason if it's after the deadline" {
   expect day_problem(held(), 5, 4, "") is some(:passed)
@@ -38,4 +40,22 @@ test "so does a new hazard, longer settling or an earlier deadline" {
   expect doubt_given(Facts { ..held(), settling_days: 17 }) is some(:held_longer)
   expect doubt_given(Facts { ..held(), max_wait: 21 }) is none
   expect doubt_given(Facts { ..held(), max_wait: 20 }) is some(:due_sooner)
+}
+
+test "so does a pause, unless it's a hazard or was confirmed for its deadline knowing of that one" {
+  frost = Pause { id: 1, first: 25, last: 34, surfaces: [:lawn], reason: "Frost" }
+  hazard = Facts { ..held(), is_hazardous: true }
+  (day, basis, now, known_pauses, is_paused) = each<(Day, Facts, Facts, List<Int>, Bool)>(
+    (24, held(), held(), [], false),
+    (25, held(), held(), [], true),
+    (34, held(), held(), [], true),
+    (34, held(), held(), [2], true),
+    (34, held(), held(), [1], false),
+    (34, held(), Facts { ..held(), max_wait: 60 }, [1], false),
+    (25, hazard, hazard, [], false),
+    (25, hazard, held(), [1], true),
+  )
+
+  doubt = Booking { day, basis, note: "", known_pauses }.doubt(now, [frost])
+  expect if is_paused { doubt is some(:paused) } else { doubt is none }
 }

@@ -2,6 +2,7 @@
 import ./bookings { Booking, Doubt }
 import ./days { Day }
 import ./holds { Facts, Hold }
+import ./pauses { Pause }
 import ./places { Spot }
 
 pub type Outcome = restored | declined | withdrawn | merged
@@ -14,17 +15,19 @@ pub fn Closing.is_recent(self, today: Day) -> Bool { today <= @day + days_to_reo
 
 // A request as it's shown, with nothing about who reported it. Each decision sends this back, and
 // is refused if any of it has changed. `revision` catches a change that has since been undone.
+// `pauses` has only those that put its booking in doubt, so no other pause stops a decision.
 pub data Summary {
   key id: Int,
   revision: Int,
   spot: Spot,
   facts: Facts,
   booking: Booking?,
+  pauses: List<Pause>,
   closing: Closing?,
   today: Day,
 }
 
-pub fn Summary.doubt(self) -> Doubt? { (try @booking).doubt(@facts) }
+pub fn Summary.doubt(self) -> Doubt? { (try @booking).doubt(@facts, @pauses) }
 pub fn Summary.earliest(self) -> Day { @facts.earliest(@today) }
 
 // What the coordinator has written to the resident.
@@ -63,7 +66,7 @@ pub fn Summary.stage(self) -> Stage {
     == (@closing is none
       and @booking is some(booking)
       and booking.day >= @today
-      and booking.doubt(@facts) is none)
+      and booking.doubt(@facts, @pauses) is none)
 
   if @closing is some(closing) { return closing.outcome.stage() }
   if @booking is some(booking) {

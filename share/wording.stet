@@ -2,6 +2,8 @@
 import ./bookings { Doubt }
 import ./days { Day }
 import ./holds { DigDates, Hold }
+import ./pauses { Pause }
+import ./places { Surface }
 import ./progress { Closing, Summary }
 
 // The answer to "when?".
@@ -19,7 +21,7 @@ pub fn headline(request: Summary) -> Text {
   claim if request.closing is none and request.booking is some(booking) {
     if booking.day < request.today {
       result == "It was booked for {days.long(booking.day)}"
-    } else if booking.doubt(request.facts) is none {
+    } else if booking.doubt(request.facts, request.pauses) is none {
       result == days.long(booking.day) and booking.day >= request.facts.earliest(request.today)
     } else {
       result == "{days.long(booking.day)} is being checked again"
@@ -67,7 +69,11 @@ pub fn reason(request: Summary) -> Text {
     return "We're checking whether the work was done. If it wasn't, you'll get a new date."
   }
 
-  if request.doubt() is some(doubt) { return doubt_reason(doubt, request.today) }
+  if request.doubt() is some(doubt) {
+    notices = request.pauses.map(pause => pause_notice(pause, request.spot.surface))
+    return ([doubt_reason(doubt, request.today)] + notices).join(" ")
+  }
+
   if request.facts.is_hazardous { return hazards_dont_wait }
   if request.current_hold() is some(hold) { return hold_reason(request, hold) }
   if request.facts.hold()?.is_cut_short == true { wait_is_over } else { nothing_holds }
@@ -102,7 +108,12 @@ fn doubt_reason(doubt: Doubt, today: Day) -> Text {
     :held_longer =>
       "The repair now has to wait longer for a dig and its settling, so it needs a new date."
     :due_sooner => "Its deadline is now earlier, so we're looking for an earlier date."
+    :paused => "That day falls in a pause, so the date has to be confirmed again."
   }
+}
+
+pub fn pause_notice(pause: Pause, surface: Surface) -> Text {
+  "{surface.label} repairs are paused for {days.span(pause.first, pause.last)} ({pause.reason})."
 }
 
 fn hold_reason(request: Summary, hold: Hold) -> Text {

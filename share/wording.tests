@@ -5,7 +5,7 @@ import ./places { Spot }
 // Day 0 is January 1. The request was reported on January 5, and its deadline is February 4.
 fn request_with(facts: Facts, today: Day) -> Summary {
   spot = Spot { house: 14, street: "Elm Street", surface: :lawn }
-  Summary { id: 1, revision: 1, spot, facts, booking: none, closing: none, today }
+  Summary { id: 1, revision: 1, spot, facts, booking: none, pauses: [], closing: none, today }
 }
 
 fn told(request: Summary) -> List<Text> { [headline(request), reason(request)] }

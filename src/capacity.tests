@@ -220,3 +220,119 @@ test "neither a crew nor a resident adds or removes a pause" {
     }
   })
 }
+
+// ## Bookings that a pause puts in doubt
+
+// Returns the date and the reason from each mail that the step brings.
+fn mailed(name: Str, step: fn()) -> List<List<Text>> {
+  wait(30s)
+  since = checkpoint()
+  step()
+  wait(30s)
+  since.outgoing_calls("MAIL {name}@example.com")
+    .map(it => [Text(it.body.lines()[0]), Text(it.body.lines()[2])])
+}
+
+test "a pause puts a booking in doubt and mails its reason, until it's removed" with test_tabs {
+  play(() => {
+    (ann, bo, cora) = (joined("ann"), joined("bo"), coordinator())
+    (hers, lawn, hazard) = (
+      report(ann, on_elm(10)),
+      report(bo, on_elm(12, :lawn)),
+      report(bo, on_elm(14), is_hazardous: true),
+    )
+    for id in [hers, lawn] { book_for(cora, id, "03-09") }
+    book_for(cora, hazard, "03-08")
+    wait(30s)
+    (since, reason) = (checkpoint(), "Too cold for concrete")
+    expect mailed("ann", () => _ = pause(cora, "03-08", "03-12", reason, [:sidewalk, :driveway]))
+      == [
+        [
+          "Sidewalk at 10 Elm Street: Tue, Mar 9, 2027 is being checked again.",
+          "That day falls in a pause, so the date has to be confirmed again. Sidewalk repairs are paused for Mar 8 – Mar 12, 2027 (Too cold for concrete).",
+        ],
+      ]
+    tab = cora.open_tab("/desk")
+    expect tab.is_visible("Needs you (1)") and tab.texts(css(".row-link")) == ["10 Elm Street"]
+    expect [lawn, hazard].all(id => summary(bo, id).stage() is :booked)
+    expect book_for(cora, hers, each("03-09", "03-12")) fails e
+      and e.message.ends_with("The next free weekday is Mon, Mar 15, 2027.")
+    expect mailed("ann", () => cora.send(Server.capacity.remove_pause(1)))
+      == [["Sidewalk at 10 Elm Street: Tue, Mar 9, 2027.", "No dig is holding this up."]]
+    expect first_lines(since, "bo").is_empty()
+  })
+}
+
+test "a booking that stops being a hazard's, or changes its surface, comes under a pause" {
+  play(() => {
+    (ann, cora, is_hazardous) = (joined("ann"), coordinator(), each(true, false))
+    id = report(ann, on_elm(14, if is_hazardous { :sidewalk } else { :lawn }), is_hazardous)
+    _ = pause(cora, "03-08", "03-12")
+    book_for(cora, id, "03-08")
+    mails = mailed("ann", () => {
+      if is_hazardous { act(cora, id, :clear_hazard) } else { correct_to(cora, id, on_elm(14)) }
+    })
+
+    expect summary(ann, id).stage() is :to_confirm
+    expect mails.map(it => it[1].ends_with("(Frost).")) == [true]
+  })
+}
+
+test "each new pause's reason is mailed, even if the booking was in doubt already" {
+  play(() => {
+    (id, cora) = (report(joined("ann"), on_elm(14)), coordinator())
+    book_for(cora, id, "04-20")
+    _ = crew().send(Server.digs.add(elm_dig("03-08", "03-10")))
+    for reason in ["Frost", "A holiday"] {
+      mails = mailed("ann", () => _ = pause(cora, "04-20", "04-20", reason))
+      expect mails.map(it => it[1].starts_with("Water main") and it[1].contains(reason)) == [true]
+    }
+
+    expect mailed("ann", () => cora.send(Server.capacity.remove_pause(1))).is_empty()
+  })
+}
+
+test "a pause over a day that has passed mails nobody" {
+  play(() => {
+    (id, cora) = (report(joined("ann"), on_elm(14)), coordinator())
+    book_for(cora, id, "03-01")
+    wait(30s)
+    move_clock(24h)
+    expect mailed("ann", () => _ = pause(cora, "03-01", "03-05")).is_empty()
+  })
+}
+
+test "a deadline is booked though it's full, and is firm if it's confirmed after each pause" {
+  play(() => {
+    (ann, cora) = (joined("ann"), coordinator())
+    limit_sidewalks(cora, 1)
+    ids = [10, 12].map(house => report(ann, on_elm(house)))
+    _ = crew().send(Server.digs.add(elm_dig("03-10", "05-20")))
+    for id in ids { book_for(cora, id, "05-28") }
+    for _ in 0..2 {
+      _ = pause(cora, "05-24", "05-28")
+      expect ids.all(id => summary(ann, id).stage() is :to_confirm)
+      for id in ids { book_for(cora, id, "05-28") }
+      expect ids.all(id => summary(ann, id).stage() is :booked)
+    }
+
+    expect ids.all(id => summary(ann, id).facts.deadline() == day("05-28"))
+    expect book_for(cora, ids[0], "05-31") fails e and e.message.contains("tell the resident why")
+    book_for(cora, ids[0], "05-31", note: "Frost")
+    expect book_for(cora, ids[1], "05-31", note: "Frost") fails e
+      and e.message.starts_with("May 31 is full")
+  })
+}
+
+test "a merge prefers a firm booking to a sooner one that a pause puts in doubt" {
+  play(() => {
+    (ann, cora) = (joined("ann"), coordinator())
+    (mistyped, kept) = (report(ann, on_elm(41)), report(ann, on_elm(14)))
+    (brought, there) = each(("03-09", "03-16"), ("03-16", "03-09"))
+    book_for(cora, mistyped, brought)
+    book_for(cora, kept, there)
+    _ = pause(cora, "03-08", "03-12")
+    correct_to(cora, mistyped, on_elm(14))
+    expect helpers.headline(ann, kept) == "Tue, Mar 16, 2027"
+  })
+}

@@ -1,4 +1,4 @@
-// Mails a resident when someone else changes the answer to "when?".
+// Mails a resident when someone else changes the answer to "when?", or pauses their booked day.
 import error
 import json { Json }
 import smtp
@@ -23,7 +23,7 @@ Outbox is jobs.Queue {
   Value = News
 }
 
-// This is part of every change, since a booking, a dig or a setting can each move a date.
+// This is part of every change, since a booking, a dig, a pause or a setting can each move a date.
 pub fn add_to_outbox(before: State, after: State, edit tx: Tx) {
   all_news = if access.works_here(tx.role) {
     news_between(before, after, after.policy.today(tx.now)).into_list()
@@ -39,7 +39,7 @@ fn news_from_resident(before: State, after: State, user_id: Str, now: Moment) ->
   var news = List<News>()
   _ = after.requests.all_changes(before.requests, (id, _, _) => {
     today = after.policy.today(now)
-    if headline(before, id, today) != headline(after, id, today) {
+    if has_news(before, after, id, today) {
       news += news_for_reporters(before, after, id).filter(it => it.user_id != user_id)
     }
 
@@ -54,7 +54,7 @@ fn news_between(before: State, after: State, today: Day) -> Set<News> {
   claim every id: Int, user_id: Text {
     if before.reports.has((id, user_id))
         and (is_open(before, id) or is_open(after, id))
-        and headline(before, id, today) != headline(after, id, today) {
+        and has_news(before, after, id, today) {
       result.has(News { request_id: successor(after, id), user_id })
     }
   }
@@ -64,14 +64,13 @@ fn news_between(before: State, after: State, today: Day) -> Set<News> {
   for done, id in ids {
     invariant every earlier in ids[..done] {
       every user_id: Text {
-        if before.reports.has((earlier, user_id))
-            and headline(before, earlier, today) != headline(after, earlier, today) {
+        if before.reports.has((earlier, user_id)) and has_news(before, after, earlier, today) {
           news.has(News { request_id: successor(after, earlier), user_id })
         }
       }
     }
 
-    if headline(before, id, today) == headline(after, id, today) { continue }
+    if not has_news(before, after, id, today) { continue }
     news.extend(news_for_reporters(before, after, id))
   }
 
@@ -106,8 +105,22 @@ fn open_ids(db: State) -> List<Int> {
   db.requests.all_by(it => it.open_spot).keys()
 }
 
-fn headline(db: State, id: Int, today: Day) -> Text? {
-  wording.headline(db.summary(id, try db.requests.get(id), today))
+// A pause is news even for a booking that was in doubt already, since it comes with a reason.
+fn has_news(before: State, after: State, id: Int, today: Day) -> Bool {
+  claim if headline(before, id, today) != headline(after, id, today) { result }
+
+  (some(was), some(now)) = (summary(before, id, today), summary(after, id, today))
+    else return before.requests.has(id) or after.requests.has(id)
+  wording.headline(was) != wording.headline(now)
+    or (now.stage() is :to_confirm and now.pauses.any(pause => not was.pauses.has(pause)))
+}
+
+spec fn headline(db: State, id: Int, today: Day) -> Text? {
+  wording.headline(try summary(db, id, today))
+}
+
+fn summary(db: State, id: Int, today: Day) -> Summary? {
+  db.summary(id, try db.requests.get(id), today)
 }
 
 // Runs until the server stops. `account_mail.send_links` logs what's wrong with the settings.

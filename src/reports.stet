@@ -138,7 +138,10 @@ fn merge(edit db: State, user: User, id: Int, edit duplicate: Request, kept_id: 
 
   // A booking is judged by the merged request's facts, so this comes after those have changed.
   is_carried = match (duplicate.booking, kept.booking) {
-    (some(brought), some(there)) => brought.displaces(there, db.facts(kept), today)
+    (some(brought), some(there)) => {
+      pauses = [brought.day, there.day].flat_map(day => db.pauses_on(kept.spot.surface, day))
+      brought.displaces(there, db.facts(kept), pauses, today)
+    }
     (brought, _) => brought is not none
   }
 

@@ -68,6 +68,7 @@ spec fn is_current(db: State, now: Moment, shown: Summary) -> Bool {
   db.requests.row(shown.id) is some(saved)
     and shown.facts == db.facts(saved)
     and shown.booking == saved.booking
+    and shown.pauses == db.pauses_against(saved, shown.facts)
     and shown.closing == saved.closing
     and shown.today == db.policy.today(now)
 }

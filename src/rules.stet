@@ -50,7 +50,7 @@ pub fn bookings_are_current(before: State, after: State) -> Bool {
 
 pub fn booked_days_are_sensible(before: State, after: State) -> Bool {
   each_new_booking(before, after, (_, booking, _) => {
-    Booking { day, basis, note } = booking
+    Booking { day, basis, note, known_pauses: _ } = booking
     is_held = basis.hold() is some(hold) and day < hold.until
     not is_held and (day <= basis.deadline() or not note.is_blank())
   })

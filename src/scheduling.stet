@@ -70,7 +70,8 @@ export mutation book(
     some(earlier) => if earlier.day == day { "Confirmed again for" } else { "Moved to" }
   }
 
-  request.booking = Booking { day, basis: facts, note }
+  known_pauses = db.pauses_from(day).filter(it => it.has_day(day)).map(it => it.id)
+  request.booking = Booking { day, basis: facts, note, known_pauses }
   request.record(today, "{verb} {days.long(day)}", note)
   db.requests.put(seen.value.id, request)
 }

@@ -300,16 +300,25 @@ pub fn State.facts(self, request: Request) -> Facts {
   }
 }
 
+// The pauses that put the request's booking in doubt.
+pub fn State.pauses_against(self, request: Request, facts: Facts) -> List<Pause> {
+  booking = request.booking else return []
+  @pauses_on(request.spot.surface, booking.day).filter(pause => booking.yields_to(pause, facts))
+}
+
 pub fn State.summary(self, id: Int, request: Request, today: Day) -> Summary {
   claim result.facts == @facts(request) and result.today == today
   claim result.booking == request.booking and result.closing == request.closing
+  claim result.pauses == @pauses_against(request, result.facts)
 
+  facts = @facts(request)
   Summary {
     id,
     revision: request.history.size,
     spot: request.spot,
-    facts: @facts(request),
+    facts,
     booking: request.booking,
+    pauses: @pauses_against(request, facts),
     closing: request.closing,
     today,
   }
