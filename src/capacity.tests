@@ -336,3 +336,59 @@ test "a merge prefers a firm booking to a sooner one that a pause puts in doubt"
     expect helpers.headline(ann, kept) == "Tue, Mar 16, 2027"
   })
 }
+
+// ## A request's page
+
+test "an unbooked request's page gives the pause on its earliest day, and a hazard's doesn't"
+    with test_tabs {
+  play(() => {
+    (ann, cora) = (joined("ann"), coordinator())
+    id = report(ann, on_elm(50))
+    expect mailed("ann", () => _ = pause(cora, "03-01", "03-19")).is_empty()
+    home = ann.open_tab("/requests/{id}")
+    expect home.texts(css(".headline, .reason")) == [
+      "As soon as we can book it",
+      "No dig is holding this up.",
+      "Sidewalk repairs are paused for Mar 1 – Mar 19, 2027 (Frost).",
+    ]
+    expect cora.open_tab("/requests/{id}").value("Day of the repair") == "2027-03-22"
+
+    (hazard, lawn, held) = (
+      report(ann, on_elm(52), is_hazardous: true),
+      report(ann, on_elm(50, :lawn)),
+      report(ann, on_elm(14)),
+    )
+    _ = crew().send(Server.digs.add(elm_dig("03-08", "03-10")))
+    book_for(cora, id, "03-22")
+    for other in [id, hazard, lawn, held] {
+      expect not ann.open_tab("/requests/{other}").screen().contains("Frost")
+    }
+
+    _ = pause(cora, "04-01", "04-01", "A holiday")
+    expect ann.open_tab("/requests/{held}").has_text(css(".answer"), "Apr 1, 2027 (A holiday).")
+    office = cora.open_tab("/requests/{hazard}")
+    office.click("Book repair")
+    expect office.texts(css(".headline")) == ["Mon, Mar 1, 2027"]
+  })
+}
+
+test "the form suggests the booked day while it suits, and otherwise the first free weekday"
+    with test_tabs {
+  play(() => {
+    (ann, cora) = (joined("ann"), coordinator())
+    limit_sidewalks(cora, 1)
+    ids = [10, 12, 14, 16].map(house => report(ann, on_elm(house)))
+    for i, booked_for in ["03-01", "03-02", "05-28"] { book_for(cora, ids[i], booked_for) }
+    _ = (pause(cora, "03-02", "03-05"), pause(cora, "05-28", "05-28"))
+    expect ids.map(id => cora.open_tab("/requests/{id}").value("Day of the repair"))
+      == ["2027-03-01", "2027-03-08", "2027-05-28", "2027-03-08"]
+
+    tab = cora.open_tab("/requests/{ids[3]}")
+    expect tab.count(css(".advice")) == 0
+    _ = pause(cora, "03-08", "05-27")
+    tab.reload()
+    expect tab.value("Day of the repair") == "2027-05-31"
+    expect tab.texts(css(".advice"))
+      == ["No weekday is free by the deadline, but May 28 itself can still be booked."]
+  })
+}

@@ -1,10 +1,12 @@
 // Reading requests.
 import server/backend { Now, User }
 import ../share/days { Day }
+import ../share/pauses { Pause }
 import ../share/progress { Summary }
 import ./access
 import ./actions { Action }
 import ./digs { ListedDig }
+import ./free_days
 import ./records { Event }
 import ./state { State }
 
@@ -12,8 +14,11 @@ pub data ShownReport { name: Text, made_on: Day, description: Text, phone: Text,
 pub data ShownMark { name: Text, day: Day }
 
 // `digs` is empty unless the user is staff, and `hazard_marks` unless they coordinate.
+// `first_free_day` is only for someone who may book it.
 pub data Details {
   summary: Summary,
+  pauses_ahead: List<Pause>,
+  first_free_day: Day?,
   reports: List<ShownReport>,
   hazard_marks: List<ShownMark>,
   history: List<Event>,
@@ -45,8 +50,15 @@ export query details(user: User, now: Now, db: State, id: Int) -> Details {
   request = access.request(db, user, id)
   summary = db.summary(id, request, db.policy.today(now))
   readable_digs = summary.facts.digs.filter(_ => access.works_here(user.role))
+  offered = actions.offered(db, user, summary)
   Details {
     summary,
+    pauses_ahead: pauses_ahead(db, summary),
+    first_free_day: if offered.has(:book) {
+      free_days.first_weekday(db, request.spot.surface, summary.earliest())
+    } else {
+      none
+    },
     reports: access.reports(db, user, id).map(it => ShownReport {
       name: it.name,
       made_on: it.made_on,
@@ -58,9 +70,18 @@ export query details(user: User, now: Now, db: State, id: Int) -> Details {
       .map(it => ShownMark { name: it.name, day: it.day }),
     history: request.history,
     digs: readable_digs.map(dig => digs.listed(db, user, dig.id, summary.today)),
-    offered: actions.offered(db, user, summary),
+    offered,
     has_reported: access.has_reported(db, user, id),
   }
+}
+
+// The pauses on the earliest day of a request that's waiting to be booked.
+fn pauses_ahead(db: State, request: Summary) -> List<Pause> {
+  if request.closing is not none or request.booking is not none or request.facts.is_hazardous {
+    return []
+  }
+
+  db.pauses_on(request.spot.surface, request.earliest())
 }
 
 // The page works out the date and the reason from these fields.

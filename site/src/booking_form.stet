@@ -7,11 +7,12 @@ import ../../src/digs { ListedDig }
 import ../../src/scheduling
 import ./layout { Field }
 
-pub view BookingForm(request: Summary) {
+pub view BookingForm(request: Summary, first_free_day: Day) {
   // If a dig appears while this is open, the next press is stopped, since it may not have been
   // read.
   live decision = calls.deciding_on(request)
-  live suggested = days.date(suggested_day(request))
+  live suggested = suggested_day(request, first_free_day)
+  live deadline = request.facts.deadline()
   live verb = if request.stage() is :to_confirm {
     "Confirm booking"
   } else if request.booking is none {
@@ -28,8 +29,13 @@ pub view BookingForm(request: Summary) {
     }
   >
     <h2>"Schedule"</h2>
-    if advice(request) is some(text) { <p class="alert warning advice">{text}</p> }
-    <Field label="Day of the repair" name="date" type="date" value={@suggested} required/>
+    if advice(request, @suggested) is some(text) { <p class="alert warning advice">{text}</p> }
+    if request.today <= @deadline < @suggested and @suggested != request.booking?.day {
+      <p class="alert warning advice">
+        "No weekday is free by the deadline, but {days.short(@deadline)} itself can still be booked."
+      </p>
+    }
+    <Field label="Day of the repair" name="date" type="date" value={days.date(@suggested)} required/>
     <div>
       <label>
         "Note for the resident" <textarea name="note" value={request.note()}></textarea>
@@ -40,20 +46,20 @@ pub view BookingForm(request: Summary) {
       <small class="reason-needed">{hazard_hint(request)}</small>
     }
     <small class="reason-needed">
-      "A day after the deadline, {days.short(request.facts.deadline())}, needs a reason."
+      "A day after the deadline, {days.short(@deadline)}, needs a reason."
     </small>
     <button class="primary">{@verb}</button>
   </form>
 }
 
-// Offers the booked day if it still suits, and otherwise the first weekday that does.
-fn suggested_day(request: Summary) -> Day {
+// Offers the booked day if it still suits, and otherwise the first free weekday.
+fn suggested_day(request: Summary, first_free_day: Day) -> Day {
   wants_sooner = request.doubt() is some(:now_hazardous | :due_sooner)
   if request.booking is some(booking) and booking.day >= request.earliest() and not wants_sooner {
-    return booking.day
+    if request.pauses.is_empty() or booking.day == request.facts.deadline() { return booking.day }
   }
 
-  if request.facts.is_hazardous { request.today } else { days.next_weekday(request.earliest()) }
+  if request.facts.is_hazardous { request.today } else { first_free_day }
 }
 
 fn hazard_hint(request: Summary) -> Text {
@@ -65,7 +71,7 @@ fn hazard_hint(request: Summary) -> Text {
   "{rule} Its old note counts only up to {days.short(booking.day)}."
 }
 
-fn advice(request: Summary) -> Text? {
+fn advice(request: Summary, suggested: Day) -> Text? {
   (facts, earliest) = (request.facts, request.earliest())
   if request.stage() is :to_confirm
       and request.booking is some(booking)
@@ -73,9 +79,8 @@ fn advice(request: Summary) -> Text? {
     return "{days.short(booking.day)} is now too soon. The earliest day is {days.short(earliest)}."
   }
 
-  day = suggested_day(request)
-  if facts.digs.any(dig => facts.settled_on(dig) > day) {
-    return "A dig here won't have settled by {days.short(day)}, but it doesn't hold this repair. Talk to its crew."
+  if facts.digs.any(dig => facts.settled_on(dig) > suggested) {
+    return "A dig here won't have settled by {days.short(suggested)}, but it doesn't hold this repair. Talk to its crew."
   }
 
   if request.stage() is :booked

@@ -36,6 +36,9 @@ view RequestScreen(id: Int) at "/requests/{id}" in Shell {
         <Badges request={@request}/>
         <p class="headline">{wording.headline(@request)}</p>
         <p class="reason">{wording.reason(@request)}</p>
+        for pause in @details.pauses_ahead {
+          <p class="reason written">{wording.pause_notice(pause, @request.spot.surface)}</p>
+        }
         note = @request.note()
         if not note.is_blank() {
           <blockquote class="written">{note}</blockquote>
@@ -46,7 +49,9 @@ view RequestScreen(id: Int) at "/requests/{id}" in Shell {
       <History events={@details.history}/>
     </div>
     <div class="stack">
-      if @details.offered.has(:book) { <BookingForm request={@request}/> }
+      if @details.first_free_day is some(day) {
+        <BookingForm request={@request} first_free_day={day}/>
+      }
       if not @details.hazard_marks.is_empty() { <HazardMarks marks={@details.hazard_marks}/> }
       <Reports reports={@details.reports}/>
     </div>
