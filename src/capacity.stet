@@ -7,6 +7,7 @@ import ../share/limits { Limits }
 import ../share/pauses { Pause }
 import ../share/places { Surface }
 import ./access
+import ./digs
 import ./records { Reason, SavedPause }
 import ./state { State }
 
@@ -25,6 +26,12 @@ export mutation set_limits(user: User, edit db: State, change: Edit<Limits>) -> 
 export query current_pauses(user: User, now: Now, db: State) -> List<Pause> {
   access.check_coordinates(user)
   db.pauses_from(db.policy.today(now)).sorted_by(it => it.first)
+}
+
+// For the calendar, which goes back as far as the list of digs.
+export query recent_pauses(user: User, now: Now, db: State) -> List<Pause> {
+  access.check_works_here(user)
+  db.pauses_from(db.policy.today(now) - digs.days_listed)
 }
 
 // Returns the pause's number.

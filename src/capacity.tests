@@ -20,7 +20,8 @@ with scenarios
 
 // ## Limits
 
-test "a full day is refused, but not for another surface, a hazard or a booking that has it" {
+test "a full day is refused, but not for another surface, a hazard or a booking that has it"
+    with test_tabs {
   play(() => {
     (ann, cora) = (joined("ann"), coordinator())
     limit_sidewalks(cora, 2)
@@ -31,6 +32,7 @@ test "a full day is refused, but not for another surface, a hazard or a booking 
     book_for(cora, ids[2], "03-06")
     book_for(cora, report(ann, on_elm(10, :lawn)), "03-03")
     book_for(cora, report(ann, on_elm(16), is_hazardous: true), "03-03")
+    expect cora.open_tab("/calendar").texts(css(".load.over")) == ["Sidewalks 3 of 2, over"]
 
     wait(30s)
     since = checkpoint()
@@ -61,7 +63,7 @@ test "hazards and bookings in doubt fill a day, and closed requests don't" {
   })
 }
 
-test "of two coordinators who book a day's last place at once, exactly one gets it" {
+test "of two coordinators who book a day's last place at once, exactly one gets it" with test_tabs {
   play(() => {
     (ann, cora, (cy, _)) = (joined("ann"), coordinator(), invited("cy", :coordinator))
     limit_sidewalks(cora, 1)
@@ -83,6 +85,7 @@ test "of two coordinators who book a day's last place at once, exactly one gets 
     book_for(cora, lawn, "03-03")
     correct_to(cora, lawn, on_elm(14))
     expect [lost, lawn].all(id => summary(ann, id).stage() is :booked)
+    expect cora.open_tab("/calendar").texts(css(".load.over")) == ["Sidewalks 2 of 1, over"]
   })
 }
 
@@ -390,5 +393,30 @@ test "the form suggests the booked day while it suits, and otherwise the first f
     expect tab.value("Day of the repair") == "2027-05-31"
     expect tab.texts(css(".advice"))
       == ["No weekday is free by the deadline, but May 28 itself can still be booked."]
+  })
+}
+
+// ## The calendar
+
+test "a crew's calendar has each pause on its days, and each count against its limit"
+    with test_tabs {
+  play(() => {
+    (ann, cora, dan) = (joined("ann"), coordinator(), crew())
+    expect dan.open_tab("/calendar").count(css(".load")) == 0
+    _ = cora.send(Server.capacity.set_limits(Edit.of(Limits {}, Limits { sidewalk: 1, lawn: 3 })))
+    for surface in Surface.all { book_for(cora, report(ann, on_elm(14, surface)), "03-09") }
+    _ = pause(cora, "03-08", "03-09", surfaces: [:sidewalk, :driveway])
+    _ = pause(cora, "03-01", "03-01", "A holiday")
+    move_clock(48h)
+
+    tab = dan.open_tab("/calendar")
+    on = ["03-01", "03-02", "03-08", "03-09", "03-10"].map(it => "#day-{day(it)}")
+    frost = "Sidewalks, Driveways paused: Frost"
+    expect on.map(it => tab.texts(css("{it} .pause")))
+      == [["Sidewalks paused: A holiday"], [], [frost], [frost], []]
+    expect tab.texts(css("{on[2]} .load")) == ["Sidewalks 0 of 1", "Lawns 0 of 3"]
+    expect tab.texts(css("{on[3]} .load")) == ["Sidewalks 1 of 1", "Lawns 1 of 3"]
+    expect tab.count(css(".over")) == 0 and tab.count(css("li .in-doubt")) == 2
+    expect not tab.is_visible("Limits and pauses")
   })
 }

@@ -26,7 +26,7 @@ pub data Plan {
 pub data ListedDig { key id: Int, plan: Plan, has_begun: Bool, is_canceled: Bool, changed_by: Text }
 
 // No soil takes longer to settle, so an older dig holds nothing.
-const days_listed = 180
+pub const days_listed = 180
 
 pub fn listed(db: State, user: User, id: Int, today: Day) -> ListedDig {
   dig = access.dig(db, user, id)

@@ -40,9 +40,14 @@ li[aria-current] > small { color: var(--primary-text); font-weight: 700 }
 }
 .job[href]:hover { border-color: var(--tone) }
 .dig { --tone: var(--dig) }
+.pause { --tone: var(--primary) }
+.pause .excerpt { -webkit-line-clamp: 4; color: inherit }
 .in-doubt { border: 1px dashed var(--tone); background: none }
 
-/* On a phone it's a list of the days that have work. */
+.load { font-size: .75rem; line-height: 1.2; color: var(--muted-foreground) }
+.load.over { color: var(--limit); font-weight: 700 }
+
+/* On a phone it's a list of the days that have work or a pause. */
 @media (max-width: 48rem) {
   .calendar { grid-template-columns: minmax(0, 1fr) }
   li { min-height: 0; padding: .7rem }
