@@ -207,7 +207,7 @@ const only_for_admins = """
 const only_for_coordinators = """
   /_calls/people/* /_calls/scheduling/* /_calls/desk/* /_calls/waits/*
   /_calls/capacity/set_limits /_calls/capacity/current_pauses /_calls/capacity/add_pause
-  /_calls/capacity/remove_pause
+  /_calls/capacity/remove_pause /_calls/planning/*
   /_calls/reports/add_for_caller /_calls/reports/correct_address
   /_calls/decisions/restore /_calls/decisions/decline /_calls/decisions/clear_hazard
   """

@@ -9,6 +9,7 @@ import ./desk
 import ./digs
 import ./news
 import ./people
+import ./planning
 import ./reports
 import ./requests
 import ./reset
@@ -31,6 +32,7 @@ pub fn add(edit router: backend.Router) {
   desk.add_routes(edit router)
   digs.add_routes(edit router)
   people.add_routes(edit router)
+  planning.add_routes(edit router)
   reports.add_routes(edit router)
   requests.add_routes(edit router)
   reset.add_routes(edit router)

@@ -1,0 +1,85 @@
+// Proposes days for many repairs at once.
+import ./days { Day }
+import ./places { Surface }
+import ./progress { Summary }
+
+pub const max_proposals = 200
+
+// How many more repairs of each surface a day has room for. A day that's paused isn't in it.
+pub type Room = Map<(Surface, Day), Int>
+
+pub data Proposal { request: Summary, day: Day }
+
+// Whether every dig at its address will have settled, including any that it doesn't wait for.
+pub fn Proposal.is_settled(self) -> Bool {
+  @request.facts.digs.all(dig => @request.facts.settled_on(dig) <= @day)
+}
+
+pub table Cause | text: Str {
+  hazard        | "It's a hazard"
+  overdue       | "Its deadline has passed"
+  due_today     | "Its deadline is today"
+  no_free_day   | "No free day by its deadline"
+}
+
+// A request that has to be booked by hand.
+pub data SetApart { request: Summary, cause: Cause }
+
+// `remaining` counts the requests that it stopped before.
+pub data RepairPlan {
+  proposals: List<Proposal> = [],
+  apart: List<SetApart> = [],
+  remaining: Int = 0,
+}
+
+pub fn needs_day(request: Summary) -> Bool {
+  request.stage() is :ready | :held | :settling | :to_confirm
+}
+
+// Whether a plan may give the request that day, if the crews have room.
+pub fn suits(request: Summary, day: Day) -> Bool {
+  not request.facts.is_hazardous
+    and day > request.today
+    and request.earliest() <= day <= request.facts.deadline()
+}
+
+pub fn propose(requests: [Summary], take room: Room) -> RepairPlan {
+  waiting = requests.filter(it => needs_day(it)).sorted_by(it => (it.facts.deadline(), it.id))
+  var plan = RepairPlan {}
+  for request in waiting {
+    if request.facts.is_hazardous {
+      plan.apart.push(SetApart { request, cause: :hazard })
+    } else if plan.proposals.size == max_proposals {
+      plan.remaining += 1
+    } else if kept_day(request, room) is some(day) {
+      plan.proposals.push(Proposal { request, day })  // Its booking is counted already.
+    } else if new_day(request, room) is some(day) {
+      room.get_or_insert((request.spot.surface, day), 0) -= 1
+      plan.proposals.push(Proposal { request, day })
+    } else {
+      plan.apart.push(SetApart { request, cause: why_no_day(request) })
+    }
+  }
+
+  plan
+}
+
+fn kept_day(request: Summary, room: Room) -> Day? {
+  day = try request.booking?.day
+  if suits(request, day) and room.has((request.spot.surface, day)) { day } else { none }
+}
+
+fn new_day(request: Summary, room: Room) -> Day? {
+  for number in max(request.earliest(), request.today + 1)..=request.facts.deadline() {
+    day = Day(number)
+    has_room = room.get((request.spot.surface, day)) is some(left) and left > 0
+    if has_room and days.since_monday(day) <= 4 { return day }
+  }
+
+  none
+}
+
+fn why_no_day(request: Summary) -> Cause {
+  if request.is_overdue() { return :overdue }
+  if request.facts.deadline() == request.today { :due_today } else { :no_free_day }
+}
