@@ -1,5 +1,6 @@
 // Proposes days for many repairs at once.
 import ./days { Day }
+import ./holds { Facts }
 import ./places { Surface }
 import ./progress { Summary }
 
@@ -14,6 +15,16 @@ pub data Proposal { request: Summary, day: Day }
 pub fn Proposal.is_settled(self) -> Bool {
   @request.facts.digs.all(dig => @request.facts.settled_on(dig) <= @day)
 }
+
+// A ticked row, as the coordinator was shown it. Each edit of a request raises its `revision`.
+pub data Choice { id: Int, revision: Int, facts: Facts, day: Day }
+
+pub fn Proposal.choice(self) -> Choice {
+  Choice { id: @request.id, revision: @request.revision, facts: @request.facts, day: @day }
+}
+
+// The code of the refusal that a plan gets if it's out of date.
+pub const out_of_date = "plan_out_of_date"
 
 pub table Cause | text: Str {
   hazard        | "It's a hazard"

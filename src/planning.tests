@@ -1,13 +1,19 @@
-import server/scenarios { TestClient }
+import tasks
+import server/scenarios { TestClient, checkpoint, move_clock, wait }
 import ../share/places { Spot }
 import ./account { joined }
 import ./digs
 import ./helpers {
-  book_for, coordinator, crew, day, elm_dig, limit_sidewalks, log_call, on_elm, pause, report,
-  summary,
+  book_for, coordinator, correct_to, crew, day, elm_dig, events, headline, limit_sidewalks,
+  log_call, on_elm, pause, report, summary,
 }
 import ./main { play }
+import ./news { first_lines }
+import ./people { invited }
+import ./waits { change_waits }
+import ./decisions { act }
 import ./desk
+import ./capacity
 
 with scenarios
 
@@ -72,10 +78,182 @@ test "a plan doesn't keep a paused day, even a deadline that was confirmed durin
   })
 }
 
-test "neither a crew nor a resident can open a plan" {
+test "neither a crew nor a resident can open or save a plan" {
   play(() => {
-    for person in [crew(), joined("ann")] {
+    ann = joined("ann")
+    _ = report(ann, on_elm(14))
+    choices = rows(coordinator())
+    for person in [crew(), ann] {
       expect planned(person) fails e and e.kind is :forbidden
+      expect save_rows(person, choices) fails e and e.kind is :forbidden
     }
+  })
+}
+
+// ## Saving
+
+// The rows of the plan for all streets.
+pub fn rows(person: TestClient, unticked: [Int] = []) -> List<Choice> {
+  proposals = person.send(Server.planning.propose("")).plan.proposals
+  proposals.filter(it => not unticked.has(it.request.id)).map(it => it.choice())
+}
+
+pub fn save_rows(person: TestClient, choices: List<Choice>) {
+  person.send(Server.planning.save(choices))
+}
+
+test "one press books the ticked rows, with the form's history and one mail each" {
+  play(() => {
+    (cora, dan) = (coordinator(), crew())
+    busy_desk(cora, dan)
+    choices = rows(cora, unticked: [1001])
+
+    // A dig at a row that isn't ticked stops nothing, and nor does a pause on another day.
+    var at_1001 = elm_dig("03-08", "03-10")
+    at_1001.stretch = places.Stretch {
+      street: "Oak St",
+      first_house: 1,
+      last_house: 1,
+      side: :both,
+    }
+
+    _ = (dan.send(Server.digs.add(at_1001)), pause(cora, "03-01", "03-01"))
+    wait(30s)
+    since = checkpoint()
+    save_rows(cora, choices)
+    expect [1001, 1002, 1003, 1004, 1005].map(id => headline(cora, id)) == [
+      "Thu, Apr 1, 2027 at the earliest",
+      "Thu, Mar 4, 2027",
+      "Thu, Mar 4, 2027",
+      "Tue, Mar 2, 2027",
+      "Mon, Mar 29, 2027",
+    ]
+    expect events(cora, 1005) == ["Reported", "Booked for Mon, Mar 29, 2027"]
+    expect first_lines(since, "ann").sorted()
+      == ["Sidewalk at 2 Oak St: Thu, Mar 4, 2027.", "Sidewalk at 3 Oak St: Thu, Mar 4, 2027."]
+    expect first_lines(since, "bo") == ["Sidewalk at 14 Elm St: Mon, Mar 29, 2027."]
+  })
+}
+
+type Meanwhile = dig | booking | pause | limit | undone | closing | hazard | waits | midnight
+
+test "nothing is saved or mailed if a ticked row has changed, or its day is no longer free" {
+  play(() => {
+    (cora, dan, (cy, _)) = (coordinator(), crew(), invited("cy", :coordinator))
+    busy_desk(cora, dan)
+    choices = rows(cora, unticked: [1001])
+    (meanwhile, expected) = each<(Meanwhile, Str)>(
+      (:dig, "A crew has changed the digs for request 1005."),
+      (:booking, "The day is no longer free for request 1003."),
+      (:pause, "The day is no longer free for request 1005."),
+      (:limit, "The day is no longer free for request 1003."),
+      (:undone, "Something has changed for request 1002."),
+      (:closing, "Something has changed for request 1003."),
+      (:hazard, "Something has changed for request 1005."),
+      (:waits, "Something has changed for requests 1004, 1002, 1003, 1005."),
+      (:midnight, "The day is no longer free for request 1004."),
+    )
+
+    match meanwhile {
+      :dig => _ = dan.send(Server.digs.add(elm_dig("06-07", "06-08")))
+      :booking => book_for(cy, 1001, "03-04")
+      :pause => _ = pause(cy, "03-29", "03-29")
+      :limit => limit_sidewalks(cy, 1)
+      :undone => for house in [22, 2] { correct_to(cy, 1002, on("Oak St", house)) }
+      :closing => act(cy, 1003, :decline)
+      :hazard => act(cy, 1005, :mark_hazard)
+      :waits => change_waits(cy, it => { it.sidewalk_days = 20 })
+      :midnight => move_clock(24h)
+    }
+
+    wait(30s)
+    (before, since) = (cora.send(Server.desk.open_requests()), checkpoint())
+    expect save_rows(cora, choices) fails e and e.message == "Nothing was booked. {expected}"
+    expect cora.send(Server.desk.open_requests()) == before
+    expect first_lines(since, "ann").is_empty()
+  })
+}
+
+test "a row that's on its deadline isn't saved once that day is full or paused" {
+  play(() => {
+    (ann, cora) = (joined("ann"), coordinator())
+    limit_sidewalks(cora, 1)
+    for house in [10, 12] { _ = report(ann, on_elm(house)) }
+    _ = crew().send(Server.digs.add(elm_dig("03-10", "05-20")))
+    expect planned(cora) == ["1001 May 28", "1002 no_free_day"]
+    choices = rows(cora)
+    if each(true, false) {
+      book_for(cora, 1002, "05-28")
+    } else {
+      _ = pause(cora, "05-28", "05-28")
+    }
+
+    expect save_rows(cora, choices) fails e and e.message.ends_with("free for request 1001.")
+  })
+}
+
+test "a booking that has become firm again isn't moved by a plan from before" {
+  play(() => {
+    (id, cora) = (report(joined("ann"), on_elm(14)), coordinator())
+    book_for(cora, id, "03-09")
+    frost = pause(cora, "03-08", "03-12")
+    choices = rows(cora)
+    cora.send(Server.capacity.remove_pause(frost))
+    expect save_rows(cora, choices) fails e and e.message.ends_with("changed for request 1001.")
+  })
+}
+
+test "a booking that's about to move still fills its day as a plan is saved" {
+  play(() => {
+    (ann, cora) = (joined("ann"), coordinator())
+    limit_sidewalks(cora, 2)
+    book_for(cora, report(ann, on_elm(14)), "03-02")
+    _ = (crew().send(Server.digs.add(elm_dig("03-08", "03-10"))), report(ann, on("Oak St", 1)))
+    expect planned(cora) == ["1001 Apr 1", "1002 Mar 2"]
+    choices = rows(cora)
+    book_for(cora, report(ann, on("Oak St", 2)), "03-02")
+    expect save_rows(cora, choices) fails e and e.message.ends_with("free for request 1002.")
+  })
+}
+
+test "a plan keeps a day that suits, even a full one, and any note" {
+  play(() => {
+    (ann, bo, cora) = (joined("ann"), joined("bo"), coordinator())
+    limit_sidewalks(cora, each(none, some(1)))
+    book_for(cora, report(ann, on_elm(10)), "04-20", note: "Please move your car")
+    book_for(cora, report(bo, on_elm(12)), "03-10")
+    _ = crew().send(Server.digs.add(elm_dig("03-08", "03-12")))
+    expect planned(cora) == ["1001 Apr 20", "1002 Apr 5"]
+    save_rows(cora, rows(cora))
+    expect [1001, 1002].map(id => headline(cora, id)) == ["Tue, Apr 20, 2027", "Mon, Apr 5, 2027"]
+    expect [1001, 1002].map(id => events(cora, id)[2])
+      == ["Confirmed again for Tue, Apr 20, 2027", "Moved to Mon, Apr 5, 2027"]
+    expect summary(ann, 1001).note() == "Please move your car"
+  })
+}
+
+test "when two plans and a booking race for the same days, none is overfilled or half saved" {
+  play(() => {
+    (ann, cora, (cy, _)) = (joined("ann"), coordinator(), invited("cy", :coordinator))
+    limit_sidewalks(cora, 1)
+    for street in ["Oak St", "Elm St"] {
+      for house in [1, 2] { _ = report(ann, on(street, house)) }
+    }
+
+    [oak, elm] = ["Oak St", "Elm St"].map(street => {
+      cora.send(Server.planning.propose(street)).plan.proposals.map(it => it.choice())
+    }) else panic("there are two")
+
+    seen = calls.Seen.of(summary(cora, report(ann, on("Ash St", 1))))
+    racers = [
+      cora.new_call(Server.planning.save(oak)),
+      cy.new_call(Server.planning.save(elm)),
+      cy.new_call(Server.scheduling.book(seen, helpers.date("03-03"), "")),
+    ]
+    first = each(0, 1, 2)
+    replies = simulate(only: [], () => tasks.map_index(3, i => racers[(first + i) % 3].send()))
+    expect replies.map(it => it.status()).sorted() == [200, 400, 400]
+    booked = cora.send(Server.digs.booked_repairs()).map(it => it.id).sorted()
+    expect booked[..] is [1001, 1002] | [1003, 1004] | [1005]
   })
 }

@@ -8,7 +8,7 @@ import ../share/places { Surface }
 import ../share/progress { Summary }
 import ./actions
 import ./free_days { Obstacle }
-import ./records { Note, Reason }
+import ./records { Note, Reason, Request }
 import ./state { State }
 
 // Makes a booking, moves one, or confirms one again.
@@ -43,25 +43,29 @@ export mutation book(
       }
   }
 
-  (today, day) = (db.policy.today(now), date.day_number())
-  var request = actions.begin(db, user, seen, :book, today)
-  facts = db.facts(request)
+  request = actions.begin(db, user, seen, :book, db.policy.today(now))
+  save_booking(edit db, request, seen.value, date.day_number(), note)
+}
+
+// Checks the day and the note, and then books the request. `current` is its summary as it is now.
+pub fn save_booking(edit db: State, take request: Request, current: Summary, day: Day, note: Str) {
+  (facts, today) = (current.facts, current.today)
   if bookings.day_problem(facts, today, day, note) is some(problem) {
-    fail refusal(problem, seen.value)
+    fail refusal(problem, current)
   }
 
   if day > facts.deadline() and request.booking is some(it) and it.was_on_time_with(note) {
-    fail refusal(:unexplained, seen.value)
+    fail refusal(:unexplained, current)
   }
 
   if bookings.keeps_hazard_waiting(facts, today, day)
       and request.booking is some(it)
       and it.note == note
       and not it.explains_hazard_until(day) {
-    fail refusal(:hazard_unexplained, seen.value)
+    fail refusal(:hazard_unexplained, current)
   }
 
-  if free_days.obstacle(db, seen.value, day) is some(obstacle) {
+  if free_days.obstacle(db, current, day) is some(obstacle) {
     fail crews_refusal(db, obstacle, request.spot.surface, day)
   }
 
@@ -73,7 +77,7 @@ export mutation book(
   known_pauses = db.pauses_from(day).filter(it => it.has_day(day)).map(it => it.id)
   request.booking = Booking { day, basis: facts, note, known_pauses }
   request.record(today, "{verb} {days.long(day)}", note)
-  db.requests.put(seen.value.id, request)
+  db.requests.put(current.id, request)
 }
 
 fn refusal(problem: DayProblem, request: Summary) -> CallError {
