@@ -1,7 +1,8 @@
 // How many repairs of each surface the crews can make in a day.
 import ./places { Surface }
 
-pub type DailyLimit = Int where 1 <= it <= 99, "Enter from 1 to 99, or leave this blank for no limit."
+pub type DailyLimit = Int
+  where 1 <= it <= 99, "Enter from 1 to 99, or leave this blank for no limit."
 
 pub data Limits {
   sidewalk: DailyLimit? = none,

@@ -79,7 +79,7 @@ h1, h2 { overflow-wrap: anywhere }
 
 /* A request */
 .headline { font-size: 1.35rem; font-weight: 650; letter-spacing: -.02em; line-height: 1.15 }
-.reason { color: var(--muted-foreground); max-width: 42rem }
+.reason { color: var(--muted-foreground); max-width: 42rem; overflow-wrap: anywhere }
 .repair-card {
   display: flex;
   gap: 1rem;
@@ -110,6 +110,12 @@ h1, h2 { overflow-wrap: anywhere }
 .answer .reason { font-size: 1.05rem }
 .history { display: grid; gap: .7rem; margin: 0; padding: 0; list-style: none }
 .history li { display: grid; grid-template-columns: 7rem minmax(0, 1fr); margin: 0 }
+
+/* The plan */
+.street-choice { display: grid; grid-template-columns: minmax(0, 20rem) max-content; gap: .5rem }
+.plan { max-width: none }
+.ticked-place { display: flex; gap: .75rem; align-items: center }
+.place { font-weight: 600 }
 
 /* Signing in */
 .sign-in { width: 100%; max-width: 24rem; margin-inline: auto }

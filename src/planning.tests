@@ -1,5 +1,6 @@
 import tasks
-import server/scenarios { TestClient, checkpoint, move_clock, wait }
+import test_tabs { css }
+import server/scenarios { TestClient, becomes_true, checkpoint, move_clock, wait }
 import ../share/places { Spot }
 import ./account { joined }
 import ./digs
@@ -102,6 +103,11 @@ pub fn save_rows(person: TestClient, choices: List<Choice>) {
   person.send(Server.planning.save(choices))
 }
 
+fn dig_at_1001() -> digs.Plan {
+  stretch = places.Stretch { street: "Oak St", first_house: 1, last_house: 1, side: :both }
+  digs.Plan { ..elm_dig("03-08", "03-10"), stretch }
+}
+
 test "one press books the ticked rows, with the form's history and one mail each" {
   play(() => {
     (cora, dan) = (coordinator(), crew())
@@ -109,15 +115,7 @@ test "one press books the ticked rows, with the form's history and one mail each
     choices = rows(cora, unticked: [1001])
 
     // A dig at a row that isn't ticked stops nothing, and nor does a pause on another day.
-    var at_1001 = elm_dig("03-08", "03-10")
-    at_1001.stretch = places.Stretch {
-      street: "Oak St",
-      first_house: 1,
-      last_house: 1,
-      side: :both,
-    }
-
-    _ = (dan.send(Server.digs.add(at_1001)), pause(cora, "03-01", "03-01"))
+    _ = (dan.send(Server.digs.add(dig_at_1001())), pause(cora, "03-01", "03-01"))
     wait(30s)
     since = checkpoint()
     save_rows(cora, choices)
@@ -255,5 +253,115 @@ test "when two plans and a booking race for the same days, none is overfilled or
     expect replies.map(it => it.status()).sorted() == [200, 400, 400]
     booked = cora.send(Server.digs.booked_repairs()).map(it => it.id).sorted()
     expect booked[..] is [1001, 1002] | [1003, 1004] | [1005]
+  })
+}
+
+// ## The page
+
+test "the page shows a plan for one street or all, and books what's ticked" with test_tabs {
+  play(() => {
+    cora = coordinator()
+    busy_desk(cora, crew())
+    tab = cora.open_tab("/desk")
+    tab.click("Plan")
+    expect tab.texts(css(".plan .place"))
+      == ["4 Oak St", "1 Oak St", "2 Oak St", "3 Oak St", "14 Elm St"]
+    expect tab.texts(css(".plan td"))[1..4] == ["Tue, Mar 2, 2027", "Mar 4, 2027", "None"]
+    expect tab.texts(css(".apart .place, .cause"))
+      == ["7 Ash St", "Its deadline has passed", "6 Ash St", "It's a hazard"]
+    tab.type("Street", "elm street")
+    tab.click("Show plan")
+    expect tab.texts(css(".place, .proposed, .dig"))
+      == ["14 Elm St", "Mon, Mar 29, 2027", "Water main work, Mar 2 – Mar 5, 2027"]
+    tab.type("Street", "")
+    tab.press_in("Street", "enter")
+
+    days_shown = tab.texts(css(".proposed"))
+    tab.click("Book request 1001")
+    expect tab.texts(css(".proposed")) == days_shown
+    tab.click("Book 4 repairs")
+    expect tab.is_visible("Booked 4 repairs.") and tab.texts(css(".plan .place")) == ["1 Oak St"]
+    expect [1001, 1002, 1003, 1004, 1005].map(id => summary(cora, id).stage().name)
+      == ["ready", "booked", "booked", "booked", "booked"]
+  })
+}
+
+test "a dig that comes before the press is named, and its fresh row is unticked" with test_tabs {
+  play(() => {
+    (cora, dan) = (coordinator(), crew())
+    busy_desk(cora, dan)
+    tab = cora.open_tab("/plan")
+    for id in [1001, 1005, 1005] { tab.click("Book request {id}") }
+    _ = dan.send(Server.digs.add(elm_dig("06-07", "06-08")))
+    expect becomes_true(5s, () => tab.is_visible("Show a fresh plan"))
+    if each(true, false) { tab.click("Book 4 repairs") } else { tab.double_click("Book 4 repairs") }
+    expect tab.texts(css(".refusal")) == [
+      "Nothing was booked. A crew has changed the digs for request 1005. Here is a fresh plan to confirm.",
+    ]
+    expect cora.send(Server.digs.booked_repairs()) == []
+    expect tab.texts(css(".dig, .unsettled")) == [
+      "Water main work, Mar 2 – Mar 5, 2027",
+      "Water main work, Jun 7 – Jun 8, 2027",
+      "A dig here won't have settled by Mar 29.",
+    ]
+    expect [1001, 1002, 1005].map(id => tab.is_checked("Book request {id}")) == [false, true, false]
+    wait(1s)
+    tab.click("Book 3 repairs")
+    expect cora.send(Server.digs.booked_repairs()).size == 3 and tab.count(css(".refusal")) == 0
+  })
+}
+
+test "the days that are booked are those shown, though a fresh plan would differ" with test_tabs {
+  play(() => {
+    (cora, dan) = (coordinator(), crew())
+    busy_desk(cora, dan)
+    tab = cora.open_tab("/plan")
+    tab.click("Book request 1001")
+    _ = dan.send(Server.digs.add(dig_at_1001()))
+    expect becomes_true(5s, () => tab.is_visible("Show a fresh plan"))
+    expect planned(cora)[2] == "1002 Mar 2" and tab.texts(css(".proposed"))[2] == "Thu, Mar 4, 2027"
+    is_fresh = each(false, true)
+    if is_fresh { tab.click("Show a fresh plan") }
+    tab.click("Book 4 repairs")
+    expect headline(cora, 1002) == if is_fresh { "Tue, Mar 2, 2027" } else { "Thu, Mar 4, 2027" }
+  })
+}
+
+test "a row whose dig won't have settled starts unticked, and can be ticked" with test_tabs {
+  play(() => {
+    (ann, cora) = (joined("ann"), coordinator())
+    tab = cora.open_tab("/plan")
+    expect tab.is_visible("There's no day to propose.") and tab.is_disabled("Book 0 repairs")
+    limit_sidewalks(cora, 1)
+    for house in [10, 12] { _ = report(ann, on_elm(house)) }
+    _ = crew().send(Server.digs.add(elm_dig("03-10", "05-20")))
+    tab.reload()
+    expect tab.texts(css(".proposed, .unsettled, .cause")) == [
+      "Fri, May 28, 2027",
+      "A dig here won't have settled by May 28.",
+      "No free day by its deadline",
+    ]
+    expect not tab.is_checked("Book request 1001")
+    tab.click("Book request 1001")
+    tab.set_network(each(:ok, :lost_reply(1), :repeat(5s)))
+    tab.click("Book 1 repair")
+    wait(45s)
+    expect events(cora, 1001) == ["Reported", "Booked for Fri, May 28, 2027"]
+    expect tab.count(css(".refusal")) == 0
+    expect ann.open_tab("/plan").is_visible("That's only for a coordinator.")
+  })
+}
+
+test "the page has all 200 rows, and says how many requests remain" with test_tabs {
+  set_time_limit(3m)
+  play(() => {
+    cora = coordinator()
+    for house in 1..=203 { _ = log_call(cora, on_elm(house), day("03-01")) }
+    tab = cora.open_tab("/plan")
+    expect tab.count(css(".proposed")) == 200
+    expect tab.texts(css(".remaining")) == ["A plan stops at 200 proposals. 3 requests remain."]
+    tab.double_click("Book 200 repairs")
+    expect tab.count(css(".proposed")) == 3 and tab.count(css(".remaining")) == 0
+    expect cora.send(Server.digs.booked_repairs()).size == 200
   })
 }

@@ -110,7 +110,9 @@ pub RequestIndexes is store.Indexes<Int, Request> {
     match request.closing {
       none => {
         @open_spot.add_unique(request.spot.key())
-        if request.booking is some(booking) { @booked.add((Int(request.spot.surface), booking.day)) }
+        if request.booking is some(booking) {
+          @booked.add((Int(request.spot.surface), booking.day))
+        }
       }
       some(closing) => if not request.was_merged() {
         @closed_spot.add((request.spot.key(), request.closing_number, closing.day))

@@ -15,6 +15,7 @@ import ./digs_screen
 import ./layout { Layout, Shell }
 import ./my_repairs_screen
 import ./people_screen
+import ./plan_screen
 import ./report_screen
 import ./request_screen
 import ./reset_screens

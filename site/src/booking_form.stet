@@ -35,7 +35,13 @@ pub view BookingForm(request: Summary, first_free_day: Day) {
         "No weekday is free by the deadline, but {days.short(@deadline)} itself can still be booked."
       </p>
     }
-    <Field label="Day of the repair" name="date" type="date" value={days.date(@suggested)} required/>
+    <Field
+      label="Day of the repair"
+      name="date"
+      type="date"
+      value={days.date(@suggested)}
+      required
+    />
     <div>
       <label>
         "Note for the resident" <textarea name="note" value={request.note()}></textarea>

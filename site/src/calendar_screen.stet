@@ -29,7 +29,9 @@ view CalendarScreen(edit week: Int = 0) at "/calendar" in Shell {
   <header>
     <hgroup><h1>"Calendar"</h1><p>{days.span(@first, @last)}</p></hgroup>
     <div class="row">
-      if @me.coordinates { <a class="button" href="/settings/limits">"Limits and pauses"</a> }
+      if @me.coordinates {
+        <a class="button" href="/settings/limits">"Limits and pauses"</a>
+      }
       <button class="icon" aria-label="Earlier" on.click={@week = @offset - weeks_shown}>
         <Icon name={icons.chevron_left}/>
       </button>
@@ -51,7 +53,11 @@ view CalendarScreen(edit week: Int = 0) at "/calendar" in Shell {
         <small>"{days.weekday(day)}, {days.short(day)}"</small>
         for surface in Surface.all {
           limit = @limits.for_surface(surface) else continue
-          <Load surface={surface} count={booked.count(it => it.spot.surface == surface)} limit={limit}/>
+          <Load
+            surface={surface}
+            count={booked.count(it => it.spot.surface == surface)}
+            limit={limit}
+          />
         }
         for pause in @pauses if pause.has_day(day) {
           <span class="job pause" title={pause.reason}>

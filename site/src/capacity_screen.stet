@@ -95,7 +95,9 @@ view PauseForm() {
     <fieldset name="surfaces">
       <legend>"What's paused?"</legend>
       for surface in Surface.all {
-        <label><input type="checkbox" name="surfaces" value={surface.name}/>"{surface.label}s"</label>
+        <label>
+          <input type="checkbox" name="surfaces" value={surface.name}/>"{surface.label}s"
+        </label>
       }
     </fieldset>
     <div>

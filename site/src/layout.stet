@@ -46,6 +46,7 @@ pub view Shell(children: view()) in Layout {
       <nav>
         if @me.coordinates {
           <NavLink to="desk"><Icon name={icons.inbox}/>"Desk"</NavLink>
+          <NavLink to="plan"><Icon name={icons.list_checks}/>"Plan"</NavLink>
         }
         if @me.works_here {
           <NavLink to="digs"><Icon name={icons.shovel}/>"Digs"</NavLink>
