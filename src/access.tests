@@ -2,17 +2,22 @@ import calls { Edit, ExportCall, Seen }
 import server/access_test { Customer }
 import server/scenarios { TestClient, anonymous, checkpoint, wait }
 import server/two_worlds
+import ../share/limits { Limits }
 import ../share/places
 import ../share/progress { Summary }
 import ./account { joined, mailed_code, signed_in }
 import ./actions { Action }
 import ./decisions { act, call_for }
 import ./digs { Plan }
-import ./helpers { book_for, cancel_dig, coordinator, crew, date, elm_dig, on_elm, report, summary }
+import ./helpers {
+  book_for, cancel_dig, coordinator, crew, date, elm_dig, on_elm, pause, report, summary,
+}
 import ./main { play }
 import ./people { invited }
+import ./planning { rows, save_rows }
 import ./reports
 import ./reset
+import ./capacity
 
 // This fails if a user can see or change what's another's, or use what's only for staff. It finds
 // each export by itself.
@@ -157,6 +162,8 @@ fn try_each_action(reporter: TestClient, id: Int, others: [TestClient]) {
   act(admin, id, :decline)
   act(reporter, id, :reopen)
   if summary(admin, id).facts.is_hazardous { act(admin, id, :clear_hazard) }
+  choices = rows(admin)
+  for person in [copy reporter] + others { _ = person.post_call(Server.planning.save(choices)) }
   for action in Action.all {
     call = call_for(action, Seen.of(summary(reporter, id)))
     for other in others { _ = other.post_call(call) }
@@ -239,7 +246,17 @@ fn set_up_users(name: Str) -> Customer {
     act(clerk, id, action)
   }
 
-  for action in [Action.reopen, :withdraw] { act(user, id, action) }
+  act(user, id, :reopen)
+  save_rows(clerk, rows(clerk))
+  act(user, id, :withdraw)
+  clerk.send(Server.capacity.remove_pause(pause(clerk, "04-05", "04-09")))
+  _ = pause(clerk, "04-12", "04-16")
+  saved = clerk.send(Server.capacity.daily_limits())
+  _ = clerk.send(Server.capacity.set_limits(Edit.of(saved, Limits {
+    sidewalk: 99,
+    driveway: 9,
+    lawn: 9,
+  })))
 
   // Reopening needs a request that's still closed, and the test may report the first patch again.
   spare = report(user, places.Spot { ..on_elm(16), street: "{name} Road" })

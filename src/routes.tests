@@ -3,18 +3,24 @@
 import calls { Edit, Seen }
 import server/scenarios { TestClient, checkpoint, move_clock, wait }
 import ../share/days { Day }
+import ../share/limits { DailyLimit }
 import ../share/places { HouseNumber, Side }
 import ../share/progress { Summary }
 import ../share/wording
 import ./account { joined, signed_in }
 import ./actions { Action }
+import ./capacity
 import ./decisions { act }
 import ./digs { ListedDig, Plan }
-import ./helpers { coordinator, correct_to, crew, elm_dig, log_call, on_elm, report, summary }
+import ./helpers {
+  coordinator, correct_to, crew, elm_dig, limit_sidewalks, log_call, on_elm, report, summary,
+}
 import ./main { play }
+import ./planning { rows }
 import ./reports
 import ./requests
 import ./waits { change_waits }
+import ../share/pauses
 
 // There are few of each thing, so that steps often meet. No dig reaches the far house.
 table Home | house: HouseNumber {
@@ -37,6 +43,10 @@ type Step =
   | lengthen_dig(dig: Pick)
   | cancel_dig(dig: Pick, was_ground_broken: Bool?)
   | set_waits(max_wait: Weeks, settling: Weeks)
+  | set_limit(Pick)
+  | add_pause(starts_in: Pick, length: Weeks)
+  | remove_pause(Pick)
+  | save_plan(unticked: Pick)
   | next_day
 
 type Steps = List<Step> where 12 <= it.size <= 24
@@ -52,6 +62,7 @@ fn Cast.take_step(self, step: Step) {
     :book(pick, weeks) => {
       seen = summary(@cora, 1001 + pick)
       date = days.date(seen.earliest() + 7 * weeks)
+      has_place = @desk().has_place(seen, date.day_number())
       var reply = @cora.post_call(Server.scheduling.book(Seen.of(seen), date, "Frost"))
       was_on_time = seen.booking is some(it) and it.day <= it.basis.deadline()
       has_become_late = was_on_time and date.day_number() > seen.facts.deadline()
@@ -63,8 +74,9 @@ fn Cast.take_step(self, step: Step) {
         reply = @cora.post_call(Server.scheduling.book(Seen.of(seen), date, "The plant is shut"))
       }
 
-      expect (reply.status() == 200) == (seen.closing is none)
-      expect (summary(@cora, seen.id).stage() is :booked) == (seen.closing is none)
+      expect (reply.status() == 200) == (seen.closing is none and has_place)
+      after = summary(@cora, seen.id)
+      expect if reply.status() == 200 { after.stage() is :booked } else { after == seen }
     }
     :correct(pick, home) => correct_to(@cora, 1001 + pick, on_elm(home.house))
     :add_dig(side, weeks) => {
@@ -85,8 +97,85 @@ fn Cast.take_step(self, step: Step) {
       settings.max_wait = 7 + 8 * max_wait  // so that deadlines fall on each day of the week
       settings.sidewalk_days = 7 * settling
     })
+    :set_limit(pick) => limit_sidewalks(@cora, DailyLimit.of(pick % 3))
+    :add_pause(starts_in, length) => {
+      first: Day = listing.today + 7 * starts_in
+      (starts_on, ends_on) = (days.date(first), days.date(first + 7 * length))
+      _ = @cora.send(Server.capacity.add_pause(starts_on, ends_on, [:sidewalk], "A holiday"))
+    }
+    :remove_pause(pick) => @cora.send(Server.capacity.remove_pause(1 + pick))
+    :save_plan(pick) => {
+      choices = rows(@cora, unticked: [1001 + pick])
+      expect @cora.post_call(Server.planning.save(choices)).status() == 200
+      for choice in choices {
+        saved = summary(@cora, choice.id)
+        expect saved.stage() is :booked and saved.booking?.day == choice.day
+      }
+    }
     :next_day => move_clock(24h)
   }
+}
+
+// What a coordinator can see of the crews' days. Every request here is for a sidewalk.
+data Desk { open: List<Summary>, limit: DailyLimit?, pauses: List<pauses.Pause> }
+
+fn Cast.desk(self) -> Desk {
+  Desk {
+    open: @cora.send(Server.desk.open_requests()),
+    limit: @cora.send(Server.capacity.daily_limits()).sidewalk,
+    pauses: @cora.send(Server.capacity.current_pauses()),
+  }
+}
+
+fn Desk.is_paused(self, day: Int) -> Bool { @pauses.any(it => it.first <= day <= it.last) }
+
+fn Desk.is_full(self, day: Int, proposed: [Int] = []) -> Bool {
+  count = @open.count(it => it.booking is some(booking) and booking.day == day)
+  @limit is some(limit) and count + proposed.count(it => it == day) >= limit
+}
+
+fn Desk.has_place(self, request: Summary, day: Day) -> Bool {
+  if request.facts.is_hazardous or day == request.facts.deadline() { return true }
+  not @is_paused(day) and (request.booking?.day == day or not @is_full(day))
+}
+
+// Follows the words of NOTES.md. A request that's set apart has no day.
+fn Desk.plain_plan(self) -> List<(Int, Int?)> {
+  var plan = List<(Int, Int?)>(), proposed = List<Int>()
+  for request in @open.sorted_by(it => (it.facts.deadline(), it.id)) {
+    if request.booking is not none and request.stage() is not :to_confirm { continue }
+    var possible = List<Int>()
+    for day in request.earliest()..=request.facts.deadline() {
+      if day > request.today and not @is_paused(day) and not request.facts.is_hazardous {
+        possible.push(day)
+      }
+    }
+
+    if request.booking is some(booking) and possible.has(booking.day) {
+      plan.push((request.id, Int(booking.day)))
+      continue
+    }
+
+    found = possible.first_where(day => days.since_monday(day) < 5 and not @is_full(day, proposed))
+    plan.push((request.id, found))
+    if found is some(day) { proposed.push(day) }
+  }
+
+  plan
+}
+
+fn Cast.check_plan(self) {
+  (plan, plain) = (@cora.send(Server.planning.propose("")).plan, @desk().plain_plan())
+  expect plan.proposals.map(it => (it.request.id, some(Int(it.day))))
+    == plain.filter(it => it.1 is not none)
+  expect plan.apart.map(it => it.request.id) == plain.filter(it => it.1 is none).map(it => it.0)
+}
+
+// Each of the resident's bookings that's to confirm again, with each pause that's against it.
+fn Cast.paused_bookings(self, who: Resident) -> List<(Int, Int)> {
+  @residents[Int(who)].send(Server.requests.mine())
+    .filter(it => it.stage() is :to_confirm)
+    .flat_map(request => request.pauses.map(pause => (request.id, pause.id)))
 }
 
 fn Cast.answers(self, who: Resident) -> List<(Int, Text)> {
@@ -115,7 +204,8 @@ fn plain_earliest(request: Summary, listed: [ListedDig], settling_days: Int) -> 
 }
 
 fn Cast.check_open_requests(self) {
-  open = @cora.send(Server.desk.open_requests())
+  shown = @desk()
+  open = shown.open
   (listed, settings) = (@dan.send(Server.digs.list()).digs, @cora.send(Server.waits.current()))
   expect Set.of(open.map(it => it.spot.house)).size == open.size
   for request in open {
@@ -123,10 +213,13 @@ fn Cast.check_open_requests(self) {
     expect request.earliest() == earliest
     expect request.facts.deadline() <= request.facts.reported_on + settings.max_wait
     expect request.stage() is not :booked or (request.booking is some(it) and it.day >= earliest)
+    if request.stage() is :booked and request.booking is some(it) and shown.is_paused(it.day) {
+      expect request.facts.is_hazardous or it.day == it.basis.deadline()
+    }
   }
 }
 
-test "after any steps, dates match a plain search, and mail follows what others change" (
+test "after any steps, dates and plans match a plain search, and mail follows what others change" (
   steps: Steps,
 ) with scenarios {
   set_time_limit(5m)
@@ -134,22 +227,26 @@ test "after any steps, dates match a plain search, and mail follows what others 
     cast = Cast { residents: [joined("ann"), joined("bo")], cora: coordinator(), dan: crew() }
     opening: List<Step> = [
       :report(:ann, :even), :report(:bo, :odd), :report(:bo, :even), :add_dig(:both, 1),
+      :set_limit(1),
     ]
     for step in opening + steps {
       (before, since) = (Resident.all.map(who => cast.answers(who)), checkpoint())
+      were_paused = Resident.all.map(who => cast.paused_bookings(who))
       cast.take_step(step) catch refusal {
         expect refusal.kind is :invalid | :forbidden | :not_found
       }
 
       wait(5s)
       cast.check_open_requests()
+      cast.check_plan()
       for who in Resident.all {
         is_by_another = match step {
           :report(actor, _) | :resident_acts(actor, _, _) => actor != who
           else => step is not :next_day
         }
 
-        has_news = is_by_another and cast.answers(who) != before[Int(who)]
+        is_newly_paused = cast.paused_bookings(who).any(it => not were_paused[Int(who)].has(it))
+        has_news = is_by_another and (cast.answers(who) != before[Int(who)] or is_newly_paused)
         expect since.outgoing_calls("MAIL {who.name}@example.com").is_empty() != has_news
       }
     }
