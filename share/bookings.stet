@@ -89,6 +89,19 @@ pub fn Booking.doubt(self, facts: Facts, pauses: [Pause]) -> Doubt? {
   // It's only firm past the deadline if it was booked past one, and so came with a reason.
   claim if result is none and @day > facts.deadline() { @day > @basis.deadline() }
 
+  // It's only firm on a paused day as a hazard, or if its deadline was confirmed during that pause.
+  claim if result is none and not facts.is_hazardous {
+    every pause in pauses {
+      not (pause.first <= @day <= pause.last)
+        or (@day == @basis.deadline() and @known_pauses.has(pause.id))
+    }
+  }
+
+  claim if facts.is_hazardous { result is not some(:paused) }
+
+  // Nothing is doubted without a cause.
+  claim if facts == @basis and pauses.is_empty() and facts.earliest(@day) == @day { result is none }
+
   if facts.is_hazardous and not @basis.is_hazardous { return :now_hazardous }
   if facts.digs.first_where(dig => not @allowed_for(dig)) is some(dig) { return :new_dig(dig) }
   if facts.earliest(@day) > @day { return :held_longer }

@@ -17,3 +17,6 @@ pub fn Limits.for_surface(self, surface: Surface) -> DailyLimit? {
     :lawn => @lawn
   }
 }
+
+expect Surface.all.map(it => Limits { sidewalk: 1, driveway: 2, lawn: 3 }.for_surface(it) else 0)
+  == [1, 2, 3]

@@ -55,9 +55,21 @@ pub fn suits(request: Summary, day: Day) -> Bool {
 }
 
 pub fn propose(requests: [Summary], take room: Room) -> RepairPlan {
+  // Nobody is offered a paused day, or one that's too soon or too late, and no hazard is planned.
+  claim every proposal in result.proposals { is_sound(proposal, old room) }
+
+  // No request is dropped without a word.
+  claim result.proposals.size + result.apart.size + result.remaining
+    == requests.count(it => needs_day(it))
+  claim result.proposals.size <= 200 and (result.remaining == 0 or result.proposals.size == 200)
+
   waiting = requests.filter(it => needs_day(it)).sorted_by(it => (it.facts.deadline(), it.id))
   var plan = RepairPlan {}
-  for request in waiting {
+  for done, request in waiting {
+    invariant every proposal in plan.proposals { is_sound(proposal, old room) }
+    invariant every key: (Surface, Day) { room.has(key) == (old room).has(key) }
+    invariant plan.proposals.size + plan.apart.size + plan.remaining == done
+
     if request.facts.is_hazardous {
       plan.apart.push(SetApart { request, cause: :hazard })
     } else if plan.proposals.size == max_proposals {
@@ -75,12 +87,25 @@ pub fn propose(requests: [Summary], take room: Room) -> RepairPlan {
   plan
 }
 
+spec fn is_sound(proposal: Proposal, room: Room) -> Bool {
+  Proposal { request, day } = proposal
+  room.has((request.spot.surface, day))
+    and not request.facts.is_hazardous
+    and request.today < day <= request.facts.deadline()
+    and day >= request.facts.earliest(request.today)
+}
+
 fn kept_day(request: Summary, room: Room) -> Day? {
   day = try request.booking?.day
   if suits(request, day) and room.has((request.spot.surface, day)) { day } else { none }
 }
 
 fn new_day(request: Summary, room: Room) -> Day? {
+  claim if result is some(day) {
+    room.has((request.spot.surface, day))
+      and max(request.earliest(), request.today + 1) <= day <= request.facts.deadline()
+  }
+
   for number in max(request.earliest(), request.today + 1)..=request.facts.deadline() {
     day = Day(number)
     has_room = room.get((request.spot.surface, day)) is some(left) and left > 0

@@ -8,7 +8,7 @@ import ../share/pauses { Pause }
 import ../share/places { Surface }
 import ./access
 import ./digs
-import ./records { Reason, SavedPause }
+import ./records { Policy, Reason, SavedPause }
 import ./state { State }
 
 export query daily_limits(user: User, db: State) -> Limits {
@@ -17,6 +17,8 @@ export query daily_limits(user: User, db: State) -> Limits {
 }
 
 export mutation set_limits(user: User, edit db: State, change: Edit<Limits>) -> Limits {
+  claim moves_no_date(old db, db)
+
   access.check_coordinates(user)
   db.policy.limits = change.over(db.policy.limits)
   db.policy.limits
@@ -44,6 +46,8 @@ export mutation add_pause(
   surfaces: List<Surface>,
   reason: Reason,
 ) -> Int {
+  claim moves_no_date(old db, db)
+
   access.check_coordinates(user)
   today = days.date(db.policy.today(now))
   if ends_on < today { fail calls.invalid("That day has passed.", field: "ends_on") }
@@ -72,7 +76,16 @@ export mutation add_pause(
 
 // A pause is never edited, so its number is enough to say what the coordinator saw.
 export mutation remove_pause(user: User, edit db: State, id: Int) {
+  claim moves_no_date(old db, db)
+
   access.check_coordinates(user)
   if not db.pauses.has(id) { fail calls.not_found("That pause has already been removed.") }
   db.pauses.remove(id)
+}
+
+// Says that no request is edited, and that what its deadline and earliest day rest on is the same.
+spec fn moves_no_date(before: State, after: State) -> Bool {
+  identical(after.requests, before.requests)
+    and identical(after.digs, before.digs)
+    and after.policy == Policy { ..before.policy, limits: after.policy.limits }
 }

@@ -23,6 +23,13 @@ pub fn is_free(db: State, surface: Surface, day: Day) -> Bool {
 
 // The first free weekday, from the day `start` on.
 pub fn first_weekday(db: State, surface: Surface, start: Day) -> Day {
+  claim result >= start and days.since_monday(result) <= 4 and is_free(db, surface, result)
+  claim every earlier: Day {
+    if start <= earlier < result {
+      days.since_monday(earlier) > 4 or not is_free(db, surface, earlier)
+    }
+  }
+
   var day = days.next_weekday(start)
   while not is_free(db, surface, day) { day = days.next_weekday(day + 1) }
   day

@@ -108,6 +108,11 @@ fn open_ids(db: State) -> List<Int> {
 // A pause is news even for a booking that was in doubt already, since it comes with a reason.
 fn has_news(before: State, after: State, id: Int, today: Day) -> Bool {
   claim if headline(before, id, today) != headline(after, id, today) { result }
+  claim if summary(after, id, today) is some(shown) and shown.stage() is :to_confirm {
+    every pause in shown.pauses {
+      result or summary(before, id, today)?.pauses.has(pause) == true
+    }
+  }
 
   (some(was), some(now)) = (summary(before, id, today), summary(after, id, today))
     else return before.requests.has(id) or after.requests.has(id)

@@ -190,6 +190,14 @@ test "a row that's on its deadline isn't saved once that day is full or paused" 
   })
 }
 
+test "a plan that has a request twice is refused" {
+  play(() => {
+    (id, cora) = (report(joined("ann"), on_elm(14)), coordinator())
+    expect save_rows(cora, rows(cora) + rows(cora)) fails e and e.message.contains("only once")
+    expect summary(cora, id).booking is none
+  })
+}
+
 test "a booking that has become firm again isn't moved by a plan from before" {
   play(() => {
     (id, cora) = (report(joined("ann"), on_elm(14)), coordinator())

@@ -4,6 +4,7 @@ import time
 import server/backend { Now, User }
 import ../share/bookings { Booking, DayProblem }
 import ../share/days { Day }
+import ../share/holds { Facts }
 import ../share/places { Surface }
 import ../share/progress { Summary }
 import ./actions
@@ -29,7 +30,17 @@ export mutation book(
   claim if succeeds {
     db.requests.row(seen.value.id) is some(saved)
       and saved.booking?.day == date.day_number()
-      and db.summary(seen.value.id, saved, seen.value.today).stage() is :booked
+      and if db.summary(seen.value.id, saved, seen.value.today) returns shown {
+        if shown.stage() returns stage { stage is :booked }
+      }
+  } by {
+    if succeeds and db.requests.row(seen.value.id) is some(saved) {
+      if db.summary(seen.value.id, saved, seen.value.today) returns shown {
+        prove shown.facts == seen.value.facts
+        prove every pause in shown.pauses { false }
+        prove shown.pauses.is_empty()
+      }
+    }
   }
 
   // A hazard that waits over a week is saved with a note, which was written for such a wait.
@@ -43,12 +54,69 @@ export mutation book(
       }
   }
 
-  request = actions.begin(db, user, seen, :book, db.policy.today(now))
+  today = db.policy.today(now)
+  request = actions.begin(db, user, seen, :book, today)
+  prove seen.value.today == today
   save_booking(edit db, request, seen.value, date.day_number(), note)
 }
 
 // Checks the day and the note, and then books the request. `current` is its summary as it is now.
 pub fn save_booking(edit db: State, take request: Request, current: Summary, day: Day, note: Str) {
+  proved require db.requests.row(current.id) == request and request.closing is none
+  proved require current.spot == request.spot and current.booking == request.booking
+  proved require current.facts == db.facts(request)
+
+  claim db.requests.differs_only_at((old db).requests, current.id)
+  claim if succeeds {
+    db.requests.row(current.id) is some(saved)
+      and is_rebooked(old request, saved, current.facts, day, note)
+  }
+
+  claim if succeeds {
+    bookings.day_problem(current.facts, current.today, day, note) returns _
+      and bookings.day_problem(current.facts, current.today, day, note) is none
+      and current.facts.deadline() returns _
+  }
+
+  claim if succeeds and current.facts.is_hazardous and day > current.today + 7 {
+    not note.is_blank()
+  }
+
+  // It takes up one place at most, and none if it had that day already.
+  claim every surface: Surface, other: Day {
+    is_new_place = (surface, other) == (current.spot.surface, day) and current.booking?.day != day
+    db.places_taken(surface, other)
+      <= (old db).places_taken(surface, other) + if is_new_place { 1 } else { 0 }
+  }
+
+  // Each pause on that day is one that the booking may override.
+  claim if succeeds and not current.facts.is_hazardous {
+    every id: Int {
+      if (old db).is_paused_by(id, current.spot.surface, day) {
+        day == current.facts.deadline()
+          and db.requests.row(current.id)?.booking is some(it)
+          and it.known_pauses.has(id)
+      }
+    }
+  }
+
+  // A note that's carried over only passes for a reason if it was written as one.
+  claim if succeeds and current.booking is some(earlier) and earlier.note == note {
+    if day > current.facts.deadline() { earlier.day > earlier.basis.deadline() }
+      and if current.facts.is_hazardous and day > current.today + 7 {
+        earlier.basis.is_hazardous and earlier.day >= day
+      }
+  }
+
+  // No limit or pause turns away a hazard or a deadline. Only its day can, or an old note that's
+  // given as the reason for a wait.
+  claim if fails and (current.facts.is_hazardous or day == current.facts.deadline()) {
+    needs_reason =
+      day > current.facts.deadline() or (current.facts.is_hazardous and day > current.today + 7)
+    bookings.day_problem(current.facts, current.today, day, note) is not none
+      or (needs_reason and current.booking?.note == note)
+  }
+
   (facts, today) = (current.facts, current.today)
   if bookings.day_problem(facts, today, day, note) is some(problem) {
     fail refusal(problem, current)
@@ -74,10 +142,20 @@ pub fn save_booking(edit db: State, take request: Request, current: Summary, day
     some(earlier) => if earlier.day == day { "Confirmed again for" } else { "Moved to" }
   }
 
-  known_pauses = db.pauses_from(day).filter(it => it.has_day(day)).map(it => it.id)
-  request.booking = Booking { day, basis: facts, note, known_pauses }
+  request.booking = Booking { day, basis: facts, note, known_pauses: db.pause_ids_on(day) }
   request.record(today, "{verb} {days.long(day)}", note)
   db.requests.put(current.id, request)
+}
+
+// Says that the request has gained that booking and some history, and is otherwise as it was.
+pub spec fn is_rebooked(was: Request, now: Request, basis: Facts, day: Day, note: Str) -> Bool {
+  now == Request { ..was, booking: now.booking, history: now.history }
+    and was.history.size <= now.history.size
+    and now.history[..was.history.size] == was.history[..]
+    and now.booking is some(it)
+    and it.day == day
+    and it.basis == basis
+    and it.note == note
 }
 
 fn refusal(problem: DayProblem, request: Summary) -> CallError {

@@ -181,16 +181,63 @@ pub fn State.open_request_at(self, spot: Spot) -> Int? {
 
 // Counts the open requests that are booked for the day, whether or not they're firm or hazards.
 pub fn State.booked_count(self, surface: Surface, day: Day) -> Int {
+  claim result == @places_taken(surface, day)
+
+  // Each open request's booking takes a place, and nothing else does.
+  claim every id: Int {
+    @requests.rows_with(it => it.booked, (Int(surface), day)).has(id)
+      == (@requests.row(id) is some(saved)
+        and saved.closing is none
+        and saved.spot.surface == surface
+        and saved.booking?.day == day)
+  }
+
   @requests.count_by(it => it.booked, (Int(surface), day))
+}
+
+// The store counts no higher than this.
+pub spec fn State.places_taken(self, surface: Surface, day: Day) -> Int {
+  min(@requests.rows_with(it => it.booked, (Int(surface), day)).size(), 1 << 50)
 }
 
 // The pauses whose last day is `day` or later, with the first to end first.
 pub fn State.pauses_from(self, day: Int) -> List<Pause> {
+  claim every id: Int {
+    if @pauses.row(id) is some(saved) and saved.last >= day { result.has(saved.shown(id)) }
+  }
+
+  claim every pause in result {
+    @pauses.row(pause.id) is some(saved) and pause == saved.shown(pause.id)
+  }
+
   @pauses.all_by(it => it.last).from(day).to_list().map(((id, saved)) => saved.shown(id))
 }
 
+// Says that a saved pause has this id, and stops that surface on that day.
+pub spec fn State.is_paused_by(self, id: Int, surface: Surface, day: Day) -> Bool {
+  @pauses.row(id) is some(saved)
+    and saved.first <= day <= saved.last
+    and saved.surfaces.has(surface)
+}
+
 pub fn State.pauses_on(self, surface: Surface, day: Day) -> List<Pause> {
+  claim every id: Int {
+    @is_paused_by(id, surface, day) == result.any(pause => pause.id == id)
+  }
+
+  claim every pause in result { pause.has_day(day) and @is_paused_by(pause.id, surface, day) }
+  claim result.is_empty() or @is_paused_by(result[0].id, surface, day)
+
   @pauses_from(day).filter(it => it.stops(surface, day))
+}
+
+// The ids of the pauses on that day, whatever their surfaces.
+pub fn State.pause_ids_on(self, day: Day) -> List<Int> {
+  claim every id: Int {
+    result.has(id) == (@pauses.row(id) is some(saved) and saved.first <= day <= saved.last)
+  }
+
+  @pauses_from(day).filter(it => it.has_day(day)).map(it => it.id)
 }
 
 // Returns the patch's last request to close, if that was lately closed without repair.
@@ -302,14 +349,27 @@ pub fn State.facts(self, request: Request) -> Facts {
 
 // The pauses that put the request's booking in doubt.
 pub fn State.pauses_against(self, request: Request, facts: Facts) -> List<Pause> {
+  claim every pause in result {
+    request.booking is some(it)
+      and @is_paused_by(pause.id, request.spot.surface, it.day)
+      and it.yields_to(pause, facts)
+  }
+
   booking = request.booking else return []
   @pauses_on(request.spot.surface, booking.day).filter(pause => booking.yields_to(pause, facts))
 }
 
 pub fn State.summary(self, id: Int, request: Request, today: Day) -> Summary {
   claim result.facts == @facts(request) and result.today == today
+  claim result.id == id and result.spot == request.spot
   claim result.booking == request.booking and result.closing == request.closing
   claim result.pauses == @pauses_against(request, result.facts)
+
+  claim every pause in result.pauses {
+    request.booking is some(it)
+      and @is_paused_by(pause.id, request.spot.surface, it.day)
+      and it.yields_to(pause, result.facts)
+  }
 
   facts = @facts(request)
   Summary {
@@ -321,5 +381,20 @@ pub fn State.summary(self, id: Int, request: Request, today: Day) -> Summary {
     pauses: @pauses_against(request, facts),
     closing: request.closing,
     today,
+  }
+}
+
+// No pause is overlooked for a booking that shows as firm.
+pub proof fn firm_bookings_avoid_pauses(db: State, id: Int, request: Request, today: Day) {
+  claim if db.summary(id, request, today) returns shown {
+    if shown.stage() returns stage {
+      every pause_id: Int {
+        if stage is :booked
+            and request.booking is some(it)
+            and db.is_paused_by(pause_id, request.spot.surface, it.day) {
+          request.is_hazardous or (it.day == it.basis.deadline() and it.known_pauses.has(pause_id))
+        }
+      }
+    }
   }
 }
