@@ -1,13 +1,13 @@
 # When Will My Sidewalk Return
 
-A water utility's desk for restoring dug-up sidewalks, driveways and lawns. Residents report a patch, and crews list their planned digs. Each request gets its earliest sensible day, after the last dig at its address and time for the soil to settle. A coordinator books and closes the work, and the resident sees the date and the reason for any wait, on the page and by mail. NOTES.md has the rules.
+A water utility's desk for restoring dug-up sidewalks, driveways and lawns. Residents report a patch, and crews list their planned digs. Each request gets its earliest sensible day, after the last dig at its address and time for the soil to settle. A coordinator books the work, one repair at a time or from a plan, within the crews' daily limits and pauses, and closes it. The resident sees the date and the reason for any wait, on the page and by mail. NOTES.md has the rules.
 
     ADMIN_EMAIL=you@example.com ADMIN_PASSWORD=… stet run --watch   # http://127.0.0.1:8081
     stet prove && stet test
 
-It needs Node 22.15 or later. Sign in as that admin, set the time zone under Settings, and invite crews and coordinators under People. Admins can demote or disable each other. Residents join by themselves, with a mailed code, which `stet run` prints.
+It needs Node 22.15 or later. Sign in as that admin, set the time zone and any limits or pauses under Settings, and invite crews and coordinators under People. Admins can demote or disable each other. Residents join by themselves, with a mailed code, which `stet run` prints.
 
-Start reading at share/holds.stet and share/bookings.stet, which work out the dates. src/state.stet has the rules that every change follows, and src/access.stet says who may see what. The screens are in site/src/.
+Start reading at share/holds.stet and share/bookings.stet, which work out the dates, and share/plans.stet, which proposes many at once. src/state.stet has the rules that every change follows, and src/access.stet says who may see what. The screens are in site/src/.
 
 ## What's proved
 About the dates:
@@ -22,23 +22,33 @@ About the dates:
 About bookings:
 - Until the deadline has passed, the check on a booking's day accepts the deadline itself, whatever the digs are, though a hazard may need a note. That the server then saves the booking is only tested.
 - A booking is saved only if the digs that the coordinator's page sent back are the current ones. That the page draws them is only tested.
-- A booking that has just been confirmed is firm, and is for the day that was asked for. Shortening or canceling its digs raises no doubt.
+- A booking that has just been confirmed is firm, and is for the day that was asked for. Shortening or canceling its digs raises no doubt, as long as no pause is against it.
 - A booking doesn't count as firm once a dig is added or reaches beyond the days that were confirmed, or the patch becomes a hazard.
+
+About limits, pauses and plans:
+- A booking on a paused day doesn't count as firm, unless it's a hazard, or was confirmed for its deadline with that pause on record. That the record has just the pauses of that time is only tested.
+- The form never refuses a hazard or a request's own deadline for being full or paused, and no pause puts a hazard in doubt.
+- Setting a limit, or adding or removing a pause, changes no request, dig or wait, and so no deadline or earliest day.
+- A day's count is that of the open requests that are booked for it with that surface, firm or not.
+- The free weekday that's found is the first one. That the form suggests it, and that a refusal names it, are only tested.
+- A plan never proposes a hazard, or a day that isn't after today and from the earliest day to the deadline. It has at most 200 proposals, and those, the requests set apart and the count that remain add up to all that it was given that need a day. Which requests it's given, their order, and that each gets the first free weekday or keeps its day, are only tested.
+- If a plan is saved, each row that the page sent back is booked for its day, against the digs that came with it, and no other request changes. That a refusal undoes every row, and that the page sends the ticked rows as it drew them, are only tested.
 
 About what a resident is told:
 - The date given for an open request with no booking is its earliest day, or "As soon as we can book it" if that's today. If it has to wait, the reason begins with the dig that sets that day, and otherwise no dig is blamed.
 - A booked day is given without a caveat only if the booking is firm, and then it's never before the earliest day.
 - Their list and their request's page are sent the saved booking and the current digs, and a mail's text begins with the same date and reason. How a day or a dig is put into words is only tested, and so are that the list is complete, the rest of the reason, and the reasons for booked and closed requests.
-- When a change by staff alters that date, for a request that's open before it or after it, each reporter is on the list of people to mail. That the list is made whenever staff change something, who is mailed of a resident's change, that a merge's mail is about the right request, and that the mail is sent are only tested.
+- When a change by staff alters that date, or brings a new pause against a booking whose day hasn't passed, for a request that's open before it or after it, each reporter is on the list of people to mail. That the list is made whenever staff change something, who is mailed of a resident's change, that a merge's mail is about the right request, that a pause's reason is in the mail, and that the mail is sent are only tested.
 
 For every mutation:
 - No booking is made for a day within a hold, or past the deadline without a note. If it replaces one that was on time, that note is a new one. Whether the note gives a reason is up to the coordinator.
 - No hazard is booked, moved or confirmed for over 7 days ahead without a note. That note is a new one, unless the booking that it replaces was made as a hazard for the same day or later.
-- If either request in a merge was booked, the one that's kept has one of their bookings, with its day, its note and the digs that it was confirmed against. The two rules above don't test it again, and it's firm only as any booking is. Which of two is kept, and what the history says, are only tested.
+- No booking is made or confirmed for a paused day, or made or moved so that a day goes over its limit, unless it's a hazard or on its own deadline. A corrected address or a merge keeps its booking without these tests.
+- If either request in a merge was booked, the one that's kept has one of their bookings, with its day, its note and the digs that it was confirmed against. The three rules above don't test it again, and it's firm only as any booking is. Which of two is kept, and what the history says, are only tested.
 - When a request becomes a hazard, other than by a merge, a record of the mark is saved, and no such record is changed or removed. That it has the right name and day, and is shown after a merge, is only tested.
 - A request's first day never moves later, the wait that it was promised never grows, and its history is never erased.
 - After a merge, the request that's kept has no later a first day and no longer a promised wait than the other had, and is a hazard if that was. A request that's closed as merged never changes again. That a merge closes the other one so, and moves its reporters, is only tested.
-- Only a coordinator books, cancels the booking of a request that stays open, closes one as restored or declined, corrects an address, takes off a hazard mark or sets the waits.
+- Only a coordinator books, cancels the booking of a request that stays open, closes one as restored or declined, corrects an address, takes off a hazard mark, sets the waits or the limits, or adds or removes a pause.
 - Only an admin gives or changes a role, apart from that of the admin whom ADMIN_EMAIL adds. Only an admin enables a disabled staff account.
 - No resident changes a dig, or a request that they haven't reported.
 
@@ -59,15 +69,16 @@ The server refuses any change that breaks one of these, but they aren't proved.
 - That a reporter's details and a crew's notes stay out of a neighbor's mail, and that each query refuses strangers.
 - That reports of one patch join one request, and that a withdrawal doesn't close one that someone else has reported.
 - Which spellings are one street: each abbreviation and direction, initials, and all of Unicode's spacing and punctuation.
-- That a dig is saved as the crew entered it.
+- That a dig, a limit or a pause is saved as it was entered, and that each surface gets its own limit.
+- That a booking which is confirmed for its own day keeps its place on a full one.
 - That no merge or follow-up loses what a resident wrote, in generated orders.
 - That a report goes back to the right closed request, in generated orders of closings, reopenings and merges.
-- That mail goes out for digs, bookings, new waits, corrections, merges, closings, reopenings and a neighbor's hazard mark, and not otherwise. src/routes.tests also takes those steps in generated orders, and compares each date with a plain search.
+- That mail goes out for digs, bookings, plans, pauses, new waits, corrections, merges, closings, reopenings and a neighbor's hazard mark, and not otherwise. src/routes.tests also takes those steps in generated orders, and compares each date and each plan with a plain search.
 - Races, lost replies, restarts and time zones.
 - Everything that the page shows.
 
 ## Ready-made parts
-The tables are extra/data_table, and the tabs, dialogs, toasts, combobox and icons are Stet's. The calendar is a plain list of days and not a data table, since it has no rows to sort or search. There's no part for a chart, so the timeline is drawn by hand. Uploads are left out, since a photo can say where someone was, and this copy of Stet has no package to remove that.
+The tables are extra/data_table, and the tabs, dialogs, toasts, combobox and icons are Stet's. The plan draws its own tick boxes in a data table, since the table's selection starts empty and the plan's rows start ticked. A pause's three surfaces are plain boxes, and not a MultiSelect, since there's nothing to search. The calendar is a plain list of days and not a data table, since it has no rows to sort or search. There's no part for a chart, so the timeline is drawn by hand. Uploads are left out, since a photo can say where someone was, and this copy of Stet has no package to remove that.
 
 ## Putting it online
 Stet's pages are experimental, and `stet doc KNOWN.pages` lists their known bugs.
