@@ -163,7 +163,12 @@ fn try_each_action(reporter: TestClient, id: Int, others: [TestClient]) {
   act(reporter, id, :reopen)
   if summary(admin, id).facts.is_hazardous { act(admin, id, :clear_hazard) }
   choices = rows(admin)
-  for person in [copy reporter] + others { _ = person.post_call(Server.planning.save(choices)) }
+  for person in [copy reporter] + others {
+    _ = person.post_call(Server.planning.save(choices))
+    _ = person.post_call(Server.reports.add_for_caller(on_elm(14), false, "", "", "Okafor", none))
+    _ = person.post_call(Server.reports.correct_address(id, Edit.of(on_elm(14), on_elm(16))))
+  }
+
   for action in Action.all {
     call = call_for(action, Seen.of(summary(reporter, id)))
     for other in others { _ = other.post_call(call) }
