@@ -1,10 +1,14 @@
 # Notes
 
+## Open questions
+- Should a trade be able to take a new reason for the resident? Each booking keeps its note, so a trade is refused if it would put an on-time repair past its deadline, or keep a hazard waiting over a week without a reason for that wait.
+- Should a day that's *over* its limit be traded, as one at its limit is? It's still full once a repair has left it, so for now only a hazard or a repair on its own deadline can be traded onto it.
+
 ## Rules that must always hold
 Who may see and do what:
 - A **resident** is anyone who joins. They report patches, and see and change only the requests that they've reported.
 - A **crew** member lists, changes and cancels any dig, and reads its internal notes. They see where and when repairs are due, and the limits and pauses, but not who asked or what they wrote.
-- A **coordinator** does all that a crew does. Only they book repairs, close them as restored or declined, correct an address, take off a hazard mark, set the waits and the daily limits, add and remove pauses, and open or save a plan.
+- A **coordinator** does all that a crew does. Only they book repairs, trade their days, close them as restored or declined, correct an address, take off a hazard mark, set the waits and the daily limits, add and remove pauses, and open or save a plan.
 - An **admin** is a coordinator who also gives out roles. Only an admin enables a disabled staff account. A coordinator can disable a crew member, and disable or enable a resident.
 - No resident sees a crew's notes, or another resident's name, phone number or words.
 - Coordinators see who set each hazard mark and on what day, even after a withdrawal or a merge. No crew member or resident does.
@@ -22,9 +26,10 @@ Dates:
 - A booking past the deadline always has a reason for the resident. The note of the on-time booking that it replaces doesn't count.
 
 What the crews can do:
-- No repair is booked onto a full or paused day, except a hazard or on its own deadline, however many coordinators book at once. One that's confirmed for the day that it already has keeps its place on a full day.
+- No repair is booked onto a full or paused day, except a hazard or on its own deadline, however many coordinators book at once. One that's confirmed for the day that it already has keeps its place on a full day. In a trade, each repair takes the place that the other leaves.
 - A booking on a paused day isn't shown as firm, unless it's a hazard, or was confirmed for its deadline after that pause was added.
 - A plan is saved whole or not at all, and only for days and digs that the coordinator was shown.
+- A trade moves both repairs or neither. It changes no day's count, and no other request.
 - Limits and pauses never move a deadline or an earliest day, or hold a hazard.
 
 Records:
@@ -78,3 +83,11 @@ The plan:
 - Hazards, and requests with no such day, are listed apart with the cause. It stops at 200 proposals and counts the requests that remain, but still lists every hazard.
 - A row starts ticked, unless a dig there won't have settled by its day. The rows stay as they were shown until the coordinator presses or asks for a fresh plan, and a row that they unticked stays unticked in that.
 - One press books the ticked rows as the form would, keeping any note. Nothing is saved if one of them or its digs have changed, if it has become firm, or if its day is no longer free or no longer after today. That goes for a row on its own deadline too, which can then be booked by hand.
+
+Trades:
+- Two open requests for the same surface can trade days, if they're booked for different days that are today or later. Weekends and days at their limit can be traded.
+- Each half of a trade is a move, so the rules above for holds, deadlines, hazards and pauses apply to it. A refusal names the request and the cause, as soon as the number is looked up.
+- The coordinator is shown both addresses, days, notes and digs. A booking that was "To confirm again" can be traded, and is then firm.
+- Nothing is saved if either request or its digs have changed since the number was looked up. It then has to be looked up again.
+- Each booking keeps its note, and each history gains one "Moved to" line. Neither that nor the mail mentions the other request, so someone who reported both gets a mail for each.
+- "Trade days" is on the page of every booked request. If its day has passed, the trade is refused.
