@@ -117,33 +117,38 @@ pub fn save_booking(edit db: State, take request: Request, current: Summary, day
       or (needs_reason and current.booking?.note == note)
   }
 
-  (facts, today) = (current.facts, current.today)
-  if bookings.day_problem(facts, today, day, note) is some(problem) {
-    fail refusal(problem, current)
-  }
-
-  if day > facts.deadline() and request.booking is some(it) and it.was_on_time_with(note) {
-    fail refusal(:unexplained, current)
-  }
-
-  if bookings.keeps_hazard_waiting(facts, today, day)
-      and request.booking is some(it)
-      and it.note == note
-      and not it.explains_hazard_until(day) {
-    fail refusal(:hazard_unexplained, current)
-  }
-
+  if problem_with(current, day, note) is some(problem) { fail refusal(problem, current) }
   if free_days.obstacle(db, current, day) is some(obstacle) {
     fail crews_refusal(db, obstacle, request.spot.surface, day)
   }
 
+  put_booking(edit db, request, current, day, note)
+}
+
+// Returns why the request can't have that day with that note, even if the crews have room.
+pub fn problem_with(request: Summary, day: Day, note: Str) -> DayProblem? {
+  (facts, today) = (request.facts, request.today)
+  if bookings.day_problem(facts, today, day, note) is some(problem) { return problem }
+  earlier = try request.booking
+  if day > facts.deadline() and earlier.was_on_time_with(note) { return :unexplained }
+  if bookings.keeps_hazard_waiting(facts, today, day)
+      and earlier.note == note
+      and not earlier.explains_hazard_until(day) {
+    return :hazard_unexplained
+  }
+
+  none
+}
+
+// Books the request for a day that has been checked, and says so in its history.
+pub fn put_booking(edit db: State, take request: Request, current: Summary, day: Day, note: Str) {
   verb = match request.booking {
     none => "Booked for"
     some(earlier) => if earlier.day == day { "Confirmed again for" } else { "Moved to" }
   }
 
-  request.booking = Booking { day, basis: facts, note, known_pauses: db.pause_ids_on(day) }
-  request.record(today, "{verb} {days.long(day)}", note)
+  request.booking = Booking { day, basis: current.facts, note, known_pauses: db.pause_ids_on(day) }
+  request.record(current.today, "{verb} {days.long(day)}", note)
   db.requests.put(current.id, request)
 }
 
