@@ -10,7 +10,7 @@ import ./actions { Action }
 import ./decisions { act, call_for }
 import ./digs { Plan }
 import ./helpers {
-  book_for, cancel_dig, coordinator, crew, date, elm_dig, on_elm, pause, report, summary,
+  book_for, cancel_dig, coordinator, crew, date, elm_dig, on_elm, pause, report, summary, trade_days,
 }
 import ./main { play }
 import ./people { invited }
@@ -18,6 +18,7 @@ import ./planning { rows, save_rows }
 import ./reports
 import ./reset
 import ./capacity
+import ./trades
 
 // This fails if a user can see or change what's another's, or use what's only for staff. It finds
 // each export by itself.
@@ -219,7 +220,7 @@ const only_for_admins = """
 const only_for_coordinators = """
   /_calls/people/* /_calls/scheduling/* /_calls/desk/* /_calls/waits/*
   /_calls/capacity/set_limits /_calls/capacity/current_pauses /_calls/capacity/add_pause
-  /_calls/capacity/remove_pause /_calls/planning/*
+  /_calls/capacity/remove_pause /_calls/planning/* /_calls/trades/*
   /_calls/reports/add_for_caller /_calls/reports/correct_address
   /_calls/decisions/restore /_calls/decisions/decline /_calls/decisions/clear_hazard
   """
@@ -253,6 +254,10 @@ fn set_up_users(name: Str) -> Customer {
 
   act(user, id, :reopen)
   save_rows(clerk, rows(clerk))
+  other = report(user, places.Spot { ..on_elm(18), street: "{name} Road" })
+  book_for(clerk, other, "03-05")
+  _ = clerk.send(Server.trades.preview(id, other))
+  trade_days(clerk, id, other)
   act(user, id, :withdraw)
   clerk.send(Server.capacity.remove_pause(pause(clerk, "04-05", "04-09")))
   _ = pause(clerk, "04-12", "04-16")

@@ -11,6 +11,7 @@ import ./state { State }
 pub type Action =
   | book
   | cancel_booking
+  | trade
   | restore
   | decline
   | withdraw
@@ -29,7 +30,7 @@ fn obstacle(request: Summary, action: Action) -> Str? {
 
   match action {
     :reopen => "This request is already open."
-    :cancel_booking if request.booking is none => "This repair isn't booked."
+    :cancel_booking | :trade if request.booking is none => "This repair isn't booked."
     :restore if not request.is_booked_day_here() =>
       "A repair can be marked as done only once its booked day has come."
     :mark_hazard if request.facts.is_hazardous => "This is already marked as a hazard."

@@ -11,6 +11,7 @@ import ./helpers {
 import ./main { play }
 import ./requests
 import ./scheduling
+import ./trades
 
 with scenarios
 
@@ -18,6 +19,7 @@ pub fn call_for(action: Action, seen: Seen<Summary>, follow_up: Note? = none) ->
   match action {
     :book => Server.scheduling.book(seen, date("03-01"), "")
     :cancel_booking => Server.scheduling.cancel(seen, "Frost")
+    :trade => Server.trades.trade(seen, seen)  // trades.tests tries it with a second request.
     :restore => Server.decisions.restore(seen, "")
     :decline => Server.decisions.decline(seen, "Not ours")
     :withdraw => Server.decisions.withdraw(seen)
@@ -47,7 +49,7 @@ test "at each stage, the server refuses whatever the page doesn't offer" {
     expect_only(cora, id, [:book, :decline, :mark_hazard])
     act(ann, id, :mark_hazard)
     book_for(cora, id, "03-02")
-    expect_only(cora, id, [:book, :cancel_booking, :decline, :clear_hazard])
+    expect_only(cora, id, [:book, :cancel_booking, :trade, :decline, :clear_hazard])
     book_for(cora, id, "03-01")
     expect_only(ann, id, [:withdraw])
     act(cora, id, :restore)

@@ -14,6 +14,7 @@ import ./records { Reason }
 import ./reports
 import ./requests
 import ./scheduling
+import ./trades
 
 // Reads a date in 2027, such as "03-15".
 pub fn date(month_and_day: Str) -> time.Date {
@@ -71,6 +72,10 @@ pub fn cancel_dig(person: TestClient, id: Int, was_ground_broken: Bool? = none) 
 // Books from a screen that's up to date.
 pub fn book_for(person: TestClient, id: Int, month_and_day: Str, note: Str = "") {
   person.send(Server.scheduling.book(Seen.of(summary(person, id)), date(month_and_day), note))
+}
+
+pub fn trade_days(person: TestClient, id: Int, other_id: Int) {
+  person.send(Server.trades.trade(Seen.of(summary(person, id)), Seen.of(summary(person, other_id))))
 }
 
 // If the spot already has an open request, this merges the two.

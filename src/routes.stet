@@ -16,6 +16,7 @@ import ./reset
 import ./scheduling
 import ./state { database }
 import ./streets
+import ./trades
 import ./waits
 
 pub fn config() -> http.Config {
@@ -38,6 +39,7 @@ pub fn add(edit router: backend.Router) {
   reset.add_routes(edit router)
   scheduling.add_routes(edit router)
   streets.add_routes(edit router)
+  trades.add_routes(edit router)
   waits.add_routes(edit router)
   backend.add_sign_out(edit router, database)
   router.background(() => account_mail.send_codes(database))

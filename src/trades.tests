@@ -1,0 +1,201 @@
+import tasks
+import server/scenarios { TestClient, checkpoint, move_clock, wait }
+import ../share/places { HouseNumber, Spot }
+import ./account { joined, signed_in }
+import ./decisions { act }
+import ./desk
+import ./helpers {
+  book_for, coordinator, crew, day, events, headline, limit_sidewalks, log_call, on_elm, report,
+  summary, trade_days,
+}
+import ./main { play }
+import ./news { first_lines }
+import ./people { invited }
+
+with scenarios
+
+fn on(street: Str, house: HouseNumber) -> Spot { Spot { house, street, surface: :sidewalk } }
+
+const move_car = "Please move your car"
+
+// Ann's 1001 is booked for Mar 3 and Bo's 1002 for Mar 4, which fills both days.
+// Returns Ann, Bo and Cora.
+fn two_bookings() -> (TestClient, TestClient, TestClient) {
+  (ann, bo, cora) = (joined("ann"), joined("bo"), coordinator())
+  limit_sidewalks(cora, 1)
+  book_for(cora, report(ann, on("Oak St", 1)), "03-03", note: move_car)
+  book_for(cora, report(bo, on("Ash St", 2)), "03-04")
+  wait(30s)
+  (ann, bo, cora)
+}
+
+fn booked_days(cora: TestClient, ids: [Int] = [1001, 1002]) -> List<Text> {
+  ids.map(id => days.short(summary(cora, id).booking?.day else panic("{id} isn't booked")))
+}
+
+// Checks that the preview and the trade both say why, and that nothing is saved or mailed.
+fn expect_refusal(cora: TestClient, id: Int, other_id: Int, message: Str) {
+  wait(30s)
+  (before, since) = (cora.send(Server.desk.open_requests()), checkpoint())
+  expect cora.send(Server.trades.preview(id, other_id)) fails e and e.message == message
+  expect trade_days(cora, id, other_id) fails e and e.message == message
+  wait(30s)
+  expect cora.send(Server.desk.open_requests()) == before
+  expect since.outgoing_calls("MAIL").is_empty()
+}
+
+test "each repair gets the other's day and one line of history, and keeps its note" {
+  play(() => {
+    (ann, bo, cora) = two_bookings()
+    (anns, bos) = (events(ann, 1001), events(bo, 1002))
+    trade_days(cora, 1001, 1002)
+    expect (headline(ann, 1001), headline(bo, 1002)) == ("Thu, Mar 4, 2027", "Wed, Mar 3, 2027")
+    expect events(ann, 1001) == anns + ["Moved to Thu, Mar 4, 2027"]
+    expect events(bo, 1002) == bos + ["Moved to Wed, Mar 3, 2027"]
+    expect (summary(ann, 1001).note(), summary(bo, 1002).note()) == (move_car, "")
+    trade_days(cora, 1002, 1001)
+    expect booked_days(cora) == ["Mar 3", "Mar 4"]
+  })
+}
+
+test "each reporter gets one mail, which says nothing of the other request" {
+  play(() => {
+    (_, _, cora) = two_bookings()
+    _ = report(joined("cy"), on("Ash St", 2))
+    since = checkpoint()
+    trade_days(cora, 1001, 1002)
+    expect first_lines(since, "ann") == ["Sidewalk at 1 Oak St: Thu, Mar 4, 2027."]
+    for name in ["bo", "cy"] {
+      expect first_lines(since, name) == ["Sidewalk at 2 Ash St: Wed, Mar 3, 2027."]
+      to_them = since.outgoing_calls("MAIL {name}@example.com")[0]
+      expect not ["1001", "Oak St", move_car].any(it => to_them.contains(it))
+    }
+
+    to_ann = since.outgoing_calls("MAIL ann@example.com")[0]
+    expect to_ann.contains(move_car) and not ["1002", "Ash St"].any(it => to_ann.contains(it))
+    expect since.outgoing_calls("MAIL").size == 3
+  })
+}
+
+test "someone who reported both gets a mail for each" {
+  play(() => {
+    (ann, _, cora) = two_bookings()
+    _ = report(ann, on("Ash St", 2))
+    since = checkpoint()
+    trade_days(cora, 1001, 1002)
+    expect first_lines(since, "ann").sorted()
+      == ["Sidewalk at 1 Oak St: Thu, Mar 4, 2027.", "Sidewalk at 2 Ash St: Wed, Mar 3, 2027."]
+  })
+}
+
+test "a trade needs another open request, for the same surface and a different day" {
+  play(() => {
+    (_, bo, cora) = two_bookings()
+    (unbooked, closed, lawn) =
+      (report(bo, on_elm(3)), report(bo, on_elm(4)), report(bo, on_elm(5, :lawn)))
+    act(cora, closed, :decline)
+    book_for(cora, lawn, "03-05")
+    expect_refusal(cora, 1001, 1001, "That's this request's own number.")
+    expect_refusal(cora, 1001, unbooked, "Request 1003 isn't booked.")
+    expect_refusal(cora, 1001, closed, "Request 1004 is closed.")
+    expect_refusal(cora, 1001, lawn, "Request 1005 is for a lawn, and this is for a sidewalk.")
+    limit_sidewalks(cora, 2)
+    book_for(cora, unbooked, "03-03")
+    expect_refusal(cora, 1001, unbooked, "Both are already booked for Wed, Mar 3, 2027.")
+  })
+}
+
+test "an unknown number is refused" {
+  play(() => {
+    (_, _, cora) = two_bookings()
+    (own, unknown) = (summary(cora, 1001), Summary { ..summary(cora, 1002), id: 9999 })
+    expect cora.send(Server.trades.preview(1001, 9999)) fails e
+      and e.message == "There's no request 9999."
+    expect cora.send(Server.trades.trade(Seen.of(own), Seen.of(unknown))) fails e
+      and e.message == "There's no request 9999."
+    expect summary(cora, 1001) == own
+  })
+}
+
+test "a logged call's Saturday can be traded, and only the online reporter is mailed" {
+  play(() => {
+    (_, _, cora) = two_bookings()
+    book_for(cora, log_call(cora, on_elm(3), day("03-01")), "03-06")
+    (bos, since) = (summary(cora, 1002), checkpoint())
+    trade_days(cora, 1003, 1001)
+    expect booked_days(cora, [1001, 1003]) == ["Mar 6", "Mar 3"] and summary(cora, 1002) == bos
+    expect first_lines(since, "ann") == ["Sidewalk at 1 Oak St: Sat, Mar 6, 2027."]
+    expect since.outgoing_calls("MAIL").size == 1
+  })
+}
+
+test "today can be traded" {
+  play(() => {
+    _ = two_bookings()
+    move_clock(48h)
+    trade_days(signed_in("cora"), 1001, 1002)
+    bos = summary(signed_in("bo"), 1002)
+    expect bos.today == day("03-03") and bos.booking?.day == bos.today and bos.stage() is :booked
+  })
+}
+
+test "a day that has passed can't be traded, from either side" {
+  play(() => {
+    _ = two_bookings()
+    move_clock(72h)
+    for (id, other_id) in [(1001, 1002), (1002, 1001)] {
+      expect_refusal(signed_in("cora"), id, other_id, "Request 1001's day, Mar 3, has passed.")
+    }
+  })
+}
+
+test "nothing is saved if either booking was moved or canceled meanwhile" {
+  play(() => {
+    (_, _, cora) = two_bookings()
+    late = Server.trades.trade(Seen.of(summary(cora, 1001)), Seen.of(summary(cora, 1002)))
+    id = each(1001, 1002)
+    if each(true, false) { book_for(cora, id, "03-08") } else { act(cora, id, :cancel_booking) }
+    before = cora.send(Server.desk.open_requests())
+    expect cora.send(late) fails e and e.code == "changed_elsewhere"
+    expect cora.send(Server.desk.open_requests()) == before
+  })
+}
+
+test "of two coordinators who trade one repair at once, exactly one succeeds" {
+  play(() => {
+    ((_, bo, cora), (cy, _)) = (two_bookings(), invited("cy", :coordinator))
+    book_for(cora, report(bo, on_elm(3)), "03-05")
+    rival = each(1001, 1003)
+    racers = [
+      cora.new_call(
+        Server.trades.trade(Seen.of(summary(cora, 1001)), Seen.of(summary(cora, 1002)))
+      ),
+      cy.new_call(Server.trades.trade(Seen.of(summary(cy, 1002)), Seen.of(summary(cy, rival)))),
+    ]
+    first = each(0, 1)
+    replies = simulate(only: [], () => tasks.map_index(2, i => racers[(first + i) % 2].send()))
+    expect replies.count(it => it.status() == 200) == 1
+    expect booked_days(cora, [1001, 1002, 1003])
+      == if replies[first].status() == 200 or rival == 1001 {
+        ["Mar 4", "Mar 3", "Mar 5"]
+      } else {
+        ["Mar 3", "Mar 5", "Mar 4"]
+      }
+  })
+}
+
+test "neither a resident who reported both nor a crew can trade, or look a trade up" {
+  play(() => {
+    (ann, _, cora) = two_bookings()
+    _ = report(ann, on("Ash St", 2))
+    call = Server.trades.trade(Seen.of(summary(cora, 1001)), Seen.of(summary(cora, 1002)))
+    for person in [ann, crew()] {
+      expect person.send(call) fails e and e.kind is :forbidden
+      for id in [1002, 9999] {
+        expect person.send(Server.trades.preview(1001, id)) fails e and e.kind is :forbidden
+      }
+    }
+
+    expect booked_days(cora) == ["Mar 3", "Mar 4"]
+  })
+}
