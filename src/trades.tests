@@ -6,7 +6,7 @@ import ./decisions { act }
 import ./desk
 import ./helpers {
   book_for, coordinator, crew, day, events, headline, limit_sidewalks, log_call, on_elm, report,
-  summary, trade_days,
+  summary, trade_days, elm_dig, pause,
 }
 import ./main { play }
 import ./news { first_lines }
@@ -197,5 +197,114 @@ test "neither a resident who reported both nor a crew can trade, or look a trade
     }
 
     expect booked_days(cora) == ["Mar 3", "Mar 4"]
+  })
+}
+
+// ## The rules for any move
+
+// Whichever page the trade starts from, it's the same half that's refused.
+fn expect_refusal_both_ways(cora: TestClient, id: Int, other_id: Int, message: Str) {
+  expect_refusal(cora, id, other_id, message)
+  expect_refusal(cora, other_id, id, message)
+}
+
+test "a repair isn't traded into its hold" {
+  play(() => {
+    (_, bo, cora) = two_bookings()
+    _ = crew().send(Server.digs.add(elm_dig("03-08", "03-10")))
+    book_for(cora, report(bo, on_elm(14)), "04-02")
+    book_for(cora, 1001, "03-31")
+    book_for(cora, 1002, "04-01")
+    expect_refusal_both_ways(
+      cora,
+      1001,
+      1003,
+      "Request 1003 can't move to Mar 31. A dig holds it until Thu, Apr 1, 2027.",
+    )
+    trade_days(cora, 1002, 1003)
+    expect booked_days(cora, [1002, 1003]) == ["Apr 2", "Apr 1"]
+  })
+}
+
+const by_hand = "The resident needs a reason, so move it from its Schedule form."
+
+test "a repair is traded past its deadline only if it's late already, with a reason of its own" {
+  play(() => {
+    (_, bo, cora) = two_bookings()
+    book_for(cora, report(bo, on_elm(3)), "05-31", note: "The plant is shut")
+    for id in [1001, 1002] {
+      expect_refusal_both_ways(
+        cora,
+        id,
+        1003,
+        "Request {id} can't move to May 31. That's after its deadline, May 28. {by_hand}",
+      )
+    }
+
+    book_for(cora, 1001, "06-01", note: "Frost")
+    trade_days(cora, 1001, 1003)
+    expect booked_days(cora, [1001, 1003]) == ["May 31", "Jun 1"]
+    expect [1001, 1003].map(id => summary(cora, id).note()) == ["Frost", "The plant is shut"]
+  })
+}
+
+test "a hazard is traded to over a week away only if its note was written for such a wait" {
+  play(() => {
+    (_, bo, cora) = two_bookings()
+    hazard = report(bo, on_elm(3), is_hazardous: true)
+    book_for(cora, hazard, "03-02", note: each("", "From 7 am"))
+    book_for(cora, 1001, "03-09")
+    book_for(cora, 1002, "03-08")
+    expect_refusal_both_ways(
+      cora,
+      1001,
+      hazard,
+      "Request 1003 can't move to Mar 9. That's over a week away for a hazard. {by_hand}",
+    )
+    trade_days(cora, 1002, hazard)
+    book_for(cora, hazard, "03-10", note: "Waiting for a new valve lid")
+    trade_days(cora, 1001, hazard)
+    expect booked_days(cora, [1001, 1002, hazard]) == ["Mar 10", "Mar 2", "Mar 9"]
+  })
+}
+
+test "only a hazard, or a repair on its deadline, is traded onto a paused or overfull day" {
+  play(() => {
+    (_, bo, cora) = two_bookings()
+    (hazard, due) =
+      (report(bo, on_elm(3), is_hazardous: true), log_call(cora, on_elm(4), day("03-03") - 90))
+    book_for(cora, hazard, "03-05")
+    book_for(cora, due, "03-02")
+    cause = if each(true, false) {
+      _ = pause(cora, "03-03", "03-03")
+      "That day is paused for sidewalks."
+    } else {
+      book_for(cora, report(bo, on_elm(5), is_hazardous: true), "03-03")
+      "That day is over its limit for sidewalks."
+    }
+
+    expect_refusal_both_ways(cora, 1001, 1002, "Request 1002 can't move to Mar 3. {cause}")
+    id = each(hazard, due)
+    trade_days(cora, 1001, id)
+    expect booked_days(cora, [id]) == ["Mar 3"]
+    expect [1001, id].all(it => summary(cora, it).stage() is :booked)
+  })
+}
+
+test "a dig that's added meanwhile stops a trade, which makes the booking firm once it's shown" {
+  play(() => {
+    (_, bo, cora) = two_bookings()
+    book_for(cora, report(bo, on_elm(14)), "04-05")
+    book_for(cora, 1001, "04-06")
+    (id, other_id) = each((1001, 1003), (1003, 1001))
+    late = Server.trades.trade(Seen.of(summary(cora, id)), Seen.of(summary(cora, other_id)))
+    dig = crew().send(Server.digs.add(elm_dig("03-08", "03-10")))
+    expect cora.send(late) fails e and e.code == "changed_elsewhere"
+    expect summary(bo, 1003).stage() is :to_confirm
+
+    Trade { own, other } = cora.send(Server.trades.preview(id, other_id))
+    expect (own.digs + other.digs).map(it => it.id) == [dig]
+    cora.send(Server.trades.trade(Seen.of(own.request), Seen.of(other.request)))
+    expect headline(bo, 1003) == "Tue, Apr 6, 2027"
   })
 }
