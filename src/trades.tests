@@ -1,4 +1,5 @@
 import tasks
+import test_tabs { BrowserTab, css }
 import server/scenarios { TestClient, checkpoint, move_clock, wait }
 import ../share/places { HouseNumber, Spot }
 import ./account { joined, signed_in }
@@ -306,5 +307,136 @@ test "a dig that's added meanwhile stops a trade, which makes the booking firm o
     expect (own.digs + other.digs).map(it => it.id) == [dig]
     cora.send(Server.trades.trade(Seen.of(own.request), Seen.of(other.request)))
     expect headline(bo, 1003) == "Tue, Apr 6, 2027"
+  })
+}
+
+// ## The page
+
+fn look_up(tab: BrowserTab, number: Str) {
+  tab.type("The other request's number", number)
+  tab.click("Look up")
+}
+
+// Opens the request's page, and goes as far as the question.
+fn begin_trade(cora: TestClient, id: Int, number: Str) -> BrowserTab {
+  tab = cora.open_tab("/requests/{id}")
+  tab.click("Trade days")
+  look_up(tab, number)
+  tab
+}
+
+test "a coordinator sees the other address and day, and nothing is saved until they confirm"
+    with test_tabs {
+  play(() => {
+    (ann, _, cora) = two_bookings()
+    tab = begin_trade(cora, 1001, "1002")
+    expect tab.texts(css(".half .row strong")) == ["Sidewalk at 2 Ash St", "Sidewalk at 1 Oak St"]
+    expect tab.texts(css(".half > p")) == [
+      "Request 1002, booked for Thu, Mar 4, 2027",
+      "Moves to Wed, Mar 3, 2027",
+      "Request 1001, booked for Wed, Mar 3, 2027",
+      "Moves to Thu, Mar 4, 2027",
+    ]
+    expect booked_days(cora) == ["Mar 3", "Mar 4"]
+    tab.click("Confirm")
+    expect tab.count(css("dialog")) == 0 and tab.texts(css(".headline")) == ["Thu, Mar 4, 2027"]
+    first_week = [0, 0, 1, 1, 0].map(count => "Sidewalks {count} of 1")
+    expect cora.open_tab("/calendar").texts(css(".load"))[..5] == first_week
+
+    home = ann.open_tab("/requests/1001")
+    expect home.texts(css(".answer .badge")) == ["Booked"]
+    expect home.texts(css(".history p"))[..2] == ["Moved to Thu, Mar 4, 2027", move_car]
+    expect not ["1002", "Ash St"].any(it => home.screen().contains(it))
+
+    begin_trade(cora, 1002, "1001").click("Confirm")
+    expect booked_days(cora) == ["Mar 3", "Mar 4"]
+  })
+}
+
+test "only a coordinator is offered a trade, and only for a booked request" with test_tabs {
+  play(() => {
+    (ann, _, cora) = two_bookings()
+    dan = crew()
+    _ = report(dan, on("Oak St", 1))
+    for (person, id) in [(copy ann, 1001), (dan, 1001), (cora, report(ann, on_elm(3)))] {
+      tab = person.open_tab("/requests/{id}")
+      expect tab.is_visible("History") and not tab.is_visible("Trade days")
+    }
+  })
+}
+
+test "the page says why a number is refused, and another number has to be looked up too"
+    with test_tabs {
+  play(() => {
+    (_, _, cora) = two_bookings()
+    tab = begin_trade(cora, 1001, "9999")
+    expect tab.is_visible("There's no request 9999.") and tab.is_disabled("Confirm")
+    look_up(tab, "1002")
+    expect not tab.is_visible("There's no request 9999.") and not tab.is_disabled("Confirm")
+    tab.type("The other request's number", "1003")
+    expect tab.count(css(".half")) == 0 and tab.is_disabled("Confirm")
+
+    move_clock(72h)
+    for (id, number) in [(1001, "1002"), (1002, "1001")] {
+      expect begin_trade(signed_in("cora"), id, number)
+        .is_visible("Request 1001's day, Mar 3, has passed.")
+    }
+  })
+}
+
+test "the page says so if either booking changes before the coordinator confirms" with test_tabs {
+  play(() => {
+    ((_, _, cora), (cy, _)) = (two_bookings(), invited("cy", :coordinator))
+    tab = begin_trade(cora, 1001, "1002")
+    (id, untouched, name, message) = each(
+      (1002, 1001, "ann", "Request 1002 has just changed. Nothing was saved"),
+      (1001, 1002, "bo", "This request has just changed. Nothing was saved"),
+    )
+    if each(true, false) { book_for(cy, id, "03-08") } else { act(cy, id, :cancel_booking) }
+    wait(30s)
+    (before, since) = (summary(cora, untouched), checkpoint())
+    tab.click("Confirm")
+    expect tab.has_text(css(".refusal"), message) and tab.is_disabled("Confirm")
+    expect summary(cora, untouched) == before and first_lines(since, name).is_empty()
+  })
+}
+
+test "a refusal on confirming is cleared by the next number that's looked up" with test_tabs {
+  play(() => {
+    (_, bo, cora) = two_bookings()
+    (hazard, tab) = (report(bo, on_elm(3), is_hazardous: true), begin_trade(cora, 1001, "1002"))
+    book_for(cora, hazard, "03-04")
+    tab.click("Confirm")
+    expect tab.texts(css(".refusal"))
+      == ["Request 1001 can't move to Mar 4. That day is over its limit for sidewalks."]
+    act(cora, hazard, :cancel_booking)
+    look_up(tab, "1002")
+    expect not tab.screen().contains("over its limit")
+    tab.click("Confirm")
+    expect booked_days(cora) == ["Mar 4", "Mar 3"]
+  })
+}
+
+test "a double click or a lost reply trades the days once" with test_tabs {
+  play(() => {
+    (ann, _, cora) = two_bookings()
+    (tab, since) = (begin_trade(cora, 1001, "1002"), checkpoint())
+    tab.set_network(each(:ok, :lost_reply(1)))
+    tab.double_click("Confirm")
+    expect first_lines(since, "ann").size == 1 and booked_days(cora) == ["Mar 4", "Mar 3"]
+    expect events(ann, 1001).count(it => it.starts_with("Moved to")) == 1
+    expect tab.count(css("dialog")) == 0
+  })
+}
+
+test "the coordinator is shown every dig at both addresses" with test_tabs {
+  play(() => {
+    (_, bo, cora) = two_bookings()
+    book_for(cora, report(bo, on_elm(14)), "03-05")
+    _ = crew().send(Server.digs.add(elm_dig("06-07", "06-09")))  // after the deadline
+    (id, number) = each((1001, "1003"), (1003, "1001"))
+    tab = begin_trade(cora, id, number)
+    expect tab.texts(css(".half .entry p")) == ["Crew A · Jun 7 – Jun 9, 2027", "Gate code 4471"]
+    expect tab.texts(css(".half .badges")).sorted() == ["Booked", "To confirm again"]
   })
 }

@@ -6,6 +6,7 @@ import ../../share/progress { Summary }
 import ../../src/actions { Action }
 import ../../src/decisions
 import ../../src/scheduling
+import ./trade_dialog { TradeDialog }
 
 type NoteField = absent | optional | required
 
@@ -32,12 +33,15 @@ table Button.explanation(self) -> Str {
 pub view RequestActions(request: Summary, offered: List<Action>, has_reported: Bool) {
   live decision = calls.deciding_on(request)
   var asking: Button? = none
+  var is_trading = false
 
   <div class="row">
+    if offered.has(:trade) { <button on.click={@is_trading = true}>"Trade days"</button> }
     for button in Button.all if offered.has(button.action) {
       <button class.primary={button is :restore} on.click={@asking = button}>{button.label}</button>
     }
   </div>
+  if @is_trading { <TradeDialog id={request.id} on.close={@is_trading = false}/> }
   if @asking is some(button) {
     <dialog.Dialog aria-label="{button.label}?" on.close={@asking = none}>
       <form
