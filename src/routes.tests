@@ -19,6 +19,7 @@ import ./main { play }
 import ./planning { rows }
 import ./reports
 import ./requests
+import ./trades
 import ./waits { change_waits }
 import ../share/pauses
 
@@ -38,6 +39,7 @@ type Step =
   | resident_acts(Resident, request: Pick, Action)
   | coordinator_acts(request: Pick, Action)
   | book(request: Pick, after_earliest: Weeks)
+  | trade(request: Pick, other: Pick)
   | correct(request: Pick, Home)
   | add_dig(Side, starts_in: Weeks)
   | lengthen_dig(dig: Pick)
@@ -78,6 +80,7 @@ fn Cast.take_step(self, step: Step) {
       after = summary(@cora, seen.id)
       expect if reply.status() == 200 { after.stage() is :booked } else { after == seen }
     }
+    :trade(pick, other_pick) => @trade(pick, other_pick)
     :correct(pick, home) => correct_to(@cora, 1001 + pick, on_elm(home.house))
     :add_dig(side, weeks) => {
       var plan = elm_dig("03-01", "03-01")
@@ -116,6 +119,28 @@ fn Cast.take_step(self, step: Step) {
   }
 }
 
+// Picks two open requests, which differ if there are two to pick.
+fn Cast.trade(self, pick: Pick, other_pick: Pick) {
+  before = @desk()
+  own = before.open.get(pick % max(1, before.open.size)) else return
+  others = before.open.filter(it => it.id != own.id)
+  other = others.get(other_pick % max(1, others.size)) else own
+  may_trade = before.may_take_day(own, other) and before.may_take_day(other, own)
+  expect (@cora.post_call(Server.trades.preview(own.id, other.id)).status() == 200) == may_trade
+  reply = @cora.post_call(Server.trades.trade(Seen.of(own), Seen.of(other)))
+  expect reply.status() == if may_trade { 200 } else { 400 }
+  for was in before.open {
+    now = summary(@cora, was.id)
+    if may_trade and [own.id, other.id].has(was.id) {
+      partner = if was.id == own.id { other } else { own }
+      expect now.stage() is :booked and now.booking?.day == partner.booking?.day
+      expect now.note() == was.note() and now.revision == was.revision + 1
+    } else {
+      expect now == was
+    }
+  }
+}
+
 // What a coordinator can see of the crews' days. Every request here is for a sidewalk.
 data Desk { open: List<Summary>, limit: DailyLimit?, pauses: List<pauses.Pause> }
 
@@ -137,6 +162,19 @@ fn Desk.is_full(self, day: Int, proposed: [Int] = []) -> Bool {
 fn Desk.has_place(self, request: Summary, day: Day) -> Bool {
   if request.facts.is_hazardous or day == request.facts.deadline() { return true }
   not @is_paused(day) and (request.booking?.day == day or not @is_full(day))
+}
+
+// Whether a trade may give the request the day that `leaver` has, in the words of NOTES.md.
+fn Desk.may_take_day(self, request: Summary, leaver: Summary) -> Bool {
+  (some(booking), some(day)) = (request.booking, leaver.booking?.day) else return false
+  has_note = not booking.note.is_blank()
+  explains_lateness = has_note and booking.day > booking.basis.deadline()
+  explains_hazard = has_note and booking.basis.is_hazardous and booking.day >= day
+  day != booking.day
+    and day >= request.earliest()
+    and (day <= request.facts.deadline() or explains_lateness)
+    and (not request.facts.is_hazardous or day <= request.today + 7 or explains_hazard)
+    and Desk { ..self, open: @open.filter(it => it.id != leaver.id) }.has_place(request, day)
 }
 
 // Follows the words of NOTES.md. A request that's set apart has no day.
@@ -221,6 +259,7 @@ fn Cast.check_open_requests(self) {
 
 test "after any steps, dates and plans match a plain search, and mail follows what others change" (
   steps: Steps,
+  starts_booked: Bool,
 ) with scenarios {
   set_time_limit(5m)
   play(() => {
@@ -229,7 +268,10 @@ test "after any steps, dates and plans match a plain search, and mail follows wh
       :report(:ann, :even), :report(:bo, :odd), :report(:bo, :even), :add_dig(:both, 1),
       :set_limit(1),
     ]
-    for step in opening + steps {
+
+    // A trade needs two bookings, which the steps seldom make by themselves.
+    bookings: List<Step> = if starts_booked { [:book(0, 1), :book(1, 3)] } else { [] }
+    for step in opening + bookings + steps {
       (before, since) = (Resident.all.map(who => cast.answers(who)), checkpoint())
       were_paused = Resident.all.map(who => cast.paused_bookings(who))
       cast.take_step(step) catch refusal {
