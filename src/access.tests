@@ -10,7 +10,8 @@ import ./actions { Action }
 import ./decisions { act, call_for }
 import ./digs { Plan }
 import ./helpers {
-  book_for, cancel_dig, coordinator, crew, date, elm_dig, on_elm, pause, report, summary, trade_days,
+  book_for, cancel_dig, coordinator, crew, date, elm_dig, on_elm, pause, report, summary,
+  trade_days,
 }
 import ./main { play }
 import ./people { invited }

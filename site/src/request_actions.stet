@@ -36,12 +36,16 @@ pub view RequestActions(request: Summary, offered: List<Action>, has_reported: B
   var is_trading = false
 
   <div class="row">
-    if offered.has(:trade) { <button on.click={@is_trading = true}>"Trade days"</button> }
+    if offered.has(:trade) {
+      <button on.click={@is_trading = true}>"Trade days"</button>
+    }
     for button in Button.all if offered.has(button.action) {
       <button class.primary={button is :restore} on.click={@asking = button}>{button.label}</button>
     }
   </div>
-  if @is_trading { <TradeDialog id={request.id} on.close={@is_trading = false}/> }
+  if @is_trading {
+    <TradeDialog id={request.id} on.close={@is_trading = false}/>
+  }
   if @asking is some(button) {
     <dialog.Dialog aria-label="{button.label}?" on.close={@asking = none}>
       <form

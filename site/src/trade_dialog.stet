@@ -20,6 +20,8 @@ pub view TradeDialog(id: Int, on.close) {
 
   fn confirm() {
     shown = @trade else return
+
+    // allow(unchecked-edit): no refresh changes `trade`, so this is what was read.
     (seen, other_seen) = (Seen.of(shown.own.request), Seen.of(shown.other.request))
     await Server.trades.trade(seen, other_seen) catch error {
       if error.kind is not :invalid and error.code != "changed_elsewhere" { fail error }
@@ -62,6 +64,7 @@ pub view TradeDialog(id: Int, on.close) {
 view Half(move: Move) {
   request = move.request
   booking = request.booking else return
+
   <div class="entry half">
     <div class="row"><strong>{request.spot.title()}</strong><Badges request={request}/></div>
     <p class="muted">"Request {request.id}, booked for {days.long(booking.day)}"</p>
