@@ -142,6 +142,12 @@ pub fn problem_with(request: Summary, day: Day, note: Str) -> DayProblem? {
 
 // Books the request for a day that has been checked, and says so in its history.
 pub fn put_booking(edit db: State, take request: Request, current: Summary, day: Day, note: Str) {
+  proved require db.requests.row(current.id) == request and request.closing is none
+
+  claim db.requests.differs_only_at((old db).requests, current.id)
+  claim db.requests.row(current.id) is some(saved)
+    and is_rebooked(old request, saved, current.facts, day, note)
+
   verb = match request.booking {
     none => "Booked for"
     some(earlier) => if earlier.day == day { "Confirmed again for" } else { "Moved to" }
