@@ -147,6 +147,10 @@ pub fn put_booking(edit db: State, take request: Request, current: Summary, day:
   claim db.requests.differs_only_at((old db).requests, current.id)
   claim db.requests.row(current.id) is some(saved)
     and is_rebooked(old request, saved, current.facts, day, note)
+    and saved.history.size == (old request).history.size + 1
+    and if (old request).booking is some(earlier) and earlier.day != day {
+      saved.history[(old request).history.size].text == "Moved to {days.long(day)}"
+    }
 
   verb = match request.booking {
     none => "Booked for"

@@ -70,6 +70,19 @@ export mutation trade(
     }
   }
 
+  // Each half follows the rules for any move.
+  claim if succeeds {
+    seen.value.today == db.policy.today(now)
+      and other_seen.value.today == seen.value.today
+      and may_take_day(old db, seen.value, other_seen.value)
+      and may_take_day(old db, other_seen.value, seen.value)
+  }
+
+  // Neither is left on a day that's over its limit, unless it's a hazard or that's its deadline.
+  claim if succeeds {
+    fits_its_day(db, seen.value.id) and fits_its_day(db, other_seen.value.id)
+  }
+
   // Nobody is given a day that has gone.
   claim if succeeds {
     every id in [seen.value.id, other_seen.value.id] {
@@ -104,16 +117,27 @@ spec fn has_day_of(before: State, after: State, shown: Summary, other: Summary) 
     and left == shown.booking
     and was.spot.surface == other.spot.surface
     and was.spot == shown.spot
+    and was.is_hazardous == shown.facts.is_hazardous
     and left.day != taken.day
     and scheduling.is_rebooked(was, now, shown.facts, taken.day, left.note)
     and now.history.size == was.history.size + 1
     and now.history[was.history.size].text == "Moved to {days.long(taken.day)}"
 }
 
+spec fn fits_its_day(db: State, id: Int) -> Bool {
+  request = db.requests.row(id) else return false
+  booking = request.booking else return false
+  limit = db.policy.limits.for_surface(request.spot.surface) else return true
+  request.is_hazardous
+    or booking.day == booking.basis.deadline()
+    or db.places_taken(request.spot.surface, booking.day) <= limit
+}
+
 spec fn has_same_counts(before: State, after: State) -> Bool {
   every surface: Surface, day: Day {
     if before.booked_count(surface, day) returns was {
-      if after.booked_count(surface, day) returns now { now == was }
+      after.places_taken(surface, day) <= was
+        and if after.booked_count(surface, day) returns now { now == was }
     }
   }
 }
