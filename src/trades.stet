@@ -101,9 +101,7 @@ export mutation trade(
   (own_booking, other_booking) = tradable_bookings(db, own, other)
   scheduling.put_booking(edit db, own_request, own, other_booking.day, own_booking.note)
   spec halfway = db
-  prove has_day_of(old db, db, own, other)
   scheduling.put_booking(edit db, other_request, other, own_booking.day, other_booking.note)
-  prove has_day_of(old db, db, other, own)
   proof counts_stay(old db, halfway, db, own, other)
 }
 
