@@ -1,6 +1,6 @@
 # When Will My Sidewalk Return
 
-A water utility's desk for restoring dug-up sidewalks, driveways and lawns. Residents report a patch, and crews list their planned digs. Each request gets its earliest sensible day, after the last dig at its address and time for the soil to settle. A coordinator books the work, one repair at a time or from a plan, within the crews' daily limits and pauses, and closes it. The resident sees the date and the reason for any wait, on the page and by mail. NOTES.md has the rules.
+A water utility's desk for restoring dug-up sidewalks, driveways and lawns. Residents report a patch, and crews list their planned digs. Each request gets its earliest sensible day, after the last dig at its address and time for the soil to settle. A coordinator books the work, one repair at a time or from a plan, within the crews' daily limits and pauses, and closes it. Two booked repairs can trade days. The resident sees the date and the reason for any wait, on the page and by mail. NOTES.md has the rules.
 
     ADMIN_EMAIL=you@example.com ADMIN_PASSWORD=… stet run --watch   # http://127.0.0.1:8081
     stet prove && stet test
@@ -34,6 +34,12 @@ About limits, pauses and plans:
 - A plan never proposes a hazard, or a day that isn't after today and from the earliest day to the deadline. It has at most 200 proposals, and those, the requests set apart and the count that remain add up to all that it was given that need a day. Which requests it's given, their order, and that each gets the first free weekday or keeps its day, are only tested.
 - If a plan is saved, each row that the page sent back is booked for its day, against the digs that came with it, and no other request changes. That a refusal undoes every row, and that the page sends the ticked rows as it drew them, are only tested.
 
+About trades:
+- A trade moves both repairs or neither. If it's saved, they were open, for one surface and booked for different days, and each now has the other's day, which is today or later. Each keeps its note and gains one "Moved to" line, and is otherwise as it was.
+- It changes no other request, and no day's count.
+- It's saved only if the bookings and digs that the coordinator's page sent back are the current ones, and only a coordinator can look one up. That the page draws them, and sends what it drew, is only tested.
+- The rules for every mutation, below, hold for each half. That a trade which they allow is saved, even between days at their limit, that both bookings are then firm, and what a refusal says, are only tested.
+
 About what a resident is told:
 - The date given for an open request with no booking is its earliest day, or "As soon as we can book it" if that's today. If it has to wait, the reason begins with the dig that sets that day, and otherwise no dig is blamed.
 - A booked day is given without a caveat only if the booking is firm, and then it's never before the earliest day.
@@ -66,6 +72,7 @@ The server refuses any change that breaks one of these, but they aren't proved.
 
 ## What's only tested
 - That no route lets a neighbor, a crew or a visitor tell a resident's name, phone number or description, what they said on reopening or marking a hazard, or a logged caller's details. Likewise that no route lets a resident tell a crew's notes or a member's email address.
+- That the mail and the page of a traded request say nothing of the other request.
 - That a reporter's details and a crew's notes stay out of a neighbor's mail, and that each query refuses strangers.
 - That reports of one patch join one request, and that a withdrawal doesn't close one that someone else has reported.
 - Which spellings are one street: each abbreviation and direction, initials, and all of Unicode's spacing and punctuation.
@@ -73,7 +80,7 @@ The server refuses any change that breaks one of these, but they aren't proved.
 - That a booking which is confirmed for its own day keeps its place on a full one.
 - That no merge or follow-up loses what a resident wrote, in generated orders.
 - That a report goes back to the right closed request, in generated orders of closings, reopenings and merges.
-- That mail goes out for digs, bookings, plans, pauses, new waits, corrections, merges, closings, reopenings and a neighbor's hazard mark, and not otherwise. src/routes.tests also takes those steps in generated orders, and compares each date and each plan with a plain search.
+- That mail goes out for digs, bookings, trades, plans, pauses, new waits, corrections, merges, closings, reopenings and a neighbor's hazard mark, and not otherwise. src/routes.tests also takes those steps in generated orders, and compares each date, each plan and each trade with a plain search.
 - Races, lost replies, restarts and time zones.
 - Everything that the page shows.
 
