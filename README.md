@@ -10,53 +10,65 @@ It needs Node 22.15 or later. Sign in as that admin, set the time zone and any l
 Start reading at share/holds.stet and share/bookings.stet, which work out the dates, and share/plans.stet, which proposes many at once. src/state.stet has the rules that every change follows, and src/access.stet says who may see what. The screens are in site/src/.
 
 ## What's proved
-About the dates:
-- A report made online puts its maker on an open request for that patch, whose clock counts from that day or earlier. One of a hazard marks the request, and is refused only if that's marked already, or by the daily limit below. A logged call is on such a request too, which counts from the call's day or earlier, and is marked if the call was logged as a hazard. The button that marks a hazard is only tested.
-- The closed request that's found for a report to reopen is for the same patch, and was closed without repair at most 60 days ago. That it's the last to close, and that the report then reopens it, are only tested.
+A request's *deadline* is the end of its maximum wait, or the Friday before if that's on a weekend. A booking is *firm* if it shows as "Booked", and *in doubt* if it shows as "To confirm again".
+
+Three gaps apply throughout:
+- Most of these rules say what's true of a change that's saved. That an allowed change is saved, and what a refusal says, are only tested, except where a rule says otherwise.
+- Whether two spellings are one street is only tested. A dig whose street isn't matched holds nothing, and nobody is warned. REVIEWS.md has examples.
+- What the page draws, and that it sends back what it drew, are only tested.
+
+About reports and dates:
+- A report made online puts its maker on an open request for that patch, whose clock counts from that day or earlier. A logged call likewise gets an open request, whose clock counts from the call's day or earlier.
+- A report or call of a hazard marks its request. Such a report is refused only if the request is marked already, or the resident has made 200 changes that day. The button that marks a hazard is only tested.
+- When a report looks for a closed request to reopen, it finds only one for the same patch that was closed without repair at most 60 days ago. That it finds the last to close, and then reopens it, is only tested.
 - Canceling a dig that has begun only ever cuts it back to today, unless the crew says that no ground was broken. That it's refused with no answer is only tested.
 - The earliest day comes after each dig that starts by the deadline, and its settling, unless the deadline comes first. It's never later than those digs need.
-- Digs never put it past the maximum wait from the first report, and for a hazard it's always today.
+- Digs never put the earliest day past the maximum wait from the first report. For a hazard, it's always today.
 - A request gets its own surface's settling period, and the shorter of the wait that it was promised and the one that's set now.
-- No dig that covers an address is overlooked, unless it was canceled or had settled before the first report. A canceled dig holds nothing, and nor does one somewhere else. Whether two spellings are one street is only tested.
+- No dig that covers an address is overlooked, unless it was canceled or had settled before the first report. A canceled dig holds nothing, and nor does one somewhere else.
 
 About bookings:
-- Until the deadline has passed, the check on a booking's day accepts the deadline itself, whatever the digs are, though a hazard may need a note. That the server then saves the booking is only tested.
-- A booking is saved only if the digs that the coordinator's page sent back are the current ones. That the page draws them is only tested.
-- A booking that has just been confirmed is firm, and is for the day that was asked for. Shortening or canceling its digs raises no doubt, as long as no pause is against it.
-- A booking doesn't count as firm once a dig is added or reaches beyond the days that were confirmed, or the patch becomes a hazard.
+- A booking for the deadline itself is never refused as too early, whatever the digs are.
+- A booking is saved only if the digs that the coordinator's page sent back are the current ones.
+- A booking that has just been saved from the form is firm, and is for the day that was asked for. That one from a plan or a trade is firm is only tested.
+- A booking isn't firm while it has a dig that's new or reaches beyond the days that were confirmed. Nor is it if the patch is a hazard, and wasn't when it was booked.
+- A booking stays firm if all that has changed is that its digs were shortened or canceled. It isn't proved that other harmless changes raise no doubt, and REVIEWS.md has some that do.
 
 About limits, pauses and plans:
-- A booking on a paused day doesn't count as firm, unless it's a hazard, or was confirmed for its deadline with that pause on record. That the record has just the pauses of that time is only tested.
+- A booking on a paused day isn't firm, unless it's a hazard or was confirmed for its deadline. That it was confirmed after the pause was added is only tested.
 - The form never refuses a hazard or a request's own deadline for being full or paused, and no pause puts a hazard in doubt.
 - Setting a limit, or adding or removing a pause, changes no request, dig or wait, and so no deadline or earliest day.
 - A day's count is that of the open requests that are booked for it with that surface, firm or not.
-- The free weekday that's found is the first one. That the form suggests it, and that a refusal names it, are only tested.
-- A plan never proposes a hazard, or a day that isn't after today and from the earliest day to the deadline. It has at most 200 proposals, and those, the requests set apart and the count that remain add up to all that it was given that need a day. Which requests it's given, their order, and that each gets the first free weekday or keeps its day, are only tested.
-- If a plan is saved, each row that the page sent back is booked for its day, against the digs that came with it, and no other request changes. That a refusal undoes every row, and that the page sends the ticked rows as it drew them, are only tested.
+- The search for a free weekday finds the first one. That a day with room counts as free, and that the form suggests the day that's found, are only tested.
+- A plan never proposes a hazard, or a day that isn't after today and from the earliest day to the deadline. That each request gets the first free weekday, or keeps its day, is only tested.
+- A plan has at most 200 proposals. Those, the requests that it sets apart and the ones that it says remain add up to all that it took. Which requests it takes, and in what order, is only tested.
+- If a plan is saved, each row that the page sent back is booked for its day, against the digs that came with it, and no other request changes. That a refusal undoes every row is only tested.
 
 About trades:
 - A trade moves both repairs or neither. If it's saved, they were open, for one surface and booked for different days, and each now has the other's day, which is today or later. Each keeps its note and gains one "Moved to" line, and is otherwise as it was.
 - It changes no other request, and no day's count.
-- It's saved only if the bookings and digs that the coordinator's page sent back are the current ones, and only a coordinator can look one up. That the page draws them, and sends what it drew, is only tested.
-- The rules for every mutation, below, hold for each half. That a trade which they allow is saved, even between days at their limit, that both bookings are then firm, and what a refusal says, are only tested.
+- It's saved only if the bookings and digs that the coordinator's page sent back are the current ones, and only a coordinator can look one up.
+- The rules for every mutation, below, hold for each half. That days at their limit can be traded is only tested.
 
 About what a resident is told:
-- The date given for an open request with no booking is its earliest day, or "As soon as we can book it" if that's today. If it has to wait, the reason begins with the dig that sets that day, and otherwise no dig is blamed.
+- The date given for an open request with no booking is its earliest day, or "As soon as we can book it" if that's today. If it has to wait, the reason begins with the dig that sets that day, and otherwise no dig is blamed. The rest of that reason, the reasons for booked and closed requests, and how a day or a dig is put into words are only tested.
 - A booked day is given without a caveat only if the booking is firm, and then it's never before the earliest day.
-- Their list and their request's page are sent the saved booking and the current digs, and a mail's text begins with the same date and reason. How a day or a dig is put into words is only tested, and so are that the list is complete, the rest of the reason, and the reasons for booked and closed requests.
-- When a change by staff alters that date, or brings a new pause against a booking whose day hasn't passed, for a request that's open before it or after it, each reporter is on the list of people to mail. That the list is made whenever staff change something, who is mailed of a resident's change, that a merge's mail is about the right request, that a pause's reason is in the mail, and that the mail is sent are only tested.
+- Their list and their request's page are sent the saved booking and the current digs. That the list is complete is only tested.
+- A mail words the date and the reason as the page does. That it's written from the request as it stands is only tested.
+- The list of people to mail after a change by staff leaves out no reporter whose date has changed, or whose coming booking a new pause has put in doubt. All else about mail is only tested: that the list is made and the mail sent, which request it's about, that it gives a pause's reason, and who hears of a resident's change.
 
 For every mutation:
-- No booking is made for a day within a hold, or past the deadline without a note. If it replaces one that was on time, that note is a new one. Whether the note gives a reason is up to the coordinator.
-- No hazard is booked, moved or confirmed for over 7 days ahead without a note. That note is a new one, unless the booking that it replaces was made as a hazard for the same day or later.
-- No booking is made or confirmed for a paused day, or made or moved so that a day goes over its limit, unless it's a hazard or on its own deadline. A corrected address or a merge keeps its booking without these tests.
-- If either request in a merge was booked, the one that's kept has one of their bookings, with its day, its note and the digs that it was confirmed against. The three rules above don't test it again, and it's firm only as any booking is. Which of two is kept, and what the history says, are only tested.
+- No booking is made for a day within a hold. None is made past the deadline without a note, which has to differ from that of an on-time booking that it replaces.
+- No hazard is booked, moved or confirmed for over 7 days ahead without a note. That has to differ from the old booking's, unless the old one was made as a hazard for the same day or later. In both rules any difference counts, even a space, so whether the note gives a reason is up to the coordinator.
+- No booking is made or confirmed for a paused day, or made or moved so that a day goes over its limit, unless it's a hazard or on its own deadline.
+- Those three rules aren't applied again to a booking that's kept through a corrected address or a merge. It's firm only as any booking is.
+- If either request in a merge was booked, the one that's kept has one of their bookings, with its day, its note and the digs that it was confirmed against. Which of two is kept, and what the history says, are only tested.
 - When a request becomes a hazard, other than by a merge, a record of the mark is saved, and no such record is changed or removed. That it has the right name and day, and is shown after a merge, is only tested.
-- A request's first day never moves later, the wait that it was promised never grows, and its history is never erased.
-- After a merge, the request that's kept has no later a first day and no longer a promised wait than the other had, and is a hazard if that was. A request that's closed as merged never changes again. That a merge closes the other one so, and moves its reporters, is only tested.
+- The day of a request's first report never moves later, the wait that it was promised never grows, and its history is never erased.
+- The request that a merge keeps has a first report no later than its duplicate's, a promised wait no longer, and the duplicate's hazard mark. A request that's closed as merged never changes again. That the duplicate is closed as merged, and that its reporters move over, are only tested.
 - Only a coordinator books, cancels the booking of a request that stays open, closes one as restored or declined, corrects an address, takes off a hazard mark, sets the waits or the limits, or adds or removes a pause.
 - Only an admin gives or changes a role, apart from that of the admin whom ADMIN_EMAIL adds. Only an admin enables a disabled staff account.
-- No resident changes a dig, or a request that they haven't reported.
+- No resident changes a dig, or a request that they haven't reported. But anyone can join an open request by reporting its patch, and can then read its history and the coordinator's notes.
 
 About privacy:
 - Only three functions can open a crew's notes, a resident's report or the record of a hazard mark. Notes go only to staff, a report only to its owner or a coordinator, and a mark only to a coordinator.
