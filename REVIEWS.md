@@ -31,3 +31,45 @@ Each of these was seen. None breaks a written rule, but each could hurt someone.
 - A visitor and a neighbor calling staff's routes, a coordinator inviting existing, disabled and higher accounts again, and a dig added while the booking form is open.
 - Dates in the years 1 and 9999, odd time zones and page addresses, notes of invisible characters, control characters in mail, and a mailbox that's full or refused among good ones.
 - 4,000 open requests under 2,000 digs, on 20 streets. The desk, a plan and saving its 200 rows each took under 0.2 s. Other saves by staff took up to 0.2 s too, and slow down as open requests are added.
+
+## 2027-01-08, second review, at 3266e60
+The code is the same as above, and this review looked where that one didn't. Four more bugs were found. Today is again Monday, March 1, 2027, and Ann has just reported the sidewalk at 14 Elm St.
+
+### Bugs
+**1. The Schedule form books a different day from the one that the coordinator read.**
+- Input: the sidewalk limit is 1. Cora opens Ann's request, where the form offers Mar 1. She leaves that as it is, and types the note "See you today". Meanwhile a colleague books another sidewalk for Mar 1. A second later, Cora presses "Book repair".
+- Right answer: nothing is saved, and she's told that Mar 1 is full, as she is if she has typed Mar 1 herself. NOTES.md has a refused booking *name* the next free weekday. A plan and a trade save only the days that were read, and this form stops her press for a new dig.
+- What it did: the date field turned to Mar 2 as she worked, with no message, and her first press saved it. Ann is "Booked" for Tue, Mar 2, with the note "See you today". A tenth of a second between the two presses is enough.
+- The jump can be long. If the colleague instead pauses sidewalks from Mar 1 to May 31, Cora's press books Jun 1, firm and past the May 28 deadline. Her note, "Please move your car", passes for the reason.
+
+**2. A booking that loses the race for a day's last place is refused without a word.**
+- Input: as in 1, but the colleague's booking arrives while Cora's press is on its way, as on a connection that's 0.2 s slow.
+- Right answer: "Mar 1 is full for sidewalks. The next free weekday is Tue, Mar 2, 2027.", by NOTES.md. She does get that if she has typed the day herself.
+- What it did: the server refused the booking, and her page showed no message at all. The date field turned to Mar 2, and Ann stayed unbooked.
+
+**3. A repair that's booked late, so that the soil can settle, is given a false reason.**
+- Input: a dig at 10–20 Elm St is listed for May 20 to Jun 10, so its soil has settled by Jul 2. Cora books Ann for Jul 6, with the note "We are waiting for the dig to settle."
+- Right answer: a reason that's true of Jul 6. SPEC.md says that the resident sees the reason for any wait, and NOTES.md allows such a booking.
+- What it did: Ann's page and mail say "Tue, Jul 6, 2027", and then "The ground won't have settled in time, but we never hold a repair for more than 90 days from its first report." The ground will have settled, and Jul 6 is 127 days after her report. Cora's note follows, and says the opposite.
+
+**4. A duplicate that the first release merged away can be reopened, and then blocks the real request.** This needs data from that release, and a merge within the last 60 days.
+- Input: on a build of 539125b, correct 1002 at 41 Elm St to 14 Elm St, so that it merges into 1001. Book 1001 for today, and mark it as restored. Start today's build on that data, and have a coordinator reopen 1002.
+- Right answer: it's refused, since NOTES.md lets a request be reopened "unless it was merged away".
+- What it did: 1002 shows as "Closed without repair", offers "Reopen", and reopens with no reporter on it. Reopening 1001, which has the reports, is then refused with "This patch has been reported again, as request 1002", though nobody has reported it again.
+
+### For the owner to decide
+Each of these was seen.
+1. **The mail for a canceled booking doesn't say that it was canceled, or why.** Cora has to fill in "What to tell the resident", and writes "The mixer broke down". Ann's mail and "My repairs" say only "As soon as we can book it. No dig is holding this up." The words are only in the history. The reason for removing a hazard mark is left out of its mail too. And a note that's added to a booking, such as "Move your car by 7am", sends no mail if the day stays. Should these be mailed?
+2. **A correction erases the address that the resident gave.** The history has only the new one. If Cora corrects the wrong request, or mistypes and so merges it, neither request's page says where Ann's patch was. Does "Nothing that a resident has written is lost" cover the address?
+3. **A mistyped year on a logged call can't be taken back.** Ann is held until Apr 1 by a dig on Mar 8 to 10. A call for her patch, dated Feb 26, 2026 in place of 2027, ends the hold, and she's mailed "No dig is holding this up" a week before the dig. Closing the request and logging the call again reopens it with the wrong date. Should a date that makes a request overdue be confirmed first?
+4. **A plan forgets what was unticked.** Cora unticks a row, and then narrows the plan to its street, or follows "Limits and pauses" and comes back. The row is ticked again, with no notice.
+5. **A long mail outage loses the news.** After 26 hours without the relay, Ann's booking was still mailed. After 100 hours it wasn't.
+
+### What was tried, and held
+- The Schedule form: a dig added while a booking is being moved or the page is offline, a double click, a reload, going to another request, and midnight passing. Bugs 1 and 2 were seen in Chromium as well as in scenes.
+- Two people editing one dig, one address or the settings, and a hazard reported while "Close without repair" is open.
+- Lost replies when listing a dig, logging a call and saving a plan, and a plan that's pressed twice or after midnight. Reloading and going back in a half-filled report or dig.
+- Joining with an address that's invited or taken, and being demoted or disabled with a request open.
+- Starting today's build on the first release's data, apart from bug 4. Its bookings count toward the limits, and a dig on "M.L.K. Blvd" is now found for "MLK Blvd".
+- House numbers such as "14A", "014" and "1,400", four kinds of apostrophe, and letters such as ø, ł and ß in streets. The desk's trays, pages, sorting and search. Very long words on a phone's screen.
+- 20,000 closed requests, 300 pauses, and 500 open requests under 60 digs each. Searching the closed ones, the desk, a plan and saving it each took under 0.4 s. After a kill it was back in half a second, with the same desk.
