@@ -1,10 +1,13 @@
 import tasks
-import test_tabs { css }
+import test_tabs { BrowserTab, css }
 import server/scenarios { checkpoint, kill, start, wait }
-import ./account { joined }
+import ./account { joined, signed_in }
 import ./decisions { act }
 import ./digs
-import ./helpers { book_for, coordinator, crew, date, day, elm_dig, on_elm, report, summary }
+import ./helpers {
+  book_for, cancel_dig, coordinator, crew, date, day, elm_dig, limit_sidewalks, on_elm, pause,
+  report, summary,
+}
 import ./main { play }
 
 with scenarios
@@ -131,5 +134,67 @@ test "neither the resident nor a crew can book or cancel" {
         and e.kind is :forbidden
       expect person.send(Server.scheduling.cancel(seen, "No")) fails e and e.kind is :forbidden
     }
+  })
+}
+
+// ## The day in an open form
+
+fn fields(tab: BrowserTab) -> (Text, Text) {
+  (tab.value("Day of the repair"), tab.value("Note for the resident"))
+}
+
+test "a day that's filled or paused under an open form is refused, as a typed one is"
+    with test_tabs {
+  play(() => {
+    (ann, cora, colleague) = (joined("ann"), coordinator(), signed_in("admin"))
+    limit_sidewalks(cora, 1)
+    (id, other) = (report(ann, on_elm(14)), report(ann, on_elm(50)))
+    (is_paused, is_on_its_way) = (each(false, true), each(false, true))
+    tab = cora.open_tab("/requests/{id}")
+    tab.type("Note for the resident", "See you today")
+    if is_on_its_way {
+      tab.set_network(:late_request(2s))
+      tab.click("Book repair")
+    }
+
+    if is_paused {
+      _ = pause(colleague, "03-01", "05-31")
+    } else {
+      book_for(colleague, other, "03-01")
+    }
+
+    wait(1s)
+    if not is_on_its_way { tab.click("Book repair") }
+    wait(10s)
+    refusal = if is_paused {
+      "Mar 1 is paused for sidewalks. The next free weekday is Tue, Jun 1, 2027."
+    } else {
+      "Mar 1 is full for sidewalks. The next free weekday is Tue, Mar 2, 2027."
+    }
+
+    expect summary(ann, id).booking is none
+    expect tab.texts(css(".field-error")) == [refusal]
+    expect fields(tab) == ("2027-03-01", "See you today")
+    if is_paused { return }
+
+    tab.set_network(:ok)
+    tab.type("Day of the repair", "2027-03-02")
+    tab.click("Book repair")
+    expect tab.texts(css(".headline, blockquote")) == ["Tue, Mar 2, 2027", "See you today"]
+  })
+}
+
+test "an open form keeps its day when an earlier one comes free" with test_tabs {
+  play(() => {
+    (ann, cora, colleague) = (joined("ann"), coordinator(), signed_in("admin"))
+    limit_sidewalks(cora, 1)
+    (id, other) = (report(ann, on_elm(14)), report(ann, on_elm(50)))
+    book_for(colleague, other, "03-01")
+    tab = cora.open_tab("/requests/{id}")
+    expect tab.value("Day of the repair") == "2027-03-02"
+    act(colleague, other, :cancel_booking)
+    wait(1s)
+    tab.click("Book repair")
+    expect tab.texts(css(".headline")) == ["Tue, Mar 2, 2027"]
   })
 }
