@@ -1,7 +1,8 @@
 import tasks
 import test_tabs { BrowserTab, css }
-import server/scenarios { checkpoint, kill, start, wait }
+import server/scenarios { TestClient, checkpoint, kill, start, wait }
 import ./account { joined, signed_in }
+import ./capacity
 import ./decisions { act }
 import ./digs
 import ./helpers {
@@ -196,5 +197,61 @@ test "an open form keeps its day when an earlier one comes free" with test_tabs 
     wait(1s)
     tab.click("Book repair")
     expect tab.texts(css(".headline")) == ["Tue, Mar 2, 2027"]
+  })
+}
+
+// Each way for the crews to lose their room on a day, and to get it back.
+type Squeeze = booking | limit | pause
+type Timing = before_press | before_it_arrives | before_its_reply
+
+// Request 1002 is another sidewalk, which is booked for the day already if the limit is to fill it.
+fn set_room(colleague: TestClient, squeeze: Squeeze, on: Str, has_room: Bool) {
+  match (squeeze, has_room) {
+    (:booking, false) => book_for(colleague, 1002, on)
+    (:booking, true) => act(colleague, 1002, :cancel_booking)
+    (:limit, _) => limit_sidewalks(colleague, if has_room { 9 } else { 1 })
+    (:pause, false) => _ = pause(colleague, on, on)
+    (:pause, true) => colleague.send(Server.capacity.remove_pause(1))
+  }
+}
+
+test "whatever colleagues do meanwhile, a press books the day that was read, or says why not"
+    with test_tabs {
+  set_time_limit(5m)
+  (squeeze, timing) = (Squeeze.all[each(0..3)], Timing.all[each(0..3)])
+  (gains_room, is_booked, adds_dig) = (each(false, true), each(false, true), each(false, true))
+  play(() => {
+    (ann, cora, colleague) = (joined("ann"), coordinator(), signed_in("admin"))
+
+    // The other is a hazard, so that it can be booked onto any day.
+    (id, other) = (report(ann, on_elm(14)), report(ann, on_elm(50), is_hazardous: true))
+    on = if is_booked { "03-05" } else { "03-01" }
+    if is_booked { book_for(cora, id, on) }
+    if squeeze is :limit { book_for(cora, other, on) } else { limit_sidewalks(cora, 1) }
+    if gains_room { set_room(colleague, squeeze, on, false) }
+    (tab, earlier) = (cora.open_tab("/requests/{id}"), summary(cora, id).booking)
+    tab.type("Note for the resident", "See you then")
+    read = fields(tab)
+
+    if timing is not :before_press {
+      tab.set_network(if timing is :before_its_reply { :late_reply(5s) } else { :late_request(5s) })
+      tab.click(css("form button.primary"))
+    }
+
+    set_room(colleague, squeeze, on, gains_room)
+    wait(1s)
+    expect fields(tab) == read
+    if adds_dig { _ = crew().send(Server.digs.add(elm_dig("03-08", "03-10"))) }
+    wait(1s)
+    pressed = if timing is :before_press { fields(tab) } else { copy read }
+    if timing is :before_press { tab.click(css("form button.primary")) }
+    wait(15s)
+
+    (saved, messages) = (summary(cora, id).booking, tab.count(css(".field-error, .form-error")))
+    if saved == earlier {
+      expect messages == 1 and fields(tab) == pressed
+    } else {
+      expect messages == 0 and saved?.day == day(read.0[5..]) and saved?.note == read.1
+    }
   })
 }
