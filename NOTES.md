@@ -21,6 +21,7 @@ Dates:
 - Nothing restarts a request's clock: not a second report, a corrected address, a reopening or a longer maximum wait.
 - A merge keeps the earlier first report, the shorter of the two promised waits and any hazard mark.
 - A merge never leaves a booked repair unbooked, or shows a day as firm that hasn't allowed for every dig at its address.
+- The form books only the day that the coordinator read or typed, and says why if it can't.
 - Nobody books a repair without having been shown every dig at its address. If one is added meanwhile, they have to confirm again.
 - If a dig is added, moved or lengthened after a booking, the booking isn't shown as firm until a coordinator confirms it again.
 - A booking past the deadline always has a reason for the resident. The note of the on-time booking that it replaces doesn't count.
@@ -75,6 +76,7 @@ Limits and pauses:
 - "Confirmed for its deadline" goes by the deadline as it was then, so putting back a longer wait raises no doubt.
 - If an unbooked request's earliest day is paused, and it's no hazard, its page adds the days and reason of each pause on that day. That sends no mail.
 - The booking form suggests the booked day if that still suits, which a paused day does only if it's the deadline. Otherwise it suggests the first free weekday from the earliest day, or today for a hazard. Weekends can be booked by hand.
+- An open form keeps its day and note whatever happens to the limits, the pauses or other requests, even under a pause of its own booked day. It suggests a day afresh only when the request, its digs, its waits or today's date change, which stops the next press unless the change was made from that page.
 - The calendar shows pauses, and each day's count against each limit, marking any that's over.
 
 The plan:

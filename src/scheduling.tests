@@ -200,6 +200,23 @@ test "an open form keeps its day when an earlier one comes free" with test_tabs 
   })
 }
 
+test "the form offers a new day after her own change, and after a dig, which stops one press"
+    with test_tabs {
+  play(() => {
+    (id, cora) = (report(joined("ann"), on_elm(14)), coordinator())
+    tab = cora.open_tab("/requests/{id}")
+    tab.type("Day of the repair", "2027-03-09")
+    tab.click("Book repair")
+    expect tab.value("Day of the repair") == "2027-03-09"
+    _ = crew().send(Server.digs.add(elm_dig("03-08", "03-10")))
+    wait(1s)
+    tab.click("Confirm booking")
+    expect tab.has_text(css(".form-error"), "has changed since")
+    tab.click("Confirm booking")
+    expect tab.texts(css(".headline")) == ["Thu, Apr 1, 2027"]
+  })
+}
+
 // Each way for the crews to lose their room on a day, and to get it back.
 type Squeeze = booking | limit | pause
 type Timing = before_press | before_it_arrives | before_its_reply
@@ -243,13 +260,12 @@ test "whatever colleagues do meanwhile, a press books the day that was read, or 
     expect fields(tab) == read
     if adds_dig { _ = crew().send(Server.digs.add(elm_dig("03-08", "03-10"))) }
     wait(1s)
-    pressed = if timing is :before_press { fields(tab) } else { copy read }
     if timing is :before_press { tab.click(css("form button.primary")) }
     wait(15s)
 
     (saved, messages) = (summary(cora, id).booking, tab.count(css(".field-error, .form-error")))
     if saved == earlier {
-      expect messages == 1 and fields(tab) == pressed
+      expect messages == 1 and fields(tab) == if adds_dig { ("2027-04-01", read.1) } else { read }
     } else {
       expect messages == 0 and saved?.day == day(read.0[5..]) and saved?.note == read.1
     }

@@ -21,6 +21,16 @@ pub view BookingForm(request: Summary, first_free_day: Day) {
     "Move booking"
   }
 
+  // Limits, pauses and other bookings move the suggestion without stopping a press, so the field
+  // takes it up only when the request itself changes.
+  var offered = suggested_day(request, first_free_day)
+
+  task offer_again {
+    restart on Summary { ..request, pauses: [] }
+
+    @offered = @suggested
+  }
+
   <form
     class="card"
     on.submit={
@@ -29,7 +39,7 @@ pub view BookingForm(request: Summary, first_free_day: Day) {
     }
   >
     <h2>"Schedule"</h2>
-    if advice(request, @suggested) is some(text) { <p class="alert warning advice">{text}</p> }
+    if advice(request, @offered) is some(text) { <p class="alert warning advice">{text}</p> }
     if request.today <= @deadline < @suggested and @suggested != request.booking?.day {
       <p class="alert warning advice">
         "No weekday is free by the deadline, but {days.short(@deadline)} itself can still be booked."
@@ -39,7 +49,7 @@ pub view BookingForm(request: Summary, first_free_day: Day) {
       label="Day of the repair"
       name="date"
       type="date"
-      value={days.date(@suggested)}
+      value={days.date(@offered)}
       required
     />
     <div>
@@ -77,7 +87,7 @@ fn hazard_hint(request: Summary) -> Text {
   "{rule} Its old note counts only up to {days.short(booking.day)}."
 }
 
-fn advice(request: Summary, suggested: Day) -> Text? {
+fn advice(request: Summary, offered: Day) -> Text? {
   (facts, earliest) = (request.facts, request.earliest())
   if request.stage() is :to_confirm
       and request.booking is some(booking)
@@ -85,8 +95,8 @@ fn advice(request: Summary, suggested: Day) -> Text? {
     return "{days.short(booking.day)} is now too soon. The earliest day is {days.short(earliest)}."
   }
 
-  if facts.digs.any(dig => facts.settled_on(dig) > suggested) {
-    return "A dig here won't have settled by {days.short(suggested)}, but it doesn't hold this repair. Talk to its crew."
+  if facts.digs.any(dig => facts.settled_on(dig) > offered) {
+    return "A dig here won't have settled by {days.short(offered)}, but it doesn't hold this repair. Talk to its crew."
   }
 
   if request.stage() is :booked

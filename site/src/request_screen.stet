@@ -50,7 +50,7 @@ view RequestScreen(id: Int) at "/requests/{id}" in Shell {
     </div>
     <div class="stack">
       if @details.first_free_day is some(day) {
-        <BookingForm request={@request} first_free_day={day}/>
+        <BookingForm key={@request.id} request={@request} first_free_day={day}/>
       }
       if not @details.hazard_marks.is_empty() { <HazardMarks marks={@details.hazard_marks}/> }
       <Reports reports={@details.reports}/>
