@@ -6,7 +6,7 @@ import ./account { joined, signed_in }
 import ./decisions { act }
 import ./digs
 import ./helpers {
-  book_for, cancel_dig, coordinator, crew, day, elm_dig, log_call, on_elm, report, summary,
+  book_for, cancel_dig, coordinator, crew, day, elm_dig, log_call, on_elm, pause, report, summary,
 }
 import ./main { play }
 
@@ -100,6 +100,22 @@ test "the form points out a wait that has shortened, and a dig that's too late t
     tab.click("Confirm booking")
     expect tab.is_visible("Confirmed again for Thu, Apr 1, 2027")
     expect summary(cora, id).note() == "From 7 am"
+  })
+}
+
+test "the form doesn't say that a repair could move up into a pause" {
+  play(() => {
+    (last_day, advice) = each<(Str, List<Text>)>(
+      ("03-12", ["The wait for digs has shortened, so this could move up to Mar 15."]),
+      ("03-31", []),
+    )
+
+    (id, cora, dan) = (report(joined("ann"), on_elm(14)), coordinator(), crew())
+    dig = dan.send(Server.digs.add(elm_dig("03-08", "03-10")))
+    book_for(cora, id, "04-01")
+    _ = pause(cora, "03-01", last_day)
+    cancel_dig(dan, dig)
+    expect cora.open_tab("/requests/{id}").texts(css(".advice")) == advice
   })
 }
 
