@@ -2,13 +2,16 @@
 import calls { Seen }
 import test_tabs { css }
 import server/scenarios { becomes_true, move_clock, wait }
+import ../share/days
 import ./account { joined, signed_in }
 import ./decisions { act }
 import ./digs
 import ./helpers {
-  book_for, cancel_dig, coordinator, crew, day, elm_dig, log_call, on_elm, pause, report, summary,
+  book_for, cancel_dig, coordinator, crew, day, elm_dig, limit_sidewalks, log_call, on_elm, pause,
+  report, summary,
 }
 import ./main { play }
+import ./scheduling
 
 with scenarios, test_tabs
 
@@ -116,6 +119,36 @@ test "the form doesn't say that a repair could move up into a pause" {
     _ = pause(cora, "03-01", last_day)
     cancel_dig(dan, dig)
     expect cora.open_tab("/requests/{id}").texts(css(".advice")) == advice
+  })
+}
+
+// The dig that's left holds the repair until Saturday, Mar 27, if there is one.
+test "the day to move up to is the first weekday that the server accepts, if that's sooner" {
+  set_time_limit(2m)
+  (paused_until, full_day) = (each("03-01", "03-05", "03-30"), each("03-02", "03-08", "03-31"))
+  is_dig_left = each(false, true)
+  play(() => {
+    (ann, cora, dan) = (joined("ann"), coordinator(), crew())
+    (id, dig) = (report(ann, on_elm(14)), dan.send(Server.digs.add(elm_dig("03-08", "03-10"))))
+    if is_dig_left { _ = dan.send(Server.digs.add(elm_dig("03-04", "03-05"))) }
+    book_for(cora, id, "04-01")
+    limit_sidewalks(cora, 1)
+    book_for(cora, report(ann, on_elm(50)), full_day)
+    _ = pause(cora, "03-01", paused_until)
+    cancel_dig(dan, dig)
+    advice = cora.open_tab("/requests/{id}").texts(css(".advice"))
+
+    seen = Seen.of(summary(cora, id))
+    for number in day("03-01")..day("04-01") {
+      sooner = days.Day(number)
+      if days.since_monday(sooner) > 4 { continue }
+      if cora.post_call(Server.scheduling.book(seen, days.date(sooner), "")).status() == 200 {
+        expect advice.size == 1 and advice[0].ends_with("could move up to {days.short(sooner)}.")
+        return
+      }
+    }
+
+    expect advice.is_empty()
   })
 }
 
