@@ -77,6 +77,7 @@ Limits and pauses:
 - If an unbooked request's earliest day is paused, and it's no hazard, its page adds the days and reason of each pause on that day. That sends no mail.
 - The booking form suggests the booked day if that still suits, which a paused day does only if it's the deadline. Otherwise it suggests the first free weekday from the earliest day, or today for a hazard. Weekends can be booked by hand.
 - An open form keeps its day and note whatever happens to the limits, the pauses or other requests, even under a pause of its own booked day. It suggests a day afresh only when the request, its digs, its waits or today's date change, which stops the next press unless the change was made from that page.
+- If a firm booking's wait for digs has shortened, the form says that it could move up to the first free weekday from its earliest day, but only if that's before the booked day.
 - The calendar shows pauses, and each day's count against each limit, marking any that's over.
 
 The plan:

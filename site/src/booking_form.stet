@@ -39,19 +39,15 @@ pub view BookingForm(request: Summary, first_free_day: Day) {
     }
   >
     <h2>"Schedule"</h2>
-    if advice(request, @offered) is some(text) { <p class="alert warning advice">{text}</p> }
+    if advice(request, @offered, first_free_day) is some(text) {
+      <p class="alert warning advice">{text}</p>
+    }
     if request.today <= @deadline < @suggested and @suggested != request.booking?.day {
       <p class="alert warning advice">
         "No weekday is free by the deadline, but {days.short(@deadline)} itself can still be booked."
       </p>
     }
-    <Field
-      label="Day of the repair"
-      name="date"
-      type="date"
-      value={days.date(@offered)}
-      required
-    />
+    <Field label="Day of the repair" name="date" type="date" value={days.date(@offered)} required/>
     <div>
       <label>
         "Note for the resident" <textarea name="note" value={request.note()}></textarea>
@@ -87,7 +83,7 @@ fn hazard_hint(request: Summary) -> Text {
   "{rule} Its old note counts only up to {days.short(booking.day)}."
 }
 
-fn advice(request: Summary, offered: Day) -> Text? {
+fn advice(request: Summary, offered: Day, first_free_day: Day) -> Text? {
   (facts, earliest) = (request.facts, request.earliest())
   if request.stage() is :to_confirm
       and request.booking is some(booking)
@@ -101,8 +97,9 @@ fn advice(request: Summary, offered: Day) -> Text? {
 
   if request.stage() is :booked
       and request.booking is some(booking)
-      and booking.basis.earliest(request.today) > earliest {
-    return "The wait for digs has shortened, so this could move up to {days.short(earliest)}."
+      and booking.basis.earliest(request.today) > earliest
+      and first_free_day < booking.day {
+    return "The wait for digs has shortened, so this could move up to {days.short(first_free_day)}."
   }
 
   if request.is_overdue() {
