@@ -147,6 +147,16 @@ test "each number up to twenty is one street, in words or in figures" {
   expect_one_street_each(rows, number => "West {number} Street")
 }
 
+test "a hyphen or a space between a letter and a digit doesn't matter" {
+  expect street_key(each("Route 9-A", "Route 9 A")) == street_key("Route 9A")
+  expect street_key("CR-12") == street_key("CR12")
+  expect street_key("Highway A-1-A") == street_key("Highway A1A")
+  expect street_key("Fifth Ave") == street_key("5th Avenue")
+  expect street_key("Wilkes-Barre St") == street_key("Wilkes Barre St")
+  expect street_key("Route 9") != street_key("Route 9A")
+  expect street_key("Route 1-2") != street_key("Route 12")
+}
+
 fn covered_houses(street: Street, side: Side) -> List<Int> {
   stretch = Stretch { street: "Elm St", first_house: 10, last_house: 13, side }
   [9, 10, 11, 12, 13, 14].filter(house => stretch.covers(Spot { house, street, surface: :lawn }))

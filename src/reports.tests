@@ -48,6 +48,20 @@ test "a neighbor's later report joins the request, and keeps its first day" with
   })
 }
 
+test "a dig on Route 9-A holds a repair on Route 9A, which a report of Route 9 A joins"
+    with scenarios {
+  play(() => {
+    var plan = elm_dig("03-08", "03-10")
+    plan.stretch.street = "Route 9-A"
+    _ = crew().send(Server.digs.add(plan))
+    ann = joined("ann")
+    id = report(ann, Spot { ..on_elm(14), street: "Route 9A" })
+    expect headline(ann, id) == "Thu, Apr 1, 2027 at the earliest"
+    expect book_for(coordinator(), id, "03-05") fails e and e.message.starts_with("A dig holds")
+    expect report(joined("bo"), Spot { ..on_elm(14), street: "Route 9 A" }) == id
+  })
+}
+
 test "someone who reports a patch twice is pointed to their request" with scenarios {
   play(() => {
     ann = joined("ann")
