@@ -157,6 +157,74 @@ test "a hyphen or a space between a letter and a digit doesn't matter" {
   expect street_key("Route 1-2") != street_key("Route 12")
 }
 
+// Calls `check` with every name of up to four of these words, which are each kind that's treated
+// specially: numbers, initials apart and together, directions and abbreviations.
+fn each_name(check: fn([Text])) {
+  vocabulary = "1 12 9A A1 A C R CR N Road Rd St First 1st Fifth 5th East Elm".words().list()
+  var names: List<List<Text>> = [[]]
+  for _ in 0..4 {
+    names = names.flat_map(name => vocabulary.map(word => name + [Text(word)]))
+    for name in names { check(name) }
+  }
+}
+
+// Writes the name with `between` wherever a letter meets a digit, within a word or between two.
+fn spelled_with(words: [Text], between: Str) -> Text {
+  var street = "", was_digit = words[0][0].is_digit()
+  for word in words {
+    for at, byte in word.bytes {
+      if byte.is_digit() != was_digit { street.add(between) } else if at == 0 { street.add(" ") }
+      street.push_char(Char(byte))
+      was_digit = byte.is_digit()
+    }
+  }
+
+  street
+}
+
+test "wherever a letter meets a digit, what's between them doesn't matter" {
+  set_time_limit(2m)
+  each_name(words => {
+    key = street_key(words.join(" "))
+    for between in ["", ". –"] { expect street_key(spelled_with(words, between)) == key }
+  })
+}
+
+// Saved digs and requests were matched by this key, for names of plain words.
+fn earlier_key(name: [Text]) -> Text {
+  words = name.map(word => word.lower_ascii())
+  var key = ""
+  for index, word in words {
+    if index > 0 and not (is_initial(words[index - 1]) and is_initial(word)) { key.add(" ") }
+    short = if index == 0 and is_named_for_direction(words) { copy word } else { shortest(word) }
+    key.add(if short[0].is_digit() { short.replace(" ", "") } else { short })
+  }
+
+  key
+}
+
+test "spellings that have matched still do, and others only come to if they have the same numbers" {
+  set_time_limit(2m)
+  var key_for = Map<Text, Text>(), earlier_for = Map<Text, Text>()
+  each_name(words => {
+    (earlier, key) = (earlier_key(words), street_key(words.join(" ")))
+    expect key_for.get_or_insert(earlier, key) == key
+    alike = earlier_for.get_or_insert(key, earlier)
+    expect alike == earlier
+      or (numbers_in(alike) == numbers_in(earlier) and numbers_in(alike) != [])
+    expect alike.replace(" ", "") == earlier.replace(" ", "")
+  })
+}
+
+fn numbers_in(key: Str) -> List<Text> {
+  key.bytes
+    .map(byte => if byte.is_digit() { byte } else { ' ' })
+    .utf8_lossy()
+    .words()
+    .list()
+    .map(it => Text(it))
+}
+
 fn covered_houses(street: Street, side: Side) -> List<Int> {
   stretch = Stretch { street: "Elm St", first_house: 10, last_house: 13, side }
   [9, 10, 11, 12, 13, 14].filter(house => stretch.covers(Spot { house, street, surface: :lawn }))
