@@ -39,8 +39,7 @@ Records:
 - Nothing that a resident has written is lost, in a merge or by a later follow-up, unless they withdraw it.
 
 ## Other rules
-- A dig covers an address if the street is the same, and the house is in its range and on its side. Case, accents, punctuation and the usual English abbreviations don't matter, but a misspelling does. M.L.K. is MLK, but an N, S, E or W among initials is taken for a direction, so W.E.B. isn't WEB. House numbers are whole numbers.
-- The abbreviations are St (Street or Saint), Ave, Av, Rd, Dr, Ln, Ct, Pl, Cir, Sq, Ter, Blvd, Pkwy, Hwy, Trl, Wy, Mt, Ft, 1st to 20th and the eight directions. E Street isn't East Street, and E Street NW isn't East Street NW. In any other longer name, such as E Avenue N, the letter is taken for the direction.
+- A dig covers an address if the street is the same, and the house is in its range and on its side. README.md says which spellings are one street. House numbers are whole numbers.
 - A street field suggests the streets of digs that aren't canceled, and to staff those of open requests too.
 - The waits start at 90 days at most, with 21 days of settling for a sidewalk, 30 for a driveway and 14 for a lawn.
 - Waits are in calendar days, in the time zone under Settings, which starts as UTC. Settling starts the day after a dig's last day.

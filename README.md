@@ -9,12 +9,28 @@ It needs Node 22.15 or later. Sign in as that admin, set the time zone and any l
 
 Start reading at share/holds.stet and share/bookings.stet, which work out the dates, and share/plans.stet, which proposes many at once. src/state.stet has the rules that every change follows, and src/access.stet says who may see what. The screens are in site/src/.
 
+## Which spellings are one street
+Streets are matched by their spelling alone, with no map or list of real ones. That goes for saved digs and requests too. These make no difference:
+- Case, accents, apostrophes, and which spaces or punctuation stand between two words. Wilkes-Barre St is Wilkes Barre St.
+- Spaces and punctuation between a letter and a digit. Route 9A is Route 9-A and Route 9 A, and CR-12 is CR12.
+- Periods and spaces between initials. M.L.K. is MLK.
+- The abbreviations St (Street or Saint), Ave, Av, Rd, Dr, Ln, Ct, Pl, Cir, Sq, Ter, Blvd, Pkwy, Hwy, Trl, Wy, Mt, Ft, 1st to 20th and the eight directions.
+
+Any other difference makes another street, and **a dig there holds nothing, with no warning.** A coordinator can correct the request's address, or a crew the dig's.
+- A misspelling, or a word that's added or left out, isn't matched. Elm isn't Elm St, nor is Elm St Apt 2, and Route 9 isn't Route 9A.
+- A gap between two digits counts, and so does one between two words. Route 1-2 isn't Route 12, and Wilkesbarre isn't Wilkes Barre.
+- No other abbreviation or number in words is known. Rte 9 isn't Route 9, and Twenty-First isn't 21st.
+- An N, S, E or W among initials is taken for a direction, so U.S. 1 isn't US 1.
+- A street that's named for a direction isn't the one with its letter. East Street isn't E Street, East Street NW isn't E Street NW, and South Blvd isn't S Blvd. In any other longer name, such as E Avenue N, the letter is taken for the direction.
+
+Two real streets can also be taken for one. Route 9N is Route 9 North, and 3rd is 3 Road.
+
 ## What's proved
 A request's *deadline* is the end of its maximum wait, or the Friday before if that's on a weekend. A booking is *firm* if it shows as "Booked", and *in doubt* if it shows as "To confirm again".
 
 Three gaps apply throughout:
 - Most of these rules say what's true of a change that's saved. That an allowed change is saved, and what a refusal says, are only tested, except where a rule says otherwise.
-- Whether two spellings are one street is only tested. A dig whose street isn't matched holds nothing, and nobody is warned. REVIEWS.md has examples.
+- Whether two spellings are one street is only tested. A dig whose street isn't matched holds nothing, and nobody is warned.
 - What the page draws, and that it sends back what it drew, are only tested.
 
 About reports and dates:
@@ -87,7 +103,7 @@ The server refuses any change that breaks one of these, but they aren't proved.
 - That the mail and the page of a traded request say nothing of the other request.
 - That a reporter's details and a crew's notes stay out of a neighbor's mail, and that each query refuses strangers.
 - That reports of one patch join one request, and that a withdrawal doesn't close one that someone else has reported.
-- Which spellings are one street: each abbreviation and direction, initials, and all of Unicode's spacing and punctuation.
+- Which spellings are one street: each abbreviation and direction, initials, all of Unicode's spacing and punctuation, and what's between a letter and a digit in 111,150 short names. Those are also checked to match wherever the last release's did.
 - That a dig, a limit or a pause is saved as it was entered, and that each surface gets its own limit.
 - That a booking which is confirmed for its own day keeps its place on a full one.
 - That no merge or follow-up loses what a resident wrote, in generated orders.
@@ -109,4 +125,4 @@ For a hosting service, run `stet release --verify --target x86_64-linux-gnu` and
 - ADMIN_EMAIL and ADMIN_PASSWORD add an admin. Use an address that's yours, since its mail can reset the password. If no admin can sign in, a new address adds another.
 - SMTP is the mail relay's HOST:PORT, and SMTP_LOGIN is user:password@HOST if it needs a login. MAIL_FROM is the sender's address, and SITE_URL is where a mail's links lead.
 
-A release that matches more spellings of a street won't start if two open requests would then be for one patch. Its log gives their numbers. Merge them in the release that's serving, by correcting one's address to the other's. Take a backup before each deploy too, since an older release won't start on data that it can't keep.
+A release that matches more spellings of a street won't start if two open requests would then be for one patch, as at 14 Route 9A and 14 Route 9-A. Its log gives their numbers. Merge them in the release that's serving, by correcting one's address to the other's. Take a backup before each deploy too, since an older release won't start on data that it can't keep.

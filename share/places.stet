@@ -60,24 +60,47 @@ pub fn Stretch.address(self) -> Text {
 
 // Residents and crews spell one street in many ways, so streets are compared by this.
 pub fn street_key(street: Str) -> Text {
-  words = words_in(street)
+  words = shortened(words_in(street))
   var key = ""
   for index, word in words {
-    if index > 0 and not (is_initial(words[index - 1]) and is_initial(word)) { key.add(" ") }
-    key.add(if index == 0 and is_named_for_direction(words) { word } else { shortest(word) })
+    if index > 0 and not joins_previous(words, index) { key.add(" ") }
+    key.add(word)
   }
 
   key
 }
 
+// A number is a word of its own, so 9A has the same words as 9-A.
 fn words_in(street: Str) -> List<Text> {
-  var spaced = ""
+  var spaced = "", was_digit = false
   for char in text_search.fold(street).chars {
     if char is '\'' | '’' | '`' | '´' or unicode.is_default_ignorable(char) { continue }
+    if char.is_digit() != was_digit { spaced.push(' ') }
+    was_digit = char.is_digit()
     spaced.push_char(if separates_words(char) { ' ' } else { char })
   }
 
   spaced.words().list().map(word => Text(word))
+}
+
+fn shortened(words: [Text]) -> List<Text> {
+  var short = List<Text>()
+  for index, word in words {
+    spelling = if index == 0 and is_named_for_direction(words) { word } else { shortest(word) }
+    for part in spelling.words() { short.push(part) }
+  }
+
+  short
+}
+
+// Initials run together. In C.R. A1A that takes in the letter beside the number, so it has to in
+// CR A1A too.
+fn joins_previous(words: [Text], index: Int) -> Bool {
+  (left, right) = (words[index - 1], words[index])
+  if not could_be_initials(left) or not could_be_initials(right) { return false }
+  (left.size == 1 and right.size == 1)
+    or (left.size == 1 and index >= 2 and is_number(words[index - 2]))
+    or (right.size == 1 and index + 1 < words.size and is_number(words[index + 1]))
 }
 
 fn separates_words(char: Char) -> Bool {
@@ -85,9 +108,11 @@ fn separates_words(char: Char) -> Bool {
 }
 
 // A letter that may be a direction stays apart, so that N. M.L.K. Blvd is North MLK Blvd.
-fn is_initial(word: Str) -> Bool {
-  word.size == 1 and word[0] is 'a'..='z' and word is not "n" | "s" | "e" | "w"
+fn could_be_initials(word: Str) -> Bool {
+  word.bytes.all(letter => letter is 'a'..='z' and letter is not 'n' | 's' | 'e' | 'w')
 }
+
+fn is_number(word: Str) -> Bool { word[0].is_digit() }
 
 // In "East Street" and "East Street NW" the direction is the name, and E Street is somewhere else.
 // But "West Avenue N" is the west end of Avenue N.
@@ -134,30 +159,31 @@ table direction(word: Str) -> Str? {
   else                => none
 }
 
+// "5th" has been split by now, so it's two words.
 table other_abbreviation(word: Str) -> Str? {
   "mount"       => "mt"
   "fort"        => "ft"
   "trail"       => "trl"
   "way"         => "wy"
-  "first"       => "1st"
-  "second"      => "2nd"
-  "third"       => "3rd"
-  "fourth"      => "4th"
-  "fifth"       => "5th"
-  "sixth"       => "6th"
-  "seventh"     => "7th"
-  "eighth"      => "8th"
-  "ninth"       => "9th"
-  "tenth"       => "10th"
-  "eleventh"    => "11th"
-  "twelfth"     => "12th"
-  "thirteenth"  => "13th"
-  "fourteenth"  => "14th"
-  "fifteenth"   => "15th"
-  "sixteenth"   => "16th"
-  "seventeenth" => "17th"
-  "eighteenth"  => "18th"
-  "nineteenth"  => "19th"
-  "twentieth"   => "20th"
+  "first"       => "1 st"
+  "second"      => "2 nd"
+  "third"       => "3 rd"
+  "fourth"      => "4 th"
+  "fifth"       => "5 th"
+  "sixth"       => "6 th"
+  "seventh"     => "7 th"
+  "eighth"      => "8 th"
+  "ninth"       => "9 th"
+  "tenth"       => "10 th"
+  "eleventh"    => "11 th"
+  "twelfth"     => "12 th"
+  "thirteenth"  => "13 th"
+  "fourteenth"  => "14 th"
+  "fifteenth"   => "15 th"
+  "sixteenth"   => "16 th"
+  "seventeenth" => "17 th"
+  "eighteenth"  => "18 th"
+  "nineteenth"  => "19 th"
+  "twentieth"   => "20 th"
   else          => none
 }

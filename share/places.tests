@@ -153,6 +153,8 @@ test "a hyphen or a space between a letter and a digit doesn't matter" {
   expect street_key("Highway A-1-A") == street_key("Highway A1A")
   expect street_key("Fifth Ave") == street_key("5th Avenue")
   expect street_key("Wilkes-Barre St") == street_key("Wilkes Barre St")
+  expect street_key("C.R. A1A") == street_key("CR A-1-A")
+  expect street_key(each("Route9North", "Route 9N")) == street_key("Route 9 N.")
   expect street_key("Route 9") != street_key("Route 9A")
   expect street_key("Route 1-2") != street_key("Route 12")
 }
@@ -193,9 +195,10 @@ test "wherever a letter meets a digit, what's between them doesn't matter" {
 // Saved digs and requests were matched by this key, for names of plain words.
 fn earlier_key(name: [Text]) -> Text {
   words = name.map(word => word.lower_ascii())
+  is_initial = words.map(word => word.size == 1 and "abcdfghijklmopqrtuvxyz".contains(word))
   var key = ""
   for index, word in words {
-    if index > 0 and not (is_initial(words[index - 1]) and is_initial(word)) { key.add(" ") }
+    if index > 0 and not (is_initial[index - 1] and is_initial[index]) { key.add(" ") }
     short = if index == 0 and is_named_for_direction(words) { copy word } else { shortest(word) }
     key.add(if short[0].is_digit() { short.replace(" ", "") } else { short })
   }
