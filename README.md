@@ -87,7 +87,7 @@ For every mutation:
 - No resident changes a dig, or a request that they haven't reported. But anyone can join an open request by reporting its patch, and can then read its history and the coordinator's notes.
 
 About privacy:
-- Only three functions can open a crew's notes, a resident's report or the record of a hazard mark. Notes go only to staff, a report only to its owner or a coordinator, and a mark only to a coordinator.
+- Only four functions can open a crew's notes, a resident's report or the record of a hazard mark. Notes go only to staff, a report only to its owner or a coordinator, and a mark only to a coordinator. The fourth adds to a report, and returns it closed, with the same owner.
 - The only query that opens a report is the one for a request's page. What it sends a resident, even as a refusal, doesn't depend on anyone else's report, on who set a hazard mark, on the saved names or on a crew's notes. That no mutation copies those somewhere that others can read, such as the history, is only tested.
 
 The proofs trust Stet's store, and cover the changes that this build makes, not rows that another saved. They say nothing of a call that panics, as one would for a report made in the year 9999.

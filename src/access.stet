@@ -78,6 +78,16 @@ pub fn read_report(user: User, stored: Private<Report>) -> Report? {
   copy (try stored.read(private_rows.read_as(stored.owner)))
 }
 
+// Adds more from the same person to their report, without showing either to the caller.
+pub fn extended_report(stored: Private<Report>, more: Private<Report>) -> Private<Report> {
+  claim result.owner == stored.owner
+
+  reader = private_rows.read_as(stored.owner)
+  var whole = copy (stored.read(reader) else panic("it's read as its owner"))
+  whole.add(more.read(reader) else panic("the same person made both"))
+  Private(stored.owner, whole)
+}
+
 // ## Hazard marks
 
 // The owner of every hazard mark, and of every dig's notes.

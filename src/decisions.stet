@@ -86,11 +86,13 @@ const max_follow_up_length = 20_000
 // A resident's words go in their own report, since their neighbors can read the history.
 fn add_follow_up(edit db: State, user: User, id: Int, words: Note?, today: Day) {
   follow_up = words else return
-  if not access.has_reported(db, user, id) { return }
-  name = account.name_of(db, user.id)
-  report = Report { name, made_on: today, description: "", phone: "", follow_up }
-  earlier_length = reports.attach(edit db, user, (id, user.id), Private(user.id, report))
-  if earlier_length >= max_follow_up_length {
+  stored = db.reports.get((id, user.id)) else return
+  earlier = access.read_report(user, stored) else panic("it's their own")
+  if earlier.follow_up.char_count() >= max_follow_up_length {
     fail calls.invalid("Your report has no room for more. Leave this blank, and phone us instead.")
   }
+
+  name = account.name_of(db, user.id)
+  report = Report { name, made_on: today, description: "", phone: "", follow_up }
+  reports.attach(edit db, (id, user.id), Private(user.id, report))
 }

@@ -14,6 +14,7 @@ import server/members
 import server/private_rows
 import server/saved_state
 import ./access
+import ./decisions
 import ./people
 import ./privacy
 import ./records
@@ -25,12 +26,13 @@ import ./state { database }
 // Nothing else can look inside a private row.
 claim never uses private_rows.read_as except [
   access.read_report,
+  access.extended_report,
   access.hazard_marks,
   access.dig_notes,
 ]
 
 // Only one query opens a report, and privacy.stet proves what that one hides.
-claim never uses access.read_report except [requests.details, reports.attach]
+claim never uses access.read_report except [requests.details, decisions.add_follow_up]
 
 // Apart from the first admin's, every role is given by an admin.
 claim never uses members.set_role except [people.give_role, people.add_first_admin]

@@ -49,7 +49,7 @@ export mutation add(
   name = account.name_of(db, user.id)
   id = open_or_join(edit db, spot, is_hazardous, name, today, today)
   report = Report { name, made_on: today, description, phone }
-  attach(edit db, user, (id, user.id), Private(user.id, report))
+  attach(edit db, (id, user.id), Private(user.id, report))
   id
 }
 
@@ -116,7 +116,7 @@ export mutation correct_address(
   request.spot = corrected
   request.record(today, "Address corrected", corrected.title())
   if db.open_request_at(corrected) is some(other_id) and other_id != id {
-    merge(edit db, user, id, edit request, other_id, today)
+    merge(edit db, id, edit request, other_id, today)
     note = "This is the same patch as request {other_id}, and has joined it."
     db.close(id, request, today, :merged, note)
   } else {
@@ -128,7 +128,7 @@ export mutation correct_address(
 
 // Gives the request `kept_id` a duplicate's reports, its hazard mark, its claim to go sooner, and
 // its booking if that's the better one.
-fn merge(edit db: State, user: User, id: Int, edit duplicate: Request, kept_id: Int, today: Day) {
+fn merge(edit db: State, id: Int, edit duplicate: Request, kept_id: Int, today: Day) {
   var kept = db.requests.get(kept_id) else panic("it has just been found")
   kept.duplicates += duplicate.duplicates
   kept.duplicates.push(id)
@@ -154,7 +154,7 @@ fn merge(edit db: State, user: User, id: Int, edit duplicate: Request, kept_id: 
 
   for (key, report) in db.reports.all().under(id).to_list() {
     db.reports.remove(key)
-    attach(edit db, user, (kept_id, key.1), report)
+    attach(edit db, (kept_id, key.1), report)
   }
 }
 
@@ -169,24 +169,12 @@ fn booking_fate(id: Int, request: Request, is_kept: Bool, today: Day) -> List<Ev
   [Event { day: today, text: "{subject} kept in the merge", note: booking.note }]
 }
 
-// Saves a report. Each person has one for each request, so it's added to any that's there. Returns
-// how many characters of follow-ups were there already.
-pub fn attach(
-  edit db: State,
-  user: User,
-  key: (Int, Text),
-  report: Private<Report>,
-) -> ignorable Int {
-  stored = db.reports.get(key) else {
-    db.reports.insert(key, report)
-    return 0
+// Saves a report. Each person has one for each request, so it's added to any that's there.
+pub fn attach(edit db: State, key: (Int, Text), report: Private<Report>) {
+  match db.reports.get(key) {
+    some(stored) => db.reports.put(key, access.extended_report(stored, report))
+    none => db.reports.insert(key, report)
   }
-
-  var whole = access.read_report(user, stored) else panic("they made it, or they coordinate")
-  earlier_length = whole.follow_up.char_count()
-  whole.add(access.read_report(user, report) else panic("the same person made both"))
-  db.reports.put(key, Private(stored.owner, whole))
-  earlier_length
 }
 
 fn open_or_join(
