@@ -59,6 +59,7 @@ Records:
 - A coordinator can log a call with an earlier date, which moves the first report back.
 - A corrected address keeps its booking, which stays firm unless the digs or the settling there, or a pause for its new surface, put it in doubt.
 - If a corrected address already has an open request, the two merge, and the one that was already there is kept. Of two bookings it keeps one that would show as "Booked" after the merge, then the sooner, then the one already there. That booking keeps its note, which needn't differ from the other's, and has to be confirmed again if the merged request's digs, settling, hazard mark, deadline or pauses put it in doubt. Both histories say what became of each booking.
+- If a new release finds that two open requests are for one patch, it corrects the younger one's address to the older one's as it starts. They merge as above, and their reporters are mailed as usual.
 - A resident can report, withdraw, reopen or mark a hazard 200 times a day in all, and is then asked to phone. Staff have no limit. Once their follow-ups on one request reach 20,000 characters, they can still act, but can't add words.
 - A withdrawal closes a request only if nobody else has reported it and it isn't a hazard.
 - A reporter or a coordinator can reopen a request for 60 days, unless it was merged away or its patch has another open request.

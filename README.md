@@ -90,6 +90,8 @@ About privacy:
 - Only four functions can open a crew's notes, a resident's report or the record of a hazard mark. Notes go only to staff, a report only to its owner or a coordinator, and a mark only to a coordinator. The fourth adds to a report, and returns it closed, with the same owner.
 - The only query that opens a report is the one for a request's page. What it sends a resident, even as a refusal, doesn't depend on anyone else's report, on who set a hazard mark, on the saved names or on a crew's notes. That no mutation copies those somewhere that others can read, such as the history, is only tested.
 
+The rules for every mutation are also proved of the merges that the server makes as it starts, where it stands in for a coordinator. That it finds each pair to merge is only tested.
+
 The proofs trust Stet's store, and cover the changes that this build makes, not rows that another saved. They say nothing of a call that panics, as one would for a report made in the year 9999.
 
 ## What's checked as it runs
@@ -125,4 +127,4 @@ For a hosting service, run `stet release --verify --target x86_64-linux-gnu` and
 - ADMIN_EMAIL and ADMIN_PASSWORD add an admin. Use an address that's yours, since its mail can reset the password. If no admin can sign in, a new address adds another.
 - SMTP is the mail relay's HOST:PORT, and SMTP_LOGIN is user:password@HOST if it needs a login. MAIL_FROM is the sender's address, and SITE_URL is where a mail's links lead.
 
-A release that matches more spellings of a street won't start if two open requests would then be for one patch, as at 14 Route 9A and 14 Route 9-A. Its log gives their numbers. Merge them in the release that's serving, by correcting one's address to the other's. Take a backup before each deploy too, since an older release won't start on data that it can't keep.
+A release that matches more spellings of a street may find two open requests for one patch, as at 14 Route 9A and 14 Route 9-A. It merges them as it starts, and its log gives their numbers. It may also find a dig for a booked repair, which then shows as "To confirm again" with no mail, so look at the desk after such a deploy. Take a backup before each deploy, since a merge can't be undone, and an older release won't start on data that it can't keep.

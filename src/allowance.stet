@@ -12,7 +12,8 @@ pub data Tally { day: Day, changes: Int }
 
 // This is part of every change, so it covers a mutation that's added later.
 pub fn count(before: State, edit after: State, tx: Tx) {
-  if access.works_here(tx.role) or leaves_requests_alone(before, after) { return }
+  is_by_resident = not tx.user_id.is_empty() and not access.works_here(tx.role)
+  if not is_by_resident or leaves_requests_alone(before, after) { return }
   day = after.policy.today(tx.now)
   so_far = if after.tallies.get(tx.user_id) is some(it) and it.day == day { it.changes } else { 0 }
   after.tallies.put(tx.user_id, Tally { day, changes: so_far + 1 })

@@ -97,6 +97,7 @@ fn Request.was_merged(self) -> Bool {
     or (@closing_number == 0 and closing.note.starts_with("This is the same patch as request "))
 }
 
+// `open_spot` isn't unique, so that twins can be read, and `State.rules` refuses any new one.
 // `closed_spot` has each patch's requests in the order that they closed, without their duplicates.
 // `booked` has the open requests that are booked, by their surface and day.
 pub data RequestIndexes {
@@ -109,7 +110,7 @@ pub RequestIndexes is store.Indexes<Int, Request> {
   fn add_keys(edit self, _id: Int, request: Request) {
     match request.closing {
       none => {
-        @open_spot.add_unique(request.spot.key())
+        @open_spot.add(request.spot.key())
         if request.booking is some(booking) {
           @booked.add((Int(request.spot.surface), booking.day))
         }

@@ -3,12 +3,13 @@ import calls { Edit }
 import time
 import server/backend { Now, Tx, User }
 import server/private_rows { Private }
+import server/rules { no_caller }
 import ../share/days { Day }
 import ../share/places { Spot }
 import ./access
 import ./account
 import ./records { Event, Name, Note, Phone, Report, Request }
-import ./state { State }
+import ./state { database, State }
 
 // Returns the request's number.
 export mutation add(
@@ -108,11 +109,37 @@ export mutation correct_address(
   spot: Edit<Spot>,
 ) -> Spot {
   access.check_coordinates(user)
-  var request = access.request(db, user, id)
+  request = access.request(db, user, id)
   if request.closing is not none { fail calls.invalid("This request is closed.") }
-  (corrected, today) = (spot.over(request.spot), db.policy.today(now))
-  if corrected == request.spot { return corrected }
+  corrected = spot.over(request.spot)
+  if corrected != request.spot {
+    correct(edit db, id, request, corrected, db.policy.today(now))
+  }
 
+  corrected
+}
+
+// Runs as the server starts. Each younger twin is corrected to the oldest one's address, as a
+// coordinator would have to.
+pub fn merge_twins() {
+  while database.state().first_twins() is some((kept_id, id)) {
+    database.change(no_caller(), (db, tx) => merge_first_twins(edit db, db.policy.today(tx.now)))
+    Log.line("merged request {id} into {kept_id}, since their streets now match")
+  }
+}
+
+fn merge_first_twins(edit db: State, today: Day) {
+  (kept_id, id) = db.first_twins() else return
+  (some(kept), some(request)) =
+    (db.requests.get(kept_id), db.requests.get(id)) else panic("both have just been found")
+  if request.closing is not none or request.spot == kept.spot {
+    panic("twins are open, and no release has saved two with one spelling")
+  }
+
+  correct(edit db, id, request, kept.spot, today)
+}
+
+fn correct(edit db: State, id: Int, take request: Request, corrected: Spot, today: Day) {
   request.spot = corrected
   request.record(today, "Address corrected", corrected.title())
   if db.open_request_at(corrected) is some(other_id) and other_id != id {
@@ -122,8 +149,6 @@ export mutation correct_address(
   } else {
     db.requests.put(id, request)
   }
-
-  corrected
 }
 
 // Gives the request `kept_id` a duplicate's reports, its hazard mark, its claim to go sooner, and

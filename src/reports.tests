@@ -1,7 +1,12 @@
 import tasks
 import test_tabs { css }
-import server/scenarios { checkpoint, kill, move_clock, start, wait }
-import ./account { joined }
+import server/members
+import server/saved_state
+import server/scenarios { checkpoint, kill, move_clock, run_command, start, wait }
+import server/store
+import ../share/bookings { Booking }
+import ../share/holds { Facts }
+import ./account { joined, signed_in }
 import ./actions { Action }
 import ./decisions { act, hazard_marks }
 import ./desk
@@ -13,6 +18,7 @@ import ./helpers {
 import ./main { play }
 import ./news { first_lines }
 import ./requests
+import ./roles
 import ./waits { change_waits }
 
 test "a resident corrects a mistake, picks their street, and is shown the date"
@@ -461,5 +467,85 @@ test "nobody can lengthen their report without end" with scenarios {
     act(ann, id, :mark_hazard)
     expect report(ann, on_elm(14), is_hazardous: true) fails e
       and e.message.contains("It's request 1001")
+  })
+}
+
+// ## Twins that an earlier release saved
+
+// It has no rules, so it can save what an earlier release could.
+type LaxState {
+  requests: store.Table<Int, Request> = store.Table(),
+  reports: store.Table<(Int, Text), Private<Report>> = store.Table(),
+}
+
+LaxState is store.Tables
+
+LaxState is saved_state.Stored {
+  keeps_members = true
+
+  fn rules(_before: LaxState, _after: LaxState, edit _tx: saved_state.Tx) {}
+}
+
+// The admin has reported one patch as requests 1, 2 and 3, and the second is booked.
+fn add_twins(edit db: LaxState, admin_id: Str) {
+  for index, street in ["Route 9A", "Route 9-A", "Route 9 A"] {
+    (id, made_on) = (1 + index, day("02-26"))
+    var request = Request {
+      spot: Spot { ..on_elm(14), street },
+      reported_on: made_on,
+      max_wait: 90,
+    }
+
+    if id == 2 {
+      basis = Facts {
+        reported_on: made_on,
+        max_wait: 90,
+        settling_days: 21,
+        is_hazardous: false,
+        digs: [],
+      }
+
+      request.booking = Booking { day: day("03-05"), basis, note: "" }
+    }
+
+    db.requests.insert(id, request)
+    words = Report { name: "Admin", made_on, description: "On {street}", phone: "" }
+    db.reports.insert((id, admin_id), Private(admin_id, words))
+  }
+}
+
+fn earlier_release() -> u8 {
+  lax = saved_state.Database<LaxState>.new()
+  {
+    with saved_state.Store = lax.open(state.store_options) {
+      members.add_admin_from_env_with(
+        "ADMIN_EMAIL",
+        "ADMIN_PASSWORD",
+        lax,
+        roles.Role.admin.rank(),
+        (draft, admin) => add_twins(edit draft.state, admin.id),
+      )
+    }
+  } catch failure {
+    panic("{failure}")
+  }
+
+  0
+}
+
+test "open requests whose streets have come to match are merged as the server starts"
+    with scenarios {
+  play(autostart: false, other_programs: _ => earlier_release(), () => {
+    settings = "ADMIN_EMAIL=admin@example.com ADMIN_PASSWORD=a-password"
+    expect run_command(settings, program: "earlier").exit_code == 0
+    since = checkpoint()
+    start([])
+    admin = signed_in("admin")
+    expect admin.send(Server.desk.open_requests()).map(it => it.id) == [1]
+    expect [2, 3].all(id => summary(admin, id).stage() is :merged)
+    expect admin.send(Server.requests.details(1)).reports.map(it => it.description)
+      == ["On Route 9A\n\nOn Route 9-A\n\nOn Route 9 A"]
+    expect first_lines(since, "admin").last() == "Sidewalk at 14 Route 9A: Fri, Mar 5, 2027."
+    expect since.was_logged("merged request 3 into 1")
   })
 }

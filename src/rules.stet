@@ -138,6 +138,16 @@ pub fn hazard_marks_are_named(before: State, after: State) -> Bool {
 
 // ## Merges
 
+// A request can be open with another for its patch only if it was open for that patch already.
+pub fn makes_no_twin(before: State, after: State) -> Bool {
+  after.requests.all_changes(before.requests, (_, old_row, new_row) => {
+    now = new_row else return true
+    if now.closing is not none { return true }
+    (old_row is some(was) and was.closing is none and was.spot == now.spot)
+      or after.requests.count_by(it => it.open_spot, now.spot.key()) == 1
+  })
+}
+
 // A duplicate's reporters now go by the other's clock, which `clock_runs_on` doesn't compare with
 // their own.
 pub fn merges_lose_no_time(before: State, after: State) -> Bool {

@@ -98,7 +98,11 @@ pub State is saved_state.Stored {
       message: "That's as much as one account can do in a day. If it can't wait, please phone us.",
     )
 
-    is_theirs = is_coordinator or rules.only_own_reports(before, after, tx.user_id)
+    tx.guard_rule("a patch has at most one open request", rules.makes_no_twin(before, after))
+
+    is_theirs = is_coordinator
+      or rules.only_own_reports(before, after, tx.user_id)
+      or merges_twins(before, tx)
     kept_reports = tx.keeps_rule("a resident changes only what they've reported", is_theirs)
     proved require kept_reports
 
@@ -133,7 +137,7 @@ pub State is saved_state.Stored {
     kept_final = tx.keeps_rule("a request that was merged away never changes", is_final)
     proved require kept_final
 
-    may_decide = is_coordinator or rules.decides_nothing(before, after)
+    may_decide = is_coordinator or rules.decides_nothing(before, after) or merges_twins(before, tx)
     kept_decider = tx.keeps_rule("only a coordinator closes work or clears a hazard", may_decide)
     proved require kept_decider
 
@@ -141,11 +145,11 @@ pub State is saved_state.Stored {
     kept_names = tx.keeps_rule("who set a hazard mark is saved, for good", is_named)
     proved require kept_names
 
-    may_correct = is_coordinator or rules.keeps_addresses(before, after)
+    may_correct = is_coordinator or rules.keeps_addresses(before, after) or merges_twins(before, tx)
     kept_address = tx.keeps_rule("only a coordinator corrects an address", may_correct)
     proved require kept_address
 
-    may_book = is_coordinator or rules.books_nothing(before, after)
+    may_book = is_coordinator or rules.books_nothing(before, after) or merges_twins(before, tx)
     kept_booker = tx.keeps_rule("only a coordinator books or cancels a repair", may_book)
     proved require kept_booker
 
@@ -175,8 +179,26 @@ pub State is saved_state.Stored {
   }
 }
 
+// The server merges twins as it starts, with nobody signed in, so no caller ever meets any.
+fn merges_twins(before: State, tx: saved_state.Tx) -> Bool {
+  tx.user_id == "" and before.first_twins() is not none
+}
+
 pub fn State.open_request_at(self, spot: Spot) -> Int? {
-  @requests.find(it => it.open_spot, spot.key())?.0
+  @requests.all_with_key(it => it.open_spot, spot.key()).keys().first()
+}
+
+// Twins are open requests for one patch, which an earlier release saved under spellings that it
+// didn't match. This returns the ids of two, if there are any, and the first is its patch's oldest.
+pub fn State.first_twins(self) -> (Int, Int)? {
+  var previous: (Int, Text)? = none
+  for (id, request) in @requests.all_by(it => it.open_spot).to_list() {
+    key = request.spot.key()
+    if previous is some((older_id, older_key)) and older_key == key { return (older_id, id) }
+    previous = (id, key)
+  }
+
+  none
 }
 
 // Counts the open requests that are booked for the day, whether or not they're firm or hazards.

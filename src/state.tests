@@ -126,6 +126,18 @@ fn may_merge(make_edit: fn(edit Request)) -> Bool {
   })
 }
 
+test "nobody gives a patch a second open request" {
+  twin = Request { spot: Spot { ..on_elm(14), street: "Elm St" }, reported_on: 4, max_wait: 60 }
+  expect not is_allowed("cora", :coordinator, db => db.requests.insert(4, twin))
+  expect not may_edit("cora", :coordinator, id: 3, request => { request.spot = twin.spot })
+  expect may_edit("cora", :coordinator, request => { request.spot = twin.spot })
+}
+
+test "with no twins to merge, a change that nobody makes has no say over a request" {
+  expect not may_edit("", :resident, request => request.record(5, "Noted"))
+  expect not is_allowed("", :resident, db => db.reports.remove((1, "ann")))
+}
+
 test "a merge keeps the stricter clock and any hazard" {
   expect may_merge(_ => {}) and may_merge(kept => { kept.max_wait = 59 })
   expect not may_merge(kept => { kept.max_wait = 61 })
