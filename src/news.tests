@@ -144,6 +144,58 @@ test "a resident is mailed when a coordinator reopens their request, but not whe
   })
 }
 
+// ## A dig that had settled before the first report
+
+test "an old dig that's over by the booked day leaves it firm, however it comes into view" {
+  play(() => {
+    (id, cora) = (report(joined("ann"), on_elm(14)), coordinator())
+    _ = crew().send(Server.digs.add(elm_dig("02-01", "02-04")))
+    book_for(cora, id, "03-10")
+    how = each("settling", "call", "merge", "surface")
+    told = ann_is_told(() => match how {
+      "settling" => change_waits(cora, it => { it.sidewalk_days = 30 })
+      "call" => _ = log_call(cora, on_elm(14), day("02-15"))
+      "merge" => correct_to(cora, log_call(cora, on_elm(41), day("02-15")), on_elm(14))
+      else => correct_to(cora, id, on_elm(14, :driveway))
+    })
+
+    expect told == [] and helpers.summary(cora, id).stage() is :booked
+    expect helpers.summary(cora, id).facts.digs.size == 1
+  })
+}
+
+test "an old dig that now holds the repair past its booked day is given as a longer wait" {
+  play(() => {
+    (id, cora) = (report(joined("ann"), on_elm(14)), coordinator())
+    _ = crew().send(Server.digs.add(elm_dig("02-01", "02-04")))
+    book_for(cora, id, "03-05")
+    wait(30s)
+    since = checkpoint()
+    change_waits(cora, it => { it.sidewalk_days = 30 })
+    expect first_lines(since, "ann")
+      == ["Sidewalk at 14 Elm Street: Fri, Mar 5, 2027 is being checked again."]
+    expect since.outgoing_calls("MAIL ann@example.com")[0].body.lines()[2]
+      == "The repair now has to wait longer for a dig and its settling, so it needs a new date."
+    expect helpers.summary(cora, id).earliest() == day("03-07")
+  })
+}
+
+test "an old dig that's lengthened, so that it hadn't settled by the report, is news" {
+  play(() => {
+    (id, cora, dan) = (report(joined("ann"), on_elm(14)), coordinator(), crew())
+    dig = dan.send(Server.digs.add(elm_dig("02-01", "02-04")))
+    book_for(cora, id, "04-20")
+    if each(false, true) {
+      change_waits(cora, it => { it.sidewalk_days = 30 })
+    }
+
+    longer = Edit.of(elm_dig("02-01", "02-04"), elm_dig("02-01", "02-20"))
+    expect ann_is_told(() => _ = dan.send(Server.digs.change(dig, longer)))
+      == ["Tue, Apr 20, 2027 is being checked again."]
+    expect helpers.summary(cora, id).doubt() is some(:new_dig(_))
+  })
+}
+
 // ## What neighbors do
 
 test "a neighbor's hazard mark mails the other reporters, and doesn't say whose it is" {
