@@ -101,6 +101,15 @@ pub fn Booking.doubt(self, facts: Facts, pauses: [Pause]) -> Doubt? {
 
   // Nothing is doubted without a cause.
   claim if facts == @basis and pauses.is_empty() and facts.earliest(@day) == @day { result is none }
+  claim match result {
+    none => true
+    some(:new_dig(dig)) =>
+      facts.digs.has(dig) and not @allowed_for(dig) and @basis.settled_on(dig) > @basis.reported_on
+    some(:held_longer) => any dig in facts.digs { dig.end + facts.settling_days >= @day }
+    some(:now_hazardous) => facts.is_hazardous and not @basis.is_hazardous
+    some(:due_sooner) => facts.deadline() < @day and facts.deadline() < @basis.deadline()
+    some(:paused) => any pause in pauses { pause.first <= @day <= pause.last }
+  }
 
   if facts.is_hazardous and not @basis.is_hazardous { return :now_hazardous }
   if facts.digs.first_where(dig => not @allowed_for(dig)) is some(dig) { return :new_dig(dig) }

@@ -420,3 +420,23 @@ pub proof fn firm_bookings_avoid_pauses(db: State, id: Int, request: Request, to
     }
   }
 }
+
+// No dig is called news unless a crew has changed one, or the request is now at another address.
+// Its first report, its surface and the waits may all have changed.
+pub proof fn known_digs_are_no_news(
+  booked: State,
+  was: Request,
+  db: State,
+  request: Request,
+  pauses: [Pause],
+) {
+  require every id: Int { db.digs.row(id) == booked.digs.row(id) }
+  require request.spot.house == was.spot.house
+  require places.street_key(request.spot.street) == places.street_key(was.spot.street)
+
+  claim if booked.facts(was) returns basis {
+    if request.booking is some(it) and it.basis == basis and db.facts(request) returns facts {
+      if it.doubt(facts, pauses) returns doubt { doubt is not some(:new_dig(_)) }
+    }
+  }
+}
