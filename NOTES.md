@@ -20,10 +20,11 @@ Dates:
 - No hazard is booked, moved or confirmed for more than 7 days after today without a reason for the resident. The note of the booking that it replaces doesn't count, unless that was made as a hazard for the same day or later. A booking that was saved before this rule stays as it is.
 - Nothing restarts a request's clock: not a second report, a corrected address, a reopening or a longer maximum wait.
 - A merge keeps the earlier first report, the shorter of the two promised waits and any hazard mark.
-- A merge never leaves a booked repair unbooked, or shows a day as firm that hasn't allowed for every dig at its address.
+- A merge never leaves a booked repair unbooked, or shows a day as firm that hasn't allowed for every dig at its address, apart from an old one (below).
 - The form books only the day that the coordinator read or typed, and says why if it can't.
 - Nobody books a repair without having been shown every dig at its address. If one is added meanwhile, they have to confirm again.
-- If a dig is added, moved or lengthened after a booking, the booking isn't shown as firm until a coordinator confirms it again.
+- If a dig is added, moved or lengthened after a booking, the booking isn't shown as firm until a coordinator confirms it again. That leaves out an *old* dig: one that, on its present days, had settled before the first report, going by the report and settling period that the booking was made with.
+- No booking is firm on a day that a dig holds. An old dig raises doubt only if it now holds the repair past its booked day, and the reason is then the one for a longer wait.
 - A booking past the deadline always has a reason for the resident. The note of the on-time booking that it replaces doesn't count.
 
 What the crews can do:

@@ -47,8 +47,9 @@ About bookings:
 - A booking for the deadline itself is never refused as too early, whatever the digs are.
 - A booking is saved only if the digs that the coordinator's page sent back are the current ones.
 - A booking that has just been saved from the form is firm, and is for the day that was asked for. That one from a plan or a trade is firm is only tested.
-- A booking isn't firm while it has a dig that's new or reaches beyond the days that were confirmed. Nor is it if the patch is a hazard, and wasn't when it was booked.
-- A booking stays firm if all that has changed is that its digs were shortened or canceled. It isn't proved that other harmless changes raise no doubt, and REVIEWS.md has some that do.
+- A booking isn't firm while it has a dig that's new or reaches beyond the days that were confirmed, unless that dig had settled before the first report, by the report and settling period that it was booked with. Nor is it on a day that any dig holds, or if the patch is a hazard, and wasn't when it was booked.
+- A booking stays firm if all that has changed is that its digs were shortened or canceled.
+- A booking is in doubt only for one of those causes, an earlier deadline that it misses, or a pause on its day. If no crew has changed a dig and the address is the same, no dig is taken for news, whatever has become of the waits, the first report or the surface.
 
 About limits, pauses and plans:
 - A booking on a paused day isn't firm, unless it's a hazard or was confirmed for its deadline. That it was confirmed after the pause was added is only tested.

@@ -70,7 +70,7 @@ pub type Doubt = new_dig(DigDates) | now_hazardous | held_longer | due_sooner | 
 pub fn Booking.doubt(self, facts: Facts, pauses: [Pause]) -> Doubt? {
   claim if result is none {
     every dig in facts.digs {
-      any seen in @basis.digs {
+      dig.end + @basis.settling_days < @basis.reported_on or any seen in @basis.digs {
         seen.id == dig.id and seen.start <= dig.start and dig.end <= seen.end
       }
     }
@@ -103,8 +103,9 @@ pub fn Booking.doubt(self, facts: Facts, pauses: [Pause]) -> Doubt? {
   claim if facts == @basis and pauses.is_empty() and facts.earliest(@day) == @day { result is none }
   claim match result {
     none => true
-    some(:new_dig(dig)) =>
-      facts.digs.has(dig) and not @allowed_for(dig) and @basis.settled_on(dig) > @basis.reported_on
+    some(:new_dig(dig)) => facts.digs.has(dig)
+      and dig.end + @basis.settling_days >= @basis.reported_on
+      and not @basis.digs.any(it => it.id == dig.id and it.start <= dig.start and dig.end <= it.end)
     some(:held_longer) => any dig in facts.digs { dig.end + facts.settling_days >= @day }
     some(:now_hazardous) => facts.is_hazardous and not @basis.is_hazardous
     some(:due_sooner) => facts.deadline() < @day and facts.deadline() < @basis.deadline()
@@ -133,9 +134,13 @@ pub proof fn stays_firm(booking: Booking, booked_on: Day, digs: List<DigDates>, 
   claim booking.doubt(Facts { ..booking.basis, digs }, pauses) is none
 }
 
-// A dig that has only become shorter is no news.
+// A dig that has only become shorter is no news. Nor is one that the basis leaves out, for having
+// settled before its first report.
 pub fn Booking.allowed_for(self, dig: DigDates) -> Bool {
-  @basis.digs.any(seen => seen.id == dig.id and seen.start <= dig.start and dig.end <= seen.end)
+  @basis.settled_on(dig) <= @basis.reported_on
+    or @basis.digs.any(
+      seen => seen.id == dig.id and seen.start <= dig.start and dig.end <= seen.end
+    )
 }
 
 // Whether it shows as "Booked".
