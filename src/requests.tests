@@ -1,6 +1,6 @@
 // What a resident is shown.
 import test_tabs { css }
-import server/scenarios { becomes_true, move_clock }
+import server/scenarios { becomes_true, checkpoint, move_clock, wait }
 import ./account { joined, signed_in }
 import ./digs
 import ./helpers { book_for, coordinator, crew, elm_dig, on_elm, report }
@@ -77,6 +77,31 @@ test "one dig after another can't hold a request past its maximum wait" {
     expect shown_after(1)
       == ["Ready to book", "The longest wait is over, so no dig can hold this up any more."]
     expect shown_after(1)[1] == "Overdue"
+  })
+}
+
+test "a booking after its deadline says so, on the page and by mail, and then gives the note" {
+  play(() => {
+    (ann, cora) = (joined("ann"), coordinator())
+    id = report(ann, on_elm(14))
+    _ = crew().send(Server.digs.add(elm_dig("05-20", "06-10")))
+    book_for(cora, id, "05-28")
+    expect ann.open_tab("/requests/{id}").has_text(css(".reason"), "won't have settled in time")
+
+    wait(30s)
+    (since, note) = (checkpoint(), "We are waiting for the dig to settle.")
+    book_for(cora, id, "07-06", note: note)
+    wait(30s)
+    late = "This is after its deadline of May 28, 2027."
+    expect since.outgoing_calls("MAIL ann@example.com").map(it => it.body.lines()[..5].join("|"))
+      == ["Sidewalk at 14 Elm Street: Tue, Jul 6, 2027.||{late}||{note}"]
+    for day_count in [0, 106] {  // to June 15
+      move_clock(24h * day_count)
+      for address in ["/requests/{id}", "/repairs"] {
+        expect signed_in("ann").open_tab(address).texts(css(".headline, .reason, blockquote"))
+          == ["Tue, Jul 6, 2027", late, note]
+      }
+    }
   })
 }
 
