@@ -64,6 +64,22 @@ pub fn reason(request: Summary) -> Text {
     }
   }
 
+  // The digs, the maximum wait and a hazard mark only explain a day up to the deadline, so none is
+  // given as the reason for a later one.
+  claim if request.stage() is :booked and request.booking is some(booking) {
+    deadline = request.facts.deadline()
+    booking.day <= deadline or result == "This is after its deadline of {days.medium(deadline)}."
+  }
+
+  // Nor is a repair that's on time ever called late.
+  claim if request.stage() is :booked and request.booking is some(booking) {
+    booking.day > request.facts.deadline()
+      or result == hazards_dont_wait
+      or result == wait_is_over
+      or result == nothing_holds
+      or any dig in request.facts.digs { result.starts_with(describe(dig, request.today)) }
+  }
+
   if request.closing is some(closing) { return closing_reason(closing) }
   if request.stage() is :date_passed {
     return "We're checking whether the work was done. If it wasn't, you'll get a new date."
