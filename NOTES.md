@@ -67,6 +67,7 @@ Records:
 - If a patch has no open request, and its last to close was "Closed without repair" at most 60 days before today, any report or logged call reopens and joins that one, even from someone who is already on it. It keeps its number, clock, reporters and hazard mark, and its history says why it reopened. Otherwise a report starts a new request, with a new clock. A corrected address reopens nothing.
 - A duplicate that was merged away never counts as the last to close. Of requests that an earlier release closed on one day, the one with the highest number does.
 - A resident is mailed whenever staff change their date, put it under a pause, or close, reopen or merge their request, and whenever another resident changes its date or reopens it. After a merge, the mail is about the request that's kept. Someone who phoned isn't mailed.
+- The reason for a firm booking after its deadline is like "This is after its deadline of May 28, 2027.", whatever its digs or hazard mark. That's on the page and in the mail, and the note follows.
 - "My repairs" shows a booking's note.
 
 Limits and pauses:

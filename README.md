@@ -68,8 +68,9 @@ About trades:
 - The rules for every mutation, below, hold for each half. That days at their limit can be traded is only tested.
 
 About what a resident is told:
-- The date given for an open request with no booking is its earliest day, or "As soon as we can book it" if that's today. If it has to wait, the reason begins with the dig that sets that day, and otherwise no dig is blamed. The rest of that reason, the reasons for booked and closed requests, and how a day or a dig is put into words are only tested.
+- The date given for an open request with no booking is its earliest day, or "As soon as we can book it" if that's today. If it has to wait, the reason begins with the dig that sets that day, and otherwise no dig is blamed. The rest of that reason, the reasons for other requests, and how a day or a dig is put into words are only tested.
 - A booked day is given without a caveat only if the booking is firm, and then it's never before the earliest day.
+- A firm booking's reason is that it's after its deadline if, and only if, it is.
 - Their list and their request's page are sent the saved booking and the current digs. That the list is complete is only tested.
 - A mail words the date and the reason as the page does. That it's written from the request as it stands is only tested.
 - The list of people to mail after a change by staff leaves out no reporter whose date has changed, or whose coming booking a new pause has put in doubt. All else about mail is only tested: that the list is made and the mail sent, which request it's about, that it gives a pause's reason, and who hears of a resident's change.

@@ -90,6 +90,10 @@ pub fn reason(request: Summary) -> Text {
     return ([doubt_reason(doubt, request.today)] + notices).join(" ")
   }
 
+  if request.booking is some(booking) and booking.day > request.facts.deadline() {
+    return "This is after its deadline of {days.medium(request.facts.deadline())}."
+  }
+
   if request.facts.is_hazardous { return hazards_dont_wait }
   if request.current_hold() is some(hold) { return hold_reason(request, hold) }
   if request.facts.hold()?.is_cut_short == true { wait_is_over } else { nothing_holds }
