@@ -2,9 +2,11 @@
 import test_tabs { css }
 import server/scenarios { becomes_true, checkpoint, move_clock, wait }
 import ./account { joined, signed_in }
+import ./decisions { act }
 import ./digs
-import ./helpers { book_for, coordinator, crew, elm_dig, on_elm, report }
+import ./helpers { book_for, coordinator, correct_to, crew, elm_dig, on_elm, report }
 import ./main { play }
+import ./reports
 
 with scenarios, test_tabs
 
@@ -134,5 +136,37 @@ test "the timeline draws each thing on its own days" {
     expect tab.attribute(css(".pin"), "style") == "left: 31%;"
     expect tab.attribute(css(".today"), "style") == "left: 4%;"
     expect tab.attribute(css(".deadline"), "style") == "left: 89%;"
+  })
+}
+
+// ## Links to a request that was merged away
+
+const no_such_request = "You have no request with that number."
+
+test "a link to a duplicate takes a resident to the request that it joined, while they're on that" {
+  play(() => {
+    (ann, cora) = (joined("ann"), coordinator())
+    _ = report(ann, on_elm(14))
+    for (name, house) in [("boris", 16), ("cyrus", 18)] {
+      _ = joined(name).send(Server.reports.add(on_elm(house), false, "From {name}", ""))
+    }
+
+    open_already = ann.open_tab("/requests/1001")
+    correct_to(cora, 1001, on_elm(16))
+    correct_to(cora, 1002, on_elm(18))
+    wait(5s)
+    for tab in [open_already, ann.open_tab("/requests/1001")] {
+      expect tab.address() == "/requests/1003"
+      expect tab.has_text(css("hgroup"), "Request 1003, first reported")
+      expect tab.texts(css(".entry strong")) == ["ann"]
+      expect not tab.screen().contains("boris") and not tab.screen().contains("cyrus")
+    }
+
+    office = cora.open_tab("/requests/1001")
+    expect office.address() == "/requests/1001"
+      and office.texts(css(".answer .badge")) == ["Merged"]
+    expect joined("dee").open_tab("/requests/1001").is_visible(no_such_request)
+    act(ann, 1003, :withdraw)
+    expect ann.open_tab("/requests/1001").is_visible(no_such_request)
   })
 }
