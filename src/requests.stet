@@ -8,6 +8,7 @@ import ./actions { Action }
 import ./digs { ListedDig }
 import ./free_days
 import ./records { Event }
+import ./roles { Role }
 import ./state { State }
 
 pub data ShownReport { name: Text, made_on: Day, description: Text, phone: Text, follow_up: Text }
@@ -45,6 +46,11 @@ export query mine(user: User, now: Now, db: State) -> List<Summary> {
 export query details(user: User, now: Now, db: State, id: Int) -> Details {
   claim if succeeds {
     result.summary.id == id and is_current(db, now, result.summary)
+  }
+
+  // A link never shows a resident a request that they aren't on.
+  claim if succeeds {
+    user.role >= Role.coordinator.rank() or db.reports.has((result.summary.id, user.id))
   }
 
   request = access.request(db, user, id)

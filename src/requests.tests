@@ -170,3 +170,49 @@ test "a link to a duplicate takes a resident to the request that it joined, whil
     expect ann.open_tab("/requests/1001").is_visible(no_such_request)
   })
 }
+
+type Pick = Int where 0 <= it <= 3
+type Turn = merge(Pick, into: Pick) | withdraw(Pick) | decline(Pick)
+type Turns = List<Turn> where 5 <= it.size <= 8
+
+// Resident number n reports request 1001 + n. `kept` says which request each has become part of.
+test "after any merges, a link shows a resident what it has become if they're on that, else nothing" (
+  turns: Turns,
+) {
+  set_time_limit(5m)
+  play(() => {
+    (residents, cora) = (["ann", "bo", "cy", "dee"].map(name => joined(name)), coordinator())
+    var kept = List<Int>()
+    for number, resident in residents { kept.push(report(resident, on_elm(10 + number))) }
+    opening: List<Turn> = [:merge(0, 1)]
+    for turn in opening + turns {
+      {
+        match turn {
+          :merge(from, into) => {
+            (duplicate, target) = (kept[from], helpers.summary(cora, kept[into]))
+            if target.closing is none {
+              correct_to(cora, duplicate, target.spot)
+              kept = kept.map(id => if id == duplicate { target.id } else { id })
+            }
+          }
+          :withdraw(who) => act(residents[who], kept[who], :withdraw)
+          :decline(pick) => act(cora, kept[pick], :decline)
+        }
+      } catch refusal {
+        expect refusal.kind is :invalid | :not_found
+      }
+
+      for number, kept_id in kept {
+        link = 1001 + number
+        expect helpers.summary(cora, link).id == link
+        for resident in residents {
+          if resident.send(Server.requests.mine()).any(it => it.id == kept_id) {
+            expect helpers.summary(resident, link) == helpers.summary(resident, kept_id)
+          } else {
+            expect helpers.summary(resident, link) fails e and e.message == no_such_request
+          }
+        }
+      }
+    }
+  })
+}
