@@ -10,6 +10,7 @@ Who may see and do what:
 - A **crew** member lists, changes and cancels any dig, and reads its internal notes. They see where and when repairs are due, and the limits and pauses, but not who asked or what they wrote.
 - A **coordinator** does all that a crew does. Only they book repairs, trade their days, close them as restored or declined, correct an address, take off a hazard mark, set the waits and the daily limits, add and remove pauses, and open or save a plan.
 - An **admin** is a coordinator who also gives out roles. Only an admin enables a disabled staff account. A coordinator can disable a crew member, and disable or enable a resident.
+- A link never shows a resident a request that they aren't on.
 - No resident sees a crew's notes, or another resident's name, phone number or words.
 - Coordinators see who set each hazard mark and on what day, even after a withdrawal or a merge. No crew member or resident does.
 
@@ -60,6 +61,7 @@ Records:
 - A coordinator can log a call with an earlier date, which moves the first report back.
 - A corrected address keeps its booking, which stays firm unless the digs or the settling there, or a pause for its new surface, put it in doubt.
 - If a corrected address already has an open request, the two merge, and the one that was already there is kept. Of two bookings it keeps one that would show as "Booked" after the merge, then the sooner, then the one already there. That booking keeps its note, which needn't differ from the other's, and has to be confirmed again if the merged request's digs, settling, hazard mark, deadline or pauses put it in doubt. Both histories say what became of each booking.
+- A link to a request that was merged away takes a resident to the one that it joined, through any number of merges, if they're on that. Otherwise they're told that they have no such request. A coordinator sees the duplicate.
 - If a new release finds that two open requests are for one patch, it corrects the younger one's address to the older one's as it starts. They merge as above, and their reporters are mailed as usual.
 - A resident can report, withdraw, reopen or mark a hazard 200 times a day in all, and is then asked to phone. Staff have no limit. Once their follow-ups on one request reach 20,000 characters, they can still act, but can't add words.
 - A withdrawal closes a request only if nobody else has reported it and it isn't a hazard.

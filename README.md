@@ -90,6 +90,7 @@ For every mutation:
 
 About privacy:
 - Only four functions can open a crew's notes, a resident's report or the record of a hazard mark. Notes go only to staff, a report only to its owner or a coordinator, and a mark only to a coordinator. The fourth adds to a report, and returns it closed, with the same owner.
+- A request's page is sent to a resident only if they're on that request, whichever number they asked for. That a duplicate's number leads to the request that it joined is only tested.
 - The only query that opens a report is the one for a request's page. What it sends a resident, even as a refusal, doesn't depend on anyone else's report, on who set a hazard mark, on the saved names or on a crew's notes. That no mutation copies those somewhere that others can read, such as the history, is only tested.
 
 The rules for every mutation are also proved of the merges that the server makes as it starts, where it stands in for a coordinator. That it finds each pair to merge is only tested.

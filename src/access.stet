@@ -32,6 +32,12 @@ pub fn request(db: State, user: User, id: Int) -> Request {
   fail calls.not_found("You have no request with that number.")
 }
 
+// The request that a link to this number is for. Only a coordinator is shown a duplicate, since a
+// merge moves its reports.
+pub fn linked_id(db: State, user: User, id: Int) -> Int {
+  if coordinates(user.role) or has_reported(db, user, id) { id } else { db.after_merges(id) }
+}
+
 pub fn has_reported(db: State, user: User, id: Int) -> Bool { db.reports.has((id, user.id)) }
 
 pub fn allowed_actions(db: State, user: User, id: Int) -> List<Action> {

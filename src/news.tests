@@ -252,7 +252,7 @@ test "a resident whose request is merged is mailed the date and number of the on
     (ann, bo, cora) = (joined("ann"), joined("bo"), coordinator())
     (mistyped, kept) = (report(ann, on_elm(41)), report(bo, on_elm(14)))
 
-    // Even if the day is the same, the link that she has no longer works.
+    // Even if the day is the same, her request has a new number.
     book_for(cora, mistyped, each("04-09", "04-12"))
     book_for(cora, kept, "04-09")
     wait(30s)

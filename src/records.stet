@@ -90,11 +90,23 @@ pub fn Request.reopen(edit self, today: Day, text: Str) {
   @record(today, text)
 }
 
+const merge_note_start = "This is the same patch as request "
+const merge_note_end = ", and has joined it."
+
+// Every release has closed a duplicate with this note, and `merged_into` reads it back.
+pub fn merge_note(kept_id: Int) -> Text { "{merge_note_start}{kept_id}{merge_note_end}" }
+
 // The first release saved a merge as a closing without repair, which only its note tells apart.
 fn Request.was_merged(self) -> Bool {
   closing = @closing else return false
   closing.outcome is :merged
-    or (@closing_number == 0 and closing.note.starts_with("This is the same patch as request "))
+    or (@closing_number == 0 and closing.note.starts_with(merge_note_start))
+}
+
+pub fn Request.merged_into(self) -> Int? {
+  if not @was_merged() { return none }
+  rest = try (try @closing).note.strip_prefix(merge_note_start)
+  (try rest.strip_suffix(merge_note_end)).to_int()
 }
 
 // `open_spot` isn't unique, so that twins can be read, and `State.rules` refuses any new one.

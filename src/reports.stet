@@ -144,8 +144,7 @@ fn correct(edit db: State, id: Int, take request: Request, corrected: Spot, toda
   request.record(today, "Address corrected", corrected.title())
   if db.open_request_at(corrected) is some(other_id) and other_id != id {
     merge(edit db, id, edit request, other_id, today)
-    note = "This is the same patch as request {other_id}, and has joined it."
-    db.close(id, request, today, :merged, note)
+    db.close(id, request, today, :merged, records.merge_note(other_id))
   } else {
     db.requests.put(id, request)
   }

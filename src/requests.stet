@@ -44,8 +44,14 @@ export query mine(user: User, now: Now, db: State) -> List<Summary> {
 }
 
 export query details(user: User, now: Now, db: State, id: Int) -> Details {
-  claim if succeeds {
-    result.summary.id == id and is_current(db, now, result.summary)
+  claim if succeeds { is_current(db, now, result.summary) }
+
+  // It's the request that was asked for, unless that was merged away and they don't coordinate.
+  claim if succeeds and result.summary.id != id {
+    user.role < Role.coordinator.rank()
+      and not db.reports.has((id, user.id))
+      and db.requests.row(id)?.closing is not none
+      and result.summary.id == db.after_merges(id)
   }
 
   // A link never shows a resident a request that they aren't on.
@@ -53,8 +59,9 @@ export query details(user: User, now: Now, db: State, id: Int) -> Details {
     user.role >= Role.coordinator.rank() or db.reports.has((result.summary.id, user.id))
   }
 
-  request = access.request(db, user, id)
-  summary = db.summary(id, request, db.policy.today(now))
+  shown_id = access.linked_id(db, user, id)
+  request = access.request(db, user, shown_id)
+  summary = db.summary(shown_id, request, db.policy.today(now))
   readable_digs = summary.facts.digs.filter(_ => access.works_here(user.role))
   offered = actions.offered(db, user, summary)
   Details {
@@ -65,19 +72,19 @@ export query details(user: User, now: Now, db: State, id: Int) -> Details {
     } else {
       none
     },
-    reports: access.reports(db, user, id).map(it => ShownReport {
+    reports: access.reports(db, user, shown_id).map(it => ShownReport {
       name: it.name,
       made_on: it.made_on,
       description: it.description,
       phone: it.phone,
       follow_up: it.follow_up,
     }),
-    hazard_marks: access.hazard_marks(db, user, id, request.duplicates)
+    hazard_marks: access.hazard_marks(db, user, shown_id, request.duplicates)
       .map(it => ShownMark { name: it.name, day: it.day }),
     history: request.history,
     digs: readable_digs.map(dig => digs.listed(db, user, dig.id, summary.today)),
     offered,
-    has_reported: access.has_reported(db, user, id),
+    has_reported: access.has_reported(db, user, shown_id),
   }
 }
 

@@ -201,6 +201,16 @@ pub fn State.first_twins(self) -> (Int, Int)? {
   none
 }
 
+// The request that this one has become part of through any number of merges, or else its own id.
+pub fn State.after_merges(self, id: Int) -> Int {
+  var kept_id = id
+
+  // Merges can't go in a circle, but notes that were typed in the first release could.
+  for _ in 0..@requests.size() { kept_id = @requests.get(kept_id)?.merged_into() else break }
+
+  kept_id
+}
+
 // Counts the open requests that are booked for the day, whether or not they're firm or hazards.
 pub fn State.booked_count(self, surface: Surface, day: Day) -> Int {
   claim result == @places_taken(surface, day)

@@ -1,4 +1,5 @@
 // One request: when it will be restored, why, and what has happened so far.
+import router
 import ../../share/days
 import ../../share/wording
 import ../../src/records { Event }
@@ -13,12 +14,19 @@ view RequestScreen(id: Int) at "/requests/{id}" in Shell {
   live details = await Server.requests.details(id)
   live request = @details.summary
 
+  // If this one was merged away, a resident is sent the request that it joined.
+  task follow_merge {
+    run while @request.id != id
+
+    router.replace("/requests/{@request.id}")
+  }
+
   <title>{@request.spot.title()}</title>
   <header>
     <hgroup>
       <h1>{@request.spot.title()}</h1>
       <p>
-        "Request {id}, first reported {days.medium(@request.facts.reported_on)}"
+        "Request {@request.id}, first reported {days.medium(@request.facts.reported_on)}"
         if @details.offered.has(:book) {
           " · " <a href="/requests/{id}/address">"Correct the address"</a>
         }
