@@ -1,8 +1,7 @@
 # Notes
 
 ## Open questions
-- Should a trade be able to take a new reason for the resident? Each booking keeps its note, so a trade is refused if it would put an on-time repair past its deadline, or keep a hazard waiting over a week without a reason for that wait.
-- Should a day that's *over* its limit be traded, as one at its limit is? It's still full once a repair has left it, so for now only a hazard or a repair on its own deadline can be traded onto it.
+- Should two saved requests whose streets have come to match, as at 14 Route 9A and 14 Route 9-A, be merged with nobody looking? For now the server merges them as it starts, since old data has to open and a patch has only one open request. That can't be undone, and if both are booked it drops one booking.
 
 ## Rules that must always hold
 Who may see and do what:
@@ -94,6 +93,8 @@ The plan:
 Trades:
 - Two open requests for the same surface can trade days, if they're booked for different days that are today or later. Weekends and days at their limit can be traded.
 - Each half of a trade is a move, so the rules above for holds, deadlines, hazards and pauses apply to it. A refusal names the request and the cause, as soon as the number is looked up.
+- A trade takes no new reason. So it's refused if it would put an on-time repair past its deadline, or keep a hazard waiting over a week without a reason for that wait.
+- A day that's *over* its limit is still full once a repair has left it, so only a hazard or a repair on its own deadline can be traded onto it.
 - The coordinator is shown both addresses, days, notes and digs. A booking that was "To confirm again" can be traded, and is then firm.
 - Nothing is saved if either request or its digs have changed since the number was looked up. It then has to be looked up again.
 - Each booking keeps its note, and each history gains one "Moved to" line. Neither that nor the mail mentions the other request, so someone who reported both gets a mail for each.

@@ -93,13 +93,13 @@ About privacy:
 - A request's page is sent to a resident only if they're on that request, whichever number they asked for. That a duplicate's number leads to the request that it joined is only tested.
 - The only query that opens a report is the one for a request's page. What it sends a resident, even as a refusal, doesn't depend on anyone else's report, on who set a hazard mark, on the saved names or on a crew's notes. That no mutation copies those somewhere that others can read, such as the history, is only tested.
 
-The rules for every mutation are also proved of the merges that the server makes as it starts, where it stands in for a coordinator. That it finds each pair to merge is only tested.
+The rules for every mutation are also proved of the merges that the server makes as it starts. For those, the rules about who may change a request let off a change with nobody signed in, while some patch has two open requests. That the server merges every such pair before it serves anyone is only tested.
 
 The proofs trust Stet's store, and cover the changes that this build makes, not rows that another saved. They say nothing of a call that panics, as one would for a report made in the year 9999.
 
 ## What's checked as it runs
 The server refuses any change that breaks one of these, but they aren't proved.
-- One surface at one address has at most one open request.
+- No surface at one address gets a second open request.
 - Only a coordinator sets someone else's name.
 - A resident makes at most 200 changes to requests in a day. Counting them is only tested.
 
@@ -114,6 +114,7 @@ The server refuses any change that breaks one of these, but they aren't proved.
 - That no merge or follow-up loses what a resident wrote, in generated orders.
 - That a report goes back to the right closed request, in generated orders of closings, reopenings and merges.
 - That mail goes out for digs, bookings, trades, plans, pauses, new waits, corrections, merges, closings, reopenings and a neighbor's hazard mark, and not otherwise. src/routes.tests also takes those steps in generated orders, and compares each date, each plan and each trade with a plain search.
+- That an open Schedule form keeps its day, and books that day or says why not, whenever a limit, a pause or another booking changes. Also which day it says a repair could move up to.
 - Races, lost replies, restarts and time zones.
 - Everything that the page shows.
 
