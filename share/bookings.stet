@@ -106,7 +106,11 @@ pub fn Booking.doubt(self, facts: Facts, pauses: [Pause]) -> Doubt? {
     some(:new_dig(dig)) => facts.digs.has(dig)
       and dig.end + @basis.settling_days >= @basis.reported_on
       and not @basis.digs.any(it => it.id == dig.id and it.start <= dig.start and dig.end <= it.end)
-    some(:held_longer) => any dig in facts.digs { dig.end + facts.settling_days >= @day }
+    some(:held_longer) => not facts.is_hazardous
+      and @day < facts.deadline()
+      and any dig in facts.digs {
+        dig.start <= facts.deadline() and dig.end + facts.settling_days >= @day
+      }
     some(:now_hazardous) => facts.is_hazardous and not @basis.is_hazardous
     some(:due_sooner) => facts.deadline() < @day and facts.deadline() < @basis.deadline()
     some(:paused) => any pause in pauses { pause.first <= @day <= pause.last }

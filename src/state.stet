@@ -185,6 +185,10 @@ fn merges_twins(before: State, tx: saved_state.Tx) -> Bool {
 }
 
 pub fn State.open_request_at(self, spot: Spot) -> Int? {
+  claim if result is some(id) {
+    @requests.row(id) is some(saved) and saved.closing is none and saved.spot.key() == spot.key()
+  }
+
   @requests.all_with_key(it => it.open_spot, spot.key()).keys().first()
 }
 
