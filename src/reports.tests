@@ -15,7 +15,7 @@ import ./helpers {
   book_for, coordinator, correct_to, crew, date, day, elm_dig, events, headline, log_call, on_elm,
   report, summary,
 }
-import ./main { play }
+import ./main { play, play_before_start }
 import ./news { first_lines }
 import ./requests
 import ./roles
@@ -535,17 +535,20 @@ fn earlier_release() -> u8 {
 
 test "open requests whose streets have come to match are merged as the server starts"
     with scenarios {
-  play(autostart: false, other_programs: _ => earlier_release(), () => {
-    settings = "ADMIN_EMAIL=admin@example.com ADMIN_PASSWORD=a-password"
-    expect run_command(settings, program: "earlier").exit_code == 0
-    since = checkpoint()
-    start([])
-    admin = signed_in("admin")
-    expect admin.send(Server.desk.open_requests()).map(it => it.id) == [1]
-    expect [2, 3].all(id => summary(admin, id).stage() is :merged)
-    expect admin.send(Server.requests.details(1)).reports.map(it => it.description)
-      == ["On Route 9A\n\nOn Route 9-A\n\nOn Route 9 A"]
-    expect first_lines(since, "admin").last() == "Sidewalk at 14 Route 9A: Fri, Mar 5, 2027."
-    expect since.was_logged("merged request 3 into 1")
-  })
+  play_before_start(
+    _ => earlier_release(),
+    () => {
+      settings = "ADMIN_EMAIL=admin@example.com ADMIN_PASSWORD=a-password"
+      expect run_command(settings, program: "earlier").exit_code == 0
+      since = checkpoint()
+      start([])
+      admin = signed_in("admin")
+      expect admin.send(Server.desk.open_requests()).map(it => it.id) == [1]
+      expect [2, 3].all(id => summary(admin, id).stage() is :merged)
+      expect admin.send(Server.requests.details(1)).reports.map(it => it.description)
+        == ["On Route 9A\n\nOn Route 9-A\n\nOn Route 9 A"]
+      expect first_lines(since, "admin").last() == "Sidewalk at 14 Route 9A: Fri, Mar 5, 2027."
+      expect since.was_logged("merged request 3 into 1")
+    },
+  )
 }
