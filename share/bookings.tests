@@ -1,4 +1,4 @@
-import ./holds { facts_with }
+import ./helpers { facts_with }
 
 // The dig holds the request until day 19, and its deadline is day 34.
 fn held() -> Facts { facts_with([(6, 8)]) }

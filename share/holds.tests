@@ -1,12 +1,4 @@
-// Day 4 was a Monday, so a wait of 30 days from it ends on Wednesday, day 34.
-pub fn facts_with(spans: List<(Day, Day)>) -> Facts {
-  var digs = List<DigDates>()
-  for id, span in spans {
-    digs.push(DigDates { id, work: :valve, start: span.0, end: span.1 })
-  }
-
-  Facts { reported_on: 4, max_wait: 30, settling_days: 10, is_hazardous: false, digs }
-}
+import ./helpers { facts_with }
 
 test "with no dig, or once the soil has settled, a repair can be made today" {
   expect facts_with([]).earliest(5) == 5

@@ -1,12 +1,6 @@
 import ./bookings { Booking }
-import ./holds { Facts, facts_with }
-import ./places { Spot }
-
-// Today is Tuesday, day 5. With no other facts, the deadline is Wednesday, day 34.
-fn request_with(id: Int, facts: Facts = facts_with([]), surface: Surface = :sidewalk) -> Summary {
-  spot = Spot { house: 14, street: "Elm Street", surface }
-  Summary { id, revision: 1, spot, facts, booking: none, pauses: [], closing: none, today: 5 }
-}
+import ./helpers { facts_with, request_with }
+import ./holds { Facts }
 
 // A dig has been listed since it was booked, and holds it until Monday, day 11.
 fn in_doubt(id: Int, day: Day) -> Summary {

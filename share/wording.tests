@@ -1,18 +1,12 @@
 import ./bookings { Booking }
-import ./holds { Facts, facts_with }
-import ./places { Spot }
-
-// Day 0 is January 1. The request was reported on January 5, and its deadline is February 4.
-fn request_with(facts: Facts, today: Day) -> Summary {
-  spot = Spot { house: 14, street: "Elm Street", surface: :lawn }
-  Summary { id: 1, revision: 1, spot, facts, booking: none, pauses: [], closing: none, today }
-}
+import ./helpers { facts_with, request_with }
+import ./holds { Facts }
 
 fn told(request: Summary) -> List<Text> { [headline(request), reason(request)] }
 
 test "a wait names the dig that ends last, and not one that starts after the deadline" {
   facts = facts_with([(9, 10), (6, 15), (35, 36)])
-  expect told(request_with(facts, 5)) == [
+  expect told(request_with(facts: facts)) == [
     "Tue, Jan 27, 1970 at the earliest",
     "Valve work at this address is planned for Jan 7 – Jan 16, 1970. A repair made sooner would be dug up again, and afterward the soil needs 10 days to settle.",
   ]
@@ -29,14 +23,14 @@ test "a dig is under way from its first day through its last" {
 }
 
 test "with no settling period, the soil isn't mentioned" {
-  expect told(request_with(Facts { ..facts_with([(6, 6)]), settling_days: 0 }, 5)) == [
+  expect told(request_with(facts: Facts { ..facts_with([(6, 6)]), settling_days: 0 })) == [
     "Thu, Jan 8, 1970 at the earliest",
     "Valve work at this address is planned for Jan 7, 1970. A repair made sooner would be dug up again.",
   ]
 }
 
 test "a wait that's cut short gives the deadline, and says why" {
-  expect told(request_with(facts_with([(20, 24)]), 33)) == [
+  expect told(request_with(facts: facts_with([(20, 24)]), today: 33)) == [
     "Wed, Feb 4, 1970 at the earliest",
     "Valve work at this address ended on Jan 25. The ground won't have settled in time, but we never hold a repair for more than 30 days from its first report.",
   ]
@@ -45,7 +39,7 @@ test "a wait that's cut short gives the deadline, and says why" {
 // The booking is for January 26, and was made when a dig held the request until January 20.
 fn booked_with(facts: Facts) -> Summary {
   booking = Booking { day: 25, basis: facts_with([(6, 8)]), note: "" }
-  Summary { ..request_with(facts, 5), booking }
+  Summary { ..request_with(facts: facts), booking }
 }
 
 test "a booking that new waits have put in doubt says which way it has to move" {
@@ -61,6 +55,6 @@ test "a booking that new waits have put in doubt says which way it has to move" 
 
 test "a withdrawn request gives no date, though a dig would hold it" {
   closing = Closing { outcome: :withdrawn, day: 4, note: "" }
-  expect told(Summary { ..request_with(facts_with([(6, 8)]), 5), closing })
+  expect told(Summary { ..request_with(facts: facts_with([(6, 8)])), closing })
     == ["No repair is planned", "The report was withdrawn on Jan 5, 1970."]
 }

@@ -7,15 +7,15 @@ import ../share/places
 import ../share/progress { Summary }
 import ./account { joined, mailed_code, signed_in }
 import ./actions { Action }
-import ./decisions { act, call_for }
+import ./decisions
 import ./digs { Plan }
 import ./helpers {
-  book_for, cancel_dig, coordinator, crew, date, elm_dig, on_elm, pause, report, summary,
-  trade_days,
+  act, book_for, call_for, cancel_dig, coordinator, crew, date, elm_dig, list_dig, on_elm, pause,
+  plan_rows, report, save_rows, summary, trade_days,
 }
 import ./main { play }
 import ./people { invited }
-import ./planning { rows, save_rows }
+import ./planning
 import ./reports
 import ./reset
 import ./capacity
@@ -72,7 +72,7 @@ test "neither a neighbor nor a crew can tell what a resident wrote" with scenari
   two_worlds.run(play, worlds => {
     (ann, bo, dan) = (joined("ann"), joined("bo"), crew())
     id = report(bo, on_elm(14))
-    _ = dan.send(Server.digs.add(elm_dig("03-08", "03-10")))
+    _ = list_dig(dan, "03-08", "03-10")
     _ = worlds.secretly_either(
       owner: ann,
       outsiders: [bo, dan, anonymous()],
@@ -87,7 +87,7 @@ test "neither a neighbor nor a crew can tell what a resident's name is" with sce
   set_time_limit(10m)
   two_worlds.run(play, worlds => {
     (admin, bo, dan, since) = (signed_in("admin"), joined("bo"), crew(), checkpoint())
-    _ = dan.send(Server.digs.add(elm_dig("03-08", "03-10")))
+    _ = list_dig(dan, "03-08", "03-10")
     _ = worlds.secretly_either(
       owner: admin,
       outsiders: [bo, dan, anonymous()],
@@ -114,7 +114,7 @@ test "neither a neighbor nor a crew can tell who phoned, or what they said" with
   two_worlds.run(play, worlds => {
     (admin, bo, dan, spot) = (signed_in("admin"), joined("bo"), crew(), on_elm(14))
     id = report(bo, spot)
-    _ = dan.send(Server.digs.add(elm_dig("03-08", "03-10")))
+    _ = list_dig(dan, "03-08", "03-10")
     first =
       Server.reports.add_for_caller(spot, true, "I fell", "555-0111", "Mr. Okafor", date("02-02"))
     second = Server.reports.add_for_caller(spot, true, "It's loose", "", "Ms. Vu", date("02-02"))
@@ -145,7 +145,7 @@ fn check_follow_up_is_hidden(
   two_worlds.run(play, worlds => {
     (ann, bo, dan) = (joined("ann"), joined("bo"), crew())
     (id, _) = (report(ann, on_elm(14)), report(bo, on_elm(14)))
-    _ = dan.send(Server.digs.add(elm_dig("03-08", "03-10")))
+    _ = list_dig(dan, "03-08", "03-10")
     if is_closed { act(signed_in("admin"), id, :decline) }
     seen = Seen.of(summary(ann, id))
     _ = worlds.secretly_either(
@@ -164,7 +164,7 @@ fn try_each_action(reporter: TestClient, id: Int, others: [TestClient]) {
   act(admin, id, :decline)
   act(reporter, id, :reopen)
   if summary(admin, id).facts.is_hazardous { act(admin, id, :clear_hazard) }
-  choices = rows(admin)
+  choices = plan_rows(admin)
   for person in [copy reporter] + others {
     _ = person.post_call(Server.planning.save(choices))
     _ = person.post_call(Server.reports.add_for_caller(on_elm(14), false, "", "", "Okafor", none))
@@ -193,7 +193,7 @@ test "no mail or log line has a reporter's details or a crew's notes" with scena
     _ = cora.send(
       Server.reports.add_for_caller(spot, false, "I tripped", "555-0122", "Okafor", none)
     )
-    _ = dan.send(Server.digs.add(elm_dig("03-08", "03-10")))
+    _ = list_dig(dan, "03-08", "03-10")
     wait(30s)
     act(cora, id, :decline)
     ann.send(Server.decisions.reopen(Seen.of(summary(ann, id)), "It sank again"))
@@ -240,11 +240,7 @@ fn set_up_users(name: Str) -> Customer {
     _ = digger.send(Server.digs.change(digger.send(Server.digs.add(plan)), Edit.of(plan, changed)))
   }
 
-  cancel_dig(
-    digger,
-    digger.send(Server.digs.add(elm_dig("02-24", "03-06"))),
-    was_ground_broken: true,
-  )
+  cancel_dig(digger, list_dig(digger, "02-24", "03-06"), was_ground_broken: true)
 
   // The test can't make up an up-to-date `Seen`, so it's shown each action once.
   id = report(user, places.Spot { ..on_elm(14), street: "{name} Road" })
@@ -254,7 +250,7 @@ fn set_up_users(name: Str) -> Customer {
   }
 
   act(user, id, :reopen)
-  save_rows(clerk, rows(clerk))
+  save_rows(clerk, plan_rows(clerk))
   other = report(user, places.Spot { ..on_elm(18), street: "{name} Road" })
   book_for(clerk, other, "03-05")
   _ = clerk.send(Server.trades.preview(id, other))

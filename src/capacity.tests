@@ -3,18 +3,15 @@ import tasks
 import test_tabs { css }
 import server/scenarios { checkpoint, move_clock, wait }
 import ./account { joined }
-import ./decisions { act }
 import ./helpers {
-  book_for, coordinator, correct_to, crew, date, day, elm_dig, events, limit_sidewalks, on_elm,
-  pause, report, summary,
+  act, book_for, change_waits, coordinator, correct_to, crew, date, day, events, limit_sidewalks,
+  list_dig, on_elm, pause, report, summary,
 }
 import ./main { play }
 import ./news { first_lines }
 import ./people { invited }
 import ./requests
-import ./digs
 import ./scheduling
-import ./waits { change_waits }
 
 with scenarios
 
@@ -56,7 +53,7 @@ test "hazards and bookings in doubt fill a day, and closed requests don't" {
     )
     book_for(cora, hazard, "03-04")
     book_for(cora, doubted, "03-05")
-    _ = crew().send(Server.digs.add(elm_dig("03-08", "03-10")))
+    _ = list_dig(crew(), "03-08", "03-10")
     expect book_for(cora, other, "03-04") fails e and e.message.ends_with("Mon, Mar 8, 2027.")
     act(cora, doubted, :decline)
     book_for(cora, other, "03-05")
@@ -285,7 +282,7 @@ test "each new pause's reason is mailed, even if the booking was in doubt alread
   play(() => {
     (id, cora) = (report(joined("ann"), on_elm(14)), coordinator())
     book_for(cora, id, "04-20")
-    _ = crew().send(Server.digs.add(elm_dig("03-08", "03-10")))
+    _ = list_dig(crew(), "03-08", "03-10")
     for reason in ["Frost", "A holiday"] {
       mails = mailed("ann", () => _ = pause(cora, "04-20", "04-20", reason))
       expect mails.map(it => it[1].starts_with("Water main") and it[1].contains(reason)) == [true]
@@ -310,7 +307,7 @@ test "a deadline is booked though it's full, and is firm if it's confirmed after
     (ann, cora) = (joined("ann"), coordinator())
     limit_sidewalks(cora, 1)
     ids = [10, 12].map(house => report(ann, on_elm(house)))
-    _ = crew().send(Server.digs.add(elm_dig("03-10", "05-20")))
+    _ = list_dig(crew(), "03-10", "05-20")
     for id in ids { book_for(cora, id, "05-28") }
     for _ in 0..2 {
       _ = pause(cora, "05-24", "05-28")
@@ -361,7 +358,7 @@ test "an unbooked request's page gives the pause on its earliest day, and a haza
       report(ann, on_elm(50, :lawn)),
       report(ann, on_elm(14)),
     )
-    _ = crew().send(Server.digs.add(elm_dig("03-08", "03-10")))
+    _ = list_dig(crew(), "03-08", "03-10")
     book_for(cora, id, "03-22")
     for other in [id, hazard, lawn, held] {
       expect not ann.open_tab("/requests/{other}").screen().contains("Frost")

@@ -4,34 +4,14 @@ import server/scenarios { TestClient, becomes_true, move_clock }
 import ./account { joined, signed_in }
 import ./actions { Action }
 import ./desk
-import ./digs
 import ./helpers {
-  book_for, coordinator, correct_to, crew, date, day, elm_dig, on_elm, report, summary,
+  act, book_for, call_for, coordinator, correct_to, crew, day, hazard_marks, list_dig, on_elm,
+  report, summary,
 }
 import ./main { play }
 import ./requests
-import ./scheduling
-import ./trades
 
 with scenarios
-
-pub fn call_for(action: Action, seen: Seen<Summary>, follow_up: Note? = none) -> ExportCall<()> {
-  match action {
-    :book => Server.scheduling.book(seen, date("03-01"), "")
-    :cancel_booking => Server.scheduling.cancel(seen, "Frost")
-    :trade => Server.trades.trade(seen, seen)  // trades.tests tries it with a second request.
-    :restore => Server.decisions.restore(seen, "")
-    :decline => Server.decisions.decline(seen, "Not ours")
-    :withdraw => Server.decisions.withdraw(seen)
-    :reopen => Server.decisions.reopen(seen, follow_up)
-    :mark_hazard => Server.decisions.mark_hazard(seen, follow_up)
-    :clear_hazard => Server.decisions.clear_hazard(seen, "It's level")
-  }
-}
-
-pub fn act(person: TestClient, id: Int, action: Action, follow_up: Note? = none) {
-  person.send(call_for(action, Seen.of(summary(person, id)), follow_up: follow_up))
-}
 
 // Checks the buttons that the person is offered, and that the server refuses every other action.
 fn expect_only(person: TestClient, id: Int, expected: List<Action>) {
@@ -73,7 +53,7 @@ test "marking a hazard ends the hold, and sends a later booking back to the desk
   play(() => {
     (ann, cora) = (joined("ann"), coordinator())
     id = report(ann, on_elm(14))
-    _ = crew().send(Server.digs.add(elm_dig("03-08", "03-10")))
+    _ = list_dig(crew(), "03-08", "03-10")
     book_for(cora, id, "04-01")
     act(ann, id, :mark_hazard)
     expect summary(ann, id).earliest() == day("03-01") and summary(ann, id).stage() is :to_confirm
@@ -207,10 +187,6 @@ test "a coordinator sees who set a hazard mark, even after a withdrawal and a me
     expect tab.texts(css(".hazard-marks .entry > *")) == ["boris", "Mar 1, 2027"]
     expect not ann.open_tab("/requests/{kept}").screen().contains("boris")
   })
-}
-
-pub fn hazard_marks(person: TestClient, id: Int) -> List<(Text, Day)> {
-  person.send(Server.requests.details(id)).hazard_marks.map(it => (it.name, it.day))
 }
 
 test "each new mark is listed through any number of merges, and only for a coordinator" {

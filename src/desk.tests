@@ -4,11 +4,9 @@ import test_tabs { css }
 import server/scenarios { becomes_true, move_clock, wait }
 import ../share/days
 import ./account { joined, signed_in }
-import ./decisions { act }
-import ./digs
 import ./helpers {
-  book_for, cancel_dig, coordinator, crew, day, elm_dig, limit_sidewalks, log_call, on_elm, pause,
-  report, summary,
+  act, book_for, cancel_dig, coordinator, crew, day, limit_sidewalks, list_dig, log_call, on_elm,
+  pause, report, summary,
 }
 import ./main { play }
 import ./scheduling
@@ -24,7 +22,7 @@ test "the desk counts the open requests, and sorts each into its tray" {
     book_for(cora, report(ann, on_elm(14)), "06-04")
     book_for(cora, report(ann, on_elm(70)), "06-07")
     for house in [16, 18] { _ = report(ann, on_elm(house), is_hazardous: true) }
-    _ = crew().send(Server.digs.add(elm_dig("06-08", "06-10")))
+    _ = list_dig(crew(), "06-08", "06-10")
 
     tab = cora.open_tab("/")
     expect tab.texts(css(".stats dd")) == ["2", "1", "1", "4"]
@@ -45,7 +43,7 @@ test "a dig that appears while the form is open stops the first press" {
     (id, cora, dan) = (report(joined("ann"), on_elm(14)), coordinator(), crew())
     tab = cora.open_tab("/requests/{id}")
     tab.type("Day of the repair", "2027-04-20")
-    _ = dan.send(Server.digs.add(elm_dig("03-08", "03-10")))
+    _ = list_dig(dan, "03-08", "03-10")
     expect becomes_true(5s, () => tab.is_visible("Gate code 4471"))
     tab.click("Book repair")
     expect tab.has_text(css("body"), "has changed since") and summary(cora, id).booking is none
@@ -60,7 +58,7 @@ test "a dig that overtakes a booking on its way stops it too" {
     tab = cora.open_tab("/requests/{id}")
     tab.set_network(:late_request(2s))
     tab.click("Book repair")
-    _ = dan.send(Server.digs.add(elm_dig("03-08", "03-10")))
+    _ = list_dig(dan, "03-08", "03-10")
     expect becomes_true(10s, () => tab.has_text(css("body"), "A crew has just changed the digs"))
     expect summary(cora, id).booking is none
   })
@@ -71,7 +69,7 @@ test "a resident sees a booking put in doubt by a dig, and then its new date" {
     (ann, cora) = (joined("ann"), coordinator())
     id = report(ann, on_elm(14))
     book_for(cora, id, "03-05")
-    _ = crew().send(Server.digs.add(elm_dig("03-08", "03-12")))
+    _ = list_dig(crew(), "03-08", "03-12")
     (home, office) = (ann.open_tab("/requests/{id}"), cora.open_tab("/requests/{id}"))
     expect home.texts(css(".headline")) == ["Fri, Mar 5, 2027 is being checked again"]
     expect home.has_text(css(".reason"), "planned for Mar 8 – Mar 12, 2027. We learned that after")
@@ -91,12 +89,12 @@ test "a resident sees a booking put in doubt by a dig, and then its new date" {
 test "the form points out a wait that has shortened, and a dig that's too late to wait for" {
   play(() => {
     (id, cora, dan) = (report(joined("ann"), on_elm(14)), coordinator(), crew())
-    dig = dan.send(Server.digs.add(elm_dig("03-08", "03-10")))
+    dig = list_dig(dan, "03-08", "03-10")
     book_for(cora, id, "04-01", note: "From 7 am")
     cancel_dig(dan, dig)
     tab = cora.open_tab("/requests/{id}")
     expect tab.has_text(css(".advice"), "could move up to Mar 1.")
-    _ = dan.send(Server.digs.add(elm_dig("09-01", "09-02")))
+    _ = list_dig(dan, "09-01", "09-02")
     expect becomes_true(5s, () => tab.has_text(css(".advice"), "won't have settled by Apr 1"))
     expect tab.value("Day of the repair") == "2027-04-01"
     tab.reload()
@@ -114,7 +112,7 @@ test "the form doesn't say that a repair could move up into a pause" {
     )
 
     (id, cora, dan) = (report(joined("ann"), on_elm(14)), coordinator(), crew())
-    dig = dan.send(Server.digs.add(elm_dig("03-08", "03-10")))
+    dig = list_dig(dan, "03-08", "03-10")
     book_for(cora, id, "04-01")
     _ = pause(cora, "03-01", last_day)
     cancel_dig(dan, dig)
@@ -129,8 +127,8 @@ test "the day to move up to is the first weekday that the server accepts, if tha
   is_dig_left = each(false, true)
   play(() => {
     (ann, cora, dan) = (joined("ann"), coordinator(), crew())
-    (id, dig) = (report(ann, on_elm(14)), dan.send(Server.digs.add(elm_dig("03-08", "03-10"))))
-    if is_dig_left { _ = dan.send(Server.digs.add(elm_dig("03-04", "03-05"))) }
+    (id, dig) = (report(ann, on_elm(14)), list_dig(dan, "03-08", "03-10"))
+    if is_dig_left { _ = list_dig(dan, "03-04", "03-05") }
     book_for(cora, id, "04-01")
     limit_sidewalks(cora, 1)
     book_for(cora, report(ann, on_elm(50)), full_day)
@@ -197,7 +195,7 @@ test "the form still says so past the deadline, when its advice is about a dig" 
   play(() => {
     cora = coordinator()
     id = log_call(cora, on_elm(14), day("03-01") - 95)
-    _ = crew().send(Server.digs.add(elm_dig("03-08", "03-10")))
+    _ = list_dig(crew(), "03-08", "03-10")
     tab = cora.open_tab("/requests/{id}")
     expect tab.has_text(css(".advice"), "A dig here won't have settled")
     expect tab.texts(css(".reason-needed")) == ["A day after the deadline, Feb 24, needs a reason."]
@@ -238,7 +236,7 @@ test "closed requests are listed with how long they took, and can be searched" {
 test "a desk that's left open asks for a held request two weeks before its deadline" {
   play(() => {
     _ = report(joined("ann"), on_elm(14))
-    _ = crew().send(Server.digs.add(elm_dig("05-20", "05-22")))
+    _ = list_dig(crew(), "05-20", "05-22")
     move_clock(24h * 73 + 14h)  // to 23:00 on May 13
     tab = coordinator().open_tab("/desk")
     expect tab.is_visible("Nothing needs you right now.")

@@ -3,7 +3,8 @@ import server/scenarios { move_clock }
 import ../share/places { Side }
 import ./account { joined }
 import ./helpers {
-  book_for, cancel_dig, coordinator, crew, date, day, elm_dig, headline, on_elm, report, summary,
+  book_for, cancel_dig, coordinator, crew, date, day, elm_dig, headline, list_dig, on_elm, report,
+  summary,
 }
 import ./main { play }
 
@@ -26,7 +27,7 @@ test "a request's date follows a dig that's moved, and then canceled" {
   play(() => {
     (ann, dan) = (joined("ann"), crew())
     id = report(ann, on_elm(14))
-    dig = dan.send(Server.digs.add(elm_dig("03-08", "03-10")))
+    dig = list_dig(dan, "03-08", "03-10")
     _ = dan.send(
       Server.digs.change(dig, Edit.of(elm_dig("03-08", "03-10"), elm_dig("03-15", "03-17")))
     )
@@ -41,8 +42,8 @@ test "a request's date follows a dig that's moved, and then canceled" {
 test "a dig counts only if its soil hadn't settled by the first report" {
   play(() => {
     (ann, dan) = (joined("ann"), crew())
-    _ = dan.send(Server.digs.add(elm_dig("02-01", "02-07")))
-    unsettled = dan.send(Server.digs.add(elm_dig("02-01", "02-08")))
+    _ = list_dig(dan, "02-01", "02-07")
+    unsettled = list_dig(dan, "02-01", "02-08")
     expect summary(ann, report(ann, on_elm(14))).facts.digs.map(it => it.id) == [unsettled]
   })
 }
@@ -50,7 +51,7 @@ test "a dig counts only if its soil hadn't settled by the first report" {
 test "a dig isn't changed or canceled from a screen that's out of date" {
   play(() => {
     dan = crew()
-    id = dan.send(Server.digs.add(elm_dig("03-08", "03-10")))
+    id = list_dig(dan, "03-08", "03-10")
     seen = dan.send(Server.digs.one(id))
     _ = dan.send(Server.digs.change(id, Edit.of(seen.plan, elm_dig("03-08", "03-11"))))
     expect dan.send(Server.digs.cancel(Seen.of(seen), none)) fails e
@@ -63,7 +64,7 @@ test "a dig isn't changed or canceled from a screen that's out of date" {
 test "a dig that has begun isn't canceled without word of whether ground was broken" {
   play(() => {
     (ann, dan) = (joined("ann"), crew())
-    dig = dan.send(Server.digs.add(elm_dig("02-24", "03-06")))
+    dig = list_dig(dan, "02-24", "03-06")
     id = report(ann, on_elm(14))
     expect cancel_dig(dan, dig) fails e and e.kind is :invalid
     expect summary(ann, id).earliest() == day("03-28")
@@ -73,7 +74,7 @@ test "a dig that has begun isn't canceled without word of whether ground was bro
 test "a dig that broke ground ends today, and its soil settles" {
   play(() => {
     (ann, dan) = (joined("ann"), crew())
-    dig = dan.send(Server.digs.add(elm_dig("02-24", "03-06")))
+    dig = list_dig(dan, "02-24", "03-06")
     (id, booked) = (report(ann, on_elm(14)), report(ann, on_elm(16)))
     book_for(coordinator(), booked, "03-31")
     cancel_dig(dan, dig, was_ground_broken: true)
@@ -85,7 +86,7 @@ test "a dig that broke ground ends today, and its soil settles" {
 test "a dig that broke ground and has ended keeps its days" {
   play(() => {
     (ann, dan) = (joined("ann"), crew())
-    dig = dan.send(Server.digs.add(elm_dig("02-19", "02-26")))
+    dig = list_dig(dan, "02-19", "02-26")
     id = report(ann, on_elm(14))
     cancel_dig(dan, dig, was_ground_broken: true)
     expect dan.send(Server.digs.one(dig)).plan == elm_dig("02-19", "02-26")
@@ -96,7 +97,7 @@ test "a dig that broke ground and has ended keeps its days" {
 test "a dig that broke no ground is canceled for good" {
   play(() => {
     (ann, dan) = (joined("ann"), crew())
-    dig = dan.send(Server.digs.add(elm_dig("02-24", "03-06")))
+    dig = list_dig(dan, "02-24", "03-06")
     id = report(ann, on_elm(14))
     cancel_dig(dan, dig, was_ground_broken: false)
     expect headline(ann, id) == "As soon as we can book it"
@@ -107,7 +108,7 @@ test "a dig that broke no ground is canceled for good" {
 test "a dig can't have broken ground before its first day, and is asked about from then on" {
   play(() => {
     dan = crew()
-    seen = dan.send(Server.digs.one(dan.send(Server.digs.add(elm_dig("03-02", "03-06")))))
+    seen = dan.send(Server.digs.one(list_dig(dan, "03-02", "03-06")))
     expect cancel_dig(dan, seen.id, was_ground_broken: true) fails e
       and e.message.contains("hasn't come")
     move_clock(24h)
@@ -180,7 +181,7 @@ test "canceling asks about the ground from a dig's first day, with no answer cho
     with test_tabs {
   play(() => {
     dan = crew()
-    for start in ["03-01", "03-02"] { _ = dan.send(Server.digs.add(elm_dig(start, "03-06"))) }
+    for start in ["03-01", "03-02"] { _ = list_dig(dan, start, "03-06") }
     tab = dan.open_tab("/digs/2")
     tab.click("Cancel this dig")
     expect tab.is_visible("Cancel it") and not tab.is_visible("Was ground broken?")
@@ -225,8 +226,8 @@ test "the calendar has each dig and booking on its days, and says which isn't fi
     (ann, cora, dan) = (joined("ann"), coordinator(), crew())
     book_for(cora, report(ann, on_elm(14)), "03-10")
     book_for(cora, report(ann, on_elm(99)), "03-29")
-    _ = dan.send(Server.digs.add(elm_dig("03-08", "03-10")))
-    canceled = dan.send(Server.digs.add(elm_dig("03-11", "03-11")))
+    _ = list_dig(dan, "03-08", "03-10")
+    canceled = list_dig(dan, "03-11", "03-11")
     cancel_dig(dan, canceled)
     move_clock(48h)
 

@@ -1,14 +1,13 @@
 import calls { Edit, Seen }
 import server/scenarios { Checkpoint, TestClient, checkpoint, kill, set_peer, start, wait }
 import ./account { joined, signed_in }
-import ./decisions { act }
 import ./digs
 import ./helpers {
-  book_for, cancel_dig, coordinator, correct_to, crew, day, elm_dig, log_call, on_elm, report,
+  act, book_for, cancel_dig, change_waits, coordinator, correct_to, crew, day, elm_dig, list_dig,
+  log_call, on_elm, report,
 }
 import ./main { play }
 import ./people { invited }
-import ./waits { change_waits }
 
 with scenarios
 
@@ -30,7 +29,7 @@ test "a resident is mailed when a dig or a booking changes their date, and not o
     (ann, bo, cora, dan) = (joined("ann"), joined("bo"), coordinator(), crew())
     since = checkpoint()
     (id, _) = (report(ann, on_elm(14)), report(bo, on_elm(99)))
-    _ = dan.send(Server.digs.add(elm_dig("03-08", "03-10")))
+    _ = list_dig(dan, "03-08", "03-10")
     expect first_lines(since, "ann")
       == ["Sidewalk at 14 Elm Street: Thu, Apr 1, 2027 at the earliest."]
     book_for(cora, id, "04-02")
@@ -58,7 +57,7 @@ test "a resident is mailed when a booking is moved, put in doubt, confirmed agai
     (id, cora, dan) = (report(joined("ann"), on_elm(14)), coordinator(), crew())
     book_for(cora, id, "04-02")
     expect ann_is_told(() => book_for(cora, id, "04-05")) == ["Mon, Apr 5, 2027."]
-    expect ann_is_told(() => _ = dan.send(Server.digs.add(elm_dig("03-08", "03-10"))))
+    expect ann_is_told(() => _ = list_dig(dan, "03-08", "03-10"))
       == ["Mon, Apr 5, 2027 is being checked again."]
     expect ann_is_told(() => book_for(cora, id, "04-05")) == ["Mon, Apr 5, 2027."]
     expect ann_is_told(() => act(cora, id, :cancel_booking))
@@ -69,7 +68,7 @@ test "a resident is mailed when a booking is moved, put in doubt, confirmed agai
 test "a resident is mailed when a change of the waits moves their date, and not otherwise" {
   play(() => {
     (_, cora) = (report(joined("ann"), on_elm(14)), coordinator())
-    _ = crew().send(Server.digs.add(elm_dig("03-08", "03-10")))
+    _ = list_dig(crew(), "03-08", "03-10")
     expect ann_is_told(() => change_waits(cora, it => { it.lawn_days = 5 })).is_empty()
     expect ann_is_told(() => change_waits(cora, it => { it.sidewalk_days = 28 }))
       == ["Thu, Apr 8, 2027 at the earliest."]
@@ -149,7 +148,7 @@ test "a resident is mailed when a coordinator reopens their request, but not whe
 test "an old dig that's over by the booked day leaves it firm, however it comes into view" {
   play(() => {
     (id, cora) = (report(joined("ann"), on_elm(14)), coordinator())
-    _ = crew().send(Server.digs.add(elm_dig("02-01", "02-04")))
+    _ = list_dig(crew(), "02-01", "02-04")
     book_for(cora, id, "03-10")
     how = each("settling", "call", "merge", "surface")
     told = ann_is_told(() => match how {
@@ -167,7 +166,7 @@ test "an old dig that's over by the booked day leaves it firm, however it comes 
 test "an old dig that now holds the repair past its booked day is given as a longer wait" {
   play(() => {
     (id, cora) = (report(joined("ann"), on_elm(14)), coordinator())
-    _ = crew().send(Server.digs.add(elm_dig("02-01", "02-04")))
+    _ = list_dig(crew(), "02-01", "02-04")
     book_for(cora, id, "03-05")
     wait(30s)
     since = checkpoint()
@@ -183,7 +182,7 @@ test "an old dig that now holds the repair past its booked day is given as a lon
 test "an old dig that's lengthened, so that it hadn't settled by the report, is news" {
   play(() => {
     (id, cora, dan) = (report(joined("ann"), on_elm(14)), coordinator(), crew())
-    dig = dan.send(Server.digs.add(elm_dig("02-01", "02-04")))
+    dig = list_dig(dan, "02-01", "02-04")
     book_for(cora, id, "04-20")
     if each(false, true) {
       change_waits(cora, it => { it.sidewalk_days = 30 })
@@ -240,7 +239,7 @@ test "a resident is mailed when a neighbor reopens their request, or a report or
 test "a resident is mailed when a corrected address changes their date, and not otherwise" {
   play(() => {
     (id, cora) = (report(joined("ann"), on_elm(41)), coordinator())
-    _ = crew().send(Server.digs.add(elm_dig("03-08", "03-10")))
+    _ = list_dig(crew(), "03-08", "03-10")
     expect ann_is_told(() => correct_to(cora, id, on_elm(43))).is_empty()
     expect ann_is_told(() => correct_to(cora, id, on_elm(14)))
       == ["Thu, Apr 1, 2027 at the earliest."]

@@ -5,20 +5,16 @@ import ../share/places { Spot }
 import ./account { joined }
 import ./digs
 import ./helpers {
-  book_for, coordinator, correct_to, crew, day, elm_dig, events, headline, limit_sidewalks,
-  log_call, on_elm, pause, report, summary,
+  act, book_for, change_waits, coordinator, correct_to, crew, day, elm_dig, events, headline,
+  limit_sidewalks, list_dig, log_call, on, on_elm, pause, plan_rows, report, save_rows, summary,
 }
 import ./main { play }
 import ./news { first_lines }
 import ./people { invited }
-import ./waits { change_waits }
-import ./decisions { act }
 import ./desk
 import ./capacity
 
 with scenarios
-
-fn on(street: Str, house: places.HouseNumber) -> Spot { Spot { house, street, surface: :sidewalk } }
 
 // Each proposal's request and day, and then each request that's set apart, with the cause.
 fn planned(person: TestClient, street: Str = "") -> List<Text> {
@@ -35,7 +31,7 @@ fn busy_desk(cora: TestClient, dan: TestClient) {
   for house in [1, 2, 3] { _ = report(ann, on("Oak St", house)) }
   _ = log_call(cora, on("Oak St", 4), day("03-01") - 87)  // December 4
   _ = report(bo, on("Elm St", 14))
-  _ = dan.send(Server.digs.add(elm_dig("03-02", "03-05")))
+  _ = list_dig(dan, "03-02", "03-05")
   _ = report(bo, on("Ash St", 6), is_hazardous: true)
   _ = log_call(cora, on("Ash St", 7), day("03-01") - 119)  // November 2
 }
@@ -61,7 +57,7 @@ test "saved bookings count, even on another street or about to move" {
     (ann, cora) = (joined("ann"), coordinator())
     limit_sidewalks(cora, 1)
     book_for(cora, report(ann, on_elm(14)), "03-02")
-    _ = crew().send(Server.digs.add(elm_dig("03-08", "03-10")))
+    _ = list_dig(crew(), "03-08", "03-10")
     _ = report(ann, on("Oak St", 1))
     expect planned(cora) == ["1001 Apr 1", "1002 Mar 3"]
     expect planned(cora, "Oak St") == ["1002 Mar 3"]
@@ -74,7 +70,7 @@ test "a plan doesn't keep a paused day, even a deadline that was confirmed durin
     _ = pause(cora, "05-24", "05-28")
     book_for(cora, id, "05-28")
     expect planned(cora) == []
-    _ = crew().send(Server.digs.add(elm_dig("03-08", "03-10")))
+    _ = list_dig(crew(), "03-08", "03-10")
     expect planned(cora) == ["1001 Apr 1"]
   })
 }
@@ -83,7 +79,7 @@ test "neither a crew nor a resident can open or save a plan" {
   play(() => {
     ann = joined("ann")
     _ = report(ann, on_elm(14))
-    choices = rows(coordinator())
+    choices = plan_rows(coordinator())
     for person in [crew(), ann] {
       expect planned(person) fails e and e.kind is :forbidden
       expect save_rows(person, choices) fails e and e.kind is :forbidden
@@ -92,16 +88,6 @@ test "neither a crew nor a resident can open or save a plan" {
 }
 
 // ## Saving
-
-// The rows of the plan for all streets.
-pub fn rows(person: TestClient, unticked: [Int] = []) -> List<Choice> {
-  proposals = person.send(Server.planning.propose("")).plan.proposals
-  proposals.filter(it => not unticked.has(it.request.id)).map(it => it.choice())
-}
-
-pub fn save_rows(person: TestClient, choices: List<Choice>) {
-  person.send(Server.planning.save(choices))
-}
 
 fn dig_at_1001() -> digs.Plan {
   stretch = places.Stretch { street: "Oak St", first_house: 1, last_house: 1, side: :both }
@@ -112,7 +98,7 @@ test "one press books the ticked rows, with the form's history and one mail each
   play(() => {
     (cora, dan) = (coordinator(), crew())
     busy_desk(cora, dan)
-    choices = rows(cora, unticked: [1001])
+    choices = plan_rows(cora, unticked: [1001])
 
     // A dig at a row that isn't ticked stops nothing, and nor does a pause on another day.
     _ = (dan.send(Server.digs.add(dig_at_1001())), pause(cora, "03-01", "03-01"))
@@ -139,7 +125,7 @@ test "nothing is saved or mailed if a ticked row has changed, or its day is no l
   play(() => {
     (cora, dan, (cy, _)) = (coordinator(), crew(), invited("cy", :coordinator))
     busy_desk(cora, dan)
-    choices = rows(cora, unticked: [1001])
+    choices = plan_rows(cora, unticked: [1001])
     (meanwhile, expected) = each<(Meanwhile, Str)>(
       (:dig, "A crew has changed the digs for request 1005."),
       (:booking, "The day is no longer free for request 1003."),
@@ -153,7 +139,7 @@ test "nothing is saved or mailed if a ticked row has changed, or its day is no l
     )
 
     match meanwhile {
-      :dig => _ = dan.send(Server.digs.add(elm_dig("06-07", "06-08")))
+      :dig => _ = list_dig(dan, "06-07", "06-08")
       :booking => book_for(cy, 1001, "03-04")
       :pause => _ = pause(cy, "03-29", "03-29")
       :limit => limit_sidewalks(cy, 1)
@@ -177,9 +163,9 @@ test "a row that's on its deadline isn't saved once that day is full or paused" 
     (ann, cora) = (joined("ann"), coordinator())
     limit_sidewalks(cora, 1)
     for house in [10, 12] { _ = report(ann, on_elm(house)) }
-    _ = crew().send(Server.digs.add(elm_dig("03-10", "05-20")))
+    _ = list_dig(crew(), "03-10", "05-20")
     expect planned(cora) == ["1001 May 28", "1002 no_free_day"]
-    choices = rows(cora)
+    choices = plan_rows(cora)
     if each(true, false) {
       book_for(cora, 1002, "05-28")
     } else {
@@ -193,7 +179,8 @@ test "a row that's on its deadline isn't saved once that day is full or paused" 
 test "a plan that has a request twice is refused" {
   play(() => {
     (id, cora) = (report(joined("ann"), on_elm(14)), coordinator())
-    expect save_rows(cora, rows(cora) + rows(cora)) fails e and e.message.contains("only once")
+    expect save_rows(cora, plan_rows(cora) + plan_rows(cora)) fails e
+      and e.message.contains("only once")
     expect summary(cora, id).booking is none
   })
 }
@@ -203,7 +190,7 @@ test "a booking that has become firm again isn't moved by a plan from before" {
     (id, cora) = (report(joined("ann"), on_elm(14)), coordinator())
     book_for(cora, id, "03-09")
     frost = pause(cora, "03-08", "03-12")
-    choices = rows(cora)
+    choices = plan_rows(cora)
     cora.send(Server.capacity.remove_pause(frost))
     expect save_rows(cora, choices) fails e and e.message.ends_with("changed for request 1001.")
   })
@@ -214,9 +201,9 @@ test "a booking that's about to move still fills its day as a plan is saved" {
     (ann, cora) = (joined("ann"), coordinator())
     limit_sidewalks(cora, 2)
     book_for(cora, report(ann, on_elm(14)), "03-02")
-    _ = (crew().send(Server.digs.add(elm_dig("03-08", "03-10"))), report(ann, on("Oak St", 1)))
+    _ = (list_dig(crew(), "03-08", "03-10"), report(ann, on("Oak St", 1)))
     expect planned(cora) == ["1001 Apr 1", "1002 Mar 2"]
-    choices = rows(cora)
+    choices = plan_rows(cora)
     book_for(cora, report(ann, on("Oak St", 2)), "03-02")
     expect save_rows(cora, choices) fails e and e.message.ends_with("free for request 1002.")
   })
@@ -228,9 +215,9 @@ test "a plan keeps a day that suits, even a full one, and any note" {
     limit_sidewalks(cora, each(none, some(1)))
     book_for(cora, report(ann, on_elm(10)), "04-20", note: "Please move your car")
     book_for(cora, report(bo, on_elm(12)), "03-10")
-    _ = crew().send(Server.digs.add(elm_dig("03-08", "03-12")))
+    _ = list_dig(crew(), "03-08", "03-12")
     expect planned(cora) == ["1001 Apr 20", "1002 Apr 5"]
-    save_rows(cora, rows(cora))
+    save_rows(cora, plan_rows(cora))
     expect [1001, 1002].map(id => headline(cora, id)) == ["Tue, Apr 20, 2027", "Mon, Apr 5, 2027"]
     expect [1001, 1002].map(id => events(cora, id)[2])
       == ["Confirmed again for Tue, Apr 20, 2027", "Moved to Mon, Apr 5, 2027"]
@@ -300,7 +287,7 @@ test "a dig that comes before the press is named, and its fresh row is unticked"
     busy_desk(cora, dan)
     tab = cora.open_tab("/plan")
     for id in [1001, 1005, 1005] { tab.click("Book request {id}") }
-    _ = dan.send(Server.digs.add(elm_dig("06-07", "06-08")))
+    _ = list_dig(dan, "06-07", "06-08")
     expect becomes_true(5s, () => tab.is_visible("Show a fresh plan"))
     if each(true, false) { tab.click("Book 4 repairs") } else { tab.double_click("Book 4 repairs") }
     expect tab.texts(css(".refusal")) == [
@@ -342,7 +329,7 @@ test "a row whose dig won't have settled starts unticked, and can be ticked" wit
     expect tab.is_visible("There's no day to propose.") and tab.is_disabled("Book 0 repairs")
     limit_sidewalks(cora, 1)
     for house in [10, 12] { _ = report(ann, on_elm(house)) }
-    _ = crew().send(Server.digs.add(elm_dig("03-10", "05-20")))
+    _ = list_dig(crew(), "03-10", "05-20")
     tab.reload()
     expect tab.texts(css(".proposed, .unsettled, .cause")) == [
       "Fri, May 28, 2027",

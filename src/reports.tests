@@ -8,23 +8,21 @@ import ../share/bookings { Booking }
 import ../share/holds { Facts }
 import ./account { joined, signed_in }
 import ./actions { Action }
-import ./decisions { act, hazard_marks }
 import ./desk
 import ./digs
 import ./helpers {
-  book_for, coordinator, correct_to, crew, date, day, elm_dig, events, headline, log_call, on_elm,
-  report, summary,
+  act, book_for, change_waits, coordinator, correct_to, crew, date, day, elm_dig, events,
+  hazard_marks, headline, list_dig, log_call, on_elm, report, summary,
 }
 import ./main { play, play_before_start }
 import ./news { first_lines }
 import ./requests
 import ./roles
-import ./waits { change_waits }
 
 test "a resident corrects a mistake, picks their street, and is shown the date"
     with scenarios, test_tabs {
   play(() => {
-    _ = crew().send(Server.digs.add(elm_dig("03-08", "03-10")))
+    _ = list_dig(crew(), "03-08", "03-10")
     tab = joined("ann").open_tab("/report")
     tab.type("House number", "0")
     tab.click("Lawn")
@@ -125,7 +123,7 @@ test "a hazard that's logged late marks its request, new or joined, in the calle
     with scenarios {
   play(() => {
     cora = coordinator()
-    _ = crew().send(Server.digs.add(elm_dig("03-11", "03-21")))
+    _ = list_dig(crew(), "03-11", "03-21")
     if each(false, true) {
       expect summary(cora, report(joined("ann"), on_elm(14))).earliest() == day("04-12")
     }
@@ -139,7 +137,7 @@ test "a hazard that's logged late marks its request, new or joined, in the calle
 test "a corrected street finds its dig" with scenarios, test_tabs {
   play(() => {
     id = report(joined("ann"), Spot { ..on_elm(14), street: "Eml Street" })
-    _ = crew().send(Server.digs.add(elm_dig("03-08", "03-10")))
+    _ = list_dig(crew(), "03-08", "03-10")
     tab = coordinator().open_tab("/requests/{id}")
     tab.click("Correct the address")
     tab.type("Street", "Elm Street")
@@ -201,7 +199,7 @@ test "someone who reports their patch again as a hazard ends its hold" with scen
   play(() => {
     ann = joined("ann")
     id = report(ann, on_elm(14))
-    _ = crew().send(Server.digs.add(elm_dig("03-08", "03-10")))
+    _ = list_dig(crew(), "03-08", "03-10")
     expect ann.send(Server.reports.add(on_elm(14), true, "It has sunk", "555-0100")) == id
     expect summary(ann, id).earliest() == day("03-01")
     expect ann.send(Server.requests.details(id)).reports.map(it => (it.description, it.phone))
@@ -245,7 +243,7 @@ test "a merge keeps the sooner or the only booking, with its note, and mails tha
 test "a merge prefers a firm booking to a sooner one that a dig puts in doubt" with scenarios {
   play(() => {
     (ann, cora) = (joined("ann"), coordinator())
-    _ = crew().send(Server.digs.add(elm_dig("03-11", "03-21")))
+    _ = list_dig(crew(), "03-11", "03-21")
     (mistyped, kept) = (report(ann, on_elmm()), report(joined("bo"), on_elm(14)))
     book_for(cora, kept, "04-15")
     book_for(cora, mistyped, "03-06", note: "Please move your car")
@@ -257,7 +255,7 @@ test "a merge prefers a firm booking to a sooner one that a dig puts in doubt" w
 test "a booking that's merged onto a dig has to be confirmed again" with scenarios {
   play(() => {
     (ann, cora) = (joined("ann"), coordinator())
-    _ = crew().send(Server.digs.add(elm_dig("03-11", "03-21")))
+    _ = list_dig(crew(), "03-11", "03-21")
     (mistyped, kept) = (report(ann, on_elmm()), report(joined("bo"), on_elm(14)))
     book_for(cora, mistyped, "03-06", note: "Please move your car")
     correct_to(cora, mistyped, on_elm(14))
@@ -336,7 +334,7 @@ test "a report reopens a request that was closed without repair, with its clock 
     id = log_call(cora, on_elm(14), day("03-01") - 80)
     _ = report(ann, on_elm(14))
     act(cora, id, :decline)
-    _ = crew().send(Server.digs.add(elm_dig("03-06", "05-10")))
+    _ = list_dig(crew(), "03-06", "05-10")
     wait(30s)
     since = checkpoint()
     expect report(bo, on_elm(14)) == id

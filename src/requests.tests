@@ -2,9 +2,8 @@
 import test_tabs { css }
 import server/scenarios { becomes_true, checkpoint, move_clock, wait }
 import ./account { joined, signed_in }
-import ./decisions { act }
 import ./digs
-import ./helpers { book_for, coordinator, correct_to, crew, elm_dig, on_elm, report }
+import ./helpers { act, book_for, coordinator, correct_to, crew, elm_dig, list_dig, on_elm, report }
 import ./main { play }
 import ./reports
 
@@ -21,7 +20,7 @@ test "a resident's list gives each repair's date and reason, newest first" {
       report(ann, on_elm(99, :lawn)),
     )
     _ = report(joined("bo"), on_elm(12))
-    _ = crew().send(Server.digs.add(elm_dig("03-08", "03-10")))
+    _ = list_dig(crew(), "03-08", "03-10")
     expect becomes_true(5s, () => tab.is_visible("Waiting for a dig"))
     expect tab.texts(css("h2"))
       == ["Lawn at 99 Elm Street", "Sidewalk at 16 Elm Street", "Sidewalk at 14 Elm Street"]
@@ -56,7 +55,7 @@ fn shown_after(day_count: Int) -> List<Text> {
 test "the reason follows the dig as the days pass" {
   play(() => {
     _ = report(joined("ann"), on_elm(14))
-    _ = crew().send(Server.digs.add(elm_dig("03-08", "03-10")))
+    _ = list_dig(crew(), "03-08", "03-10")
     expect shown_after(9)[1]
       .starts_with("Water main work at this address is under way until Mar 10.")
     expect shown_after(21) == [
@@ -71,9 +70,7 @@ test "the reason follows the dig as the days pass" {
 test "one dig after another can't hold a request past its maximum wait" {
   play(() => {
     (_, dan) = (report(joined("ann"), on_elm(14)), crew())
-    for month in ["03", "04", "05", "06"] {
-      _ = dan.send(Server.digs.add(elm_dig("{month}-20", "{month}-22")))
-    }
+    for month in ["03", "04", "05", "06"] { _ = list_dig(dan, "{month}-20", "{month}-22") }
 
     expect shown_after(87)[1].ends_with("for more than 90 days from its first report.")
     expect shown_after(1)
@@ -86,7 +83,7 @@ test "a booking after its deadline says so, on the page and by mail, and then gi
   play(() => {
     (ann, cora) = (joined("ann"), coordinator())
     id = report(ann, on_elm(14))
-    _ = crew().send(Server.digs.add(elm_dig("05-20", "06-10")))
+    _ = list_dig(crew(), "05-20", "06-10")
     book_for(cora, id, "05-28")
     expect ann.open_tab("/requests/{id}").has_text(css(".reason"), "won't have settled in time")
 

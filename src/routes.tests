@@ -10,17 +10,17 @@ import ../share/wording
 import ./account { joined, signed_in }
 import ./actions { Action }
 import ./capacity
-import ./decisions { act }
 import ./digs { ListedDig, Plan }
 import ./helpers {
-  coordinator, correct_to, crew, elm_dig, limit_sidewalks, log_call, on_elm, report, summary,
+  act, cancel_dig, change_waits, coordinator, correct_to, crew, elm_dig, limit_sidewalks, log_call,
+  on_elm, plan_rows, report, summary,
 }
 import ./main { play }
-import ./planning { rows }
+import ./planning
 import ./reports
 import ./requests
 import ./trades
-import ./waits { change_waits }
+import ./waits
 import ../share/pauses
 
 // There are few of each thing, so that steps often meet. No dig reaches the far house.
@@ -108,7 +108,7 @@ fn Cast.take_step(self, step: Step) {
     }
     :remove_pause(pick) => @cora.send(Server.capacity.remove_pause(1 + pick))
     :save_plan(pick) => {
-      choices = rows(@cora, unticked: [1001 + pick])
+      choices = plan_rows(@cora, unticked: [1001 + pick])
       expect @cora.post_call(Server.planning.save(choices)).status() == 200
       for choice in choices {
         saved = summary(@cora, choice.id)

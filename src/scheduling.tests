@@ -3,10 +3,9 @@ import test_tabs { BrowserTab, css }
 import server/scenarios { TestClient, checkpoint, kill, start, wait }
 import ./account { joined, signed_in }
 import ./capacity
-import ./decisions { act }
 import ./digs
 import ./helpers {
-  book_for, cancel_dig, coordinator, crew, date, day, elm_dig, limit_sidewalks, on_elm, pause,
+  act, book_for, coordinator, crew, date, day, elm_dig, limit_sidewalks, list_dig, on_elm, pause,
   report, summary,
 }
 import ./main { play }
@@ -16,7 +15,7 @@ with scenarios
 test "a booking is refused in the past, during a hold, and after the deadline with no reason" {
   play(() => {
     (id, cora) = (report(joined("ann"), on_elm(14)), coordinator())
-    _ = crew().send(Server.digs.add(elm_dig("03-08", "03-10")))
+    _ = list_dig(crew(), "03-08", "03-10")
     expect book_for(cora, id, "02-28") fails e and e.message == "That day has passed."
     expect book_for(cora, id, "03-31") fails e
       and e.message == "A dig holds this repair until Thu, Apr 1, 2027."
@@ -30,7 +29,7 @@ test "a booking is refused in the past, during a hold, and after the deadline wi
 test "a hazard can be booked for today, in the middle of a dig" {
   play(() => {
     (id, cora) = (report(joined("ann"), on_elm(14), is_hazardous: true), coordinator())
-    _ = crew().send(Server.digs.add(elm_dig("02-25", "03-10")))
+    _ = list_dig(crew(), "02-25", "03-10")
     book_for(cora, id, "03-01")
     expect summary(cora, id).stage() is :booked
   })
@@ -77,7 +76,7 @@ test "a dig that's added during scheduling stops the booking, unless it's somewh
     (ann, cora) = (joined("ann"), coordinator())
     (here, elsewhere) =
       (summary(cora, report(ann, on_elm(14))), summary(cora, report(ann, on_elm(21))))
-    _ = crew().send(Server.digs.add(elm_dig("03-08", "03-10")))
+    _ = list_dig(crew(), "03-08", "03-10")
     cora.send(Server.scheduling.book(Seen.of(elsewhere), date("04-20"), ""))
     expect cora.send(Server.scheduling.book(Seen.of(here), date("04-20"), "")) fails e
       and e.message.starts_with("A crew has just changed the digs at this address.")
@@ -105,7 +104,7 @@ test "a booking stays in doubt through a restart, until it's confirmed again" {
   play(() => {
     (id, cora) = (report(joined("ann"), on_elm(14)), coordinator())
     book_for(cora, id, "04-20")
-    _ = crew().send(Server.digs.add(elm_dig("03-08", "03-10")))
+    _ = list_dig(crew(), "03-08", "03-10")
     kill()
     start([])
     expect summary(cora, id).stage() is :to_confirm
@@ -208,7 +207,7 @@ test "the form offers a new day after her own change, and after a dig, which sto
     tab.type("Day of the repair", "2027-03-09")
     tab.click("Book repair")
     expect tab.value("Day of the repair") == "2027-03-09"
-    _ = crew().send(Server.digs.add(elm_dig("03-08", "03-10")))
+    _ = list_dig(crew(), "03-08", "03-10")
     wait(1s)
     tab.click("Confirm booking")
     expect tab.has_text(css(".form-error"), "has changed since")
@@ -258,7 +257,7 @@ test "whatever colleagues do meanwhile, a press books the day that was read, or 
     set_room(colleague, squeeze, on, gains_room)
     wait(1s)
     expect fields(tab) == read
-    if adds_dig { _ = crew().send(Server.digs.add(elm_dig("03-08", "03-10"))) }
+    if adds_dig { _ = list_dig(crew(), "03-08", "03-10") }
     wait(1s)
     if timing is :before_press { tab.click(css("form button.primary")) }
     wait(15s)

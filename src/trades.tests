@@ -1,21 +1,17 @@
 import tasks
 import test_tabs { BrowserTab, css }
 import server/scenarios { TestClient, checkpoint, move_clock, wait }
-import ../share/places { HouseNumber, Spot }
 import ./account { joined, signed_in }
-import ./decisions { act }
 import ./desk
 import ./helpers {
-  book_for, coordinator, crew, day, events, headline, limit_sidewalks, log_call, on_elm, report,
-  summary, trade_days, elm_dig, pause,
+  act, book_for, coordinator, crew, day, events, headline, limit_sidewalks, list_dig, log_call, on,
+  on_elm, pause, report, summary, trade_days,
 }
 import ./main { play }
 import ./news { first_lines }
 import ./people { invited }
 
 with scenarios
-
-fn on(street: Str, house: HouseNumber) -> Spot { Spot { house, street, surface: :sidewalk } }
 
 const move_car = "Please move your car"
 
@@ -212,7 +208,7 @@ fn expect_refusal_both_ways(cora: TestClient, id: Int, other_id: Int, message: S
 test "a repair isn't traded into its hold" {
   play(() => {
     (_, bo, cora) = two_bookings()
-    _ = crew().send(Server.digs.add(elm_dig("03-08", "03-10")))
+    _ = list_dig(crew(), "03-08", "03-10")
     book_for(cora, report(bo, on_elm(14)), "04-02")
     book_for(cora, 1001, "03-31")
     book_for(cora, 1002, "04-01")
@@ -299,7 +295,7 @@ test "a dig that's added meanwhile stops a trade, which makes the booking firm o
     book_for(cora, 1001, "04-06")
     (id, other_id) = each((1001, 1003), (1003, 1001))
     late = Server.trades.trade(Seen.of(summary(cora, id)), Seen.of(summary(cora, other_id)))
-    dig = crew().send(Server.digs.add(elm_dig("03-08", "03-10")))
+    dig = list_dig(crew(), "03-08", "03-10")
     expect cora.send(late) fails e and e.code == "changed_elsewhere"
     expect summary(bo, 1003).stage() is :to_confirm
 
@@ -433,7 +429,7 @@ test "the coordinator is shown every dig at both addresses" with test_tabs {
   play(() => {
     (_, bo, cora) = two_bookings()
     book_for(cora, report(bo, on_elm(14)), "03-05")
-    _ = crew().send(Server.digs.add(elm_dig("06-07", "06-09")))  // after the deadline
+    _ = list_dig(crew(), "06-07", "06-09")  // after the deadline
     (id, number) = each((1001, "1003"), (1003, "1001"))
     tab = begin_trade(cora, id, number)
     expect tab.texts(css(".half .entry p")) == ["Crew A · Jun 7 – Jun 9, 2027", "Gate code 4471"]

@@ -1,19 +1,10 @@
 import test_tabs { css }
 import server/scenarios { TestClient }
 import ./account { joined }
-import ./digs
-import ./helpers { coordinator, crew, day, elm_dig, on_elm, report, summary }
+import ./helpers { change_waits, coordinator, crew, day, list_dig, on_elm, report, summary }
 import ./main { play }
 
 with scenarios
-
-// Saves the Settings form with the changes that `make_edit` makes.
-pub fn change_waits(person: TestClient, make_edit: fn(edit Settings)) {
-  saved = person.send(Server.waits.current())
-  var typed = copy saved
-  make_edit(edit typed)
-  _ = person.send(Server.waits.change(Edit.of(saved, typed)))
-}
 
 fn with_max_wait(max_wait: MaxWait) -> Settings { Settings(Policy { max_wait }) }
 
@@ -43,7 +34,7 @@ test "a coordinator sets a settling period and the time zone" with test_tabs {
 
     // At 09:00 UTC it's still the evening before there.
     ann = joined("ann")
-    _ = crew().send(Server.digs.add(elm_dig("03-08", "03-10")))
+    _ = list_dig(crew(), "03-08", "03-10")
     request = summary(ann, report(ann, on_elm(14, :lawn)))
     expect request.facts.reported_on == day("02-28") and request.earliest() == day("03-16")
   })
