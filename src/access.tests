@@ -1,6 +1,6 @@
 import calls { Edit, ExportCall, Seen }
 import server/access_test { Customer }
-import server/scenarios { TestClient, anonymous, checkpoint, wait }
+import server/scenarios { TestClient, anonymous, checkpoint }
 import server/two_worlds
 import ../share/limits { Limits }
 import ../share/places
@@ -13,6 +13,7 @@ import ./helpers {
   act, book_for, call_for, cancel_dig, coordinator, crew, date, elm_dig, list_dig, on_elm, pause,
   plan_rows, report, save_rows, summary, trade_days,
 }
+import ./mailbox { mail_during }
 import ./main { play }
 import ./people { invited }
 import ./planning
@@ -193,17 +194,19 @@ test "no mail or log line has a reporter's details or a crew's notes" with scena
     _ = cora.send(
       Server.reports.add_for_caller(spot, false, "I tripped", "555-0122", "Okafor", none)
     )
-    _ = list_dig(dan, "03-08", "03-10")
-    wait(30s)
-    act(cora, id, :decline)
-    ann.send(Server.decisions.reopen(Seen.of(summary(ann, id)), "It sank again"))
-    book_for(cora, id, "04-02")
-    wait(30s)
-    ann.send(Server.decisions.mark_hazard(Seen.of(summary(ann, id)), "My mother fell"))
-    book_for(cora, id, "03-02")
-    wait(30s)
+    of_dig = mail_during(() => _ = list_dig(dan, "03-08", "03-10"))
+    of_reopening = mail_during(() => {
+      act(cora, id, :decline)
+      ann.send(Server.decisions.reopen(Seen.of(summary(ann, id)), "It sank again"))
+      book_for(cora, id, "04-02")
+    })
 
-    to_bo = since.outgoing_calls("MAIL bo@example.com")
+    of_hazard = mail_during(() => {
+      ann.send(Server.decisions.mark_hazard(Seen.of(summary(ann, id)), "My mother fell"))
+      book_for(cora, id, "03-02")
+    })
+
+    to_bo = of_dig.to("bo") + of_reopening.to("bo") + of_hazard.to("bo")
     expect to_bo.size == 6 and not to_bo.any(it => it.contains("annabel"))
     written = ["Away till May", "555-0111", "It sank again", "My mother fell"]
     for secret in written[..] + ["I tripped", "555-0122", "Okafor", "Gate code", "Crew A"] {

@@ -1,14 +1,14 @@
 import calls { Seen }
 import tasks
 import test_tabs { css }
-import server/scenarios { checkpoint, move_clock, wait }
+import server/scenarios { move_clock }
 import ./account { joined }
 import ./helpers {
   act, book_for, change_waits, coordinator, correct_to, crew, date, day, events, limit_sidewalks,
   list_dig, on_elm, pause, report, summary,
 }
+import ./mailbox { mail_during }
 import ./main { play }
-import ./news { first_lines }
 import ./people { invited }
 import ./requests
 import ./scheduling
@@ -31,11 +31,9 @@ test "a full day is refused, but not for another surface, a hazard or a booking 
     book_for(cora, report(ann, on_elm(16), is_hazardous: true), "03-03")
     expect cora.open_tab("/calendar").texts(css(".load.over")) == ["Sidewalks 3 of 2, over"]
 
-    wait(30s)
-    since = checkpoint()
-    limit_sidewalks(cora, 1)
+    mail = mail_during(() => limit_sidewalks(cora, 1))
     expect ann.send(Server.requests.mine()).map(it => it.stage().name) == List.filled(5, "booked")
-    expect first_lines(since, "ann").is_empty()
+    expect mail.to("ann").is_empty()
     id = ids[each(0, 1)]
     book_for(cora, id, "03-03", note: "From 7 am")
     expect events(ann, id).last() == "Confirmed again for Wed, Mar 3, 2027"
@@ -223,16 +221,6 @@ test "neither a crew nor a resident adds or removes a pause" {
 
 // ## Bookings that a pause puts in doubt
 
-// Returns the date and the reason from each mail that the step brings.
-fn mailed(name: Str, step: fn()) -> List<List<Text>> {
-  wait(30s)
-  since = checkpoint()
-  step()
-  wait(30s)
-  since.outgoing_calls("MAIL {name}@example.com")
-    .map(it => [Text(it.body.lines()[0]), Text(it.body.lines()[2])])
-}
-
 test "a pause puts a booking in doubt and mails its reason, until it's removed" with test_tabs {
   play(() => {
     (ann, bo, cora) = (joined("ann"), joined("bo"), coordinator())
@@ -243,23 +231,25 @@ test "a pause puts a booking in doubt and mails its reason, until it's removed" 
     )
     for id in [hers, lawn] { book_for(cora, id, "03-09") }
     book_for(cora, hazard, "03-08")
-    wait(30s)
-    (since, reason) = (checkpoint(), "Too cold for concrete")
-    expect mailed("ann", () => _ = pause(cora, "03-08", "03-12", reason, [:sidewalk, :driveway]))
-      == [
-        [
-          "Sidewalk at 10 Elm Street: Tue, Mar 9, 2027 is being checked again.",
-          "That day falls in a pause, so the date has to be confirmed again. Sidewalk repairs are paused for Mar 8 – Mar 12, 2027 (Too cold for concrete).",
-        ],
-      ]
+    reason = "Too cold for concrete"
+    of_pause = mail_during(() => _ = pause(cora, "03-08", "03-12", reason, [:sidewalk, :driveway]))
+    expect of_pause.first_lines("ann")
+      == ["Sidewalk at 10 Elm Street: Tue, Mar 9, 2027 is being checked again."]
+    expect of_pause.reasons("ann") == [
+      "That day falls in a pause, so the date has to be confirmed again. Sidewalk repairs are paused for Mar 8 – Mar 12, 2027 (Too cold for concrete).",
+    ]
     tab = cora.open_tab("/desk")
     expect tab.is_visible("Needs you (1)") and tab.texts(css(".row-link")) == ["10 Elm Street"]
     expect [lawn, hazard].all(id => summary(bo, id).stage() is :booked)
-    expect book_for(cora, hers, each("03-09", "03-12")) fails e
-      and e.message.ends_with("The next free weekday is Mon, Mar 15, 2027.")
-    expect mailed("ann", () => cora.send(Server.capacity.remove_pause(1)))
-      == [["Sidewalk at 10 Elm Street: Tue, Mar 9, 2027.", "No dig is holding this up."]]
-    expect first_lines(since, "bo").is_empty()
+    of_removal = mail_during(() => {
+      expect book_for(cora, hers, each("03-09", "03-12")) fails e
+        and e.message.ends_with("The next free weekday is Mon, Mar 15, 2027.")
+      cora.send(Server.capacity.remove_pause(1))
+    })
+
+    expect of_removal.first_lines("ann") == ["Sidewalk at 10 Elm Street: Tue, Mar 9, 2027."]
+    expect of_removal.reasons("ann") == ["No dig is holding this up."]
+    expect of_pause.to("bo").is_empty() and of_removal.to("bo").is_empty()
   })
 }
 
@@ -269,12 +259,12 @@ test "a booking that stops being a hazard's, or changes its surface, comes under
     id = report(ann, on_elm(14, if is_hazardous { :sidewalk } else { :lawn }), is_hazardous)
     _ = pause(cora, "03-08", "03-12")
     book_for(cora, id, "03-08")
-    mails = mailed("ann", () => {
+    mail = mail_during(() => {
       if is_hazardous { act(cora, id, :clear_hazard) } else { correct_to(cora, id, on_elm(14)) }
     })
 
     expect summary(ann, id).stage() is :to_confirm
-    expect mails.map(it => it[1].ends_with("(Frost).")) == [true]
+    expect mail.reasons("ann").map(it => it.ends_with("(Frost).")) == [true]
   })
 }
 
@@ -284,11 +274,12 @@ test "each new pause's reason is mailed, even if the booking was in doubt alread
     book_for(cora, id, "04-20")
     _ = list_dig(crew(), "03-08", "03-10")
     for reason in ["Frost", "A holiday"] {
-      mails = mailed("ann", () => _ = pause(cora, "04-20", "04-20", reason))
-      expect mails.map(it => it[1].starts_with("Water main") and it[1].contains(reason)) == [true]
+      mail = mail_during(() => _ = pause(cora, "04-20", "04-20", reason))
+      expect mail.reasons("ann").map(it => it.starts_with("Water main") and it.contains(reason))
+        == [true]
     }
 
-    expect mailed("ann", () => cora.send(Server.capacity.remove_pause(1))).is_empty()
+    expect mail_during(() => cora.send(Server.capacity.remove_pause(1))).to("ann").is_empty()
   })
 }
 
@@ -296,9 +287,8 @@ test "a pause over a day that has passed mails nobody" {
   play(() => {
     (id, cora) = (report(joined("ann"), on_elm(14)), coordinator())
     book_for(cora, id, "03-01")
-    wait(30s)
     move_clock(24h)
-    expect mailed("ann", () => _ = pause(cora, "03-01", "03-05")).is_empty()
+    expect mail_during(() => _ = pause(cora, "03-01", "03-05")).to("ann").is_empty()
   })
 }
 
@@ -344,7 +334,7 @@ test "an unbooked request's page gives the pause on its earliest day, and a haza
   play(() => {
     (ann, cora) = (joined("ann"), coordinator())
     id = report(ann, on_elm(50))
-    expect mailed("ann", () => _ = pause(cora, "03-01", "03-19")).is_empty()
+    expect mail_during(() => _ = pause(cora, "03-01", "03-19")).to("ann").is_empty()
     home = ann.open_tab("/requests/{id}")
     expect home.texts(css(".headline, .reason")) == [
       "As soon as we can book it",

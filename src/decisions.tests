@@ -1,4 +1,4 @@
-import calls { ExportCall }
+import calls
 import test_tabs { BrowserTab, css }
 import server/scenarios { TestClient, becomes_true, move_clock }
 import ./account { joined, signed_in }

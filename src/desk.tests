@@ -3,7 +3,7 @@ import calls { Seen }
 import test_tabs { css }
 import server/scenarios { becomes_true, move_clock, wait }
 import ../share/days
-import ./account { joined, signed_in }
+import ./account { joined }
 import ./helpers {
   act, book_for, cancel_dig, coordinator, crew, day, limit_sidewalks, list_dig, log_call, on_elm,
   pause, report, summary,

@@ -1,40 +1,31 @@
-import calls { Edit, Seen }
-import server/scenarios { Checkpoint, TestClient, checkpoint, kill, set_peer, start, wait }
-import ./account { joined, signed_in }
+import calls { Edit }
+import server/scenarios { checkpoint, kill, set_peer, start }
+import ./account { joined }
 import ./digs
 import ./helpers {
   act, book_for, cancel_dig, change_waits, coordinator, correct_to, crew, day, elm_dig, list_dig,
   log_call, on_elm, report,
 }
+import ./mailbox { mail_during }
 import ./main { play }
 import ./people { invited }
 
 with scenarios
 
-pub fn first_lines(since: Checkpoint, name: Str) -> List<Text> {
-  wait(30s)
-  since.outgoing_calls("MAIL {name}@example.com").map(it => Text(it.body.lines()[0]))
-}
-
-// Returns the answer to "when?" from each mail that the step brings Ann.
-fn ann_is_told(step: fn()) -> List<Text> {
-  wait(30s)
-  since = checkpoint()
-  step()
-  first_lines(since, "ann").map(line => Text(line.cut_text(": ").1 else line))
-}
-
 test "a resident is mailed when a dig or a booking changes their date, and not otherwise" {
   play(() => {
     (ann, bo, cora, dan) = (joined("ann"), joined("bo"), coordinator(), crew())
     since = checkpoint()
-    (id, _) = (report(ann, on_elm(14)), report(bo, on_elm(99)))
-    _ = list_dig(dan, "03-08", "03-10")
-    expect first_lines(since, "ann")
+    of_dig = mail_during(() => {
+      _ = (report(ann, on_elm(14)), report(bo, on_elm(99)))
+      _ = list_dig(dan, "03-08", "03-10")
+    })
+
+    expect of_dig.first_lines("ann")
       == ["Sidewalk at 14 Elm Street: Thu, Apr 1, 2027 at the earliest."]
-    book_for(cora, id, "04-02")
-    expect first_lines(since, "ann")[1..] == ["Sidewalk at 14 Elm Street: Fri, Apr 2, 2027."]
-    expect first_lines(since, "bo").is_empty()
+    of_booking = mail_during(() => book_for(cora, 1001, "04-02"))
+    expect of_booking.first_lines("ann") == ["Sidewalk at 14 Elm Street: Fri, Apr 2, 2027."]
+    expect of_dig.to("bo").is_empty() and of_booking.to("bo").is_empty()
     expect since.places_reached("Gate code").is_empty()
   })
 }
@@ -44,11 +35,12 @@ test "a resident is mailed when a dig is moved or canceled, but not when only it
     (_, dan) = (report(joined("ann"), on_elm(14)), crew())
     (planned, moved) = (elm_dig("03-08", "03-10"), elm_dig("03-15", "03-17"))
     dig = dan.send(Server.digs.add(planned))
-    expect ann_is_told(() => _ = dan.send(Server.digs.change(dig, Edit.of(planned, moved))))
+    expect mail_during(() => _ = dan.send(Server.digs.change(dig, Edit.of(planned, moved))))
+        .dates("ann")
       == ["Thu, Apr 8, 2027 at the earliest."]
     new_notes = Edit.of(moved, digs.Plan { ..moved, notes: "Lead pipe" })
-    expect ann_is_told(() => _ = dan.send(Server.digs.change(dig, new_notes))).is_empty()
-    expect ann_is_told(() => cancel_dig(dan, dig)) == ["As soon as we can book it."]
+    expect mail_during(() => _ = dan.send(Server.digs.change(dig, new_notes))).to("ann").is_empty()
+    expect mail_during(() => cancel_dig(dan, dig)).dates("ann") == ["As soon as we can book it."]
   })
 }
 
@@ -56,11 +48,11 @@ test "a resident is mailed when a booking is moved, put in doubt, confirmed agai
   play(() => {
     (id, cora, dan) = (report(joined("ann"), on_elm(14)), coordinator(), crew())
     book_for(cora, id, "04-02")
-    expect ann_is_told(() => book_for(cora, id, "04-05")) == ["Mon, Apr 5, 2027."]
-    expect ann_is_told(() => _ = list_dig(dan, "03-08", "03-10"))
+    expect mail_during(() => book_for(cora, id, "04-05")).dates("ann") == ["Mon, Apr 5, 2027."]
+    expect mail_during(() => _ = list_dig(dan, "03-08", "03-10")).dates("ann")
       == ["Mon, Apr 5, 2027 is being checked again."]
-    expect ann_is_told(() => book_for(cora, id, "04-05")) == ["Mon, Apr 5, 2027."]
-    expect ann_is_told(() => act(cora, id, :cancel_booking))
+    expect mail_during(() => book_for(cora, id, "04-05")).dates("ann") == ["Mon, Apr 5, 2027."]
+    expect mail_during(() => act(cora, id, :cancel_booking)).dates("ann")
       == ["Thu, Apr 1, 2027 at the earliest."]
   })
 }
@@ -69,10 +61,10 @@ test "a resident is mailed when a change of the waits moves their date, and not 
   play(() => {
     (_, cora) = (report(joined("ann"), on_elm(14)), coordinator())
     _ = list_dig(crew(), "03-08", "03-10")
-    expect ann_is_told(() => change_waits(cora, it => { it.lawn_days = 5 })).is_empty()
-    expect ann_is_told(() => change_waits(cora, it => { it.sidewalk_days = 28 }))
+    expect mail_during(() => change_waits(cora, it => { it.lawn_days = 5 })).to("ann").is_empty()
+    expect mail_during(() => change_waits(cora, it => { it.sidewalk_days = 28 })).dates("ann")
       == ["Thu, Apr 8, 2027 at the earliest."]
-    expect ann_is_told(() => change_waits(cora, it => { it.max_wait = 14 }))
+    expect mail_during(() => change_waits(cora, it => { it.max_wait = 14 })).dates("ann")
       == ["Mon, Mar 15, 2027 at the earliest."]
   })
 }
@@ -81,18 +73,17 @@ test "a resident is mailed when their repair is marked as done" {
   play(() => {
     (id, cora) = (report(joined("ann"), on_elm(14, :lawn)), coordinator())
     book_for(cora, id, "03-01")
-    expect ann_is_told(() => act(cora, id, :restore)) == ["The lawn is back."]
+    expect mail_during(() => act(cora, id, :restore)).dates("ann") == ["The lawn is back."]
   })
 }
 
 test "each reporter of a declined request is mailed the reason, the note and a link" {
   play(() => {
     (ann, bo, cora) = (joined("ann"), joined("bo"), coordinator())
-    (id, _, since) = (report(ann, on_elm(14)), report(bo, on_elm(14)), checkpoint())
-    act(cora, id, :decline)
-    wait(30s)
+    (id, _) = (report(ann, on_elm(14)), report(bo, on_elm(14)))
+    mail = mail_during(() => act(cora, id, :decline))
     for name in ["ann", "bo"] {
-      mails = since.outgoing_calls("MAIL {name}@example.com")
+      mails = mail.to(name)
       expect mails.size == 1
       expect mails[0].body.lines().filter(it => not it.is_empty()) == [
         "Sidewalk at 14 Elm Street: No repair is planned.",
@@ -106,13 +97,16 @@ test "each reporter of a declined request is mailed the reason, the note and a l
 
 test "a mail that's held up outlasts a restart, and gives the date as it is by then" {
   play(() => {
-    (id, cora, since) = (report(joined("ann"), on_elm(14)), coordinator(), checkpoint())
-    set_peer("smtp", :down)
-    for booked_for in ["03-05", "03-09"] { book_for(cora, id, booked_for) }
-    kill()
-    set_peer("smtp", :ok)
-    start([])
-    expect first_lines(since, "ann")
+    (id, cora) = (report(joined("ann"), on_elm(14)), coordinator())
+    mail = mail_during(() => {
+      set_peer("smtp", :down)
+      for booked_for in ["03-05", "03-09"] { book_for(cora, id, booked_for) }
+      kill()
+      set_peer("smtp", :ok)
+      start([])
+    })
+
+    expect mail.first_lines("ann")
       == List.filled(2, Text("Sidewalk at 14 Elm Street: Tue, Mar 9, 2027."))
   })
 }
@@ -121,13 +115,15 @@ test "a mail that's held up isn't sent to someone who has withdrawn or been disa
   play(() => {
     (ann, bo, (cy, cy_id), cora) = (joined("ann"), joined("bo"), invited("cy"), coordinator())
     for resident in [copy ann, copy bo, cy] { _ = report(resident, on_elm(14)) }
-    since = checkpoint()
-    set_peer("smtp", :down)
-    book_for(cora, 1001, "03-05")
-    act(bo, 1001, :withdraw)
-    cora.send(Server.people.set_disabled(cy_id, true))
-    set_peer("smtp", :ok)
-    expect ["ann", "bo", "cy"].map(name => first_lines(since, name).size) == [1, 0, 0]
+    mail = mail_during(() => {
+      set_peer("smtp", :down)
+      book_for(cora, 1001, "03-05")
+      act(bo, 1001, :withdraw)
+      cora.send(Server.people.set_disabled(cy_id, true))
+      set_peer("smtp", :ok)
+    })
+
+    expect ["ann", "bo", "cy"].map(name => mail.to(name).size) == [1, 0, 0]
   })
 }
 
@@ -137,9 +133,9 @@ test "a resident is mailed when a coordinator reopens their request, but not whe
     id = report(ann, on_elm(14))
     book_for(cora, id, "03-01")
     act(cora, id, each(:decline, :restore))
-    expect ann_is_told(() => act(cora, id, :reopen)) == ["As soon as we can book it."]
+    expect mail_during(() => act(cora, id, :reopen)).dates("ann") == ["As soon as we can book it."]
     act(cora, id, :decline)
-    expect ann_is_told(() => act(ann, id, :reopen)).is_empty()
+    expect mail_during(() => act(ann, id, :reopen)).to("ann").is_empty()
   })
 }
 
@@ -151,14 +147,14 @@ test "an old dig that's over by the booked day leaves it firm, however it comes 
     _ = list_dig(crew(), "02-01", "02-04")
     book_for(cora, id, "03-10")
     how = each("settling", "call", "merge", "surface")
-    told = ann_is_told(() => match how {
+    mail = mail_during(() => match how {
       "settling" => change_waits(cora, it => { it.sidewalk_days = 30 })
       "call" => _ = log_call(cora, on_elm(14), day("02-15"))
       "merge" => correct_to(cora, log_call(cora, on_elm(41), day("02-15")), on_elm(14))
       else => correct_to(cora, id, on_elm(14, :driveway))
     })
 
-    expect told == [] and helpers.summary(cora, id).stage() is :booked
+    expect mail.to("ann").is_empty() and helpers.summary(cora, id).stage() is :booked
     expect helpers.summary(cora, id).facts.digs.size == 1
   })
 }
@@ -168,13 +164,11 @@ test "an old dig that now holds the repair past its booked day is given as a lon
     (id, cora) = (report(joined("ann"), on_elm(14)), coordinator())
     _ = list_dig(crew(), "02-01", "02-04")
     book_for(cora, id, "03-05")
-    wait(30s)
-    since = checkpoint()
-    change_waits(cora, it => { it.sidewalk_days = 30 })
-    expect first_lines(since, "ann")
+    mail = mail_during(() => change_waits(cora, it => { it.sidewalk_days = 30 }))
+    expect mail.first_lines("ann")
       == ["Sidewalk at 14 Elm Street: Fri, Mar 5, 2027 is being checked again."]
-    expect since.outgoing_calls("MAIL ann@example.com")[0].body.lines()[2]
-      == "The repair now has to wait longer for a dig and its settling, so it needs a new date."
+    expect mail.reasons("ann")
+      == ["The repair now has to wait longer for a dig and its settling, so it needs a new date."]
     expect helpers.summary(cora, id).earliest() == day("03-07")
   })
 }
@@ -189,7 +183,7 @@ test "an old dig that's lengthened, so that it hadn't settled by the report, is 
     }
 
     longer = Edit.of(elm_dig("02-01", "02-04"), elm_dig("02-01", "02-20"))
-    expect ann_is_told(() => _ = dan.send(Server.digs.change(dig, longer)))
+    expect mail_during(() => _ = dan.send(Server.digs.change(dig, longer))).dates("ann")
       == ["Tue, Apr 20, 2027 is being checked again."]
     expect helpers.summary(cora, id).doubt() is some(:new_dig(_))
   })
@@ -201,19 +195,20 @@ test "a neighbor's hazard mark mails the other reporters, and doesn't say whose 
   play(() => {
     (id, bo, cora) = (report(joined("ann"), on_elm(14)), joined("boris"), coordinator())
     book_for(cora, id, "04-15")
-    wait(30s)
-    since = checkpoint()
-    if each(true, false) {
-      _ = report(bo, on_elm(14), is_hazardous: true)
-    } else {
-      act(bo, report(bo, on_elm(14)), :mark_hazard)
-    }
+    mail = mail_during(() => {
+      if each(true, false) {
+        _ = report(bo, on_elm(14), is_hazardous: true)
+      } else {
+        act(bo, report(bo, on_elm(14)), :mark_hazard)
+      }
 
-    act(bo, id, :withdraw)
-    expect first_lines(since, "ann")
+      act(bo, id, :withdraw)
+    })
+
+    expect mail.first_lines("ann")
       == ["Sidewalk at 14 Elm Street: Thu, Apr 15, 2027 is being checked again."]
-    expect not since.outgoing_calls("MAIL ann@example.com")[0].contains("boris")
-    expect first_lines(since, "boris").is_empty()
+    expect not mail.to("ann")[0].contains("boris")
+    expect mail.to("boris").is_empty()
   })
 }
 
@@ -224,13 +219,13 @@ test "a resident is mailed when a neighbor reopens their request, or a report or
     _ = report(bo, on_elm(14))
     act(cora, id, :decline)
     how = each("reopens", "reports", "calls")
-    told = ann_is_told(() => match how {
+    mail = mail_during(() => match how {
       "reopens" => act(bo, id, :reopen)
       "reports" => _ = report(cy, on_elm(14))
       else => _ = log_call(cora, on_elm(14), day("03-01"))
     })
 
-    expect told == ["As soon as we can book it."]
+    expect mail.dates("ann") == ["As soon as we can book it."]
   })
 }
 
@@ -240,8 +235,8 @@ test "a resident is mailed when a corrected address changes their date, and not 
   play(() => {
     (id, cora) = (report(joined("ann"), on_elm(41)), coordinator())
     _ = list_dig(crew(), "03-08", "03-10")
-    expect ann_is_told(() => correct_to(cora, id, on_elm(43))).is_empty()
-    expect ann_is_told(() => correct_to(cora, id, on_elm(14)))
+    expect mail_during(() => correct_to(cora, id, on_elm(43))).to("ann").is_empty()
+    expect mail_during(() => correct_to(cora, id, on_elm(14))).dates("ann")
       == ["Thu, Apr 1, 2027 at the earliest."]
   })
 }
@@ -254,12 +249,10 @@ test "a resident whose request is merged is mailed the date and number of the on
     // Even if the day is the same, her request has a new number.
     book_for(cora, mistyped, each("04-09", "04-12"))
     book_for(cora, kept, "04-09")
-    wait(30s)
-    since = checkpoint()
-    correct_to(cora, mistyped, on_elm(14))
-    expect first_lines(since, "ann") == ["Sidewalk at 14 Elm Street: Fri, Apr 9, 2027."]
-    expect since.outgoing_calls("MAIL ann@example.com")[0].contains("/requests/{kept}")
-    expect first_lines(since, "bo").is_empty()
+    mail = mail_during(() => correct_to(cora, mistyped, on_elm(14)))
+    expect mail.first_lines("ann") == ["Sidewalk at 14 Elm Street: Fri, Apr 9, 2027."]
+    expect mail.to("ann")[0].contains("/requests/{kept}")
+    expect mail.to("bo").is_empty()
   })
 }
 
@@ -269,11 +262,9 @@ test "a merge that changes the kept request's date mails each person once, which
     (mistyped, kept) = (report(ann, on_elm(41), is_hazardous: true), report(bo, on_elm(14)))
     _ = report(ann, on_elm(14))
     book_for(cora, kept, "04-09")
-    wait(30s)
-    since = checkpoint()
-    correct_to(cora, mistyped, on_elm(14))
+    mail = mail_during(() => correct_to(cora, mistyped, on_elm(14)))
     for name in ["ann", "bo"] {
-      expect first_lines(since, name)
+      expect mail.first_lines(name)
         == ["Sidewalk at 14 Elm Street: Fri, Apr 9, 2027 is being checked again."]
     }
   })

@@ -1,15 +1,15 @@
 import tasks
 import test_tabs { css }
-import server/scenarios { TestClient, becomes_true, checkpoint, move_clock, wait }
-import ../share/places { Spot }
+import server/scenarios { TestClient, becomes_true, move_clock, wait }
+import ../share/places
 import ./account { joined }
 import ./digs
 import ./helpers {
   act, book_for, change_waits, coordinator, correct_to, crew, day, elm_dig, events, headline,
   limit_sidewalks, list_dig, log_call, on, on_elm, pause, plan_rows, report, save_rows, summary,
 }
+import ./mailbox { mail_during }
 import ./main { play }
-import ./news { first_lines }
 import ./people { invited }
 import ./desk
 import ./capacity
@@ -102,9 +102,7 @@ test "one press books the ticked rows, with the form's history and one mail each
 
     // A dig at a row that isn't ticked stops nothing, and nor does a pause on another day.
     _ = (dan.send(Server.digs.add(dig_at_1001())), pause(cora, "03-01", "03-01"))
-    wait(30s)
-    since = checkpoint()
-    save_rows(cora, choices)
+    mail = mail_during(() => save_rows(cora, choices))
     expect [1001, 1002, 1003, 1004, 1005].map(id => headline(cora, id)) == [
       "Thu, Apr 1, 2027 at the earliest",
       "Thu, Mar 4, 2027",
@@ -113,9 +111,9 @@ test "one press books the ticked rows, with the form's history and one mail each
       "Mon, Mar 29, 2027",
     ]
     expect events(cora, 1005) == ["Reported", "Booked for Mon, Mar 29, 2027"]
-    expect first_lines(since, "ann").sorted()
+    expect mail.first_lines("ann").sorted()
       == ["Sidewalk at 2 Oak St: Thu, Mar 4, 2027.", "Sidewalk at 3 Oak St: Thu, Mar 4, 2027."]
-    expect first_lines(since, "bo") == ["Sidewalk at 14 Elm St: Mon, Mar 29, 2027."]
+    expect mail.first_lines("bo") == ["Sidewalk at 14 Elm St: Mon, Mar 29, 2027."]
   })
 }
 
@@ -150,11 +148,13 @@ test "nothing is saved or mailed if a ticked row has changed, or its day is no l
       :midnight => move_clock(24h)
     }
 
-    wait(30s)
-    (before, since) = (cora.send(Server.desk.open_requests()), checkpoint())
-    expect save_rows(cora, choices) fails e and e.message == "Nothing was booked. {expected}"
+    before = cora.send(Server.desk.open_requests())
+    mail = mail_during(() => {
+      expect save_rows(cora, choices) fails e and e.message == "Nothing was booked. {expected}"
+    })
+
     expect cora.send(Server.desk.open_requests()) == before
-    expect first_lines(since, "ann").is_empty()
+    expect mail.to("ann").is_empty()
   })
 }
 

@@ -2,7 +2,7 @@ import tasks
 import test_tabs { css }
 import server/members
 import server/saved_state
-import server/scenarios { checkpoint, kill, move_clock, run_command, start, wait }
+import server/scenarios { checkpoint, kill, move_clock, run_command, start }
 import server/store
 import ../share/bookings { Booking }
 import ../share/holds { Facts }
@@ -14,8 +14,8 @@ import ./helpers {
   act, book_for, change_waits, coordinator, correct_to, crew, date, day, elm_dig, events,
   hazard_marks, headline, list_dig, log_call, on_elm, report, summary,
 }
+import ./mailbox { mail_during }
 import ./main { play, play_before_start }
-import ./news { first_lines }
 import ./requests
 import ./roles
 
@@ -229,13 +229,11 @@ test "a merge keeps the sooner or the only booking, with its note, and mails tha
     (mistyped, kept) = (report(ann, on_elmm()), report(bo, on_elm(14)))
     if each(true, false) { book_for(cora, kept, "04-10") }
     book_for(cora, mistyped, "03-06", note: "Please move your car")
-    wait(30s)
-    since = checkpoint()
-    correct_to(cora, mistyped, on_elm(14))
+    mail = mail_during(() => correct_to(cora, mistyped, on_elm(14)))
     expect summary(bo, kept).stage() is :booked
       and summary(bo, kept).note() == "Please move your car"
     for name in ["ann", "bo"] {
-      expect first_lines(since, name) == ["Sidewalk at 14 Elm Street: Sat, Mar 6, 2027."]
+      expect mail.first_lines(name) == ["Sidewalk at 14 Elm Street: Sat, Mar 6, 2027."]
     }
   })
 }
@@ -335,12 +333,10 @@ test "a report reopens a request that was closed without repair, with its clock 
     _ = report(ann, on_elm(14))
     act(cora, id, :decline)
     _ = list_dig(crew(), "03-06", "05-10")
-    wait(30s)
-    since = checkpoint()
-    expect report(bo, on_elm(14)) == id
+    mail = mail_during(() => { expect report(bo, on_elm(14)) == id })
     expect summary(bo, id).facts.reported_on == day("03-01") - 80
     expect headline(ann, id) == "Thu, Mar 11, 2027 at the earliest"
-    expect first_lines(since, "ann").size == 1 and first_lines(since, "bo").is_empty()
+    expect mail.to("ann").size == 1 and mail.to("bo").is_empty()
     expect events(bo, id).last() == "Reopened, because the patch was reported again"
   })
 }
@@ -539,13 +535,13 @@ test "open requests whose streets have come to match are merged as the server st
       settings = "ADMIN_EMAIL=admin@example.com ADMIN_PASSWORD=a-password"
       expect run_command(settings, program: "earlier").exit_code == 0
       since = checkpoint()
-      start([])
+      mail = mail_during(() => start([]))
       admin = signed_in("admin")
       expect admin.send(Server.desk.open_requests()).map(it => it.id) == [1]
       expect [2, 3].all(id => summary(admin, id).stage() is :merged)
       expect admin.send(Server.requests.details(1)).reports.map(it => it.description)
         == ["On Route 9A\n\nOn Route 9-A\n\nOn Route 9 A"]
-      expect first_lines(since, "admin").last() == "Sidewalk at 14 Route 9A: Fri, Mar 5, 2027."
+      expect mail.first_lines("admin").last() == "Sidewalk at 14 Route 9A: Fri, Mar 5, 2027."
       expect since.was_logged("merged request 3 into 1")
     },
   )

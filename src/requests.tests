@@ -1,9 +1,10 @@
 // What a resident is shown.
 import test_tabs { css }
-import server/scenarios { becomes_true, checkpoint, move_clock, wait }
+import server/scenarios { becomes_true, move_clock, wait }
 import ./account { joined, signed_in }
 import ./digs
 import ./helpers { act, book_for, coordinator, correct_to, crew, elm_dig, list_dig, on_elm, report }
+import ./mailbox { mail_during }
 import ./main { play }
 import ./reports
 
@@ -87,12 +88,10 @@ test "a booking after its deadline says so, on the page and by mail, and then gi
     book_for(cora, id, "05-28")
     expect ann.open_tab("/requests/{id}").has_text(css(".reason"), "won't have settled in time")
 
-    wait(30s)
-    (since, note) = (checkpoint(), "We are waiting for the dig to settle.")
-    book_for(cora, id, "07-06", note: note)
-    wait(30s)
+    note = "We are waiting for the dig to settle."
+    mail = mail_during(() => book_for(cora, id, "07-06", note: note))
     late = "This is after its deadline of May 28, 2027."
-    expect since.outgoing_calls("MAIL ann@example.com").map(it => it.body.lines()[..5].join("|"))
+    expect mail.to("ann").map(it => it.body.lines()[..5].join("|"))
       == ["Sidewalk at 14 Elm Street: Tue, Jul 6, 2027.||{late}||{note}"]
     for day_count in [0, 106] {  // to June 15
       move_clock(24h * day_count)

@@ -1,7 +1,7 @@
 // Takes generated steps through the real routes, and checks the rules in NOTES.md after each. The
 // checks work from what each person is shown.
 import calls { Edit, Seen }
-import server/scenarios { TestClient, checkpoint, move_clock, wait }
+import server/scenarios { TestClient, move_clock }
 import ../share/days { Day }
 import ../share/limits { DailyLimit }
 import ../share/places { HouseNumber, Side }
@@ -15,6 +15,7 @@ import ./helpers {
   act, cancel_dig, change_waits, coordinator, correct_to, crew, elm_dig, limit_sidewalks, log_call,
   on_elm, plan_rows, report, summary,
 }
+import ./mailbox { mail_during }
 import ./main { play }
 import ./planning
 import ./reports
@@ -272,13 +273,14 @@ test "after any steps, dates and plans match a plain search, and mail follows wh
     // A trade needs two bookings, which the steps seldom make by themselves.
     bookings: List<Step> = if starts_booked { [:book(0, 1), :book(1, 3)] } else { [] }
     for step in opening + bookings + steps {
-      (before, since) = (Resident.all.map(who => cast.answers(who)), checkpoint())
+      before = Resident.all.map(who => cast.answers(who))
       were_paused = Resident.all.map(who => cast.paused_bookings(who))
-      cast.take_step(step) catch refusal {
-        expect refusal.kind is :invalid | :forbidden | :not_found
-      }
+      mail = mail_during(patience: 5s, () => {
+        cast.take_step(step) catch refusal {
+          expect refusal.kind is :invalid | :forbidden | :not_found
+        }
+      })
 
-      wait(5s)
       cast.check_open_requests()
       cast.check_plan()
       for who in Resident.all {
@@ -289,7 +291,7 @@ test "after any steps, dates and plans match a plain search, and mail follows wh
 
         is_newly_paused = cast.paused_bookings(who).any(it => not were_paused[Int(who)].has(it))
         has_news = is_by_another and (cast.answers(who) != before[Int(who)] or is_newly_paused)
-        expect since.outgoing_calls("MAIL {who.name}@example.com").is_empty() != has_news
+        expect mail.to(who.name).is_empty() != has_news
       }
     }
   })

@@ -1,6 +1,6 @@
 import tasks
 import test_tabs { BrowserTab, css }
-import server/scenarios { TestClient, checkpoint, kill, start, wait }
+import server/scenarios { TestClient, kill, start, wait }
 import ./account { joined, signed_in }
 import ./capacity
 import ./digs
@@ -8,6 +8,7 @@ import ./helpers {
   act, book_for, coordinator, crew, date, day, elm_dig, limit_sidewalks, list_dig, on_elm, pause,
   report, summary,
 }
+import ./mailbox { mail_during }
 import ./main { play }
 
 with scenarios
@@ -47,11 +48,9 @@ test "a hazard that's booked over a week ahead needs a reason of its own, which 
     expect book_for(cora, id, "03-09", note: "Please move your car") fails e
       and e.message == needs_reason
 
-    wait(30s)
-    (since, reason) = (checkpoint(), "Waiting for a new valve lid")
-    book_for(cora, id, "03-21", note: reason)
-    wait(30s)
-    expect since.outgoing_calls("MAIL ann@example.com").map(it => it.contains(reason)) == [true]
+    reason = "Waiting for a new valve lid"
+    mail = mail_during(() => book_for(cora, id, "03-21", note: reason))
+    expect mail.to("ann").map(it => it.contains(reason)) == [true]
     expect ann.open_tab("/requests/{id}").has_text(css(".answer"), reason)
     book_for(cora, id, "03-16", note: reason)
     expect book_for(cora, id, "03-22", note: reason) fails e and e.message == needs_reason

@@ -1,14 +1,14 @@
 import tasks
 import test_tabs { BrowserTab, css }
-import server/scenarios { TestClient, checkpoint, move_clock, wait }
+import server/scenarios { TestClient, move_clock }
 import ./account { joined, signed_in }
 import ./desk
 import ./helpers {
   act, book_for, coordinator, crew, day, events, headline, limit_sidewalks, list_dig, log_call, on,
   on_elm, pause, report, summary, trade_days,
 }
+import ./mailbox { mail_during }
 import ./main { play }
-import ./news { first_lines }
 import ./people { invited }
 
 with scenarios
@@ -22,7 +22,6 @@ fn two_bookings() -> (TestClient, TestClient, TestClient) {
   limit_sidewalks(cora, 1)
   book_for(cora, report(ann, on("Oak St", 1)), "03-03", note: move_car)
   book_for(cora, report(bo, on("Ash St", 2)), "03-04")
-  wait(30s)
   (ann, bo, cora)
 }
 
@@ -32,13 +31,14 @@ fn booked_days(cora: TestClient, ids: [Int] = [1001, 1002]) -> List<Text> {
 
 // Checks that the preview and the trade both say why, and that nothing is saved or mailed.
 fn expect_refusal(cora: TestClient, id: Int, other_id: Int, message: Str) {
-  wait(30s)
-  (before, since) = (cora.send(Server.desk.open_requests()), checkpoint())
-  expect cora.send(Server.trades.preview(id, other_id)) fails e and e.message == message
-  expect trade_days(cora, id, other_id) fails e and e.message == message
-  wait(30s)
+  before = cora.send(Server.desk.open_requests())
+  mail = mail_during(() => {
+    expect cora.send(Server.trades.preview(id, other_id)) fails e and e.message == message
+    expect trade_days(cora, id, other_id) fails e and e.message == message
+  })
+
   expect cora.send(Server.desk.open_requests()) == before
-  expect since.outgoing_calls("MAIL").is_empty()
+  expect mail.sent.is_empty()
 }
 
 test "each repair gets the other's day and one line of history, and keeps its note" {
@@ -59,18 +59,17 @@ test "each reporter gets one mail, which says nothing of the other request" {
   play(() => {
     (_, _, cora) = two_bookings()
     _ = report(joined("cy"), on("Ash St", 2))
-    since = checkpoint()
-    trade_days(cora, 1001, 1002)
-    expect first_lines(since, "ann") == ["Sidewalk at 1 Oak St: Thu, Mar 4, 2027."]
+    mail = mail_during(() => trade_days(cora, 1001, 1002))
+    expect mail.first_lines("ann") == ["Sidewalk at 1 Oak St: Thu, Mar 4, 2027."]
     for name in ["bo", "cy"] {
-      expect first_lines(since, name) == ["Sidewalk at 2 Ash St: Wed, Mar 3, 2027."]
-      to_them = since.outgoing_calls("MAIL {name}@example.com")[0]
+      expect mail.first_lines(name) == ["Sidewalk at 2 Ash St: Wed, Mar 3, 2027."]
+      to_them = mail.to(name)[0]
       expect not ["1001", "Oak St", move_car].any(it => to_them.contains(it))
     }
 
-    to_ann = since.outgoing_calls("MAIL ann@example.com")[0]
+    to_ann = mail.to("ann")[0]
     expect to_ann.contains(move_car) and not ["1002", "Ash St"].any(it => to_ann.contains(it))
-    expect since.outgoing_calls("MAIL").size == 3
+    expect mail.sent.size == 3
   })
 }
 
@@ -78,9 +77,8 @@ test "someone who reported both gets a mail for each" {
   play(() => {
     (ann, _, cora) = two_bookings()
     _ = report(ann, on("Ash St", 2))
-    since = checkpoint()
-    trade_days(cora, 1001, 1002)
-    expect first_lines(since, "ann").sorted()
+    mail = mail_during(() => trade_days(cora, 1001, 1002))
+    expect mail.first_lines("ann").sorted()
       == ["Sidewalk at 1 Oak St: Thu, Mar 4, 2027.", "Sidewalk at 2 Ash St: Wed, Mar 3, 2027."]
   })
 }
@@ -118,11 +116,11 @@ test "a logged call's Saturday can be traded, and only the online reporter is ma
   play(() => {
     (_, _, cora) = two_bookings()
     book_for(cora, log_call(cora, on_elm(3), day("03-01")), "03-06")
-    (bos, since) = (summary(cora, 1002), checkpoint())
-    trade_days(cora, 1003, 1001)
+    bos = summary(cora, 1002)
+    mail = mail_during(() => trade_days(cora, 1003, 1001))
     expect booked_days(cora, [1001, 1003]) == ["Mar 6", "Mar 3"] and summary(cora, 1002) == bos
-    expect first_lines(since, "ann") == ["Sidewalk at 1 Oak St: Sat, Mar 6, 2027."]
-    expect since.outgoing_calls("MAIL").size == 1
+    expect mail.first_lines("ann") == ["Sidewalk at 1 Oak St: Sat, Mar 6, 2027."]
+    expect mail.sent.size == 1
   })
 }
 
@@ -389,11 +387,10 @@ test "the page says so if either booking changes before the coordinator confirms
       (1001, 1002, "bo", "This request has just changed. Nothing was saved"),
     )
     if each(true, false) { book_for(cy, id, "03-08") } else { act(cy, id, :cancel_booking) }
-    wait(30s)
-    (before, since) = (summary(cora, untouched), checkpoint())
-    tab.click("Confirm")
+    before = summary(cora, untouched)
+    mail = mail_during(() => tab.click("Confirm"))
     expect tab.has_text(css(".refusal"), message) and tab.is_disabled("Confirm")
-    expect summary(cora, untouched) == before and first_lines(since, name).is_empty()
+    expect summary(cora, untouched) == before and mail.to(name).is_empty()
   })
 }
 
@@ -416,10 +413,13 @@ test "a refusal on confirming is cleared by the next number that's looked up" wi
 test "a double click or a lost reply trades the days once" with test_tabs {
   play(() => {
     (ann, _, cora) = two_bookings()
-    (tab, since) = (begin_trade(cora, 1001, "1002"), checkpoint())
-    tab.set_network(each(:ok, :lost_reply(1)))
-    tab.double_click("Confirm")
-    expect first_lines(since, "ann").size == 1 and booked_days(cora) == ["Mar 4", "Mar 3"]
+    tab = begin_trade(cora, 1001, "1002")
+    mail = mail_during(() => {
+      tab.set_network(each(:ok, :lost_reply(1)))
+      tab.double_click("Confirm")
+    })
+
+    expect mail.to("ann").size == 1 and booked_days(cora) == ["Mar 4", "Mar 3"]
     expect events(ann, 1001).count(it => it.starts_with("Moved to")) == 1
     expect tab.count(css("dialog")) == 0
   })

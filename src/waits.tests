@@ -1,5 +1,5 @@
 import test_tabs { css }
-import server/scenarios { TestClient }
+import server/scenarios
 import ./account { joined }
 import ./helpers { change_waits, coordinator, crew, day, list_dig, on_elm, report, summary }
 import ./main { play }
