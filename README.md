@@ -113,7 +113,7 @@ The server refuses any change that breaks one of these, but they aren't proved.
 - That a booking which is confirmed for its own day keeps its place on a full one.
 - That no merge or follow-up loses what a resident wrote, in generated orders.
 - That a report goes back to the right closed request, in generated orders of closings, reopenings and merges.
-- That mail goes out for digs, bookings, trades, plans, pauses, new waits, corrections, merges, closings, reopenings and a neighbor's hazard mark, and not otherwise. src/routes.tests also takes those steps in generated orders, and compares each date, each plan and each trade with a plain search.
+- That mail goes out for digs, bookings, trades, plans, pauses, new waits, corrections, merges, closings, reopenings and a neighbor's hazard mark, and not otherwise. src/generated_scenes.tests also takes those steps in generated orders, and compares each date, each plan and each trade with a plain search.
 - That an open Schedule form keeps its day, and books that day or says why not, whenever a limit, a pause or another booking changes. Also which day it says a repair could move up to.
 - Races, lost replies, restarts and time zones.
 - Everything that the page shows.

@@ -362,27 +362,6 @@ test "an unbooked request's page gives the pause on its earliest day, and a haza
   })
 }
 
-test "the form suggests the booked day while it suits, and otherwise the first free weekday"
-    with test_tabs {
-  play(() => {
-    (ann, cora) = (joined("ann"), coordinator())
-    limit_sidewalks(cora, 1)
-    ids = [10, 12, 14, 16].map(house => report(ann, on_elm(house)))
-    for i, booked_for in ["03-01", "03-02", "05-28"] { book_for(cora, ids[i], booked_for) }
-    _ = (pause(cora, "03-02", "03-05"), pause(cora, "05-28", "05-28"))
-    expect ids.map(id => cora.open_tab("/requests/{id}").value("Day of the repair"))
-      == ["2027-03-01", "2027-03-08", "2027-05-28", "2027-03-08"]
-
-    tab = cora.open_tab("/requests/{ids[3]}")
-    expect tab.count(css(".advice")) == 0
-    _ = pause(cora, "03-08", "05-27")
-    tab.reload()
-    expect tab.value("Day of the repair") == "2027-05-31"
-    expect tab.texts(css(".advice"))
-      == ["No weekday is free by the deadline, but May 28 itself can still be booked."]
-  })
-}
-
 // ## The calendar
 
 test "a crew's calendar has each pause on its days, and each count against its limit"

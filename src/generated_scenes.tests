@@ -1,15 +1,18 @@
-// Takes generated steps through the real routes, and checks the rules in NOTES.md after each. The
-// checks work from what each person is shown.
+// Takes generated steps through the real routes, and compares the answers with plain models of the
+// rules in NOTES.md. The models work from what each person is shown, and restate the rules on
+// purpose, so don't have them call the code that they check.
 import calls { Edit, Seen }
 import server/scenarios { TestClient, move_clock }
 import ../share/days { Day }
 import ../share/limits { DailyLimit }
+import ../share/pauses
 import ../share/places { HouseNumber, Side }
 import ../share/progress { Summary }
 import ../share/wording
 import ./account { joined, signed_in }
 import ./actions { Action }
 import ./capacity
+import ./desk
 import ./digs { ListedDig, Plan }
 import ./helpers {
   act, cancel_dig, change_waits, coordinator, correct_to, crew, elm_dig, limit_sidewalks, log_call,
@@ -20,9 +23,11 @@ import ./main { play }
 import ./planning
 import ./reports
 import ./requests
+import ./scheduling
 import ./trades
 import ./waits
-import ../share/pauses
+
+// ## Dates, plans, trades and mail
 
 // There are few of each thing, so that steps often meet. No dig reaches the far house.
 table Home | house: HouseNumber {
