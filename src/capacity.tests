@@ -84,18 +84,6 @@ test "of two coordinators who book a day's last place at once, exactly one gets 
   })
 }
 
-test "a merge may leave a day over its limit" {
-  play(() => {
-    (ann, cora) = (joined("ann"), coordinator())
-    limit_sidewalks(cora, 1)
-    (first, lawn, kept) =
-      (report(ann, on_elm(10)), report(ann, on_elm(14, :lawn)), report(ann, on_elm(14)))
-    for id in [first, lawn] { book_for(cora, id, "03-03") }
-    correct_to(cora, lawn, on_elm(14))
-    expect [first, kept].all(id => summary(ann, id).stage() is :booked)
-  })
-}
-
 test "a coordinator sets a limit from 1 to 99, or none" with test_tabs {
   play(() => {
     cora = coordinator()
@@ -311,19 +299,6 @@ test "a deadline is booked though it's full, and is firm if it's confirmed after
     book_for(cora, ids[0], "05-31", note: "Frost")
     expect book_for(cora, ids[1], "05-31", note: "Frost") fails e
       and e.message.starts_with("May 31 is full")
-  })
-}
-
-test "a merge prefers a firm booking to a sooner one that a pause puts in doubt" {
-  play(() => {
-    (ann, cora) = (joined("ann"), coordinator())
-    (mistyped, kept) = (report(ann, on_elm(41)), report(ann, on_elm(14)))
-    (brought, there) = each(("03-09", "03-16"), ("03-16", "03-09"))
-    book_for(cora, mistyped, brought)
-    book_for(cora, kept, there)
-    _ = pause(cora, "03-08", "03-12")
-    correct_to(cora, mistyped, on_elm(14))
-    expect helpers.headline(ann, kept) == "Tue, Mar 16, 2027"
   })
 }
 

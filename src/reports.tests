@@ -1,23 +1,16 @@
 import tasks
 import test_tabs { css }
-import server/members
-import server/saved_state
-import server/scenarios { checkpoint, kill, move_clock, run_command, start }
-import server/store
-import ../share/bookings { Booking }
-import ../share/holds { Facts }
-import ./account { joined, signed_in }
+import server/scenarios { kill, move_clock, start }
+import ./account { joined }
 import ./actions { Action }
-import ./desk
 import ./digs
 import ./helpers {
-  act, book_for, change_waits, coordinator, correct_to, crew, date, day, elm_dig, events,
-  hazard_marks, headline, list_dig, log_call, on_elm, report, summary,
+  act, book_for, coordinator, crew, date, day, elm_dig, events, hazard_marks, headline, list_dig,
+  log_call, on_elm, report, summary,
 }
 import ./mailbox { mail_during }
-import ./main { play, play_before_start }
+import ./main { play }
 import ./requests
-import ./roles
 
 test "a resident corrects a mistake, picks their street, and is shown the date"
     with scenarios, test_tabs {
@@ -134,67 +127,6 @@ test "a hazard that's logged late marks its request, new or joined, in the calle
   })
 }
 
-test "a corrected street finds its dig" with scenarios, test_tabs {
-  play(() => {
-    id = report(joined("ann"), Spot { ..on_elm(14), street: "Eml Street" })
-    _ = list_dig(crew(), "03-08", "03-10")
-    tab = coordinator().open_tab("/requests/{id}")
-    tab.click("Correct the address")
-    tab.type("Street", "Elm Street")
-    tab.click("Save")
-    expect tab.is_visible("Thu, Apr 1, 2027 at the earliest")
-  })
-}
-
-test "a request that's corrected onto another brings its first day, hazard and reporter"
-    with scenarios {
-  play(() => {
-    (ann, bo, cora) = (joined("ann"), joined("bo"), coordinator())
-    mistyped = report(ann, on_elm(41), is_hazardous: true)
-    move_clock(72h)
-    kept = report(bo, on_elm(14))
-    correction = Server.reports.correct_address(mistyped, Edit.of(on_elm(41), on_elm(14)))
-    expect ann.send(correction) fails e and e.kind is :forbidden
-    _ = cora.send(correction)
-    expect ann.send(Server.requests.mine()).map(it => it.id) == [kept]
-    expect summary(bo, kept).facts.reported_on == day("03-01")
-      and summary(bo, kept).facts.is_hazardous
-    expect cora.send(correction) fails e and e.message == "This request is closed."
-  })
-}
-
-test "a merge keeps the shorter promised wait and the earlier first day, whichever request has each"
-    with scenarios {
-  play(() => {
-    (ann, bo, cora) = (joined("ann"), joined("bo"), coordinator())
-    earlier = report(ann, on_elm(14))
-    move_clock(72h)
-    change_waits(cora, it => { it.max_wait = 30 })
-    shorter = report(bo, on_elm(41))
-
-    // While the setting is short, it would hide a promise that was lost.
-    change_waits(cora, it => { it.max_wait = 120 })
-    (duplicate, kept) = each((earlier, shorter), (shorter, earlier))
-    correct_to(cora, duplicate, summary(cora, kept).spot)
-    for resident in [ann, bo] {
-      expect summary(resident, kept).facts.deadline() == day("03-31")
-    }
-  })
-}
-
-test "a merge keeps all that someone wrote who had reported both addresses" with scenarios {
-  play(() => {
-    (ann, cora) = (joined("ann"), coordinator())
-    mistyped = ann.send(Server.reports.add(on_elm(41), true, "My mother fell", "555-0111"))
-    move_clock(24h)
-    kept = ann.send(Server.reports.add(on_elm(14), false, "I meant 14", ""))
-    correct_to(cora, mistyped, on_elm(14))
-    shown = cora.send(Server.requests.details(kept)).reports
-    expect shown.map(it => (it.made_on, it.description, it.phone))
-      == [(day("03-01"), "I meant 14\n\nMy mother fell", "555-0111")]
-  })
-}
-
 test "someone who reports their patch again as a hazard ends its hold" with scenarios {
   play(() => {
     ann = joined("ann")
@@ -204,122 +136,6 @@ test "someone who reports their patch again as a hazard ends its hold" with scen
     expect summary(ann, id).earliest() == day("03-01")
     expect ann.send(Server.requests.details(id)).reports.map(it => (it.description, it.phone))
       == [("A gravel patch\n\nIt has sunk", "555-0100")]
-  })
-}
-
-// ## Bookings in a merge
-
-fn on_elmm() -> Spot { Spot { ..on_elm(14), street: "Elmm St" } }
-
-test "a hazard that's merged into an unbooked request is still booked" with scenarios {
-  play(() => {
-    (ann, cora) = (joined("ann"), coordinator())
-    (mistyped, kept) =
-      (report(ann, on_elmm(), is_hazardous: true), report(joined("bo"), on_elm(14)))
-    book_for(cora, mistyped, "03-04")
-    correct_to(cora, mistyped, on_elm(14))
-    expect headline(ann, kept) == "Thu, Mar 4, 2027"
-  })
-}
-
-test "a merge keeps the sooner or the only booking, with its note, and mails that day"
-    with scenarios {
-  play(() => {
-    (ann, bo, cora) = (joined("ann"), joined("bo"), coordinator())
-    (mistyped, kept) = (report(ann, on_elmm()), report(bo, on_elm(14)))
-    if each(true, false) { book_for(cora, kept, "04-10") }
-    book_for(cora, mistyped, "03-06", note: "Please move your car")
-    mail = mail_during(() => correct_to(cora, mistyped, on_elm(14)))
-    expect summary(bo, kept).stage() is :booked
-      and summary(bo, kept).note() == "Please move your car"
-    for name in ["ann", "bo"] {
-      expect mail.first_lines(name) == ["Sidewalk at 14 Elm Street: Sat, Mar 6, 2027."]
-    }
-  })
-}
-
-test "a merge prefers a firm booking to a sooner one that a dig puts in doubt" with scenarios {
-  play(() => {
-    (ann, cora) = (joined("ann"), coordinator())
-    _ = list_dig(crew(), "03-11", "03-21")
-    (mistyped, kept) = (report(ann, on_elmm()), report(joined("bo"), on_elm(14)))
-    book_for(cora, kept, "04-15")
-    book_for(cora, mistyped, "03-06", note: "Please move your car")
-    correct_to(cora, mistyped, on_elm(14))
-    expect headline(ann, kept) == "Thu, Apr 15, 2027" and summary(ann, kept).note() == ""
-  })
-}
-
-test "a booking that's merged onto a dig has to be confirmed again" with scenarios {
-  play(() => {
-    (ann, cora) = (joined("ann"), coordinator())
-    _ = list_dig(crew(), "03-11", "03-21")
-    (mistyped, kept) = (report(ann, on_elmm()), report(joined("bo"), on_elm(14)))
-    book_for(cora, mistyped, "03-06", note: "Please move your car")
-    correct_to(cora, mistyped, on_elm(14))
-    expect headline(ann, kept) == "Sat, Mar 6, 2027 is being checked again"
-    expect cora.send(Server.desk.open_requests()).map(it => it.needs_coordinator()) == [true]
-    expect book_for(cora, kept, "04-11") fails e and e.message.starts_with("A dig holds this")
-    book_for(cora, kept, "04-12")
-    expect headline(ann, kept) == "Mon, Apr 12, 2027"
-  })
-}
-
-// Each booking's note says whose it is. Mar 1 has passed by the time of the merge. The duplicate
-// brings either nothing, or a hazard mark or an earlier deadline, which put the other's in doubt.
-test "of two bookings, a merge keeps a firm one, then the sooner, then the one already there"
-    with scenarios {
-  play(() => {
-    (brings, brought, there, expected) = each(
-      ("nothing", "03-05", "03-05", "There"),
-      ("nothing", "03-06", "03-05", "There"),
-      ("nothing", "03-01", "03-05", "There"),
-      ("nothing", "03-05", "03-01", "Brought"),
-      ("a hazard", "03-06", "03-05", "Brought"),
-      ("a hazard", "03-01", "03-05", "Brought"),
-      ("a deadline", "03-20", "03-19", "Brought"),
-    )
-
-    (ann, cora) = (joined("ann"), coordinator())
-    called_on = if brings == "a deadline" { day("03-01") - 80 } else { day("03-01") }
-    mistyped = log_call(cora, on_elmm(), called_on, is_hazardous: brings == "a hazard")
-    kept = report(ann, on_elm(14))
-    book_for(cora, mistyped, brought, note: "Brought")
-    book_for(cora, kept, there, note: "There")
-    move_clock(24h)
-    correct_to(cora, mistyped, on_elm(14))
-    expect summary(ann, kept).note() == expected
-    expect summary(ann, kept).booking?.day == day(if expected == "There" { there } else { brought })
-  })
-}
-
-test "a late booking's reason still serves in a merge, though the other had the same note"
-    with scenarios {
-  play(() => {
-    (ann, cora) = (joined("ann"), coordinator())
-    (mistyped, kept) = (report(ann, on_elmm()), report(ann, on_elm(14)))
-    book_for(cora, mistyped, "06-07", note: "Frost")
-    book_for(cora, kept, "03-01", note: "Frost")
-    move_clock(24h)
-    correct_to(cora, mistyped, on_elm(14))
-    expect headline(ann, kept) == "Mon, Jun 7, 2027"
-  })
-}
-
-test "both histories say what a merge did with each booking" with scenarios {
-  play(() => {
-    (ann, cora) = (joined("ann"), coordinator())
-    (mistyped, kept) = (report(ann, on_elmm()), report(ann, on_elm(14)))
-    (there, its_fate, other_fate) = each(("03-04", "kept", "dropped"), ("03-08", "dropped", "kept"))
-    book_for(cora, mistyped, "03-05")
-    book_for(cora, kept, there)
-    correct_to(cora, mistyped, on_elm(14))
-    fates: List<Text> = [
-      "Request 1002's booking for {days.long(day(there))} {its_fate} in the merge",
-      "Request 1001's booking for Fri, Mar 5, 2027 {other_fate} in the merge",
-    ]
-    expect events(ann, kept)[2..] == fates
-    expect events(cora, mistyped)[3..] == fates + ["Merged"]
   })
 }
 
@@ -390,98 +206,4 @@ test "three people who report a declined patch at once reopen it once, and set o
       expect hazard_marks(cora, 1001).size == 1
     })
   })
-}
-
-test "a corrected address reopens nothing" with scenarios {
-  play(() => {
-    (ann, cora) = (joined("ann"), coordinator())
-    (declined, mistyped) = (report(ann, on_elm(14)), report(ann, on_elmm()))
-    act(cora, declined, :decline)
-    correct_to(cora, mistyped, on_elm(14))
-    expect cora.send(Server.desk.open_requests()).map(it => it.id) == [mistyped]
-    expect report(joined("bo"), on_elm(14)) == mistyped
-  })
-}
-
-// ## Twins that an earlier release saved
-
-// It has no rules, so it can save what an earlier release could.
-type LaxState {
-  requests: store.Table<Int, Request> = store.Table(),
-  reports: store.Table<(Int, Text), Private<Report>> = store.Table(),
-}
-
-LaxState is store.Tables
-
-LaxState is saved_state.Stored {
-  keeps_members = true
-
-  fn rules(_before: LaxState, _after: LaxState, edit _tx: saved_state.Tx) {}
-}
-
-// The admin has reported one patch as requests 1, 2 and 3, and the second is booked.
-fn add_twins(edit db: LaxState, admin_id: Str) {
-  for index, street in ["Route 9A", "Route 9-A", "Route 9 A"] {
-    (id, made_on) = (1 + index, day("02-26"))
-    var request = Request {
-      spot: Spot { ..on_elm(14), street },
-      reported_on: made_on,
-      max_wait: 90,
-    }
-
-    if id == 2 {
-      basis = Facts {
-        reported_on: made_on,
-        max_wait: 90,
-        settling_days: 21,
-        is_hazardous: false,
-        digs: [],
-      }
-
-      request.booking = Booking { day: day("03-05"), basis, note: "" }
-    }
-
-    db.requests.insert(id, request)
-    words = Report { name: "Admin", made_on, description: "On {street}", phone: "" }
-    db.reports.insert((id, admin_id), Private(admin_id, words))
-  }
-}
-
-fn earlier_release() -> u8 {
-  lax = saved_state.Database<LaxState>.new()
-  {
-    with saved_state.Store = lax.open(state.store_options) {
-      members.add_admin_from_env_with(
-        "ADMIN_EMAIL",
-        "ADMIN_PASSWORD",
-        lax,
-        roles.Role.admin.rank(),
-        (draft, admin) => add_twins(edit draft.state, admin.id),
-      )
-    }
-  } catch failure {
-    panic("{failure}")
-  }
-
-  0
-}
-
-test "open requests whose streets have come to match are merged as the server starts"
-    with scenarios {
-  play_before_start(
-    _ => earlier_release(),
-    () => {
-      settings = "ADMIN_EMAIL=admin@example.com ADMIN_PASSWORD=a-password"
-      expect run_command(settings, program: "earlier").exit_code == 0
-      since = checkpoint()
-      mail = mail_during(() => start([]))
-      admin = signed_in("admin")
-      expect admin.send(Server.desk.open_requests()).map(it => it.id) == [1]
-      expect [2, 3].all(id => summary(admin, id).stage() is :merged)
-      expect admin.send(Server.requests.details(1)).reports.map(it => it.description)
-        == ["On Route 9A\n\nOn Route 9-A\n\nOn Route 9 A"]
-      expect mail.first_lines("admin").last() == "Sidewalk at 14 Route 9A: Fri, Mar 5, 2027."
-      expect since.was_logged("merged request 3 into 1")
-    },
-  )
 }

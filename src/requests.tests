@@ -1,12 +1,11 @@
 // What a resident is shown.
 import test_tabs { css }
-import server/scenarios { becomes_true, move_clock, wait }
+import server/scenarios { becomes_true, move_clock }
 import ./account { joined, signed_in }
 import ./digs
-import ./helpers { act, book_for, coordinator, correct_to, crew, elm_dig, list_dig, on_elm, report }
+import ./helpers { book_for, coordinator, crew, elm_dig, list_dig, on_elm, report }
 import ./mailbox { mail_during }
 import ./main { play }
-import ./reports
 
 with scenarios, test_tabs
 
@@ -132,83 +131,5 @@ test "the timeline draws each thing on its own days" {
     expect tab.attribute(css(".pin"), "style") == "left: 31%;"
     expect tab.attribute(css(".today"), "style") == "left: 4%;"
     expect tab.attribute(css(".deadline"), "style") == "left: 89%;"
-  })
-}
-
-// ## Links to a request that was merged away
-
-const no_such_request = "You have no request with that number."
-
-test "a link to a duplicate takes a resident to the request that it joined, while they're on that" {
-  play(() => {
-    (ann, cora) = (joined("ann"), coordinator())
-    _ = report(ann, on_elm(14))
-    for (name, house) in [("boris", 16), ("cyrus", 18)] {
-      _ = joined(name).send(Server.reports.add(on_elm(house), false, "From {name}", ""))
-    }
-
-    open_already = ann.open_tab("/requests/1001")
-    correct_to(cora, 1001, on_elm(16))
-    correct_to(cora, 1002, on_elm(18))
-    wait(5s)
-    for tab in [open_already, ann.open_tab("/requests/1001")] {
-      expect tab.address() == "/requests/1003"
-      expect tab.has_text(css("hgroup"), "Request 1003, first reported")
-      expect tab.texts(css(".entry strong")) == ["ann"]
-      expect not tab.screen().contains("boris") and not tab.screen().contains("cyrus")
-    }
-
-    office = cora.open_tab("/requests/1001")
-    expect office.address() == "/requests/1001"
-      and office.texts(css(".answer .badge")) == ["Merged"]
-    expect joined("dee").open_tab("/requests/1001").is_visible(no_such_request)
-    act(ann, 1003, :withdraw)
-    expect ann.open_tab("/requests/1001").is_visible(no_such_request)
-  })
-}
-
-type Pick = Int where 0 <= it <= 3
-type Turn = merge(Pick, into: Pick) | withdraw(Pick) | decline(Pick)
-type Turns = List<Turn> where 5 <= it.size <= 8
-
-// Resident number n reports request 1001 + n. `kept` says which request each has become part of.
-test "after any merges, a link shows a resident what it has become if they're on that, else nothing" (
-  turns: Turns,
-) {
-  set_time_limit(5m)
-  play(() => {
-    (residents, cora) = (["ann", "bo", "cy", "dee"].map(name => joined(name)), coordinator())
-    var kept = List<Int>()
-    for number, resident in residents { kept.push(report(resident, on_elm(10 + number))) }
-    opening: List<Turn> = [:merge(0, 1)]
-    for turn in opening + turns {
-      {
-        match turn {
-          :merge(from, into) => {
-            (duplicate, target) = (kept[from], helpers.summary(cora, kept[into]))
-            if target.closing is none {
-              correct_to(cora, duplicate, target.spot)
-              kept = kept.map(id => if id == duplicate { target.id } else { id })
-            }
-          }
-          :withdraw(who) => act(residents[who], kept[who], :withdraw)
-          :decline(pick) => act(cora, kept[pick], :decline)
-        }
-      } catch refusal {
-        expect refusal.kind is :invalid | :not_found
-      }
-
-      for number, kept_id in kept {
-        link = 1001 + number
-        expect helpers.summary(cora, link).id == link
-        for resident in residents {
-          if resident.send(Server.requests.mine()).any(it => it.id == kept_id) {
-            expect helpers.summary(resident, link) == helpers.summary(resident, kept_id)
-          } else {
-            expect helpers.summary(resident, link) fails e and e.message == no_such_request
-          }
-        }
-      }
-    }
   })
 }

@@ -1,0 +1,117 @@
+// Each scene starts the server on data that an earlier release saved.
+import server/members
+import server/private_rows { Private }
+import server/rules { no_caller }
+import server/saved_state
+import server/scenarios { checkpoint, run_command, start }
+import server/store
+import ../share/bookings { Booking }
+import ../share/days { Day }
+import ../share/holds { Facts }
+import ../share/places { Spot }
+import ./account { signed_in }
+import ./desk
+import ./helpers { day, on, summary }
+import ./mailbox { mail_during }
+import ./main { play_before_start }
+import ./records { Report, Request }
+import ./requests
+import ./state
+
+with scenarios
+
+// It has no rules, so it can save what an earlier release could.
+type LaxState {
+  requests: store.Table<Int, Request> = store.Table(),
+  reports: store.Table<(Int, Text), Private<Report>> = store.Table(),
+}
+
+LaxState is store.Tables
+
+LaxState is saved_state.Stored {
+  keeps_members = true
+
+  fn rules(_before: LaxState, _after: LaxState, edit _tx: saved_state.Tx) {}
+}
+
+// A request that the earlier release saves, with the name of its one reporter.
+data OldRequest { id: Int, reporter: Text, spot: Spot, made_on: Day, booked_for: Day? = none }
+
+fn OldRequest.save(self, edit db: LaxState, user_id: Str) {
+  var request = Request { spot: @spot, reported_on: @made_on, max_wait: 90 }
+  if @booked_for is some(booked_day) {
+    basis = Facts {
+      reported_on: @made_on,
+      max_wait: 90,
+      settling_days: 21,
+      is_hazardous: false,
+      digs: [],
+    }
+
+    request.booking = Booking { day: booked_day, basis, note: "" }
+  }
+
+  db.requests.insert(@id, request)
+  words = Report { name: @reporter, made_on: @made_on, description: "On {@spot.street}", phone: "" }
+  db.reports.insert((@id, user_id), Private(user_id, words))
+}
+
+// Gives each reporter an account, and saves their requests.
+fn earlier_release(old_requests: [OldRequest]) -> u8 {
+  lax = saved_state.Database<LaxState>.new()
+  {
+    with saved_state.Store = lax.open(state.store_options) {
+      for name in Set.of(old_requests.map(it => it.reporter)) {
+        (email, password) = ("{name}@example.com", members.hash_password("a-password", lax))
+        lax.change(no_caller(), (db, tx) => {
+          member = members.add_account(edit tx, email, password, lax)
+          members.confirm_address(edit tx, member.id, email, members.allowed_by_app(), lax)
+          for request in old_requests {
+            if request.reporter == name { request.save(edit db, member.id) }
+          }
+        })
+      }
+    }
+  } catch failure {
+    panic("{failure}")
+  }
+
+  0
+}
+
+// The scene starts the server itself, so that it can read what happens then.
+fn play_on_old_data(old_requests: [OldRequest], scene: fn()) {
+  play_before_start(
+    _ => earlier_release(old_requests),
+    () => {
+      expect run_command("", program: "earlier").exit_code == 0
+      scene()
+    },
+  )
+}
+
+test "open requests whose streets have come to match are merged as the server starts" {
+  made_on = day("02-26")
+  triplets = [
+    OldRequest { id: 1, reporter: "ann", spot: on("Route 9A", 14), made_on },
+    OldRequest {
+      id: 2,
+      reporter: "ann",
+      spot: on("Route 9-A", 14),
+      made_on,
+      booked_for: day("03-05"),
+    },
+    OldRequest { id: 3, reporter: "ann", spot: on("Route 9 A", 14), made_on },
+  ]
+  play_on_old_data(triplets, () => {
+    since = checkpoint()
+    mail = mail_during(() => start([]))
+    admin = signed_in("admin")
+    expect admin.send(Server.desk.open_requests()).map(it => it.id) == [1]
+    expect [2, 3].all(id => summary(admin, id).stage() is :merged)
+    expect admin.send(Server.requests.details(1)).reports.map(it => it.description)
+      == ["On Route 9A\n\nOn Route 9-A\n\nOn Route 9 A"]
+    expect mail.first_lines("ann").last() == "Sidewalk at 14 Route 9A: Fri, Mar 5, 2027."
+    expect since.was_logged("merged request 3 into 1")
+  })
+}
