@@ -172,6 +172,17 @@ test "a coordinator has to give a reason, which goes in the history" with test_t
   })
 }
 
+test "a hazard whose only report is withdrawn still shows as one to book" with test_tabs {
+  play(() => {
+    ann = joined("ann")
+    id = report(ann, on_elm(14))
+    for action in [Action.mark_hazard, :withdraw] { act(ann, id, action) }
+    tab = coordinator().open_tab("/requests/{id}")
+    expect tab.texts(css(".answer .badge")) == ["Ready to book", "Hazard"]
+    expect tab.is_visible("No report is attached any more.")
+  })
+}
+
 test "a coordinator sees who set a hazard mark, even after a withdrawal and a merge"
     with test_tabs {
   play(() => {

@@ -6,6 +6,7 @@ import ./helpers {
   book_for, cancel_dig, coordinator, crew, date, day, elm_dig, headline, list_dig, on_elm, report,
   summary,
 }
+import ./mailbox { mail_during }
 import ./main { play }
 
 with scenarios
@@ -174,6 +175,24 @@ test "a crew plans a dig, sees whose repairs it touches, changes it and cancels 
     tab.click("Cancel it")
     tab.click("Ended or canceled")
     expect tab.texts(css("td .badge")) == ["Canceled"]
+  })
+}
+
+test "a crew is warned that a new dig unsettles the booking that a resident was mailed"
+    with test_tabs {
+  play(() => {
+    (id, cora) = (report(joined("ann"), on_elm(14)), coordinator())
+    mail = mail_during(() => book_for(cora, id, "04-20"))
+    expect mail.to("ann").map(it => it.header("subject"))
+      == ["News of your sidewalk (request 1001)"]
+    tab = crew().open_tab("/digs/new")
+    tab.type("Street", "Elm St")
+    tab.type("First house", "10")
+    tab.type("Last house", "20")
+    expect tab.texts(css(".entry strong, .entry .badge")) == ["Sidewalk at 14 Elm Street", "Booked"]
+    expect tab.is_visible(
+      "A new, moved or longer dig sends each booking here back to the coordinator."
+    )
   })
 }
 

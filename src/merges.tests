@@ -233,6 +233,19 @@ test "a merge prefers a firm booking to a sooner one that a pause puts in doubt"
 
 const no_such_request = "You have no request with that number."
 
+test "a coordinator's page for a duplicate says when it was merged, and into which" with test_tabs {
+  play(() => {
+    (_, _, cora) =
+      (report(joined("ann"), on_elm(14)), report(joined("bo"), on_elm(16)), coordinator())
+    correct_to(cora, 1001, on_elm(16))
+    expect cora.open_tab("/requests/1001").texts(css(".headline, .reason, blockquote")) == [
+      "This has joined another request",
+      "The two were merged on Mar 1, 2027.",
+      "This is the same patch as request 1002, and has joined it.",
+    ]
+  })
+}
+
 test "a link to a duplicate takes a resident to the request that it joined, while they're on that"
     with test_tabs {
   play(() => {

@@ -281,6 +281,22 @@ test "the page shows a plan for one street or all, and books what's ticked" with
   })
 }
 
+test "the page says which days are kept or moved, and that a deadline is today" with test_tabs {
+  play(() => {
+    (ann, cora) = (joined("ann"), coordinator())
+    book_for(cora, report(ann, on_elm(14)), "04-20")
+    book_for(cora, report(ann, on_elm(16)), "03-10")
+    _ = list_dig(crew(), "03-08", "03-10")
+    _ = log_call(cora, on_elm(50), day("03-01") - 90)  // December 1
+    tab = cora.open_tab("/plan")
+    expect tab.texts(css(".plan small, .proposed")) == [
+      "Sidewalk · 1001", "Tue, Apr 20, 2027", "As booked",
+      "Sidewalk · 1002", "Thu, Apr 1, 2027", "Was Mar 10",
+    ]
+    expect tab.texts(css(".apart td small, .cause")) == ["Sidewalk · 1003", "Its deadline is today"]
+  })
+}
+
 test "a dig that comes before the press is named, and its fresh row is unticked" with test_tabs {
   play(() => {
     (cora, dan) = (coordinator(), crew())

@@ -112,6 +112,19 @@ test "a call that's logged late moves the first report back, but can't be dated 
   })
 }
 
+test "a call from over 90 days ago makes its request overdue, and the form asks for a note"
+    with scenarios, test_tabs {
+  play(() => {
+    (id, cora) = (report(joined("ann"), on_elm(14)), coordinator())
+    expect log_call(cora, on_elm(14), day("03-01") - 95) == id
+    expect events(cora, id) == ["Reported", "Found to have been first reported on Nov 26, 2026"]
+    tab = cora.open_tab("/requests/{id}")
+    expect tab.texts(css(".answer .badge")) == ["Ready to book", "Overdue"]
+    expect tab.texts(css(".advice"))
+      == ["The deadline has passed, so a booking needs a note for the resident."]
+  })
+}
+
 test "a hazard that's logged late marks its request, new or joined, in the caller's name"
     with scenarios {
   play(() => {

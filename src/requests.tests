@@ -3,7 +3,7 @@ import test_tabs { css }
 import server/scenarios { becomes_true, move_clock }
 import ./account { joined, signed_in }
 import ./digs
-import ./helpers { book_for, coordinator, crew, elm_dig, list_dig, on_elm, report }
+import ./helpers { act, book_for, coordinator, crew, elm_dig, list_dig, on_elm, report }
 import ./mailbox { mail_during }
 import ./main { play }
 
@@ -99,6 +99,33 @@ test "a booking after its deadline says so, on the page and by mail, and then gi
           == ["Tue, Jul 6, 2027", late, note]
       }
     }
+  })
+}
+
+test "a hazard's booking is called late after its deadline, and not on it" {
+  play(() => {
+    (ann, cora) = (joined("ann"), coordinator())
+    id = report(ann, on_elm(14))
+    act(ann, id, :mark_hazard)
+    for (booked_for, reason) in [
+      ("06-01", "This is after its deadline of May 28, 2027."),
+      ("05-28", "This is marked as a hazard, so it doesn't wait for any dig."),
+    ] {
+      book_for(cora, id, booked_for, note: "Waiting for a lid")
+      expect ann.open_tab("/requests/{id}").texts(css(".reason")) == [reason]
+    }
+  })
+}
+
+test "once its booked day has passed, a resident is told that it's being checked" {
+  play(() => {
+    id = report(joined("ann"), on_elm(14))
+    book_for(coordinator(), id, "03-01")
+    move_clock(24h)
+    expect signed_in("ann").open_tab("/requests/{id}").texts(css(".headline, .reason")) == [
+      "It was booked for Mon, Mar 1, 2027",
+      "We're checking whether the work was done. If it wasn't, you'll get a new date.",
+    ]
   })
 }
 

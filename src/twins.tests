@@ -1,9 +1,10 @@
 // Each scene starts the server on data that an earlier release saved.
+import test_tabs { css }
 import server/members
 import server/private_rows { Private }
 import server/rules { no_caller }
 import server/saved_state
-import server/scenarios { checkpoint, run_command, start }
+import server/scenarios { checkpoint, kill, run_command, start, stored_rows }
 import server/store
 import ../share/bookings { Booking }
 import ../share/days { Day }
@@ -11,7 +12,7 @@ import ../share/holds { Facts }
 import ../share/places { Spot }
 import ./account { signed_in }
 import ./desk
-import ./helpers { day, on, summary }
+import ./helpers { day, events, headline, on, summary }
 import ./mailbox { mail_during }
 import ./main { play_before_start }
 import ./records { Report, Request }
@@ -113,5 +114,42 @@ test "open requests whose streets have come to match are merged as the server st
       == ["On Route 9A\n\nOn Route 9-A\n\nOn Route 9 A"]
     expect mail.first_lines("ann").last() == "Sidewalk at 14 Route 9A: Fri, Mar 5, 2027."
     expect since.was_logged("merged request 3 into 1")
+  })
+}
+
+fn reported_today(id: Int, reporter: Str, spot: Spot, booked_for: Day?) -> OldRequest {
+  OldRequest { id, reporter, spot, made_on: day("03-01"), booked_for }
+}
+
+test "twins keep the sooner booking and mail each reporter once, and a second start does nothing"
+    with test_tabs {
+  old_requests = [
+    reported_today(1001, "ann", on("Route 9A", 14), day("03-10")),
+    reported_today(1002, "bo", on("Route 9-A", 14), day("03-05")),
+    reported_today(1003, "cy", on("Route 9-A", 16), day("03-08")),
+  ]
+  play_on_old_data(old_requests, () => {
+    mail = mail_during(() => start([]))
+    (admin, bo, cy) = (signed_in("admin"), signed_in("bo"), signed_in("cy"))
+    expect headline(signed_in("ann"), 1001) == "Fri, Mar 5, 2027"
+    fates: List<Text> = [
+      "Request 1001's booking for Wed, Mar 10, 2027 dropped in the merge",
+      "Request 1002's booking for Fri, Mar 5, 2027 kept in the merge",
+    ]
+    expect events(admin, 1001) == fates
+    expect events(admin, 1002)[1..] == fates + ["Merged"]
+    for name in ["ann", "bo"] {
+      expect mail.first_lines(name) == ["Sidewalk at 14 Route 9A: Fri, Mar 5, 2027."]
+    }
+
+    tab = bo.open_tab("/requests/1002")
+    expect tab.address() == "/requests/1001" and tab.has_text(css("hgroup"), "Request 1001,")
+    expect summary(cy, 1003).spot == on("Route 9-A", 16) and events(cy, 1003).is_empty()
+    expect headline(cy, 1003) == "Mon, Mar 8, 2027" and mail.to("cy").is_empty()
+
+    before = (stored_rows("requests"), stored_rows("reports"))
+    kill()
+    expect mail_during(() => start([])).sent.is_empty()
+    expect (stored_rows("requests"), stored_rows("reports")) == before
   })
 }
