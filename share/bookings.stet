@@ -151,9 +151,3 @@ pub fn Booking.allowed_for(self, dig: DigDates) -> Bool {
 pub fn Booking.is_firm(self, facts: Facts, pauses: [Pause], today: Day) -> Bool {
   @day >= today and @doubt(facts, pauses) is none
 }
-
-// Whether a merge keeps this booking in place of the one that's already there. `facts` and `pauses`
-// are those of the merged request.
-pub fn Booking.displaces(self, there: Booking, facts: Facts, pauses: [Pause], today: Day) -> Bool {
-  (not @is_firm(facts, pauses, today), @day) < (not there.is_firm(facts, pauses, today), there.day)
-}

@@ -4,6 +4,7 @@ import calls
 import server/backend { User }
 import server/private_rows { Private }
 import ./actions { Action }
+import ./merges
 import ./records { Dig, HazardMark, Note, Report, Request }
 import ./roles { Role }
 import ./state { State }
@@ -35,7 +36,7 @@ pub fn request(db: State, user: User, id: Int) -> Request {
 // The request that a link to this number is for. Only a coordinator is shown a duplicate, since a
 // merge moves its reports.
 pub fn linked_id(db: State, user: User, id: Int) -> Int {
-  if coordinates(user.role) or has_reported(db, user, id) { id } else { db.after_merges(id) }
+  if coordinates(user.role) or has_reported(db, user, id) { id } else { merges.current_id(db, id) }
 }
 
 pub fn has_reported(db: State, user: User, id: Int) -> Bool { db.reports.has((id, user.id)) }

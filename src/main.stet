@@ -18,10 +18,10 @@ import ./decisions
 import ./people
 import ./privacy
 import ./records
-import ./reports
 import ./requests
 import ./routes
 import ./state { database }
+import ./twins
 
 // Nothing else can look inside a private row.
 claim never uses private_rows.read_as except [
@@ -53,7 +53,7 @@ fn main() {
     // After a deploy, a returning visitor then downloads only what has changed in the scripts.
     earlier_pages.remember(edit page, database.upload_folder().path)
     people.add_first_admin()
-    reports.merge_twins()
+    twins.merge_all()
 
     // Up to four cores serve requests. They share what's provided above, and each has its own
     // copy of anything that's created inside this call (stet doc SERVICE.cores).

@@ -1,9 +1,8 @@
-// Corrected addresses, and the merges that they bring. news.tests has more on their mail.
+// news.tests has more on the mail that a correction or a merge brings.
 import calls { Edit }
 import test_tabs { css }
 import server/scenarios { move_clock, wait }
-import ../share/days
-import ../share/places { Spot }
+import ../share/progress { Outcome }
 import ./account { joined }
 import ./desk
 import ./helpers {
@@ -12,8 +11,8 @@ import ./helpers {
 }
 import ./mailbox { mail_during }
 import ./main { play }
-import ./reports
 import ./requests
+import ./state { empty_state }
 
 with scenarios
 
@@ -273,6 +272,20 @@ test "a link to a duplicate takes a resident to the request that it joined, whil
     act(ann, 1003, :withdraw)
     expect ann.open_tab("/requests/1001").is_visible(no_such_request)
   })
+}
+
+test "a merge is followed whichever release saved it, and a coordinator's own note isn't one" {
+  var db = empty_state()
+  closings: [(Int, Outcome, Int)] = [(1, :declined, 2), (2, :merged, 3), (5, :declined, 5)]
+  for (id, outcome, kept_id) in closings {
+    var request = Request { spot: on_elm(14), reported_on: 4, max_wait: 60 }
+    request.close(9, outcome, "This is the same patch as request {kept_id}, and has joined it.")
+    db.requests.insert(id, request)
+  }
+
+  declined = Request { spot: on_elm(14), reported_on: 4, max_wait: 60 }
+  db.close(3, declined, 9, :declined, records.merge_note(4))
+  expect [1, 2, 3, 4, 5].map(id => current_id(db, id)) == [3, 3, 3, 4, 5]
 }
 
 type Pick = Int where 0 <= it <= 3

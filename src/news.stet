@@ -10,6 +10,7 @@ import ../share/progress { Summary }
 import ../share/wording
 import ./access
 import ./mail_settings { Mailer }
+import ./merges
 import ./state { database, State }
 
 data News { request_id: Int, user_id: Text }
@@ -55,7 +56,7 @@ fn news_between(before: State, after: State, today: Day) -> Set<News> {
     if before.reports.has((id, user_id))
         and (is_open(before, id) or is_open(after, id))
         and has_news(before, after, id, today) {
-      result.has(News { request_id: successor(after, id), user_id })
+      result.has(News { request_id: merges.current_id(after, id), user_id })
     }
   }
 
@@ -65,7 +66,7 @@ fn news_between(before: State, after: State, today: Day) -> Set<News> {
     invariant every earlier in ids[..done] {
       every user_id: Text {
         if before.reports.has((earlier, user_id)) and has_news(before, after, earlier, today) {
-          news.has(News { request_id: successor(after, earlier), user_id })
+          news.has(News { request_id: merges.current_id(after, earlier), user_id })
         }
       }
     }
@@ -81,18 +82,12 @@ fn news_between(before: State, after: State, today: Day) -> Set<News> {
 fn news_for_reporters(before: State, after: State, id: Int) -> List<News> {
   claim every user_id: Text {
     if before.reports.has((id, user_id)) {
-      result.has(News { request_id: successor(after, id), user_id })
+      result.has(News { request_id: merges.current_id(after, id), user_id })
     }
   }
 
-  request_id = successor(after, id)
+  request_id = merges.current_id(after, id)
   before.reports.all().under(id).keys().map(key => News { request_id, user_id: key.1 })
-}
-
-// Returns the request that this one has just been merged into, or else its own id.
-fn successor(db: State, id: Int) -> Int {
-  request = db.requests.get(id) else return id
-  if request.closing is none { id } else { db.open_request_at(request.spot) else id }
 }
 
 spec fn is_open(db: State, id: Int) -> Bool {

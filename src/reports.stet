@@ -3,13 +3,13 @@ import calls { Edit }
 import time
 import server/backend { Now, Tx, User }
 import server/private_rows { Private }
-import server/rules { no_caller }
 import ../share/days { Day }
 import ../share/places { Spot }
 import ./access
 import ./account
+import ./merges
 import ./records { Event, Name, Note, Phone, Report, Request }
-import ./state { database, State }
+import ./state { State }
 
 // Returns the request's number.
 export mutation add(
@@ -101,6 +101,8 @@ export mutation add_for_caller(
   id
 }
 
+// The work is in merges.stet. The export is here because its file is part of the address that pages
+// call it by.
 export mutation correct_address(
   user: User,
   now: Now,
@@ -113,84 +115,10 @@ export mutation correct_address(
   if request.closing is not none { fail calls.invalid("This request is closed.") }
   corrected = spot.over(request.spot)
   if corrected != request.spot {
-    correct(edit db, id, request, corrected, db.policy.today(now))
+    merges.correct_address(edit db, id, request, corrected, db.policy.today(now))
   }
 
   corrected
-}
-
-// Runs as the server starts. Each younger twin is corrected to the oldest one's address, as a
-// coordinator would have to.
-pub fn merge_twins() {
-  while database.state().first_twins() is some((kept_id, id)) {
-    database.change(no_caller(), (db, tx) => merge_first_twins(edit db, db.policy.today(tx.now)))
-    Log.line("merged request {id} into {kept_id}, since their streets now match")
-  }
-}
-
-fn merge_first_twins(edit db: State, today: Day) {
-  (kept_id, id) = db.first_twins() else return
-  (some(kept), some(request)) =
-    (db.requests.get(kept_id), db.requests.get(id)) else panic("both have just been found")
-  if request.closing is not none or request.spot == kept.spot {
-    panic("twins are open, and no release has saved two with one spelling")
-  }
-
-  correct(edit db, id, request, kept.spot, today)
-}
-
-fn correct(edit db: State, id: Int, take request: Request, corrected: Spot, today: Day) {
-  request.spot = corrected
-  request.record(today, "Address corrected", corrected.title())
-  if db.open_request_at(corrected) is some(other_id) and other_id != id {
-    merge(edit db, id, edit request, other_id, today)
-    db.close(id, request, today, :merged, records.merge_note(other_id))
-  } else {
-    db.requests.put(id, request)
-  }
-}
-
-// Gives the request `kept_id` a duplicate's reports, its hazard mark, its claim to go sooner, and
-// its booking if that's the better one.
-fn merge(edit db: State, id: Int, edit duplicate: Request, kept_id: Int, today: Day) {
-  var kept = db.requests.get(kept_id) else panic("it has just been found")
-  kept.duplicates += duplicate.duplicates
-  kept.duplicates.push(id)
-  kept.count_from(duplicate.reported_on, today)
-  kept.max_wait = min(kept.max_wait, duplicate.max_wait)
-  if duplicate.is_hazardous { kept.mark_hazardous(today) }
-
-  // A booking is judged by the merged request's facts, so this comes after those have changed.
-  is_carried = match (duplicate.booking, kept.booking) {
-    (some(brought), some(there)) => {
-      pauses = [brought.day, there.day].flat_map(day => db.pauses_on(kept.spot.surface, day))
-      brought.displaces(there, db.facts(kept), pauses, today)
-    }
-    (brought, _) => brought is not none
-  }
-
-  fates = booking_fate(kept_id, kept, not is_carried, today)
-    + booking_fate(id, duplicate, is_carried, today)
-  kept.history += fates
-  duplicate.history += fates
-  if is_carried { kept.booking = duplicate.booking }
-  db.requests.put(kept_id, kept)
-
-  for (key, report) in db.reports.all().under(id).to_list() {
-    db.reports.remove(key)
-    attach(edit db, (kept_id, key.1), report)
-  }
-}
-
-// Says what a merge did with a request's booking, if it had one.
-fn booking_fate(id: Int, request: Request, is_kept: Bool, today: Day) -> List<Event> {
-  booking = request.booking else return []
-  subject = "Request {id}'s booking for {days.long(booking.day)}"
-  if not is_kept {
-    return [Event { day: today, text: "{subject} dropped in the merge" }]
-  }
-
-  [Event { day: today, text: "{subject} kept in the merge", note: booking.note }]
 }
 
 // Saves a report. Each person has one for each request, so it's added to any that's there.

@@ -7,6 +7,7 @@ import ./access
 import ./actions { Action }
 import ./digs { ListedDig }
 import ./free_days
+import ./merges
 import ./records { Event }
 import ./roles { Role }
 import ./state { State }
@@ -51,7 +52,7 @@ export query details(user: User, now: Now, db: State, id: Int) -> Details {
     user.role < Role.coordinator.rank()
       and not db.reports.has((id, user.id))
       and db.requests.row(id)?.closing is not none
-      and result.summary.id == db.after_merges(id)
+      and result.summary.id == merges.current_id(db, id)
   }
 
   // A link never shows a resident a request that they aren't on.

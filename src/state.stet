@@ -18,6 +18,7 @@ import ./records {
 }
 import ./roles { Role }
 import ./rules
+import ./twins
 
 pub type State {
   pub names: store.Table<Text, Name> = store.Table(),  // by user id
@@ -181,7 +182,7 @@ pub State is saved_state.Stored {
 
 // The server merges twins as it starts, with nobody signed in, so no caller ever meets any.
 fn merges_twins(before: State, tx: saved_state.Tx) -> Bool {
-  tx.user_id == "" and before.first_twins() is not none
+  tx.user_id == "" and twins.first_pair(before) is not none
 }
 
 pub fn State.open_request_at(self, spot: Spot) -> Int? {
@@ -190,29 +191,6 @@ pub fn State.open_request_at(self, spot: Spot) -> Int? {
   }
 
   @requests.all_with_key(it => it.open_spot, spot.key()).keys().first()
-}
-
-// Twins are open requests for one patch, which an earlier release saved under spellings that it
-// didn't match. This returns the ids of two, if there are any, and the first is its patch's oldest.
-pub fn State.first_twins(self) -> (Int, Int)? {
-  var previous: (Int, Text)? = none
-  for (id, request) in @requests.all_by(it => it.open_spot).to_list() {
-    key = request.spot.key()
-    if previous is some((older_id, older_key)) and older_key == key { return (older_id, id) }
-    previous = (id, key)
-  }
-
-  none
-}
-
-// The request that this one has become part of through any number of merges, or else its own id.
-pub fn State.after_merges(self, id: Int) -> Int {
-  var kept_id = id
-
-  // Merges can't go in a circle, but notes that were typed in the first release could.
-  for _ in 0..@requests.size() { kept_id = @requests.get(kept_id)?.merged_into() else break }
-
-  kept_id
 }
 
 // Counts the open requests that are booked for the day, whether or not they're firm or hazards.

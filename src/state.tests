@@ -6,6 +6,9 @@ import ./helpers { on_elm }
 import ./records { Dig, Event }
 import ../share/limits
 
+// Only this module can build a State.
+pub fn empty_state() -> State { State {} }
+
 fn report_by(name: Str) -> Private<Report> {
   Private(name, Report { name, made_on: 4, description: "", phone: "" })
 }
@@ -296,20 +299,6 @@ test "no repair is booked onto a paused day, unless it's a hazard or its deadlin
   for day in [Day(7), 8] { expect not may_book_during(pause_on(day), 3, day) }
   expect may_book_during(each(pause_on(7), pause_on(9), pause_on(8, :lawn)), 3, 8)
   expect may_book_during(pause_on(8), 2, 8) and may_book_during(pause_on(64), 3, 64)
-}
-
-test "a merge is followed whichever release saved it, and a coordinator's own note isn't one" {
-  var db = State {}
-  closings: [(Int, Outcome, Int)] = [(1, :declined, 2), (2, :merged, 3), (5, :declined, 5)]
-  for (id, outcome, kept_id) in closings {
-    var request = Request { spot: on_elm(14), reported_on: 4, max_wait: 60 }
-    request.close(9, outcome, "This is the same patch as request {kept_id}, and has joined it.")
-    db.requests.insert(id, request)
-  }
-
-  declined = Request { spot: on_elm(14), reported_on: 4, max_wait: 60 }
-  db.close(3, declined, 9, :declined, records.merge_note(4))
-  expect [1, 2, 3, 4, 5].map(id => db.after_merges(id)) == [3, 3, 3, 4, 5]
 }
 
 test "closings that were saved without a number go by their days, and a merge doesn't count" {

@@ -2,12 +2,10 @@
 import test_tabs { css }
 import server/members
 import server/private_rows { Private }
-import server/rules { no_caller }
 import server/saved_state
 import server/scenarios { checkpoint, kill, run_command, start, stored_rows }
 import server/store
 import ../share/bookings { Booking }
-import ../share/days { Day }
 import ../share/holds { Facts }
 import ../share/places { Spot }
 import ./account { signed_in }
@@ -17,7 +15,6 @@ import ./mailbox { mail_during }
 import ./main { play_before_start }
 import ./records { Report, Request }
 import ./requests
-import ./state
 
 with scenarios
 
