@@ -14,6 +14,17 @@ pub fn only_own_reports(before: State, after: State, user_id: Str) -> Bool {
     and after.requests.all_changes(before.requests, (id, _, _) => after.reports.has((id, user_id)))
 }
 
+pub fn touches_only_twins(before: State, after: State) -> Bool {
+  after.requests.all_changes(before.requests, (id, _, _) => is_twin(before, id))
+    and after.reports.all_changes(before.reports, (key, _, _) => is_twin(before, key.0))
+}
+
+fn is_twin(db: State, id: Int) -> Bool {
+  db.requests.get(id) is some(request)
+    and request.closing is none
+    and db.requests.count_by(it => it.open_spot, request.spot.key()) > 1
+}
+
 pub fn leaves_digs_alone(before: State, after: State) -> Bool {
   after.digs.all_changes(before.digs, (_, _, _) => false)
     and after.dig_notes.all_changes(before.dig_notes, (_, _, _) => false)

@@ -18,7 +18,6 @@ import ./records {
 }
 import ./roles { Role }
 import ./rules
-import ./twins
 
 pub type State {
   pub names: store.Table<Text, Name> = store.Table(),  // by user id
@@ -90,6 +89,10 @@ pub State is saved_state.Stored {
 
     is_coordinator = access.coordinates(tx.role)
 
+    // The server merges twins as it starts, with nobody signed in, so it has a coordinator's say
+    // over those requests and their reports.
+    has_full_say = is_coordinator or (tx.user_id == "" and rules.touches_only_twins(before, after))
+
     may_name = is_coordinator or rules.only_own_name(before, after, tx.user_id)
     tx.guard_rule("only a coordinator can set someone else's name", may_name)
 
@@ -101,9 +104,7 @@ pub State is saved_state.Stored {
 
     tx.guard_rule("a patch has at most one open request", rules.makes_no_twin(before, after))
 
-    is_theirs = is_coordinator
-      or rules.only_own_reports(before, after, tx.user_id)
-      or merges_twins(before, tx)
+    is_theirs = has_full_say or rules.only_own_reports(before, after, tx.user_id)
     kept_reports = tx.keeps_rule("a resident changes only what they've reported", is_theirs)
     proved require kept_reports
 
@@ -138,7 +139,7 @@ pub State is saved_state.Stored {
     kept_final = tx.keeps_rule("a request that was merged away never changes", is_final)
     proved require kept_final
 
-    may_decide = is_coordinator or rules.decides_nothing(before, after) or merges_twins(before, tx)
+    may_decide = has_full_say or rules.decides_nothing(before, after)
     kept_decider = tx.keeps_rule("only a coordinator closes work or clears a hazard", may_decide)
     proved require kept_decider
 
@@ -146,11 +147,11 @@ pub State is saved_state.Stored {
     kept_names = tx.keeps_rule("who set a hazard mark is saved, for good", is_named)
     proved require kept_names
 
-    may_correct = is_coordinator or rules.keeps_addresses(before, after) or merges_twins(before, tx)
+    may_correct = has_full_say or rules.keeps_addresses(before, after)
     kept_address = tx.keeps_rule("only a coordinator corrects an address", may_correct)
     proved require kept_address
 
-    may_book = is_coordinator or rules.books_nothing(before, after) or merges_twins(before, tx)
+    may_book = has_full_say or rules.books_nothing(before, after)
     kept_booker = tx.keeps_rule("only a coordinator books or cancels a repair", may_book)
     proved require kept_booker
 
@@ -178,11 +179,6 @@ pub State is saved_state.Stored {
     kept_paused_days = tx.keeps_rule("no repair is booked onto a paused day", is_unpaused)
     proved require kept_paused_days
   }
-}
-
-// The server merges twins as it starts, with nobody signed in, so no caller ever meets any.
-fn merges_twins(before: State, tx: saved_state.Tx) -> Bool {
-  tx.user_id == "" and twins.first_pair(before) is not none
 }
 
 pub fn State.open_request_at(self, spot: Spot) -> Int? {

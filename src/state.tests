@@ -2,7 +2,8 @@
 // would notice if a rule were weakened or removed.
 import ../share/bookings { Booking }
 import ../share/places { Stretch }
-import ./helpers { on_elm }
+import ./helpers { on, on_elm }
+import ./merges
 import ./records { Dig, Event }
 import ../share/limits
 
@@ -43,8 +44,12 @@ fn sample_state() -> State {
   db
 }
 
-fn is_allowed(user_id: Str, role: Role, make_edit: fn(edit State)) -> Bool {
-  before = sample_state()
+fn is_allowed(
+  user_id: Str,
+  role: Role,
+  before: State = sample_state(),
+  make_edit: fn(edit State),
+) -> Bool {
   var after = copy before, tx = saved_state.fake_tx(user_id, Moment.epoch(), role.rank())
   make_edit(edit after)
   saved_state.run_rules(before, after, edit tx)
@@ -139,6 +144,39 @@ test "nobody gives a patch a second open request" {
 test "with no twins to merge, a change that nobody makes has no say over a request" {
   expect not may_edit("", :resident, request => request.record(5, "Noted"))
   expect not is_allowed("", :resident, db => db.reports.remove((1, "ann")))
+}
+
+// Request 4 is the twin of request 1. Request 5 is for the same patch, but is closed.
+fn may_nobody(make_edit: fn(edit State)) -> Bool {
+  var db = sample_state()
+  var twin = Request { spot: on("Elm St", 14), reported_on: 4, max_wait: 60 }
+  db.requests.insert(4, twin)
+  db.reports.insert((4, "bo"), report_by("bo"))
+  twin.close(4, :declined, "Not ours")
+  db.requests.insert(5, twin)
+  is_allowed("", :resident, before: db, make_edit)
+}
+
+fn merge_twins(edit db: State) {
+  merges.correct_address(edit db, 4, db.requests.get(4) else panic("no row"), on_elm(14), 5)
+}
+
+test "a change that nobody makes may merge twins, and still has no say over any other request" {
+  expect may_nobody(db => merge_twins(edit db))
+  (also_merges, trespass) = (each(false, true), each(0..8))
+  expect not may_nobody(db => {
+    if also_merges { merge_twins(edit db) }
+    match trespass {
+      0 => _ = db.requests.update(3, request => request.record(5, "Noted"))
+      1 => _ = db.requests.update(3, request => request.close(5, :declined, "Not ours"))
+      2 => _ = db.requests.update(3, request => { request.spot = on_elm(99) })
+      3 => _ = db.requests.update(3, request => { request.booking = none })
+      4 => _ = db.requests.update(2, request => { request.is_hazardous = false })
+      5 => _ = db.requests.update(5, request => request.record(5, "Noted"))
+      6 => db.requests.insert(6, Request { spot: on_elm(99), reported_on: 4, max_wait: 60 })
+      else => db.reports.remove((3, "ann"))
+    }
+  })
 }
 
 test "a merge keeps the stricter clock and any hazard" {

@@ -14,7 +14,7 @@ pub fn merge_all() {
 }
 
 // Returns the ids of two twins, if there are any, and the first is its patch's oldest.
-pub fn first_pair(db: State) -> (Int, Int)? {
+fn first_pair(db: State) -> (Int, Int)? {
   var previous: (Int, Text)? = none
   for (id, request) in db.requests.all_by(it => it.open_spot).to_list() {
     key = request.spot.key()
@@ -29,6 +29,13 @@ fn merge_first_pair(edit db: State, today: Day) {
   (kept_id, id) = first_pair(db) else return
   (some(kept), some(request)) =
     (db.requests.get(kept_id), db.requests.get(id)) else panic("both have just been found")
+
+  // The proof that this change touches only twins rests on these two tests.
+  key = kept.spot.key()
+  if request.spot.key() != key or db.requests.count_by(it => it.open_spot, key) < 2 {
+    panic("twins are for one patch")
+  }
+
   if request.closing is not none or request.spot == kept.spot {
     panic("twins are open, and no release has saved two with one spelling")
   }
