@@ -87,97 +87,10 @@ pub State is saved_state.Stored {
       last_closing_number: _,
     } = after
 
-    is_coordinator = access.coordinates(tx.role)
-
-    // The server merges twins as it starts, with nobody signed in, so it has a coordinator's say
-    // over those requests and their reports.
-    has_full_say = is_coordinator or (tx.user_id == "" and rules.touches_only_twins(before, after))
-
-    may_name = is_coordinator or rules.only_own_name(before, after, tx.user_id)
-    tx.guard_rule("only a coordinator can set someone else's name", may_name)
-
-    tx.guard_rule(
-      "a resident makes only so many changes in a day",
-      allowance.is_kept(before, after),
-      message: "That's as much as one account can do in a day. If it can't wait, please phone us.",
-    )
-
-    tx.guard_rule("a patch has at most one open request", rules.makes_no_twin(before, after))
-
-    is_theirs = has_full_say or rules.only_own_reports(before, after, tx.user_id)
-    kept_reports = tx.keeps_rule("a resident changes only what they've reported", is_theirs)
-    proved require kept_reports
-
-    may_plan = access.works_here(tx.role) or rules.leaves_digs_alone(before, after)
-    kept_digs = tx.keeps_rule("no resident changes a dig", may_plan)
-    proved require kept_digs
-
-    may_set_waits = is_coordinator or after.policy == before.policy
-    kept_policy = tx.keeps_rule("only a coordinator sets the waits and limits", may_set_waits)
-    proved require kept_policy
-
-    may_pause = is_coordinator or rules.leaves_pauses_alone(before, after)
-    kept_pauses = tx.keeps_rule("only a coordinator adds or removes a pause", may_pause)
-    proved require kept_pauses
-
-    history_grows = rules.history_only_grows(before, after)
-    kept_history = tx.keeps_rule("a request's history is never erased", history_grows)
-    proved require kept_history
-
-    kept_clock = tx.keeps_rule("nothing restarts the clock", rules.clock_runs_on(before, after))
-    proved require kept_clock
-
-    loses_no_time = rules.merges_lose_no_time(before, after)
-    kept_merge = tx.keeps_rule("a merge keeps the stricter clock and any hazard", loses_no_time)
-    proved require kept_merge
-
-    stays_booked = rules.merges_keep_a_booking(before, after)
-    kept_booking = tx.keeps_rule("a merge keeps one of its bookings as it was", stays_booked)
-    proved require kept_booking
-
-    is_final = rules.merged_requests_are_final(before, after)
-    kept_final = tx.keeps_rule("a request that was merged away never changes", is_final)
-    proved require kept_final
-
-    may_decide = has_full_say or rules.decides_nothing(before, after)
-    kept_decider = tx.keeps_rule("only a coordinator closes work or clears a hazard", may_decide)
-    proved require kept_decider
-
-    is_named = rules.hazard_marks_are_named(before, after)
-    kept_names = tx.keeps_rule("who set a hazard mark is saved, for good", is_named)
-    proved require kept_names
-
-    may_correct = has_full_say or rules.keeps_addresses(before, after)
-    kept_address = tx.keeps_rule("only a coordinator corrects an address", may_correct)
-    proved require kept_address
-
-    may_book = has_full_say or rules.books_nothing(before, after)
-    kept_booker = tx.keeps_rule("only a coordinator books or cancels a repair", may_book)
-    proved require kept_booker
-
-    is_current = rules.bookings_are_current(before, after)
-    kept_basis = tx.keeps_rule("a booking allows for every dig at its address", is_current)
-    proved require kept_basis
-
-    is_sensible = rules.booked_days_are_sensible(before, after)
-    kept_days = tx.keeps_rule("a booking isn't early, or late with no reason", is_sensible)
-    proved require kept_days
-
-    is_explained = rules.lateness_has_its_own_note(before, after)
-    kept_reason = tx.keeps_rule("a booking that becomes late gets a new note", is_explained)
-    proved require kept_reason
-
-    is_prompt = rules.hazards_wait_for_a_reason(before, after, tx.now)
-    kept_hazards = tx.keeps_rule("a hazard waits over a week only for a reason", is_prompt)
-    proved require kept_hazards
-
-    has_room = rules.bookings_fit_their_days(before, after)
-    kept_room = tx.keeps_rule("no repair is booked onto a full day", has_room)
-    proved require kept_room
-
-    is_unpaused = rules.bookings_avoid_pauses(before, after)
-    kept_paused_days = tx.keeps_rule("no repair is booked onto a paused day", is_unpaused)
-    proved require kept_paused_days
+    rules.check_permissions(before, after, edit tx)
+    rules.check_records(before, after, edit tx)
+    rules.check_merges(before, after, edit tx)
+    rules.check_bookings(before, after, edit tx)
   }
 }
 
