@@ -7,26 +7,21 @@ import ./pauses { Pause }
 // `known_pauses` has the id of each pause that was on its day by then, for any surface.
 pub data Booking { day: Day, basis: Facts, note: Text, known_pauses: List<Int> = [] }
 
-// The form carries a note over, and one from a day within the deadline is no reason to miss it.
-pub fn Booking.was_on_time_with(self, note: Str) -> Bool {
-  @day <= @basis.deadline() and @note == note
-}
+// ## Which days may be booked
 
 // The last day that a hazard can be booked for without a reason.
 pub fn last_prompt_day(today: Day) -> Int { today + 7 }
 
-pub fn keeps_hazard_waiting(facts: Facts, today: Day, day: Day) -> Bool {
+fn keeps_hazard_waiting(facts: Facts, today: Day, day: Day) -> Bool {
   facts.is_hazardous and day > last_prompt_day(today)
 }
-
-// Whether its note, carried over, can be the reason that a hazard waits until `day`.
-pub fn Booking.explains_hazard_until(self, day: Int) -> Bool { @basis.is_hazardous and day <= @day }
 
 pub type DayProblem = passed | held | too_far_off | unexplained | hazard_unexplained
 
 // A day beyond this is taken for a mistyped year.
 const max_days_ahead = 730
 
+// Any note that isn't blank passes for a reason here. `carried_note_problem` looks at an old one.
 pub fn day_problem(facts: Facts, today: Day, day: Day, note: Str) -> DayProblem? {
   spec lacks_reason = facts.is_hazardous and day > today + 7 and note.is_blank()
   claim if lacks_reason { result is not none }
@@ -55,6 +50,29 @@ pub fn day_problem(facts: Facts, today: Day, day: Day, note: Str) -> DayProblem?
     none
   }
 }
+
+// The form, a plan and a trade all carry this booking's note over to the one that replaces it. That
+// is a reason for a wait only if it was written for such a wait.
+pub fn Booking.carried_note_problem(
+  self,
+  facts: Facts,
+  today: Day,
+  day: Day,
+  note: Str,
+) -> DayProblem? {
+  if note != @note { return none }
+  if day > facts.deadline() and @day <= @basis.deadline() { return :unexplained }
+  if keeps_hazard_waiting(facts, today, day) and not @explains_hazard_until(day) {
+    return :hazard_unexplained
+  }
+
+  none
+}
+
+// Whether its note, carried over, can be the reason that a hazard waits until `day`.
+pub fn Booking.explains_hazard_until(self, day: Int) -> Bool { @basis.is_hazardous and day <= @day }
+
+// ## When a booking is in doubt
 
 // Whether a pause of its surface puts it in doubt.
 pub fn Booking.yields_to(self, pause: Pause, facts: Facts) -> Bool {

@@ -24,6 +24,23 @@ test "a hazard's day needs a reason if it's over a week away, or after the deadl
   expect day_problem(hazard, 33, 35, "") is some(:unexplained)
 }
 
+test "a note that's carried over is a reason only for the kind of wait that it was written for" {
+  hazard = Facts { ..held(), is_hazardous: true }
+  (booked_for, basis, facts, day, problem) = each<(Day, Facts, Facts, Day, DayProblem?)>(
+    (25, held(), held(), 34, none),
+    (34, held(), held(), 35, :unexplained),
+    (35, held(), held(), 40, none),
+    (25, held(), hazard, 12, none),
+    (25, held(), hazard, 13, :hazard_unexplained),
+    (25, hazard, hazard, 25, none),
+    (25, hazard, hazard, 26, :hazard_unexplained),
+  )
+
+  earlier = Booking { day: booked_for, basis, note: "Frost" }
+  expect earlier.carried_note_problem(facts, 5, day, "Frost") == problem
+  expect earlier.carried_note_problem(facts, 5, day, "The plant is shut") is none
+}
+
 test "a booking stays firm if its dig is unchanged, shortened or canceled" {
   expect doubt_given(each(held(), facts_with([(6, 7)]), facts_with([]))) is none
 }

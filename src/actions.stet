@@ -20,7 +20,7 @@ pub type Action =
   | clear_hazard
 
 // Returns why the action makes no sense for the request as it stands, or none if it does.
-fn obstacle(request: Summary, action: Action) -> Str? {
+fn why_unavailable(request: Summary, action: Action) -> Str? {
   if request.closing is some(closing) {
     if action is not :reopen { return "This request is closed." }
     if closing.outcome is :merged { return "This has joined another request." }
@@ -40,7 +40,7 @@ fn obstacle(request: Summary, action: Action) -> Str? {
 }
 
 pub fn offered(db: State, user: User, request: Summary) -> List<Action> {
-  access.allowed_actions(db, user, request.id).filter(it => obstacle(request, it) is none)
+  access.allowed_actions(db, user, request.id).filter(it => why_unavailable(request, it) is none)
 }
 
 // Returns the request to act on, unless the action isn't allowed or their screen is out of date.
@@ -57,6 +57,6 @@ pub fn begin(db: State, user: User, seen: Seen<Summary>, action: Action, today: 
 
   message = "{news} Nothing was saved, so look it over and confirm again."
   seen.check_unchanged(current, message: message)
-  if obstacle(current, action) is some(reason) { fail calls.invalid(reason) }
+  if why_unavailable(current, action) is some(reason) { fail calls.invalid(reason) }
   request
 }

@@ -9,9 +9,9 @@ pub fn room(db: State, surface: Surface, day: Day) -> Int? {
   (try db.policy.limits.for_surface(surface)) - db.booked_count(surface, day)
 }
 
-// `vacated` is how many of the day's repairs are leaving it.
-pub fn is_full(db: State, surface: Surface, day: Day, vacated: Size = 0) -> Bool {
-  room(db, surface, day) is some(left) and left + vacated <= 0
+// `places_freed` is how many of the day's repairs are leaving it, and so don't count.
+pub fn is_full(db: State, surface: Surface, day: Day, places_freed: Size = 0) -> Bool {
+  room(db, surface, day) is some(left) and left + places_freed <= 0
 }
 
 pub fn is_paused(db: State, surface: Surface, day: Day) -> Bool {
@@ -36,12 +36,12 @@ pub fn first_weekday(db: State, surface: Surface, start: Day) -> Day {
   day
 }
 
-pub type Obstacle = full | paused
+pub type NoRoom = full | paused
 
 // Returns why the crews can't take this request on that day, or none if they can.
-pub fn obstacle(db: State, request: Summary, day: Day, vacated: Size = 0) -> Obstacle? {
+pub fn why_no_room(db: State, request: Summary, day: Day, places_freed: Size = 0) -> NoRoom? {
   if request.facts.is_hazardous or day == request.facts.deadline() { return none }
   if is_paused(db, request.spot.surface, day) { return :paused }
   if request.booking?.day == day { return none }
-  if is_full(db, request.spot.surface, day, vacated: vacated) { :full } else { none }
+  if is_full(db, request.spot.surface, day, places_freed: places_freed) { :full } else { none }
 }

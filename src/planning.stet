@@ -59,7 +59,7 @@ export mutation save(user: User, now: Now, edit db: State, choices: List<Choice>
 
   access.check_coordinates(user)
   today = db.policy.today(now)
-  var snags = List<(Int, Snag)>(), vacated = List<(Surface, Day)>(), ids = Set<Int>()
+  var snags = List<(Int, Snag)>(), still_taken = List<(Surface, Day)>(), ids = Set<Int>()
   for done, choice in choices {
     invariant every id: Int { ids.has(id) == choices[..done].any(it => it.id == id) }
     invariant not snags.is_empty() or every earlier in choices[..done] { is_booked(db, earlier) }
@@ -72,13 +72,13 @@ export mutation save(user: User, now: Now, edit db: State, choices: List<Choice>
     if not ids.add(choice.id) { fail calls.invalid("A plan can have a request only once.") }
     request = access.request(db, user, choice.id)
     current = db.summary(choice.id, request, today)
-    if snag_in(db, current, choice, vacated) is some(snag) {
+    if snag_in(db, current, choice, still_taken) is some(snag) {
       snags.push((choice.id, snag))
       continue
     }
 
     if request.booking is some(it) and it.day != choice.day {
-      vacated.push((request.spot.surface, it.day))
+      still_taken.push((request.spot.surface, it.day))
     }
 
     spec so_far = db
@@ -132,8 +132,8 @@ spec fn is_within_limit(db: State, surface: Surface, day: Day) -> Bool {
 }
 
 // Unlike the form, this makes no exception for a deadline, since the row was shown on a free day.
-// `vacated` has the places that earlier rows have left, which still count, as they did in the plan.
-fn snag_in(db: State, current: Summary, choice: Choice, vacated: [(Surface, Day)]) -> Snag? {
+// `still_taken` has the places that earlier rows have left, which count as they did in the plan.
+fn snag_in(db: State, current: Summary, choice: Choice, still_taken: [(Surface, Day)]) -> Snag? {
   claim if result is none {
     current.facts == choice.facts
       and current.closing is none
@@ -152,7 +152,7 @@ fn snag_in(db: State, current: Summary, choice: Choice, vacated: [(Surface, Day)
   if not plans.suits(current, day) or free_days.is_paused(db, surface, day) { return :day_taken }
   if current.booking?.day == day { return none }
   room = free_days.room(db, surface, day) else return none
-  if room > vacated.count(it => it == (surface, day)) { none } else { :day_taken }
+  if room > still_taken.count(it => it == (surface, day)) { none } else { :day_taken }
 }
 
 fn refusal(snags: [(Int, Snag)]) -> CallError {

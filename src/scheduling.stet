@@ -1,4 +1,8 @@
-// Booking a repair.
+// Booking a repair. It may have a day if none of these objects, and they're asked in this order:
+// 1. `bookings.day_problem`: is the day too soon, or does it need a reason that's missing?
+// 2. `Booking.carried_note_problem`: is that reason only an old note, written for another wait?
+// 3. `free_days.why_no_room`: is the day paused or full?
+// A trade asks the same. A plan asks more of each row first, in `planning.snag_in`.
 import calls { CallError, Seen }
 import time
 import server/backend { Now, User }
@@ -8,7 +12,7 @@ import ../share/holds { Facts }
 import ../share/places { Surface }
 import ../share/progress { Summary }
 import ./actions
-import ./free_days { Obstacle }
+import ./free_days { NoRoom }
 import ./records { Note, Reason, Request }
 import ./state { State }
 
@@ -72,72 +76,32 @@ pub fn save_booking(edit db: State, take request: Request, current: Summary, day
       and is_rebooked(old request, saved, current.facts, day, note)
   }
 
-  claim if succeeds {
-    bookings.day_problem(current.facts, current.today, day, note) returns _
-      and bookings.day_problem(current.facts, current.today, day, note) is none
-      and current.facts.deadline() returns _
-  }
+  claim if succeeds { has_no_day_problem(current, day, note) }
+  claim if succeeds { carries_only_a_real_reason(current, day, note) }
+  claim if succeeds { may_override_each_pause(old db, db, current, day) }
+  claim takes_one_place_at_most(old db, db, current, day)
 
-  claim if succeeds and current.facts.is_hazardous and day > current.today + 7 {
-    not note.is_blank()
-  }
-
-  // It takes up one place at most, and none if it had that day already.
-  claim every surface: Surface, other: Day {
-    is_new_place = (surface, other) == (current.spot.surface, day) and current.booking?.day != day
-    db.places_taken(surface, other)
-      <= (old db).places_taken(surface, other) + if is_new_place { 1 } else { 0 }
-  }
-
-  // Each pause on that day is one that the booking may override.
-  claim if succeeds and not current.facts.is_hazardous {
-    every id: Int {
-      if (old db).is_paused_by(id, current.spot.surface, day) {
-        day == current.facts.deadline()
-          and db.requests.row(current.id)?.booking is some(it)
-          and it.known_pauses.has(id)
-      }
-    }
-  }
-
-  // A note that's carried over only passes for a reason if it was written as one.
-  claim if succeeds and current.booking is some(earlier) and earlier.note == note {
-    if day > current.facts.deadline() { earlier.day > earlier.basis.deadline() }
-      and if current.facts.is_hazardous and day > current.today + 7 {
-        earlier.basis.is_hazardous and earlier.day >= day
-      }
-  }
-
-  // No limit or pause turns away a hazard or a deadline. Only its day can, or an old note that's
-  // given as the reason for a wait.
+  // No limit or pause turns away a hazard or a deadline.
   claim if fails and (current.facts.is_hazardous or day == current.facts.deadline()) {
-    needs_reason =
-      day > current.facts.deadline() or (current.facts.is_hazardous and day > current.today + 7)
-    bookings.day_problem(current.facts, current.today, day, note) is not none
-      or (needs_reason and current.booking?.note == note)
+    day_or_note_is_at_fault(current, day, note)
   }
 
-  if problem_with(current, day, note) is some(problem) { fail refusal(problem, current) }
-  if free_days.obstacle(db, current, day) is some(obstacle) {
-    fail crews_refusal(db, obstacle, request.spot.surface, day)
+  if day_or_carried_note_problem(current, day, note) is some(problem) {
+    fail refusal(problem, current)
+  }
+
+  if free_days.why_no_room(db, current, day) is some(cause) {
+    fail no_room_refusal(db, cause, request.spot.surface, day)
   }
 
   put_booking(edit db, request, current, day, note)
 }
 
 // Returns why the request can't have that day with that note, even if the crews have room.
-pub fn problem_with(request: Summary, day: Day, note: Str) -> DayProblem? {
+pub fn day_or_carried_note_problem(request: Summary, day: Day, note: Str) -> DayProblem? {
   (facts, today) = (request.facts, request.today)
   if bookings.day_problem(facts, today, day, note) is some(problem) { return problem }
-  earlier = try request.booking
-  if day > facts.deadline() and earlier.was_on_time_with(note) { return :unexplained }
-  if bookings.keeps_hazard_waiting(facts, today, day)
-      and earlier.note == note
-      and not earlier.explains_hazard_until(day) {
-    return :hazard_unexplained
-  }
-
-  none
+  (try request.booking).carried_note_problem(facts, today, day, note)
 }
 
 // Books the request for a day that has been checked, and says so in its history.
@@ -162,17 +126,6 @@ pub fn put_booking(edit db: State, take request: Request, current: Summary, day:
   db.requests.put(current.id, request)
 }
 
-// Says that the request has gained that booking and some history, and is otherwise as it was.
-pub spec fn is_rebooked(was: Request, now: Request, basis: Facts, day: Day, note: Str) -> Bool {
-  now == Request { ..was, booking: now.booking, history: now.history }
-    and was.history.size <= now.history.size
-    and now.history[..was.history.size] == was.history[..]
-    and now.booking is some(it)
-    and it.day == day
-    and it.basis == basis
-    and it.note == note
-}
-
 fn refusal(problem: DayProblem, request: Summary) -> CallError {
   match problem {
     :passed => calls.invalid("That day has passed.", field: "date")
@@ -188,10 +141,10 @@ fn refusal(problem: DayProblem, request: Summary) -> CallError {
   }
 }
 
-fn crews_refusal(db: State, obstacle: Obstacle, surface: Surface, day: Day) -> CallError {
+fn no_room_refusal(db: State, cause: NoRoom, surface: Surface, day: Day) -> CallError {
   next = days.long(free_days.first_weekday(db, surface, day))
   calls.invalid(
-    "{days.short(day)} is {obstacle.name} for {surface.name}s. The next free weekday is {next}.",
+    "{days.short(day)} is {cause.name} for {surface.name}s. The next free weekday is {next}.",
     field: "date",
   )
 }
@@ -202,4 +155,62 @@ export mutation cancel(user: User, now: Now, edit db: State, seen: Seen<Summary>
   booking = request.booking.take() else panic("`begin` has checked that it's booked")
   request.record(today, "Booking for {days.long(booking.day)} canceled", note)
   db.requests.put(seen.value.id, request)
+}
+
+// ## What the claims above say
+
+// Says that the request has gained that booking and some history, and is otherwise as it was.
+pub spec fn is_rebooked(was: Request, now: Request, basis: Facts, day: Day, note: Str) -> Bool {
+  now == Request { ..was, booking: now.booking, history: now.history }
+    and was.history.size <= now.history.size
+    and now.history[..was.history.size] == was.history[..]
+    and now.booking is some(it)
+    and it.day == day
+    and it.basis == basis
+    and it.note == note
+}
+
+// By the claims of `day_problem`, the day isn't held, and a hazard that waits over a week has a
+// note.
+spec fn has_no_day_problem(request: Summary, day: Day, note: Str) -> Bool {
+  bookings.day_problem(request.facts, request.today, day, note) returns _
+    and bookings.day_problem(request.facts, request.today, day, note) is none
+    and request.facts.deadline() returns _
+}
+
+// A note that's carried over only passes for a reason if it was written as one.
+spec fn carries_only_a_real_reason(request: Summary, day: Day, note: Str) -> Bool {
+  earlier = request.booking else return true
+  if earlier.note != note { return true }
+  hazard_waits = request.facts.is_hazardous and day > request.today + 7
+  (day <= request.facts.deadline() or earlier.day > earlier.basis.deadline())
+    and (not hazard_waits or (earlier.basis.is_hazardous and earlier.day >= day))
+}
+
+// Only a hazard or a deadline is booked during a pause, and a deadline's booking knows of each.
+spec fn may_override_each_pause(before: State, after: State, request: Summary, day: Day) -> Bool {
+  request.facts.is_hazardous or every id: Int {
+    if before.is_paused_by(id, request.spot.surface, day) {
+      day == request.facts.deadline()
+        and after.requests.row(request.id)?.booking is some(it)
+        and it.known_pauses.has(id)
+    }
+  }
+}
+
+// It takes none if it had that day already.
+spec fn takes_one_place_at_most(before: State, after: State, request: Summary, day: Day) -> Bool {
+  every surface: Surface, other: Day {
+    is_new_place = (surface, other) == (request.spot.surface, day) and request.booking?.day != day
+    after.places_taken(surface, other)
+      <= before.places_taken(surface, other) + if is_new_place { 1 } else { 0 }
+  }
+}
+
+// The day has a problem of its own, or an old note is given as the reason for a wait.
+spec fn day_or_note_is_at_fault(request: Summary, day: Day, note: Str) -> Bool {
+  (facts, today) = (request.facts, request.today)
+  needs_reason = day > facts.deadline() or (facts.is_hazardous and day > today + 7)
+  bookings.day_problem(facts, today, day, note) is not none
+    or (needs_reason and request.booking?.note == note)
 }

@@ -200,10 +200,11 @@ fn check_move(db: State, request: Summary, booking: Booking, day: Day) {
   claim if succeeds { may_move(db, request, booking, day) }
 
   surfaces = "{request.spot.surface.name}s"
-  cause = if scheduling.problem_with(request, day, booking.note) is some(problem) {
-    explanation(problem, request)
+  problem = scheduling.day_or_carried_note_problem(request, day, booking.note)
+  cause = if problem is some(it) {
+    explanation(it, request)
   } else {
-    match free_days.obstacle(db, request, day, vacated: 1) {
+    match free_days.why_no_room(db, request, day, places_freed: 1) {
       some(:paused) => "That day is paused for {surfaces}."
       some(:full) => "That day is over its limit for {surfaces}."
       none => return
