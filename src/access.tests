@@ -8,7 +8,7 @@ import ../share/progress { Summary }
 import ./account { joined, mailed_code, signed_in }
 import ./actions { Action }
 import ./decisions
-import ./digs { Plan }
+import ./digs { DigForm }
 import ./helpers {
   act, book_for, call_for, cancel_dig, coordinator, crew, date, elm_dig, list_dig, on_elm, pause,
   plan_rows, report, save_rows, summary, trade_days,
@@ -62,7 +62,7 @@ test "a resident can't tell what a dig's notes say, or which crew it has" with s
       owner: dan,
       outsiders: [ann, anonymous()],
       () => dan.post_call(Server.digs.add(plan)),
-      () => dan.post_call(Server.digs.add(Plan { ..plan, crew: "Crew B", notes: "Lead pipe" })),
+      () => dan.post_call(Server.digs.add(DigForm { ..plan, crew: "Crew B", notes: "Lead pipe" })),
     )
     try_each_action(ann, id, others: [anonymous()])
   })
@@ -239,7 +239,7 @@ fn set_up_users(name: Str) -> Customer {
   (digger, _) = invited("digger-{name}", :crew)
   plan = elm_dig("03-08", "03-10")
   for side in places.Side.all {
-    changed = Plan { ..plan, stretch: places.Stretch { ..plan.stretch, side } }
+    changed = DigForm { ..plan, stretch: places.Stretch { ..plan.stretch, side } }
     _ = digger.send(Server.digs.change(digger.send(Server.digs.add(plan)), Edit.of(plan, changed)))
   }
 

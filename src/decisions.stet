@@ -63,7 +63,7 @@ export mutation mark_hazard(
 ) {
   today = db.policy.today(now)
   _ = actions.begin(db, user, seen, :mark_hazard, today)
-  db.mark_hazardous(seen.value.id, account.name_of(db, user.id), today)
+  db.save_hazard_mark(seen.value.id, account.name_of(db, user.id), today)
   add_follow_up(edit db, user, seen.value.id, follow_up, today)
 }
 

@@ -12,8 +12,8 @@ import ./account
 import ./records { Dig, Name, Note }
 import ./state { State }
 
-// What a crew fills in.
-pub data Plan {
+// What a crew fills in. It's sent under the name `plan`, but has no part in a plan of repairs.
+pub data DigForm {
   stretch: Stretch,
   work: Work,
   starts_on: time.Date,
@@ -23,14 +23,20 @@ pub data Plan {
 }
 
 // `has_begun` says that its first day has come.
-pub data ListedDig { key id: Int, plan: Plan, has_begun: Bool, is_canceled: Bool, changed_by: Text }
+pub data ListedDig {
+  key id: Int,
+  plan: DigForm,
+  has_begun: Bool,
+  is_canceled: Bool,
+  changed_by: Text,
+}
 
 // No soil takes longer to settle, so an older dig holds nothing.
 pub const days_listed = 180
 
 pub fn listed(db: State, user: User, id: Int, today: Day) -> ListedDig {
   dig = access.dig(db, user, id)
-  plan = Plan {
+  plan = DigForm {
     stretch: dig.stretch,
     work: dig.work,
     starts_on: days.date(dig.start),
@@ -77,23 +83,29 @@ export query one(user: User, now: Now, db: State, id: Int) -> ListedDig {
 }
 
 // Returns the dig's number.
-export mutation add(user: User, now: Now, edit db: State, plan: Plan) -> Int {
+export mutation add(user: User, now: Now, edit db: State, plan: DigForm) -> Int {
   access.check_works_here(user)
-  check_plan(plan, db.policy.today(now))
+  check_form(plan, db.policy.today(now))
   id = db.last_dig_id + 1
   db.last_dig_id = id
   save(edit db, user, id, plan)
   id
 }
 
-export mutation change(user: User, now: Now, edit db: State, id: Int, plan: Edit<Plan>) -> Plan {
+export mutation change(
+  user: User,
+  now: Now,
+  edit db: State,
+  id: Int,
+  plan: Edit<DigForm>,
+) -> DigForm {
   today = db.policy.today(now)
   saved = listed(db, user, id, today)
   check_not_canceled(saved)
-  new_plan = plan.over(saved.plan)
-  check_plan(new_plan, today)
-  save(edit db, user, id, new_plan)
-  new_plan
+  changed = plan.over(saved.plan)
+  check_form(changed, today)
+  save(edit db, user, id, changed)
+  changed
 }
 
 // Calls a dig off. If it has broken ground it's only stopped, since the soil still has to settle.
@@ -139,22 +151,22 @@ fn check_not_canceled(dig: ListedDig) {
   }
 }
 
-fn save(edit db: State, user: User, id: Int, plan: Plan) {
+fn save(edit db: State, user: User, id: Int, form: DigForm) {
   dig = Dig {
-    stretch: plan.stretch,
-    work: plan.work,
-    start: plan.starts_on.day_number(),
-    end: plan.ends_on.day_number(),
-    crew: plan.crew,
+    stretch: form.stretch,
+    work: form.work,
+    start: form.starts_on.day_number(),
+    end: form.ends_on.day_number(),
+    crew: form.crew,
     changed_by: user.id,
   }
 
   db.digs.put(id, dig)
-  db.dig_notes.put(id, Private(access.the_utility, plan.notes))
+  db.dig_notes.put(id, Private(access.the_utility, form.notes))
 }
 
-fn check_plan(plan: Plan, today: Day) {
-  stretch = plan.stretch
+fn check_form(form: DigForm, today: Day) {
+  stretch = form.stretch
   if stretch.last_house < stretch.first_house {
     fail calls.invalid("The last house can't be lower than the first.", field: "stretch.last_house")
   }
@@ -163,16 +175,16 @@ fn check_plan(plan: Plan, today: Day) {
     fail calls.invalid("That house is on the other side.", field: "stretch.side")
   }
 
-  if plan.ends_on < plan.starts_on {
+  if form.ends_on < form.starts_on {
     fail calls.invalid("A dig can't end before it starts.", field: "ends_on")
   }
 
   // A mistyped year would leave a dig holding nothing, and nobody would notice.
-  if plan.starts_on.day_number() < today - 5 * 365 or plan.ends_on.day_number() > today + 5 * 365 {
+  if form.starts_on.day_number() < today - 5 * 365 or form.ends_on.day_number() > today + 5 * 365 {
     fail calls.invalid("Check the year. A dig has to be within five years of today.")
   }
 
-  if plan.ends_on.day_number() < today - days_listed {
+  if form.ends_on.day_number() < today - days_listed {
     fail calls.invalid("Check the year. That's over {days_listed} days ago.", field: "ends_on")
   }
 }

@@ -119,25 +119,25 @@ test "a dig can't have broken ground before its first day, and is asked about fr
   })
 }
 
-fn refusal(plan: Plan) -> Text {
-  check_plan(plan, day("03-01")) catch e { return e.message }
+fn refusal(plan: DigForm) -> Text {
+  check_form(plan, day("03-01")) catch e { return e.message }
   ""
 }
 
-fn past_houses(first_house: Int, last_house: Int, side: Side) -> Plan {
-  Plan {
+fn past_houses(first_house: Int, last_house: Int, side: Side) -> DigForm {
+  DigForm {
     ..elm_dig("03-08", "03-08"),
     stretch: Stretch { street: "Elm St", first_house, last_house, side },
   }
 }
 
-test "a plan that makes no sense is refused, with the reason" {
+test "a dig that makes no sense is refused, with the reason" {
   expect refusal(past_houses(12, 12, :even)) == ""
   expect refusal(past_houses(12, 12, :odd)) == "That house is on the other side."
   expect refusal(past_houses(12, 11, :both)) == "The last house can't be lower than the first."
   expect refusal(elm_dig("03-08", "03-07")) == "A dig can't end before it starts."
   mistyped = time.Date { ..date("03-08"), year: each(27, 2026, 2207) }
-  expect refusal(Plan { ..elm_dig("03-08", "03-08"), starts_on: mistyped, ends_on: mistyped })
+  expect refusal(DigForm { ..elm_dig("03-08", "03-08"), starts_on: mistyped, ends_on: mistyped })
     .starts_with("Check the year.")
 }
 

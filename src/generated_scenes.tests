@@ -5,7 +5,7 @@ import calls { Edit, Seen }
 import server/scenarios { TestClient, move_clock }
 import ../share/days { Day }
 import ../share/limits { DailyLimit }
-import ../share/pauses
+import ../share/pauses { Pause }
 import ../share/places { HouseNumber, Side }
 import ../share/progress { Summary }
 import ../share/wording
@@ -13,7 +13,7 @@ import ./account { joined, signed_in }
 import ./actions { Action }
 import ./capacity
 import ./desk
-import ./digs { ListedDig, Plan }
+import ./digs { ListedDig, DigForm }
 import ./helpers {
   act, cancel_dig, change_waits, coordinator, correct_to, crew, elm_dig, limit_sidewalks, log_call,
   on_elm, plan_rows, report, summary,
@@ -96,7 +96,7 @@ fn Cast.take_step(self, step: Step) {
       _ = @dan.send(Server.digs.add(plan))
     }
     :lengthen_dig(pick) => if listing.digs.get(pick) is some(dig) {
-      longer = Plan { ..dig.plan, ends_on: days.date(dig.plan.ends_on.day_number() + 5) }
+      longer = DigForm { ..dig.plan, ends_on: days.date(dig.plan.ends_on.day_number() + 5) }
       _ = @dan.send(Server.digs.change(dig.id, Edit.of(dig.plan, longer)))
     }
     :cancel_dig(pick, was_ground_broken) => if listing.digs.get(pick) is some(dig) {
@@ -148,7 +148,7 @@ fn Cast.trade(self, pick: Pick, other_pick: Pick) {
 }
 
 // What a coordinator can see of the crews' days. Every request here is for a sidewalk.
-data Desk { open: List<Summary>, limit: DailyLimit?, pauses: List<pauses.Pause> }
+data Desk { open: List<Summary>, limit: DailyLimit?, pauses: List<Pause> }
 
 fn Cast.desk(self) -> Desk {
   Desk {
@@ -308,7 +308,8 @@ type Ending = restore | decline | withdraw
 
 type Opening = report(Resident) | log_call | reopen(request: Pick) | correct_onto | merge_into
 
-table Pause | days: Int {
+// How long the patch has no open request.
+table Lapse | days: Int {
   next_day  | 1
   in_time   | 60
   too_late  | 61
@@ -316,7 +317,7 @@ table Pause | days: Int {
 
 // A turn closes the patch's open request, and then gives it one again. Many take no time, so that
 // requests often close on the same day.
-data Turn { ending: Ending, pause: Pause?, opening: Opening }
+data Turn { ending: Ending, lapse: Lapse?, opening: Opening }
 type Turns = List<Turn> where 6 <= it.size <= 10
 
 // Returns the number of the patch's open request, and the day that it counts from.
@@ -337,11 +338,11 @@ test "a report goes back to the request that closed last, just if that was latel
       (id, reported_on) = open_on_elm(cora) else panic("each turn leaves one open")
       closed_on = summary(cora, id).today
       end(cora, id, turn.ending)
-      pause = turn.pause?.days else 0
-      move_clock(24h * pause)
+      lapse = turn.lapse?.days else 0
+      move_clock(24h * lapse)
       cora = signed_in("cora")
-      today: Day = closed_on + pause
-      expected = if turn.ending is :decline and pause <= 60 {
+      today: Day = closed_on + lapse
+      expected = if turn.ending is :decline and lapse <= 60 {
         (id, reported_on)
       } else {
         ((ids.max() else 0) + 1, today)

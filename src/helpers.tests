@@ -11,7 +11,7 @@ import ../share/wording
 import ./actions { Action }
 import ./capacity
 import ./decisions
-import ./digs { Plan }
+import ./digs { DigForm }
 import ./people { invited }
 import ./planning
 import ./records { Note, Reason }
@@ -98,8 +98,8 @@ pub fn act(person: TestClient, id: Int, action: Action, follow_up: Note? = none)
 // ## Digs
 
 // A dig past numbers 10 to 20, with the street spelled differently from `on_elm`.
-pub fn elm_dig(start: Str, end: Str) -> Plan {
-  Plan {
+pub fn elm_dig(start: Str, end: Str) -> DigForm {
+  DigForm {
     stretch: Stretch { street: "Elm St.", first_house: 10, last_house: 20, side: :both },
     work: :water_main,
     starts_on: date(start),

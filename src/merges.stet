@@ -45,7 +45,7 @@ fn merge(edit db: State, id: Int, edit duplicate: Request, kept_id: Int, today: 
   kept.duplicates.push(id)
   kept.count_from(duplicate.reported_on, today)
   kept.max_wait = min(kept.max_wait, duplicate.max_wait)
-  if duplicate.is_hazardous { kept.mark_hazardous(today) }
+  if duplicate.is_hazardous { kept.become_hazard(today) }
 
   // A booking is judged by the merged request's facts, so this comes after those have changed.
   is_carried = match (duplicate.booking, kept.booking) {

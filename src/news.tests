@@ -38,7 +38,7 @@ test "a resident is mailed when a dig is moved or canceled, but not when only it
     expect mail_during(() => _ = dan.send(Server.digs.change(dig, Edit.of(planned, moved))))
         .dates("ann")
       == ["Thu, Apr 8, 2027 at the earliest."]
-    new_notes = Edit.of(moved, digs.Plan { ..moved, notes: "Lead pipe" })
+    new_notes = Edit.of(moved, digs.DigForm { ..moved, notes: "Lead pipe" })
     expect mail_during(() => _ = dan.send(Server.digs.change(dig, new_notes))).to("ann").is_empty()
     expect mail_during(() => cancel_dig(dan, dig)).dates("ann") == ["As soon as we can book it."]
   })

@@ -89,9 +89,9 @@ test "neither a crew nor a resident can open or save a plan" {
 
 // ## Saving
 
-fn dig_at_1001() -> digs.Plan {
+fn dig_at_1001() -> digs.DigForm {
   stretch = places.Stretch { street: "Oak St", first_house: 1, last_house: 1, side: :both }
-  digs.Plan { ..elm_dig("03-08", "03-10"), stretch }
+  digs.DigForm { ..elm_dig("03-08", "03-10"), stretch }
 }
 
 test "one press books the ticked rows, with the form's history and one mail each" {

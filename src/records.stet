@@ -73,7 +73,9 @@ pub fn Request.count_from(edit self, made_on: Day, today: Day) {
   @record(today, "Found to have been first reported on {days.medium(made_on)}")
 }
 
-pub fn Request.mark_hazardous(edit self, today: Day) {
+// This doesn't save who said so, as `State.save_hazard_mark` does. Only a merge calls it alone,
+// since the duplicate's marks are saved already.
+pub fn Request.become_hazard(edit self, today: Day) {
   if @is_hazardous { return }
   @is_hazardous = true
   @record(today, "Marked as a hazard")

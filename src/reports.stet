@@ -151,7 +151,7 @@ fn open_or_join(
   })
 
   prove db.requests.row(id) is some(joined) and takes_in(joined, spot, false, made_on)
-  if is_hazardous { db.mark_hazardous(id, name, today) }
+  if is_hazardous { db.save_hazard_mark(id, name, today) }
   id
 }
 

@@ -12,11 +12,13 @@ import ./records { Event }
 import ./roles { Role }
 import ./state { State }
 
+// These copy `Report` and `HazardMark` on purpose. Those are private rows, so a field that's added
+// to one isn't sent to any page until it's added here too.
 pub data ShownReport { name: Text, made_on: Day, description: Text, phone: Text, follow_up: Text }
 pub data ShownMark { name: Text, day: Day }
 
 // `digs` is empty unless the user is staff, and `hazard_marks` unless they coordinate.
-// `first_free_day` is only for someone who may book it.
+// `first_free_day` is only for someone who may book it, and `offered` has what they can do to it.
 pub data Details {
   summary: Summary,
   pauses_ahead: List<Pause>,

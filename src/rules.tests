@@ -206,9 +206,9 @@ test "nothing restarts a request's clock" {
 }
 
 test "who set a hazard mark is saved, for good" {
-  expect not may_edit("ann", :resident, request => request.mark_hazardous(5))
+  expect not may_edit("ann", :resident, request => request.become_hazard(5))
   expect is_allowed("ann", :resident, db => {
-    _ = db.requests.update(1, request => request.mark_hazardous(5))
+    _ = db.requests.update(1, request => request.become_hazard(5))
     db.hazard_marks.insert((1, 0), mark_by("ann"))
   })
 

@@ -23,12 +23,12 @@ pub view BookingForm(request: Summary, first_free_day: Day) {
 
   // Limits, pauses and other bookings move the suggestion without stopping a press, so the field
   // takes it up only when the request itself changes.
-  var offered = suggested_day(request, first_free_day)
+  var default_day = suggested_day(request, first_free_day)
 
-  task offer_again {
+  task take_up_suggestion {
     restart on Summary { ..request, pauses: [] }
 
-    @offered = @suggested
+    @default_day = @suggested
   }
 
   <form
@@ -39,7 +39,7 @@ pub view BookingForm(request: Summary, first_free_day: Day) {
     }
   >
     <h2>"Schedule"</h2>
-    if advice(request, @offered, first_free_day) is some(text) {
+    if advice(request, @default_day, first_free_day) is some(text) {
       <p class="alert warning advice">{text}</p>
     }
     if request.today <= @deadline < @suggested and @suggested != request.booking?.day {
@@ -47,7 +47,13 @@ pub view BookingForm(request: Summary, first_free_day: Day) {
         "No weekday is free by the deadline, but {days.short(@deadline)} itself can still be booked."
       </p>
     }
-    <Field label="Day of the repair" name="date" type="date" value={days.date(@offered)} required/>
+    <Field
+      label="Day of the repair"
+      name="date"
+      type="date"
+      value={days.date(@default_day)}
+      required
+    />
     <div>
       <label>
         "Note for the resident" <textarea name="note" value={request.note()}></textarea>
@@ -64,7 +70,7 @@ pub view BookingForm(request: Summary, first_free_day: Day) {
   </form>
 }
 
-// Offers the booked day if it still suits, and otherwise the first free weekday.
+// Suggests the booked day if it still suits, and otherwise the first free weekday.
 fn suggested_day(request: Summary, first_free_day: Day) -> Day {
   wants_sooner = request.doubt() is some(:now_hazardous | :due_sooner)
   if request.booking is some(booking) and booking.day >= request.earliest() and not wants_sooner {
@@ -83,7 +89,7 @@ fn hazard_hint(request: Summary) -> Text {
   "{rule} Its old note counts only up to {days.short(booking.day)}."
 }
 
-fn advice(request: Summary, offered: Day, first_free_day: Day) -> Text? {
+fn advice(request: Summary, default_day: Day, first_free_day: Day) -> Text? {
   (facts, earliest) = (request.facts, request.earliest())
   if request.stage() is :to_confirm
       and request.booking is some(booking)
@@ -91,8 +97,8 @@ fn advice(request: Summary, offered: Day, first_free_day: Day) -> Text? {
     return "{days.short(booking.day)} is now too soon. The earliest day is {days.short(earliest)}."
   }
 
-  if facts.digs.any(dig => facts.settled_on(dig) > offered) {
-    return "A dig here won't have settled by {days.short(offered)}, but it doesn't hold this repair. Talk to its crew."
+  if facts.digs.any(dig => facts.settled_on(dig) > default_day) {
+    return "A dig here won't have settled by {days.short(default_day)}, but it doesn't hold this repair. Talk to its crew."
   }
 
   if request.stage() is :booked

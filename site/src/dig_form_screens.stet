@@ -7,13 +7,13 @@ import widgets/toasts
 import ../../share/holds { Work }
 import ../../share/places { Side, Stretch }
 import ../../share/wording
-import ../../src/digs { ListedDig, Plan }
+import ../../src/digs { ListedDig, DigForm }
 import ./badges { Badges }
 import ./layout { Field, Shell }
 import ./place_fields { StreetField }
 
 view NewDigScreen() at "/digs/new" in Shell {
-  var plan = Draft<Plan>.blank().preset((edit new) => {
+  var plan = Draft<DigForm>.blank().preset((edit new) => {
     new.stretch.side.set(:both)
     new.work.set(:water_main)
   })
@@ -31,7 +31,7 @@ view NewDigScreen() at "/digs/new" in Shell {
         back_to_list("The dig is listed.")
       }
     >
-      <PlanFields plan={edit @plan}/>
+      <DigFields plan={edit @plan}/>
       <footer><button class="primary">"List this dig"</button></footer>
     </form>
     <InTheWay stretch={@plan.stretch.value()}/>
@@ -89,7 +89,7 @@ view DigScreen(id: Int) at "/digs/{id}" in Shell {
       }
     >
       <fieldset class="unframed" disabled={@dig.is_canceled}>
-        <PlanFields plan={edit @plan}/>
+        <DigFields plan={edit @plan}/>
       </fieldset>
       if not @dig.is_canceled { <footer><button class="primary">"Save"</button></footer> }
     </form>
@@ -139,7 +139,7 @@ fn back_to_list(news: Str) {
   router.push("/digs")
 }
 
-view PlanFields(edit plan: Draft<Plan>) {
+view DigFields(edit plan: Draft<DigForm>) {
   <StreetField street={edit @plan.stretch.street}/>
   <div class="field-row">
     <Field label="First house" value={edit @plan.stretch.first_house} inputmode="numeric" required/>

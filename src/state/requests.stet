@@ -30,11 +30,11 @@ pub fn State.lately_declined_at(self, spot: Spot, today: Day) -> Int? {
   if closing.outcome is :declined and closing.is_recent(today) { id } else { none }
 }
 
-// Marks a saved request as a hazard on the word of `name`, unless it's marked already.
-pub fn State.mark_hazardous(edit self, id: Int, name: Str, today: Day) {
+// Marks a saved request as a hazard, and saves who did so, unless it's marked already.
+pub fn State.save_hazard_mark(edit self, id: Int, name: Str, today: Day) {
   var request = @requests.get(id) else panic("only a saved request is marked")
   if request.is_hazardous { return }
-  request.mark_hazardous(today)
+  request.become_hazard(today)
   @requests.put(id, request)
   mark = Private(access.the_utility, HazardMark { name, day: today })
   @hazard_marks.insert((id, @hazard_marks.count_under(id)), mark)
