@@ -5,6 +5,27 @@ test "one street has one key, however it's spelled" {
   expect street_key(each("5th Ave N.E.", "5th Ave NE")) == street_key("5th Avenue Northeast")
 }
 
+// A changed key can merge saved requests, or hide a dig from one. Some of these look odd, but a key
+// is only ever compared with another.
+test street_key {
+  "Fifth Ave N.E."    => "5 th ave n e"
+  "North M.L.K. Blvd" => "n mlk blvd"
+  "U.S. 1"            => "u s 1"
+  "East Street NW"    => "east st n w"
+  "West Avenue N"     => "w ave n"
+  "C.R. A1A"          => "cra 1 a"
+  "CR A-1-A"          => "cra 1 a"
+  "Oak A1"            => "oaka 1"
+  "Oak A"             => "oak a"
+  "Oak B C"           => "oak bc"
+  "Route 9A Park"     => "route 9 apark"
+  "Route 9A Lane"     => "route 9 a ln"
+  "Route 9 Ab Cd"     => "route 9 ab cd"
+  "9 N Oak"           => "9 n oak"
+  "O’Neil Łąka"       => "oneil laka"
+  "..."               => ""
+}
+
 test "different streets have different keys" {
   expect street_key(each("Elm Avenue", "North Elm Street", "Elmer Street")) != street_key("Elm St")
   expect street_key("East Street") != street_key("E Street")
