@@ -220,7 +220,8 @@ fn earlier_key(name: [Text]) -> Text {
   var key = ""
   for index, word in words {
     if index > 0 and not (is_initial[index - 1] and is_initial[index]) { key.add(" ") }
-    short = if index == 0 and is_named_for_direction(words) { copy word } else { shortest(word) }
+    form = if index == 0 and is_named_for_direction(words) { none } else { short_form(word) }
+    short: Text = form?.join(" ") else word
     key.add(if short[0].is_digit() { short.replace(" ", "") } else { short })
   }
 
