@@ -62,6 +62,13 @@ fn merge(edit db: State, id: Int, edit duplicate: Request, kept_id: Int, today: 
   duplicate.history += fates
   if is_carried { kept.booking = duplicate.booking }
   db.requests.put(kept_id, kept)
+  move_reports(edit db, id, kept_id)
+}
+
+fn move_reports(edit db: State, id: Int, kept_id: Int) {
+  claim every key: (Int, Text) {
+    key.0 == id or key.0 == kept_id or identical(db.reports.row(key), (old db).reports.row(key))
+  }
 
   for (key, report) in db.reports.all().under(id).to_list() {
     db.reports.remove(key)

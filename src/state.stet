@@ -93,5 +93,9 @@ pub State is saved_state.Stored {
     rules.check_records(before, after, edit tx)
     rules.check_merges(before, after, edit tx)
     rules.check_bookings(before, after, edit tx)
+
+    // A function passes the `proved require` lines of those it calls on to its own callers only if
+    // it has one too. So this line is what has each rule proved of every change.
+    proved require true
   }
 }
