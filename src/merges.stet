@@ -1,5 +1,6 @@
 // Correcting a request's address, which merges it into any open request that's there already. The
 // one that moves is the *duplicate*. It's closed for good, and the other is *kept*.
+// Its closing note says which that is, in a saved form that records.stet defines.
 import ../share/bookings { Booking }
 import ../share/days { Day }
 import ../share/holds { Facts }
