@@ -83,6 +83,11 @@ export mutation trade(
     fits_its_day(db, seen.value.id) and fits_its_day(db, other_seen.value.id)
   }
 
+  // Nor is either left on a paused day, with the same exceptions.
+  claim if succeeds {
+    avoids_pauses(db, seen.value.id) and avoids_pauses(db, other_seen.value.id)
+  }
+
   // Nobody is given a day that has gone.
   claim if succeeds {
     every id in [seen.value.id, other_seen.value.id] {
@@ -129,6 +134,14 @@ spec fn fits_its_day(db: State, id: Int) -> Bool {
   request.is_hazardous
     or booking.day == booking.basis.deadline()
     or db.places_taken(request.spot.surface, booking.day) <= limit
+}
+
+spec fn avoids_pauses(db: State, id: Int) -> Bool {
+  request = db.requests.row(id) else return false
+  booking = request.booking else return false
+  request.is_hazardous or booking.day == booking.basis.deadline() or every pause_id: Int {
+    not db.is_paused_by(pause_id, request.spot.surface, booking.day)
+  }
 }
 
 spec fn has_same_counts(before: State, after: State) -> Bool {
